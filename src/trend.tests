@@ -1,0 +1,56 @@
+fn shape(sizes: [Size]) -> Shape? { judge(sizes, 10)?.shape }
+
+fn is_accused(sizes: [Size]) -> Bool { shape(sizes)?.tier == :leak }
+
+test "a leak is steady at any length, and is ranked by what it kept after the warm-up" {
+  count = each(6..40)
+  sizes = List<Size>.filled_by(count, at => 5000 + 100 * at)
+  expect judge(sizes, 10) == Trend { shape: :steady, bytes: 100 * (count / 3 * 2) }
+}
+
+test "too few snapshots show no trend" {
+  expect shape(List<Size>.filled_by(each(0..6), at => 1000 * at)) is none
+}
+
+test "growth below the minimum is left out" {
+  expect judge([0, 10, 20, 30, 40, 50], 40) is not none
+  expect judge([0, 10, 20, 30, 40, 50], 41) is none
+}
+
+test "a leak is found behind a warm-up, in bursts, across a jump and as it speeds up" {
+  expect judge([0, 90_000, 90_010, 90_020, 90_030, 90_040, 90_050], 10)
+    == Trend { shape: :steady, bytes: 40 }
+  expect shape([0, 0, 50, 50, 100, 100, 150, 150, 200, 200, 250, 250]) == :steady
+  expect judge([0, 10, 20, 30, 9040, 9050, 9060], 10) == Trend { shape: :steady, bytes: 40 }
+  expect shape([0, 10, 40, 90, 160, 250, 360, 490, 640]) == :steady
+}
+
+test "a cache that levels off isn't accused, whenever it starts and however late it's full" {
+  count = each(6..20)
+  start = each(0..count - 2)
+  full = each(start + 1..count - 1)
+  expect not is_accused(List<Size>.filled_by(count, at => (at.clamp(start, full) - start) << 20))
+}
+
+test "a jump or a spike isn't accused, wherever it comes" {
+  count = each(6..14)
+  start = each(0..count)
+  end = each(start..count)
+  expect not is_accused(List<Size>.filled_by(count, at => if start <= at <= end {
+    9000
+  } else {
+    7
+  }))
+}
+
+test "growth that may be ending, or has only begun, is unclear" {
+  expect shape([0, 100, 200, 300, 400, 500, 600, 700, 800, 800]) == :stalled
+  expect shape([0, 300, 540, 730, 880, 1000, 1090, 1160, 1210, 1250]) == :slowing
+  expect shape([0, 0, 0, 0, 0, 0, 0, 100, 200, 300]) == :recent
+}
+
+test "the largest sizes don't overflow" {
+  top = 1 << 56
+  expect shape(List<Size>.filled_by(9, at => top / 8 * at)) == :steady
+  expect not is_accused([0, top, 0, top, 0, top])
+}
