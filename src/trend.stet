@@ -8,6 +8,9 @@
 // chance.
 pub const min_snapshots = 6
 
+// Below this, one or two noisy series in a hundred pass for a leak.
+pub const ample_snapshots = 9
+
 pub type MinGrowth = Size where it >= 1, "must be at least 1"
 
 // In the order of their rank. Only a leak is an accusation.
@@ -18,11 +21,15 @@ pub table Shape | tier: Tier {
   stalled       | :unclear
   slowing       | :unclear
   recent        | :unclear
+  noisy         | :unclear
+  rose_once     | :one_time
+  spike         | :one_time
 }
 
 pub data Trend {
   shape: Shape,
-  // What ranks it within its tier: the bytes that it kept after the warm-up.
+  // What ranks it within its tier: the height of a one-time rise or spike, and otherwise the bytes
+  // that it kept after the warm-up.
   bytes: Int,
 }
 
@@ -30,7 +37,7 @@ pub data Trend {
 pub fn judge(sizes: [Size], min_growth: MinGrowth) -> Trend? {
   if sizes.size < min_snapshots { return none }
 
-  settled = sizes[warm_up(sizes.size)..]
+  settled = settled_sizes(sizes)
   gains = without_largest_jump(floor_gains(settled))
   middle = gains[..gains.size / 2].sum()
   late = gains[gains.size / 2..].sum()
@@ -39,9 +46,23 @@ pub fn judge(sizes: [Size], min_growth: MinGrowth) -> Trend? {
   // Two rises can be a single burst that a snapshot happened to cut in half.
   has_repeated = floor_gains(sizes).count(gain => gain > 0) >= 3
   is_growing = has_repeated and kept >= min_growth and late * 4 >= middle
-  if not is_growing { return none }
+  pairs = if is_growing { Pairs.of(settled) } else { Pairs {} }
+  if is_growing and pairs.is_beyond_chance(settled.size) {
+    return Trend { shape: shape_of_growth(gains, middle, late), bytes: kept }
+  }
 
-  Trend { shape: shape_of_growth(gains, middle, late), bytes: kept }
+  growth = sizes[sizes.size - 1] - sizes[0]
+  has_ended = not has_repeated or late * 8 <= growth
+  if growth >= min_growth and has_ended and largest_fall(sizes) * 4 <= growth {
+    return Trend { shape: :rose_once, bytes: growth }
+  }
+
+  if is_growing and pairs.rising >= pairs.falling * 3 {
+    return Trend { shape: :noisy, bytes: kept }
+  }
+
+  height = spike_height(sizes)
+  if height >= min_growth { Trend { shape: :spike, bytes: height } } else { none }
 }
 
 // Returns how many snapshots come before the two thirds that are judged.
@@ -100,4 +121,75 @@ fn has_stalled(gains: [Size]) -> Bool {
   }
 
   pause > longest_pause
+}
+
+// Returns the sizes after the warm-up, with their tallest one-snapshot spike put halfway between
+// its neighbors if it's over twice what the floor gained. Otherwise one busy moment could hide
+// the leak beneath it.
+fn settled_sizes(sizes: [Size]) -> List<Size> {
+  require sizes.size >= min_snapshots
+
+  start = warm_up(sizes.size)
+  var settled = copy sizes[start..]
+  var tallest = floor_gains(settled).sum() * 2, peak: Int? = none
+  for at in start..sizes.size - 1 {
+    height = sizes[at] - max(sizes[at - 1], sizes[at + 1])
+    if height > tallest {
+      tallest = height
+      peak = at
+    }
+  }
+
+  if peak is some(at) { settled[at - start] = (sizes[at - 1] + sizes[at + 1]) / 2 }
+  settled
+}
+
+// Among all pairs of snapshots, how often the later one is larger, and how often it's smaller.
+data Pairs { rising: Int = 0, falling: Int = 0 }
+
+fn Pairs.of(sizes: [Size]) -> Pairs {
+  var pairs = Pairs {}
+  for at, size in sizes {
+    pairs.rising += sizes[..at].count(earlier => earlier < size)
+    pairs.falling += sizes[..at].count(earlier => earlier > size)
+  }
+
+  pairs
+}
+
+// The Mann-Kendall test, at three standard deviations. A series that never falls has no noise to
+// be mistaken for a trend, and passes however short it is.
+fn Pairs.is_beyond_chance(self, snapshots: Int) -> Bool {
+  if @falling == 0 { return true }
+
+  n = F64(snapshots)
+  deviation = (n * (n - 1.0) * (2.0 * n + 5.0) / 18.0).sqrt()
+  F64(@rising - @falling) >= 3.0 * deviation
+}
+
+// Returns the most that the series ever stood below an earlier size.
+fn largest_fall(sizes: [Size]) -> Int {
+  var peak = 0, fall = 0
+  for size in sizes {
+    peak = max(peak, size)
+    fall = max(fall, peak - size)
+  }
+
+  fall
+}
+
+// Returns how far the peak stands above both ends, or 0 if the series climbs halfway there more
+// than once, as memory that's in regular use does.
+fn spike_height(sizes: [Size]) -> Int {
+  require sizes.size > 0
+
+  peak = sizes.max() else panic("the series isn't empty")
+  height = peak - max(sizes[0], sizes[sizes.size - 1])
+  halfway = peak - height / 2
+  var climbs = 0
+  for at in 1..sizes.size {
+    if sizes[at - 1] < halfway <= sizes[at] { climbs += 1 }
+  }
+
+  if climbs == 1 { height } else { 0 }
 }

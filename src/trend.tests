@@ -1,3 +1,5 @@
+import random
+
 fn shape(sizes: [Size]) -> Shape? { judge(sizes, 10)?.shape }
 
 fn is_accused(sizes: [Size]) -> Bool { shape(sizes)?.tier == :leak }
@@ -53,4 +55,51 @@ test "the largest sizes don't overflow" {
   top = 1 << 56
   expect shape(List<Size>.filled_by(9, at => top / 8 * at)) == :steady
   expect not is_accused([0, top, 0, top, 0, top])
+}
+
+test "a cache, a jump and a spike are each one-time, and ranked by their height" {
+  expect judge([0, 400, 800, 1000, 1000, 1000, 1000], 10)
+    == Trend { shape: :rose_once, bytes: 1000 }
+  expect judge([5, 5, 5, 5, 5, 905], 10) == Trend { shape: :rose_once, bytes: 900 }
+  expect judge([5, 5, 705, 650, 5, 5], 10) == Trend { shape: :spike, bytes: 700 }
+}
+
+test "memory that's level, shrinking or in regular use isn't reported" {
+  expect shape([9000, 9000, 9000, 9000, 9000, 9000]) is none
+  expect shape([900, 800, 700, 600, 500, 400]) is none
+  expect shape([0, 900, 0, 900, 0, 900, 0, 900]) is none
+}
+
+test "a spike doesn't hide the leak beneath it" {
+  count = each(6..16)
+  busy = each(0..count)
+  sizes = List<Size>.filled_by(count, at => 100 * at + if at == busy { 90_000 } else { 0 })
+  expect shape(sizes) == :steady
+}
+
+test "a short series that climbs with setbacks is unclear" {
+  expect shape([0, 100, 200, 420, 400, 500, 600]) == :noisy
+}
+
+// Returns how many of 1,000 series are accused, when up to `noise` bytes are added to each size.
+fn accused_with_noise(count: Int, noise: Int, size_at: fn(Int) -> Int) -> Int {
+  var rng = random.new(count), accused = 0
+  for _ in 0..1000 {
+    if is_accused(List<Size>.filled_by(count, at => size_at(at) + rng.below(noise))) {
+      accused += 1
+    }
+  }
+
+  accused
+}
+
+test "noise is seldom taken for a leak, alone or on top of a full cache" {
+  (count, allowed) = each((6, 15), (7, 25), (8, 25), (9, 3), (12, 3), (24, 3), (60, 3))
+  full = each(0, count / 4, count / 2, count * 2 / 3)
+  expect accused_with_noise(count, 20_000, at => min(at, full) * 1_000_000) <= allowed
+}
+
+test "a leak is usually accused through noise" {
+  (count, noise) = each((6, 500), (12, 1000), (24, 2000), (60, 5000))
+  expect accused_with_noise(count, noise, at => at * 1000) >= 850
 }
