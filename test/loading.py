@@ -1,0 +1,39 @@
+#!/usr/bin/env python3
+"""Gives the built program odd and damaged files, to try what crosses from Python."""
+import os
+import pickle
+import subprocess
+import tracemalloc
+
+
+def run(folder):
+    return subprocess.run([os.environ["PROGRAM"], folder], capture_output=True, text=True)
+
+
+def pickled(size, file="app.py"):
+    return pickle.dumps(tracemalloc.Snapshot([(0, size, ((file, 7),), 1)], 5))
+
+
+def folder_of(name, contents):
+    os.mkdir(name)
+    for number, content in enumerate(contents):
+        with open(f"{name}/{number}.snap", "wb") as file:
+            file.write(content)
+    return name
+
+
+def expect_refusal(name, content, reason):
+    result = run(folder_of(name, [content]))
+    assert (result.returncode, result.stdout) == (1, ""), result
+    assert "0.snap" in result.stderr and reason in result.stderr, result
+
+
+expect_refusal("text", b"not a pickle", "can't be loaded")
+expect_refusal("empty", b"", "can't be loaded")
+expect_refusal("cut", pickled(10)[:-9], "can't be loaded")
+expect_refusal("other", pickle.dumps({}), "it holds a pickled dict")
+
+result = run(folder_of("odd", [pickled(5000 * n, "caf\udce9\x1b[2J.py") for n in range(6)]))
+assert result.returncode == 0, result
+
+assert "unpickles" in run("--help").stdout
