@@ -10,6 +10,13 @@ def as_utf8(file_name):
     return file_name.encode("utf-8", "backslashreplace").decode("utf-8")
 
 
+def as_int(number):
+    """A damaged pickle can hold any value, and one that isn't an Int would be a panic in Stet."""
+    if type(number) is not int or number.bit_length() > 63:
+        raise ValueError(f"{number!r} isn't a 64-bit whole number")
+    return number
+
+
 def load(folder, name):
     snapshot = tracemalloc.Snapshot.load(os.path.join(folder, name))
     if not isinstance(snapshot, tracemalloc.Snapshot):
@@ -20,13 +27,13 @@ def load(folder, name):
     tracebacks = [
         Traceback(
             [positions.setdefault((frame.filename, frame.lineno), len(positions)) for frame in statistic.traceback],
-            statistic.size,
+            as_int(statistic.size),
         )
         for statistic in snapshot.statistics("traceback")
     ]
-    frames = [Frame(as_utf8(file), line) for file, line in positions]
+    frames = [Frame(as_utf8(file), as_int(line)) for file, line in positions]
     files = [
-        FileTotal(as_utf8(statistic.traceback[0].filename), statistic.size)
+        FileTotal(as_utf8(statistic.traceback[0].filename), as_int(statistic.size))
         for statistic in snapshot.statistics("filename")
     ]
-    return Figures(frames, tracebacks, files, snapshot.traceback_limit)
+    return Figures(frames, tracebacks, files, as_int(snapshot.traceback_limit))

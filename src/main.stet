@@ -6,6 +6,7 @@ import grants
 import io
 import system
 import ./loader { Loader }
+import ./snapshot { Snapshot }
 
 // Ranks the call paths that keep growing in a folder of Python tracemalloc snapshots.
 // Use only your own snapshots: loading one unpickles it, which can run code.
@@ -15,16 +16,20 @@ Options is cli.Cli { folder as "FOLDER" }
 
 type Failure { message: Text }
 
+fn load(folder: grants.Readable, name: Str) -> Snapshot {
+  figures = Loader.load(folder, name) catch e {
+    fail Failure { message: "{name} can't be loaded as a tracemalloc snapshot: {e.message}" }
+  }
+
+  Snapshot.reconcile(figures) catch problem {
+    fail Failure { message: "{name} doesn't reconcile: {problem.message()}" }
+  }
+}
+
 fn run(options: Options) {
   folder = grants.readable(options.folder.path())
   names = io.list_names(options.folder.path()) catch e { fail Failure { message: "{e}" } }
-  for name in names {
-    figures = Loader.load(folder, name) catch e {
-      fail Failure { message: "{name} can't be loaded as a tracemalloc snapshot: {e.message}" }
-    }
-
-    Console.print("{name}: {figures.tracebacks.size} tracebacks")
-  }
+  for name in names { Console.print("{name}: {load(folder, name).total} bytes") }
 }
 
 fn main() -> u8 {

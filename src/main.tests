@@ -52,7 +52,7 @@ fn complaint() -> Text { Log.lines.join("\n") }
 
 test "each snapshot in the folder is loaded" {
   save("1.snap", figures(10, 20))
-  expect leakrank("snaps") == 0 and Stdout.out == "1.snap: 2 tracebacks\n"
+  expect leakrank("snaps") == 0 and Stdout.out == "1.snap: 30 bytes\n"
 }
 
 test "a file that isn't a snapshot is named" {
@@ -63,4 +63,11 @@ test "a file that isn't a snapshot is named" {
 
 test "a missing folder is an error" {
   expect leakrank("snaps") == 1 and complaint().contains("no such file or folder")
+}
+
+test "a snapshot that doesn't reconcile stops the run" {
+  save("1.snap", Figures { ..figures(10, 20), files: figures(10, 21).files })
+  expect leakrank("snaps") == 1 and Stdout.out == ""
+  expect complaint()
+    .contains("1.snap doesn't reconcile: cache.py has 20 bytes by traceback, but 21 by file")
 }

@@ -32,6 +32,10 @@ expect_refusal("text", b"not a pickle", "can't be loaded")
 expect_refusal("empty", b"", "can't be loaded")
 expect_refusal("cut", pickled(10)[:-9], "can't be loaded")
 expect_refusal("other", pickle.dumps({}), "it holds a pickled dict")
+expect_refusal("negative", pickled(-1), "negative or impossibly large")
+expect_refusal("huge", pickled(2**62), "negative or impossibly large")
+expect_refusal("enormous", pickled(2**70), "can't be loaded")
+expect_refusal("fraction", pickled(1.5), "can't be loaded")
 
 result = run(folder_of("odd", [pickled(5000 * n, "caf\udce9\x1b[2J.py") for n in range(6)]))
 assert result.returncode == 0, result
