@@ -5,19 +5,24 @@ import cli
 import grants
 import io
 import system
+import ./folder
 import ./loader { Loader }
 import ./snapshot { Snapshot }
 
 // Ranks the call paths that keep growing in a folder of Python tracemalloc snapshots.
 // Use only your own snapshots: loading one unpickles it, which can run code.
-data Options { folder: cli.File }
+data Options {
+  folder: cli.File,
+  suffix: Text = "",  // load only the files whose names end in this
+  by_time: Bool,      // order the snapshots by modification time, and not by name
+}
 
-Options is cli.Cli { folder as "FOLDER" }
+Options is cli.Cli { folder as "FOLDER", suffix as "--suffix TEXT" }
 
 type Failure { message: Text }
 
-fn load(folder: grants.Readable, name: Str) -> Snapshot {
-  figures = Loader.load(folder, name) catch e {
+fn load(files: grants.Readable, name: Str) -> Snapshot {
+  figures = Loader.load(files, name) catch e {
     fail Failure { message: "{name} can't be loaded as a tracemalloc snapshot: {e.message}" }
   }
 
@@ -27,9 +32,13 @@ fn load(folder: grants.Readable, name: Str) -> Snapshot {
 }
 
 fn run(options: Options) {
-  folder = grants.readable(options.folder.path())
-  names = io.list_names(options.folder.path()) catch e { fail Failure { message: "{e}" } }
-  for name in names { Console.print("{name}: {load(folder, name).total} bytes") }
+  order: folder.Order = if options.by_time { :by_time } else { :by_name }
+  listing = folder.list(options.folder.path(), options.suffix, order) catch e {
+    fail Failure { message: "{e}" }
+  }
+
+  files = grants.readable(options.folder.path())
+  for name in listing.names { Console.print("{name}: {load(files, name).total} bytes") }
 }
 
 fn main() -> u8 {

@@ -50,9 +50,12 @@ fn leakrank(arguments: Str) -> u8 {
 
 fn complaint() -> Text { Log.lines.join("\n") }
 
-test "each snapshot in the folder is loaded" {
-  save("1.snap", figures(10, 20))
-  expect leakrank("snaps") == 0 and Stdout.out == "1.snap: 30 bytes\n"
+test "each snapshot in the folder is loaded, in order" {
+  save("10.snap", figures(20, 20))
+  save("9.snap", figures(10, 20))
+  Fs.files["snaps/notes.txt"] = []
+  expect leakrank("snaps --suffix .snap") == 0
+  expect Stdout.out == "9.snap: 30 bytes\n10.snap: 40 bytes\n"
 }
 
 test "a file that isn't a snapshot is named" {
