@@ -6,6 +6,7 @@ import grants
 import io
 import system
 import ./folder
+import ./history { History }
 import ./loader { Loader }
 import ./snapshot { Snapshot }
 
@@ -31,14 +32,28 @@ fn load(files: grants.Readable, name: Str) -> Snapshot {
   }
 }
 
+// Only one snapshot is in memory at a time.
+fn load_history(files: grants.Readable, names: [Text]) -> History {
+  var history = History(names.size)
+  for at, name in names {
+    snapshot = load(files, name)
+    history.add(at, snapshot) catch e {
+      depths = "a traceback limit of {e.now}, and the snapshots before it have {e.before}"
+      fail Failure { message: "{name} has {depths}, so their call paths can't be compared" }
+    }
+  }
+
+  history
+}
+
 fn run(options: Options) {
   order: folder.Order = if options.by_time { :by_time } else { :by_name }
   listing = folder.list(options.folder.path(), options.suffix, order) catch e {
     fail Failure { message: "{e}" }
   }
 
-  files = grants.readable(options.folder.path())
-  for name in listing.names { Console.print("{name}: {load(files, name).total} bytes") }
+  history = load_history(grants.readable(options.folder.path()), listing.names)
+  for at, name in listing.names { Console.print("{name}: {history.ledger.totals[at]} bytes") }
 }
 
 fn main() -> u8 {

@@ -74,3 +74,9 @@ test "a snapshot that doesn't reconcile stops the run" {
   expect complaint()
     .contains("1.snap doesn't reconcile: cache.py has 20 bytes by traceback, but 21 by file")
 }
+
+test "snapshots with different traceback limits aren't compared" {
+  save("1.snap", figures(10, 20))
+  save("2.snap", Figures { ..figures(10, 20), depth_limit: 2 })
+  expect leakrank("snaps") == 1 and complaint().contains("2.snap has a traceback limit of 2")
+}

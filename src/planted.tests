@@ -1,0 +1,30 @@
+// Builds snapshots for tests. A path is written "main serve leak", and each word is a frame's file.
+import ./history { History }
+import ./loader { Figures, FileTotal, Frame, Traceback }
+import ./snapshot { Snapshot }
+
+pub fn snapshot_of(paths: [(Str, Int)], depth_limit: Int = 25) -> Snapshot {
+  var frames = List<Frame>(), tracebacks = List<Traceback>(), files = List<FileTotal>()
+  for (path, bytes) in paths {
+    first = frames.size
+    frames.append(path.words().map(file => Frame { file, line: 1 }))
+    positions = List<Size>.filled_by(frames.size - first, at => first + at)
+    tracebacks.push(Traceback { frames: positions, bytes })
+    files.push(FileTotal { file: frames[frames.size - 1].file, bytes })
+  }
+
+  Snapshot.reconcile(Figures { frames, tracebacks, files, depth_limit })
+}
+
+// `paths_at` returns the paths of the snapshot at a position, with their sizes.
+pub fn history_of(snapshots: Size, paths_at: fn(Int) -> List<(Text, Int)>) -> History {
+  var history = History(snapshots)
+  for at in 0..snapshots {
+    paths = paths_at(at)
+    history.add(at, snapshot_of(paths.map(((path, bytes)) => (path[..], bytes))))
+  }
+
+  history
+}
+
+pub fn path_text(path: [Frame]) -> Text { path.map(frame => frame.file).join(" ") }
