@@ -1,9 +1,34 @@
-// Keeps every byte of every snapshot in exactly one place.
+// Keeps every byte of every snapshot in exactly one place: an account, or a finding that's blamed
+// for it.
+import ./call_tree { NodeId }
+import ./trend { MinGrowth, Trend }
+
+pub type Place =
+  | one_path(NodeId)
+  | shared_line(Spread)      // Several paths end in the same line.
+  | beneath(NodeId, Spread)  // Several paths have this caller in common.
+
+// How many paths a finding covers, and which of them grew the most.
+pub data Spread { paths: Int, busiest: NodeId }
+
+pub type Finding {
+  pub readonly place: Place,
+  pub readonly trend: Trend,
+  pub readonly sizes: List<Size>,
+}
+
+pub data Criteria { min_growth: MinGrowth, leaks_only: Bool }
+
+pub fn Criteria.judge(self, sizes: [Size]) -> Trend? {
+  found = try trend.judge(sizes, @min_growth)
+  if @leaks_only and found.shape.tier != :leak { none } else { found }
+}
 
 pub type Ledger {
   // Each list of sizes has one for each snapshot.
   pub readonly totals: List<Size>,
   pub readonly accounts: List<List<Size>> = [],
+  pub readonly findings: List<Finding> = [],
 }
 
 pub fn Ledger.new(snapshots: Size) -> Ledger { Ledger { totals: List.filled(snapshots, 0) } }
@@ -17,4 +42,27 @@ pub fn Ledger.open_account(edit self) -> Size {
 pub fn Ledger.record(edit self, account: Size, snapshot: Size, bytes: Size) {
   @totals[snapshot] += bytes
   @accounts[account][snapshot] += bytes
+}
+
+// Returns what the accounts hold together.
+pub fn Ledger.pooled(self, accounts: [Size]) -> List<Size> {
+  List<Size>.filled_by(@totals.size, at => accounts.sum(account => @accounts[account][at]))
+}
+
+pub fn Ledger.transfer(edit self, from: Size, to: Size) {
+  require from != to
+
+  for at in 0..@totals.size {
+    bytes = @accounts[from][at]
+    @accounts[from][at] = 0
+    @accounts[to][at] += bytes
+  }
+}
+
+// If the account meets the criteria, empties it into a new finding and returns true.
+pub fn Ledger.blame(edit self, account: Size, place: Place, criteria: Criteria) -> Bool {
+  found = criteria.judge(@accounts[account]) else return false
+  sizes = replace(edit @accounts[account], List.filled(@totals.size, 0))
+  @findings.push(Finding { place, trend: found, sizes })
+  true
 }
