@@ -1,15 +1,90 @@
 // Decides where to place the blame, which is as deep as the evidence allows, and ranks the
 // findings.
+import ./call_tree { FrameId, NodeId }
 import ./history { History }
-import ./ledger { Criteria, Finding }
+import ./ledger { Criteria, Finding, Ledger, Spread }
 import ./trend { MinGrowth }
 
 // Returns the leaks, then the unclear findings and then the one-time ones, each largest first.
 pub fn rank(history: History, min_growth: MinGrowth) -> List<Finding> {
+  leaks = Criteria { min_growth, leaks_only: true }
+  anything = Criteria { min_growth, leaks_only: false }
+
+  // Each pass sees only the bytes that the earlier ones left. Rare calls to one leaking line each
+  // look like a one-time rise, so lines are tried before those are set aside. Callers come after,
+  // or unrelated caches that fill in turn would add up to a leak in main.
   var books = copy history.ledger
-  for node, account in history.accounts {
-    _ = books.blame(account, :one_path(node), Criteria { min_growth, leaks_only: false })
-  }
+  blame_paths(edit books, history, leaks)
+  blame_lines(edit books, history, leaks)
+  blame_paths(edit books, history, anything)
+  blame_callers(edit books, history, leaks)
 
   books.findings.sorted_by(finding => (Int(finding.trend.shape.tier), -finding.trend.bytes))
+}
+
+fn blame_paths(edit books: Ledger, history: History, criteria: Criteria) {
+  for node, account in history.accounts { _ = books.blame(account, :one_path(node), criteria) }
+}
+
+// Blames a line whose paths leak together, though none does by itself.
+fn blame_lines(edit books: Ledger, history: History, criteria: Criteria) {
+  var by_line = Map<FrameId, List<Pool>>()
+  for node, account in history.accounts {
+    pool = Pool.of(books, node, account) else continue
+    call = history.tree.nodes[node].call else panic("no traceback is empty")
+    by_line.get_or_insert(call.frame, []).push(pool)
+  }
+
+  for _, pools in by_line {
+    if pools.size == 1 { continue }
+    if criteria.judge(books.pooled(pools.map(pool => pool.account))) is none { continue }
+
+    merged = merge(edit books, pools)
+    _ = books.blame(merged.account, :shared_line(merged.spread), criteria)
+  }
+}
+
+// Passes what's left up the tree, and blames the first caller at which it adds up to a leak.
+fn blame_callers(edit books: Ledger, history: History, criteria: Criteria) {
+  var waiting = Map<NodeId, List<Pool>>()
+  for node, account in history.accounts {
+    if Pool.of(books, node, account) is some(pool) { waiting[node] = [pool] }
+  }
+
+  for node: NodeId, entry in reverse history.tree.nodes {
+    pools = waiting.swap_remove(node) else continue
+    merged = merge(edit books, pools)
+
+    // A pool that arrives alone has been judged further down.
+    is_blamed =
+      pools.size > 1 and books.blame(merged.account, :beneath(node, merged.spread), criteria)
+    if not is_blamed and entry.call is some(call) {
+      waiting.get_or_insert(call.caller, []).push(merged)
+    }
+  }
+}
+
+// An account that holds the bytes of one or more paths.
+data Pool { account: Size, spread: Spread, busiest_growth: Int }
+
+// Returns none if the path doesn't change after the warm-up, and so can be no part of a leak.
+fn Pool.of(books: Ledger, node: NodeId, account: Size) -> Pool? {
+  if books.totals.size < trend.min_snapshots { return none }
+
+  sizes = books.accounts[account][trend.warm_up(books.totals.size)..]
+  if sizes.all(size => size == sizes[0]) { return none }
+
+  growth = sizes[sizes.size - 1] - sizes[0]
+  Pool { account, spread: Spread { paths: 1, busiest: node }, busiest_growth: growth }
+}
+
+// Moves all the pools' bytes into one of their accounts.
+fn merge(edit books: Ledger, pools: [Pool]) -> Pool {
+  busiest = pools.max_by(pool => pool.busiest_growth) else panic("there's a pool to merge")
+  for pool in pools {
+    if pool.account != busiest.account { books.transfer(pool.account, busiest.account) }
+  }
+
+  paths = pools.sum(pool => pool.spread.paths)
+  Pool { ..busiest, spread: Spread { ..busiest.spread, paths } }
 }

@@ -49,3 +49,69 @@ test "a helper's leaking caller is told from its innocent one" {
   expect findings(at => [("main good helper", 9000), ("main bad helper", at * 500)])
     == ["steady 4000: main bad helper"]
 }
+
+test "a line that leaks through many rare callers is one finding" {
+  expect findings(at => {
+    List.filled_by(8, caller => ("main h{caller} audit", if at > 3 + caller { 5000 } else { 0 }))
+  }) == ["steady 40000: 8 like main h0 audit"]
+}
+
+test "small leaks are blamed together on their nearest caller, without its cache" {
+  expect findings(at => [
+    ("main serve parse a", at * 70),
+    ("main serve parse b", at * 80),
+    ("main serve parse cache", min(at, 5) * 10_000),
+    ("main serve parse constant", 10_000),
+    ("main serve other", at * 10),
+  ]) == ["steady 1200: 2 beneath [main serve parse]", "rose_once 50000: main serve parse cache"]
+}
+
+test "a caller isn't blamed for a callee's leak on top of a little growth of its own" {
+  expect findings(at => [("main a", at * 10), ("main b", at * 10), ("main leak", at * 500)])
+    == ["steady 4000: main leak"]
+}
+
+test "small leaks with no caller in common are still found" {
+  expect findings(at => [("a", at * 70), ("b", at * 80)]) == ["steady 1200: 2 beneath []"]
+}
+
+test "caches that fill in turn don't add up to a leak in their caller" {
+  expect findings(at => {
+    List.filled_by(11, cache => ("main cache{cache}", if at > cache { 5000 } else { 0 }))
+  }).all(line => line.starts_with("rose_once"))
+}
+
+// Few names, so that paths often share callers and lines.
+type Name = a | b | c
+data Growth { caller: Name?, line: Name, start: u8, steps: [u8; 8] }
+
+fn Growth.path(self) -> Text { "main {@caller?.name else ""} {@line.name}" }
+
+fn Growth.size(self, at: Int) -> Int { @steps[..at].sum(step => Int(step)) + @start }
+
+test "if every path only leaks, the findings hold each byte exactly once" (paths: List<Growth>) {
+  history = history_of(8, at => paths.map(path => (path.path(), path.size(at) + at * 2000)))
+  ranked = rank(history, 1)
+  for at in 0..8 {
+    expect ranked.sum(finding => finding.sizes[at]) == paths.sum(path => path.size(at) + at * 2000)
+  }
+}
+
+test "a finding never holds more than its place does" (paths: List<Growth>, min_growth: u8) {
+  history = history_of(8, at => paths.map(path => (path.path(), path.size(at))))
+  ranked = rank(history, Int(min_growth) * 4 + 1)
+  expect ranked.sum(finding => finding.sizes[7]) <= paths.sum(path => path.size(7))
+  for finding in ranked {
+    held = paths.filter(path => {
+      words = path.path().words().list().join(" ")
+      match finding.place {
+        :one_path(node) => words == path_text(history.tree.path(node))
+        :shared_line(spread) =>
+          path_text(history.tree.path(spread.busiest)).ends_with(path.line.name)
+        :beneath(node, _) => words.starts_with(path_text(history.tree.path(node)))
+      }
+    })
+
+    expect finding.sizes[7] <= held.sum(path => path.size(7))
+  }
+}
