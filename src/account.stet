@@ -1,0 +1,66 @@
+// Says in plain words how a series of sizes grew.
+import printf
+import ./trend { Trend }
+
+pub fn size_text(bytes: Int) -> Text { printf.format_size(bytes, :binary) }
+
+// Completes a sentence that begins with the finding's place.
+pub fn headline(found: Trend, snapshots: Size) -> Text {
+  size = size_text(found.bytes)
+  match found.shape {
+    :steady => "leaks about {pace_text(found.bytes, trend.judged_intervals(snapshots))}"
+    :stalled => "kept {size} after the warm-up, and then paused"
+    :slowing => "kept {size} after the warm-up, but is slowing down"
+    :recent => "kept {size} after the warm-up, most of it lately"
+    :noisy => "kept {size} after the warm-up, with setbacks"
+    :rose_once => "rose once, by {size}"
+    :spike => "spiked by {size}"
+  }
+}
+
+fn pace_text(bytes: Int, intervals: Int) -> Text {
+  if bytes >= intervals { return "{size_text(bytes / intervals)} per snapshot" }
+  "{size_text(bytes)} in {intervals} snapshots"
+}
+
+// Returns a sentence for each line. `names` has the name of the snapshot for each size.
+pub fn describe(found: Trend, sizes: [Size], names: [Text]) -> List<Text> {
+  reading = match found.shape {
+    :steady => "What it never gave back kept climbing after the warm-up, and hasn't leveled off."
+    :stalled => "It ends in its longest pause, so it may be a cache that has just filled."
+    :slowing => "It gained less in the last third than in the middle one, as a filling cache would."
+    :recent => "It hasn't grown at this pace for long enough to call it a leak."
+    :noisy => "It goes up and down too much to rule out chance."
+    :rose_once => describe_rise(sizes, names)
+    :spike => describe_spike(sizes, names)
+  }
+
+  [count_steps(sizes), reading]
+}
+
+fn count_steps(sizes: [Size]) -> Text {
+  var rises = 0, falls = 0
+  for at in 1..sizes.size {
+    if sizes[at] > sizes[at - 1] { rises += 1 }
+    if sizes[at] < sizes[at - 1] { falls += 1 }
+  }
+
+  falls_text = if falls == 0 { "never fell" } else { "fell in {falls}" }
+  "It rose in {rises} of {sizes.size - 1} intervals, and {falls_text}."
+}
+
+fn describe_rise(sizes: [Size], names: [Text]) -> Text {
+  last = sizes.size - 1
+  nearly_full = sizes[last] - (sizes[last] - sizes[0]) / 10
+  at = sizes.find_where(size => size >= nearly_full) else panic("the last size is that large")
+  if at == last {
+    return "The rise ran into the last snapshot, so it's too early to say more."
+  }
+
+  "It was within a tenth of that by {names[at]}, and then leveled off."
+}
+
+fn describe_spike(sizes: [Size], names: [Text]) -> Text {
+  at = sizes.find_max_by(size => size) else panic("a spike has a peak")
+  "It peaked at {names[at]}, and has given back {size_text(sizes[at] - sizes[sizes.size - 1])}."
+}

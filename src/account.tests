@@ -1,0 +1,30 @@
+fn told(sizes: [Size]) -> List<Text> {
+  found = trend.judge(sizes, 1) else panic("the series stands out")
+  names = List<Text>.filled_by(sizes.size, at => "s{at}")
+  [headline(found, sizes.size)] + describe(found, sizes, names)
+}
+
+test "a leak's pace leaves out its warm-up" {
+  expect told([0, 90_000, 92_048, 94_096, 96_144, 98_192])[..2]
+    == ["leaks about 2.0 KiB per snapshot", "It rose in 5 of 5 intervals, and never fell."]
+}
+
+test "a pace of less than a byte isn't rounded to nothing" {
+  expect told(List<Size>.filled_by(12, at => (at + 1) / 2))[0] == "leaks about 4 B in 8 snapshots"
+}
+
+test "a cache's account says when it filled" {
+  expect told([0, 500, 950, 1000, 990, 1000, 1000]) == [
+    "rose once, by 1000 B",
+    "It rose in 4 of 6 intervals, and fell in 1.",
+    "It was within a tenth of that by s2, and then leveled off.",
+  ]
+}
+
+test "a jump at the very end isn't said to have leveled off" {
+  expect told([0, 0, 0, 0, 0, 700])[2].contains("too early")
+}
+
+test "a spike's account says when it peaked" {
+  expect told([0, 0, 0, 900, 100, 100])[2] == "It peaked at s3, and has given back 800 B."
+}
