@@ -5,20 +5,27 @@ import cli
 import grants
 import io
 import system
+import ./blame
 import ./folder
 import ./history { History }
 import ./loader { Loader }
+import ./report
 import ./snapshot { Snapshot }
+import ./trend
 
 // Ranks the call paths that keep growing in a folder of Python tracemalloc snapshots.
 // Use only your own snapshots: loading one unpickles it, which can run code.
 data Options {
   folder: cli.File,
-  suffix: Text = "",  // load only the files whose names end in this
-  by_time: Bool,      // order the snapshots by modification time, and not by name
+  suffix: Text = "",                   // load only the files whose names end in this
+  by_time: Bool,                       // order the snapshots by modification time, and not by name
+  top: report.Top = 5,                 // how many findings of each kind to show
+  min_growth: trend.MinGrowth = 1024,  // ignore growth of fewer bytes than this
 }
 
-Options is cli.Cli { folder as "FOLDER", suffix as "--suffix TEXT" }
+Options is cli.Cli {
+  folder as "FOLDER", suffix as "--suffix TEXT", min_growth as "--min-growth BYTES"
+}
 
 type Failure { message: Text }
 
@@ -53,7 +60,10 @@ fn run(options: Options) {
   }
 
   history = load_history(grants.readable(options.folder.path()), listing.names)
-  for at, name in listing.names { Console.print("{name}: {history.ledger.totals[at]} bytes") }
+  ranked = blame.rank(history, options.min_growth)
+  io.write_stdout(report.write(listing, history, ranked, options.top)) catch e {
+    fail Failure { message: "the report is incomplete: {e}" }
+  }
 }
 
 fn main() -> u8 {

@@ -50,12 +50,65 @@ fn leakrank(arguments: Str) -> u8 {
 
 fn complaint() -> Text { Log.lines.join("\n") }
 
-test "each snapshot in the folder is loaded, in order" {
-  save("10.snap", figures(20, 20))
-  save("9.snap", figures(10, 20))
+fn save_series(count: Int) {
+  for at in 0..count { save("{at + 5}.snap", figures(at * 1024, min(at, 2) << 20)) }
+}
+
+test "the report ranks a slow leak above a cache" {
+  save_series(8)
   Fs.files["snaps/notes.txt"] = []
   expect leakrank("snaps --suffix .snap") == 0
-  expect Stdout.out == "9.snap: 30 bytes\n10.snap: 40 bytes\n"
+  expect Stdout.out == """
+    8 snapshots, from 5.snap to 12.snap, by name.
+    In each, the sizes by traceback add up to the totals by file.
+    Left out: notes.txt.
+    With under 9 snapshots, noise can pass for a leak.
+
+    All traced memory  ▁▄██████  0 B to 2.0 MiB
+      on leaking paths   +7.0 KiB
+      on unclear paths   +0 B
+      on one-time paths  +2.0 MiB
+      everywhere else    +0 B
+
+    == Steady leaks ==
+
+    1. leak.py:2 leaks about 1.0 KiB per snapshot
+       ▁▂▃▄▅▆▇█  0 B to 7.0 KiB
+       It rose in 7 of 7 intervals, and never fell.
+       What it never gave back kept climbing after the warm-up, and hasn't leveled off.
+       Call path, outermost first:
+         app.py:1
+         leak.py:2
+
+    == One-time rises and spikes, which aren't leaks ==
+
+    2. cache.py:3 rose once, by 2.0 MiB
+       ▁▄██████  0 B to 2.0 MiB
+       It rose in 2 of 7 intervals, and never fell.
+       It was within a tenth of that by 7.snap, and then leveled off.
+       Call path, outermost first:
+         app.py:1
+         cache.py:3
+
+    """
+}
+
+test "with too few snapshots, the program says so and accuses nothing" {
+  count = each(0..6)
+  io.make_folders("snaps")
+  save_series(count)
+  expect leakrank("snaps") == 0
+  expect Stdout.out
+    == "Too few snapshots to show a trend: found {count}, and at least 6 are needed. Nothing is accused.\n"
+}
+
+test "--min-growth hides a small leak" {
+  save_series(6)
+  expect leakrank("snaps --min-growth 5000") == 0 and Stdout.out.contains("No steady leak")
+}
+
+test "a limit of zero is refused" {
+  expect leakrank(each("snaps --top 0", "snaps --min-growth 0")) == 2
 }
 
 test "a file that isn't a snapshot is named" {

@@ -38,6 +38,6 @@ expect_refusal("enormous", pickled(2**70), "can't be loaded")
 expect_refusal("fraction", pickled(1.5), "can't be loaded")
 
 result = run(folder_of("odd", [pickled(5000 * n, "caf\udce9\x1b[2J.py") for n in range(6)]))
-assert result.returncode == 0, result
+assert result.returncode == 0 and "1. caf\\udce9\ufffd[2J.py:7 leaks" in result.stdout, result
 
 assert "unpickles" in run("--help").stdout

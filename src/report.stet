@@ -1,0 +1,152 @@
+// Lays out the report.
+import printf
+import ./account { size_text }
+import ./chart
+import ./folder { Listing }
+import ./history { History }
+import ./ledger { Finding }
+import ./loader { Frame }
+import ./trend { Tier }
+
+pub type Top = Int where it >= 1, "must be at least 1"
+
+table title(tier: Tier) -> Str {
+  :leak     => "Steady leaks"
+  :unclear  => "Unclear, and not accused"
+  :one_time => "One-time rises and spikes, which aren't leaks"
+}
+
+// `ranked` has every finding. The report shows the first `top` of each tier.
+pub fn write(listing: Listing, history: History, ranked: [Finding], top: Top) -> Text {
+  lines = if listing.names.size < trend.min_snapshots {
+    [too_few(listing.names.size)] + left_out(listing)
+  } else {
+    overview(listing, history, ranked)
+      + Tier.all.flat_map(tier => section(tier, listing, history, ranked, top))
+  }
+
+  // File names come from outside, and mustn't control the terminal.
+  lines.map(line => "{printf.replace_control_chars(line)}\n").join("")
+}
+
+fn too_few(count: Int) -> Text {
+  needed = "at least {trend.min_snapshots} are needed"
+  "Too few snapshots to show a trend: found {count}, and {needed}. Nothing is accused."
+}
+
+fn left_out(listing: Listing) -> List<Text> {
+  if listing.left_out.is_empty() { return [] }
+
+  named = listing.left_out.first_items(3)
+  others = listing.left_out.size - named.size
+  ["Left out: {named.join(", ")}{if others > 0 { " and {others} more" } else { "" }}."]
+}
+
+fn overview(listing: Listing, history: History, ranked: [Finding]) -> List<Text> {
+  names = listing.names
+  totals = history.ledger.totals
+  var lines: List<Text> = [
+    "{names.size} snapshots, from {names[0]} to {names[names.size - 1]}, by {listing.order.words}.",
+    "In each, the sizes by traceback add up to the totals by file.",
+  ]
+
+  lines.append(left_out(listing))
+  if names.size < trend.ample_snapshots {
+    lines.push("With under {trend.ample_snapshots} snapshots, noise can pass for a leak.")
+  }
+
+  if history.may_be_cut and history.depth_limit is some(limit) {
+    frames = limit.with_noun("frame", "frames")
+    lines.push("Call paths were cut to {frames}. Give tracemalloc.start a larger number for more.")
+  }
+
+  explained = ranked.sum(finding => change(finding.sizes))
+  lines + [
+    "",
+    "All traced memory  {chart_line(totals)}",
+    "  on leaking paths   {change_text(tier_change(ranked, :leak))}",
+    "  on unclear paths   {change_text(tier_change(ranked, :unclear))}",
+    "  on one-time paths  {change_text(tier_change(ranked, :one_time))}",
+    "  everywhere else    {change_text(change(totals) - explained)}",
+  ]
+}
+
+fn change(sizes: [Size]) -> Int { sizes[sizes.size - 1] - sizes[0] }
+
+fn tier_change(ranked: [Finding], tier: Tier) -> Int {
+  ranked.filter(finding => finding.trend.shape.tier == tier).sum(finding => change(finding.sizes))
+}
+
+fn change_text(bytes: Int) -> Text {
+  "{if bytes < 0 { "-" } else { "+" }}{size_text(bytes.abs())}"
+}
+
+fn chart_line(sizes: [Size]) -> Text {
+  "{chart.draw(sizes)}  {size_text(sizes[0])} to {size_text(sizes[sizes.size - 1])}"
+}
+
+fn section(
+  tier: Tier,
+  listing: Listing,
+  history: History,
+  ranked: [Finding],
+  top: Top,
+) -> List<Text> {
+  count = ranked.count(finding => finding.trend.shape.tier == tier)
+  if count == 0 {
+    return if tier == :leak { ["", "No steady leak was found."] } else { [] }
+  }
+
+  var lines: List<Text> = ["", "== {title(tier)} =="], shown = 0
+  for at, finding in ranked {
+    if finding.trend.shape.tier != tier or shown == top { continue }
+
+    headline = account.headline(finding.trend, finding.sizes.size)
+    lines.extend(["", "{at + 1}. {subject(finding, history)} {headline}"])
+    lines.append(details(finding, history, listing.names).map(line => "   {line}"))
+    shown += 1
+  }
+
+  if count > shown {
+    lines.extend(["", "And {count - shown} more, which a larger --top shows."])
+  }
+
+  lines
+}
+
+fn frame_text(frame: Frame) -> Text { "{frame.file}:{frame.line}" }
+
+fn last_frame(path: [Frame]) -> Text { frame_text(path[path.size - 1]) }
+
+fn subject(finding: Finding, history: History) -> Text {
+  match finding.place {
+    :one_path(node) => last_frame(history.tree.path(node))
+    :shared_line(spread) => last_frame(history.tree.path(spread.busiest))
+    :beneath(node, _) if node == history.tree.root() => "Code with no caller in common"
+    :beneath(node, _) => "Code beneath {last_frame(history.tree.path(node))}"
+  }
+}
+
+fn details(finding: Finding, history: History, names: [Text]) -> List<Text> {
+  sizes = finding.sizes
+  var lines: List<Text> = [chart_line(sizes)]
+
+  // A large warm-up would flatten the growth that the finding is about.
+  settled = sizes[trend.warm_up(sizes.size)..]
+  if finding.trend.shape.tier != :one_time and change(settled) * 4 < change(sizes) {
+    lines.push("{chart_line(settled)}, after the warm-up")
+  }
+
+  (heading, node) = match finding.place {
+    :one_path(node) => ("Call path, outermost first:", node)
+    :shared_line(spread) | :beneath(_, spread) => (
+      "It's the sum of {spread.paths} call paths. The one that grew most, outermost first:",
+      spread.busiest,
+    )
+  }
+
+  lines
+    + account.describe(finding.trend, sizes, names)
+    + [heading]
+    + history.tree.path(node).map(frame => "  {frame_text(frame)}")
+}

@@ -1,0 +1,38 @@
+import ./blame
+import ./planted { history_of }
+
+fn report(count: Size, paths_at: fn(Int) -> List<(Text, Int)>) -> Text {
+  history = history_of(count, paths_at)
+  names = List<Text>.filled_by(count, at => "s{at}")
+  write(Listing { names, left_out: [], order: :by_name }, history, blame.rank(history, 1000), 2)
+}
+
+test "with no growth, the report says that it found no leak" {
+  expect report(9, _ => [("main", 5000)]).ends_with("\n\nNo steady leak was found.\n")
+}
+
+test "each tier is cut to the top few, and ranks count the ones that aren't shown" {
+  text =
+    report(9, at => [("a", at * 900), ("b", at * 800), ("c", at * 700), ("d", min(at, 1) * 5000)])
+  expect text.lines().filter(line => line.get(1) == '.' or line.starts_with("And")) == [
+    "1. a:1 leaks about 900 B per snapshot",
+    "2. b:1 leaks about 800 B per snapshot",
+    "And 1 more, which a larger --top shows.",
+    "4. d:1 rose once, by 4.9 KiB",
+  ]
+}
+
+test "a spread leak names its caller, and shows its busiest path" {
+  text = report(9, at => [("main a", at * 90), ("main b", at * 110)])
+  expect text.contains("1. Code beneath main:1 leaks about 200 B per snapshot\n")
+  expect text.ends_with(
+    "2 call paths. The one that grew most, outermost first:\n     main:1\n     b:1\n"
+  )
+  expect report(9, at => [("a", at * 90), ("b", at * 110)]).contains("no caller in common leaks")
+  expect report(9, at => [("a x", at * 90), ("b x", at * 110)]).contains("1. x:1 leaks")
+}
+
+test "a leak behind a large warm-up gets a second chart" {
+  expect report(9, at => [("a", min(at, 1) * 1_000_000 + at * 1024)])
+    .contains("   ▁▂▃▄▆▇█  978.6 KiB to 984.6 KiB, after the warm-up\n")
+}
