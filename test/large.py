@@ -1,0 +1,32 @@
+#!/usr/bin/env python3
+"""Finds one slow leak among many deep and noisy tracebacks. Takes [SNAPSHOTS [TRACEBACKS]]."""
+import os
+import random
+import subprocess
+import sys
+import time
+import tracemalloc
+
+snapshots = int(sys.argv[1]) if len(sys.argv) > 1 else 24
+tracebacks = int(sys.argv[2]) if len(sys.argv) > 2 else 5000
+rng = random.Random(1)
+frames = [(f"module{n % 200}.py", n) for n in range(5000)]
+
+# Each path branches off an earlier one. tracemalloc stores the innermost frame first.
+paths = [tuple(frames[:25])]
+while len(paths) < tracebacks:
+    shared = rng.randrange(10, 25)
+    paths.append(tuple(rng.choices(frames, k=25 - shared)) + rng.choice(paths)[-shared:])
+leak = (("leak.py", 1),) + paths[-1][1:]
+
+os.mkdir("snapshots")
+for at in range(snapshots):
+    traces = [(0, 500 + (rng.randrange(5000) if n % 10 == 0 else 0), path, 25) for n, path in enumerate(paths)]
+    traces.append((0, 300 * (at + 1), leak, 25))
+    tracemalloc.Snapshot(traces, 25).dump(f"snapshots/{at}.snap")
+
+start = time.monotonic()
+text = subprocess.run([os.environ["PROGRAM"], "snapshots"], check=True, capture_output=True, text=True).stdout
+print(f"{snapshots} snapshots of {tracebacks} tracebacks took {time.monotonic() - start:.1f} s")
+leaks = [line for line in text.splitlines() if "leaks about" in line]
+assert leaks == ["1. leak.py:1 leaks about 300 B per snapshot"], text
