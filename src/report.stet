@@ -8,7 +8,7 @@ import ./ledger { Finding }
 import ./loader { Frame }
 import ./trend { Tier }
 
-pub type Top = Int where it >= 1, "must be at least 1"
+pub type Top = Int where it >= 1
 
 table title(tier: Tier) -> Str {
   :leak     => "Steady leaks"
@@ -82,7 +82,11 @@ fn change_text(bytes: Int) -> Text {
 }
 
 fn chart_line(sizes: [Size]) -> Text {
-  "{chart.draw(sizes)}  {size_text(sizes[0])} to {size_text(sizes[sizes.size - 1])}"
+  first = size_text(sizes[0])
+  last = size_text(sizes[sizes.size - 1])
+  peak = size_text(sizes.max() else panic("a report has snapshots"))
+  note = if peak == first or peak == last { "" } else { ", with a peak of {peak}" }
+  "{chart.draw(sizes)}  {first} to {last}{note}"
 }
 
 fn section(

@@ -36,3 +36,7 @@ test "a leak behind a large warm-up gets a second chart" {
   expect report(9, at => [("a", min(at, 1) * 1_000_000 + at * 1024)])
     .contains("   ▁▂▃▄▆▇█  978.6 KiB to 984.6 KiB, after the warm-up\n")
 }
+
+test "a chart's caption gives a peak that its ends don't show" {
+  expect chart_line([0, 2048, 10]) == "▁█▁  0 B to 10 B, with a peak of 2.0 KiB"
+}

@@ -11,7 +11,7 @@ pub const min_snapshots = 6
 // Below this, one or two noisy series in a hundred pass for a leak.
 pub const ample_snapshots = 9
 
-pub type MinGrowth = Size where it >= 1, "must be at least 1"
+pub type MinGrowth = Int where it >= 1
 
 // In the order of their rank. Only a leak is an accusation.
 pub type Tier = leak | unclear | one_time
