@@ -57,7 +57,7 @@ pub fn judge(sizes: [Size], min_growth: MinGrowth) -> Trend? {
     return Trend { shape: :rose_once, bytes: growth }
   }
 
-  if is_growing and pairs.rising >= pairs.falling * 3 {
+  if is_growing and pairs.is_suggestive(settled.size) {
     return Trend { shape: :noisy, bytes: kept }
   }
 
@@ -157,14 +157,21 @@ fn Pairs.of(sizes: [Size]) -> Pairs {
   pairs
 }
 
-// The Mann-Kendall test, at three standard deviations. A series that never falls has no noise to
-// be mistaken for a trend, and passes however short it is.
-fn Pairs.is_beyond_chance(self, snapshots: Int) -> Bool {
-  if @falling == 0 { return true }
-
+// The Mann-Kendall score: how many standard deviations the pairs are from what chance would give.
+fn Pairs.score(self, snapshots: Int) -> F64 {
   n = F64(snapshots)
-  deviation = (n * (n - 1.0) * (2.0 * n + 5.0) / 18.0).sqrt()
-  F64(@rising - @falling) >= 3.0 * deviation
+  F64(@rising - @falling) / (n * (n - 1.0) * (2.0 * n + 5.0) / 18.0).sqrt()
+}
+
+// A service has thousands of noisy paths, and a few of them reach a score of 3 by luck. So the bar
+// is higher than that, except for a series that's too short to reach it and seldom or never falls.
+fn Pairs.is_beyond_chance(self, snapshots: Int) -> Bool {
+  score = @score(snapshots)
+  @falling == 0 or score >= 4.5 or (score >= 3.0 and @rising >= @falling * 6)
+}
+
+fn Pairs.is_suggestive(self, snapshots: Int) -> Bool {
+  @rising >= @falling * 3 or @score(snapshots) >= 3.0
 }
 
 // Returns the most that the series ever stood below an earlier size.

@@ -81,10 +81,10 @@ test "a short series that climbs with setbacks is unclear" {
   expect shape([0, 100, 200, 420, 400, 500, 600]) == :noisy
 }
 
-// Returns how many of 1,000 series are accused, when up to `noise` bytes are added to each size.
-fn accused_with_noise(count: Int, noise: Int, size_at: fn(Int) -> Int) -> Int {
+// Returns how many series are accused, when up to `noise` bytes are added to each size.
+fn accused_with_noise(count: Int, noise: Int, size_at: fn(Int) -> Int, series: Int = 1000) -> Int {
   var rng = random.new(count), accused = 0
-  for _ in 0..1000 {
+  for _ in 0..series {
     if is_accused(List<Size>.filled_by(count, at => size_at(at) + rng.below(noise))) {
       accused += 1
     }
@@ -102,4 +102,9 @@ test "noise is seldom taken for a leak, alone or on top of a full cache" {
 test "a leak is usually accused through noise" {
   (count, noise) = each((6, 500), (12, 1000), (24, 2000), (60, 5000))
   expect accused_with_noise(count, noise, at => at * 1000) >= 850
+}
+
+test "among thousands of noisy paths in a long series, none is accused" {
+  set_time_limit(120s)
+  expect accused_with_noise(each(24, 48), 5000, _ => 0, series: 10_000) == 0
 }
