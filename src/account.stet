@@ -13,6 +13,7 @@ pub fn headline(found: Trend, snapshots: Size) -> Text {
     :slowing => "kept {size} after the warm-up, but is slowing down"
     :recent => "kept {size} after the warm-up, most of it lately"
     :noisy => "kept {size} after the warm-up, with setbacks"
+    :stepped => "rose by {size}, in separate steps"
     :rose_once => "rose once, by {size}"
     :spike => "spiked by {size}"
   }
@@ -31,6 +32,7 @@ pub fn describe(found: Trend, sizes: [Size], names: [Text]) -> List<Text> {
     :slowing => "It gained less in the last third than in the middle one, as a filling cache would."
     :recent => "It hasn't grown at this pace for long enough to call it a leak."
     :noisy => "It goes up and down too much to rule out chance."
+    :stepped => "It's between steps now, as a leaking dict is until it next doubles its table."
     :rose_once => describe_rise(sizes, names)
     :spike => describe_spike(sizes, names)
   }

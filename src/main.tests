@@ -80,7 +80,7 @@ test "the report ranks a slow leak above a cache" {
          app.py:1
          leak.py:2
 
-    == One-time rises and spikes, which aren't leaks ==
+    == One-time rises and spikes, not accused ==
 
     2. cache.py:3 rose once, by 2.0 MiB
        ▁▄██████  0 B to 2.0 MiB

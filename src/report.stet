@@ -13,7 +13,7 @@ pub type Top = Int where it >= 1
 table title(tier: Tier) -> Str {
   :leak     => "Steady leaks"
   :unclear  => "Unclear, and not accused"
-  :one_time => "One-time rises and spikes, which aren't leaks"
+  :one_time => "One-time rises and spikes, not accused"
 }
 
 // `ranked` has every finding. The report shows the first `top` of each tier.

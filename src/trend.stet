@@ -22,13 +22,14 @@ pub table Shape | tier: Tier {
   slowing       | :unclear
   recent        | :unclear
   noisy         | :unclear
+  stepped       | :unclear
   rose_once     | :one_time
   spike         | :one_time
 }
 
 pub data Trend {
   shape: Shape,
-  // What ranks it within its tier: the height of a one-time rise or spike, and otherwise the bytes
+  // What ranks it within its tier: the height of its steps, rise or spike, and otherwise the bytes
   // that it kept after the warm-up.
   bytes: Int,
 }
@@ -54,7 +55,8 @@ pub fn judge(sizes: [Size], min_growth: MinGrowth) -> Trend? {
   growth = sizes[sizes.size - 1] - sizes[0]
   has_ended = not has_repeated or late * 8 <= growth
   if growth >= min_growth and has_ended and largest_fall(sizes) * 4 <= growth {
-    return Trend { shape: :rose_once, bytes: growth }
+    shape: Shape = if may_step_again(floor_gains(sizes), growth) { :stepped } else { :rose_once }
+    return Trend { shape, bytes: growth }
   }
 
   if is_growing and pairs.is_suggestive(settled.size) {
@@ -107,20 +109,36 @@ fn without_largest_jump(gains: [Size]) -> List<Size> {
 // Returns true if the series ends in a longer pause than any that it has resumed from. So a leak
 // that comes in regular bursts hasn't stalled, and a cache that has only just filled has.
 fn has_stalled(gains: [Size]) -> Bool {
-  // An interval is part of a pause if it gained less than a quarter of the average.
-  least_gain = gains.sum().ceil_div(4 * gains.size)
-  var pause = 0, longest_pause = 0, has_begun = false
+  quarter_of_average = gains.sum().ceil_div(4 * gains.size)
+  pauses = Pauses.of(gains, quarter_of_average)
+  pauses.current > pauses.longest
+}
+
+// A leaking dict doubles its table, and so waits twice as long for each step as for the last one.
+// Returns true if there have been three steps, and a fourth of that kind isn't overdue.
+fn may_step_again(gains: [Size], growth: Int) -> Bool {
+  pauses = Pauses.of(gains, growth.ceil_div(32))
+  pauses.ended >= 2 and pauses.current <= pauses.longest * 2 + 2
+}
+
+// A pause is a run of intervals that gain little, after one that gained enough. `longest` is among
+// those that have ended.
+data Pauses { ended: Int = 0, longest: Int = 0, current: Int = 0 }
+
+fn Pauses.of(gains: [Size], enough: Int) -> Pauses {
+  var pauses = Pauses {}, has_begun = false
   for gain in gains {
-    if gain >= least_gain {
-      longest_pause = max(longest_pause, pause)
-      pause = 0
+    if gain >= enough {
+      if pauses.current > 0 { pauses.ended += 1 }
+      pauses.longest = max(pauses.longest, pauses.current)
+      pauses.current = 0
       has_begun = true
     } else if has_begun {
-      pause += 1
+      pauses.current += 1
     }
   }
 
-  pause > longest_pause
+  pauses
 }
 
 // Returns the sizes after the warm-up, with their tallest one-snapshot spike put halfway between

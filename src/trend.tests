@@ -108,3 +108,11 @@ test "among thousands of noisy paths in a long series, none is accused" {
   set_time_limit(120s)
   expect accused_with_noise(each(24, 48), 5000, _ => 0, series: 10_000) == 0
 }
+
+test "a table that keeps doubling isn't dismissed as one-time, until it stops" {
+  doubling = List<Size>
+    .filled_by(40, at => [2, 4, 8, 16].count(step => at >= step))
+    .map(steps => Size(1000 << steps))
+  expect judge(doubling[..28], 10) == Trend { shape: :stepped, bytes: 15_000 }
+  expect shape(doubling) == :rose_once
+}
