@@ -30,6 +30,19 @@ pub type Ledger {
   pub readonly accounts: List<List<Size>> = [],
   pub readonly findings: List<Finding> = [],
 }
+  claim every sizes in @accounts { sizes.size == @totals.size }
+  claim every finding in @findings { finding.sizes.size == @totals.size }
+
+  // No byte is counted twice, and none is lost.
+  claim every at in 0..@totals.size { held(@accounts, at) + blamed(@findings, at) == @totals[at] }
+
+pub spec fn held(accounts: [List<Size>], at: Int) -> Int {
+  accounts.sum(sizes => sizes.get(at) else 0)
+}
+
+pub spec fn blamed(findings: [Finding], at: Int) -> Int {
+  findings.sum(finding => finding.sizes.get(at) else 0)
+}
 
 pub fn Ledger.new(snapshots: Size) -> Ledger { Ledger { totals: List.filled(snapshots, 0) } }
 

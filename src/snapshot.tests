@@ -1,4 +1,4 @@
-import ./loader { Frame }
+import ./loader { Frame, Traceback }
 
 // a.py allocates 10 bytes itself, and calls b.py, which allocates 20 and 30.
 fn with_totals(totals: [(Str, Int)]) -> Figures {
