@@ -34,32 +34,54 @@ pub data Trend {
   bytes: Int,
 }
 
+// A cache: it didn't change at all in the last third of the series.
+pub spec fn has_leveled_off(sizes: [Size]) -> Bool {
+  every at in 0..sizes.size {
+    if at >= sizes.size - 1 - sizes.size / 3 { sizes[at] == sizes[sizes.size - 1] }
+  }
+}
+
+// A spike: it ends as low as it has ever been.
+pub spec fn was_given_back(sizes: [Size]) -> Bool {
+  every size in sizes { size >= sizes[sizes.size - 1] }
+}
+
+// A jump: it rose in only one or two intervals.
+pub spec fn seldom_rose(sizes: [Size]) -> Bool {
+  range_list(0, sizes.size - 1).count(at => rise(sizes, at) > 0) <= 2
+}
+
+pub spec fn rise(sizes: [Size], at: Int) -> Int {
+  if 0 <= at < sizes.size - 1 { sizes[at + 1] - sizes[at] } else { 0 }
+}
+
+pub spec fn is_innocent(sizes: [Size]) -> Bool {
+  has_leveled_off(sizes) or was_given_back(sizes) or seldom_rose(sizes)
+}
+
 // Returns none if nothing stands out, or if there are too few snapshots to tell.
 pub fn judge(sizes: [Size], min_growth: MinGrowth) -> Trend? {
+  claim if sizes.size < 6 { result is none }
+  claim if result is some(found) and is_innocent(sizes) { found.shape.tier != :leak }
+
   if sizes.size < min_snapshots { return none }
 
-  settled = settled_sizes(sizes)
-  gains = without_largest_jump(floor_gains(settled))
-  middle = gains[..gains.size / 2].sum()
-  late = gains[gains.size / 2..].sum()
-  kept = middle + late
-
-  // Two rises can be a single burst that a snapshot happened to cut in half.
-  has_repeated = floor_gains(sizes).count(gain => gain > 0) >= 3
-  is_growing = has_repeated and kept >= min_growth and late * 4 >= middle
-  pairs = if is_growing { Pairs.of(settled) } else { Pairs {} }
-  if is_growing and pairs.is_beyond_chance(settled.size) {
-    return Trend { shape: shape_of_growth(gains, middle, late), bytes: kept }
+  climb = Climb.of(sizes)
+  kept = climb.middle + climb.late
+  is_growing = has_repeated(sizes) and kept >= min_growth and climb.late * 4 >= climb.middle
+  pairs = if is_growing { Pairs.of(climb.sizes) } else { Pairs {} }
+  if is_growing and pairs.is_beyond_chance(climb.sizes.size) {
+    return Trend { shape: climb.shape(), bytes: kept }
   }
 
   growth = sizes[sizes.size - 1] - sizes[0]
-  has_ended = not has_repeated or late * 8 <= growth
+  has_ended = not has_repeated(sizes) or climb.late * 8 <= growth
   if growth >= min_growth and has_ended and largest_fall(sizes) * 4 <= growth {
     shape: Shape = if may_step_again(floor_gains(sizes), growth) { :stepped } else { :rose_once }
     return Trend { shape, bytes: growth }
   }
 
-  if is_growing and pairs.is_suggestive(settled.size) {
+  if is_growing and pairs.is_suggestive(climb.sizes.size) {
     return Trend { shape: :noisy, bytes: kept }
   }
 
@@ -72,19 +94,78 @@ pub fn warm_up(snapshots: Size) -> Int { snapshots - 1 - judged_intervals(snapsh
 
 pub fn judged_intervals(snapshots: Size) -> Int { snapshots / 3 * 2 }
 
-fn shape_of_growth(gains: [Size], middle: Int, late: Int) -> Shape {
-  if has_stalled(gains) { return :stalled }
-  if late * 3 < middle * 2 { return :slowing }
-  if middle * 4 < late { return :recent }
+// What the floor did after the warm-up. `middle` and `late` are its gains in each third.
+data Climb { sizes: List<Size>, gains: List<Size>, middle: Int, late: Int }
+
+fn Climb.of(sizes: [Size]) -> Climb {
+  require sizes.size >= min_snapshots
+
+  claim result.middle >= 0 and result.late >= 0
+  claim if has_leveled_off(sizes) { result.late == 0 }
+
+  settled = settled_sizes(sizes)
+  gains = without_largest_jump(floor_gains(settled))
+  half = gains.size / 2
+  prove if has_leveled_off(sizes) {
+    every at in half..settled.size { settled[at] == sizes[sizes.size - 1] }
+  }
+
+  prove if has_leveled_off(sizes) {
+    every gain in gains[half..] { gain == 0 }
+  }
+
+  Climb { sizes: settled, middle: gains[..half].sum(), late: gains[half..].sum(), gains }
+}
+
+fn Climb.shape(self) -> Shape {
+  if has_stalled(@gains) { return :stalled }
+  if @late * 3 < @middle * 2 { return :slowing }
+  if @middle * 4 < @late { return :recent }
   :steady
+}
+
+// Two rises can be a single burst that a snapshot happened to cut in half, so this asks for three.
+fn has_repeated(sizes: [Size]) -> Bool {
+  require sizes.size > 0
+
+  claim if was_given_back(sizes) or seldom_rose(sizes) { not result }
+
+  var rises = 0
+  for at, gain in floor_gains(sizes) {
+    invariant rises <= range_list(0, at).count(i => rise(sizes, i) > 0)
+    invariant if was_given_back(sizes) { rises == 0 }
+
+    if gain > 0 { rises += 1 }
+  }
+
+  rises >= 3
 }
 
 // Returns how far the floor rose in each interval between two snapshots.
 fn floor_gains(sizes: [Size]) -> List<Size> {
   require sizes.size > 0
 
+  claim result.size == sizes.size - 1
+  claim every at, gain in result {
+    if gain > 0 { sizes[at] < sizes[at + 1] }
+  }
+
+  claim if was_given_back(sizes) {
+    every gain in result { gain == 0 }
+  }
+
   var gains = List<Size>.filled(sizes.size - 1, 0), floor = sizes[sizes.size - 1]
   for at in reverse 0..sizes.size - 1 {
+    invariant gains.size == sizes.size - 1 and floor <= sizes[at]
+    invariant if was_given_back(sizes) { floor == sizes[sizes.size - 1] }
+    invariant if was_given_back(sizes) {
+      every gain in gains { gain == 0 }
+    }
+
+    invariant every i, gain in gains {
+      if gain > 0 { i >= at and sizes[i] < sizes[i + 1] }
+    }
+
     if sizes[at] < floor {
       gains[at] = floor - sizes[at]
       floor = sizes[at]
@@ -97,6 +178,9 @@ fn floor_gains(sizes: [Size]) -> List<Size> {
 // Cuts the largest gain down to the second largest, so that one jump, such as a dict that doubled
 // its table, neither makes a trend nor hides one.
 fn without_largest_jump(gains: [Size]) -> List<Size> {
+  claim result.size == gains.size
+  claim every at, gain in result { gain <= gains[at] }
+
   var largest: Size = 0, second: Size = 0
   for gain in gains {
     second = max(second, min(gain, largest))
@@ -147,10 +231,20 @@ fn Pauses.of(gains: [Size], enough: Int) -> Pauses {
 fn settled_sizes(sizes: [Size]) -> List<Size> {
   require sizes.size >= min_snapshots
 
+  claim result.size == judged_intervals(sizes.size) + 1
+
+  // A size is only changed if the next one is smaller.
+  claim every at in warm_up(sizes.size)..sizes.size {
+    result[at - warm_up(sizes.size)] == sizes[at] or rise(sizes, at) < 0
+  }
+
   start = warm_up(sizes.size)
   var settled = copy sizes[start..]
   var tallest = floor_gains(settled).sum() * 2, peak: Int? = none
   for at in start..sizes.size - 1 {
+    invariant if peak is some(i) { start <= i < sizes.size - 1 and sizes[i] > sizes[i + 1] }
+    invariant tallest >= 0
+
     height = sizes[at] - max(sizes[at - 1], sizes[at + 1])
     if height > tallest {
       tallest = height
