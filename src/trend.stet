@@ -59,10 +59,31 @@ pub spec fn is_innocent(sizes: [Size]) -> Bool {
   has_leveled_off(sizes) or was_given_back(sizes) or seldom_rose(sizes)
 }
 
+// A steady leak: in every interval after the warm-up, it rose by `pace`, or up to half as much
+// again.
+pub spec fn climbs_at(sizes: [Size], pace: Int) -> Bool {
+  sizes.size >= 6 and pace > 0 and every at in sizes.size - 1 - sizes.size / 3 * 2..sizes.size - 1 {
+    is_near(rise(sizes, at), pace)
+  }
+}
+
+pub spec fn is_near(gain: Int, pace: Int) -> Bool { pace <= gain and gain * 2 <= pace * 3 }
+
+pub spec fn is_steady_leak(sizes: [Size], pace: Int, min_growth: Int) -> Bool {
+  climbs_at(sizes, pace) and pace * (sizes.size / 3 * 2) >= min_growth
+}
+
+spec fn are_near(gains: [Size], pace: Int) -> Bool {
+  every gain in gains { is_near(gain, pace) }
+}
+
 // Returns none if nothing stands out, or if there are too few snapshots to tell.
 pub fn judge(sizes: [Size], min_growth: MinGrowth) -> Trend? {
   claim if sizes.size < 6 { result is none }
   claim if result is some(found) and is_innocent(sizes) { found.shape.tier != :leak }
+  claim every pace: Int {
+    if is_steady_leak(sizes, pace, min_growth) { result is some(found) and found.shape == :steady }
+  }
 
   if sizes.size < min_snapshots { return none }
 
@@ -102,6 +123,15 @@ fn Climb.of(sizes: [Size]) -> Climb {
 
   claim result.middle >= 0 and result.late >= 0
   claim if has_leveled_off(sizes) { result.late == 0 }
+  claim result.gains.size == sizes.size / 3 * 2
+  claim every pace: Int {
+    if climbs_at(sizes, pace) {
+      result.sizes.is_sorted()
+        and are_near(result.gains, pace)
+        and is_near(result.middle, pace * (sizes.size / 3))
+        and is_near(result.late, pace * (sizes.size / 3))
+    }
+  }
 
   settled = settled_sizes(sizes)
   gains = without_largest_jump(floor_gains(settled))
@@ -114,7 +144,40 @@ fn Climb.of(sizes: [Size]) -> Climb {
     every gain in gains[half..] { gain == 0 }
   }
 
+  prove every pace: Int {
+    if climbs_at(sizes, pace) { settled == sizes[warm_up(sizes.size)..] }
+  }
+
+  prove every pace: Int {
+    if climbs_at(sizes, pace) {
+      every at in 0..gains.size { is_near(rise(settled, at), pace) }
+    }
+  }
+
+  prove every pace: Int {
+    if climbs_at(sizes, pace) { settled.is_sorted() }
+  }
+
+  prove every pace: Int {
+    if climbs_at(sizes, pace) { are_near(gains, pace) }
+  }
+
+  prove every pace: Int {
+    if are_near(gains, pace) {
+      is_near(gains[..half].sum(), pace * half) and is_near(gains[half..].sum(), pace * half)
+    }
+  } by {
+    sum_is_near(gains[..half], pace)
+    sum_is_near(gains[half..], pace)
+  }
+
   Climb { sizes: settled, middle: gains[..half].sum(), late: gains[half..].sum(), gains }
+}
+
+proof fn sum_is_near(gains: [Size], pace: Int) {
+  claim if are_near(gains, pace) { is_near(gains.sum(), pace * gains.size) }
+
+  if gains.size > 0 { sum_is_near(gains[..gains.size - 1], pace) }
 }
 
 fn Climb.shape(self) -> Shape {
@@ -129,11 +192,19 @@ fn has_repeated(sizes: [Size]) -> Bool {
   require sizes.size > 0
 
   claim if was_given_back(sizes) or seldom_rose(sizes) { not result }
+  claim every pace: Int {
+    if climbs_at(sizes, pace) { result }
+  }
 
   var rises = 0
   for at, gain in floor_gains(sizes) {
     invariant rises <= range_list(0, at).count(i => rise(sizes, i) > 0)
     invariant if was_given_back(sizes) { rises == 0 }
+    invariant every pace: Int {
+      if climbs_at(sizes, pace) { rises >= at - warm_up(sizes.size) }
+    }
+
+    invariant rises >= 0
 
     if gain > 0 { rises += 1 }
   }
@@ -141,9 +212,17 @@ fn has_repeated(sizes: [Size]) -> Bool {
   rises >= 3
 }
 
+spec fn never_falls_from(sizes: [Size], start: Int) -> Bool {
+  every at in start..sizes.size - 1 { rise(sizes, at) >= 0 }
+}
+
 // Returns how far the floor rose in each interval between two snapshots.
 fn floor_gains(sizes: [Size]) -> List<Size> {
   require sizes.size > 0
+
+  claim every at, gain in result {
+    if never_falls_from(sizes, at) { gain == rise(sizes, at) }
+  }
 
   claim result.size == sizes.size - 1
   claim every at, gain in result {
@@ -157,6 +236,11 @@ fn floor_gains(sizes: [Size]) -> List<Size> {
   var gains = List<Size>.filled(sizes.size - 1, 0), floor = sizes[sizes.size - 1]
   for at in reverse 0..sizes.size - 1 {
     invariant gains.size == sizes.size - 1 and floor <= sizes[at]
+    invariant if never_falls_from(sizes, at) { floor == sizes[at] }
+    invariant every i, gain in gains {
+      if i < at { gain == 0 } else if never_falls_from(sizes, i) { gain == rise(sizes, i) }
+    }
+
     invariant if was_given_back(sizes) { floor == sizes[sizes.size - 1] }
     invariant if was_given_back(sizes) {
       every gain in gains { gain == 0 }
@@ -180,9 +264,15 @@ fn floor_gains(sizes: [Size]) -> List<Size> {
 fn without_largest_jump(gains: [Size]) -> List<Size> {
   claim result.size == gains.size
   claim every at, gain in result { gain <= gains[at] }
+  claim every at, gain in result {
+    gains.size < 2 or gain >= min(gains[at], min(gains[0], gains[1]))
+  }
 
   var largest: Size = 0, second: Size = 0
-  for gain in gains {
+  for at, gain in gains {
+    invariant if at >= 1 { largest >= gains[0] }
+    invariant if at >= 2 { second >= min(gains[0], gains[1]) }
+
     second = max(second, min(gain, largest))
     largest = max(largest, gain)
   }
@@ -193,6 +283,10 @@ fn without_largest_jump(gains: [Size]) -> List<Size> {
 // Returns true if the series ends in a longer pause than any that it has resumed from. So a leak
 // that comes in regular bursts hasn't stalled, and a cache that has only just filled has.
 fn has_stalled(gains: [Size]) -> Bool {
+  claim every pace: Int {
+    if are_near(gains, pace) { not result }
+  }
+
   quarter_of_average = gains.sum().ceil_div(4 * gains.size)
   pauses = Pauses.of(gains, quarter_of_average)
   pauses.current > pauses.longest
@@ -210,6 +304,9 @@ fn may_step_again(gains: [Size], growth: Int) -> Bool {
 data Pauses { ended: Int = 0, longest: Int = 0, current: Int = 0 }
 
 fn Pauses.of(gains: [Size], enough: Int) -> Pauses {
+  claim if gains.all(gain => gain >= enough) { result.current == 0 }
+  claim result.longest >= 0
+
   var pauses = Pauses {}, has_begun = false
   for gain in gains {
     if gain >= enough {
@@ -260,6 +357,8 @@ fn settled_sizes(sizes: [Size]) -> List<Size> {
 data Pairs { rising: Int = 0, falling: Int = 0 }
 
 fn Pairs.of(sizes: [Size]) -> Pairs {
+  claim if sizes.is_sorted() { result.falling == 0 }
+
   var pairs = Pairs {}
   for at, size in sizes {
     pairs.rising += sizes[..at].count(earlier => earlier < size)
