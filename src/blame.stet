@@ -2,11 +2,30 @@
 // findings.
 import ./call_tree { FrameId, NodeId }
 import ./history { History }
-import ./ledger { Criteria, Finding, Ledger, Spread }
+import ./ledger { Criteria, Finding, Ledger, Spread, accuses, is_leaking, keeps_findings }
 import ./trend { MinGrowth }
 
 // Returns the leaks, then the unclear findings and then the one-time ones, each largest first.
 pub fn rank(history: History, min_growth: MinGrowth) -> List<Finding> {
+  claim if history.ledger.totals.size < 6 { result.is_empty() }
+
+  // The findings together never hold more of a snapshot than there was.
+  claim every at, total in history.ledger.totals { ledger.blamed(result, at) <= total }
+
+  // A path that leaks steadily is accused by itself, of just its own bytes.
+  claim every account, sizes in history.ledger.accounts {
+    if history.accounts.values().has(account) and is_leaking(sizes, min_growth) {
+      accuses(result, sizes)
+    }
+  }
+
+  // A cache, a spike or a jump comes after every leak, whatever their sizes.
+  claim every i, innocent in result {
+    every j, leak in result {
+      if trend.is_innocent(innocent.sizes) and leak.trend.shape.tier == :leak { j < i }
+    }
+  }
+
   leaks = Criteria { min_growth, leaks_only: true }
   anything = Criteria { min_growth, leaks_only: false }
 
@@ -23,11 +42,40 @@ pub fn rank(history: History, min_growth: MinGrowth) -> List<Finding> {
 }
 
 fn blame_paths(edit books: Ledger, history: History, criteria: Criteria) {
-  for node, account in history.accounts { _ = books.blame(account, :one_path(node), criteria) }
+  claim keeps_findings(old books, books)
+  claim every account, sizes in (old books).accounts {
+    if criteria.leaks_only
+        and history.accounts.values().has(account)
+        and is_leaking(sizes, criteria.min_growth) {
+      accuses(books.findings, sizes)
+    }
+  }
+
+  for node, account in history.accounts {
+    invariant keeps_findings(old books, books) and books.accounts.size == (old books).accounts.size
+    invariant every other, sizes in (old books).accounts {
+      if criteria.leaks_only {
+        books.accounts[other] == sizes or accuses(books.findings, sizes)
+      }
+    }
+
+    invariant every key, other in history.accounts {
+      if criteria.leaks_only
+          and not _rest.has(key)
+          and other < books.accounts.size
+          and is_leaking((old books).accounts[other], criteria.min_growth) {
+        accuses(books.findings, (old books).accounts[other])
+      }
+    }
+
+    _ = books.blame(account, :one_path(node), criteria)
+  }
 }
 
 // Blames a line whose paths leak together, though none does by itself.
 fn blame_lines(edit books: Ledger, history: History, criteria: Criteria) {
+  claim keeps_findings(old books, books)
+
   var by_line = Map<FrameId, List<Pool>>()
   for node, account in history.accounts {
     pool = Pool.of(books, node, account) else continue
@@ -46,6 +94,8 @@ fn blame_lines(edit books: Ledger, history: History, criteria: Criteria) {
 
 // Passes what's left up the tree, and blames the first caller at which it adds up to a leak.
 fn blame_callers(edit books: Ledger, history: History, criteria: Criteria) {
+  claim keeps_findings(old books, books)
+
   var waiting = Map<NodeId, List<Pool>>()
   for node, account in history.accounts {
     if Pool.of(books, node, account) is some(pool) { waiting[node] = [pool] }

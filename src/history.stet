@@ -12,6 +12,7 @@ pub type History {
   // Whether any traceback reached the limit, and so may lack its outer callers.
   pub readonly may_be_cut: Bool = false,
 }
+  claim @ledger.findings.is_empty()
 
 // The same call would have a different path in each snapshot, so they can't be compared.
 pub data DepthChanged { before: Int, now: Int }
@@ -20,6 +21,16 @@ pub fn History.new(snapshots: Size) -> History { History { ledger: Ledger(snapsh
 
 // Adds the snapshot that's at position `at` in the series.
 pub fn History.add(edit self, at: Size, snapshot: Snapshot) {
+  require at < @ledger.totals.size
+
+  claim if succeeds {
+    @ledger.totals == (old @ledger.totals).with_item_at(at, @ledger.totals[at])
+  }
+
+  claim if succeeds {
+    @ledger.totals[at] == (old @ledger.totals)[at] + snapshot.total
+  }
+
   figures = snapshot.figures
   if @depth_limit is some(before) and before != figures.depth_limit {
     fail DepthChanged { before, now: figures.depth_limit }
@@ -29,7 +40,10 @@ pub fn History.add(edit self, at: Size, snapshot: Snapshot) {
   var frame_ids = List<FrameId>()
   for frame in figures.frames { frame_ids.push(@tree.add_frame(frame)) }
 
-  for traceback in figures.tracebacks {
+  for done, traceback in figures.tracebacks {
+    invariant @ledger.totals[at]
+      == (old @ledger.totals)[at] + figures.tracebacks[..done].sum(each => each.bytes)
+
     var node = @tree.root()
     for position in traceback.frames {
       node = @tree.add_call(Call { caller: node, frame: frame_ids[position] })

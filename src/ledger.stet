@@ -16,6 +16,8 @@ pub type Finding {
   pub readonly trend: Trend,
   pub readonly sizes: List<Size>,
 }
+  claim @sizes.size >= 6
+  claim if trend.is_innocent(@sizes) { @trend.shape.tier != :leak }
 
 pub data Criteria { min_growth: MinGrowth, leaks_only: Bool }
 
@@ -42,6 +44,19 @@ pub spec fn held(accounts: [List<Size>], at: Int) -> Int {
 
 pub spec fn blamed(findings: [Finding], at: Int) -> Int {
   findings.sum(finding => finding.sizes.get(at) else 0)
+}
+
+pub spec fn accuses(findings: [Finding], sizes: [Size]) -> Bool {
+  any finding in findings { finding.sizes == sizes and finding.trend.shape.tier == :leak }
+}
+
+pub spec fn is_leaking(sizes: [Size], min_growth: Int) -> Bool {
+  any pace: Int { trend.is_steady_leak(sizes, pace, min_growth) }
+}
+
+pub spec fn keeps_findings(before: Ledger, after: Ledger) -> Bool {
+  before.findings.size <= after.findings.size
+    and every at, finding in before.findings { after.findings[at] == finding }
 }
 
 pub fn Ledger.new(snapshots: Size) -> Ledger { Ledger { totals: List.filled(snapshots, 0) } }
@@ -74,6 +89,15 @@ pub fn Ledger.transfer(edit self, from: Size, to: Size) {
 
 // If the account meets the criteria, empties it into a new finding and returns true.
 pub fn Ledger.blame(edit self, account: Size, place: Place, criteria: Criteria) -> Bool {
+  claim keeps_findings(old self, self)
+  claim @accounts.size == (old @accounts).size
+  claim every other, sizes in old @accounts {
+    @accounts[other] == sizes or (other == account and result)
+  }
+
+  claim if result and criteria.leaks_only { accuses(@findings, (old @accounts)[account]) }
+  claim if is_leaking((old @accounts)[account], criteria.min_growth) { result }
+
   found = criteria.judge(@accounts[account]) else return false
   sizes = replace(edit @accounts[account], List.filled(@totals.size, 0))
   @findings.push(Finding { place, trend: found, sizes })
