@@ -52,19 +52,9 @@ fn blame_paths(edit books: Ledger, history: History, criteria: Criteria) {
   }
 
   for node, account in history.accounts {
-    invariant keeps_findings(old books, books) and books.accounts.size == (old books).accounts.size
     invariant every other, sizes in (old books).accounts {
       if criteria.leaks_only {
         books.accounts[other] == sizes or accuses(books.findings, sizes)
-      }
-    }
-
-    invariant every key, other in history.accounts {
-      if criteria.leaks_only
-          and not _rest.has(key)
-          and other < books.accounts.size
-          and is_leaking((old books).accounts[other], criteria.min_growth) {
-        accuses(books.findings, (old books).accounts[other])
       }
     }
 

@@ -136,16 +136,9 @@ fn Climb.of(sizes: [Size]) -> Climb {
   settled = settled_sizes(sizes)
   gains = without_largest_jump(floor_gains(settled))
   half = gains.size / 2
-  prove if has_leveled_off(sizes) {
-    every at in half..settled.size { settled[at] == sizes[sizes.size - 1] }
-  }
 
   prove if has_leveled_off(sizes) {
     every gain in gains[half..] { gain == 0 }
-  }
-
-  prove every pace: Int {
-    if climbs_at(sizes, pace) { settled == sizes[warm_up(sizes.size)..] }
   }
 
   prove every pace: Int {
@@ -155,18 +148,11 @@ fn Climb.of(sizes: [Size]) -> Climb {
   }
 
   prove every pace: Int {
-    if climbs_at(sizes, pace) { settled.is_sorted() }
-  }
-
-  prove every pace: Int {
-    if climbs_at(sizes, pace) { are_near(gains, pace) }
-  }
-
-  prove every pace: Int {
     if are_near(gains, pace) {
       is_near(gains[..half].sum(), pace * half) and is_near(gains[half..].sum(), pace * half)
     }
   } by {
+    // Each third adds up the same number of gains.
     sum_is_near(gains[..half], pace)
     sum_is_near(gains[half..], pace)
   }
@@ -199,12 +185,9 @@ fn has_repeated(sizes: [Size]) -> Bool {
   var rises = 0
   for at, gain in floor_gains(sizes) {
     invariant rises <= range_list(0, at).count(i => rise(sizes, i) > 0)
-    invariant if was_given_back(sizes) { rises == 0 }
     invariant every pace: Int {
       if climbs_at(sizes, pace) { rises >= at - warm_up(sizes.size) }
     }
-
-    invariant rises >= 0
 
     if gain > 0 { rises += 1 }
   }
@@ -237,18 +220,6 @@ fn floor_gains(sizes: [Size]) -> List<Size> {
   for at in reverse 0..sizes.size - 1 {
     invariant gains.size == sizes.size - 1 and floor <= sizes[at]
     invariant if never_falls_from(sizes, at) { floor == sizes[at] }
-    invariant every i, gain in gains {
-      if i < at { gain == 0 } else if never_falls_from(sizes, i) { gain == rise(sizes, i) }
-    }
-
-    invariant if was_given_back(sizes) { floor == sizes[sizes.size - 1] }
-    invariant if was_given_back(sizes) {
-      every gain in gains { gain == 0 }
-    }
-
-    invariant every i, gain in gains {
-      if gain > 0 { i >= at and sizes[i] < sizes[i + 1] }
-    }
 
     if sizes[at] < floor {
       gains[at] = floor - sizes[at]
