@@ -104,8 +104,9 @@ fn blame_callers(edit books: Ledger, history: History, criteria: Criteria) {
   }
 }
 
-// An account that holds the bytes of one or more paths.
-data Pool { account: Size, spread: Spread, busiest_growth: Int }
+// An account that holds the bytes of one or more paths. The busiest is the one that kept the most
+// without counting a single jump, so that it isn't a cache, and then the one that grew the most.
+data Pool { account: Size, spread: Spread, busiest_growth: (Int, Int) }
 
 // Returns none if the path doesn't change after the warm-up, and so can be no part of a leak.
 fn Pool.of(books: Ledger, node: NodeId, account: Size) -> Pool? {
@@ -114,7 +115,7 @@ fn Pool.of(books: Ledger, node: NodeId, account: Size) -> Pool? {
   sizes = books.accounts[account][trend.warm_up(books.totals.size)..]
   if sizes.all(size => size == sizes[0]) { return none }
 
-  growth = sizes[sizes.size - 1] - sizes[0]
+  growth = (trend.kept(books.accounts[account]), sizes[sizes.size - 1] - sizes[0])
   Pool { account, spread: Spread { paths: 1, busiest: node }, busiest_growth: growth }
 }
 

@@ -115,3 +115,11 @@ test "a finding never holds more than its place does" (paths: List<Growth>, min_
     expect finding.sizes[7] <= held.sum(path => path.size(7))
   }
 }
+
+test "a cache that shares a leaking line isn't shown as the busiest path" {
+  expect findings(at => [
+    ("main a helper", at * 70),
+    ("main b helper", at * 80),
+    ("main cache helper", if at > 5 { 900_000 } else { 0 }),
+  ])[0].ends_with("like main b helper")
+}

@@ -8,7 +8,7 @@ pub type Place =
   | shared_line(Spread)      // Several paths end in the same line.
   | beneath(NodeId, Spread)  // Several paths have this caller in common.
 
-// How many paths a finding covers, and which of them grew the most.
+// How many paths a finding covers, and which of them did most to make it grow.
 pub data Spread { paths: Int, busiest: NodeId }
 
 pub type Finding {

@@ -143,10 +143,8 @@ fn details(finding: Finding, history: History, names: [Text]) -> List<Text> {
 
   (heading, node) = match finding.place {
     :one_path(node) => ("Call path, outermost first:", node)
-    :shared_line(spread) | :beneath(_, spread) => (
-      "It's the sum of {spread.paths} call paths. The one that grew most, outermost first:",
-      spread.busiest,
-    )
+    :shared_line(spread) | :beneath(_, spread) =>
+      ("It's the sum of {spread.paths} call paths. The busiest, outermost first:", spread.busiest)
   }
 
   lines

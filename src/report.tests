@@ -25,9 +25,7 @@ test "each tier is cut to the top few, and ranks count the ones that aren't show
 test "a spread leak names its caller, and shows its busiest path" {
   text = report(9, at => [("main a", at * 90), ("main b", at * 110)])
   expect text.contains("1. Code beneath main:1 leaks about 200 B per snapshot\n")
-  expect text.ends_with(
-    "2 call paths. The one that grew most, outermost first:\n     main:1\n     b:1\n"
-  )
+  expect text.ends_with("2 call paths. The busiest, outermost first:\n     main:1\n     b:1\n")
   expect report(9, at => [("a", at * 90), ("b", at * 110)]).contains("no caller in common leaks")
   expect report(9, at => [("a x", at * 90), ("b x", at * 110)]).contains("1. x:1 leaks")
 }

@@ -88,11 +88,10 @@ pub fn judge(sizes: [Size], min_growth: MinGrowth) -> Trend? {
   if sizes.size < min_snapshots { return none }
 
   climb = Climb.of(sizes)
-  kept = climb.middle + climb.late
-  is_growing = has_repeated(sizes) and kept >= min_growth and climb.late * 4 >= climb.middle
+  is_growing = has_repeated(sizes) and climb.kept() >= min_growth and climb.late * 4 >= climb.middle
   pairs = if is_growing { Pairs.of(climb.sizes) } else { Pairs {} }
   if is_growing and pairs.is_beyond_chance(climb.sizes.size) {
-    return Trend { shape: climb.shape(), bytes: kept }
+    return Trend { shape: climb.shape(), bytes: climb.kept() }
   }
 
   growth = sizes[sizes.size - 1] - sizes[0]
@@ -103,11 +102,18 @@ pub fn judge(sizes: [Size], min_growth: MinGrowth) -> Trend? {
   }
 
   if is_growing and pairs.is_suggestive(climb.sizes.size) {
-    return Trend { shape: :noisy, bytes: kept }
+    return Trend { shape: :noisy, bytes: climb.kept() }
   }
 
   height = spike_height(sizes)
   if height >= min_growth { Trend { shape: :spike, bytes: height } } else { none }
+}
+
+// Returns the bytes that the series kept after the warm-up, whether or not they make a trend.
+pub fn kept(sizes: [Size]) -> Int {
+  require sizes.size >= min_snapshots
+
+  Climb.of(sizes).kept()
 }
 
 // Returns how many snapshots come before the two thirds that are judged.
@@ -165,6 +171,8 @@ proof fn sum_is_near(gains: [Size], pace: Int) {
 
   if gains.size > 0 { sum_is_near(gains[..gains.size - 1], pace) }
 }
+
+fn Climb.kept(self) -> Int { @middle + @late }
 
 fn Climb.shape(self) -> Shape {
   if has_stalled(@gains) { return :stalled }
