@@ -10,6 +10,13 @@ def as_utf8(file_name):
     return file_name.encode("utf-8", "backslashreplace").decode("utf-8")
 
 
+def path_bytes(path):
+    """Stet holds each undecodable byte of a path as U+10FE00 plus that byte."""
+    return b"".join(
+        bytes([ord(char) - 0x10FE00]) if "\U0010fe80" <= char <= "\U0010feff" else char.encode() for char in path
+    )
+
+
 def as_int(number):
     """A damaged pickle can hold any value, and one that isn't an Int would be a panic in Stet."""
     if type(number) is not int or number.bit_length() > 63:
@@ -18,7 +25,7 @@ def as_int(number):
 
 
 def load(folder, name):
-    snapshot = tracemalloc.Snapshot.load(os.path.join(folder, name))
+    snapshot = tracemalloc.Snapshot.load(path_bytes(os.path.join(folder, name)))
     if not isinstance(snapshot, tracemalloc.Snapshot):
         raise TypeError(f"it holds a pickled {type(snapshot).__name__}")
 

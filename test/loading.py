@@ -40,4 +40,9 @@ expect_refusal("fraction", pickled(1.5), "can't be loaded")
 result = run(folder_of("odd", [pickled(5000 * n, "caf\udce9\x1b[2J.py") for n in range(6)]))
 assert result.returncode == 0 and "1. caf\\udce9\ufffd[2J.py:7 leaks" in result.stdout, result
 
+os.rename("odd/5.snap", b"odd/5\xe9.snap")
+os.rename("odd", b"odd\xe9")
+result = run(b"odd\xe9")
+assert result.returncode == 0 and result.stdout.startswith("6 snapshots"), result
+
 assert "unpickles" in run("--help").stdout
