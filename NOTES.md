@@ -28,6 +28,8 @@
 - Growth is unclear if it has just paused, is slowing, began late, is noisy, or comes in a few
   separate steps. So a dict that leaks nothing but its own table is unclear, and not accused.
 - Several paths are only ever blamed together for a steady leak. Such a finding shows the busiest.
+  If a cache allocates on the same path or line as a leak, its bytes may be in that finding's chart,
+  though a single jump doesn't count toward the pace.
 - Memory that goes up and down repeatedly without a trend is counted under "everywhere else".
 - A chart runs from the series' smallest size to its largest, and not from zero. It has at most 48
   columns, each showing the largest size that it covers.

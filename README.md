@@ -67,6 +67,6 @@ left adds up to a leak. Bytes that have been blamed aren't passed on.
 ## What's only tested
 The Python side, the order of the files, which path each traceback is filed under, which line or
 caller a spread leak is blamed on, the order within each kind, and the report's text and charts. So
-is every series that's noisier than those above. In simulations, pure noise or a full cache with noise
-passed for a leak 1 or 2 times in 100 with 6 to 8 snapshots, and at most 3 times in 1,000 with more.
-test/planted.py checks real snapshots of the planted leaks.
+is every series that's noisier than those above. In simulations, pure noise, or a noisy cache that was
+full before the last third, passed for a leak under 3 times in 100 with 6 to 8 snapshots, and at most
+3 times in 1,000 with more. test/planted.py checks real snapshots of the planted leaks.
