@@ -3,6 +3,7 @@ import glue
 import grants
 import system { FakeDisk, FakeEnv, FakeLog, FakeStdout }
 import ./loader { Figures, FileTotal, Frame, Traceback }
+import ./planted { snapshot_of }
 
 shared type FakeLoader { snapshots: Map<Text, Figures> = Map() }
 
@@ -132,4 +133,302 @@ test "snapshots with different traceback limits aren't compared" {
   save("1.snap", figures(10, 20))
   save("2.snap", Figures { ..figures(10, 20), depth_limit: 2 })
   expect leakrank("snaps") == 1 and complaint().contains("2.snap has a traceback limit of 2")
+}
+
+// Returns the report on snapshots 1 to 12. `paths_at` is given 0 for the first.
+fn report_on(paths_at: fn(Int) -> List<(Text, Int)>) -> Text {
+  for at in 0..12 {
+    paths = paths_at(at)
+    save("{at + 1}.snap", snapshot_of(paths.map(((path, bytes)) => (path[..], bytes))).figures)
+  }
+
+  expect leakrank("snaps") == 0
+  Stdout.out.utf8() else panic("the report is text")
+}
+
+fn decoder_path(caller: Int) -> Text { "main.py:1 app.py:{caller} decoder.py:353" }
+
+// The size of something that's loaded once, and is first seen in the snapshot with that number.
+fn loaded(at: Int, number: Int, bytes: Int) -> Int {
+  if at + 1 >= number { bytes } else { 0 }
+}
+
+test "tables that load in turn through one line are unclear, and rank below a slow leak" {
+  text = report_on(at => [
+    ("main.py:1 app.py:9", at * 500),
+    (decoder_path(21), loaded(at, 5, 8 << 20)),
+    (decoder_path(22), loaded(at, 7, 11 << 20)),
+    (decoder_path(23), loaded(at, 9, 9 << 20)),
+    (decoder_path(24), loaded(at, 11, 10 << 20)),
+  ])
+
+  expect text == """
+    12 snapshots, from 1.snap to 12.snap, by name.
+    In each, the sizes by traceback add up to the totals by file.
+
+    All traced memory  ▁▁▁▁▂▂▅▅▆▆██  0 B to 38.0 MiB
+      on leaking paths   +5.4 KiB
+      on unclear paths   +38.0 MiB
+      on one-time paths  +0 B
+      everywhere else    +0 B
+
+    == Steady leaks ==
+
+    1. app.py:9 leaks about 500 B per snapshot
+       ▁▁▂▃▃▄▅▆▆▇██  0 B to 5.4 KiB
+       It rose in 11 of 11 intervals, and never fell.
+       What it never gave back kept climbing after the warm-up, and hasn't leveled off.
+       Call path, outermost first:
+         main.py:1
+         app.py:9
+
+    == Unclear, and not accused ==
+
+    2. decoder.py:353 rose by 38.0 MiB, on paths that each filled once
+       ▁▁▁▁▂▂▄▄▆▆██  0 B to 38.0 MiB
+       It rose in 4 of 11 intervals, and never fell.
+       No path in it keeps growing, so it may be caches that filled in turn.
+       It's the sum of 4 call paths. The busiest, outermost first:
+         main.py:1
+         app.py:22
+         decoder.py:353
+
+    """
+}
+
+test "small imports that come in turn beneath one caller are unclear" {
+  text = report_on(at => List.filled_by(8, n => {
+    ("main.py:1 app.py:30 module{n}.py:1", loaded(at, 5 + n, if n == 2 { 640 } else { 600 }))
+  }))
+
+  expect text == """
+    12 snapshots, from 1.snap to 12.snap, by name.
+    In each, the sizes by traceback add up to the totals by file.
+
+    All traced memory  ▁▁▁▁▁▂▄▅▆▇██  0 B to 4.7 KiB
+      on leaking paths   +0 B
+      on unclear paths   +4.7 KiB
+      on one-time paths  +0 B
+      everywhere else    +0 B
+
+    No steady leak was found.
+
+    == Unclear, and not accused ==
+
+    1. Code beneath app.py:30 rose by 4.7 KiB, on paths that each filled once
+       ▁▁▁▁▁▂▄▅▆▇██  0 B to 4.7 KiB
+       It rose in 8 of 11 intervals, and never fell.
+       No path in it keeps growing, so it may be caches that filled in turn.
+       It's the sum of 8 call paths. The busiest, outermost first:
+         main.py:1
+         app.py:30
+         module2.py:1
+
+    """
+}
+
+test "a leaking line is judged without the table that it also loads" {
+  text = report_on(at => [
+    (decoder_path(21), at * 70),
+    (decoder_path(22), at * 80),
+    (decoder_path(23), loaded(at, 7, 9 << 20)),
+  ])
+
+  expect text == """
+    12 snapshots, from 1.snap to 12.snap, by name.
+    In each, the sizes by traceback add up to the totals by file.
+
+    All traced memory  ▁▁▁▁▁▁██████  0 B to 9.0 MiB
+      on leaking paths   +1.6 KiB
+      on unclear paths   +0 B
+      on one-time paths  +9.0 MiB
+      everywhere else    +0 B
+
+    == Steady leaks ==
+
+    1. decoder.py:353 leaks about 150 B per snapshot
+       ▁▁▂▃▃▄▅▆▆▇██  0 B to 1.6 KiB
+       It rose in 11 of 11 intervals, and never fell.
+       What it never gave back kept climbing after the warm-up, and hasn't leveled off.
+       It's the sum of 2 call paths. The busiest, outermost first:
+         main.py:1
+         app.py:22
+         decoder.py:353
+
+    == One-time rises and spikes, not accused ==
+
+    2. decoder.py:353 rose once, by 9.0 MiB
+       ▁▁▁▁▁▁██████  0 B to 9.0 MiB
+       It rose in 1 of 11 intervals, and never fell.
+       It was within a tenth of that by 7.snap, and then leveled off.
+       Call path, outermost first:
+         main.py:1
+         app.py:23
+         decoder.py:353
+
+    """
+}
+
+test "one line can have both a leak and tables that load in turn" {
+  text = report_on(at => [
+    ("main.py:1 app.py:9", at * 500),
+    (decoder_path(21), at * 70),
+    (decoder_path(22), at * 80),
+    (decoder_path(23), loaded(at, 5, 8 << 20)),
+    (decoder_path(24), loaded(at, 7, 11 << 20)),
+    (decoder_path(25), loaded(at, 9, 9 << 20)),
+    (decoder_path(26), loaded(at, 11, 10 << 20)),
+  ])
+
+  expect text == """
+    12 snapshots, from 1.snap to 12.snap, by name.
+    In each, the sizes by traceback add up to the totals by file.
+
+    All traced memory  ▁▁▁▁▂▂▅▅▆▆██  0 B to 38.0 MiB
+      on leaking paths   +7.0 KiB
+      on unclear paths   +38.0 MiB
+      on one-time paths  +0 B
+      everywhere else    +0 B
+
+    == Steady leaks ==
+
+    1. app.py:9 leaks about 500 B per snapshot
+       ▁▁▂▃▃▄▅▆▆▇██  0 B to 5.4 KiB
+       It rose in 11 of 11 intervals, and never fell.
+       What it never gave back kept climbing after the warm-up, and hasn't leveled off.
+       Call path, outermost first:
+         main.py:1
+         app.py:9
+
+    2. decoder.py:353 leaks about 150 B per snapshot
+       ▁▁▂▃▃▄▅▆▆▇██  0 B to 1.6 KiB
+       It rose in 11 of 11 intervals, and never fell.
+       What it never gave back kept climbing after the warm-up, and hasn't leveled off.
+       It's the sum of 2 call paths. The busiest, outermost first:
+         main.py:1
+         app.py:22
+         decoder.py:353
+
+    == Unclear, and not accused ==
+
+    3. decoder.py:353 rose by 38.0 MiB, on paths that each filled once
+       ▁▁▁▁▂▂▄▄▆▆██  0 B to 38.0 MiB
+       It rose in 4 of 11 intervals, and never fell.
+       No path in it keeps growing, so it may be caches that filled in turn.
+       It's the sum of 4 call paths. The busiest, outermost first:
+         main.py:1
+         app.py:24
+         decoder.py:353
+
+    """
+}
+
+test "a path that leaks by itself in bursts is accused" {
+  text = report_on(at => [
+    ("main.py:1 app.py:9", at * 500),
+    (decoder_path(21), max(at / 2 - 1, 0) << 20),
+  ])
+
+  expect text == """
+    12 snapshots, from 1.snap to 12.snap, by name.
+    In each, the sizes by traceback add up to the totals by file.
+
+    All traced memory  ▁▁▁▁▃▃▅▅▆▇██  0 B to 4.0 MiB
+      on leaking paths   +4.0 MiB
+      on unclear paths   +0 B
+      on one-time paths  +0 B
+      everywhere else    +0 B
+
+    == Steady leaks ==
+
+    1. decoder.py:353 leaks about 512.0 KiB per snapshot
+       ▁▁▁▁▂▂▄▄▆▆██  0 B to 4.0 MiB
+       It rose in 4 of 11 intervals, and never fell.
+       What it never gave back kept climbing after the warm-up, and hasn't leveled off.
+       Call path, outermost first:
+         main.py:1
+         app.py:21
+         decoder.py:353
+
+    2. app.py:9 leaks about 500 B per snapshot
+       ▁▁▂▃▃▄▅▆▆▇██  0 B to 5.4 KiB
+       It rose in 11 of 11 intervals, and never fell.
+       What it never gave back kept climbing after the warm-up, and hasn't leveled off.
+       Call path, outermost first:
+         main.py:1
+         app.py:9
+
+    """
+}
+
+test "tables that don't climb together are listed alone" {
+  text = report_on(at => [
+    ("main.py:1 app.py:9", at * 500),
+    (decoder_path(21), loaded(at, 5, 8 << 20)),
+    (decoder_path(22), loaded(at, 9, 11 << 20)),
+  ])
+
+  expect text == """
+    12 snapshots, from 1.snap to 12.snap, by name.
+    In each, the sizes by traceback add up to the totals by file.
+
+    All traced memory  ▁▁▁▁▄▄▄▄████  0 B to 19.0 MiB
+      on leaking paths   +5.4 KiB
+      on unclear paths   +0 B
+      on one-time paths  +19.0 MiB
+      everywhere else    +0 B
+
+    == Steady leaks ==
+
+    1. app.py:9 leaks about 500 B per snapshot
+       ▁▁▂▃▃▄▅▆▆▇██  0 B to 5.4 KiB
+       It rose in 11 of 11 intervals, and never fell.
+       What it never gave back kept climbing after the warm-up, and hasn't leveled off.
+       Call path, outermost first:
+         main.py:1
+         app.py:9
+
+    == One-time rises and spikes, not accused ==
+
+    2. decoder.py:353 rose once, by 11.0 MiB
+       ▁▁▁▁▁▁▁▁████  0 B to 11.0 MiB
+       It rose in 1 of 11 intervals, and never fell.
+       It was within a tenth of that by 9.snap, and then leveled off.
+       Call path, outermost first:
+         main.py:1
+         app.py:22
+         decoder.py:353
+
+    3. decoder.py:353 rose once, by 8.0 MiB
+       ▁▁▁▁████████  0 B to 8.0 MiB
+       It rose in 1 of 11 intervals, and never fell.
+       It was within a tenth of that by 5.snap, and then leveled off.
+       Call path, outermost first:
+         main.py:1
+         app.py:21
+         decoder.py:353
+
+    """
+}
+
+test "bytes that only move between a line's paths aren't a leak" {
+  text = report_on(at => [
+    (decoder_path(21), at * 70),
+    (decoder_path(22), at * 80),
+    (decoder_path(23), 1650 - at * 150),
+  ])
+
+  expect text == """
+    12 snapshots, from 1.snap to 12.snap, by name.
+    In each, the sizes by traceback add up to the totals by file.
+
+    All traced memory  ▁▁▁▁▁▁▁▁▁▁▁▁  1.6 KiB to 1.6 KiB
+      on leaking paths   +0 B
+      on unclear paths   +0 B
+      on one-time paths  +0 B
+      everywhere else    +0 B
+
+    No steady leak was found.
+
+    """
 }
