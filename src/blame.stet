@@ -12,6 +12,11 @@ pub fn rank(history: History, min_growth: MinGrowth) -> List<Finding> {
   // The findings together never hold more of a snapshot than there was.
   claim every at, total in history.ledger.totals { ledger.blamed(result, at) <= total }
 
+  // Caches that each filled once add nothing to what can be accused, wherever they are.
+  claim every at in 0..history.ledger.totals.size {
+    ledger.accused(result, at) <= ledger.held_outside_caches(history.ledger.accounts, at)
+  }
+
   // A path that leaks steadily is accused by itself, of just its own bytes.
   claim every account, sizes in history.ledger.accounts {
     if history.accounts.values().has(account) and is_leaking(sizes, min_growth) {

@@ -123,3 +123,62 @@ test "a cache that shares a leaking line isn't shown as the busiest path" {
     ("main cache helper", if at > 5 { 900_000 } else { 0 }),
   ])[0].ends_with("like main b helper")
 }
+
+type Position = Int where 1 <= it <= 11
+
+// The ways to fill once in 12 snapshots. The last third begins at position 7.
+type Filling =
+  | jump(Position)
+  | two_jumps(Position, Position)
+  | ramp(full: Position)      // It's level for the last third.
+  | wobbling(full: Position)  // It's never quite level, but by itself it "rose once".
+
+data Cache { caller: Name?, line: Name, filling: Filling, scale: Scale, start: u8 }
+
+// On either side of what's large enough to list alone.
+table Scale | bytes: Int {
+  small     | 400
+  large     | 5000
+  huge      | 1 << 40
+}
+
+fn Cache.size(self, at: Int) -> Int {
+  step = @scale.bytes
+  @start + match @filling {
+    :jump(when) => if at >= when { step } else { 0 }
+    :two_jumps(first, second) => [first, second].count(when => at >= when) * step
+    :ramp(full) => min(at, min(full, 7)) * step
+    :wobbling(full) => min(at, min(full, 7)) * (step + 1000) + at
+  }
+}
+
+// A path that leaks at a pace, with some noise. The pace may be too slow to list it alone.
+data Drip { caller: Name?, line: Name, pace: u8, noise: [Bool; 12] }
+
+fn Drip.size(self, at: Int) -> Int {
+  at * @pace + if @noise[at] { 20 } else { 0 }
+}
+
+test "caches that each fill once change no accusation, and rank below them all" (
+  drips: List<Drip>,
+  caches: List<Cache>,
+) {
+  // The numbers keep the paths apart, though they share callers and lines.
+  ranked = [0, caches.size].map(count => findings(at => {
+    var paths: List<(Text, Int)> = [("main slow_leak", at * 125)]
+    for n, drip in drips {
+      paths.push(("main {drip.caller?.name else ""} drip{n} {drip.line.name}", drip.size(at)))
+    }
+
+    for n, cache in caches[..count] {
+      paths.push(("main {cache.caller?.name else ""} cache{n} {cache.line.name}", cache.size(at)))
+    }
+
+    paths
+  }))
+
+  leaks = ranked[0].filter(line => line.starts_with("steady"))
+  expect leaks.has("steady 1000: main slow_leak")
+  expect ranked[1].first_items(leaks.size) == leaks
+  expect ranked[1].count(line => line.starts_with("steady")) == leaks.size
+}

@@ -59,6 +59,13 @@ pub spec fn is_innocent(sizes: [Size]) -> Bool {
   has_leveled_off(sizes) or was_given_back(sizes) or seldom_rose(sizes)
 }
 
+// A cache that filled once: it ends higher than it began, but has leveled off or only jumped.
+pub spec fn filled_once(sizes: [Size]) -> Bool {
+  sizes.size > 0
+    and sizes[sizes.size - 1] > sizes[0]
+    and (has_leveled_off(sizes) or seldom_rose(sizes))
+}
+
 // A steady leak: in every interval after the warm-up, it rose by `pace`, or up to half as much
 // again.
 pub spec fn climbs_at(sizes: [Size], pace: Int) -> Bool {
