@@ -14,6 +14,7 @@ pub fn headline(found: Trend, snapshots: Size) -> Text {
     :recent => "kept {size} after the warm-up, most of it lately"
     :noisy => "kept {size} after the warm-up, with setbacks"
     :stepped => "rose by {size}, in separate steps"
+    :filled_in_turn => "rose by {size}, on paths that each filled once"
     :rose_once => "rose once, by {size}"
     :spike => "spiked by {size}"
   }
@@ -33,6 +34,7 @@ pub fn describe(found: Trend, sizes: [Size], names: [Text]) -> List<Text> {
     :recent => "It hasn't grown at this pace for long enough to call it a leak."
     :noisy => "It goes up and down too much to rule out chance."
     :stepped => "It's between steps now, as a leaking dict is until it next doubles its table."
+    :filled_in_turn => "No path in it keeps growing, so it may be caches that filled in turn."
     :rose_once => describe_rise(sizes, names)
     :spike => describe_spike(sizes, names)
   }

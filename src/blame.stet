@@ -2,7 +2,9 @@
 // findings.
 import ./call_tree { FrameId, NodeId }
 import ./history { History }
-import ./ledger { Criteria, Finding, Ledger, Spread, accuses, is_leaking, keeps_findings }
+import ./ledger {
+  Criteria, Finding, Ledger, Spread, accuses, is_leaking, keeps_findings, spares_filled,
+}
 import ./trend { MinGrowth }
 
 // Returns the leaks, then the unclear findings and then the one-time ones, each largest first.
@@ -31,26 +33,41 @@ pub fn rank(history: History, min_growth: MinGrowth) -> List<Finding> {
     }
   }
 
+  // So does everything else that isn't accused, such as a sum of caches.
+  claim every i, finding in result {
+    if finding.trend.shape.tier == :leak {
+      result[..i].all(above => above.trend.shape.tier == :leak)
+    }
+  }
+
   leaks = Criteria { min_growth, leaks_only: true }
   anything = Criteria { min_growth, leaks_only: false }
 
-  // Each pass sees only the bytes that the earlier ones left. Rare calls to one leaking line each
-  // look like a one-time rise, so lines are tried before those are set aside. Callers come after,
-  // or unrelated caches that fill in turn would add up to a leak in main.
+  // Each pass sees only the bytes that the earlier ones left. Lines are tried before single paths
+  // are listed, so that a line's paths can make one finding. Callers come after, and so only gather
+  // what wasn't worth listing alone.
   var books = copy history.ledger
+  books.mark_filled(min_growth)
   blame_paths(edit books, history, leaks)
   blame_lines(edit books, history, leaks)
   blame_paths(edit books, history, anything)
-  blame_callers(edit books, history, leaks)
+  blame_callers(edit books, history, leaks, filled: false)
+  blame_callers(edit books, history, leaks, filled: true)
+
+  prove every at in 0..history.ledger.totals.size {
+    ledger.accused(books.findings, at) <= ledger.held_outside_caches(history.ledger.accounts, at)
+  }
 
   books.findings.sorted_by(finding => (Int(finding.trend.shape.tier), -finding.trend.bytes))
 }
 
 fn blame_paths(edit books: Ledger, history: History, criteria: Criteria) {
   claim keeps_findings(old books, books)
+  claim spares_filled(old books, books)
   claim every account, sizes in (old books).accounts {
     if criteria.leaks_only
         and history.accounts.values().has(account)
+        and not books.filled.has(account)
         and is_leaking(sizes, criteria.min_growth) {
       accuses(books.findings, sizes)
     }
@@ -58,7 +75,7 @@ fn blame_paths(edit books: Ledger, history: History, criteria: Criteria) {
 
   for node, account in history.accounts {
     invariant every other, sizes in (old books).accounts {
-      if criteria.leaks_only {
+      if criteria.leaks_only and not books.filled.has(other) {
         books.accounts[other] == sizes or accuses(books.findings, sizes)
       }
     }
@@ -67,18 +84,24 @@ fn blame_paths(edit books: Ledger, history: History, criteria: Criteria) {
   }
 }
 
-// Blames a line whose paths leak together, though none does by itself.
+// Blames a line whose paths leak together, though none does by itself. Its filled paths are summed
+// apart from the others.
 fn blame_lines(edit books: Ledger, history: History, criteria: Criteria) {
   claim keeps_findings(old books, books)
+  claim spares_filled(old books, books)
 
-  var by_line = Map<FrameId, List<Pool>>()
+  var by_line = Map<(FrameId, Bool), List<Pool>>()
   for node, account in history.accounts {
+    invariant every line, pools in by_line { are_all(pools, books.filled, line.1) }
+
     pool = Pool.of(books, node, account) else continue
     call = history.tree.nodes[node].call else panic("no traceback is empty")
-    by_line.get_or_insert(call.frame, []).push(pool)
+    by_line.get_or_insert((call.frame, books.filled.has(account)), []).push(pool)
   }
 
   for _, pools in by_line {
+    invariant spares_filled(old books, books)
+
     if pools.size == 1 { continue }
     if criteria.judge(books.pooled(pools.map(pool => pool.account))) is none { continue }
 
@@ -87,16 +110,24 @@ fn blame_lines(edit books: Ledger, history: History, criteria: Criteria) {
   }
 }
 
-// Passes what's left up the tree, and blames the first caller at which it adds up to a leak.
-fn blame_callers(edit books: Ledger, history: History, criteria: Criteria) {
+// Passes what's left up the tree, and blames the first caller at which it adds up to a leak. It
+// takes either the filled paths or the others.
+fn blame_callers(edit books: Ledger, history: History, criteria: Criteria, filled: Bool) {
   claim keeps_findings(old books, books)
+  claim spares_filled(old books, books)
 
   var waiting = Map<NodeId, List<Pool>>()
   for node, account in history.accounts {
+    invariant every _, pools in waiting { are_all(pools, books.filled, filled) }
+
+    if books.filled.has(account) != filled { continue }
     if Pool.of(books, node, account) is some(pool) { waiting[node] = [pool] }
   }
 
   for node: NodeId, entry in reverse history.tree.nodes {
+    invariant every _, pools in waiting { are_all(pools, books.filled, filled) }
+    invariant spares_filled(old books, books)
+
     pools = waiting.swap_remove(node) else continue
     merged = merge(edit books, pools)
 
@@ -110,7 +141,7 @@ fn blame_callers(edit books: Ledger, history: History, criteria: Criteria) {
 }
 
 // An account that holds the bytes of one or more paths. The busiest is the one that kept the most
-// without counting a single jump, so that it isn't a cache, and then the one that grew the most.
+// without counting a single jump, and then the one that grew the most.
 data Pool { account: Size, spread: Spread, busiest_growth: (Int, Int) }
 
 // Returns none if the path doesn't change after the warm-up, and so can be no part of a leak.
@@ -124,8 +155,17 @@ fn Pool.of(books: Ledger, node: NodeId, account: Size) -> Pool? {
   Pool { account, spread: Spread { paths: 1, busiest: node }, busiest_growth: growth }
 }
 
+spec fn are_all(pools: [Pool], marked: Set<Size>, filled: Bool) -> Bool {
+  every pool in pools { marked.has(pool.account) == filled }
+}
+
 // Moves all the pools' bytes into one of their accounts.
 fn merge(edit books: Ledger, pools: [Pool]) -> Pool {
+  proved require any filled: Bool { are_all(pools, books.filled, filled) }
+
+  claim spares_filled(old books, books)
+  claim pools.any(pool => pool.account == result.account)
+
   busiest = pools.max_by(pool => pool.busiest_growth) else panic("there's a pool to merge")
   for pool in pools {
     if pool.account != busiest.account { books.transfer(pool.account, busiest.account) }

@@ -50,10 +50,10 @@ test "a helper's leaking caller is told from its innocent one" {
     == ["steady 4000: main bad helper"]
 }
 
-test "a line that leaks through many rare callers is one finding" {
+test "a line that leaks through many rare callers is one finding, and is unclear" {
   expect findings(at => {
     List.filled_by(8, caller => ("main h{caller} audit", if at > 3 + caller { 5000 } else { 0 }))
-  }) == ["steady 40000: 8 like main h0 audit"]
+  }) == ["filled_in_turn 40000: 8 like main h0 audit"]
 }
 
 test "small leaks are blamed together on their nearest caller, without its cache" {

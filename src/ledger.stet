@@ -31,6 +31,8 @@ pub type Ledger {
   pub readonly totals: List<Size>,
   pub readonly accounts: List<List<Size>> = [],
   pub readonly findings: List<Finding> = [],
+  // The accounts of filled paths. They never mix with the others, and are never accused.
+  pub readonly filled: Set<Size> = Set(),
 }
   claim every sizes in @accounts { sizes.size == @totals.size }
   claim every finding in @findings { finding.sizes.size == @totals.size }
@@ -71,6 +73,21 @@ pub spec fn keeps_findings(before: Ledger, after: Ledger) -> Bool {
     and every at, finding in before.findings { after.findings[at] == finding }
 }
 
+spec fn held_outside(filled: Set<Size>, accounts: [List<Size>], at: Int) -> Int {
+  range_list(0, accounts.size)
+    .sum(account => if filled.has(account) { 0 } else { accounts[account].get(at) else 0 })
+}
+
+// The bytes that have been accused, or still could be.
+spec fn suspected(books: Ledger, at: Int) -> Int {
+  accused(books.findings, at) + held_outside(books.filled, books.accounts, at)
+}
+
+pub spec fn spares_filled(before: Ledger, after: Ledger) -> Bool {
+  after.filled == before.filled
+    and every at in 0..before.totals.size { suspected(after, at) <= suspected(before, at) }
+}
+
 pub fn Ledger.new(snapshots: Size) -> Ledger { Ledger { totals: List.filled(snapshots, 0) } }
 
 // Returns the new account's position.
@@ -84,6 +101,42 @@ pub fn Ledger.record(edit self, account: Size, snapshot: Size, bytes: Size) {
   @accounts[account][snapshot] += bytes
 }
 
+// Call this while each account still holds one path, since a sum of filled paths can look like a
+// leak.
+pub fn Ledger.mark_filled(edit self, min_growth: MinGrowth) {
+  claim every account, sizes in @accounts {
+    if is_leaking(sizes, min_growth) { not @filled.has(account) }
+  }
+
+  claim every at in 0..@totals.size {
+    held_outside(@filled, @accounts, at) <= held_outside_caches(@accounts, at)
+  }
+
+  var filled = Set<Size>()
+  for account, sizes in @accounts {
+    if trend.is_filled(sizes, min_growth) { filled.add(account) }
+  }
+
+  @filled = filled
+  prove every at in 0..@totals.size {
+    held_outside(@filled, @accounts, at) <= held_outside_caches(@accounts, at)
+  } by {
+    caches_are_left_out(@filled, @accounts, at)
+  }
+}
+
+proof fn caches_are_left_out(filled: Set<Size>, accounts: [List<Size>], at: Int) {
+  require every account, sizes in accounts {
+    if trend.filled_once(sizes) { filled.has(account) }
+  }
+
+  claim held_outside(filled, accounts, at) <= held_outside_caches(accounts, at)
+
+  if accounts.size > 0 {
+    caches_are_left_out(filled, accounts[..accounts.size - 1], at)
+  }
+}
+
 // Returns what the accounts hold together.
 pub fn Ledger.pooled(self, accounts: [Size]) -> List<Size> {
   List<Size>.filled_by(@totals.size, at => accounts.sum(account => @accounts[account][at]))
@@ -91,27 +144,67 @@ pub fn Ledger.pooled(self, accounts: [Size]) -> List<Size> {
 
 pub fn Ledger.transfer(edit self, from: Size, to: Size) {
   require from != to
+  proved require @filled.has(from) == @filled.has(to)
+
+  claim spares_filled(old self, self)
 
   for at in 0..@totals.size {
+    invariant spares_filled(old self, self)
+
     bytes = @accounts[from][at]
+    spec before = @accounts
     @accounts[from][at] = 0
+    spec between = @accounts
     @accounts[to][at] += bytes
+    prove every other in 0..@totals.size {
+      held_outside(@filled, @accounts, other) == held_outside(@filled, before, other)
+    } by {
+      one_account_changed(@filled, before, between, from, other)
+      one_account_changed(@filled, between, @accounts, to, other)
+    }
   }
 }
 
-// If the account meets the criteria, empties it into a new finding and returns true.
+proof fn one_account_changed(
+  filled: Set<Size>,
+  before: [List<Size>],
+  after: [List<Size>],
+  changed: Size,
+  at: Int,
+) {
+  require changed < before.size == after.size
+  require every account, sizes in before { account == changed or after[account] == sizes }
+
+  claim held_outside(filled, after, at) - held_outside(filled, before, at)
+    == if filled.has(changed) {
+      0
+    } else {
+      (after[changed].get(at) else 0) - (before[changed].get(at) else 0)
+    }
+}
+
+// If the account meets the criteria, empties it into a new finding and returns true. If filled
+// paths climb like a leak, they meet the criteria for one, but their finding is unclear.
 pub fn Ledger.blame(edit self, account: Size, place: Place, criteria: Criteria) -> Bool {
   claim keeps_findings(old self, self)
+  claim spares_filled(old self, self)
   claim @accounts.size == (old @accounts).size
   claim every other, sizes in old @accounts {
     @accounts[other] == sizes or (other == account and result)
   }
 
-  claim if result and criteria.leaks_only { accuses(@findings, (old @accounts)[account]) }
+  claim if result and criteria.leaks_only and not @filled.has(account) {
+    accuses(@findings, (old @accounts)[account])
+  }
+
   claim if is_leaking((old @accounts)[account], criteria.min_growth) { result }
 
-  found = criteria.judge(@accounts[account]) else return false
+  var found = criteria.judge(@accounts[account]) else return false
   sizes = replace(edit @accounts[account], List.filled(@totals.size, 0))
+  if found.shape.tier == :leak and @filled.has(account) {
+    found = Trend { shape: :filled_in_turn, bytes: sizes[sizes.size - 1] - sizes[0] }
+  }
+
   @findings.push(Finding { place, trend: found, sizes })
   true
 }

@@ -16,15 +16,16 @@ pub type MinGrowth = Int where it >= 1
 // In the order of their rank. Only a leak is an accusation.
 pub type Tier = leak | unclear | one_time
 
-pub table Shape | tier: Tier {
-  steady        | :leak
-  stalled       | :unclear
-  slowing       | :unclear
-  recent        | :unclear
-  noisy         | :unclear
-  stepped       | :unclear
-  rose_once     | :one_time
-  spike         | :one_time
+pub table Shape  | tier: Tier {
+  steady         | :leak
+  stalled        | :unclear
+  slowing        | :unclear
+  recent         | :unclear
+  noisy          | :unclear
+  stepped        | :unclear
+  filled_in_turn | :unclear
+  rose_once      | :one_time
+  spike          | :one_time
 }
 
 pub data Trend {
@@ -114,6 +115,36 @@ pub fn judge(sizes: [Size], min_growth: MinGrowth) -> Trend? {
 
   height = spike_height(sizes)
   if height >= min_growth { Trend { shape: :spike, bytes: height } } else { none }
+}
+
+// Returns true for a path that looks like a cache that filled once. It's never part of an
+// accusation.
+pub fn is_filled(sizes: [Size], min_growth: MinGrowth) -> Bool {
+  claim result == (filled_once(sizes) or judge(sizes, min_growth)?.shape == :rose_once)
+  claim every pace: Int {
+    if is_steady_leak(sizes, pace, min_growth) { not result }
+  }
+
+  last = sizes.size - 1
+  if sizes.is_empty() or sizes[last] <= sizes[0] { return false }
+
+  is_level = sizes[last - sizes.size / 3..].all(size => size == sizes[last])
+  is_level or count_rises(sizes) <= 2 or judge(sizes, min_growth)?.shape == :rose_once
+}
+
+fn count_rises(sizes: [Size]) -> Int {
+  require sizes.size > 0
+
+  claim result == range_list(0, sizes.size - 1).count(at => rise(sizes, at) > 0)
+
+  var rises = 0
+  for at in 0..sizes.size - 1 {
+    invariant rises == range_list(0, at).count(i => rise(sizes, i) > 0)
+
+    if sizes[at + 1] > sizes[at] { rises += 1 }
+  }
+
+  rises
 }
 
 // Returns the bytes that the series kept after the warm-up, whether or not they make a trend.
