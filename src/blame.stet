@@ -100,8 +100,6 @@ fn blame_lines(edit books: Ledger, history: History, criteria: Criteria) {
   }
 
   for _, pools in by_line {
-    invariant spares_filled(old books, books)
-
     if pools.size == 1 { continue }
     if criteria.judge(books.pooled(pools.map(pool => pool.account))) is none { continue }
 
@@ -118,15 +116,12 @@ fn blame_callers(edit books: Ledger, history: History, criteria: Criteria, fille
 
   var waiting = Map<NodeId, List<Pool>>()
   for node, account in history.accounts {
-    invariant every _, pools in waiting { are_all(pools, books.filled, filled) }
-
     if books.filled.has(account) != filled { continue }
     if Pool.of(books, node, account) is some(pool) { waiting[node] = [pool] }
   }
 
   for node: NodeId, entry in reverse history.tree.nodes {
     invariant every _, pools in waiting { are_all(pools, books.filled, filled) }
-    invariant spares_filled(old books, books)
 
     pools = waiting.swap_remove(node) else continue
     merged = merge(edit books, pools)

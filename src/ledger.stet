@@ -149,8 +149,6 @@ pub fn Ledger.transfer(edit self, from: Size, to: Size) {
   claim spares_filled(old self, self)
 
   for at in 0..@totals.size {
-    invariant spares_filled(old self, self)
-
     bytes = @accounts[from][at]
     spec before = @accounts
     @accounts[from][at] = 0

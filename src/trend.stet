@@ -139,8 +139,6 @@ fn count_rises(sizes: [Size]) -> Int {
 
   var rises = 0
   for at in 0..sizes.size - 1 {
-    invariant rises == range_list(0, at).count(i => rise(sizes, i) > 0)
-
     if sizes[at + 1] > sizes[at] { rises += 1 }
   }
 
