@@ -182,3 +182,51 @@ test "caches that each fill once change no accusation, and rank below them all" 
   expect ranked[1].first_items(leaks.size) == leaks
   expect ranked[1].count(line => line.starts_with("steady")) == leaks.size
 }
+
+// Four caches that fill in turn after the warm-up. `path` is given each one's number.
+fn in_turn(at: Int, bytes: Int, path: fn(Int) -> Text) -> List<(Text, Int)> {
+  List.filled_by(4, n => (path(n), if at >= 4 + n * 2 { bytes } else { 0 }))
+}
+
+test "a sum of filled paths is ranked by its whole rise, among the other unclear findings" {
+  expect findings(at => {
+    in_turn(at, 5000, n => "main a{n} decode") + [
+      ("main early decode", min(at, 1) * 9000 + if at >= 5 { 10 } else { 0 }),
+      ("main larger", min(at, 10) * 5000),
+      ("main smaller", min(at, 10) * 4000),
+    ]
+  })
+    == [
+      "stalled 35000: main larger",
+      "filled_in_turn 29010: 5 like main a0 decode",
+      "stalled 28000: main smaller",
+    ]
+}
+
+test "a cache that was full by the end of the warm-up stays out of its line's sum" {
+  expect findings(at => {
+    in_turn(at, 5000, n => "main a{n} decode") + [("main early decode", min(at, 3) * 9000)]
+  }) == ["filled_in_turn 20000: 4 like main a0 decode", "rose_once 27000: main early decode"]
+}
+
+test "one caller can have a spread leak, a sum of small caches and a large cache" {
+  expect findings(at => {
+    in_turn(at, 400, n => "main serve small{n}") + [
+      ("main serve a", at * 70),
+      ("main serve b", at * 80),
+      ("main serve large", if at >= 6 { 1000 } else { 0 }),
+    ]
+  })
+    == [
+      "steady 1200: 2 beneath [main serve]",
+      "filled_in_turn 1600: 4 beneath [main serve]",
+      "rose_once 1000: main serve large",
+    ]
+}
+
+test "small caches don't lift growth that's too small into a leak" {
+  line = each("same", "other")
+  expect findings(at => {
+    in_turn(at, 200, n => "main a{n} {line}") + [("main b same", at * 50), ("main c same", at * 50)]
+  }).is_empty()
+}

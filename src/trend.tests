@@ -116,3 +116,13 @@ test "a table that keeps doubling isn't dismissed as one-time, until it stops" {
   expect judge(doubling[..28], 10) == Trend { shape: :stepped, bytes: 15_000 }
   expect shape(doubling) == :rose_once
 }
+
+test "a path is filled if it rose once, or ends higher and seldom rose or is level" {
+  expect is_filled([0, 300, 600, 900, 901, 902, 903], 100)
+  expect not is_filled([0, 300, 600, 900, 901, 902, 903], 1000)
+  expect is_filled([0, 0, 0, 0, 0, 1, 2], 1000)
+  expect not is_filled([0, 0, 0, 0, 1, 2, 3], 1000)
+  expect is_filled([0, 1, 2, 3, 4, 4, 4], 1000)
+  expect not is_filled([0, 1, 2, 3, 4, 5, 5], 1000)
+  expect not is_filled([5, 0, 0, 5, 5, 5, 5], 1)
+}
