@@ -124,6 +124,14 @@ test "a cache that shares a leaking line isn't shown as the busiest path" {
   ])[0].ends_with("like main b helper")
 }
 
+test "a path that isn't filled, but mostly jumped, isn't shown as the busiest" {
+  expect findings(at => [
+    ("main a helper", at * 70),
+    ("main b helper", at * 80),
+    ("main jump helper", at * 10 + if at > 5 { 800 } else { 0 }),
+  ]) == ["steady 1280: 3 like main b helper"]
+}
+
 type Position = Int where 1 <= it <= 11
 
 // The ways to fill once in 12 snapshots. The last third begins at position 7.
