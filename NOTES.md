@@ -1,18 +1,20 @@
 # Notes
 
 ## Open questions
-- A snapshot doesn't record when it was taken. The program takes the series to be evenly spaced, and
-  to come from one run of one process. It doesn't notice a restart.
-- A cache that's still filling evenly at the last snapshot can't be told from a leak by its sizes,
-  and is reported as one.
-- Many small rises at one allocating line, through different callers, are taken for one leak if
-  together they're steady. Rises of `--min-growth` or more at different lines are taken for separate
-  caches, even if their caller's total climbs steadily.
+- Should a cache count as filled if it rose in three or more intervals, and only stopped during the
+  last third? By the owner's rule it usually doesn't, so several on one line or beneath one caller
+  can still be accused together, and outrank a real leak. The program keeps to that rule.
+- Does a path that was full by the end of the warm-up belong in a sum of filled paths? It takes no
+  part in the climb, so it's left out, as it is of any sum, and is listed alone if it's large enough.
+- "Too small to list alone" is taken to mean any filled path that isn't listed alone, even a larger
+  one that went up and down too much to be called a rise or a spike.
 
 ## Rules that must always hold
-1. A slow, steady leak outranks a cache that fills once and levels off, however large the cache is.
+1. A slow, steady leak outranks caches that each fill once, however many, however large, and
+   whatever line or caller they share. A filled path, as README.md defines it, is never part of an
+   accusation.
 2. A one-time spike or jump is never called a leak.
-3. The same bytes are never blamed twice, on a caller or anywhere else.
+3. No byte is in two findings, so none is blamed again on a caller or anywhere else.
 4. With too few snapshots to show a trend, the program says so and accuses nothing.
 5. Nothing is ranked unless each snapshot's sizes by traceback add up to its totals by file.
 6. Snapshots are compared in the order they were taken, and none is dropped without a word.
@@ -27,9 +29,10 @@
   says that paths were cut.
 - Growth is unclear if it has just paused, is slowing, began late, is noisy, or comes in a few
   separate steps. So a dict that leaks nothing but its own table is unclear, and not accused.
-- Several paths are only ever blamed together for a steady leak. Such a finding shows the busiest.
-  If a cache allocates on the same path or line as a leak, its bytes may be in that finding's chart,
-  though a single jump doesn't count toward the pace.
+- Several paths are only ever one finding if together they climb like a steady leak. Such a finding
+  shows the busiest. One line or caller can have both an accusation and a sum of filled paths.
+- If a cache allocates on the very same path as a leak, its bytes are in that finding's chart, though
+  a single jump doesn't count toward the pace.
 - Memory that goes up and down repeatedly without a trend is counted under "everywhere else".
 - A chart runs from the series' smallest size to its largest, and not from zero. It has at most 48
   columns, each showing the largest size that it covers.

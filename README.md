@@ -52,6 +52,23 @@ below them without being accused.
 Otherwise it goes to a line whose paths leak together, and then to the nearest caller at which what's
 left adds up to a leak. Bytes that have been blamed aren't passed on.
 
+**Filled paths** are never part of an accusation, and the other paths at their line or caller are
+judged without them. A path is *filled* if by itself it would be listed as "rose once", or if it ends
+higher than it began and either rose in at most two intervals or is level for the last third. Where
+filled paths together climb like a steady leak, at one line or, if they're too small to list alone,
+beneath one caller, their sum is one unclear finding. It's ranked by its last size less its first:
+
+    2. decoder.py:353 rose by 38.0 MiB, on paths that each filled once
+
+## Limits
+- Sizes can't tell caches that fill in turn from a leak that keeps taking new paths. So such a leak
+  isn't accused. Look for it among the unclear findings, "on paths that each filled once".
+- Snapshots are taken to be evenly spaced, and from one run. A restart isn't noticed.
+- A cache that's still filling evenly counts as a leak. Caches that filled gradually, and only stopped
+  during the last third, can add up to one too. Later snapshots will clear them.
+- Caches with the same call path are one path, which is accused if it climbs in bursts. That happens
+  when tracebacks are cut short, so give `tracemalloc.start` enough frames to tell the callers apart.
+
 ## What's proved
 - A snapshot is accepted exactly when each file's sizes by traceback add up to its total by file, no
   size is negative and the sum is at most 2^56.
@@ -63,10 +80,15 @@ left adds up to a leak. Bytes that have been blamed aren't passed on.
   `--min-growth`.
 - A finding that's level for the last third, or ends as low as it has ever been, or rose in at most
   two intervals, is never called a leak, and ranks below every leak whatever its size.
+- The accusations together never hold more of any snapshot than there was outside the paths that end
+  higher than they began, and either rose in at most two intervals or are level for the last third.
+- Every accusation ranks above every other finding, such as a sum of filled paths.
 
 ## What's only tested
 The Python side, the order of the files, which path each traceback is filed under, which line or
-caller a spread leak is blamed on, the order within each kind, and the report's text and charts. So
-is every series that's noisier than those above. In simulations, pure noise, or a noisy cache that was
-full before the last third, passed for a leak under 3 times in 100 with 6 to 8 snapshots, and at most
-3 times in 1,000 with more. test/planted.py checks real snapshots of the planted leaks.
+caller a spread leak is blamed on, that adding filled paths of any kind changes no accusation, which
+filled paths are summed, the order within each kind, and the report's text and charts. So is every
+series that's noisier than those above. In simulations, pure noise, or a noisy cache that was full
+before the last third, passed for a leak under 3 times in 100 with 6 to 8 snapshots, and at most
+3 times in 1,000 with more. test/planted.py checks real snapshots of the planted leaks, and
+test/late_imports.py those of imports that come in turn.
