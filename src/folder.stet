@@ -1,5 +1,8 @@
 // Finds the snapshots in a folder, and puts them in the order they were taken.
 import io
+import system { FileTime }
+
+part proofs/names
 
 pub table Order | words: Str {
   by_name       | "name"
@@ -10,27 +13,99 @@ pub data Listing { names: List<Text>, left_out: List<Text>, order: Order }
 
 // Takes every file whose name ends in `suffix`, unless it's hidden.
 pub fn list(folder: Path, suffix: Str, order: Order) -> Listing {
-  var files = List<io.Entry>(), left_out = List<Text>()
-  for name in io.list_names(folder) {
+  // Each name in the folder is either taken or left out, once.
+  claim if succeeds {
+    any io.list_names(path) returned names {
+      path == folder and every name: Text {
+        result.names.count_of(name) + result.left_out.count_of(name) == names.count_of(name)
+      }
+    }
+  }
+
+  // A name that's wanted is only left out if it isn't a file.
+  claim if succeeds {
+    every name in result.left_out {
+      name.starts_with(".") or not name.ends_with(suffix) or find_file(folder, name) returned none
+    }
+  }
+
+  claim if succeeds {
+    result.order == order and any in_order(_, by) returned files {
+      by == order and result.names == files.map(file => file.name)
+    }
+  }
+
+  var files = List<File>(), left_out = List<Text>()
+  names = io.list_names(folder)
+  for done, name in names {
+    invariant every other: Text {
+      files.map(file => file.name).count_of(other) + left_out.count_of(other)
+        == names[..done].count_of(other)
+    }
+
     if name.starts_with(".") or not name.ends_with(suffix) {
       left_out.push(name)
-    } else if io.stat("{folder}/{name}") is some(stat) and stat.kind == :file {
-      files.push(io.Entry { name, stat })
+    } else if find_file(folder, name) is some(file) {
+      files.push(file)
     } else {
       left_out.push(name)
     }
   }
 
+  Listing { names: in_order(files, order).map(file => file.name), left_out, order }
+}
+
+type File { name: Text, key: List<Int>, modified: FileTime }
+  claim @key == key_of(@name.bytes)
+
+fn find_file(folder: Path, name: Str) -> File? {
+  claim if succeeds and result is some(file) { file.name == name }
+  claim if succeeds {
+    any io.stat(_) returned stat {
+      result?.modified == if stat?.kind == :file { stat?.modified } else { none }
+    }
+  }
+
+  stat = try io.stat("{folder}/{name}")
+  if stat.kind == :file {
+    File { name, key: name_key(name), modified: stat.modified }
+  } else {
+    none
+  }
+}
+
+fn in_order(take files: List<File>, order: Order) -> List<File> {
+  claim is_permutation(result, old files)
+  claim every j in 0..result.size {
+    every i in 0..j {
+      if order == :by_time and result[i].modified != result[j].modified {
+        result[i].modified < result[j].modified
+      } else {
+        result[i].key <= result[j].key
+      }
+    }
+  }
+
   // Sorts are stable, so names settle a tie between times.
-  files.sort_by(file => name_key(file.name))
-  if order == :by_time { files.sort_by(file => file.stat.modified) }
-  Listing { names: files.map(file => file.name), left_out, order }
+  proof keys_can_be_sorted(files)
+  files.sort_by(file => file.key[..])
+  prove every j in 0..files.size {
+    every i in 0..j { files[i].key <= files[j].key }
+  }
+
+  if order == :by_time { files.sort_by(file => file.modified) }
+  files
 }
 
 // Compares each run of digits as a number of any length, so that snap-9 comes before snap-10.
 fn name_key(name: Str) -> List<Int> {
+  claim result == key_of(name.bytes)
+
   var key = List<Int>()
-  for run in name.bytes.chunks_by(byte => byte.is_digit()) {
+  runs = name.bytes.chunks_by(byte => byte.is_digit())
+  for done, run in runs {
+    invariant key == runs[..done].flat_map(each => key_of_run(each))
+
     if run[0].is_digit() {
       digits = run[run.skip(0, "0")..]
       key.extend([Int('0'), digits.size])
@@ -41,4 +116,45 @@ fn name_key(name: Str) -> List<Int> {
   }
 
   key
+}
+
+// If two names begin alike, and then have different numbers, the smaller number comes first,
+// whatever their lengths or leading zeros, and whatever follows.
+pub proof fn smaller_number_is_first(stem: [u8], a: [u8], a_rest: [u8], b: [u8], b_rest: [u8]) {
+  require is_whole_number(stem, a, a_rest), is_whole_number(stem, b, b_rest)
+  require value_of_digits(a, 10) < value_of_digits(b, 10)
+
+  claim key_of(stem + a + a_rest) < key_of(stem + b + b_rest)
+
+  key_around_number(stem, a, a_rest)
+  key_around_number(stem, b, b_rest)
+  number_keys_are_ordered(a, key_of(a_rest), b, key_of(b_rest))
+  common_start_is_ignored(
+    key_of(stem),
+    key_of_run(a) + key_of(a_rest),
+    key_of_run(b) + key_of(b_rest),
+  )
+}
+
+spec fn is_whole_number(stem: [u8], digits: [u8], rest: [u8]) -> Bool {
+  is_number(digits)
+    and (stem.is_empty() or not stem[stem.size - 1].is_digit())
+    and (rest.is_empty() or not rest[0].is_digit())
+}
+
+spec fn is_number(digits: [u8]) -> Bool { digits.size > 0 and are_digits(digits) }
+
+spec fn are_digits(bytes: [u8]) -> Bool {
+  every byte in bytes { byte.is_digit() }
+}
+
+spec fn key_of(name: [u8]) -> [Int] {
+  name.chunks_by(byte => byte.is_digit()).flat_map(run => key_of_run(run))
+}
+
+spec fn key_of_run(run: [u8]) -> [Int] {
+  if run.is_empty() or not run[0].is_digit() { return run.map(byte => Int(byte)) }
+
+  digits = run[run.skip(0, "0")..]
+  [Int('0'), digits.size] + digits.map(byte => Int(byte))
 }

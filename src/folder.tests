@@ -33,3 +33,20 @@ test "hidden files, folders and other suffixes are left out, and named" {
   listing = list("snaps", ".snap", :by_name)
   expect listing.names == ["1.snap"] and listing.left_out == [".2.snap", "notes.txt", "old.snap"]
 }
+
+test "names settle a tie between times" {
+  save_all(["z"])
+  for name in ["s10", "s9", "s100"] { io.save("snaps/{name}", "") }
+  expect list("snaps", "", :by_time).names == ["z", "s9", "s10", "s100"]
+}
+
+test "names that spell the same number are all kept" {
+  save_all(["s8", "s008", "s08", "s7"])
+  expect list("snaps", "", :by_name).names == ["s7", "s008", "s08", "s8"]
+}
+
+test "names that are dates and times are in the order they were taken" {
+  names: List<Str> = ["2026-9-30T9.05", "2026-9-30T23.00", "2026-10-1T0.00", "2027-01-06T06.00"]
+  save_all(names.reversed())
+  expect list("snaps", "", :by_name).names == names.map(name => "{name}")
+}

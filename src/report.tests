@@ -38,3 +38,11 @@ test "a leak behind a large warm-up gets a second chart" {
 test "a chart's caption gives a peak that its ends don't show" {
   expect chart_line([0, 2048, 10]) == "▁█▁  0 B to 10 B, with a peak of 2.0 KiB"
 }
+
+test "every file that's left out is named or counted, however few the snapshots" {
+  count = each(0, 9)
+  names = List<Text>.filled_by(count, at => "s{at}")
+  listing = Listing { names, left_out: ["a", "b", "c", "d", "e"], order: :by_name }
+  expect write(listing, history_of(count, _ => []), [], 2)
+    .contains("\nLeft out: a, b, c and 2 more.\n")
+}
