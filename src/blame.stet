@@ -40,6 +40,20 @@ pub fn rank(history: History, min_growth: MinGrowth) -> List<Finding> {
     }
   }
 
+  // Each kind comes before the next, and has its largest first.
+  claim is_ranked(result)
+
+  // Of two leaks that are even, the faster comes first if it's over half as fast again.
+  claim every i, slow in result {
+    every j, fast in result {
+      if slow.trend.shape.tier == :leak
+          and fast.trend.shape.tier == :leak
+          and outpaces(fast.sizes, slow.sizes) {
+        j < i
+      }
+    }
+  }
+
   leaks = Criteria { min_growth, leaks_only: true }
   anything = Criteria { min_growth, leaks_only: false }
 
@@ -59,6 +73,25 @@ pub fn rank(history: History, min_growth: MinGrowth) -> List<Finding> {
   }
 
   books.findings.sorted_by(finding => (Int(finding.trend.shape.tier), -finding.trend.bytes))
+}
+
+pub spec fn is_ranked(findings: [Finding]) -> Bool {
+  every j, below in findings {
+    every above in findings[..j] {
+      if above.trend.shape.tier == below.trend.shape.tier {
+        above.trend.bytes >= below.trend.bytes
+      } else {
+        Int(above.trend.shape.tier) < Int(below.trend.shape.tier)
+      }
+    }
+  }
+}
+
+spec fn outpaces(fast: [Size], slow: [Size]) -> Bool {
+  any pace: Int {
+    trend.climbs_at(fast, pace)
+      and any less: Int { trend.climbs_at(slow, less) and less * 3 < pace * 2 }
+  }
 }
 
 fn blame_paths(edit books: Ledger, history: History, criteria: Criteria) {

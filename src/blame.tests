@@ -30,6 +30,14 @@ test "a slow leak outranks a huge cache and a huge spike" {
     ]
 }
 
+test "leaks are ranked by pace, and not by size or by their warm-up" {
+  expect findings(at => [
+    ("large", 9_000_000 + at * 200),
+    ("warm", min(at, 3) * 1_000_000 + at * 300),
+    ("fast", at * 400),
+  ]) == ["steady 3200: fast", "steady 2400: warm", "steady 1600: large"]
+}
+
 test "a slow leak outranks a cache that has only just filled" {
   expect findings(at => [("cache", min(at, 10) * 1_000_000), ("leak", at * 200)])
     == ["steady 1600: leak", "stalled 7000000: cache"]

@@ -18,6 +18,7 @@ pub type Finding {
 }
   claim @sizes.size >= 6
   claim if trend.is_innocent(@sizes) { @trend.shape.tier != :leak }
+  claim if @trend.shape.tier == :leak { trend.is_measured(@sizes, @trend.bytes) }
 
 pub data Criteria { min_growth: MinGrowth, leaks_only: Bool }
 

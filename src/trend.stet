@@ -81,6 +81,13 @@ pub spec fn is_steady_leak(sizes: [Size], pace: Int, min_growth: Int) -> Bool {
   climbs_at(sizes, pace) and pace * (sizes.size / 3 * 2) >= min_growth
 }
 
+// If the series climbs evenly, `bytes` is about what it gained after the warm-up.
+pub spec fn is_measured(sizes: [Size], bytes: Int) -> Bool {
+  every pace: Int {
+    if climbs_at(sizes, pace) { is_near(bytes, pace * (sizes.size / 3 * 2)) }
+  }
+}
+
 spec fn are_near(gains: [Size], pace: Int) -> Bool {
   every gain in gains { is_near(gain, pace) }
 }
@@ -92,6 +99,8 @@ pub fn judge(sizes: [Size], min_growth: MinGrowth) -> Trend? {
   claim every pace: Int {
     if is_steady_leak(sizes, pace, min_growth) { result is some(found) and found.shape == :steady }
   }
+
+  claim if result is some(found) and found.shape.tier == :leak { is_measured(sizes, found.bytes) }
 
   if sizes.size < min_snapshots { return none }
 
