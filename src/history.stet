@@ -1,6 +1,7 @@
 // Merges a series of snapshots into one call tree, with an account of sizes for each traceback.
 import ./call_tree { Call, CallTree, FrameId, NodeId }
 import ./ledger { Ledger }
+import ./loader { Figures, Frame, Traceback }
 import ./snapshot { Snapshot }
 
 pub type History {
@@ -11,13 +12,67 @@ pub type History {
   pub readonly depth_limit: Int? = none,
   // Whether any traceback reached the limit, and so may lack its outer callers.
   pub readonly may_be_cut: Bool = false,
+  // The node of each account.
+  pub readonly ends: ProofOnly<List<NodeId>> = proof_only([]),
+  // The tracebacks that were added for each snapshot.
+  pub readonly added: ProofOnly<List<List<Traced>>>,
 }
   claim @ledger.findings.is_empty()
+  claim @ends.size == @ledger.accounts.size and @added.size == @ledger.totals.size
+  claim every node, account in @accounts { @ends.get(account) == node }
+  claim every account, node in @ends { @tree.has(node) and @accounts.get(node) == account }
+
+  // Each traceback has an account, and each account has just the bytes of its own path.
+  claim every tracebacks in @added {
+    every traced in tracebacks {
+      any account in 0..@ends.size { @path_of(account) == traced.path }
+    }
+  }
+  claim every account, sizes in @ledger.accounts {
+    every at, tracebacks in @added { sizes.get(at) == bytes_on(@path_of(account), tracebacks) }
+  }
+
+pub spec data Traced { path: List<Frame>, bytes: Int }
+
+pub spec fn traced_in(figures: Figures) -> [Traced] {
+  figures.tracebacks.map(traceback => as_traced(traceback, figures.frames))
+}
+
+spec fn as_traced(traceback: Traceback, frames: [Frame]) -> Traced {
+  Traced { path: frames_at(traceback.frames, frames), bytes: traceback.bytes }
+}
+
+// Figures have no position that's out of range, so the blank frame is never used.
+spec fn frames_at(positions: [Size], frames: [Frame]) -> [Frame] {
+  positions.map(position => frames.get(position) else Frame { file: "", line: 0 })
+}
+
+spec fn bytes_on(path: [Frame], tracebacks: [Traced]) -> Int {
+  tracebacks.sum(each => if each.path == path { each.bytes } else { 0 })
+}
+
+// The call path that an account is for, outermost first.
+pub spec fn History.path_of(self, account: Int) -> [Frame] {
+  if @ends.get(account) is some(node) { @tree.paths.get(Int(node)) else [] } else { [] }
+}
+
+// No call path has two accounts.
+pub proof fn paths_have_one_account(history: History, a: Size, b: Size) {
+  require a < history.ends.size, b < history.ends.size
+
+  claim if history.path_of(a) == history.path_of(b) { a == b }
+
+  call_tree.paths_differ(history.tree, Int(history.ends[a]), Int(history.ends[b]))
+}
 
 // The same call would have a different path in each snapshot, so they can't be compared.
 pub data DepthChanged { before: Int, now: Int }
 
-pub fn History.new(snapshots: Size) -> History { History { ledger: Ledger(snapshots) } }
+pub fn History.new(snapshots: Size) -> History {
+  claim result.added.size == snapshots and result.added.all(tracebacks => tracebacks.is_empty())
+
+  History { ledger: Ledger(snapshots), added: proof_only(range_list(0, snapshots).map(_ => [])) }
+}
 
 // Adds the snapshot that's at position `at` in the series.
 pub fn History.add(edit self, at: Size, snapshot: Snapshot) {
@@ -31,6 +86,10 @@ pub fn History.add(edit self, at: Size, snapshot: Snapshot) {
     @ledger.totals[at] == (old @ledger.totals)[at] + snapshot.total
   }
 
+  claim if succeeds {
+    @added == (old @added).with_item_at(at, (old @added)[at] + traced_in(snapshot.figures))
+  }
+
   figures = snapshot.figures
   if @depth_limit is some(before) and before != figures.depth_limit {
     fail DepthChanged { before, now: figures.depth_limit }
@@ -38,20 +97,107 @@ pub fn History.add(edit self, at: Size, snapshot: Snapshot) {
 
   @depth_limit = figures.depth_limit
   var frame_ids = List<FrameId>()
-  for frame in figures.frames { frame_ids.push(@tree.add_frame(frame)) }
+  for done, frame in figures.frames {
+    invariant are_ids_of(frame_ids, figures.frames[..done], @tree)
+    invariant @tree.paths == (old @tree).paths
+
+    frame_ids.push(@tree.add_frame(frame))
+  }
 
   for done, traceback in figures.tracebacks {
+    invariant are_ids_of(frame_ids, figures.frames, @tree)
+    invariant @added == (old @added).with_item_at(at, (old @added)[at] + traced_in(figures)[..done])
     invariant @ledger.totals[at]
       == (old @ledger.totals)[at] + figures.tracebacks[..done].sum(each => each.bytes)
 
-    var node = @tree.root()
-    for position in traceback.frames {
-      node = @tree.add_call(Call { caller: node, frame: frame_ids[position] })
-    }
-
-    account = @accounts.get(node) else @ledger.open_account()
-    @accounts[node] = account
-    @ledger.record(account, at, traceback.bytes)
+    node = @add_path(traceback.frames, frame_ids, proof_only(figures.frames))
+    account = @account_of(node)
+    @record(account, at, traceback.bytes)
     if traceback.frames.size >= figures.depth_limit { @may_be_cut = true }
   }
+}
+
+spec fn are_ids_of(ids: [FrameId], frames: [Frame], tree: CallTree) -> Bool {
+  ids.size == frames.size and every at, id in ids { tree.frames.get(Int(id)) == frames[at] }
+}
+
+// Returns the node that a traceback ends at.
+fn History.add_path(
+  edit self,
+  positions: [Size],
+  frame_ids: [FrameId],
+  frames: ProofOnly<List<Frame>>,
+) -> NodeId {
+  proved require are_ids_of(frame_ids, frames, @tree)
+
+  claim @tree.paths.get(Int(result)) == frames_at(positions, frames)
+  claim @tree.frames == (old @tree).frames
+
+  var node = @tree.root()
+  for done, position in positions {
+    invariant @tree.paths.get(Int(node)) == frames_at(positions[..done], frames)
+    invariant (old @tree).paths.is_prefix_of(@tree.paths) and @tree.frames == (old @tree).frames
+
+    node = @tree.add_call(Call { caller: node, frame: frame_ids[position] })
+  }
+
+  prove every account in 0..@ends.size { @path_of(account) == (old self).path_of(account) }
+  node
+}
+
+// Opens the account if it's new.
+fn History.account_of(edit self, node: NodeId) -> Size {
+  proved require @tree.has(node)
+
+  claim @ends.get(result) == node
+
+  if @accounts.get(node) is some(known) { return known }
+
+  prove every account in 0..@ends.size { @path_of(account) != @tree.paths[Int(node)] } by {
+    call_tree.paths_differ(@tree, Int(@ends[account]), Int(node))
+  }
+
+  prove every tracebacks in @added { bytes_on(@tree.paths[Int(node)], tracebacks) == 0 } by {
+    prove every each in tracebacks { each.path != @tree.paths[Int(node)] }
+  }
+
+  account = @ledger.open_account()
+  @accounts[node] = account
+  @ends = proof_only(@ends + [node])
+  prove every other in 0..account { @path_of(other) == (old self).path_of(other) }
+  account
+}
+
+fn History.record(edit self, account: Size, at: Size, bytes: Size) {
+  require at < @ledger.totals.size
+
+  claim @added
+    == (old @added).with_item_at(at, (old @added)[at] + [Traced { path: @path_of(account), bytes }])
+  claim @ledger.totals == (old @ledger.totals).with_item_at(at, (old @ledger.totals)[at] + bytes)
+
+  prove every other in 0..@ends.size {
+    if account < @ends.size and other != account { @path_of(other) != @path_of(account) }
+  } by {
+    paths_have_one_account(self, account, other)
+  }
+
+  spec traced = Traced { path: @path_of(account), bytes }
+  @ledger.record(account, at, bytes)
+  @added = proof_only(@added.with_item_at(at, @added[at] + [traced]))
+  prove every other, sizes in @ledger.accounts {
+    every position, tracebacks in @added {
+      sizes.get(position) == bytes_on(@path_of(other), tracebacks)
+    }
+  } by {
+    prove @path_of(other) == (old self).path_of(other)
+    prove (old @ledger).accounts[other].get(position)
+      == bytes_on(@path_of(other), (old @added)[position])
+    one_more(@path_of(other), (old @added)[at], traced)
+    cases position == at
+  }
+}
+
+proof fn one_more(path: [Frame], tracebacks: [Traced], next: Traced) {
+  claim bytes_on(path, tracebacks + [next])
+    == bytes_on(path, tracebacks) + if next.path == path { next.bytes } else { 0 }
 }

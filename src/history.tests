@@ -26,3 +26,38 @@ test "tracebacks that reach the depth limit are noticed, and the limit can't cha
   expect history.may_be_cut
   expect history.add(2, snapshot_of([], depth_limit: 3)) fails DepthChanged { before: 2, now: 3 }
 }
+
+// Two of these differ only by line, and two only by file.
+table Word | text: Str {
+  a1       | "a:1"
+  a2       | "a:2"
+  b1       | "b:1"
+}
+
+data Sample { callers: [Word?; 2], line: Word, sizes: [u8?; 3] }
+
+fn Sample.path(self) -> Text {
+  (@callers.filter_map(caller => caller) + [@line]).map(word => word.text).join(" ")
+}
+
+test "each path has one account, with just its own bytes" (samples: List<Sample>) {
+  history = history_of(3, at => {
+    samples.filter_map(sample => sample.sizes[at].map(bytes => (sample.path(), Int(bytes))))
+  })
+
+  var expected = Map<Text, List<Size>>()
+  for sample in samples {
+    for at, size in sample.sizes {
+      if size is some(bytes) {
+        expected.get_or_insert(sample.path(), [0, 0, 0])[at] += bytes
+      }
+    }
+  }
+
+  found = history.accounts.map((node, account) => {
+    frames = history.tree.path(node).map(frame => "{frame.file}:{frame.line}")
+    (frames.join(" "), history.ledger.accounts[account])
+  })
+
+  expect found.size == expected.size and Map.of_pairs(found) == expected
+}
