@@ -7,7 +7,7 @@ import io
 import system
 import ./blame
 import ./folder
-import ./history { History }
+import ./history { History, Traced, traced_in }
 import ./loader { Loader }
 import ./report
 import ./snapshot { Snapshot }
@@ -41,16 +41,45 @@ fn load(files: grants.Readable, name: Str) -> Snapshot {
 
 // Only one snapshot is in memory at a time.
 fn load_history(files: grants.Readable, names: [Text]) -> History {
+  // Each name is loaded once and in turn, and its tracebacks take that position in the series. None
+  // is skipped because it failed to load or to reconcile.
+  claim if succeeds { are_loaded(Loader.load.calls, names, result.added) }
+
   var history = History(names.size)
   for at, name in names {
+    invariant history.added.size == names.size
+    invariant are_loaded(Loader.load.calls, names[..at], history.added[..at])
+    invariant every later in at..names.size { history.added[later].is_empty() }
+
     snapshot = load(files, name)
+    prove Loader.load.calls.size == at + 1
+    prove is_loaded(Loader.load.calls[at], name, traced_in(snapshot.figures))
     history.add(at, snapshot) catch e {
       depths = "a traceback limit of {e.now}, and the snapshots before it have {e.before}"
       fail Failure { message: "{name} has {depths}, so their call paths can't be compared" }
     }
+
+    prove history.added[at] == traced_in(snapshot.figures)
+    prove every earlier in 0..at {
+      is_loaded(Loader.load.calls[earlier], names[earlier], history.added[earlier])
+    }
   }
 
   history
+}
+
+spec fn are_loaded(calls: [CallOf<Loader.load>], names: [Text], added: [List<Traced>]) -> Bool {
+  calls.size == names.size == added.size
+    and every at in 0..calls.size { is_loaded(calls[at], names[at], added[at]) }
+}
+
+spec fn is_loaded(call: CallOf<Loader.load>, name: Str, added: [Traced]) -> Bool {
+  opaque
+
+  call.args.name == name
+    and call.result is some(figures)
+    and snapshot.reconciles(figures)
+    and added == traced_in(figures)
 }
 
 fn run(options: Options) {

@@ -2,6 +2,7 @@
 import glue
 import grants
 import system { FakeDisk, FakeEnv, FakeLog, FakeStdout }
+import tasks
 import ./loader { Figures, FileTotal, Frame, Traceback }
 import ./planted { snapshot_of }
 
@@ -116,6 +117,34 @@ test "a file that isn't a snapshot is named" {
   Fs.files["snaps/notes.txt"] = []
   expect leakrank("snaps") == 1 and Stdout.out == ""
   expect complaint().contains("notes.txt can't be loaded as a tracemalloc snapshot")
+}
+
+test "one bad snapshot stops the run, wherever it comes" {
+  save_series(8)
+  name = "{each(5..13)}.snap"
+  if each(false, true) {
+    _ = Loader.snapshots.swap_remove(name)
+  } else {
+    save(name, Figures { ..figures(10, 20), files: [] })
+  }
+
+  expect leakrank("snaps") == 1 and Stdout.out == "" and complaint().contains(" {name} ")
+}
+
+test "--by-time finds a leak that shrinks in the order of the names" {
+  io.make_folders("snaps")
+  for at, name in ["f", "e", "d", "c", "b", "a"] {
+    io.save("snaps/{name}", "")
+    Loader.snapshots[name] = figures(at * 1024, 0)
+    _ = tasks.sleep(1h)
+  }
+
+  (arguments, series, verdict) = each(
+    ("snaps --by-time", "from f to a, by modification time.", "1. leak.py:2 leaks about 1.0 KiB"),
+    ("snaps", "from a to f, by name.", "No steady leak was found."),
+  )
+
+  expect leakrank(arguments) == 0 and Stdout.out.contains(series) and Stdout.out.contains(verdict)
 }
 
 test "a missing folder is an error" {
