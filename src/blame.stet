@@ -2,14 +2,28 @@
 // findings.
 import ./call_tree { FrameId, NodeId }
 import ./history { History }
-import ./ledger {
-  Criteria, Finding, Ledger, Spread, accuses, is_leaking, keeps_findings, spares_filled,
-}
+import ./ledger { Criteria, Finding, Ledger, Spread, accuses, is_leaking, keeps_findings }
 import ./trend { MinGrowth }
 
 // Returns the leaks, then the unclear findings and then the one-time ones, each largest first.
 pub fn rank(history: History, min_growth: MinGrowth) -> List<Finding> {
   claim if history.ledger.totals.size < 6 { result.is_empty() }
+
+  // A finding is the sum of its paths, and no path is in two findings, or twice in one.
+  claim every finding in result {
+    ledger.is_sum(finding.sizes, history.ledger.accounts, finding.paths)
+  }
+
+  claim every path in 0..history.ledger.accounts.size { ledger.times_blamed(result, path) <= 1 }
+
+  // No accusation has a filled path in it.
+  claim every finding in result {
+    every path, sizes in history.ledger.accounts {
+      if finding.trend.shape.tier == :leak and finding.paths.has(path) {
+        not trend.counts_as_filled(sizes, min_growth)
+      }
+    }
+  }
 
   // The findings together never hold more of a snapshot than there was.
   claim every at, total in history.ledger.totals { ledger.blamed(result, at) <= total }
@@ -70,6 +84,8 @@ pub fn rank(history: History, min_growth: MinGrowth) -> List<Finding> {
 
   prove every at in 0..history.ledger.totals.size {
     ledger.accused(books.findings, at) <= ledger.held_outside_caches(history.ledger.accounts, at)
+  } by {
+    ledger.caches_are_spared(books, at)
   }
 
   books.findings.sorted_by(finding => (Int(finding.trend.shape.tier), -finding.trend.bytes))
@@ -96,7 +112,6 @@ spec fn outpaces(fast: [Size], slow: [Size]) -> Bool {
 
 fn blame_paths(edit books: Ledger, history: History, criteria: Criteria) {
   claim keeps_findings(old books, books)
-  claim spares_filled(old books, books)
   claim every account, sizes in (old books).accounts {
     if criteria.leaks_only
         and history.accounts.values().has(account)
@@ -121,7 +136,6 @@ fn blame_paths(edit books: Ledger, history: History, criteria: Criteria) {
 // apart from the others.
 fn blame_lines(edit books: Ledger, history: History, criteria: Criteria) {
   claim keeps_findings(old books, books)
-  claim spares_filled(old books, books)
 
   var by_line = Map<(FrameId, Bool), List<Pool>>()
   for node, account in history.accounts {
@@ -145,7 +159,6 @@ fn blame_lines(edit books: Ledger, history: History, criteria: Criteria) {
 // takes either the filled paths or the others.
 fn blame_callers(edit books: Ledger, history: History, criteria: Criteria, filled: Bool) {
   claim keeps_findings(old books, books)
-  claim spares_filled(old books, books)
 
   var waiting = Map<NodeId, List<Pool>>()
   for node, account in history.accounts {
@@ -191,7 +204,6 @@ spec fn are_all(pools: [Pool], marked: Set<Size>, filled: Bool) -> Bool {
 fn merge(edit books: Ledger, pools: [Pool]) -> Pool {
   proved require any filled: Bool { are_all(pools, books.filled, filled) }
 
-  claim spares_filled(old books, books)
   claim pools.any(pool => pool.account == result.account)
 
   busiest = pools.max_by(pool => pool.busiest_growth) else panic("there's a pool to merge")

@@ -17,7 +17,7 @@ pub type History {
   // The tracebacks that were added for each snapshot.
   pub readonly added: ProofOnly<List<List<Traced>>>,
 }
-  claim @ledger.findings.is_empty()
+  claim @ledger.is_untouched()
   claim @ends.size == @ledger.accounts.size and @added.size == @ledger.totals.size
   claim every node, account in @accounts { @ends.get(account) == node }
   claim every account, node in @ends { @tree.has(node) and @accounts.get(node) == account }

@@ -1,7 +1,10 @@
 // Keeps every byte of every snapshot in exactly one place: an account, or a finding that's blamed
-// for it.
+// for it. Each account begins with one path's bytes, and a path is known by that account's
+// position.
 import ./call_tree { NodeId }
 import ./trend { MinGrowth, Trend }
+
+part proofs/holders
 
 pub type Place =
   | one_path(NodeId)
@@ -15,6 +18,8 @@ pub type Finding {
   pub readonly place: Place,
   pub readonly trend: Trend,
   pub readonly sizes: List<Size>,
+  // The paths whose bytes these are.
+  pub readonly paths: ProofOnly<List<Int>>,
 }
   claim @sizes.size >= 6
   claim if trend.is_innocent(@sizes) { @trend.shape.tier != :leak }
@@ -34,12 +39,73 @@ pub type Ledger {
   pub readonly findings: List<Finding> = [],
   // The accounts of filled paths. They never mix with the others, and are never accused.
   pub readonly filled: Set<Size> = Set(),
+  // The sizes that were recorded for each path.
+  pub readonly recorded: ProofOnly<List<List<Size>>> = proof_only([]),
+  // The account that holds each path's bytes now, or none once they've been blamed.
+  pub readonly holders: ProofOnly<List<Int?>> = proof_only([]),
 }
+  claim @recorded.size == @holders.size == @accounts.size
+  claim every sizes in @recorded { sizes.size == @totals.size }
   claim every sizes in @accounts { sizes.size == @totals.size }
   claim every finding in @findings { finding.sizes.size == @totals.size }
 
   // No byte is counted twice, and none is lost.
   claim every at in 0..@totals.size { held(@accounts, at) + blamed(@findings, at) == @totals[at] }
+
+  // An account or a finding is the sum of whole paths, and no path is in two of them.
+  claim every account, sizes in @accounts { is_sum(sizes, @recorded, held_by(@holders, account)) }
+  claim every finding in @findings { is_sum(finding.sizes, @recorded, finding.paths) }
+  claim every path, holder in @holders { times_blamed(@findings, path) == Int(holder is none) }
+
+  // A filled path stays among its own kind, and is in no accusation.
+  claim every path, holder in @holders {
+    if holder is some(account) {
+      0 <= account < @accounts.size and @is_filled(account) == @is_filled(path)
+    }
+  }
+  claim every finding in @findings {
+    if finding.trend.shape.tier == :leak {
+      every path in finding.paths { not @is_filled(path) }
+    }
+  }
+
+pub spec fn Ledger.is_filled(self, path: Int) -> Bool {
+  Size.of(path) is some(account) and @filled.has(account)
+}
+
+// Each account still holds its own path.
+pub spec fn Ledger.is_untouched(self) -> Bool {
+  @findings.is_empty()
+    and @recorded == @accounts
+    and every path, holder in @holders { holder == path }
+}
+
+// `sizes` is what the paths held together in each snapshot.
+pub spec fn is_sum(sizes: [Size], recorded: [List<Size>], paths: [Int]) -> Bool {
+  opaque
+
+  (every path in paths { 0 <= path < recorded.size })
+    and every at, size in sizes { size == sum_at(recorded, paths, at) }
+}
+
+pub spec fn sum_at(recorded: [List<Size>], paths: [Int], at: Int) -> Int {
+  paths.sum(path => recorded.get(path)?.get(at) else 0)
+}
+
+pub spec fn held_by(holders: [Int?], account: Int) -> [Int] {
+  opaque
+
+  range_list(0, holders.size).filter(path => holders[path] == account)
+}
+
+// The holders after one account's bytes have gone to another, or to a finding if that's none.
+pub spec fn moved(holders: [Int?], from: Int, to: Int?) -> [Int?] {
+  holders.map(holder => if holder == from { to } else { holder })
+}
+
+pub spec fn times_blamed(findings: [Finding], path: Int) -> Int {
+  findings.sum(finding => finding.paths.count_of(path))
+}
 
 pub spec fn held(accounts: [List<Size>], at: Int) -> Int {
   accounts.sum(sizes => sizes.get(at) else 0)
@@ -74,43 +140,43 @@ pub spec fn keeps_findings(before: Ledger, after: Ledger) -> Bool {
     and every at, finding in before.findings { after.findings[at] == finding }
 }
 
-spec fn held_outside(filled: Set<Size>, accounts: [List<Size>], at: Int) -> Int {
-  range_list(0, accounts.size)
-    .sum(account => if filled.has(account) { 0 } else { accounts[account].get(at) else 0 })
-}
-
-// The bytes that have been accused, or still could be.
-spec fn suspected(books: Ledger, at: Int) -> Int {
-  accused(books.findings, at) + held_outside(books.filled, books.accounts, at)
-}
-
-pub spec fn spares_filled(before: Ledger, after: Ledger) -> Bool {
-  after.filled == before.filled
-    and every at in 0..before.totals.size { suspected(after, at) <= suspected(before, at) }
-}
-
 pub fn Ledger.new(snapshots: Size) -> Ledger { Ledger { totals: List.filled(snapshots, 0) } }
 
 // Returns the new account's position.
 pub fn Ledger.open_account(edit self) -> Size {
+  proved require @is_untouched()
+
+  claim @is_untouched()
+
   @accounts.push(List.filled(@totals.size, 0))
+  @recorded = proof_only(@accounts)
+  @holders = proof_only(@holders + [some(@holders.size)])
+  proof each_holds_its_own(@accounts, @holders)
   @accounts.size - 1
 }
 
 pub fn Ledger.record(edit self, account: Size, snapshot: Size, bytes: Size) {
+  proved require @is_untouched()
+
+  claim @is_untouched()
+
   @totals[snapshot] += bytes
   @accounts[account][snapshot] += bytes
+  @recorded = proof_only(@accounts)
+  proof each_holds_its_own(@accounts, @holders)
 }
 
 // Call this while each account still holds one path, since a sum of filled paths can look like a
 // leak.
 pub fn Ledger.mark_filled(edit self, min_growth: MinGrowth) {
+  proved require @is_untouched()
+
   claim every account, sizes in @accounts {
-    if is_leaking(sizes, min_growth) { not @filled.has(account) }
+    @filled.has(account) == trend.counts_as_filled(sizes, min_growth)
   }
 
-  claim every at in 0..@totals.size {
-    held_outside(@filled, @accounts, at) <= held_outside_caches(@accounts, at)
+  claim every account, sizes in @accounts {
+    if is_leaking(sizes, min_growth) { not @filled.has(account) }
   }
 
   var filled = Set<Size>()
@@ -119,23 +185,6 @@ pub fn Ledger.mark_filled(edit self, min_growth: MinGrowth) {
   }
 
   @filled = filled
-  prove every at in 0..@totals.size {
-    held_outside(@filled, @accounts, at) <= held_outside_caches(@accounts, at)
-  } by {
-    caches_are_left_out(@filled, @accounts, at)
-  }
-}
-
-proof fn caches_are_left_out(filled: Set<Size>, accounts: [List<Size>], at: Int) {
-  require every account, sizes in accounts {
-    if trend.filled_once(sizes) { filled.has(account) }
-  }
-
-  claim held_outside(filled, accounts, at) <= held_outside_caches(accounts, at)
-
-  if accounts.size > 0 {
-    caches_are_left_out(filled, accounts[..accounts.size - 1], at)
-  }
 }
 
 // Returns what the accounts hold together.
@@ -144,49 +193,44 @@ pub fn Ledger.pooled(self, accounts: [Size]) -> List<Size> {
 }
 
 pub fn Ledger.transfer(edit self, from: Size, to: Size) {
-  require from != to
+  require from != to, from < @accounts.size, to < @accounts.size
   proved require @filled.has(from) == @filled.has(to)
 
-  claim spares_filled(old self, self)
+  claim @holders == moved(old @holders, from, to)
 
   for at in 0..@totals.size {
+    invariant @accounts.size == (old @accounts).size
+    invariant every account, sizes in @accounts {
+      sizes.size == @totals.size and every i, size in sizes {
+        size
+          == if i >= at or (account != from and account != to) {
+            (old @accounts)[account][i]
+          } else if account == to {
+            (old @accounts)[from][i] + (old @accounts)[to][i]
+          } else {
+            0
+          }
+      }
+    }
+
     bytes = @accounts[from][at]
-    spec before = @accounts
     @accounts[from][at] = 0
-    spec between = @accounts
     @accounts[to][at] += bytes
-    prove every other in 0..@totals.size {
-      held_outside(@filled, @accounts, other) == held_outside(@filled, before, other)
-    } by {
-      one_account_changed(@filled, before, between, from, other)
-      one_account_changed(@filled, between, @accounts, to, other)
-    }
   }
-}
 
-proof fn one_account_changed(
-  filled: Set<Size>,
-  before: [List<Size>],
-  after: [List<Size>],
-  changed: Size,
-  at: Int,
-) {
-  require changed < before.size == after.size
-  require every account, sizes in before { account == changed or after[account] == sizes }
-
-  claim held_outside(filled, after, at) - held_outside(filled, before, at)
-    == if filled.has(changed) {
-      0
-    } else {
-      (after[changed].get(at) else 0) - (before[changed].get(at) else 0)
-    }
+  @holders = proof_only(moved(@holders, from, to))
+  prove every account, sizes in @accounts {
+    is_sum(sizes, @recorded, held_by(@holders, account))
+  } by {
+    sums_move(old @accounts, @recorded, old @holders, from, to, account, sizes)
+  }
 }
 
 // If the account meets the criteria, empties it into a new finding and returns true. If filled
 // paths climb like a leak, they meet the criteria for one, but their finding is unclear.
 pub fn Ledger.blame(edit self, account: Size, place: Place, criteria: Criteria) -> Bool {
   claim keeps_findings(old self, self)
-  claim spares_filled(old self, self)
+  claim @holders == if result { moved(old @holders, account, none) } else { old @holders }
   claim @accounts.size == (old @accounts).size
   claim every other, sizes in old @accounts {
     @accounts[other] == sizes or (other == account and result)
@@ -204,6 +248,14 @@ pub fn Ledger.blame(edit self, account: Size, place: Place, criteria: Criteria) 
     found = Trend { shape: :filled_in_turn, bytes: sizes[sizes.size - 1] - sizes[0] }
   }
 
-  @findings.push(Finding { place, trend: found, sizes })
+  spec paths = held_by(@holders, account)
+  proof holdings_are_exact(@holders, account)
+  @findings.push(Finding { place, trend: found, sizes, paths: proof_only(paths) })
+  @holders = proof_only(moved(@holders, account, none))
+  prove every other, left in @accounts { is_sum(left, @recorded, held_by(@holders, other)) } by {
+    holdings_move(old @holders, account, none, other)
+    cases other == account
+  }
+
   true
 }

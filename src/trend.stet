@@ -67,6 +67,11 @@ pub spec fn filled_once(sizes: [Size]) -> Bool {
     and (has_leveled_off(sizes) or seldom_rose(sizes))
 }
 
+// The owner's whole rule, which also takes in a path that would be listed as "rose once".
+pub spec fn counts_as_filled(sizes: [Size], min_growth: MinGrowth) -> Bool {
+  filled_once(sizes) or judge(sizes, min_growth)?.shape == :rose_once
+}
+
 // A steady leak: in every interval after the warm-up, it rose by `pace`, or up to half as much
 // again.
 pub spec fn climbs_at(sizes: [Size], pace: Int) -> Bool {
@@ -129,7 +134,7 @@ pub fn judge(sizes: [Size], min_growth: MinGrowth) -> Trend? {
 // Returns true for a path that looks like a cache that filled once. It's never part of an
 // accusation.
 pub fn is_filled(sizes: [Size], min_growth: MinGrowth) -> Bool {
-  claim result == (filled_once(sizes) or judge(sizes, min_growth)?.shape == :rose_once)
+  claim result == counts_as_filled(sizes, min_growth)
   claim every pace: Int {
     if is_steady_leak(sizes, pace, min_growth) { not result }
   }

@@ -1,0 +1,205 @@
+// How the paths that an account holds, and their sums, change as bytes move.
+part of ledger
+
+pub proof fn holdings_are_exact(holders: [Int?], account: Int) {
+  claim every path in held_by(holders, account) {
+    0 <= path < holders.size and holders[path] == account
+  }
+
+  claim every path, holder in holders {
+    held_by(holders, account).count_of(path) == Int(holder == account)
+  }
+
+  claim every path, holder in holders {
+    if holder == account { held_by(holders, account).has(path) }
+  }
+
+  if holders.size > 0 {
+    holdings_are_exact(holders[..holders.size - 1], account)
+    last_holding(holders, account)
+  }
+}
+
+proof fn last_holding(holders: [Int?], account: Int) {
+  require holders.size > 0
+
+  spec last = holders.size - 1
+  claim held_by(holders, account)
+    == held_by(holders[..last], account) + if holders[last] == account { [last] } else { [] }
+
+  earlier = holders[..last]
+  prove range_list(0, holders.size) == range_list(0, last) + [last]
+  prove range_list(0, last).filter(path => holders.get(path) == some(some(account)))
+      == held_by(earlier, account) by {
+    filter_same(
+      range_list(0, last),
+      path => holders.get(path) == some(some(account)),
+      path => earlier.get(path) == some(some(account)),
+    )
+  }
+}
+
+pub proof fn holdings_move(holders: [Int?], from: Int, to: Int?, account: Int) {
+  require to != from
+
+  spec after = held_by(moved(holders, from, to), account)
+  claim if account == from { after.is_empty() }
+  claim if account != from and to != account { after == held_by(holders, account) }
+  claim if to == account {
+    after.size == held_by(holders, account).size + held_by(holders, from).size
+  }
+
+  if holders.size > 0 {
+    earlier = holders[..holders.size - 1]
+    holdings_move(earlier, from, to, account)
+    last_holding(holders, account)
+    last_holding(holders, from)
+    last_holding(moved(holders, from, to), account)
+    prove moved(holders, from, to)[..holders.size - 1] == moved(earlier, from, to)
+  }
+}
+
+proof fn holdings_add_up(recorded: [List<Size>], holders: [Int?], from: Int, to: Int, at: Int) {
+  require to != from
+
+  claim sum_at(recorded, held_by(moved(holders, from, to), to), at)
+    == sum_at(recorded, held_by(holders, from), at) + sum_at(recorded, held_by(holders, to), at)
+
+  if holders.size > 0 {
+    earlier = holders[..holders.size - 1]
+    holdings_add_up(recorded, earlier, from, to, at)
+    last_holding(holders, to)
+    last_holding(holders, from)
+    last_holding(moved(holders, from, to), to)
+    prove moved(holders, from, to)[..holders.size - 1] == moved(earlier, from, to)
+  }
+}
+
+// `sizes` is what the account has after a transfer, and `before` is the accounts before it.
+proof fn sums_move(
+  before: [List<Size>],
+  recorded: [List<Size>],
+  holders: [Int?],
+  from: Int,
+  to: Int,
+  account: Int,
+  sizes: [Size],
+) {
+  require holders.size == recorded.size == before.size
+  require 0 <= from < before.size, 0 <= to < before.size, 0 <= account < before.size, from != to
+  require every each, held in before {
+    held.size == sizes.size and is_sum(held, recorded, held_by(holders, each))
+  }
+
+  require every at, size in sizes {
+    size
+      == if account == from {
+        0
+      } else if account == to {
+        before[from][at] + before[to][at]
+      } else {
+        before[account][at]
+      }
+  }
+
+  claim is_sum(sizes, recorded, held_by(moved(holders, from, to), account))
+
+  holdings_move(holders, from, to, account)
+  holdings_are_exact(moved(holders, from, to), account)
+  if account == to {
+    prove every at, size in sizes {
+      size == sum_at(recorded, held_by(moved(holders, from, to), to), at)
+    } by {
+      holdings_add_up(recorded, holders, from, to, at)
+    }
+  } else if account != from {
+    prove sizes == before[account]
+  }
+}
+
+pub proof fn holds_only_its_own(holders: [Int?], account: Int) {
+  require every path, holder in holders { (holder == account) == (path == account) }
+  require account >= 0
+
+  claim held_by(holders, account) == if account < holders.size { [account] } else { [] }
+
+  if holders.size > 0 {
+    holds_only_its_own(holders[..holders.size - 1], account)
+    last_holding(holders, account)
+  }
+}
+
+proof fn each_holds_its_own(accounts: [List<Size>], holders: [Int?]) {
+  require holders.size == accounts.size, every path, holder in holders { holder == path }
+
+  claim every account, sizes in accounts { is_sum(sizes, accounts, held_by(holders, account)) }
+
+  prove every account, sizes in accounts { is_sum(sizes, accounts, held_by(holders, account)) } by {
+    holds_only_its_own(holders, account)
+  }
+}
+
+// The accusations are made of different paths, none of them a cache, so they can't hold more than
+// those paths do.
+pub proof fn caches_are_spared(books: Ledger, at: Int) {
+  require 0 <= at < books.totals.size
+  require every path, sizes in books.recorded {
+    if trend.filled_once(sizes) { books.is_filled(path) }
+  }
+
+  claim accused(books.findings, at) <= held_outside_caches(books.recorded, at)
+
+  paths_of_accusations(books.findings, books.recorded, at)
+  fits_outside_caches(books.recorded, accused_paths(books.findings), at)
+}
+
+spec fn accused_paths(findings: [Finding]) -> [Int] {
+  last = findings.last() else return []
+  accused_paths(findings[..findings.size - 1])
+    + if last.trend.shape.tier == :leak { last.paths } else { [] }
+}
+
+proof fn paths_of_accusations(findings: [Finding], recorded: [List<Size>], at: Int) {
+  require every finding in findings {
+    0 <= at < finding.sizes.size and is_sum(finding.sizes, recorded, finding.paths)
+  }
+
+  claim accused(findings, at) == sum_at(recorded, accused_paths(findings), at)
+  claim every path in 0..recorded.size {
+    accused_paths(findings).count_of(path) <= times_blamed(findings, path)
+  }
+
+  claim every path in accused_paths(findings) {
+    0 <= path < recorded.size and any finding in findings {
+      finding.trend.shape.tier == :leak and finding.paths.has(path)
+    }
+  }
+
+  if findings.size > 0 {
+    paths_of_accusations(findings[..findings.size - 1], recorded, at)
+  }
+}
+
+proof fn fits_outside_caches(recorded: [List<Size>], paths: [Int], at: Int) {
+  require every path in 0..recorded.size {
+    paths.count_of(path) <= Int(not trend.filled_once(recorded[path]))
+  }
+
+  claim sum_at(recorded, paths, at) <= held_outside_caches(recorded, at)
+
+  if recorded.size > 0 {
+    fits_outside_caches(recorded[..recorded.size - 1], paths, at)
+    last_path_counts_once(recorded, paths, at)
+  }
+}
+
+proof fn last_path_counts_once(recorded: [List<Size>], paths: [Int], at: Int) {
+  require recorded.size > 0, paths.count_of(recorded.size - 1) <= 1
+
+  spec last = recorded.size - 1
+  claim sum_at(recorded, paths, at)
+    == sum_at(recorded[..last], paths, at)
+      + if paths.count_of(last) == 1 { recorded[last].get(at) else 0 } else { 0 }
+
+  if paths.size > 0 { last_path_counts_once(recorded, paths[..paths.size - 1], at) }
+}
