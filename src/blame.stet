@@ -2,8 +2,12 @@
 // findings.
 import ./call_tree { FrameId, NodeId }
 import ./history { History }
-import ./ledger { Criteria, Finding, Ledger, Spread, accuses, is_leaking, keeps_findings }
+import ./ledger {
+  Criteria, Finding, Ledger, Place, Spread, accuses, held_by, is_leaking, keeps_findings,
+}
 import ./trend { MinGrowth }
+
+part proofs/pools
 
 // Returns the leaks, then the unclear findings and then the one-time ones, each largest first.
 pub fn rank(history: History, min_growth: MinGrowth) -> List<Finding> {
@@ -15,6 +19,9 @@ pub fn rank(history: History, min_growth: MinGrowth) -> List<Finding> {
   }
 
   claim every path in 0..history.ledger.accounts.size { ledger.times_blamed(result, path) <= 1 }
+
+  // A finding names the path, line or caller that holds all of its bytes.
+  claim are_placed(result, history)
 
   // No accusation has a filled path in it.
   claim every finding in result {
@@ -34,10 +41,8 @@ pub fn rank(history: History, min_growth: MinGrowth) -> List<Finding> {
   }
 
   // A path that leaks steadily is accused by itself, of just its own bytes.
-  claim every account, sizes in history.ledger.accounts {
-    if history.accounts.values().has(account) and is_leaking(sizes, min_growth) {
-      accuses(result, sizes)
-    }
+  claim every sizes in history.ledger.accounts {
+    if is_leaking(sizes, min_growth) { accuses(result, sizes) }
   }
 
   // A cache, a spike or a jump comes after every leak, whatever their sizes.
@@ -66,6 +71,8 @@ pub fn rank(history: History, min_growth: MinGrowth) -> List<Finding> {
         j < i
       }
     }
+  } by {
+    faster_is_larger(fast, slow)
   }
 
   leaks = Criteria { min_growth, leaks_only: true }
@@ -77,6 +84,11 @@ pub fn rank(history: History, min_growth: MinGrowth) -> List<Finding> {
   var books = copy history.ledger
   books.mark_filled(min_growth)
   blame_paths(edit books, history, leaks)
+  spec alone = books
+  prove every sizes in history.ledger.accounts {
+    if is_leaking(sizes, min_growth) { accuses(alone.findings, sizes) }
+  }
+
   blame_lines(edit books, history, leaks)
   blame_paths(edit books, history, anything)
   blame_callers(edit books, history, leaks, filled: false)
@@ -88,7 +100,41 @@ pub fn rank(history: History, min_growth: MinGrowth) -> List<Finding> {
     ledger.caches_are_spared(books, at)
   }
 
-  books.findings.sorted_by(finding => (Int(finding.trend.shape.tier), -finding.trend.bytes))
+  prove keeps_findings(alone, books)
+  prove every sizes in history.ledger.accounts {
+    if is_leaking(sizes, min_growth) { accuses(books.findings, sizes) }
+  }
+
+  in_order(books.findings)
+}
+
+fn in_order(findings: [Finding]) -> List<Finding> {
+  claim is_permutation(result, findings) and is_ranked(result)
+  claim every finding in findings { result.has(finding) }
+
+  findings.sorted_by(finding => (Int(finding.trend.shape.tier), -finding.trend.bytes))
+}
+
+spec fn are_placed(findings: [Finding], history: History) -> Bool {
+  every finding in findings { is_place_of(finding.place, finding.paths, history) }
+}
+
+spec fn is_place_of(place: Place, paths: [Int], history: History) -> Bool {
+  opaque
+
+  match place {
+    :one_path(node) => paths.size == 1 and history.ends.get(paths[0]) == node
+    :shared_line(spread) => describes(spread, paths, history)
+      and history.tree.paths.get(Int(spread.busiest))?.last() is some(line)
+      and every path in paths { history.path_of(path).last() == line }
+    :beneath(node, spread) => describes(spread, paths, history)
+      and every path in paths { history.is_beneath(path, Int(node)) }
+  }
+}
+
+// The count is right, and the path that's shown is one of them.
+spec fn describes(spread: Spread, paths: [Int], history: History) -> Bool {
+  spread.paths == paths.size and any path in paths { history.ends.get(path) == spread.busiest }
 }
 
 pub spec fn is_ranked(findings: [Finding]) -> Bool {
@@ -104,6 +150,8 @@ pub spec fn is_ranked(findings: [Finding]) -> Bool {
 }
 
 spec fn outpaces(fast: [Size], slow: [Size]) -> Bool {
+  opaque
+
   any pace: Int {
     trend.climbs_at(fast, pace)
       and any less: Int { trend.climbs_at(slow, less) and less * 3 < pace * 2 }
@@ -111,10 +159,12 @@ spec fn outpaces(fast: [Size], slow: [Size]) -> Bool {
 }
 
 fn blame_paths(edit books: Ledger, history: History, criteria: Criteria) {
+  proved require follows(books, history), is_unmerged(books)
+
+  claim follows(books, history) and is_unmerged(books)
   claim keeps_findings(old books, books)
   claim every account, sizes in (old books).accounts {
     if criteria.leaks_only
-        and history.accounts.values().has(account)
         and not books.filled.has(account)
         and is_leaking(sizes, criteria.min_growth) {
       accuses(books.findings, sizes)
@@ -122,10 +172,24 @@ fn blame_paths(edit books: Ledger, history: History, criteria: Criteria) {
   }
 
   for node, account in history.accounts {
+    invariant follows(books, history) and is_unmerged(books)
     invariant every other, sizes in (old books).accounts {
       if criteria.leaks_only and not books.filled.has(other) {
         books.accounts[other] == sizes or accuses(books.findings, sizes)
       }
+    }
+
+    invariant every other, sizes in (old books).accounts {
+      if criteria.leaks_only
+          and not books.filled.has(other)
+          and is_leaking(sizes, criteria.min_growth) {
+        _rest.has(history.ends[other]) or accuses(books.findings, sizes)
+      }
+    }
+
+    proof ledger.is_own_or_empty(books, account)
+    prove if books.holders[account] is not none {
+      is_place_of(:one_path(node), held_by(books.holders, account), history)
     }
 
     _ = books.blame(account, :one_path(node), criteria)
@@ -135,49 +199,182 @@ fn blame_paths(edit books: Ledger, history: History, criteria: Criteria) {
 // Blames a line whose paths leak together, though none does by itself. Its filled paths are summed
 // apart from the others.
 fn blame_lines(edit books: Ledger, history: History, criteria: Criteria) {
+  proved require follows(books, history), is_unmerged(books)
+
+  claim follows(books, history) and is_unmerged(books)
   claim keeps_findings(old books, books)
+
+  by_line = pools_by_line(books, history)
+  for line, pools in by_line {
+    invariant follows(books, history) and is_unmerged(books)
+    invariant every path, holder in (old books).holders {
+      books.holders[path] == holder
+        or (line_of(books.filled, history, path) is some(its) and not _rest.has(its))
+    }
+
+    blame_line(edit books, history, pools, proof_only(line), criteria)
+  }
+}
+
+fn pools_by_line(books: Ledger, history: History) -> Map<(FrameId, Bool), List<Pool>> {
+  proved require follows(books, history), is_unmerged(books)
+
+  claim every line, pools in result {
+    are_on_line(pools, line, books.holders, books.filled, history)
+  }
 
   var by_line = Map<(FrameId, Bool), List<Pool>>()
   for node, account in history.accounts {
-    invariant every line, pools in by_line { are_all(pools, books.filled, line.1) }
+    invariant every line, pools in by_line {
+      are_on_line(pools, line, books.holders, books.filled, history)
+    }
 
+    invariant every _, pools in by_line {
+      every pool in pools { not _rest.has(pool.spread.busiest) }
+    }
+
+    proof ledger.is_own_or_empty(books, account)
     pool = Pool.of(books, node, account) else continue
     call = history.tree.nodes[node].call else panic("no traceback is empty")
     by_line.get_or_insert((call.frame, books.filled.has(account)), []).push(pool)
   }
 
-  for _, pools in by_line {
-    if pools.size == 1 { continue }
-    if criteria.judge(books.pooled(pools.map(pool => pool.account))) is none { continue }
+  by_line
+}
 
-    merged = merge(edit books, pools)
-    _ = books.blame(merged.account, :shared_line(merged.spread), criteria)
+fn blame_line(
+  edit books: Ledger,
+  history: History,
+  pools: [Pool],
+  line: ProofOnly<(FrameId, Bool)>,
+  criteria: Criteria,
+) {
+  proved require follows(books, history), is_unmerged(books)
+  proved require are_on_line(pools, line, books.holders, books.filled, history)
+
+  claim follows(books, history)
+  claim keeps_findings(old books, books)
+  claim every path, holder in (old books).holders {
+    books.holders[path] == holder or (books.holders[path] is none and has_account(pools, path))
   }
+
+  if pools.size == 1 { return }
+  pooled = books.pooled(pools.map(pool => pool.account))
+  if criteria.judge(pooled) is none { return }
+
+  prove every pool in pools { is_pool(pool, books.holders, history) } by {
+    ledger.is_own_or_empty(books, pool.account)
+  }
+
+  merged = merge(edit books, pools, proof_only(history))
+  prove books.accounts[merged.account] == pooled
+  proof line_is_place(merged, line.0, books.holders, history)
+  _ = books.blame(merged.account, :shared_line(merged.spread), criteria)
 }
 
 // Passes what's left up the tree, and blames the first caller at which it adds up to a leak. It
 // takes either the filled paths or the others.
 fn blame_callers(edit books: Ledger, history: History, criteria: Criteria, filled: Bool) {
+  proved require follows(books, history), books.is_unmerged(filled)
+
+  claim follows(books, history)
   claim keeps_findings(old books, books)
+  claim leaves_others(old books, books, filled)
+
+  var waiting = pools_by_node(books, history, filled)
+  for node: NodeId, _ in reverse history.tree.nodes {
+    invariant follows(books, history) and leaves_others(old books, books, filled)
+    invariant are_waiting(waiting, books, history, filled, Int(node))
+
+    blame_caller(edit books, history, edit waiting, node, criteria, proof_only(filled))
+  }
+}
+
+fn pools_by_node(books: Ledger, history: History, filled: Bool) -> Map<NodeId, List<Pool>> {
+  proved require follows(books, history), books.is_unmerged(filled)
+
+  claim are_waiting(result, books, history, filled, history.tree.nodes.size)
 
   var waiting = Map<NodeId, List<Pool>>()
   for node, account in history.accounts {
+    invariant every stop, pools in waiting {
+      wait_at(Int(stop), pools, books, history, filled, history.tree.nodes.size)
+    }
+
     if books.filled.has(account) != filled { continue }
+    proof ledger.is_own_or_empty(books, account)
+    proof begins_at_its_end(books.filled, history, filled, account)
     if Pool.of(books, node, account) is some(pool) { waiting[node] = [pool] }
   }
 
-  for node: NodeId, entry in reverse history.tree.nodes {
-    invariant every _, pools in waiting { are_all(pools, books.filled, filled) }
-
-    pools = waiting.swap_remove(node) else continue
-    merged = merge(edit books, pools)
-
-    // A pool that arrives alone has been judged further down.
-    is_blamed =
-      pools.size > 1 and books.blame(merged.account, :beneath(node, merged.spread), criteria)
-    if not is_blamed and entry.call is some(call) {
-      waiting.get_or_insert(call.caller, []).push(merged)
+  prove every path, holder in books.holders {
+    if holder is some(account) {
+      stop_of(books.filled, history, filled, path, history.tree.nodes.size)
+        == stop_of(books.filled, history, filled, account, history.tree.nodes.size)
     }
+  } by {
+    begins_at_its_end(books.filled, history, filled, path)
+    if holder is some(account) { begins_at_its_end(books.filled, history, filled, account) }
+  }
+
+  waiting
+}
+
+// Merges the pools that wait at the node, and either blames them there or passes them to its
+// caller.
+fn blame_caller(
+  edit books: Ledger,
+  history: History,
+  edit waiting: Map<NodeId, List<Pool>>,
+  node: NodeId,
+  criteria: Criteria,
+  filled: ProofOnly<Bool>,
+) {
+  proved require follows(books, history), history.tree.has(node)
+  proved require are_waiting(waiting, books, history, filled, Int(node) + 1)
+
+  claim follows(books, history)
+  claim keeps_findings(old books, books)
+  claim leaves_others(old books, books, filled)
+  claim are_waiting(waiting, books, history, filled, Int(node))
+
+  proof stops_move_up(books.filled, history, filled, Int(node))
+  pools = waiting.swap_remove(node) else return
+  prove wait_at(Int(node), pools, books, history, filled, Int(node) + 1)
+  spec others = waiting
+  prove every stop, left in others {
+    stop != node and wait_at(Int(stop), left, books, history, filled, Int(node) + 1)
+  }
+
+  prove every _, left in others {
+    every pool in left {
+      not has_account(pools, pool.account) and is_pool(pool, books.holders, history)
+    }
+  }
+
+  merged = merge(edit books, pools, proof_only(history))
+  proof caller_is_place(merged, node, books.holders, history)
+
+  prove every _, left in others {
+    every pool in left {
+      pool.account != merged.account and is_pool(pool, books.holders, history)
+    }
+  }
+
+  proof ledger.all_holdings_move(books.holders, merged.account, none)
+
+  // A pool that arrives alone has been judged further down.
+  is_blamed =
+    pools.size > 1 and books.blame(merged.account, :beneath(node, merged.spread), criteria)
+  prove every _, left in others {
+    every pool in left {
+      pool.account != merged.account and is_pool(pool, books.holders, history)
+    }
+  }
+
+  prove every stop, left in others { wait_at(Int(stop), left, books, history, filled, Int(node)) }
+  if not is_blamed and history.tree.nodes[node].call is some(call) {
+    waiting.get_or_insert(call.caller, []).push(merged)
   }
 }
 
@@ -187,6 +384,12 @@ data Pool { account: Size, spread: Spread, busiest_growth: (Int, Int) }
 
 // Returns none if the path doesn't change after the warm-up, and so can be no part of a leak.
 fn Pool.of(books: Ledger, node: NodeId, account: Size) -> Pool? {
+  claim (result is not none) == (books.accounts.get(account) is some(all) and changes(all))
+    or account >= books.accounts.size
+  claim if result is some(pool) {
+    pool.account == account and pool.spread == Spread { paths: 1, busiest: node }
+  }
+
   if books.totals.size < trend.min_snapshots { return none }
 
   sizes = books.accounts[account][trend.warm_up(books.totals.size)..]
@@ -196,21 +399,84 @@ fn Pool.of(books: Ledger, node: NodeId, account: Size) -> Pool? {
   Pool { account, spread: Spread { paths: 1, busiest: node }, busiest_growth: growth }
 }
 
-spec fn are_all(pools: [Pool], marked: Set<Size>, filled: Bool) -> Bool {
-  every pool in pools { marked.has(pool.account) == filled }
-}
-
 // Moves all the pools' bytes into one of their accounts.
-fn merge(edit books: Ledger, pools: [Pool]) -> Pool {
-  proved require any filled: Bool { are_all(pools, books.filled, filled) }
+fn merge(edit books: Ledger, pools: [Pool], history: ProofOnly<History>) -> Pool {
+  proved require any filled: Bool {
+    every pool in pools { books.filled.has(pool.account) == filled }
+  }
 
-  claim pools.any(pool => pool.account == result.account)
+  proved require are_apart(pools), every pool in pools { is_pool(pool, books.holders, history) }
+
+  claim has_account(pools, result.account) and is_pool(result, books.holders, history)
+  claim books.holders.size == (old books).holders.size
+  claim every path, holder in (old books).holders {
+    books.holders[path]
+      == if holder is some(account) and has_account(pools, account) {
+        some(result.account)
+      } else {
+        holder
+      }
+  }
+
+  claim every account, sizes in (old books).accounts {
+    has_account(pools, account)
+      or (books.accounts[account] == sizes
+        and held_by(books.holders, account) == held_by((old books).holders, account))
+  }
+
+  claim every at, size in books.accounts[result.account] {
+    size == pools.sum(pool => (old books).accounts.get(pool.account)?.get(at) else 0)
+  }
 
   busiest = pools.max_by(pool => pool.busiest_growth) else panic("there's a pool to merge")
-  for pool in pools {
-    if pool.account != busiest.account { books.transfer(pool.account, busiest.account) }
+  spec into = busiest.account
+  for done, pool in pools {
+    invariant books.holders.size == (old books).holders.size
+    invariant every path, holder in (old books).holders {
+      books.holders[path]
+        == if holder is some(account) and has_account(pools[..done], account) {
+          some(into)
+        } else {
+          holder
+        }
+    }
+
+    invariant every account, sizes in (old books).accounts {
+      account == into
+        or has_account(pools[..done], account)
+        or (books.accounts[account] == sizes
+          and held_by(books.holders, account) == held_by((old books).holders, account))
+    }
+
+    invariant held_by(books.holders, into).size
+      == busiest.spread.paths
+        + pools[..done].sum(each => if each.account == into { 0 } else { each.spread.paths })
+    invariant every at, size in books.accounts[into] {
+      size
+        == (old books).accounts[into][at] + pools[..done].sum(each => if each.account == into {
+          0
+        } else {
+          (old books).accounts.get(each.account)?.get(at) else 0
+        })
+    }
+
+    if pool.account != busiest.account {
+      prove not has_account(pools[..done], pool.account)
+      proof ledger.all_holdings_move(books.holders, pool.account, into)
+      books.transfer(pool.account, busiest.account)
+    }
   }
 
   paths = pools.sum(pool => pool.spread.paths)
+  prove paths == held_by(books.holders, into).size by {
+    sum_around(pools, busiest, pool => pool.spread.paths)
+  }
+
+  prove every at, size in books.accounts[into] {
+    size == pools.sum(pool => (old books).accounts.get(pool.account)?.get(at) else 0)
+  } by {
+    sum_around(pools, busiest, pool => (old books).accounts.get(pool.account)?.get(at) else 0)
+  }
+
   Pool { ..busiest, spread: Spread { ..busiest.spread, paths } }
 }

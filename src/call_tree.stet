@@ -49,6 +49,27 @@ pub proof fn paths_differ(tree: CallTree, a: Int, b: Int) {
   }
 }
 
+// True if the node is `top`, or is reached through it.
+pub spec fn CallTree.is_beneath(self, node: Int, top: Int) -> Bool {
+  opaque
+
+  @paths.get(node) is some(path) and @paths.get(top) is some(start) and start.is_prefix_of(path)
+}
+
+// What's beneath a node is the node itself, and whatever has a caller that's beneath it.
+pub proof fn beneath_by_callers(tree: CallTree, node: Int, top: Int) {
+  require 0 <= node < tree.nodes.size, 0 <= top < tree.nodes.size
+
+  claim tree.is_beneath(node, top)
+    == (node == top
+      or (tree.nodes[node].call is some(call) and tree.is_beneath(Int(call.caller), top)))
+
+  paths_differ(tree, node, top)
+  prove if tree.is_beneath(node, top) and tree.paths[node].size == tree.paths[top].size {
+    tree.paths[node] == tree.paths[top]
+  }
+}
+
 pub fn CallTree.new() -> CallTree { CallTree {} }
 
 pub fn CallTree.root(self) -> NodeId { NodeId.at(@nodes, 0) }

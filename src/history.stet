@@ -56,6 +56,11 @@ pub spec fn History.path_of(self, account: Int) -> [Frame] {
   if @ends.get(account) is some(node) { @tree.paths.get(Int(node)) else [] } else { [] }
 }
 
+// True if the account's path passes through the node, or ends there.
+pub spec fn History.is_beneath(self, account: Int, node: Int) -> Bool {
+  @ends.get(account) is some(end) and @tree.is_beneath(Int(end), node)
+}
+
 // No call path has two accounts.
 pub proof fn paths_have_one_account(history: History, a: Size, b: Size) {
   require a < history.ends.size, b < history.ends.size

@@ -80,6 +80,13 @@ pub spec fn Ledger.is_untouched(self) -> Bool {
     and every path, holder in @holders { holder == path }
 }
 
+// Among the filled paths, or else among the others, none has gone to another's account.
+pub spec fn Ledger.is_unmerged(self, filled: Bool) -> Bool {
+  every path, holder in @holders {
+    @is_filled(path) != filled or holder is none or holder == path
+  }
+}
+
 // `sizes` is what the paths held together in each snapshot.
 pub spec fn is_sum(sizes: [Size], recorded: [List<Size>], paths: [Int]) -> Bool {
   opaque
@@ -189,6 +196,11 @@ pub fn Ledger.mark_filled(edit self, min_growth: MinGrowth) {
 
 // Returns what the accounts hold together.
 pub fn Ledger.pooled(self, accounts: [Size]) -> List<Size> {
+  claim result.size == @totals.size
+  claim every at, size in result {
+    size == accounts.sum(account => @accounts.get(account)?.get(at) else 0)
+  }
+
   List<Size>.filled_by(@totals.size, at => accounts.sum(account => @accounts[account][at]))
 }
 
@@ -197,6 +209,14 @@ pub fn Ledger.transfer(edit self, from: Size, to: Size) {
   proved require @filled.has(from) == @filled.has(to)
 
   claim @holders == moved(old @holders, from, to)
+  claim @accounts.size == (old @accounts).size
+  claim every account, sizes in old @accounts {
+    account == from or account == to or @accounts[account] == sizes
+  }
+
+  claim every at, size in @accounts[to] {
+    size == (old @accounts)[from][at] + (old @accounts)[to][at]
+  }
 
   for at in 0..@totals.size {
     invariant @accounts.size == (old @accounts).size
@@ -231,6 +251,14 @@ pub fn Ledger.transfer(edit self, from: Size, to: Size) {
 pub fn Ledger.blame(edit self, account: Size, place: Place, criteria: Criteria) -> Bool {
   claim keeps_findings(old self, self)
   claim @holders == if result { moved(old @holders, account, none) } else { old @holders }
+  claim result == (criteria.judge((old @accounts)[account]) is not none)
+  claim @findings.size == (old @findings).size + Int(result)
+  claim if result {
+    @findings.last() is some(finding)
+      and finding.place == place
+      and finding.paths == held_by(old @holders, account)
+  }
+
   claim @accounts.size == (old @accounts).size
   claim every other, sizes in old @accounts {
     @accounts[other] == sizes or (other == account and result)

@@ -99,7 +99,7 @@ spec fn are_near(gains: [Size], pace: Int) -> Bool {
 
 // Returns none if nothing stands out, or if there are too few snapshots to tell.
 pub fn judge(sizes: [Size], min_growth: MinGrowth) -> Trend? {
-  claim if sizes.size < 6 { result is none }
+  claim if sizes.size < 6 or sizes.all(size => size == 0) { result is none }
   claim if result is some(found) and is_innocent(sizes) { found.shape.tier != :leak }
   claim every pace: Int {
     if is_steady_leak(sizes, pace, min_growth) { result is some(found) and found.shape == :steady }

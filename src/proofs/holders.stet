@@ -203,3 +203,49 @@ proof fn last_path_counts_once(recorded: [List<Size>], paths: [Int], at: Int) {
 
   if paths.size > 0 { last_path_counts_once(recorded, paths[..paths.size - 1], at) }
 }
+
+// An account that has never been merged has its own path's sizes, or nothing if they were blamed.
+pub proof fn is_own_or_empty(books: Ledger, account: Size) {
+  require account < books.accounts.size, books.is_unmerged(books.is_filled(account))
+
+  claim if books.holders[account] is none {
+    books.accounts[account].all(size => size == 0)
+  } else {
+    held_by(books.holders, account) == [account]
+      and books.accounts[account] == books.recorded[account]
+  }
+
+  prove is_sum(books.accounts[account], books.recorded, held_by(books.holders, account))
+
+  if books.holders[account] is none {
+    holdings_are_exact(books.holders, account)
+    prove held_by(books.holders, account).first() is none
+  } else {
+    holds_only_its_own(books.holders, account)
+  }
+}
+
+pub proof fn all_holdings_move(holders: [Int?], from: Int, to: Int?) {
+  require to != from
+
+  claim every account in 0..holders.size {
+    account == from
+      or to == account
+      or held_by(moved(holders, from, to), account) == held_by(holders, account)
+  }
+
+  claim if to is some(account) {
+    held_by(moved(holders, from, to), account).size
+      == held_by(holders, account).size + held_by(holders, from).size
+  }
+
+  prove every account in 0..holders.size {
+    account == from
+      or to == account
+      or held_by(moved(holders, from, to), account) == held_by(holders, account)
+  } by {
+    holdings_move(holders, from, to, account)
+  }
+
+  if to is some(account) { holdings_move(holders, from, to, account) }
+}
