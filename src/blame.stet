@@ -5,9 +5,10 @@ import ./history { History }
 import ./ledger {
   Criteria, Finding, Ledger, Place, Spread, accuses, held_by, is_leaking, keeps_findings,
 }
+import ./loader { Frame }
 import ./trend { MinGrowth }
 
-part proofs/pools
+part proofs/pools, proofs/sums
 
 // Returns the leaks, then the unclear findings and then the one-time ones, each largest first.
 pub fn rank(history: History, min_growth: MinGrowth) -> List<Finding> {
@@ -44,6 +45,9 @@ pub fn rank(history: History, min_growth: MinGrowth) -> List<Finding> {
   claim every sizes in history.ledger.accounts {
     if is_leaking(sizes, min_growth) { accuses(result, sizes) }
   }
+
+  // So is a line whose other paths leak steadily together, leaving out the filled ones.
+  claim every line in history.tree.frames { misses_no_leak_at(line, result, history, min_growth) }
 
   // A cache, a spike or a jump comes after every leak, whatever their sizes.
   claim every i, innocent in result {
@@ -90,6 +94,7 @@ pub fn rank(history: History, min_growth: MinGrowth) -> List<Finding> {
   }
 
   blame_lines(edit books, history, leaks)
+  spec with_lines = books
   blame_paths(edit books, history, anything)
   blame_callers(edit books, history, leaks, filled: false)
   blame_callers(edit books, history, leaks, filled: true)
@@ -103,6 +108,11 @@ pub fn rank(history: History, min_growth: MinGrowth) -> List<Finding> {
   prove keeps_findings(alone, books)
   prove every sizes in history.ledger.accounts {
     if is_leaking(sizes, min_growth) { accuses(books.findings, sizes) }
+  }
+
+  prove keeps_findings(with_lines, books)
+  prove every line in history.tree.frames {
+    misses_no_leak_at(line, books.findings, history, min_growth)
   }
 
   in_order(books.findings)
@@ -137,6 +147,67 @@ spec fn describes(spread: Spread, paths: [Int], history: History) -> Bool {
   spread.paths == paths.size and any path in paths { history.ends.get(path) == spread.busiest }
 }
 
+// If the line's suspects leak together, one accusation has just those that change at all.
+spec fn misses_no_leak_at(
+  line: Frame,
+  findings: [Finding],
+  history: History,
+  min_growth: MinGrowth,
+) -> Bool {
+  spec paths = suspects_at(line, history, min_growth)
+  not leak_together(paths, history, min_growth)
+    or any finding in findings { accuses_all(finding, paths, history) }
+}
+
+spec fn accuses_all(finding: Finding, paths: [Int], history: History) -> Bool {
+  opaque
+
+  finding.trend.shape.tier == :leak
+    and finding.place is :shared_line(_)
+    and every path, sizes in history.ledger.accounts {
+      finding.paths.has(path) == (paths.has(path) and changes(sizes))
+    }
+}
+
+spec fn suspects_at(line: Frame, history: History, min_growth: MinGrowth) -> [Int] {
+  opaque
+
+  range_list(0, history.ends.size)
+    .filter(path => history.path_of(path).last() == line and is_suspect(path, history, min_growth))
+}
+
+// The path isn't filled, and isn't accused by itself.
+spec fn is_suspect(path: Int, history: History, min_growth: MinGrowth) -> Bool {
+  opaque
+
+  history.ledger.accounts.get(path) is some(sizes)
+    and not trend.counts_as_filled(sizes, min_growth)
+    and trend.judge(sizes, min_growth)?.shape.tier != :leak
+}
+
+// The paths' sum rises as evenly, and as far, as `is_leaking` asks of one path.
+spec fn leak_together(paths: [Int], history: History, min_growth: Int) -> Bool {
+  opaque
+
+  spec snapshots = history.ledger.totals.size
+  spec judged = snapshots / 3 * 2
+  snapshots >= 6 and any pace: Int {
+    pace > 0 and pace * judged >= min_growth and every at in snapshots - 1 - judged..snapshots - 1 {
+      trend.is_near(gain(history.ledger.accounts, paths, at), pace)
+    }
+  }
+}
+
+spec fn gain(recorded: [List<Size>], paths: [Int], at: Int) -> Int {
+  ledger.sum_at(recorded, paths, at + 1) - ledger.sum_at(recorded, paths, at)
+}
+
+// The series isn't level after the warm-up.
+spec fn changes(sizes: [Size]) -> Bool {
+  spec start = sizes.size - 1 - sizes.size / 3 * 2
+  sizes.size >= 6 and any at in start..sizes.size { sizes[at] != sizes[start] }
+}
+
 pub spec fn is_ranked(findings: [Finding]) -> Bool {
   every j, below in findings {
     every above in findings[..j] {
@@ -162,6 +233,7 @@ fn blame_paths(edit books: Ledger, history: History, criteria: Criteria) {
   proved require follows(books, history), is_unmerged(books)
 
   claim follows(books, history) and is_unmerged(books)
+  claim has_no_lone_leak(books, criteria.min_growth)
   claim keeps_findings(old books, books)
   claim every account, sizes in (old books).accounts {
     if criteria.leaks_only
@@ -171,7 +243,24 @@ fn blame_paths(edit books: Ledger, history: History, criteria: Criteria) {
     }
   }
 
+  claim every path, sizes in history.ledger.accounts {
+    (books.holders[path] is none)
+      == ((old books).holders[path] is none or criteria.judge(sizes) is not none)
+  }
+
   for node, account in history.accounts {
+    invariant every path, sizes in history.ledger.accounts {
+      _rest.has(history.ends[path])
+        or books.holders[path] is none
+        or not is_leaking(sizes, criteria.min_growth)
+    }
+
+    invariant every path, sizes in history.ledger.accounts {
+      (books.holders[path] is none)
+        == ((old books).holders[path] is none
+          or (not _rest.has(history.ends[path]) and criteria.judge(sizes) is not none))
+    }
+
     invariant follows(books, history) and is_unmerged(books)
     invariant every other, sizes in (old books).accounts {
       if criteria.leaks_only and not books.filled.has(other) {
@@ -200,12 +289,47 @@ fn blame_paths(edit books: Ledger, history: History, criteria: Criteria) {
 // apart from the others.
 fn blame_lines(edit books: Ledger, history: History, criteria: Criteria) {
   proved require follows(books, history), is_unmerged(books)
+  proved require criteria.leaks_only, has_no_lone_leak(books, criteria.min_growth)
+  proved require every path, holder in books.holders {
+    is_suspect(path, history, criteria.min_growth)
+      == (holder is not none and not books.is_filled(path))
+  }
 
   claim follows(books, history) and is_unmerged(books)
   claim keeps_findings(old books, books)
+  claim every line in history.tree.frames {
+    misses_no_leak_at(line, books.findings, history, criteria.min_growth)
+  }
 
   by_line = pools_by_line(books, history)
+  prove every line, pools in by_line {
+    line.1 or are_the_suspects(pools, line.0, history, criteria.min_growth)
+  } by {
+    groups_are_the_suspects(by_line, books, history, criteria.min_growth, line.0)
+  }
+
+  prove every at, line in history.tree.frames {
+    by_line.has((FrameId.at(history.tree.frames, at), false))
+      or misses_no_leak_at(line, [], history, criteria.min_growth)
+  } by {
+    id = FrameId.at(history.tree.frames, at)
+    groups_are_the_suspects(by_line, books, history, criteria.min_growth, id)
+    if not by_line.has((id, false)) { one_suspect_is_no_leak([], id, history, criteria.min_growth) }
+  }
+
   for line, pools in by_line {
+    invariant keeps_findings(old books, books) and has_no_lone_leak(books, criteria.min_growth)
+    invariant every done, _ in by_line {
+      done.1
+        or _rest.has(done)
+        or misses_no_leak_at(
+          history.tree.frames[Int(done.0)],
+          books.findings,
+          history,
+          criteria.min_growth,
+        )
+    }
+
     invariant follows(books, history) and is_unmerged(books)
     invariant every path, holder in (old books).holders {
       books.holders[path] == holder
@@ -223,8 +347,23 @@ fn pools_by_line(books: Ledger, history: History) -> Map<(FrameId, Bool), List<P
     are_on_line(pools, line, books.holders, books.filled, history)
   }
 
+  claim groups_what_changes(result, books, history)
+
   var by_line = Map<(FrameId, Bool), List<Pool>>()
   for node, account in history.accounts {
+    invariant every line, pools in by_line {
+      0 <= Int(line.0) < history.tree.frames.size
+        and every pool in pools { changes(history.ledger.accounts[pool.account]) }
+    }
+
+    invariant every path, sizes in history.ledger.accounts {
+      if not _rest.has(history.ends[path]) and books.holders[path] is not none and changes(sizes) {
+        line_of(books.filled, history, path) is some(line)
+          and by_line.get(line) is some(pools)
+          and has_account(pools, path)
+      }
+    }
+
     invariant every line, pools in by_line {
       are_on_line(pools, line, books.holders, books.filled, history)
     }
@@ -251,15 +390,48 @@ fn blame_line(
 ) {
   proved require follows(books, history), is_unmerged(books)
   proved require are_on_line(pools, line, books.holders, books.filled, history)
+  proved require criteria.leaks_only, has_no_lone_leak(books, criteria.min_growth)
+  proved require line.1 or are_the_suspects(pools, line.0, history, criteria.min_growth)
 
+  claim line.1
+    or misses_no_leak_at(
+      history.tree.frames[Int(line.0)],
+      books.findings,
+      history,
+      criteria.min_growth,
+    )
   claim follows(books, history)
   claim keeps_findings(old books, books)
   claim every path, holder in (old books).holders {
     books.holders[path] == holder or (books.holders[path] is none and has_account(pools, path))
   }
 
+  prove if not line.1 and pools.size == 1 {
+    misses_no_leak_at(history.tree.frames[Int(line.0)], [], history, criteria.min_growth)
+  } by {
+    one_suspect_is_no_leak(pools, line.0, history, criteria.min_growth)
+  }
+
   if pools.size == 1 { return }
   pooled = books.pooled(pools.map(pool => pool.account))
+  prove every pool in pools {
+    books.accounts[pool.account] == history.ledger.accounts[pool.account]
+  } by {
+    ledger.is_own_or_empty(books, pool.account)
+  }
+
+  prove ledger.is_sum(pooled, history.ledger.accounts, accounts_of(pools))
+  prove if not line.1
+      and leak_together(
+        suspects_at(history.tree.frames[Int(line.0)], history, criteria.min_growth),
+        history,
+        criteria.min_growth,
+      ) {
+    is_leaking(pooled, criteria.min_growth)
+  } by {
+    pools_leak_as_suspects_do(pools, pooled, line.0, history, criteria.min_growth)
+  }
+
   if criteria.judge(pooled) is none { return }
 
   prove every pool in pools { is_pool(pool, books.holders, history) } by {
@@ -269,7 +441,18 @@ fn blame_line(
   merged = merge(edit books, pools, proof_only(history))
   prove books.accounts[merged.account] == pooled
   proof line_is_place(merged, line.0, books.holders, history)
+  proof ledger.holdings_are_exact(books.holders, merged.account)
+  prove every path in 0..history.ends.size {
+    held_by(books.holders, merged.account).has(path) == has_account(pools, path)
+  }
+
   _ = books.blame(merged.account, :shared_line(merged.spread), criteria)
+  prove line.1
+    or accuses_all(
+      books.findings[books.findings.size - 1],
+      suspects_at(history.tree.frames[Int(line.0)], history, criteria.min_growth),
+      history,
+    )
 }
 
 // Passes what's left up the tree, and blames the first caller at which it adds up to a leak. It

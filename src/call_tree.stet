@@ -49,6 +49,12 @@ pub proof fn paths_differ(tree: CallTree, a: Int, b: Int) {
   }
 }
 
+pub proof fn frames_differ(tree: CallTree, a: Int, b: Int) {
+  require 0 <= a < tree.frames.size, 0 <= b < tree.frames.size
+
+  claim if tree.frames[a] == tree.frames[b] { a == b }
+}
+
 // True if the node is `top`, or is reached through it.
 pub spec fn CallTree.is_beneath(self, node: Int, top: Int) -> Bool {
   opaque

@@ -257,6 +257,7 @@ pub fn Ledger.blame(edit self, account: Size, place: Place, criteria: Criteria) 
     @findings.last() is some(finding)
       and finding.place == place
       and finding.paths == held_by(old @holders, account)
+      and (@filled.has(account) or finding.trend == criteria.judge((old @accounts)[account]))
   }
 
   claim @accounts.size == (old @accounts).size

@@ -193,7 +193,7 @@ proof fn fits_outside_caches(recorded: [List<Size>], paths: [Int], at: Int) {
   }
 }
 
-proof fn last_path_counts_once(recorded: [List<Size>], paths: [Int], at: Int) {
+pub proof fn last_path_counts_once(recorded: [List<Size>], paths: [Int], at: Int) {
   require recorded.size > 0, paths.count_of(recorded.size - 1) <= 1
 
   spec last = recorded.size - 1

@@ -18,12 +18,6 @@ spec fn leaves_others(before: Ledger, after: Ledger, filled: Bool) -> Bool {
   }
 }
 
-// The series isn't level after the warm-up.
-spec fn changes(sizes: [Size]) -> Bool {
-  spec start = sizes.size - 1 - sizes.size / 3 * 2
-  sizes.size >= 6 and any at in start..sizes.size { sizes[at] != sizes[start] }
-}
-
 spec fn has_account(pools: [Pool], account: Int) -> Bool {
   any pool in pools { pool.account == account }
 }

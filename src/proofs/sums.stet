@@ -1,0 +1,232 @@
+// Why no leak is missed in a sum of paths: the pools that blame.stet judges rise just as the paths
+// in its claims do.
+part of blame
+
+proof fn chosen_once(count: Int, is_chosen: fn(Int) -> Bool) {
+  claim every path in 0..count {
+    range_list(0, count).filter(is_chosen).count_of(path) == Int(is_chosen(path))
+  }
+
+  claim every path in 0..count {
+    range_list(0, count).filter(is_chosen).has(path) == is_chosen(path)
+  }
+
+  claim every path in range_list(0, count).filter(is_chosen) { 0 <= path < count }
+
+  if count > 0 {
+    chosen_once(count - 1, is_chosen)
+    prove range_list(0, count) == range_list(0, count - 1) + [count - 1]
+  }
+}
+
+// Neither list repeats a path, and they differ only in paths that don't change.
+spec fn change_alike(a: [Int], b: [Int], recorded: [List<Size>]) -> Bool {
+  every path, sizes in recorded {
+    a.count_of(path) <= 1
+      and b.count_of(path) <= 1
+      and (a.count_of(path) == b.count_of(path) or not changes(sizes))
+  }
+}
+
+proof fn gain_alike(a: [Int], b: [Int], recorded: [List<Size>], snapshots: Int, at: Int) {
+  require change_alike(a, b, recorded), every sizes in recorded { sizes.size == snapshots }
+  require snapshots >= 6, snapshots - 1 - snapshots / 3 * 2 <= at < snapshots - 1
+
+  claim gain(recorded, a, at) == gain(recorded, b, at)
+
+  if recorded.size > 0 {
+    gain_alike(a, b, recorded[..recorded.size - 1], snapshots, at)
+    ledger.last_path_counts_once(recorded, a, at)
+    ledger.last_path_counts_once(recorded, a, at + 1)
+    ledger.last_path_counts_once(recorded, b, at)
+    ledger.last_path_counts_once(recorded, b, at + 1)
+  }
+}
+
+proof fn leak_alike(paths: [Int], held: [Int], sizes: [Size], history: History, min_growth: Int) {
+  require change_alike(paths, held, history.ledger.accounts)
+  require ledger.is_sum(sizes, history.ledger.accounts, held),
+    sizes.size == history.ledger.totals.size
+
+  claim if leak_together(paths, history, min_growth) { is_leaking(sizes, min_growth) }
+
+  if sizes.size >= 6 {
+    prove every at in sizes.size - 1 - sizes.size / 3 * 2..sizes.size - 1 {
+      trend.rise(sizes, at) == gain(history.ledger.accounts, paths, at)
+    } by {
+      gain_alike(paths, held, history.ledger.accounts, sizes.size, at)
+    }
+  }
+}
+
+proof fn level_paths_are_no_leak(paths: [Int], history: History, min_growth: Int) {
+  require change_alike(paths, [], history.ledger.accounts)
+
+  claim not leak_together(paths, history, min_growth)
+
+  snapshots = history.ledger.totals.size
+  if snapshots >= 6 {
+    gain_alike(paths, [], history.ledger.accounts, snapshots, snapshots - 2)
+  }
+}
+
+spec fn accounts_of(pools: [Pool]) -> [Int] { pools.map(pool => Int(pool.account)) }
+
+proof fn accounts_come_once(pools: [Pool], path: Int) {
+  require are_apart(pools)
+
+  claim accounts_of(pools).count_of(path) == Int(has_account(pools, path))
+
+  if pools.size > 0 {
+    accounts_come_once(pools[..pools.size - 1], path)
+    prove accounts_of(pools)
+      == accounts_of(pools[..pools.size - 1]) + [Int(pools[pools.size - 1].account)]
+  }
+}
+
+// A path that hasn't been blamed has a pool at its line if it changes, and only then.
+spec fn groups_what_changes(
+  by_line: Map<(FrameId, Bool), List<Pool>>,
+  books: Ledger,
+  history: History,
+) -> Bool {
+  (every line, pools in by_line {
+    0 <= Int(line.0) < history.tree.frames.size and every pool in pools {
+      history.ledger.accounts.get(pool.account) is some(sizes) and changes(sizes)
+    }
+  })
+    and every path, sizes in history.ledger.accounts {
+      if books.holders.get(path) is some(some(_)) and changes(sizes) {
+        line_of(books.filled, history, path) is some(line)
+          and by_line.get(line) is some(pools)
+          and has_account(pools, path)
+      }
+    }
+}
+
+spec fn are_the_suspects(
+  pools: [Pool],
+  line: FrameId,
+  history: History,
+  min_growth: MinGrowth,
+) -> Bool {
+  history.tree.frames.get(Int(line)) is some(frame)
+    and every path, sizes in history.ledger.accounts {
+      has_account(pools, path)
+        == (suspects_at(frame, history, min_growth).has(path) and changes(sizes))
+    }
+}
+
+proof fn suspects_are_exact(line: Frame, history: History, min_growth: MinGrowth) {
+  spec paths = suspects_at(line, history, min_growth)
+  claim every path in 0..history.ends.size {
+    paths.count_of(path) == Int(paths.has(path))
+      and paths.has(path)
+        == (history.path_of(path).last() == line and is_suspect(path, history, min_growth))
+  }
+
+  chosen_once(
+    history.ends.size,
+    path => history.path_of(path).last() == line and is_suspect(path, history, min_growth),
+  )
+}
+
+proof fn ends_at_line(marked: Set<Size>, history: History, path: Int, line: FrameId) {
+  require 0 <= path < history.ends.size, 0 <= Int(line) < history.tree.frames.size
+
+  claim (history.path_of(path).last() == history.tree.frames[Int(line)])
+    == (line_of(marked, history, path) is some(key) and key.0 == line)
+
+  if history.tree.nodes[Int(history.ends[path])].call is some(call) {
+    call_tree.frames_differ(history.tree, Int(call.frame), Int(line))
+    prove history.path_of(path).last() == history.tree.frames[Int(call.frame)]
+  }
+}
+
+proof fn groups_are_the_suspects(
+  by_line: Map<(FrameId, Bool), List<Pool>>,
+  books: Ledger,
+  history: History,
+  min_growth: MinGrowth,
+  line: FrameId,
+) {
+  require follows(books, history), groups_what_changes(by_line, books, history)
+  require every key, pools in by_line {
+    are_on_line(pools, key, books.holders, books.filled, history)
+  }
+
+  require every path, holder in books.holders {
+    is_suspect(path, history, min_growth) == (holder is not none and not books.is_filled(path))
+  }
+
+  require 0 <= Int(line) < history.tree.frames.size
+
+  spec pools = by_line.get((line, false)) else []
+  claim are_the_suspects(pools, line, history, min_growth)
+
+  frame = history.tree.frames[Int(line)]
+  suspects_are_exact(frame, history, min_growth)
+  prove every path, sizes in history.ledger.accounts {
+    has_account(pools, path)
+      == (suspects_at(frame, history, min_growth).has(path) and changes(sizes))
+  } by {
+    ends_at_line(books.filled, history, path, line)
+    cases has_account(pools, path)
+  }
+}
+
+proof fn pools_leak_as_suspects_do(
+  pools: [Pool],
+  sizes: [Size],
+  line: FrameId,
+  history: History,
+  min_growth: MinGrowth,
+) {
+  require are_apart(pools), are_the_suspects(pools, line, history, min_growth)
+  require ledger.is_sum(sizes, history.ledger.accounts, accounts_of(pools)),
+    sizes.size == history.ledger.totals.size
+
+  spec paths = suspects_at(history.tree.frames[Int(line)], history, min_growth)
+  claim if leak_together(paths, history, min_growth) { is_leaking(sizes, min_growth) }
+
+  suspects_are_exact(history.tree.frames[Int(line)], history, min_growth)
+  prove every path in 0..history.ends.size {
+    accounts_of(pools).count_of(path) == Int(has_account(pools, path))
+  } by {
+    accounts_come_once(pools, path)
+  }
+
+  leak_alike(paths, accounts_of(pools), sizes, history, min_growth)
+}
+
+// If it leaked by itself, it would have been accused already.
+proof fn one_suspect_is_no_leak(
+  pools: [Pool],
+  line: FrameId,
+  history: History,
+  min_growth: MinGrowth,
+) {
+  require pools.size <= 1, are_the_suspects(pools, line, history, min_growth)
+  require every pool in pools {
+    pool.account < history.ends.size
+      and not is_leaking(history.ledger.accounts[pool.account], min_growth)
+  }
+
+  spec paths = suspects_at(history.tree.frames[Int(line)], history, min_growth)
+  claim not leak_together(paths, history, min_growth)
+
+  suspects_are_exact(history.tree.frames[Int(line)], history, min_growth)
+  if pools is [pool] {
+    sizes = history.ledger.accounts[pool.account]
+    prove accounts_of(pools) == [Int(pool.account)]
+    pools_leak_as_suspects_do(pools, sizes, line, history, min_growth)
+  } else {
+    level_paths_are_no_leak(paths, history, min_growth)
+  }
+}
+
+spec fn has_no_lone_leak(books: Ledger, min_growth: Int) -> Bool {
+  every path, sizes in books.recorded {
+    books.holders[path] is none or not is_leaking(sizes, min_growth)
+  }
+}
