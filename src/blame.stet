@@ -8,7 +8,7 @@ import ./ledger {
 import ./loader { Frame }
 import ./trend { MinGrowth }
 
-part proofs/pools, proofs/sums
+part proofs/pools, proofs/sums, proofs/callers
 
 // Returns the leaks, then the unclear findings and then the one-time ones, each largest first.
 pub fn rank(history: History, min_growth: MinGrowth) -> List<Finding> {
@@ -48,6 +48,22 @@ pub fn rank(history: History, min_growth: MinGrowth) -> List<Finding> {
 
   // So is a line whose other paths leak steadily together, leaving out the filled ones.
   claim every line in history.tree.frames { misses_no_leak_at(line, result, history, min_growth) }
+
+  // Beneath any caller, the paths that are in no finding don't add up to a steady leak. That's so
+  // of the filled ones, and of the others.
+  claim every node in 0..history.tree.nodes.size {
+    every filled: Bool {
+      not leak_together(
+        unlisted_beneath(node, filled, result, history, min_growth),
+        history,
+        min_growth,
+      )
+    }
+  }
+
+  // Nor is such a leak listed without being accused, since any other finding is one path that's
+  // judged alone, or has only filled paths.
+  claim every finding in result { is_judged_fairly(finding, history, min_growth) }
 
   // A cache, a spike or a jump comes after every leak, whatever their sizes.
   claim every i, innocent in result {
@@ -97,6 +113,7 @@ pub fn rank(history: History, min_growth: MinGrowth) -> List<Finding> {
   spec with_lines = books
   blame_paths(edit books, history, anything)
   blame_callers(edit books, history, leaks, filled: false)
+  spec with_callers = books
   blame_callers(edit books, history, leaks, filled: true)
 
   prove every at in 0..history.ledger.totals.size {
@@ -115,7 +132,40 @@ pub fn rank(history: History, min_growth: MinGrowth) -> List<Finding> {
     misses_no_leak_at(line, books.findings, history, min_growth)
   }
 
-  in_order(books.findings)
+  ranked = in_order(books.findings)
+  prove every path, holder in books.holders {
+    ledger.times_blamed(ranked, path) == Int(holder is none)
+  }
+
+  prove every path in 0..history.ends.size {
+    books.is_filled(path) == is_filled(path, history, min_growth)
+  }
+
+  prove every node in 0..history.tree.nodes.size {
+    every filled: Bool {
+      not leak_together(
+        unlisted_beneath(node, filled, ranked, history, min_growth),
+        history,
+        min_growth,
+      )
+    }
+  } by {
+    unlisted_are_left(
+      node,
+      filled,
+      ranked,
+      if filled { books } else { with_callers },
+      history,
+      min_growth,
+    )
+  }
+
+  prove every finding in books.findings { is_judged_fairly(finding, history, min_growth) } by {
+    prove ledger.is_fair(finding, books.filled)
+    prove every path in finding.paths { 0 <= path < history.ends.size }
+  }
+
+  ranked
 }
 
 fn in_order(findings: [Finding]) -> List<Finding> {
@@ -183,6 +233,34 @@ spec fn is_suspect(path: Int, history: History, min_growth: MinGrowth) -> Bool {
   history.ledger.accounts.get(path) is some(sizes)
     and not trend.counts_as_filled(sizes, min_growth)
     and trend.judge(sizes, min_growth)?.shape.tier != :leak
+}
+
+spec fn unlisted_beneath(
+  node: Int,
+  filled: Bool,
+  findings: [Finding],
+  history: History,
+  min_growth: MinGrowth,
+) -> [Int] {
+  opaque
+
+  range_list(0, history.ends.size).filter(
+    path => history.is_beneath(path, node)
+      and is_filled(path, history, min_growth) == filled
+      and ledger.times_blamed(findings, path) == 0
+  )
+}
+
+spec fn is_judged_fairly(finding: Finding, history: History, min_growth: MinGrowth) -> Bool {
+  opaque
+
+  finding.trend.shape.tier == :leak
+    or finding.place is :one_path(_)
+    or every path in finding.paths { is_filled(path, history, min_growth) }
+}
+
+spec fn is_filled(path: Int, history: History, min_growth: MinGrowth) -> Bool {
+  history.ledger.accounts.get(path) is some(sizes) and trend.counts_as_filled(sizes, min_growth)
 }
 
 // The paths' sum rises as evenly, and as far, as `is_leaking` asks of one path.
@@ -459,15 +537,19 @@ fn blame_line(
 // takes either the filled paths or the others.
 fn blame_callers(edit books: Ledger, history: History, criteria: Criteria, filled: Bool) {
   proved require follows(books, history), books.is_unmerged(filled)
+  proved require criteria.leaks_only, has_no_lone_leak(books, criteria.min_growth)
 
+  claim leaves_no_leak(0, filled, books, history, criteria.min_growth)
+  claim has_no_lone_leak(books, criteria.min_growth)
   claim follows(books, history)
   claim keeps_findings(old books, books)
   claim leaves_others(old books, books, filled)
 
   var waiting = pools_by_node(books, history, filled)
+  proof pass_begins(waiting, books, history, filled, criteria.min_growth)
   for node: NodeId, _ in reverse history.tree.nodes {
     invariant follows(books, history) and leaves_others(old books, books, filled)
-    invariant are_waiting(waiting, books, history, filled, Int(node))
+    invariant has_reached(Int(node), waiting, books, history, filled, criteria.min_growth)
 
     blame_caller(edit books, history, edit waiting, node, criteria, proof_only(filled))
   }
@@ -477,9 +559,18 @@ fn pools_by_node(books: Ledger, history: History, filled: Bool) -> Map<NodeId, L
   proved require follows(books, history), books.is_unmerged(filled)
 
   claim are_waiting(result, books, history, filled, history.tree.nodes.size)
+  claim all_wait(result, books, history, filled, history.tree.nodes.size)
 
   var waiting = Map<NodeId, List<Pool>>()
   for node, account in history.accounts {
+    invariant every path, holder in books.holders {
+      if holder is not none
+          and not _rest.has(history.ends[path])
+          and is_taken(books.filled, history, filled, path) {
+        waiting.get(history.ends[path]) is some(pools) and has_account(pools, path)
+      }
+    }
+
     invariant every stop, pools in waiting {
       wait_at(Int(stop), pools, books, history, filled, history.tree.nodes.size)
     }
@@ -500,6 +591,12 @@ fn pools_by_node(books: Ledger, history: History, filled: Bool) -> Map<NodeId, L
     if holder is some(account) { begins_at_its_end(books.filled, history, filled, account) }
   }
 
+  prove every path in 0..history.ends.size {
+    is_waiting(path, waiting, books, history, filled, history.tree.nodes.size)
+  } by {
+    begins_at_its_end(books.filled, history, filled, path)
+  }
+
   waiting
 }
 
@@ -513,52 +610,34 @@ fn blame_caller(
   criteria: Criteria,
   filled: ProofOnly<Bool>,
 ) {
-  proved require follows(books, history), history.tree.has(node)
-  proved require are_waiting(waiting, books, history, filled, Int(node) + 1)
+  proved require criteria.leaks_only, follows(books, history), history.tree.has(node)
+  proved require has_reached(Int(node) + 1, waiting, books, history, filled, criteria.min_growth)
 
-  claim follows(books, history)
-  claim keeps_findings(old books, books)
+  claim follows(books, history) and keeps_findings(old books, books)
   claim leaves_others(old books, books, filled)
-  claim are_waiting(waiting, books, history, filled, Int(node))
+  claim has_reached(Int(node), waiting, books, history, filled, criteria.min_growth)
 
-  proof stops_move_up(books.filled, history, filled, Int(node))
+  proof visit_begins(node, waiting, books, history, filled, criteria.min_growth)
   pools = waiting.swap_remove(node) else return
-  prove wait_at(Int(node), pools, books, history, filled, Int(node) + 1)
-  spec others = waiting
-  prove every stop, left in others {
-    stop != node and wait_at(Int(stop), left, books, history, filled, Int(node) + 1)
-  }
-
-  prove every _, left in others {
-    every pool in left {
-      not has_account(pools, pool.account) and is_pool(pool, books.holders, history)
-    }
-  }
-
   merged = merge(edit books, pools, proof_only(history))
-  proof caller_is_place(merged, node, books.holders, history)
-
-  prove every _, left in others {
-    every pool in left {
-      pool.account != merged.account and is_pool(pool, books.holders, history)
-    }
-  }
-
-  proof ledger.all_holdings_move(books.holders, merged.account, none)
+  spec pooled = books
+  proof merged_is_beneath(node, merged, old waiting, old books, pooled, history, filled)
 
   // A pool that arrives alone has been judged further down.
   is_blamed =
     pools.size > 1 and books.blame(merged.account, :beneath(node, merged.spread), criteria)
-  prove every _, left in others {
-    every pool in left {
-      pool.account != merged.account and is_pool(pool, books.holders, history)
-    }
-  }
-
-  prove every stop, left in others { wait_at(Int(stop), left, books, history, filled, Int(node)) }
   if not is_blamed and history.tree.nodes[node].call is some(call) {
     waiting.get_or_insert(call.caller, []).push(merged)
   }
+
+  proof visit_ends(
+    Visit { node, pools, merged, is_blamed, before: old books, pooled, after: books },
+    old waiting,
+    waiting,
+    history,
+    filled,
+    criteria.min_growth,
+  )
 }
 
 // An account that holds the bytes of one or more paths. The busiest is the one that kept the most
@@ -590,26 +669,7 @@ fn merge(edit books: Ledger, pools: [Pool], history: ProofOnly<History>) -> Pool
 
   proved require are_apart(pools), every pool in pools { is_pool(pool, books.holders, history) }
 
-  claim has_account(pools, result.account) and is_pool(result, books.holders, history)
-  claim books.holders.size == (old books).holders.size
-  claim every path, holder in (old books).holders {
-    books.holders[path]
-      == if holder is some(account) and has_account(pools, account) {
-        some(result.account)
-      } else {
-        holder
-      }
-  }
-
-  claim every account, sizes in (old books).accounts {
-    has_account(pools, account)
-      or (books.accounts[account] == sizes
-        and held_by(books.holders, account) == held_by((old books).holders, account))
-  }
-
-  claim every at, size in books.accounts[result.account] {
-    size == pools.sum(pool => (old books).accounts.get(pool.account)?.get(at) else 0)
-  }
+  claim is_merged(pools, result, old books, books, history)
 
   busiest = pools.max_by(pool => pool.busiest_growth) else panic("there's a pool to merge")
   spec into = busiest.account

@@ -76,6 +76,20 @@ pub proof fn beneath_by_callers(tree: CallTree, node: Int, top: Int) {
   }
 }
 
+// Two nodes that a third is beneath are on one branch.
+pub proof fn beneath_both(tree: CallTree, node: Int, top: Int, lower: Int) {
+  require 0 <= node < tree.nodes.size, 0 <= top <= lower < tree.nodes.size
+  decreases node
+
+  claim if tree.is_beneath(node, lower) {
+    lower <= node and tree.is_beneath(node, top) == tree.is_beneath(lower, top)
+  }
+
+  beneath_by_callers(tree, node, top)
+  beneath_by_callers(tree, node, lower)
+  if tree.nodes[node].call is some(call) { beneath_both(tree, Int(call.caller), top, lower) }
+}
+
 pub fn CallTree.new() -> CallTree { CallTree {} }
 
 pub fn CallTree.root(self) -> NodeId { NodeId.at(@nodes, 0) }

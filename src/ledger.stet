@@ -57,6 +57,9 @@ pub type Ledger {
   claim every finding in @findings { is_sum(finding.sizes, @recorded, finding.paths) }
   claim every path, holder in @holders { times_blamed(@findings, path) == Int(holder is none) }
 
+  // A finding that isn't an accusation is one path that's judged alone, or has only filled paths.
+  claim every finding in @findings { is_fair(finding, @filled) }
+
   // A filled path stays among its own kind, and is in no accusation.
   claim every path, holder in @holders {
     if holder is some(account) {
@@ -68,6 +71,14 @@ pub type Ledger {
       every path in finding.paths { not @is_filled(path) }
     }
   }
+
+pub spec fn is_fair(finding: Finding, filled: Set<Size>) -> Bool {
+  opaque
+
+  finding.trend.shape.tier == :leak
+    or finding.place is :one_path(_)
+    or every path in finding.paths { Size.of(path) is some(account) and filled.has(account) }
+}
 
 pub spec fn Ledger.is_filled(self, path: Int) -> Bool {
   Size.of(path) is some(account) and @filled.has(account)
@@ -249,6 +260,8 @@ pub fn Ledger.transfer(edit self, from: Size, to: Size) {
 // If the account meets the criteria, empties it into a new finding and returns true. If filled
 // paths climb like a leak, they meet the criteria for one, but their finding is unclear.
 pub fn Ledger.blame(edit self, account: Size, place: Place, criteria: Criteria) -> Bool {
+  proved require criteria.leaks_only or place is :one_path(_)
+
   claim keeps_findings(old self, self)
   claim @holders == if result { moved(old @holders, account, none) } else { old @holders }
   claim result == (criteria.judge((old @accounts)[account]) is not none)
@@ -257,7 +270,8 @@ pub fn Ledger.blame(edit self, account: Size, place: Place, criteria: Criteria) 
     @findings.last() is some(finding)
       and finding.place == place
       and finding.paths == held_by(old @holders, account)
-      and (@filled.has(account) or finding.trend == criteria.judge((old @accounts)[account]))
+      and finding.sizes == (old @accounts)[account]
+      and (@filled.has(account) or finding.trend == criteria.judge(finding.sizes))
   }
 
   claim @accounts.size == (old @accounts).size

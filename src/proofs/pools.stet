@@ -32,6 +32,35 @@ spec fn is_pool(pool: Pool, holders: [Int?], history: History) -> Bool {
     and pool.spread.paths == held_by(holders, pool.account).size
 }
 
+// The pools' paths and bytes have gone to `merged`, and no other account has changed.
+spec fn is_merged(
+  pools: [Pool],
+  merged: Pool,
+  before: Ledger,
+  after: Ledger,
+  history: History,
+) -> Bool {
+  has_account(pools, merged.account)
+    and is_pool(merged, after.holders, history)
+    and after.holders.size == before.holders.size
+    and (every path, holder in before.holders {
+      after.holders[path]
+        == if holder is some(account) and has_account(pools, account) {
+          some(merged.account)
+        } else {
+          holder
+        }
+    })
+    and (every account, sizes in before.accounts {
+      has_account(pools, account)
+        or (after.accounts[account] == sizes
+          and held_by(after.holders, account) == held_by(before.holders, account))
+    })
+    and every at, size in after.accounts[merged.account] {
+      size == pools.sum(pool => before.accounts.get(pool.account)?.get(at) else 0)
+    }
+}
+
 proof fn sum_around(pools: [Pool], one: Pool, amount: fn(Pool) -> Int) {
   require are_apart(pools)
 
