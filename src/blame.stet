@@ -3,7 +3,7 @@
 import ./call_tree { FrameId, NodeId }
 import ./history { History }
 import ./ledger {
-  Criteria, Finding, Ledger, Place, Spread, accuses, held_by, is_leaking, keeps_findings,
+  Criteria, Finding, Ledger, Place, Spread, accuses, adds_findings, held_by, is_leaking,
 }
 import ./loader { Frame }
 import ./trend { MinGrowth }
@@ -20,6 +20,9 @@ pub fn rank(history: History, min_growth: MinGrowth) -> List<Finding> {
   }
 
   claim every path in 0..history.ledger.accounts.size { ledger.times_blamed(result, path) <= 1 }
+
+  // Each finding stands out by its own sizes, and is called what they're judged to be.
+  claim every finding in result { ledger.is_as_judged(finding, min_growth) }
 
   // A finding names the path, line or caller that holds all of its bytes.
   claim are_placed(result, history)
@@ -122,16 +125,17 @@ pub fn rank(history: History, min_growth: MinGrowth) -> List<Finding> {
     ledger.caches_are_spared(books, at)
   }
 
-  prove keeps_findings(alone, books)
+  prove adds_findings(alone, books, min_growth)
   prove every sizes in history.ledger.accounts {
     if is_leaking(sizes, min_growth) { accuses(books.findings, sizes) }
   }
 
-  prove keeps_findings(with_lines, books)
+  prove adds_findings(with_lines, books, min_growth)
   prove every line in history.tree.frames {
     misses_no_leak_at(line, books.findings, history, min_growth)
   }
 
+  prove every finding in books.findings { ledger.is_as_judged(finding, min_growth) }
   ranked = in_order(books.findings)
   prove every path, holder in books.holders {
     ledger.times_blamed(ranked, path) == Int(holder is none)
@@ -312,7 +316,7 @@ fn blame_paths(edit books: Ledger, history: History, criteria: Criteria) {
 
   claim follows(books, history) and is_unmerged(books)
   claim has_no_lone_leak(books, criteria.min_growth)
-  claim keeps_findings(old books, books)
+  claim adds_findings(old books, books, criteria.min_growth)
   claim every account, sizes in (old books).accounts {
     if criteria.leaks_only
         and not books.filled.has(account)
@@ -374,7 +378,7 @@ fn blame_lines(edit books: Ledger, history: History, criteria: Criteria) {
   }
 
   claim follows(books, history) and is_unmerged(books)
-  claim keeps_findings(old books, books)
+  claim adds_findings(old books, books, criteria.min_growth)
   claim every line in history.tree.frames {
     misses_no_leak_at(line, books.findings, history, criteria.min_growth)
   }
@@ -396,7 +400,8 @@ fn blame_lines(edit books: Ledger, history: History, criteria: Criteria) {
   }
 
   for line, pools in by_line {
-    invariant keeps_findings(old books, books) and has_no_lone_leak(books, criteria.min_growth)
+    invariant adds_findings(old books, books, criteria.min_growth)
+      and has_no_lone_leak(books, criteria.min_growth)
     invariant every done, _ in by_line {
       done.1
         or _rest.has(done)
@@ -479,7 +484,7 @@ fn blame_line(
       criteria.min_growth,
     )
   claim follows(books, history)
-  claim keeps_findings(old books, books)
+  claim adds_findings(old books, books, criteria.min_growth)
   claim every path, holder in (old books).holders {
     books.holders[path] == holder or (books.holders[path] is none and has_account(pools, path))
   }
@@ -542,7 +547,7 @@ fn blame_callers(edit books: Ledger, history: History, criteria: Criteria, fille
   claim leaves_no_leak(0, filled, books, history, criteria.min_growth)
   claim has_no_lone_leak(books, criteria.min_growth)
   claim follows(books, history)
-  claim keeps_findings(old books, books)
+  claim adds_findings(old books, books, criteria.min_growth)
   claim leaves_others(old books, books, filled)
 
   var waiting = pools_by_node(books, history, filled)
@@ -613,7 +618,7 @@ fn blame_caller(
   proved require criteria.leaks_only, follows(books, history), history.tree.has(node)
   proved require has_reached(Int(node) + 1, waiting, books, history, filled, criteria.min_growth)
 
-  claim follows(books, history) and keeps_findings(old books, books)
+  claim follows(books, history) and adds_findings(old books, books, criteria.min_growth)
   claim leaves_others(old books, books, filled)
   claim has_reached(Int(node), waiting, books, history, filled, criteria.min_growth)
 

@@ -153,9 +153,21 @@ pub spec fn is_leaking(sizes: [Size], min_growth: Int) -> Bool {
   any pace: Int { trend.is_steady_leak(sizes, pace, min_growth) }
 }
 
-pub spec fn keeps_findings(before: Ledger, after: Ledger) -> Bool {
+// The earlier findings stay, and each new one is what its sizes are judged to be.
+pub spec fn adds_findings(before: Ledger, after: Ledger, min_growth: MinGrowth) -> Bool {
   before.findings.size <= after.findings.size
-    and every at, finding in before.findings { after.findings[at] == finding }
+    and (every at, finding in before.findings { after.findings[at] == finding })
+    and every at in before.findings.size..after.findings.size {
+      is_as_judged(after.findings[at], min_growth)
+    }
+}
+
+pub spec fn is_as_judged(finding: Finding, min_growth: MinGrowth) -> Bool {
+  opaque
+
+  trend.judge(finding.sizes, min_growth) is some(found)
+    and (finding.trend == found
+      or (finding.trend.shape == :filled_in_turn and found.shape.tier == :leak))
 }
 
 pub fn Ledger.new(snapshots: Size) -> Ledger { Ledger { totals: List.filled(snapshots, 0) } }
@@ -262,7 +274,7 @@ pub fn Ledger.transfer(edit self, from: Size, to: Size) {
 pub fn Ledger.blame(edit self, account: Size, place: Place, criteria: Criteria) -> Bool {
   proved require criteria.leaks_only or place is :one_path(_)
 
-  claim keeps_findings(old self, self)
+  claim adds_findings(old self, self, criteria.min_growth)
   claim @holders == if result { moved(old @holders, account, none) } else { old @holders }
   claim result == (criteria.judge((old @accounts)[account]) is not none)
   claim @findings.size == (old @findings).size + Int(result)
