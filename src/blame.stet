@@ -39,6 +39,9 @@ pub fn rank(history: History, min_growth: MinGrowth) -> List<Finding> {
   // The findings together never hold more of a snapshot than there was.
   claim every at, total in history.ledger.totals { ledger.blamed(result, at) <= total }
 
+  // The rest is exactly what's on the paths that are in no finding.
+  claim leaves_just_the_unlisted(result, history)
+
   // Caches that each filled once add nothing to what can be accused, wherever they are.
   claim every at in 0..history.ledger.totals.size {
     ledger.accused(result, at) <= ledger.held_outside_caches(history.ledger.accounts, at)
@@ -169,6 +172,14 @@ pub fn rank(history: History, min_growth: MinGrowth) -> List<Finding> {
     prove every path in finding.paths { 0 <= path < history.ends.size }
   }
 
+  prove every at, total in history.ledger.totals {
+    ledger.blamed(ranked, at)
+        + ledger.sum_at(history.ledger.accounts, unlisted(ranked, history), at)
+      == total
+  } by {
+    the_rest_is_unlisted(ranked, history, at)
+  }
+
   ranked
 }
 
@@ -177,6 +188,21 @@ fn in_order(findings: [Finding]) -> List<Finding> {
   claim every finding in findings { result.has(finding) }
 
   findings.sorted_by(finding => (Int(finding.trend.shape.tier), -finding.trend.bytes))
+}
+
+pub spec fn leaves_just_the_unlisted(findings: [Finding], history: History) -> Bool {
+  (every finding in findings { finding.sizes.size == history.ledger.totals.size })
+    and every at, total in history.ledger.totals {
+      ledger.blamed(findings, at)
+          + ledger.sum_at(history.ledger.accounts, unlisted(findings, history), at)
+        == total
+    }
+}
+
+pub spec fn unlisted(findings: [Finding], history: History) -> [Int] {
+  opaque
+
+  range_list(0, history.ends.size).filter(path => ledger.times_blamed(findings, path) == 0)
 }
 
 spec fn are_placed(findings: [Finding], history: History) -> Bool {

@@ -1,6 +1,7 @@
 // Lays out the report.
 import printf
 import ./account { size_text }
+import ./blame { leaves_just_the_unlisted }
 import ./chart
 import ./folder { Listing }
 import ./history { History }
@@ -18,6 +19,8 @@ table title(tier: Tier) -> Str {
 
 // `ranked` has every finding. The report shows the first `top` of each tier.
 pub fn write(listing: Listing, history: History, ranked: [Finding], top: Top) -> Text {
+  proved require leaves_just_the_unlisted(ranked, history)
+
   lines = if listing.names.size < trend.min_snapshots {
     [too_few(listing.names.size)] + left_out(listing)
   } else {
@@ -43,6 +46,8 @@ fn left_out(listing: Listing) -> List<Text> {
 }
 
 fn overview(listing: Listing, history: History, ranked: [Finding]) -> List<Text> {
+  proved require leaves_just_the_unlisted(ranked, history)
+
   names = listing.names
   totals = history.ledger.totals
   var lines: List<Text> = [
@@ -60,21 +65,38 @@ fn overview(listing: Listing, history: History, ranked: [Finding]) -> List<Text>
     lines.push("Call paths were cut to {frames}. Give tracemalloc.start a larger number for more.")
   }
 
-  explained = ranked.sum(finding => change(finding.sizes))
   lines + [
     "",
     "All traced memory  {chart_line(totals)}",
     "  on leaking paths   {change_text(tier_change(ranked, :leak))}",
     "  on unclear paths   {change_text(tier_change(ranked, :unclear))}",
     "  on one-time paths  {change_text(tier_change(ranked, :one_time))}",
-    "  everywhere else    {change_text(change(totals) - explained)}",
+    "  everywhere else    {change_text(change_elsewhere(ranked, history))}",
   ]
 }
 
 fn change(sizes: [Size]) -> Int { sizes[sizes.size - 1] - sizes[0] }
 
 fn tier_change(ranked: [Finding], tier: Tier) -> Int {
+  claim result == ranked.sum(finding => if finding.trend.shape.tier == tier {
+    finding.sizes[finding.sizes.size - 1] - finding.sizes[0]
+  } else {
+    0
+  })
+
   ranked.filter(finding => finding.trend.shape.tier == tier).sum(finding => change(finding.sizes))
+}
+
+fn change_elsewhere(ranked: [Finding], history: History) -> Int {
+  proved require leaves_just_the_unlisted(ranked, history)
+
+  // It's the change on just the paths that are in no finding, shown or not.
+  spec paths = blame.unlisted(ranked, history)
+  claim result
+    == ledger.sum_at(history.ledger.accounts, paths, history.ledger.totals.size - 1)
+      - ledger.sum_at(history.ledger.accounts, paths, 0)
+
+  change(history.ledger.totals) - ranked.sum(finding => change(finding.sizes))
 }
 
 fn change_text(bytes: Int) -> Text {

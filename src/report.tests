@@ -46,3 +46,22 @@ test "every file that's left out is named or counted, however few the snapshots"
   expect write(listing, history_of(count, _ => []), [], 2)
     .contains("\nLeft out: a, b, c and 2 more.\n")
 }
+
+test "everywhere else has what no finding does, even if --top hides the finding" {
+  text = report(9, at => [
+    ("a", at * 9000),
+    ("b", at * 8000),
+    ("hidden", at * 7000),
+    ("stalled", min(at, 7) * 1024),
+    ("cache", min(at, 1) * 2048),
+    ("shrinking", 900 - at * 100),
+    ("drip", at * 10),
+  ])
+
+  expect text.lines()[4..8] == [
+    "  on leaking paths   +187.5 KiB",
+    "  on unclear paths   +7.0 KiB",
+    "  on one-time paths  +2.0 KiB",
+    "  everywhere else    -720 B",
+  ]
+}
