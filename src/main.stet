@@ -9,6 +9,7 @@ import ./blame
 import ./folder
 import ./history { History, Traced, traced_in }
 import ./loader { Loader }
+import ./outline
 import ./report
 import ./snapshot { Snapshot }
 import ./trend
@@ -19,7 +20,7 @@ data Options {
   folder: cli.File,
   suffix: Text = "",                   // load only the files whose names end in this
   by_time: Bool,                       // order the snapshots by modification time, and not by name
-  top: report.Top = 5,                 // how many findings of each kind to show
+  top: outline.Top = 5,                // how many findings of each kind to show
   min_growth: trend.MinGrowth = 1024,  // ignore growth of fewer bytes than this
 }
 
@@ -83,6 +84,27 @@ spec fn is_loaded(call: CallOf<Loader.load>, name: Str, added: [Traced]) -> Bool
 }
 
 fn run(options: Options) {
+  // What's printed is the report on the folder's snapshots, loaded in the order that was asked for,
+  // and ranked with the options that were given.
+  claim before io.write_stdout(text) {
+    any folder.list(_, suffix, order) returned listing {
+      suffix == options.suffix
+        and (order == :by_time) == options.by_time
+        and any load_history(_, names) returned history {
+          names == listing.names and any blame.rank(of, min_growth) returned ranked {
+            identical(of, history)
+              and min_growth == options.min_growth
+              and text == report.write(listing, history, ranked, options.top).bytes
+          }
+        }
+    }
+  }
+
+  // It's printed once, and the run only succeeds if it was.
+  claim io.write_stdout.calls.size <= 1
+  claim if succeeds { io.write_stdout returned _ }
+  claim never uses Stdout except [io.write_stdout]
+
   order: folder.Order = if options.by_time { :by_time } else { :by_name }
   listing = folder.list(options.folder.path(), options.suffix, order) catch e {
     fail Failure { message: "{e}" }

@@ -1,15 +1,14 @@
 // Lays out the report.
 import printf
 import ./account { size_text }
-import ./blame { leaves_just_the_unlisted }
+import ./blame { is_ranked, leaves_just_the_unlisted }
 import ./chart
 import ./folder { Listing }
 import ./history { History }
 import ./ledger { Finding }
 import ./loader { Frame }
+import ./outline { Block, Top }
 import ./trend { Tier }
-
-pub type Top = Int where it >= 1
 
 table title(tier: Tier) -> Str {
   :leak     => "Steady leaks"
@@ -17,19 +16,52 @@ table title(tier: Tier) -> Str {
   :one_time => "One-time rises and spikes, not accused"
 }
 
-// `ranked` has every finding. The report shows the first `top` of each tier.
 pub fn write(listing: Listing, history: History, ranked: [Finding], top: Top) -> Text {
+  proved require is_ranked(ranked), leaves_just_the_unlisted(ranked, history)
+
+  // It has each block of the outline, in turn, and nothing else.
+  claim result == as_text(
+    outline.of(listing.names.size, ranked, top)
+      .flat_map(block => lines_of(block, listing, history, ranked))
+  )
+
+  blocks = outline.of(listing.names.size, ranked, top)
+  as_text(blocks.flat_map(block => lines_of(block, listing, history, ranked)))
+}
+
+// File names come from outside, and mustn't control the terminal.
+fn as_text(lines: [Text]) -> Text {
+  lines.map(line => "{printf.replace_control_chars(line)}\n").join("")
+}
+
+fn lines_of(block: Block, listing: Listing, history: History, ranked: [Finding]) -> List<Text> {
   proved require leaves_just_the_unlisted(ranked, history)
 
-  lines = if listing.names.size < trend.min_snapshots {
-    [too_few(listing.names.size)] + left_out(listing)
-  } else {
-    overview(listing, history, ranked)
-      + Tier.all.flat_map(tier => section(tier, listing, history, ranked, top))
+  claim if block == :too_few { result[0].starts_with("Too few snapshots to show a trend") }
+
+  // Whether or not there are enough snapshots, it says if any file was left out.
+  claim if block is :too_few | :overview and not listing.left_out.is_empty() {
+    any line in result { line.starts_with("Left out: ") }
   }
 
-  // File names come from outside, and mustn't control the terminal.
-  lines.map(line => "{printf.replace_control_chars(line)}\n").join("")
+  // A finding begins with its rank and its own place.
+  claim if block is :finding(at) {
+    result[1].starts_with("{at + 1}. {subject(ranked[at], history)} ")
+  }
+
+  match block {
+    :too_few => [too_few(listing.names.size)] + left_out(listing)
+    :overview => overview(listing, history, ranked)
+    :no_leak => ["", "No steady leak was found."]
+    :title(tier) => ["", "== {title(tier)} =="]
+    :finding(at) => {
+      finding = ranked[at]
+      headline = account.headline(finding.trend, finding.sizes.size)
+      heading: List<Text> = ["", "{at + 1}. {subject(finding, history)} {headline}"]
+      heading + details(finding, history, listing.names).map(line => "   {line}")
+    }
+    :more(_, hidden) => ["", "And {hidden} more, which a larger --top shows."]
+  }
 }
 
 fn too_few(count: Int) -> Text {
@@ -109,35 +141,6 @@ fn chart_line(sizes: [Size]) -> Text {
   peak = size_text(sizes.max() else panic("a report has snapshots"))
   note = if peak == first or peak == last { "" } else { ", with a peak of {peak}" }
   "{chart.draw(sizes)}  {first} to {last}{note}"
-}
-
-fn section(
-  tier: Tier,
-  listing: Listing,
-  history: History,
-  ranked: [Finding],
-  top: Top,
-) -> List<Text> {
-  count = ranked.count(finding => finding.trend.shape.tier == tier)
-  if count == 0 {
-    return if tier == :leak { ["", "No steady leak was found."] } else { [] }
-  }
-
-  var lines: List<Text> = ["", "== {title(tier)} =="], shown = 0
-  for at, finding in ranked {
-    if finding.trend.shape.tier != tier or shown == top { continue }
-
-    headline = account.headline(finding.trend, finding.sizes.size)
-    lines.extend(["", "{at + 1}. {subject(finding, history)} {headline}"])
-    lines.append(details(finding, history, listing.names).map(line => "   {line}"))
-    shown += 1
-  }
-
-  if count > shown {
-    lines.extend(["", "And {count - shown} more, which a larger --top shows."])
-  }
-
-  lines
 }
 
 fn frame_text(frame: Frame) -> Text { "{frame.file}:{frame.line}" }

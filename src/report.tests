@@ -65,3 +65,28 @@ test "everywhere else has what no finding does, even if --top hides the finding"
     "  everywhere else    -720 B",
   ]
 }
+
+test "findings are shown under their own titles, in the order of their rank" {
+  text = report(9, at => [
+    ("small_cache", min(at, 1) * 2048),
+    ("small_stall", min(at, 7) * 1024),
+    ("slow", at * 200),
+    ("spike", if at == 4 { 1 << 20 } else { 0 }),
+    ("large_stall", min(at, 7) * 4096),
+    ("tiny_cache", min(at, 1) * 1024),
+    ("fast", at * 300),
+  ])
+
+  expect text.lines()[8..].filter(line => not line.is_empty() and not line.starts_with(" ")) == [
+    "== Steady leaks ==",
+    "1. fast:1 leaks about 300 B per snapshot",
+    "2. slow:1 leaks about 200 B per snapshot",
+    "== Unclear, and not accused ==",
+    "3. large_stall:1 kept 20.0 KiB after the warm-up, and then paused",
+    "4. small_stall:1 kept 5.0 KiB after the warm-up, and then paused",
+    "== One-time rises and spikes, not accused ==",
+    "5. spike:1 spiked by 1.0 MiB",
+    "6. small_cache:1 rose once, by 2.0 KiB",
+    "And 1 more, which a larger --top shows.",
+  ]
+}
