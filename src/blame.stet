@@ -209,7 +209,7 @@ spec fn are_placed(findings: [Finding], history: History) -> Bool {
   every finding in findings { is_place_of(finding.place, finding.paths, history) }
 }
 
-spec fn is_place_of(place: Place, paths: [Int], history: History) -> Bool {
+pub spec fn is_place_of(place: Place, paths: [Int], history: History) -> Bool {
   opaque
 
   match place {

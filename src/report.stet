@@ -5,7 +5,7 @@ import ./blame { is_ranked, leaves_just_the_unlisted }
 import ./chart
 import ./folder { Listing }
 import ./history { History }
-import ./ledger { Finding }
+import ./ledger { Finding, Place }
 import ./loader { Frame }
 import ./outline { Block, Top }
 import ./trend { Tier }
@@ -148,11 +148,30 @@ fn frame_text(frame: Frame) -> Text { "{frame.file}:{frame.line}" }
 fn last_frame(path: [Frame]) -> Text { frame_text(path[path.size - 1]) }
 
 fn subject(finding: Finding, history: History) -> Text {
+  // The line that it prints is on every one of the finding's paths.
+  claim if blame.is_place_of(finding.place, finding.paths, history) {
+    every path in finding.paths {
+      names_a_place_on(result, finding.place, history.path_of(path))
+    }
+  }
+
   match finding.place {
     :one_path(node) => last_frame(history.tree.path(node))
     :shared_line(spread) => last_frame(history.tree.path(spread.busiest))
     :beneath(node, _) if node == history.tree.root() => "Code with no caller in common"
     :beneath(node, _) => "Code beneath {last_frame(history.tree.path(node))}"
+  }
+}
+
+spec fn names_a_place_on(text: Str, place: Place, path: [Frame]) -> Bool {
+  if place is :beneath(node, _) {
+    if Int(node) == 0 {
+      text == "Code with no caller in common"
+    } else {
+      any frame in path { text == "Code beneath {frame.file}:{frame.line}" }
+    }
+  } else {
+    path.last() is some(frame) and text == "{frame.file}:{frame.line}"
   }
 }
 
