@@ -28,3 +28,17 @@ test "a jump at the very end isn't said to have leveled off" {
 test "a spike's account says when it peaked" {
   expect told([0, 0, 0, 900, 100, 100])[2] == "It peaked at s3, and has given back 800 B."
 }
+
+test "an unclear finding says why it isn't accused, and is never said to leak" {
+  cases: List<(List<Size>, Str, Str)> = [
+    ([0, 100, 200, 300, 400, 500, 600, 700, 800, 800], "and then paused", "longest pause"),
+    ([0, 300, 540, 730, 880, 1000, 1090, 1160, 1210, 1250], "is slowing down", "gained less"),
+    ([0, 0, 0, 0, 0, 0, 0, 100, 200, 300], "most of it lately", "for long enough"),
+    ([0, 100, 200, 420, 400, 500, 600], "with setbacks", "rule out chance"),
+    ([0, 100, 100, 300, 300, 300, 700, 700, 700, 700], "in separate steps", "between steps"),
+  ]
+
+  (sizes, ending, reason) = cases[each(0..cases.size)]
+  lines = told(sizes)
+  expect lines[0].ends_with(ending) and not lines[0].contains("leak") and lines[2].contains(reason)
+}

@@ -1,3 +1,5 @@
+import random
+import ./plain { CallPath }
 import ./planted { history_of, path_text }
 
 // Returns a line for each finding among 12 snapshots, in the order of their rank.
@@ -245,4 +247,72 @@ test "small caches don't lift growth that's too small into a leak" {
   expect findings(at => {
     in_turn(at, 200, n => "main a{n} {line}") + [("main b same", at * 50), ("main c same", at * 50)]
   }).is_empty()
+}
+
+// Returns a series that drips, fills, spikes, shrinks or wobbles, and is often too small to list
+// alone.
+fn drawn_sizes(edit rng: random.Rng, snapshots: Size) -> List<Size> {
+  kind = rng.below(8)
+  scale = [30, 60, 120, 600][rng.below(4)]
+  when = rng.below(snapshots)
+  List<Size>.filled_by(snapshots, at => match kind {
+    0 | 1 => at * scale
+    2 => at * scale + rng.below(scale * 2)
+    3 | 4 => if at >= when { scale * 6 } else { 0 }
+    5 => min(at, when) * scale
+    6 => if at == when { scale * 6 } else { scale }
+    else => (snapshots - at) * scale / 3 + rng.below(scale)
+  })
+}
+
+// Ranks a drawn service, compares that with the plain version, and returns the kinds of finding.
+fn agrees_with_plain(seed: Int) -> List<Text> {
+  var rng = random.new(seed), paths = List<CallPath>()
+  snapshots: Size = 6 + rng.below(10)
+  for _ in 0..rng.below(40) {
+    var words = List<Text>.filled_by(rng.below(4), _ => "caller{rng.below(2)}")
+    words.push(if rng.below(4) == 0 { "caller{rng.below(2)}" } else { "line{rng.below(8)}" })
+    sizes = drawn_sizes(edit rng, snapshots)
+    if paths.all(path => path.words != words) { paths.push(CallPath { words, sizes }) }
+  }
+
+  history =
+    history_of(snapshots, at => paths.map(path => (path.words.join(" "), Int(path.sizes[at]))))
+  ranked = rank(history, 1000)
+  var verdicts = plain.verdicts(paths, 1000), kinds = List<Text>()
+  for finding in ranked {
+    (place, spread) = match finding.place {
+      :one_path(node) =>
+        ("path {path_text(history.tree.path(node))}", Spread { paths: 1, busiest: node })
+      :shared_line(spread) =>
+        ("line {path_text(history.tree.path(spread.busiest).last_items(1))}", spread)
+      :beneath(node, spread) => ("beneath {path_text(history.tree.path(node))}", spread)
+    }
+
+    at = verdicts.find_where(each => each.place == place and each.trend == finding.trend)
+      else panic("the plain version has no {finding.trend.shape.name} at {place}")
+    verdict = verdicts.remove(at)
+    expect finding.sizes == verdict.sizes and spread.paths == verdict.paths.size
+
+    shown = path_text(history.tree.path(spread.busiest))
+    expect verdict.paths.first_where(path => path.words.join(" ") == shown) is some(busiest)
+      and verdict.paths.all(path => trend.kept(path.sizes) <= trend.kept(busiest.sizes))
+    kinds.push("{place.cut(' ').0} {finding.trend.shape.tier.name}")
+  }
+
+  expect verdicts.is_empty()
+  expect ranked.map(each => (Int(each.trend.shape.tier), -each.trend.bytes)).is_sorted()
+  kinds
+}
+
+test "the findings are the plain version's" (seed: u32) { _ = agrees_with_plain(seed) }
+
+test "the drawn services have every kind of finding, at every kind of place" {
+  set_time_limit(120s)
+  var kinds = Set<Text>()
+  for seed in 0..400 { kinds.extend(agrees_with_plain(seed)) }
+  expect kinds.keys().sorted() == [
+    "beneath leak", "beneath unclear", "line leak", "line unclear", "path leak", "path one_time",
+    "path unclear",
+  ]
 }
