@@ -110,13 +110,7 @@ pub fn rank(history: History, min_growth: MinGrowth) -> List<Finding> {
   var books = copy history.ledger
   books.mark_filled(min_growth)
   blame_paths(edit books, history, leaks)
-  spec alone = books
-  prove every sizes in history.ledger.accounts {
-    if is_leaking(sizes, min_growth) { accuses(alone.findings, sizes) }
-  }
-
   blame_lines(edit books, history, leaks)
-  spec with_lines = books
   blame_paths(edit books, history, anything)
   blame_callers(edit books, history, leaks, filled: false)
   spec with_callers = books
@@ -128,12 +122,10 @@ pub fn rank(history: History, min_growth: MinGrowth) -> List<Finding> {
     ledger.caches_are_spared(books, at)
   }
 
-  prove adds_findings(alone, books, min_growth)
   prove every sizes in history.ledger.accounts {
     if is_leaking(sizes, min_growth) { accuses(books.findings, sizes) }
   }
 
-  prove adds_findings(with_lines, books, min_growth)
   prove every line in history.tree.frames {
     misses_no_leak_at(line, books.findings, history, min_growth)
   }
@@ -579,7 +571,7 @@ fn blame_callers(edit books: Ledger, history: History, criteria: Criteria, fille
   var waiting = pools_by_node(books, history, filled)
   proof pass_begins(waiting, books, history, filled, criteria.min_growth)
   for node: NodeId, _ in reverse history.tree.nodes {
-    invariant follows(books, history) and leaves_others(old books, books, filled)
+    // Each path waits at its nearest node that's left, and the visited nodes hide no leak.
     invariant has_reached(Int(node), waiting, books, history, filled, criteria.min_growth)
 
     blame_caller(edit books, history, edit waiting, node, criteria, proof_only(filled))

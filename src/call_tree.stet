@@ -71,9 +71,6 @@ pub proof fn beneath_by_callers(tree: CallTree, node: Int, top: Int) {
       or (tree.nodes[node].call is some(call) and tree.is_beneath(Int(call.caller), top)))
 
   paths_differ(tree, node, top)
-  prove if tree.is_beneath(node, top) and tree.paths[node].size == tree.paths[top].size {
-    tree.paths[node] == tree.paths[top]
-  }
 }
 
 // Two nodes that a third is beneath are on one branch.
@@ -86,7 +83,6 @@ pub proof fn beneath_both(tree: CallTree, node: Int, top: Int, lower: Int) {
   }
 
   beneath_by_callers(tree, node, top)
-  beneath_by_callers(tree, node, lower)
   if tree.nodes[node].call is some(call) { beneath_both(tree, Int(call.caller), top, lower) }
 }
 

@@ -89,9 +89,6 @@ fn in_order(take files: List<File>, order: Order) -> List<File> {
   // Sorts are stable, so names settle a tie between times.
   proof keys_can_be_sorted(files)
   files.sort_by(file => file.key[..])
-  prove every j in 0..files.size {
-    every i in 0..j { files[i].key <= files[j].key }
-  }
 
   if order == :by_time { files.sort_by(file => file.modified) }
   files
@@ -127,13 +124,7 @@ pub proof fn smaller_number_is_first(stem: [u8], a: [u8], a_rest: [u8], b: [u8],
   claim key_of(stem + a + a_rest) < key_of(stem + b + b_rest)
 
   key_around_number(stem, a, a_rest)
-  key_around_number(stem, b, b_rest)
   number_keys_are_ordered(a, key_of(a_rest), b, key_of(b_rest))
-  common_start_is_ignored(
-    key_of(stem),
-    key_of_run(a) + key_of(a_rest),
-    key_of_run(b) + key_of(b_rest),
-  )
 }
 
 spec fn is_whole_number(stem: [u8], digits: [u8], rest: [u8]) -> Bool {

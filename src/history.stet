@@ -104,13 +104,11 @@ pub fn History.add(edit self, at: Size, snapshot: Snapshot) {
   var frame_ids = List<FrameId>()
   for done, frame in figures.frames {
     invariant are_ids_of(frame_ids, figures.frames[..done], @tree)
-    invariant @tree.paths == (old @tree).paths
 
     frame_ids.push(@tree.add_frame(frame))
   }
 
   for done, traceback in figures.tracebacks {
-    invariant are_ids_of(frame_ids, figures.frames, @tree)
     invariant @added == (old @added).with_item_at(at, (old @added)[at] + traced_in(figures)[..done])
     invariant @ledger.totals[at]
       == (old @ledger.totals)[at] + figures.tracebacks[..done].sum(each => each.bytes)
@@ -141,12 +139,10 @@ fn History.add_path(
   var node = @tree.root()
   for done, position in positions {
     invariant @tree.paths.get(Int(node)) == frames_at(positions[..done], frames)
-    invariant (old @tree).paths.is_prefix_of(@tree.paths) and @tree.frames == (old @tree).frames
 
     node = @tree.add_call(Call { caller: node, frame: frame_ids[position] })
   }
 
-  prove every account in 0..@ends.size { @path_of(account) == (old self).path_of(account) }
   node
 }
 
@@ -197,12 +193,5 @@ fn History.record(edit self, account: Size, at: Size, bytes: Size) {
     prove @path_of(other) == (old self).path_of(other)
     prove (old @ledger).accounts[other].get(position)
       == bytes_on(@path_of(other), (old @added)[position])
-    one_more(@path_of(other), (old @added)[at], traced)
-    cases position == at
   }
-}
-
-proof fn one_more(path: [Frame], tracebacks: [Traced], next: Traced) {
-  claim bytes_on(path, tracebacks + [next])
-    == bytes_on(path, tracebacks) + if next.path == path { next.bytes } else { 0 }
 }

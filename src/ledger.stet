@@ -242,7 +242,6 @@ pub fn Ledger.transfer(edit self, from: Size, to: Size) {
   }
 
   for at in 0..@totals.size {
-    invariant @accounts.size == (old @accounts).size
     invariant every account, sizes in @accounts {
       sizes.size == @totals.size and every i, size in sizes {
         size

@@ -53,16 +53,9 @@ fn load_history(files: grants.Readable, names: [Text]) -> History {
     invariant every later in at..names.size { history.added[later].is_empty() }
 
     snapshot = load(files, name)
-    prove Loader.load.calls.size == at + 1
-    prove is_loaded(Loader.load.calls[at], name, traced_in(snapshot.figures))
     history.add(at, snapshot) catch e {
       depths = "a traceback limit of {e.now}, and the snapshots before it have {e.before}"
       fail Failure { message: "{name} has {depths}, so their call paths can't be compared" }
-    }
-
-    prove history.added[at] == traced_in(snapshot.figures)
-    prove every earlier in 0..at {
-      is_loaded(Loader.load.calls[earlier], names[earlier], history.added[earlier])
     }
   }
 

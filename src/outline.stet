@@ -135,7 +135,6 @@ proof fn tiers_come_in_turn(ranked: [Finding], top: Int, end: Int) {
 
   if end > 0 {
     tiers_come_in_turn(ranked, top, end - 1)
-    prove range_list(0, end) == range_list(0, end - 1) + [end - 1]
     prove if end > 1 {
       Int(ranked[end - 2].trend.shape.tier) <= Int(ranked[end - 1].trend.shape.tier)
     }

@@ -276,7 +276,6 @@ fn floor_gains(sizes: [Size]) -> List<Size> {
 
   var gains = List<Size>.filled(sizes.size - 1, 0), floor = sizes[sizes.size - 1]
   for at in reverse 0..sizes.size - 1 {
-    invariant gains.size == sizes.size - 1 and floor <= sizes[at]
     invariant if never_falls_from(sizes, at) { floor == sizes[at] }
 
     if sizes[at] < floor {

@@ -117,22 +117,6 @@ proof fn pools_hold_what_is_left(
   }
 
   stops_move_up(books.filled, history, filled, Int(node))
-  prove every path, holder in books.holders {
-    (holder is some(account) and waiting.get(node) is some(pools) and has_account(pools, account))
-      == (holder is not none
-        and stop_of(books.filled, history, filled, path, Int(node) + 1) == Int(node))
-  } by {
-    prove is_waiting(path, waiting, books, history, filled, Int(node) + 1)
-  }
-}
-
-proof fn left_are_exact(node: Int, filled: Bool, books: Ledger, history: History) {
-  claim every path in 0..history.ends.size {
-    left_beneath(node, filled, books, history).count_of(path)
-      == Int(is_left(path, node, filled, books, history))
-  }
-
-  chosen_once(history.ends.size, path => is_left(path, node, filled, books, history))
 }
 
 proof fn same_are_left(node: Int, filled: Bool, before: Ledger, after: Ledger, history: History) {
@@ -162,7 +146,6 @@ proof fn nothing_is_left(
 
   claim not leak_together(left_beneath(node, filled, books, history), history, min_growth)
 
-  left_are_exact(node, filled, books, history)
   level_paths_are_no_leak(left_beneath(node, filled, books, history), history, min_growth)
 }
 
@@ -231,8 +214,6 @@ proof fn judged_is_no_leak(
 
   claim leaves_no_leak(node, filled, after, history, min_growth)
 
-  left_are_exact(node, filled, before, history)
-  ledger.holdings_are_exact(after.holders, account)
   leak_alike(
     left_beneath(node, filled, before, history),
     held_by(after.holders, account),
@@ -293,13 +274,7 @@ proof fn visit_begins(
 
   if not waiting.has(node) {
     stops_move_up(books.filled, history, filled, Int(node))
-    pools_hold_what_is_left(waiting, books, history, filled, node)
     nothing_is_left(Int(node), filled, books, history, min_growth)
-    prove every path in 0..history.ends.size {
-      is_waiting(path, waiting, books, history, filled, Int(node))
-    } by {
-      prove is_waiting(path, waiting, books, history, filled, Int(node) + 1)
-    }
   }
 }
 

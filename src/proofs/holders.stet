@@ -14,10 +14,7 @@ pub proof fn holdings_are_exact(holders: [Int?], account: Int) {
     if holder == account { held_by(holders, account).has(path) }
   }
 
-  if holders.size > 0 {
-    holdings_are_exact(holders[..holders.size - 1], account)
-    last_holding(holders, account)
-  }
+  if holders.size > 0 { holdings_are_exact(holders[..holders.size - 1], account) }
 }
 
 proof fn last_holding(holders: [Int?], account: Int) {
@@ -30,13 +27,7 @@ proof fn last_holding(holders: [Int?], account: Int) {
   earlier = holders[..last]
   prove range_list(0, holders.size) == range_list(0, last) + [last]
   prove range_list(0, last).filter(path => holders.get(path) == some(some(account)))
-      == held_by(earlier, account) by {
-    filter_same(
-      range_list(0, last),
-      path => holders.get(path) == some(some(account)),
-      path => earlier.get(path) == some(some(account)),
-    )
-  }
+    == held_by(earlier, account)
 }
 
 pub proof fn holdings_move(holders: [Int?], from: Int, to: Int?, account: Int) {
@@ -53,8 +44,6 @@ pub proof fn holdings_move(holders: [Int?], from: Int, to: Int?, account: Int) {
     earlier = holders[..holders.size - 1]
     holdings_move(earlier, from, to, account)
     last_holding(holders, account)
-    last_holding(holders, from)
-    last_holding(moved(holders, from, to), account)
     prove moved(holders, from, to)[..holders.size - 1] == moved(earlier, from, to)
   }
 }
@@ -105,16 +94,13 @@ proof fn sums_move(
   claim is_sum(sizes, recorded, held_by(moved(holders, from, to), account))
 
   holdings_move(holders, from, to, account)
-  holdings_are_exact(moved(holders, from, to), account)
   if account == to {
     prove every at, size in sizes {
       size == sum_at(recorded, held_by(moved(holders, from, to), to), at)
     } by {
       holdings_add_up(recorded, holders, from, to, at)
     }
-  } else if account != from {
-    prove sizes == before[account]
-  }
+  } else if account != from {}
 }
 
 pub proof fn holds_only_its_own(holders: [Int?], account: Int) {
@@ -133,10 +119,6 @@ proof fn each_holds_its_own(accounts: [List<Size>], holders: [Int?]) {
   require holders.size == accounts.size, every path, holder in holders { holder == path }
 
   claim every account, sizes in accounts { is_sum(sizes, accounts, held_by(holders, account)) }
-
-  prove every account, sizes in accounts { is_sum(sizes, accounts, held_by(holders, account)) } by {
-    holds_only_its_own(holders, account)
-  }
 }
 
 // The accusations are made of different paths, none of them a cache, so they can't hold more than
@@ -189,7 +171,6 @@ proof fn fits_outside_caches(recorded: [List<Size>], paths: [Int], at: Int) {
 
   if recorded.size > 0 {
     fits_outside_caches(recorded[..recorded.size - 1], paths, at)
-    last_path_counts_once(recorded, paths, at)
   }
 }
 
@@ -218,7 +199,6 @@ pub proof fn is_own_or_empty(books: Ledger, account: Size) {
   prove is_sum(books.accounts[account], books.recorded, held_by(books.holders, account))
 
   if books.holders[account] is none {
-    holdings_are_exact(books.holders, account)
     prove held_by(books.holders, account).first() is none
   } else {
     holds_only_its_own(books.holders, account)

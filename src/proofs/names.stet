@@ -6,10 +6,8 @@ proof fn key_around_number(stem: [u8], digits: [u8], rest: [u8]) {
 
   claim key_of(stem + digits + rest) == key_of(stem) + (key_of_run(digits) + key_of(rest))
 
-  keys_join(digits, rest)
   keys_join(stem, digits + rest)
   first_run(digits, digits.size)
-  prove stem + digits + rest == stem + (digits + rest)
 }
 
 proof fn keys_join(a: [u8], b: [u8]) {
@@ -21,9 +19,7 @@ proof fn keys_join(a: [u8], b: [u8]) {
   if a.size > 0 and b.size > 0 {
     end = a.find_where(byte => byte.is_digit() != a[0].is_digit()) else a.size
     first_run(a, end)
-    first_run(a + b, end)
     keys_join(a[end..], b)
-    prove (a + b)[end..] == a[end..] + b and (a + b)[..end] == a[..end]
   }
 }
 
@@ -33,9 +29,6 @@ proof fn first_run(name: [u8], end: Int) {
   require end == name.size or name[end].is_digit() != name[0].is_digit()
 
   claim key_of(name) == key_of_run(name[..end]) + key_of(name[end..])
-
-  prove name.chunks_by(byte => byte.is_digit())
-    == [name[..end]] + name[end..].chunks_by(byte => byte.is_digit())
 }
 
 proof fn number_keys_are_ordered(a: [u8], a_rest: [Int], b: [u8], b_rest: [Int]) {
@@ -48,16 +41,7 @@ proof fn number_keys_are_ordered(a: [u8], a_rest: [Int], b: [u8], b_rest: [Int])
   zeros_are_ignored(a, a.skip(0, "0"))
   zeros_are_ignored(b, b.skip(0, "0"))
   if x.size > y.size { longer_is_larger(x, y) }
-  x_key = x.map(byte => Int(byte)) + a_rest
-  y_key = y.map(byte => Int(byte)) + b_rest
-  prove key_of_run(a) + a_rest == [48, x.size] + x_key
-  prove key_of_run(b) + b_rest == [48, y.size] + y_key
-  if x.size == y.size {
-    digits_are_ordered(x, a_rest, y, b_rest)
-    common_start_is_ignored([48, x.size], x_key, y_key)
-  } else {
-    common_start_is_ignored([48], [x.size] + x_key, [y.size] + y_key)
-  }
+  if x.size == y.size { digits_are_ordered(x, a_rest, y, b_rest) }
 }
 
 proof fn zeros_are_ignored(digits: [u8], zeros: Int) {
@@ -94,32 +78,9 @@ proof fn digits_are_ordered(a: [u8], a_rest: [Int], b: [u8], b_rest: [Int]) {
     a_end = [Int(a[last])] + a_rest
     b_end = [Int(b[last])] + b_rest
     digits_are_ordered(a[..last], a_end, b[..last], b_end)
-    common_start_is_ignored(a[..last].map(byte => Int(byte)), a_end, b_end)
-    prove a.map(byte => Int(byte)) + a_rest == a[..last].map(byte => Int(byte)) + a_end
-    prove b.map(byte => Int(byte)) + b_rest == b[..last].map(byte => Int(byte)) + b_end
   }
-}
-
-proof fn common_start_is_ignored(start: [Int], a: [Int], b: [Int]) {
-  claim (start + a < start + b) == (a < b)
 }
 
 proof fn keys_can_be_sorted(files: [File]) {
   claim is_strict_weak_order(files, (a, b) => a.key < b.key)
-
-  prove every a in files {
-    every b in files {
-      every c in files {
-        not (a.key < b.key and b.key < a.key)
-          and (not a.key < c.key or a.key < b.key or b.key < c.key)
-      }
-    }
-  } by {
-    keys_are_ordered(a.key, b.key, c.key)
-  }
-}
-
-proof fn keys_are_ordered(a: [Int], b: [Int], c: [Int]) {
-  claim not (a < b and b < a)
-  claim not a < c or a < b or b < c
 }

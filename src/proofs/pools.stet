@@ -110,11 +110,6 @@ proof fn line_is_place(pool: Pool, frame: FrameId, holders: [Int?], history: His
   claim is_place_of(:shared_line(pool.spread), held_by(holders, pool.account), history)
 
   ledger.holdings_are_exact(holders, pool.account)
-  prove every path in held_by(holders, pool.account) {
-    history.path_of(path).last() == history.tree.frames[Int(frame)]
-  }
-
-  prove held_by(holders, pool.account).has(pool.account)
 }
 
 proof fn caller_is_place(pool: Pool, node: NodeId, holders: [Int?], history: History) {
@@ -126,7 +121,6 @@ proof fn caller_is_place(pool: Pool, node: NodeId, holders: [Int?], history: His
   claim is_place_of(:beneath(node, pool.spread), held_by(holders, pool.account), history)
 
   ledger.holdings_are_exact(holders, pool.account)
-  prove held_by(holders, pool.account).has(pool.account)
 }
 
 // blame_callers visits the nodes from the last to the first. While `left` of them remain, a path

@@ -13,10 +13,7 @@ proof fn chosen_once(count: Int, is_chosen: fn(Int) -> Bool) {
 
   claim every path in range_list(0, count).filter(is_chosen) { 0 <= path < count }
 
-  if count > 0 {
-    chosen_once(count - 1, is_chosen)
-    prove range_list(0, count) == range_list(0, count - 1) + [count - 1]
-  }
+  if count > 0 { chosen_once(count - 1, is_chosen) }
 }
 
 // Neither list repeats a path, and they differ only in paths that don't change.
@@ -37,9 +34,6 @@ proof fn gain_alike(a: [Int], b: [Int], recorded: [List<Size>], snapshots: Int, 
   if recorded.size > 0 {
     gain_alike(a, b, recorded[..recorded.size - 1], snapshots, at)
     ledger.last_path_counts_once(recorded, a, at)
-    ledger.last_path_counts_once(recorded, a, at + 1)
-    ledger.last_path_counts_once(recorded, b, at)
-    ledger.last_path_counts_once(recorded, b, at + 1)
   }
 }
 
@@ -77,11 +71,7 @@ proof fn accounts_come_once(pools: [Pool], path: Int) {
 
   claim accounts_of(pools).count_of(path) == Int(has_account(pools, path))
 
-  if pools.size > 0 {
-    accounts_come_once(pools[..pools.size - 1], path)
-    prove accounts_of(pools)
-      == accounts_of(pools[..pools.size - 1]) + [Int(pools[pools.size - 1].account)]
-  }
+  if pools.size > 0 { accounts_come_once(pools[..pools.size - 1], path) }
 }
 
 // A path that hasn't been blamed has a pool at its line if it changes, and only then.
@@ -131,18 +121,6 @@ proof fn suspects_are_exact(line: Frame, history: History, min_growth: MinGrowth
   )
 }
 
-proof fn ends_at_line(marked: Set<Size>, history: History, path: Int, line: FrameId) {
-  require 0 <= path < history.ends.size, 0 <= Int(line) < history.tree.frames.size
-
-  claim (history.path_of(path).last() == history.tree.frames[Int(line)])
-    == (line_of(marked, history, path) is some(key) and key.0 == line)
-
-  if history.tree.nodes[Int(history.ends[path])].call is some(call) {
-    call_tree.frames_differ(history.tree, Int(call.frame), Int(line))
-    prove history.path_of(path).last() == history.tree.frames[Int(call.frame)]
-  }
-}
-
 proof fn groups_are_the_suspects(
   by_line: Map<(FrameId, Bool), List<Pool>>,
   books: Ledger,
@@ -163,16 +141,6 @@ proof fn groups_are_the_suspects(
 
   spec pools = by_line.get((line, false)) else []
   claim are_the_suspects(pools, line, history, min_growth)
-
-  frame = history.tree.frames[Int(line)]
-  suspects_are_exact(frame, history, min_growth)
-  prove every path, sizes in history.ledger.accounts {
-    has_account(pools, path)
-      == (suspects_at(frame, history, min_growth).has(path) and changes(sizes))
-  } by {
-    ends_at_line(books.filled, history, path, line)
-    cases has_account(pools, path)
-  }
 }
 
 proof fn pools_leak_as_suspects_do(
@@ -215,10 +183,8 @@ proof fn one_suspect_is_no_leak(
   spec paths = suspects_at(history.tree.frames[Int(line)], history, min_growth)
   claim not leak_together(paths, history, min_growth)
 
-  suspects_are_exact(history.tree.frames[Int(line)], history, min_growth)
   if pools is [pool] {
     sizes = history.ledger.accounts[pool.account]
-    prove accounts_of(pools) == [Int(pool.account)]
     pools_leak_as_suspects_do(pools, sizes, line, history, min_growth)
   } else {
     level_paths_are_no_leak(paths, history, min_growth)
@@ -276,6 +242,5 @@ proof fn each_path_once(recorded: [List<Size>], a: [Int], b: [Int], at: Int) {
   if recorded.size > 0 {
     each_path_once(recorded[..recorded.size - 1], a, b, at)
     ledger.last_path_counts_once(recorded, a, at)
-    ledger.last_path_counts_once(recorded, b, at)
   }
 }
