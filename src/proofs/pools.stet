@@ -1,4 +1,4 @@
-// What blame.stet's passes keep true of the ledger and of their pools.
+// What the passes of blame keep true of the ledger and of their pools.
 part of blame
 
 // The books are for this history, and what they've found so far is in the right place.

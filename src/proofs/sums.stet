@@ -1,4 +1,4 @@
-// Why no leak is missed in a sum of paths: the pools that blame.stet judges rise just as the paths
+// Why no leak is missed in a sum of paths: the pools that are judged rise just as the paths
 // in its claims do.
 part of blame
 
@@ -243,4 +243,78 @@ proof fn each_path_once(recorded: [List<Size>], a: [Int], b: [Int], at: Int) {
     each_path_once(recorded[..recorded.size - 1], a, b, at)
     ledger.last_path_counts_once(recorded, a, at)
   }
+}
+
+proof fn line_is_ready(
+  pools: [Pool],
+  line: (FrameId, Bool),
+  books: Ledger,
+  history: History,
+  min_growth: MinGrowth,
+) {
+  require follows(books, history), is_unmerged(books), has_no_lone_leak(books, min_growth)
+  require are_on_line(pools, line, books.holders, books.filled, history)
+  require line.1 or are_the_suspects(pools, line.0, history, min_growth)
+
+  claim if not line.1 and pools.size == 1 {
+    misses_no_leak_at(history.tree.frames[Int(line.0)], [], history, min_growth)
+  }
+
+  claim every pool in pools {
+    is_pool(pool, books.holders, history)
+      and books.accounts[pool.account] == history.ledger.accounts[pool.account]
+  } by {
+    ledger.is_own_or_empty(books, pool.account)
+  }
+
+  if not line.1 and pools.size == 1 { one_suspect_is_no_leak(pools, line.0, history, min_growth) }
+}
+
+proof fn line_leaks_as_pooled(
+  pools: [Pool],
+  line: (FrameId, Bool),
+  pooled: [Size],
+  books: Ledger,
+  history: History,
+  min_growth: MinGrowth,
+) {
+  require are_apart(pools), line.1 or are_the_suspects(pools, line.0, history, min_growth)
+  require every pool in pools {
+    pool.account < history.ends.size
+      and books.accounts.get(pool.account) == history.ledger.accounts[pool.account]
+  }
+
+  require pooled.size == history.ledger.totals.size
+  require every at, size in pooled {
+    size == pools.sum(pool => books.accounts.get(pool.account)?.get(at) else 0)
+  }
+
+  claim line.1
+    or is_leaking(pooled, min_growth)
+    or misses_no_leak_at(history.tree.frames[Int(line.0)], [], history, min_growth)
+
+  if not line.1 {
+    pools_leak_as_suspects_do(pools, pooled, line.0, history, min_growth)
+  }
+}
+
+proof fn merged_is_on_line(
+  pools: [Pool],
+  line: (FrameId, Bool),
+  merged: Pool,
+  before: Ledger,
+  after: Ledger,
+  history: History,
+) {
+  require follows(before, history),
+    is_unmerged(before),
+    is_merged(pools, merged, before, after, history)
+  require are_on_line(pools, line, before.holders, before.filled, history)
+
+  spec paths = held_by(after.holders, merged.account)
+  claim is_place_of(:shared_line(merged.spread), paths, history)
+  claim every path in 0..history.ends.size { paths.has(path) == has_account(pools, path) }
+
+  line_is_place(merged, line.0, after.holders, history)
+  ledger.holdings_are_exact(after.holders, merged.account)
 }

@@ -1,0 +1,149 @@
+// The terms that the claims of `rank` use. None of this is built into the program.
+part of blame
+
+pub spec fn leaves_just_the_unlisted(findings: [Finding], history: History) -> Bool {
+  (every finding in findings { finding.sizes.size == history.ledger.totals.size })
+    and every at, total in history.ledger.totals {
+      ledger.blamed(findings, at)
+          + ledger.sum_at(history.ledger.accounts, unlisted(findings, history), at)
+        == total
+    }
+}
+
+pub spec fn unlisted(findings: [Finding], history: History) -> [Int] {
+  opaque
+
+  range_list(0, history.ends.size).filter(path => ledger.times_blamed(findings, path) == 0)
+}
+
+spec fn are_placed(findings: [Finding], history: History) -> Bool {
+  every finding in findings { is_place_of(finding.place, finding.paths, history) }
+}
+
+pub spec fn is_place_of(place: Place, paths: [Int], history: History) -> Bool {
+  opaque
+
+  match place {
+    :one_path(node) => paths.size == 1 and history.ends.get(paths[0]) == node
+    :shared_line(spread) => describes(spread, paths, history)
+      and history.tree.paths.get(Int(spread.busiest))?.last() is some(line)
+      and every path in paths { history.path_of(path).last() == line }
+    :beneath(node, spread) => describes(spread, paths, history)
+      and every path in paths { history.is_beneath(path, Int(node)) }
+  }
+}
+
+// The count is right, and the path that's shown is one of them.
+spec fn describes(spread: Spread, paths: [Int], history: History) -> Bool {
+  spread.paths == paths.size and any path in paths { history.ends.get(path) == spread.busiest }
+}
+
+// If the line's suspects leak together, one accusation has just those that change at all.
+spec fn misses_no_leak_at(
+  line: Frame,
+  findings: [Finding],
+  history: History,
+  min_growth: MinGrowth,
+) -> Bool {
+  spec paths = suspects_at(line, history, min_growth)
+  not leak_together(paths, history, min_growth)
+    or any finding in findings { accuses_all(finding, paths, history) }
+}
+
+spec fn accuses_all(finding: Finding, paths: [Int], history: History) -> Bool {
+  opaque
+
+  finding.trend.shape.tier == :leak
+    and finding.place is :shared_line(_)
+    and every path, sizes in history.ledger.accounts {
+      finding.paths.has(path) == (paths.has(path) and changes(sizes))
+    }
+}
+
+spec fn suspects_at(line: Frame, history: History, min_growth: MinGrowth) -> [Int] {
+  opaque
+
+  range_list(0, history.ends.size)
+    .filter(path => history.path_of(path).last() == line and is_suspect(path, history, min_growth))
+}
+
+// The path isn't filled, and isn't accused by itself.
+spec fn is_suspect(path: Int, history: History, min_growth: MinGrowth) -> Bool {
+  opaque
+
+  history.ledger.accounts.get(path) is some(sizes)
+    and not trend.counts_as_filled(sizes, min_growth)
+    and trend.judge(sizes, min_growth)?.shape.tier != :leak
+}
+
+spec fn unlisted_beneath(
+  node: Int,
+  filled: Bool,
+  findings: [Finding],
+  history: History,
+  min_growth: MinGrowth,
+) -> [Int] {
+  opaque
+
+  range_list(0, history.ends.size).filter(
+    path => history.is_beneath(path, node)
+      and is_filled(path, history, min_growth) == filled
+      and ledger.times_blamed(findings, path) == 0
+  )
+}
+
+spec fn is_judged_fairly(finding: Finding, history: History, min_growth: MinGrowth) -> Bool {
+  opaque
+
+  finding.trend.shape.tier == :leak
+    or finding.place is :one_path(_)
+    or every path in finding.paths { is_filled(path, history, min_growth) }
+}
+
+spec fn is_filled(path: Int, history: History, min_growth: MinGrowth) -> Bool {
+  history.ledger.accounts.get(path) is some(sizes) and trend.counts_as_filled(sizes, min_growth)
+}
+
+// The paths' sum rises as evenly, and as far, as `is_leaking` asks of one path.
+spec fn leak_together(paths: [Int], history: History, min_growth: Int) -> Bool {
+  opaque
+
+  spec snapshots = history.ledger.totals.size
+  spec judged = snapshots / 3 * 2
+  snapshots >= 6 and any pace: Int {
+    pace > 0 and pace * judged >= min_growth and every at in snapshots - 1 - judged..snapshots - 1 {
+      trend.is_near(gain(history.ledger.accounts, paths, at), pace)
+    }
+  }
+}
+
+spec fn gain(recorded: [List<Size>], paths: [Int], at: Int) -> Int {
+  ledger.sum_at(recorded, paths, at + 1) - ledger.sum_at(recorded, paths, at)
+}
+
+// The series isn't level after the warm-up.
+spec fn changes(sizes: [Size]) -> Bool {
+  spec start = sizes.size - 1 - sizes.size / 3 * 2
+  sizes.size >= 6 and any at in start..sizes.size { sizes[at] != sizes[start] }
+}
+
+pub spec fn is_ranked(findings: [Finding]) -> Bool {
+  every j, below in findings {
+    every above in findings[..j] {
+      if above.trend.shape.tier == below.trend.shape.tier {
+        above.trend.bytes >= below.trend.bytes
+      } else {
+        Int(above.trend.shape.tier) < Int(below.trend.shape.tier)
+      }
+    }
+  }
+}
+
+spec fn outpaces(fast: [Size], slow: [Size]) -> Bool {
+  opaque
+
+  any pace: Int {
+    trend.climbs_at(fast, pace)
+      and any less: Int { trend.climbs_at(slow, less) and less * 3 < pace * 2 }
+  }
+}
