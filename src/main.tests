@@ -109,6 +109,12 @@ test "--min-growth hides a small leak" {
   expect leakrank("snaps --min-growth 5000") == 0 and Stdout.out.contains("No steady leak")
 }
 
+test "--top limits how many findings of a kind are shown" {
+  for at in 0..6 { save("{at}.snap", figures(at * 1024, at * 2048)) }
+  expect leakrank("snaps --top 1") == 0 and Stdout.out.contains("\n1. cache.py:3 leaks")
+  expect Stdout.out.contains("\nAnd 1 more,") and not Stdout.out.contains("leak.py")
+}
+
 test "a limit of zero is refused" {
   expect leakrank(each("snaps --top 0", "snaps --min-growth 0")) == 2
 }
