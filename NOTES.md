@@ -1,6 +1,13 @@
 # Notes
 
 ## Open questions
+- Should a cache count as filled if it was full at first, was emptied and then refilled in one jump?
+  By the owner's rule it doesn't unless it ends higher than it began. So four of them on one line,
+  refilled in turn, are accused together and outrank a real leak, against the intent of rules 1 and 2.
+  Counting them would also take paths that mostly shrink out of sums, so that bytes which only move
+  could look like a leak. The program keeps to the owner's rule.
+- Should digits after a point in a name be read as a fraction? Today each run of digits is a number,
+  which suits 9.2 before 9.10, but puts hour 1.5 before hour 1.25, against rule 6.
 - Should a cache count as filled if it rose in three or more intervals, and only stopped during the
   last third? By the owner's rule it usually doesn't, so several on one line or beneath one caller
   can still be accused together, and outrank a real leak. The program keeps to that rule.

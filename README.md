@@ -68,27 +68,66 @@ beneath one caller, their sum is one unclear finding. It's ranked by its last si
   during the last third, can add up to one too. Later snapshots will clear them.
 - Caches with the same call path are one path, which is accused if it climbs in bursts. That happens
   when tracebacks are cut short, so give `tracemalloc.start` enough frames to tell the callers apart.
+- Caches that were full in the first snapshot, were emptied and then refill in turn aren't filled
+  paths unless they end higher than they began. At one line or caller they can add up to a leak.
+- Each run of digits in a name is a number of its own, so 1.5 comes before 1.25. If the names have
+  fractions of different lengths, or don't count upward, use `--by-time`.
+- Among thousands of noisy paths, a few can pass for leaks in a dozen snapshots. Take more.
 
 ## What's proved
+The proofs begin with the names and times that the disk gives and the figures that Python gives. They
+cover the runs that don't panic. Below, sizes *leak evenly* if they rise in every interval after the
+warm-up, by amounts within a factor of 1.5, and the smallest rise times the number of those intervals
+reaches `--min-growth`.
+
+**Loading**
+- Each name in the folder is either loaded or left out. It's only left out if it's hidden, has another
+  suffix or isn't a file, and then the report has a "Left out" line.
+- Snapshots take their places in the series by name, or with `--by-time` by time and then by name. Of
+  two names that are alike up to a number, the one with the smaller number comes first.
 - A snapshot is accepted exactly when each file's sizes by traceback add up to its total by file, no
-  size is negative and the sum is at most 2^56.
-- With fewer than 6 snapshots, there are no findings.
-- The findings together never hold more of any snapshot than there was. Placing blame only moves
-  bytes, so none is counted twice.
-- A path that rises in every interval after the warm-up, by amounts within a factor of 1.5, is accused
-  of exactly its own bytes, if its smallest rise times the number of those intervals reaches
-  `--min-growth`.
+  size is negative and the sum is at most 2^56. No report is printed unless every one is accepted.
+- Each call path has one account, which has just that path's bytes in each snapshot.
+
+**Blame**
+- A finding's sizes are the sum of whole paths. No path is in two findings, or twice in one.
+- A finding's heading names the line that all of its paths end in, or a caller that they all pass
+  through, unless it says that they have none in common. The path that's picked to be shown is one of
+  them, and their count is right.
+- No filled path is part of an accusation. For a path that "rose once", this takes the trend
+  measure's word for what did.
+- A path that leaks evenly is accused of exactly its own bytes.
+- Take a line's paths, without those that are filled or accused alone. If their sum leaks evenly, one
+  accusation at that line has just those of them that change after the warm-up.
+- Beneath any caller, the unfilled paths that are in no finding never add up to an even leak, and nor
+  do the filled ones. A finding that isn't an accusation is one path that stands out by itself, or has
+  only filled paths. So small paths that leak evenly together can't all go unreported.
 - A finding that's level for the last third, or ends as low as it has ever been, or rose in at most
-  two intervals, is never called a leak, and ranks below every leak whatever its size.
-- The accusations together never hold more of any snapshot than there was outside the paths that end
-  higher than they began, and either rose in at most two intervals or are level for the last third.
-- Every accusation ranks above every other finding, such as a sum of filled paths.
+  two intervals, is never called a leak.
+
+**The ranking and the report**
+- Accusations come first, then unclear findings and then one-time ones. Each kind is in order of the
+  trend measure's figure. Of two even leaks, the faster comes first if it's over 1.5 times as fast.
+- With fewer than 6 snapshots there are no findings, and the report says "Too few snapshots" in their
+  place. With 6 or more it never does.
+- Otherwise it shows the first `--top` findings of each kind, once each, in the order of their rank
+  and under their kind's title. It counts the rest, and says that it found no leak just when that's so.
+- The sum for "everywhere else" is the change on just the paths that are in no finding.
+- That report, for the options that were given, is what's printed.
 
 ## What's only tested
-The Python side, the order of the files, which path each traceback is filed under, which line or
-caller a spread leak is blamed on, that adding filled paths of any kind changes no accusation, which
-filled paths are summed, the order within each kind, and the report's text and charts. So is every
-series that's noisier than those above. In simulations, pure noise, or a noisy cache that was full
-before the last third, passed for a leak under 3 times in 100 with 6 to 8 snapshots, and at most
-3 times in 1,000 with more. test/planted.py checks real snapshots of the planted leaks, and
-test/late_imports.py those of imports that come in turn.
+- The Python side, and that the disk is asked about the right folder and files.
+- That a spread leak is blamed on the *nearest* caller, that the path shown is the busiest, and which
+  filled paths are summed. These are compared with a plain version (src/plain.tests) on drawn
+  services. That adding filled paths changes no accusation is tested on drawn cases too.
+- The rest of the report's words, its charts and call paths, and which figure goes beside which label.
+- Every series that's noisier than those above, and which kind of unclear or one-time finding a series
+  is. In simulations, pure noise, or a noisy cache that was full before the last third, passed for a
+  leak under 3 times in 100 with 6 to 8 snapshots, and at most 3 times in 1,000 with more.
+
+test/planted.py checks real snapshots of the planted leaks, and test/late_imports.py those of imports
+that come in turn.
+
+## What's checked at run time
+That the snapshots have the same traceback limit, and that Python's figures are well formed. Indexes
+and sums that the compiler can't prove safe are guarded, so a bug there panics.
