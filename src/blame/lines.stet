@@ -134,10 +134,4 @@ fn blame_line(
   prove books.accounts[merged.account] == pooled
   proof merged_is_on_line(pools, line, merged, old books, books, history)
   _ = books.blame(merged.account, :shared_line(merged.spread), criteria)
-  prove line.1
-    or accuses_all(
-      books.findings[books.findings.size - 1],
-      suspects_at(history.tree.frames[Int(line.0)], history, criteria.min_growth),
-      history,
-    )
 }

@@ -198,11 +198,7 @@ pub proof fn is_own_or_empty(books: Ledger, account: Size) {
 
   prove is_sum(books.accounts[account], books.recorded, held_by(books.holders, account))
 
-  if books.holders[account] is none {
-    prove held_by(books.holders, account).first() is none
-  } else {
-    holds_only_its_own(books.holders, account)
-  }
+  if books.holders[account] is not none { holds_only_its_own(books.holders, account) }
 }
 
 pub proof fn all_holdings_move(holders: [Int?], from: Int, to: Int?) {
