@@ -100,7 +100,7 @@ proof fn sums_move(
     } by {
       holdings_add_up(recorded, holders, from, to, at)
     }
-  } else if account != from {}
+  }
 }
 
 pub proof fn holds_only_its_own(holders: [Int?], account: Int) {
