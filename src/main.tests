@@ -467,3 +467,15 @@ test "bytes that only move between a line's paths aren't a leak" {
 
     """
 }
+
+test "a cache that's nearly full is listed, and doesn't hide the small leaks beside it" {
+  mebibytes = [0, 0, 0, 0, 20, 40, 60, 80, 85, 89, 92, 95]
+  text = report_on(at => [
+    ("main.py:1 app.py:9 cache.py:3", mebibytes[at] << 20),
+    ("main.py:1 app.py:9 audit.py:4", at * 70),
+    ("main.py:1 app.py:9 trace.py:5", at * 80),
+  ])
+
+  expect text.contains("\n1. Code beneath app.py:9 leaks about 150 B per snapshot\n")
+  expect text.contains("\n2. cache.py:3 kept 95.0 MiB after the warm-up, but is slowing down\n")
+}

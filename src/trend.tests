@@ -51,6 +51,17 @@ test "growth that may be ending, or has only begun, is unclear" {
   expect shape([0, 0, 0, 0, 0, 0, 0, 100, 200, 300]) == :recent
 }
 
+test "a cache that's nearly full is unclear, even if it dips at the end" {
+  filling: List<Size> = [0, 0, 0, 0, 2000, 4000, 6000, 8000, 8500, 8900, 9200]
+  expect shape(filling + [9500]) == :slowing
+  expect shape(filling[..10] + [9500, 9480]) == :stalled
+}
+
+test "a late climb on a path that wobbled until then is recent" {
+  sizes = List<Size>.filled_by(24, at => 5000 - at % 8 + max(at - 20, 0) * 30_000)
+  expect shape(sizes) == :recent
+}
+
 test "the largest sizes don't overflow" {
   top = 1 << 56
   expect shape(List<Size>.filled_by(9, at => top / 8 * at)) == :steady
