@@ -72,6 +72,11 @@ pub fn rank(history: History, min_growth: MinGrowth) -> List<Finding> {
   // judged alone, or has only filled paths.
   claim every finding in result { is_judged_fairly(finding, history, min_growth) }
 
+  // A path that grew a lot and held it is in a finding, whatever its shape.
+  claim every path, sizes in history.ledger.accounts {
+    if trend.grew_and_held(sizes, min_growth) { ledger.times_blamed(result, path) == 1 }
+  }
+
   // A cache, a spike or a jump comes after every leak, whatever their sizes.
   claim every i, innocent in result {
     every j, leak in result {

@@ -72,6 +72,20 @@ pub spec fn counts_as_filled(sizes: [Size], min_growth: MinGrowth) -> Bool {
   filled_once(sizes) or judge(sizes, min_growth)?.shape == :rose_once
 }
 
+// Growth that nobody would want to miss, whatever its shape: it ends far higher than it began, and
+// never fell by more than a quarter of that.
+pub spec fn grew_and_held(sizes: [Size], min_growth: Int) -> Bool {
+  sizes.size >= 6
+    and sizes[sizes.size - 1] - sizes[0] >= min_growth * 8
+    and falls_at_most(sizes, (sizes[sizes.size - 1] - sizes[0]) / 4)
+}
+
+spec fn falls_at_most(sizes: [Size], bytes: Int) -> Bool {
+  every at, size in sizes {
+    every earlier in sizes[..at] { earlier - size <= bytes }
+  }
+}
+
 // A steady leak: in every interval after the warm-up, it rose by `pace`, or up to half as much
 // again.
 pub spec fn climbs_at(sizes: [Size], pace: Int) -> Bool {
@@ -106,6 +120,7 @@ pub fn judge(sizes: [Size], min_growth: MinGrowth) -> Trend? {
   }
 
   claim if result is some(found) and found.shape.tier == :leak { is_measured(sizes, found.bytes) }
+  claim if grew_and_held(sizes, min_growth) { result is some(found) and found.shape != :spike }
 
   if sizes.size < min_snapshots { return none }
 
@@ -415,8 +430,14 @@ fn Pairs.is_suggestive(self, snapshots: Int) -> Bool {
 
 // Returns the most that the series ever stood below an earlier size.
 fn largest_fall(sizes: [Size]) -> Int {
+  claim every bytes: Int {
+    if bytes >= 0 and falls_at_most(sizes, bytes) { result <= bytes }
+  }
+
   var peak = 0, fall = 0
-  for size in sizes {
+  for at, size in sizes {
+    invariant peak == 0 or any earlier in sizes[..at] { earlier == peak }
+
     peak = max(peak, size)
     fall = max(fall, peak - size)
   }
