@@ -102,6 +102,8 @@ reaches `--min-growth`.
 - Beneath any caller, the unfilled paths that are in no finding never add up to an even leak, and nor
   do the filled ones. A finding that isn't an accusation is one path that stands out by itself, or has
   only filled paths. So small paths that leak evenly together can't all go unreported.
+- A path is in a finding if it grew by at least 8 times `--min-growth`, and never fell by more than a
+  quarter of its growth.
 - A finding that's level for the last third, or ends as low as it has ever been, or rose in at most
   two intervals, is never called a leak.
 

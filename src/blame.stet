@@ -118,6 +118,7 @@ pub fn rank(history: History, min_growth: MinGrowth) -> List<Finding> {
   blame_paths(edit books, history, leaks)
   blame_lines(edit books, history, leaks)
   blame_paths(edit books, history, anything)
+  spec with_paths = books
   blame_callers(edit books, history, leaks, filled: false)
   spec with_callers = books
   blame_callers(edit books, history, leaks, filled: true)
@@ -134,6 +135,12 @@ pub fn rank(history: History, min_growth: MinGrowth) -> List<Finding> {
 
   prove every line in history.tree.frames {
     misses_no_leak_at(line, books.findings, history, min_growth)
+  }
+
+  prove every path, sizes in history.ledger.accounts {
+    if trend.grew_and_held(sizes, min_growth) { books.holders[path] is none }
+  } by {
+    ledger.stays_blamed(with_paths, books, min_growth, path)
   }
 
   prove every finding in books.findings { ledger.is_as_judged(finding, min_growth) }
@@ -207,6 +214,12 @@ fn blame_paths(edit books: Ledger, history: History, criteria: Criteria) {
       == ((old books).holders[path] is none or criteria.judge(sizes) is not none)
   }
 
+  claim every path, sizes in history.ledger.accounts {
+    if not criteria.leaks_only and trend.grew_and_held(sizes, criteria.min_growth) {
+      books.holders[path] is none
+    }
+  }
+
   for node, account in history.accounts {
     invariant every path, sizes in history.ledger.accounts {
       _rest.has(history.ends[path])
@@ -218,6 +231,12 @@ fn blame_paths(edit books: Ledger, history: History, criteria: Criteria) {
       (books.holders[path] is none)
         == ((old books).holders[path] is none
           or (not _rest.has(history.ends[path]) and criteria.judge(sizes) is not none))
+    }
+
+    invariant every path, sizes in history.ledger.accounts {
+      if not criteria.leaks_only and trend.grew_and_held(sizes, criteria.min_growth) {
+        _rest.has(history.ends[path]) or books.holders[path] is none
+      }
     }
 
     invariant follows(books, history) and is_unmerged(books)

@@ -295,6 +295,9 @@ pub fn Ledger.blame(edit self, account: Size, place: Place, criteria: Criteria) 
   }
 
   claim if is_leaking((old @accounts)[account], criteria.min_growth) { result }
+  claim if trend.grew_and_held((old @accounts)[account], criteria.min_growth) {
+    result or criteria.leaks_only
+  }
 
   var found = criteria.judge(@accounts[account]) else return false
   sizes = replace(edit @accounts[account], List.filled(@totals.size, 0))

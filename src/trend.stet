@@ -75,6 +75,8 @@ pub spec fn counts_as_filled(sizes: [Size], min_growth: MinGrowth) -> Bool {
 // Growth that nobody would want to miss, whatever its shape: it ends far higher than it began, and
 // never fell by more than a quarter of that.
 pub spec fn grew_and_held(sizes: [Size], min_growth: Int) -> Bool {
+  opaque
+
   sizes.size >= 6
     and sizes[sizes.size - 1] - sizes[0] >= min_growth * 8
     and falls_at_most(sizes, (sizes[sizes.size - 1] - sizes[0]) / 4)
@@ -133,13 +135,20 @@ pub fn judge(sizes: [Size], min_growth: MinGrowth) -> Trend? {
 
   growth = sizes[sizes.size - 1] - sizes[0]
   has_ended = not has_repeated(sizes) or climb.late * 8 <= growth
-  if growth >= min_growth and has_ended and largest_fall(sizes) * 4 <= growth {
+  has_held = growth >= min_growth and largest_fall(sizes) * 4 <= growth
+  if has_held and has_ended {
     shape: Shape = if may_step_again(floor_gains(sizes), growth) { :stepped } else { :rose_once }
     return Trend { shape, bytes: growth }
   }
 
   if is_growing and pairs.is_suggestive(climb.sizes.size) {
     return Trend { shape: :noisy, bytes: climb.kept() }
+  }
+
+  // It's still rising, but is too uneven to accuse.
+  if has_held and climb.kept() >= min_growth {
+    shape = climb.shape()
+    return Trend { shape: if shape == :steady { :noisy } else { shape }, bytes: climb.kept() }
   }
 
   height = spike_height(sizes)

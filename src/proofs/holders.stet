@@ -225,3 +225,14 @@ pub proof fn all_holdings_move(holders: [Int?], from: Int, to: Int?) {
 
   if to is some(account) { holdings_move(holders, from, to, account) }
 }
+
+// Adding findings takes no path out of one.
+pub proof fn stays_blamed(before: Ledger, after: Ledger, min_growth: MinGrowth, path: Int) {
+  require adds_findings(before, after, min_growth)
+  require 0 <= path < before.holders.size == after.holders.size
+
+  claim if before.holders[path] is none { after.holders[path] is none }
+
+  prove after.findings == before.findings + after.findings[before.findings.size..]
+  prove times_blamed(after.findings[before.findings.size..], path) >= 0
+}
