@@ -1,4 +1,5 @@
 // These tests run main with a fake in Python's place. The scripts in test/ use the real one.
+import file_details
 import glue
 import grants
 import system { FakeDisk, FakeEnv, FakeLog, FakeStdout }
@@ -43,6 +44,11 @@ fn figures(leaked: Int, cached: Int) -> Figures {
 fn save(name: Str, snapshot: Figures) {
   Fs.files["snaps/{name}"] = []
   Loader.snapshots[name] = snapshot
+}
+
+fn save_link(name: Str, target: Str) {
+  file_details.make_symlink_below(io.Folder.open_to_edit("snaps"), name, target)
+  Loader.snapshots[name] = Loader.snapshots.get(target) else panic("the target was saved")
 }
 
 fn leakrank(arguments: Str) -> u8 {
@@ -478,4 +484,27 @@ test "a cache that's nearly full is listed, and doesn't hide the small leaks bes
 
   expect text.contains("\n1. Code beneath app.py:9 leaks about 150 B per snapshot\n")
   expect text.contains("\n2. cache.py:3 kept 95.0 MiB after the warm-up, but is slowing down\n")
+}
+
+test "a link to a snapshot isn't another snapshot" {
+  save_series(12)
+  (link, target) = each(("latest.snap", "16.snap"), ("baseline.snap", "5.snap"), ("0", "9.snap"))
+  save_link(link, target)
+  expect leakrank(each("snaps", "snaps --by-time")) == 0
+  expect Stdout.out.starts_with("12 snapshots, from 5.snap to 16.snap")
+  expect Stdout.out.contains("\nLeft out: {link}.\n") and Stdout.out.contains("1. leak.py:2 leaks")
+}
+
+test "a link doesn't make up for too few snapshots" {
+  save_series(5)
+  save_link("0.snap", "5.snap")
+  expect leakrank("snaps") == 0 and Stdout.out.starts_with("Too few snapshots")
+}
+
+test "two names for one file stop the run, if neither is just a link to the other" {
+  save_series(12)
+  file_details.make_hard_link("snaps/16.snap", "snaps/latest.snap")
+  Loader.snapshots["latest.snap"] = Loader.snapshots.get("16.snap") else panic("it was saved")
+  expect leakrank("snaps") == 1 and Stdout.out == ""
+  expect complaint().contains("16.snap and latest.snap are the same file")
 }

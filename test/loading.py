@@ -45,4 +45,8 @@ os.rename("odd", b"odd\xe9")
 result = run(b"odd\xe9")
 assert result.returncode == 0 and result.stdout.startswith("6 snapshots"), result
 
+os.symlink("5.snap", folder_of("linked", [pickled(5000 * n) for n in range(6)]) + "/latest.snap")
+result = run("linked")
+assert "Left out: latest.snap." in result.stdout and "1. app.py:7 leaks" in result.stdout, result
+
 assert "unpickles" in run("--help").stdout
