@@ -35,6 +35,13 @@ pub fn list(folder: Path, suffix: Str, order: Order) -> Listing {
     }
   }
 
+  // No file is taken twice, whatever its names.
+  claim if succeeds {
+    any in_order(_, _) returned files {
+      result.names == files.map(file => file.name) and files.all_distinct(file => file.id)
+    }
+  }
+
   var files = List<File>(), left_out = List<Text>()
   names = io.list_names(folder)
   for done, name in names {
@@ -55,7 +62,10 @@ pub fn list(folder: Path, suffix: Str, order: Order) -> Listing {
   Listing { names: in_order(files, order).map(file => file.name), left_out, order }
 }
 
-type File { name: Text, key: List<Int>, modified: FileTime }
+// All the names of a file, and all the links to it, have the same id.
+data FileId { device: Int, inode: Int }
+
+type File { name: Text, key: List<Int>, modified: FileTime, id: FileId }
   claim @key == key_of(@name.bytes)
 
 fn find_file(folder: Path, name: Str) -> File? {
@@ -63,12 +73,16 @@ fn find_file(folder: Path, name: Str) -> File? {
   claim if succeeds {
     any io.stat(_) returned stat {
       result?.modified == if stat?.kind == :file { stat?.modified } else { none }
+        and if result is some(file) {
+          file.id.device == stat?.device and file.id.inode == stat?.inode
+        }
     }
   }
 
   stat = try io.stat("{folder}/{name}")
   if stat.kind == :file {
-    File { name, key: name_key(name), modified: stat.modified }
+    id = FileId { device: stat.device, inode: stat.inode }
+    File { name, key: name_key(name), modified: stat.modified, id }
   } else {
     none
   }
