@@ -24,12 +24,15 @@
 3. No byte is in two findings, so none is blamed again on a caller or anywhere else.
 4. With too few snapshots to show a trend, the program says so and accuses nothing.
 5. Nothing is ranked unless each snapshot's sizes by traceback add up to its totals by file.
-6. Snapshots are compared in the order they were taken, and none is dropped without a word.
+6. Snapshots are compared in the order they were taken, none is dropped without a word, and no file
+   is counted twice.
 
 ## Other rules
 - Hidden files, and anything that isn't a file, are left out, and the report says so. Any other file
   that doesn't load stops the run, even if there are too few snapshots. So does a link that leaves
   the folder.
+- A link to a snapshot that's loaded by its own name, such as "latest", is left out too. Any other two
+  names for one file, such as hard links, stop the run, since either could be its place in the series.
 - Snapshots with different traceback limits are refused, since their paths can't be compared.
 - A path that's missing from a snapshot has 0 bytes there.
 - A traceback that was cut at the limit is filed under its outermost remaining frame, and the report

@@ -36,9 +36,9 @@ to show a trend, and 9 or more to tell one well from noise.
 | `--top N` | Show this many findings of each kind (5). |
 | `--min-growth BYTES` | Ignore less growth than this (1024). |
 
-It exits with 0 after any report, even "too few snapshots", with 1 if a snapshot can't be loaded or
-doesn't reconcile, and with 2 for a wrong option. Nearly all of its time goes to Python, which takes
-1.5 to 2 seconds for a snapshot of 40,000 different 25-frame tracebacks.
+It exits with 0 after any report, even "too few snapshots", with 1 if a snapshot can't be loaded,
+doesn't reconcile or is there twice, and with 2 for a wrong option. Nearly all of its time goes to
+Python, which takes 1.5 to 2 seconds for a snapshot of 40,000 different 25-frame tracebacks.
 
 ## How it decides
 **The trend.** The first third of the series is the warm-up. After it, the program follows each
@@ -82,7 +82,8 @@ reaches `--min-growth`.
 
 **Loading**
 - Each name in the folder is either loaded or left out. It's only left out if it's hidden, has another
-  suffix or isn't a file, and then the report has a "Left out" line.
+  suffix, isn't a file or is a link to a file that's loaded, and then the report has a "Left out" line.
+- No file is loaded under two names.
 - Snapshots take their places in the series by name, or with `--by-time` by time and then by name. Of
   two names that are alike up to a number, the one with the smaller number comes first.
 - A snapshot is accepted exactly when each file's sizes by traceback add up to its total by file, no

@@ -1,4 +1,5 @@
 // Finds the snapshots in a folder, and puts them in the order they were taken.
+import file_details
 import io
 import system { FileTime }
 
@@ -11,7 +12,10 @@ pub table Order | words: Str {
 
 pub data Listing { names: List<Text>, left_out: List<Text>, order: Order }
 
-// Takes every file whose name ends in `suffix`, unless it's hidden.
+// Either name could be the one that gives the snapshot's place in the series.
+pub data SameFile { first: Text, second: Text }
+
+// Takes each file whose name ends in `suffix`, unless it's hidden or a link to one that's taken.
 pub fn list(folder: Path, suffix: Str, order: Order) -> Listing {
   // Each name in the folder is either taken or left out, once.
   claim if succeeds {
@@ -22,10 +26,17 @@ pub fn list(folder: Path, suffix: Str, order: Order) -> Listing {
     }
   }
 
-  // A name that's wanted is only left out if it isn't a file.
+  // A name that's wanted is only left out if it isn't a file, or is a link to one that's taken.
   claim if succeeds {
     every name in result.left_out {
-      name.starts_with(".") or not name.ends_with(suffix) or find_file(folder, name) returned none
+      name.starts_with(".")
+        or not name.ends_with(suffix)
+        or find_file(folder, name) returned none
+        or any find_file(_, _) returned some(link) {
+          link.name == name
+            and link.is_link
+            and any in_order(_, _) returned files { files.any(file => file.id == link.id) }
+        }
     }
   }
 
@@ -45,6 +56,7 @@ pub fn list(folder: Path, suffix: Str, order: Order) -> Listing {
   var files = List<File>(), left_out = List<Text>()
   names = io.list_names(folder)
   for done, name in names {
+    invariant every file in files { find_file(folder, file.name) returned some(file) }
     invariant every other: Text {
       files.map(file => file.name).count_of(other) + left_out.count_of(other)
         == names[..done].count_of(other)
@@ -59,13 +71,17 @@ pub fn list(folder: Path, suffix: Str, order: Order) -> Listing {
     }
   }
 
-  Listing { names: in_order(files, order).map(file => file.name), left_out, order }
+  (taken, aliases) = without_aliases(files)
+  left_out.append(aliases.map(alias => alias.name))
+  ordered = in_order(taken, order)
+  refuse_repeats(ordered)
+  Listing { names: ordered.map(file => file.name), left_out, order }
 }
 
 // All the names of a file, and all the links to it, have the same id.
 data FileId { device: Int, inode: Int }
 
-type File { name: Text, key: List<Int>, modified: FileTime, id: FileId }
+type File { name: Text, key: List<Int>, modified: FileTime, id: FileId, is_link: Bool }
   claim @key == key_of(@name.bytes)
 
 fn find_file(folder: Path, name: Str) -> File? {
@@ -79,12 +95,41 @@ fn find_file(folder: Path, name: Str) -> File? {
     }
   }
 
-  stat = try io.stat("{folder}/{name}")
+  path: Path = "{folder}/{name}"
+  stat = try io.stat(path)
   if stat.kind == :file {
     id = FileId { device: stat.device, inode: stat.inode }
-    File { name, key: name_key(name), modified: stat.modified, id }
+    is_link = file_details.metadata(path, follow: false)?.kind == :link
+    File { name, key: name_key(name), modified: stat.modified, id, is_link }
   } else {
     none
+  }
+}
+
+// True for a link, such as "latest", to a file that's among the others by its own name.
+fn is_alias(file: File, files: [File]) -> Bool {
+  file.is_link and files.any(other => not other.is_link and other.id == file.id)
+}
+
+// Returns the files that stay, and then the aliases.
+fn without_aliases(files: [File]) -> (List<File>, List<File>) {
+  claim every name: Text {
+    result.0.map(file => file.name).count_of(name) + result.1.map(file => file.name).count_of(name)
+      == files.map(file => file.name).count_of(name)
+  }
+
+  claim every alias in result.1 { files.has(alias) and is_alias(alias, result.0) }
+
+  (files.filter(file => not is_alias(file, files)), files.filter(file => is_alias(file, files)))
+}
+
+fn refuse_repeats(files: [File]) {
+  claim succeeds == files.all_distinct(file => file.id)
+
+  for at, file in files {
+    if files[..at].first_where(earlier => earlier.id == file.id) is some(earlier) {
+      fail SameFile { first: earlier.name, second: file.name }
+    }
   }
 }
 

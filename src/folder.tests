@@ -1,3 +1,4 @@
+import file_details
 import system { FakeDisk }
 import tasks
 
@@ -49,4 +50,13 @@ test "names that are dates and times are in the order they were taken" {
   names: List<Str> = ["2026-9-30T9.05", "2026-9-30T23.00", "2026-10-1T0.00", "2027-01-06T06.00"]
   save_all(names.reversed())
   expect list("snaps", "", :by_name).names == names.map(name => "{name}")
+}
+
+test "a link is taken if it's the only name here for its file" {
+  save_all(["1.snap", "2.old"])
+  file_details.make_symlink("2.old", "snaps/2.snap")
+  expect list("snaps", ".snap", :by_name).names == ["1.snap", "2.snap"]
+
+  file_details.make_symlink("2.old", "snaps/latest.snap")
+  expect list("snaps", ".snap", :by_name) fails SameFile { first: "2.snap", second: "latest.snap" }
 }

@@ -100,7 +100,13 @@ fn run(options: Options) {
 
   order: folder.Order = if options.by_time { :by_time } else { :by_name }
   listing = folder.list(options.folder.path(), options.suffix, order) catch e {
-    fail Failure { message: "{e}" }
+    message = match e {
+      folder.SameFile(same) =>
+        "{same.first} and {same.second} are the same file, so remove one name"
+      io.Error(error) => "{error}"
+    }
+
+    fail Failure { message }
   }
 
   history = load_history(grants.readable(options.folder.path()), listing.names)
