@@ -232,7 +232,4 @@ pub proof fn stays_blamed(before: Ledger, after: Ledger, min_growth: MinGrowth, 
   require 0 <= path < before.holders.size == after.holders.size
 
   claim if before.holders[path] is none { after.holders[path] is none }
-
-  prove after.findings == before.findings + after.findings[before.findings.size..]
-  prove times_blamed(after.findings[before.findings.size..], path) >= 0
 }
