@@ -1,20 +1,34 @@
 # Notes
 
 ## Open questions
+- Should one growing buffer be accused when several callers add to it? Each resize moves all of it to
+  that caller's path. The path that has it last often counts as filled, so the owner's rule takes it
+  out of the line's sum. A real bytearray that gains 1 MB an hour from 8 handlers gets "No steady leak
+  was found", and four spikes. Accusing it would need an exception to rule 1.
 - Should a cache count as filled if it was full at first, was emptied and then refilled in one jump?
   By the owner's rule it doesn't unless it ends higher than it began. So four of them on one line,
   refilled in turn, are accused together and outrank a real leak, against the intent of rules 1 and 2.
   Counting them would also take paths that mostly shrink out of sums, so that bytes which only move
   could look like a leak. The program keeps to the owner's rule.
-- Should digits after a point in a name be read as a fraction? Today each run of digits is a number,
-  which suits 9.2 before 9.10, but puts hour 1.5 before hour 1.25, against rule 6.
+- Should the report warn when names and modification times give different orders? Each run of digits
+  is a number, which suits 9.2 before 9.10. But it puts 1.5.snap before 1.25.snap and 1.snap, and 0000
+  before 2300, against rule 6, and a leak can then be missed without a word. A warning would catch all
+  of those, but would also appear for many folders that were copied.
+- Should a snapshot that's a copy of another be left out? An idle service could save the same bytes
+  twice, so today both count. A copy such as latest.snap then makes every leak look paused.
+- Should two large jumps be accused because of a third, tiny rise? A path that gains 64 B in the
+  warm-up, and 8 MiB once in each later third, "leaks about 2.0 MiB per snapshot" and outranks a real
+  leak. It isn't filled by the owner's rule, which counts a rise of any size.
+- Should a spike be kept out of its line's accusation, as a filled path is? Today a path that only
+  spiked is summed with the line's leaking paths, and isn't listed apart. It doesn't add to the pace.
 - Should a cache count as filled if it rose in three or more intervals, and only stopped during the
   last third? By the owner's rule it usually doesn't, so several on one line or beneath one caller
   can still be accused together, and outrank a real leak. The program keeps to that rule.
 - Does a path that was full by the end of the warm-up belong in a sum of filled paths? It takes no
   part in the climb, so it's left out, as it is of any sum, and is listed alone if it's large enough.
 - "Too small to list alone" is taken to mean any filled path that isn't listed alone, even a larger
-  one that went up and down too much to be called a rise or a spike.
+  one that went up and down too much to be called a rise or a spike. Should such a path be listed?
+  One that spikes to 30 MiB, empties and later fills to 100 MiB is only in "everywhere else".
 
 ## Rules that must always hold
 1. A slow, steady leak outranks caches that each fill once, however many, however large, and

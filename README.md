@@ -45,8 +45,8 @@ Python, which takes 1.5 to 2 seconds for a snapshot of 40,000 different 25-frame
 path's floor, which is the bytes that no later snapshot gave back, and discounts one jump and one
 spike. A *steady leak* raises its floor in the last third at least two thirds as fast as in the middle
 one, doesn't end in its longest pause, and rises more consistently than chance would (by the
-Mann-Kendall test). Leaks are ranked by pace. Other growth is *unclear* or *one-time*, and is listed
-below them without being accused.
+Mann-Kendall test). Leaks are ranked by pace. Other growth that stands out is *unclear* or *one-time*,
+and is listed below them without being accused.
 
 **The blame** goes to a whole call path, down to the allocating line, if that path leaks by itself.
 Otherwise it goes to a line whose paths leak together, and then to the nearest caller at which what's
@@ -63,15 +63,20 @@ beneath one caller, their sum is one unclear finding. It's ranked by its last si
 ## Limits
 - Sizes can't tell caches that fill in turn from a leak that keeps taking new paths. So such a leak
   isn't accused. Look for it among the unclear findings, "on paths that each filled once".
-- Snapshots are taken to be evenly spaced, and from one run. A restart isn't noticed.
+- One growing buffer that several callers add to isn't accused, since tracemalloc files all of it
+  under the last path that resized it. Look for several large spikes at the same line.
+- A path that once fell by over a quarter of its growth may be in no finding, and it can hide small
+  leaks at its line or beneath its callers. Look at the sum for "everywhere else".
+- Snapshots are taken to be evenly spaced, and from one run. A restart isn't noticed. Nor is a copy of
+  a snapshot, and a copy of the last one makes every leak look paused.
 - A cache that's still filling evenly counts as a leak. Caches that filled gradually, and only stopped
   during the last third, can add up to one too. Later snapshots will clear them.
 - Caches with the same call path are one path, which is accused if it climbs in bursts. That happens
   when tracebacks are cut short, so give `tracemalloc.start` enough frames to tell the callers apart.
 - Caches that were full in the first snapshot, were emptied and then refill in turn aren't filled
   paths unless they end higher than they began. At one line or caller they can add up to a leak.
-- Each run of digits in a name is a number of its own, so 1.5 comes before 1.25. If the names have
-  fractions of different lengths, or don't count upward, use `--by-time`.
+- Each run of digits in a name is a number of its own, so 1.5.snap comes before both 1.25.snap and
+  1.snap. If the names have fractions of different lengths, or don't count upward, use `--by-time`.
 - Among thousands of noisy paths, a few can pass for leaks in a dozen snapshots. Take more.
 
 ## What's proved
@@ -97,12 +102,12 @@ reaches `--min-growth`.
   them, and their count is right.
 - No filled path is part of an accusation. For a path that "rose once", this takes the trend
   measure's word for what did.
-- A path that leaks evenly is accused of exactly its own bytes.
+- If a path leaks evenly, there's an accusation of exactly its sizes.
 - Take a line's paths, without those that are filled or accused alone. If their sum leaks evenly, one
   accusation at that line has just those of them that change after the warm-up.
 - Beneath any caller, the unfilled paths that are in no finding never add up to an even leak, and nor
   do the filled ones. A finding that isn't an accusation is one path that stands out by itself, or has
-  only filled paths. So small paths that leak evenly together can't all go unreported.
+  only filled paths. This is about the whole sum, so a noisy path in it can hide small even leaks.
 - A path is in a finding if it grew by at least 8 times `--min-growth`, and never fell by more than a
   quarter of its growth.
 - A finding that's level for the last third, or ends as low as it has ever been, or rose in at most
@@ -119,7 +124,7 @@ reaches `--min-growth`.
 - That report, for the options that were given, is what's printed.
 
 ## What's only tested
-- The Python side, and that the disk is asked about the right folder and files.
+- The Python side, that the disk is asked about the right folder and files, and which names are links.
 - That a spread leak is blamed on the *nearest* caller, that the path shown is the busiest, and which
   filled paths are summed. These are compared with a plain version (src/plain.tests) on drawn
   services. That adding filled paths changes no accusation is tested on drawn cases too.
