@@ -508,3 +508,52 @@ test "two names for one file stop the run, if neither is just a link to the othe
   expect leakrank("snaps") == 1 and Stdout.out == ""
   expect complaint().contains("16.snap and latest.snap are the same file")
 }
+
+// Saves a leak's snapshots in turn, each with its time in nanoseconds.
+fn save_timed(files: [(Str, Int)]) {
+  for at, (name, nanos) in files {
+    save(name, figures(at * 1024, 0))
+    time = system.FileTime.from_nanos(nanos)
+    file_details.set_times("snaps/{name}", time, time)
+  }
+}
+
+const second = 1_000_000_000
+
+test "names that go round the clock get a warning, and keep their order" {
+  names = List<Text>.filled_by(24, at => "{((at + 9) % 24).zero_pad(2)}00.snap")
+  save_timed(List.filled_by(24, at => (names[at][..], at * 3600 * second)))
+  Fs.files["snaps/.notes"] = []
+  expect leakrank("snaps") == 0 and Stdout.out.starts_with("""
+    24 snapshots, from 0000.snap to 2300.snap, by name.
+    In each, the sizes by traceback add up to the totals by file.
+    Left out: .notes.
+    0900.snap was saved before 0800.snap. Unless the folder was copied, use --by-time.
+
+    All traced
+    """)
+}
+
+test "of several pairs that are out of order, only the first is named" {
+  names: List<Str> = ["1.snap", "1.25.snap", "1.5.snap", "2.snap", "2.25.snap", "2.5.snap"]
+  save_timed(List.filled_by(6, at => (names[at], at * 900 * second)))
+  expect leakrank("snaps") == 0 and Stdout.out.contains("""
+    totals by file.
+    1.25.snap was saved before 1.5.snap. Unless the folder was copied, use --by-time.
+    With under 9 snapshots
+    """)
+}
+
+test "the warning takes a gap of over 5 seconds, an order by name and enough snapshots" {
+  (count, gap, arguments, is_warned) = each(
+    (6, 5 * second + 1, "snaps", true),
+    (6, 5 * second, "snaps", false),
+    (6, 60 * second, "snaps --by-time", false),
+    (5, 60 * second, "snaps", false),
+  )
+
+  start = each(100 * second, 2 * second - 1)
+  names: List<Str> = ["a", "b", "c", "d", "e", "f"]
+  save_timed(List.filled_by(count, at => (names[at], if at < 4 { start } else { start - gap })))
+  expect leakrank(arguments) == 0 and Stdout.out.contains(" was saved before ") == is_warned
+}

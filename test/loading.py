@@ -49,4 +49,10 @@ os.symlink("5.snap", folder_of("linked", [pickled(5000 * n) for n in range(6)]) 
 result = run("linked")
 assert "Left out: latest.snap." in result.stdout and "1. app.py:7 leaks" in result.stdout, result
 
+folder_of("late", [pickled(5000 * n) for n in range(6)])
+for number, seconds in enumerate([0, 10, 20, 14.999, 40, 50]):
+    os.utime(f"late/{number}.snap", (0, 1_800_000_000 + seconds))
+result = run("late")
+assert result.returncode == 0 and "\n3.snap was saved before 2.snap. " in result.stdout, result
+
 assert "unpickles" in run("--help").stdout
