@@ -10,7 +10,9 @@ pub table Order | words: Str {
   by_time       | "modification time"
 }
 
-pub data Listing { names: List<Text>, left_out: List<Text>, order: Order }
+// `modified` has a time for each of the names.
+pub data Listing { names: List<Text>, modified: List<FileTime>, left_out: List<Text>, order: Order }
+  where modified.size == names.size
 
 // Either name could be the one that gives the snapshot's place in the series.
 pub data SameFile { first: Text, second: Text }
@@ -46,6 +48,15 @@ pub fn list(folder: Path, suffix: Str, order: Order) -> Listing {
     }
   }
 
+  // Each name comes with its own file's time.
+  claim if succeeds {
+    every at, name in result.names {
+      any find_file(_, asked) returned some(file) {
+        asked == name and result.modified[at] == file.modified
+      }
+    }
+  }
+
   // No file is taken twice, whatever its names.
   claim if succeeds {
     any in_order(_, _) returned files {
@@ -75,7 +86,12 @@ pub fn list(folder: Path, suffix: Str, order: Order) -> Listing {
   left_out.append(aliases.map(alias => alias.name))
   ordered = in_order(taken, order)
   refuse_repeats(ordered)
-  Listing { names: ordered.map(file => file.name), left_out, order }
+  Listing {
+    names: ordered.map(file => file.name),
+    modified: ordered.map(file => file.modified),
+    left_out,
+    order,
+  }
 }
 
 // All the names of a file, and all the links to it, have the same id.

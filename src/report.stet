@@ -1,5 +1,6 @@
 // Lays out the report.
 import printf
+import system { FileTime }
 import ./account { size_text }
 import ./blame { is_ranked, leaves_just_the_unlisted }
 import ./chart
@@ -44,6 +45,13 @@ fn lines_of(block: Block, listing: Listing, history: History, ranked: [Finding])
     any line in result { line.starts_with("Left out: ") }
   }
 
+  // If the names disagree with the times anywhere, it names the first such pair.
+  claim every at in 1..listing.names.size {
+    if block == :overview and listing.order == :by_name and first_goes_back(listing.modified, at) {
+      result.has(order_warning(listing.names[at], listing.names[at - 1]))
+    }
+  }
+
   // A finding begins with its rank and its own place.
   claim if block is :finding(at) {
     result[1].starts_with("{at + 1}. {subject(ranked[at], history)} ")
@@ -62,6 +70,21 @@ fn lines_of(block: Block, listing: Listing, history: History, ranked: [Finding])
     }
     :more(_, hidden) => ["", "And {hidden} more, which a larger --top shows."]
   }
+}
+
+// The time at this position is the first that's over 5 seconds before the one just ahead of it.
+spec fn first_goes_back(times: [FileTime], at: Int) -> Bool {
+  goes_back(times, at) and every earlier in 1..at { not goes_back(times, earlier) }
+}
+
+spec fn goes_back(times: [FileTime], at: Int) -> Bool {
+  0 < at < times.size and nanos(times[at - 1]) - nanos(times[at]) > 5_000_000_000
+}
+
+spec fn nanos(time: FileTime) -> Int { time.seconds * 1_000_000_000 + time.subsecond_nanos }
+
+fn order_warning(early: Str, ahead: Str) -> Text {
+  "{early} was saved before {ahead}. Unless the folder was copied, use --by-time."
 }
 
 fn too_few(count: Int) -> Text {

@@ -1,10 +1,18 @@
 import ./blame
 import ./planted { history_of }
 
+fn listing_of(count: Size, left_out: List<Text> = []) -> Listing {
+  Listing {
+    names: List.filled_by(count, at => "s{at}"),
+    modified: List.filled_by(count, at => FileTime.from_seconds(at)),
+    left_out,
+    order: :by_name,
+  }
+}
+
 fn report(count: Size, paths_at: fn(Int) -> List<(Text, Int)>) -> Text {
   history = history_of(count, paths_at)
-  names = List<Text>.filled_by(count, at => "s{at}")
-  write(Listing { names, left_out: [], order: :by_name }, history, blame.rank(history, 1000), 2)
+  write(listing_of(count), history, blame.rank(history, 1000), 2)
 }
 
 test "with no growth, the report says that it found no leak" {
@@ -41,8 +49,7 @@ test "a chart's caption gives a peak that its ends don't show" {
 
 test "every file that's left out is named or counted, however few the snapshots" {
   count = each(0, 9)
-  names = List<Text>.filled_by(count, at => "s{at}")
-  listing = Listing { names, left_out: ["a", "b", "c", "d", "e"], order: :by_name }
+  listing = listing_of(count, left_out: ["a", "b", "c", "d", "e"])
   expect write(listing, history_of(count, _ => []), [], 2)
     .contains("\nLeft out: a, b, c and 2 more.\n")
 }
