@@ -10,10 +10,6 @@
   refilled in turn, are accused together and outrank a real leak, against the intent of rules 1 and 2.
   Counting them would also take paths that mostly shrink out of sums, so that bytes which only move
   could look like a leak. The program keeps to the owner's rule.
-- Should the report warn when names and modification times give different orders? Each run of digits
-  is a number, which suits 9.2 before 9.10. But it puts 1.5.snap before 1.25.snap and 1.snap, and 0000
-  before 2300, against rule 6, and a leak can then be missed without a word. A warning would catch all
-  of those, but would also appear for many folders that were copied.
 - Should a snapshot that's a copy of another be left out? An idle service could save the same bytes
   twice, so today both count. A copy such as latest.snap then makes every leak look paused.
 - Should two large jumps be accused because of a third, tiny rise? A path that gains 64 B in the
@@ -40,6 +36,8 @@
 5. Nothing is ranked unless each snapshot's sizes by traceback add up to its totals by file.
 6. Snapshots are compared in the order they were taken, none is dropped without a word, and no file
    is counted twice.
+7. With enough snapshots, names that disagree with the times by over 5 seconds are never passed over
+   without a word.
 
 ## Other rules
 - Hidden files, and anything that isn't a file, are left out, and the report says so. Any other file

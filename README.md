@@ -36,6 +36,9 @@ to show a trend, and 9 or more to tell one well from noise.
 | `--top N` | Show this many findings of each kind (5). |
 | `--min-growth BYTES` | Ignore less growth than this (1024). |
 
+When the order is by name, the report warns of the first snapshot that was modified more than 5
+seconds before the one just ahead of it. The warning changes no finding.
+
 It exits with 0 after any report, even "too few snapshots", with 1 if a snapshot can't be loaded,
 doesn't reconcile or is there twice, and with 2 for a wrong option. Nearly all of its time goes to
 Python, which takes 1.5 to 2 seconds for a snapshot of 40,000 different 25-frame tracebacks.
@@ -77,6 +80,7 @@ beneath one caller, their sum is one unclear finding. It's ranked by its last si
   paths unless they end higher than they began. At one line or caller they can add up to a leak.
 - Each run of digits in a name is a number of its own, so 1.5.snap comes before both 1.25.snap and
   1.snap. If the names have fractions of different lengths, or don't count upward, use `--by-time`.
+  The warning can't tell that from a folder that was copied, and needs times over 5 seconds apart.
 - Among thousands of noisy paths, a few can pass for leaks in a dozen snapshots. Take more.
 
 ## What's proved
@@ -120,6 +124,8 @@ reaches `--min-growth`.
   place. With 6 or more it never does.
 - Otherwise it shows the first `--top` findings of each kind, once each, in the order of their rank
   and under their kind's title. It counts the rest, and says that it found no leak just when that's so.
+- With 6 or more in order of name, if any file is over 5 seconds older than the one just ahead of it,
+  the report names the first such pair.
 - The sum for "everywhere else" is the change on just the paths that are in no finding.
 - That report, for the options that were given, is what's printed.
 

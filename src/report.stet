@@ -72,21 +72,6 @@ fn lines_of(block: Block, listing: Listing, history: History, ranked: [Finding])
   }
 }
 
-// The time at this position is the first that's over 5 seconds before the one just ahead of it.
-spec fn first_goes_back(times: [FileTime], at: Int) -> Bool {
-  goes_back(times, at) and every earlier in 1..at { not goes_back(times, earlier) }
-}
-
-spec fn goes_back(times: [FileTime], at: Int) -> Bool {
-  0 < at < times.size and nanos(times[at - 1]) - nanos(times[at]) > 5_000_000_000
-}
-
-spec fn nanos(time: FileTime) -> Int { time.seconds * 1_000_000_000 + time.subsecond_nanos }
-
-fn order_warning(early: Str, ahead: Str) -> Text {
-  "{early} was saved before {ahead}. Unless the folder was copied, use --by-time."
-}
-
 fn too_few(count: Int) -> Text {
   needed = "at least {trend.min_snapshots} are needed"
   "Too few snapshots to show a trend: found {count}, and {needed}. Nothing is accused."
@@ -100,6 +85,36 @@ fn left_out(listing: Listing) -> List<Text> {
   ["Left out: {named.join(", ")}{if others > 0 { " and {others} more" } else { "" }}."]
 }
 
+// The time at this position is the first that's over 5 seconds before the one just ahead of it.
+spec fn first_goes_back(times: [FileTime], at: Int) -> Bool {
+  goes_back(times, at) and every earlier in 1..at { not goes_back(times, earlier) }
+}
+
+spec fn goes_back(times: [FileTime], at: Int) -> Bool {
+  0 < at < times.size and nanos(times[at - 1]) - nanos(times[at]) > 5_000_000_000
+}
+
+spec fn nanos(time: FileTime) -> Int { time.seconds * 1_000_000_000 + time.subsecond_nanos }
+
+// Returns the position of the first time that's over 5 seconds before the one just ahead of it.
+fn find_step_back(times: [FileTime]) -> Int? {
+  claim every at in 1..times.size { (result == at) == first_goes_back(times, at) }
+
+  for at in 1..times.size {
+    invariant every earlier in 1..at { not goes_back(times, earlier) }
+
+    seconds = i128(times[at - 1].seconds) - times[at].seconds
+    gap = seconds * 1_000_000_000 + times[at - 1].subsecond_nanos - times[at].subsecond_nanos
+    if gap > 5_000_000_000 { return at }
+  }
+
+  none
+}
+
+fn order_warning(early: Str, ahead: Str) -> Text {
+  "{early} was saved before {ahead}. Unless the folder was copied, use --by-time."
+}
+
 fn overview(listing: Listing, history: History, ranked: [Finding]) -> List<Text> {
   proved require leaves_just_the_unlisted(ranked, history)
 
@@ -111,6 +126,10 @@ fn overview(listing: Listing, history: History, ranked: [Finding]) -> List<Text>
   ]
 
   lines.append(left_out(listing))
+  if listing.order == :by_name and find_step_back(listing.modified) is some(at) {
+    lines.push(order_warning(names[at], names[at - 1]))
+  }
+
   if names.size < trend.ample_snapshots {
     lines.push("With under {trend.ample_snapshots} snapshots, noise can pass for a leak.")
   }
