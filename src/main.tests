@@ -557,3 +557,50 @@ test "the warning takes a gap of over 5 seconds, an order by name and enough sna
   save_timed(List.filled_by(count, at => (names[at], if at < 4 { start } else { start - gap })))
   expect leakrank(arguments) == 0 and Stdout.out.contains(" was saved before ") == is_warned
 }
+
+test "a copy of the last snapshot is counted, and is named" {
+  save("latest.snap", snapshot_of([("main.py:1 app.py:9", 5500)]).figures)
+  Fs.files["snaps/.notes"] = []
+  expect report_on(at => [("main.py:1 app.py:9", at * 500)]) == """
+    13 snapshots, from 1.snap to latest.snap, by name.
+    In each, the sizes by traceback add up to the totals by file.
+    Left out: .notes.
+    The last two snapshots have the same sizes. If latest.snap is a copy, remove it: it makes leaks look paused.
+
+    All traced memory  ▁▁▂▃▃▄▅▆▆▇███  0 B to 5.4 KiB
+      on leaking paths   +0 B
+      on unclear paths   +5.4 KiB
+      on one-time paths  +0 B
+      everywhere else    +0 B
+
+    No steady leak was found.
+
+    == Unclear, and not accused ==
+
+    1. app.py:9 kept 3.4 KiB after the warm-up, and then paused
+       ▁▁▂▃▃▄▅▆▆▇███  0 B to 5.4 KiB
+       It rose in 11 of 12 intervals, and never fell.
+       It ends in its longest pause, so it may be a cache that has just filled.
+       Call path, outermost first:
+         main.py:1
+         app.py:9
+
+    """
+}
+
+test "the warning of a copy comes after the one about the order, and takes enough snapshots" {
+  count = each(5, 6)
+  names: List<Str> = ["a", "b", "c", "d", "e", "f"]
+  save_timed(List.filled_by(count, at => (names[at], if at == 0 { 60 * second } else { 0 })))
+  Loader.snapshots[names[count - 1]] = figures((count - 2) * 1024, 0)
+  expect leakrank("snaps") == 0
+  if count == 5 {
+    expect Stdout.out.starts_with("Too few snapshots") and not Stdout.out.contains("copy")
+  } else {
+    expect Stdout.out.contains("""
+      use --by-time.
+      The last two snapshots have the same sizes. If f is a copy, remove it: it makes leaks look paused.
+      With under 9 snapshots
+      """)
+  }
+}

@@ -97,3 +97,9 @@ test "findings are shown under their own titles, in the order of their rank" {
     "And 1 more, which a larger --top shows.",
   ]
 }
+
+test "the same total on different paths, or an earlier repeat, isn't taken for a copy" {
+  expect not report(9, at => [("a x", at), ("b x", 8 - at)]).contains("copy")
+  expect not report(9, at => [(if at == 8 { "a" } else { "b" }, 500)]).contains("copy")
+  expect not report(9, at => [("a", at / 2 * 500)]).contains("copy")
+}
