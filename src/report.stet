@@ -52,6 +52,11 @@ fn lines_of(block: Block, listing: Listing, history: History, ranked: [Finding])
     }
   }
 
+  // If no call path changed between the last two snapshots, it names the last.
+  claim if block == :overview and ends_unchanged(history) {
+    result.has(copy_warning(listing.names[listing.names.size - 1]))
+  }
+
   // A finding begins with its rank and its own place.
   claim if block is :finding(at) {
     result[1].starts_with("{at + 1}. {subject(ranked[at], history)} ")
@@ -113,6 +118,16 @@ fn find_step_back(times: [FileTime]) -> Int? {
 
 fn order_warning(early: Str, ahead: Str) -> Text {
   "{early} was saved before {ahead}. Unless the folder was copied, use --by-time."
+}
+
+spec fn ends_unchanged(history: History) -> Bool {
+  history.ledger.totals.size >= 2
+    and every sizes in history.ledger.accounts { trend.rise(sizes, sizes.size - 2) == 0 }
+}
+
+fn copy_warning(last: Str) -> Text {
+  advice = "If {last} is a copy, remove it: it makes leaks look paused."
+  "The last two snapshots have the same sizes. {advice}"
 }
 
 fn overview(listing: Listing, history: History, ranked: [Finding]) -> List<Text> {
