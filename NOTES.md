@@ -10,8 +10,6 @@
   refilled in turn, are accused together and outrank a real leak, against the intent of rules 1 and 2.
   Counting them would also take paths that mostly shrink out of sums, so that bytes which only move
   could look like a leak. The program keeps to the owner's rule.
-- Should a snapshot that's a copy of another be left out? An idle service could save the same bytes
-  twice, so today both count. A copy such as latest.snap then makes every leak look paused.
 - Should two large jumps be accused because of a third, tiny rise? A path that gains 64 B in the
   warm-up, and 8 MiB once in each later third, "leaks about 2.0 MiB per snapshot" and outranks a real
   leak. It isn't filled by the owner's rule, which counts a rise of any size.

@@ -37,7 +37,9 @@ to show a trend, and 9 or more to tell one well from noise.
 | `--min-growth BYTES` | Ignore less growth than this (1024). |
 
 When the order is by name, the report warns of the first snapshot that was modified more than 5
-seconds before the one just ahead of it. The warning changes no finding.
+seconds before the one just ahead of it. It also warns if the last two snapshots have the same size on
+every call path, since a copy of the last one makes every leak look paused. It still counts both, and
+neither warning changes a finding.
 
 It exits with 0 after any report, even "too few snapshots", with 1 if a snapshot can't be loaded,
 doesn't reconcile or is there twice, and with 2 for a wrong option. Nearly all of its time goes to
@@ -71,7 +73,7 @@ beneath one caller, their sum is one unclear finding. It's ranked by its last si
 - A path that once fell by over a quarter of its growth may be in no finding, and it can hide small
   leaks at its line or beneath its callers. Look at the sum for "everywhere else".
 - Snapshots are taken to be evenly spaced, and from one run. A restart isn't noticed. Nor is a copy of
-  a snapshot, and a copy of the last one makes every leak look paused.
+  a snapshot, unless the two come last.
 - A cache that's still filling evenly counts as a leak. Caches that filled gradually, and only stopped
   during the last third, can add up to one too. Later snapshots will clear them.
 - Caches with the same call path are one path, which is accused if it climbs in bursts. That happens
@@ -126,6 +128,7 @@ reaches `--min-growth`.
   and under their kind's title. It counts the rest, and says that it found no leak just when that's so.
 - With 6 or more in order of name, if any file is over 5 seconds older than the one just ahead of it,
   the report names the first such pair.
+- With 6 or more, if no path changed between the last two, it warns that the last may be a copy.
 - The sum for "everywhere else" is the change on just the paths that are in no finding.
 - That report, for the options that were given, is what's printed.
 
@@ -134,6 +137,7 @@ reaches `--min-growth`.
 - That a spread leak is blamed on the *nearest* caller, that the path shown is the busiest, and which
   filled paths are summed. These are compared with a plain version (src/plain.tests) on drawn
   services. That adding filled paths changes no accusation is tested on drawn cases too.
+- That the two warnings appear only when they should, and where they stand.
 - The rest of the report's words, its charts and call paths, and which figure goes beside which label.
 - Every series that's noisier than those above, and which kind of unclear or one-time finding a series
   is. In simulations, pure noise, or a noisy cache that was full before the last third, passed for a

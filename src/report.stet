@@ -145,6 +145,11 @@ fn overview(listing: Listing, history: History, ranked: [Finding]) -> List<Text>
     lines.push(order_warning(names[at], names[at - 1]))
   }
 
+  last = totals.size - 1
+  if history.ledger.accounts.all(sizes => sizes[last] == sizes[last - 1]) {
+    lines.push(copy_warning(names[names.size - 1]))
+  }
+
   if names.size < trend.ample_snapshots {
     lines.push("With under {trend.ample_snapshots} snapshots, noise can pass for a leak.")
   }
