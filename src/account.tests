@@ -21,6 +21,12 @@ test "a cache's account says when it filled" {
   ]
 }
 
+test "a cache that dipped is dated from its first arrival, unless it had fallen far" {
+  expect told([0, 0, 0, 1000, 800, 1000, 1000])[2].contains(" by s3, ")
+  expect told([0, 2000, 0, 2000, 899, 1000, 1000])[2].contains(" by s5, ")
+  expect told([0, 1000, 0, 1000, 1000, 899, 1000])[2].contains("too early")
+}
+
 test "a jump at the very end isn't said to have leveled off" {
   expect told([0, 0, 0, 0, 0, 700])[2].contains("too early")
 }

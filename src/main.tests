@@ -604,3 +604,84 @@ test "the warning of a copy comes after the one about the order, and takes enoug
       """)
   }
 }
+
+test "a cache that spiked before it filled rose once" {
+  text = report_on(at => [
+    ("main.py:1 app.py:9", at * 500),
+    ("main.py:1 cache.py:3", if at == 2 { 30 << 20 } else { loaded(at, 7, 100 << 20) }),
+  ])
+
+  expect text == """
+    12 snapshots, from 1.snap to 12.snap, by name.
+    In each, the sizes by traceback add up to the totals by file.
+
+    All traced memory  ▁▁▃▁▁▁██████  0 B to 100.0 MiB
+      on leaking paths   +5.4 KiB
+      on unclear paths   +0 B
+      on one-time paths  +100.0 MiB
+      everywhere else    +0 B
+
+    == Steady leaks ==
+
+    1. app.py:9 leaks about 500 B per snapshot
+       ▁▁▂▃▃▄▅▆▆▇██  0 B to 5.4 KiB
+       It rose in 11 of 11 intervals, and never fell.
+       What it never gave back kept climbing after the warm-up, and hasn't leveled off.
+       Call path, outermost first:
+         main.py:1
+         app.py:9
+
+    == One-time rises and spikes, not accused ==
+
+    2. cache.py:3 rose once, by 100.0 MiB
+       ▁▁▃▁▁▁██████  0 B to 100.0 MiB
+       It rose in 2 of 11 intervals, and fell in 1.
+       It was within a tenth of that by 7.snap, and then leveled off.
+       Call path, outermost first:
+         main.py:1
+         cache.py:3
+
+    """
+}
+
+test "a refilled cache may dip by a quarter, and is nearly full from when it last came back" {
+  full = 8 << 20
+  before: List<Int> = [0, 0, full, 0, 0, 0, full, full]
+  text = report_on(at => [
+    ("main.py:1 app.py:9", at * 500),
+    ("main.py:1 cache.py:3", if at == 8 { 6 << 20 } else { before.get(at) else full }),
+    ("main.py:1 pool.py:4", if at == 8 { (6 << 20) - 1 } else { before.get(at) else full }),
+  ])
+
+  expect text == """
+    12 snapshots, from 1.snap to 12.snap, by name.
+    In each, the sizes by traceback add up to the totals by file.
+
+    All traced memory  ▁▁█▁▁▁██▆███  0 B to 16.0 MiB
+      on leaking paths   +5.4 KiB
+      on unclear paths   +0 B
+      on one-time paths  +8.0 MiB
+      everywhere else    +8.0 MiB
+
+    == Steady leaks ==
+
+    1. app.py:9 leaks about 500 B per snapshot
+       ▁▁▂▃▃▄▅▆▆▇██  0 B to 5.4 KiB
+       It rose in 11 of 11 intervals, and never fell.
+       What it never gave back kept climbing after the warm-up, and hasn't leveled off.
+       Call path, outermost first:
+         main.py:1
+         app.py:9
+
+    == One-time rises and spikes, not accused ==
+
+    2. cache.py:3 rose once, by 8.0 MiB
+       ▁▁█▁▁▁██▆███  0 B to 8.0 MiB
+       It rose in 3 of 11 intervals, and fell in 2.
+       It was within a tenth of that by 10.snap, and then leveled off.
+       Call path, outermost first:
+         main.py:1
+         cache.py:3
+
+    """
+}

@@ -137,3 +137,26 @@ test "a path is filled if it rose once, or ends higher and seldom rose or is lev
   expect not is_filled([0, 1, 2, 3, 4, 5, 5], 1000)
   expect not is_filled([5, 0, 0, 5, 5, 5, 5], 1)
 }
+
+test "a rise after a fall takes 8 times the minimum, and a last third within a quarter of its gain" {
+  (sizes, is_listed): (List<Size>, Bool) = each(
+    ([1000, 1080, 1000, 1080, 1080, 1080, 1080], true),
+    ([1000, 1079, 1000, 1079, 1079, 1079, 1079], false),
+    ([1000, 1080, 1000, 1000, 1060, 1080, 1080], true),
+    ([1000, 1080, 1000, 1000, 1059, 1080, 1080], false),
+    ([1000, 1100, 1000, 1000, 1100, 1080, 1080], true),
+    ([1000, 1101, 1000, 1000, 1101, 1080, 1080], false),
+  )
+
+  found = judge(sizes, 10)
+  expect if is_listed {
+    found?.shape.tier == :one_time and found?.bytes == 80
+  } else {
+    found is none
+  }
+}
+
+test "a path that rose once after a fall is filled" {
+  sizes: List<Size> = [0, 900, 0, 1000, 1001, 1002, 1003, 1004, 1005]
+  expect is_filled(sizes, 100) and not is_filled(sizes, 200)
+}
