@@ -72,9 +72,9 @@ pub fn rank(history: History, min_growth: MinGrowth) -> List<Finding> {
   // judged alone, or has only filled paths.
   claim every finding in result { is_judged_fairly(finding, history, min_growth) }
 
-  // A path that grew a lot and held it is in a finding, whatever its shape.
+  // A path that grew a lot, and held it all along or for the last third, is in a finding.
   claim every path, sizes in history.ledger.accounts {
-    if trend.grew_and_held(sizes, min_growth) { ledger.times_blamed(result, path) == 1 }
+    if trend.grew_for_good(sizes, min_growth) { ledger.times_blamed(result, path) == 1 }
   }
 
   // A cache, a spike or a jump comes after every leak, whatever their sizes.
@@ -138,7 +138,7 @@ pub fn rank(history: History, min_growth: MinGrowth) -> List<Finding> {
   }
 
   prove every path, sizes in history.ledger.accounts {
-    if trend.grew_and_held(sizes, min_growth) { books.holders[path] is none }
+    if trend.grew_for_good(sizes, min_growth) { books.holders[path] is none }
   } by {
     ledger.stays_blamed(with_paths, books, min_growth, path)
   }
@@ -215,7 +215,7 @@ fn blame_paths(edit books: Ledger, history: History, criteria: Criteria) {
   }
 
   claim every path, sizes in history.ledger.accounts {
-    if not criteria.leaks_only and trend.grew_and_held(sizes, criteria.min_growth) {
+    if not criteria.leaks_only and trend.grew_for_good(sizes, criteria.min_growth) {
       books.holders[path] is none
     }
   }
@@ -234,7 +234,7 @@ fn blame_paths(edit books: Ledger, history: History, criteria: Criteria) {
     }
 
     invariant every path, sizes in history.ledger.accounts {
-      if not criteria.leaks_only and trend.grew_and_held(sizes, criteria.min_growth) {
+      if not criteria.leaks_only and trend.grew_for_good(sizes, criteria.min_growth) {
         _rest.has(history.ends[path]) or books.holders[path] is none
       }
     }

@@ -295,7 +295,7 @@ pub fn Ledger.blame(edit self, account: Size, place: Place, criteria: Criteria) 
   }
 
   claim if is_leaking((old @accounts)[account], criteria.min_growth) { result }
-  claim if trend.grew_and_held((old @accounts)[account], criteria.min_growth) {
+  claim if trend.grew_for_good((old @accounts)[account], criteria.min_growth) {
     result or criteria.leaks_only
   }
 

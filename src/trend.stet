@@ -74,7 +74,7 @@ pub spec fn counts_as_filled(sizes: [Size], min_growth: MinGrowth) -> Bool {
 
 // Growth that nobody would want to miss, whatever its shape: it ends far higher than it began, and
 // never fell by more than a quarter of that.
-pub spec fn grew_and_held(sizes: [Size], min_growth: Int) -> Bool {
+spec fn grew_and_held(sizes: [Size], min_growth: Int) -> Bool {
   opaque
 
   sizes.size >= 6
@@ -86,6 +86,25 @@ spec fn falls_at_most(sizes: [Size], bytes: Int) -> Bool {
   every at, size in sizes {
     every earlier in sizes[..at] { earlier - size <= bytes }
   }
+}
+
+// The same, whatever it did before: it ends far higher than it began, and for the last third it
+// stayed within a quarter of that gain of where it ends.
+spec fn grew_and_stayed(sizes: [Size], min_growth: Int) -> Bool {
+  opaque
+
+  last = sizes.last() else return false
+  sizes.size >= 6
+    and last - sizes[0] >= min_growth * 8
+    and every at in sizes.size - 1 - sizes.size / 3..sizes.size {
+      (sizes[at] - last).abs() * 4 <= last - sizes[0]
+    }
+}
+
+pub spec fn grew_for_good(sizes: [Size], min_growth: Int) -> Bool {
+  opaque
+
+  grew_and_held(sizes, min_growth) or grew_and_stayed(sizes, min_growth)
 }
 
 // A steady leak: in every interval after the warm-up, it rose by `pace`, or up to half as much
@@ -123,6 +142,7 @@ pub fn judge(sizes: [Size], min_growth: MinGrowth) -> Trend? {
 
   claim if result is some(found) and found.shape.tier == :leak { is_measured(sizes, found.bytes) }
   claim if grew_and_held(sizes, min_growth) { result is some(found) and found.shape != :spike }
+  claim if grew_for_good(sizes, min_growth) { result is not none }
 
   if sizes.size < min_snapshots { return none }
 
