@@ -1,6 +1,9 @@
 # Notes
 
 ## Open questions
+- For a cache that spiked first, the last third has to stay within "a quarter of it". Is that a quarter
+  of the gain, or of the last size? They only differ if the path doesn't begin at 0. The program takes
+  the gain, since otherwise a large path that only wobbles could be said to have risen.
 - Should one growing buffer be accused when several callers add to it? Each resize moves all of it to
   that caller's path. The path that has it last often counts as filled, so the owner's rule takes it
   out of the line's sum. A real bytearray that gains 1 MB an hour from 8 handlers gets "No steady leak
@@ -20,9 +23,6 @@
   can still be accused together, and outrank a real leak. The program keeps to that rule.
 - Does a path that was full by the end of the warm-up belong in a sum of filled paths? It takes no
   part in the climb, so it's left out, as it is of any sum, and is listed alone if it's large enough.
-- "Too small to list alone" is taken to mean any filled path that isn't listed alone, even a larger
-  one that went up and down too much to be called a rise or a spike. Should such a path be listed?
-  One that spikes to 30 MiB, empties and later fills to 100 MiB is only in "everywhere else".
 
 ## Rules that must always hold
 1. A slow, steady leak outranks caches that each fill once, however many, however large, and
@@ -53,6 +53,9 @@
   shows the busiest. One line or caller can have both an accusation and a sum of filled paths.
 - If a cache allocates on the very same path as a leak, its bytes are in that finding's chart, though
   a single jump doesn't count toward the pace.
+- A cache that spiked first is "within a tenth of that by" the snapshot from which it never again fell
+  below that mark. Any other rise names the first snapshot that reached it. If either is the last
+  snapshot, the report says that it's too early to say more.
 - Memory that goes up and down repeatedly without a trend is counted under "everywhere else".
 - A chart runs from the series' smallest size to its largest, and not from zero. It has at most 48
   columns, each showing the largest size that it covers.

@@ -51,7 +51,9 @@ path's floor, which is the bytes that no later snapshot gave back, and discounts
 spike. A *steady leak* raises its floor in the last third at least two thirds as fast as in the middle
 one, doesn't end in its longest pause, and rises more consistently than chance would (by the
 Mann-Kendall test). Leaks are ranked by pace. Other growth that stands out is *unclear* or *one-time*,
-and is listed below them without being accused.
+and is listed below them without being accused. If none of that fits a path, as when a cache spiked
+before it filled, it still "rose once" if it gained at least 8 times `--min-growth`, and no size in
+the last third differs from the last by more than a quarter of that gain.
 
 **The blame** goes to a whole call path, down to the allocating line, if that path leaks by itself.
 Otherwise it goes to a line whose paths leak together, and then to the nearest caller at which what's
@@ -70,8 +72,11 @@ beneath one caller, their sum is one unclear finding. It's ranked by its last si
   isn't accused. Look for it among the unclear findings, "on paths that each filled once".
 - One growing buffer that several callers add to isn't accused, since tracemalloc files all of it
   under the last path that resized it. Look for several large spikes at the same line.
-- A path that once fell by over a quarter of its growth may be in no finding, and it can hide small
-  leaks at its line or beneath its callers. Look at the sum for "everywhere else".
+- A path that once fell by over a quarter of its growth, and hasn't settled in the last third, may be
+  in no finding. It can hide small leaks at its line or beneath its callers. Look at the sum for
+  "everywhere else".
+- A cache that spiked first is listed as a spike if its peak is `--min-growth` above where it ends,
+  and was only neared once. Its caption shows how much it kept.
 - Snapshots are taken to be evenly spaced, and from one run. A restart isn't noticed. Nor is a copy of
   a snapshot, unless the two come last.
 - A cache that's still filling evenly counts as a leak. Caches that filled gradually, and only stopped
@@ -114,8 +119,8 @@ reaches `--min-growth`.
 - Beneath any caller, the unfilled paths that are in no finding never add up to an even leak, and nor
   do the filled ones. A finding that isn't an accusation is one path that stands out by itself, or has
   only filled paths. This is about the whole sum, so a noisy path in it can hide small even leaks.
-- A path is in a finding if it grew by at least 8 times `--min-growth`, and never fell by more than a
-  quarter of its growth.
+- A path is in a finding if it grew by at least 8 times `--min-growth`, and either never fell by more
+  than a quarter of its growth, or stayed within that much of its last size for the last third.
 - A finding that's level for the last third, or ends as low as it has ever been, or rose in at most
   two intervals, is never called a leak.
 

@@ -15,7 +15,7 @@ pub fn headline(found: Trend, snapshots: Size) -> Text {
     :noisy => "kept {size} after the warm-up, with setbacks"
     :stepped => "rose by {size}, in separate steps"
     :filled_in_turn => "rose by {size}, on paths that each filled once"
-    :rose_once => "rose once, by {size}"
+    :rose_once | :refilled => "rose once, by {size}"
     :spike => "spiked by {size}"
   }
 }
@@ -35,7 +35,7 @@ pub fn describe(found: Trend, sizes: [Size], names: [Text]) -> List<Text> {
     :noisy => "It goes up and down too much to rule out chance."
     :stepped => "It's between steps now, as a leaking dict is until it next doubles its table."
     :filled_in_turn => "No path in it keeps growing, so it may be caches that filled in turn."
-    :rose_once => describe_rise(sizes, names)
+    :rose_once | :refilled => describe_rise(found, sizes, names)
     :spike => describe_spike(sizes, names)
   }
 
@@ -53,10 +53,16 @@ fn count_steps(sizes: [Size]) -> Text {
   "It rose in {rises} of {sizes.size - 1} intervals, and {falls_text}."
 }
 
-fn describe_rise(sizes: [Size], names: [Text]) -> Text {
+fn describe_rise(found: Trend, sizes: [Size], names: [Text]) -> Text {
   last = sizes.size - 1
   nearly_full = sizes[last] - (sizes[last] - sizes[0]) / 10
-  at = sizes.find_where(size => size >= nearly_full) else panic("the last size is that large")
+  at = if found.shape == :refilled {
+    // Its earlier spike may have reached the mark too.
+    (sizes.find_last_where(size => size < nearly_full) else panic("the first size is smaller")) + 1
+  } else {
+    sizes.find_where(size => size >= nearly_full) else panic("the last size is that large")
+  }
+
   if at == last {
     return "The rise ran into the last snapshot, so it's too early to say more."
   }

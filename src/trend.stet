@@ -25,6 +25,7 @@ pub table Shape  | tier: Tier {
   stepped        | :unclear
   filled_in_turn | :unclear
   rose_once      | :one_time
+  refilled       | :one_time  // It rose once too, after a fall.
   spike          | :one_time
 }
 
@@ -69,7 +70,7 @@ pub spec fn filled_once(sizes: [Size]) -> Bool {
 
 // The owner's whole rule, which also takes in a path that would be listed as "rose once".
 pub spec fn counts_as_filled(sizes: [Size], min_growth: MinGrowth) -> Bool {
-  filled_once(sizes) or judge(sizes, min_growth)?.shape == :rose_once
+  filled_once(sizes) or judge(sizes, min_growth)?.shape is some(:rose_once | :refilled)
 }
 
 // Growth that nobody would want to miss, whatever its shape: it ends far higher than it began, and
@@ -172,7 +173,15 @@ pub fn judge(sizes: [Size], min_growth: MinGrowth) -> Trend? {
   }
 
   height = spike_height(sizes)
-  if height >= min_growth { Trend { shape: :spike, bytes: height } } else { none }
+  if height >= min_growth { return Trend { shape: :spike, bytes: height } }
+
+  last = sizes[sizes.size - 1]
+  has_stayed = last_third(sizes).all(size => (size - last).abs() * 4 <= growth)
+  if growth / 8 >= min_growth and has_stayed {
+    Trend { shape: :refilled, bytes: growth }
+  } else {
+    none
+  }
 }
 
 // Returns true for a path that looks like a cache that filled once. It's never part of an
@@ -186,9 +195,13 @@ pub fn is_filled(sizes: [Size], min_growth: MinGrowth) -> Bool {
   last = sizes.size - 1
   if sizes.is_empty() or sizes[last] <= sizes[0] { return false }
 
-  is_level = sizes[last - sizes.size / 3..].all(size => size == sizes[last])
-  is_level or count_rises(sizes) <= 2 or judge(sizes, min_growth)?.shape == :rose_once
+  is_level = last_third(sizes).all(size => size == sizes[last])
+  is_level
+    or count_rises(sizes) <= 2
+    or judge(sizes, min_growth)?.shape is some(:rose_once | :refilled)
 }
+
+fn last_third(sizes: [Size]) -> [Size] { sizes[sizes.size - 1 - sizes.size / 3..] }
 
 fn count_rises(sizes: [Size]) -> Int {
   require sizes.size > 0
