@@ -56,6 +56,9 @@ pub fn rank(history: History, min_growth: MinGrowth) -> List<Finding> {
   // So is a line whose other paths leak steadily together, leaving out the filled ones.
   claim every line in history.tree.frames { misses_no_leak_at(line, result, history, min_growth) }
 
+  // A line is accused too if one buffer leaks steadily there, however many callers add to it.
+  claim every line in history.tree.frames { misses_no_buffer_at(line, result, history, min_growth) }
+
   // Beneath any caller, the paths that are in no finding don't add up to a steady leak. That's so
   // of the filled ones, and of the others.
   claim every node in 0..history.tree.nodes.size {

@@ -265,6 +265,20 @@ fn drawn_sizes(edit rng: random.Rng, snapshots: Size) -> List<Size> {
   })
 }
 
+// Returns the paths of a buffer that moves between its callers, and may leave a little with each.
+fn drawn_buffer(edit rng: random.Rng, snapshots: Size) -> List<CallPath> {
+  sizes = drawn_sizes(edit rng, snapshots)
+  line = "line{rng.below(12)}"
+  left_behind: Size = [0, 64][rng.below(2)]
+  var paths = List<CallPath>.filled_by(2 + rng.below(6), handler => CallPath {
+    words: ["caller{rng.below(2)}", "handler{handler}", line],
+    sizes: List.filled(snapshots, left_behind),
+  })
+
+  for at, size in sizes { paths[rng.below(paths.size)].sizes[at] = size * 10 }
+  paths
+}
+
 // Ranks a drawn service, compares that with the plain version, and returns the kinds of finding.
 fn agrees_with_plain(seed: Int) -> List<Text> {
   var rng = random.new(seed), paths = List<CallPath>()
@@ -274,6 +288,12 @@ fn agrees_with_plain(seed: Int) -> List<Text> {
     words.push(if rng.below(4) == 0 { "caller{rng.below(2)}" } else { "line{rng.below(8)}" })
     sizes = drawn_sizes(edit rng, snapshots)
     if paths.all(path => path.words != words) { paths.push(CallPath { words, sizes }) }
+  }
+
+  for _ in 0..rng.below(3) {
+    for drawn in drawn_buffer(edit rng, snapshots) {
+      if paths.all(path => path.words != drawn.words) { paths.push(drawn) }
+    }
   }
 
   history =

@@ -14,8 +14,11 @@ pub fn verdicts(paths: [CallPath], min_growth: MinGrowth) -> List<Verdict> {
     if trend.judge(path.sizes, min_growth)?.shape == :steady { work.list_alone(path) }
   }
 
-  for line in paths.map(path => path.words[path.words.size - 1]) {
-    work.try_sums("line {line}", path => path.words.last() == line)
+  for line in Set.of(paths.map(path => path.words[path.words.size - 1])) {
+    place = "line {line}"
+    work.try_sum(place, filled: false, is_there: path => path.words.last() == line)
+    work.try_buffer(place, paths.filter(path => path.words.last() == line))
+    work.try_sum(place, filled: true, is_there: path => path.words.last() == line)
   }
 
   for path in copy work.left { work.list_alone(path) }
@@ -23,10 +26,13 @@ pub fn verdicts(paths: [CallPath], min_growth: MinGrowth) -> List<Verdict> {
   // The deepest callers come first.
   callers = paths.flat_map(path => List.filled_by(path.words.size + 1, n => copy path.words[..n]))
   for caller in callers.sorted_by(words => -words.size) {
-    work.try_sums(
-      "beneath {caller.join(" ")}",
-      path => path.words.first_items(caller.size) == caller,
-    )
+    for filled in [false, true] {
+      work.try_sum(
+        "beneath {caller.join(" ")}",
+        filled,
+        path => path.words.first_items(caller.size) == caller,
+      )
+    }
   }
 
   work.found
@@ -44,23 +50,41 @@ fn Work.list_alone(edit self, path: CallPath) {
   })
 }
 
-fn Work.try_sums(edit self, place: Str, is_there: fn(CallPath) -> Bool) {
-  for filled in [false, true] {
-    paths = @left.filter(path => {
-      settled = path.sizes[trend.warm_up(path.sizes.size)..]
-      is_there(path)
-        and trend.is_filled(path.sizes, @min_growth) == filled
-        and settled.min() != settled.max()
-    })
+fn Work.try_sum(edit self, place: Str, filled: Bool, is_there: fn(CallPath) -> Bool) {
+  paths = @left.filter(path => {
+    settled = path.sizes[trend.warm_up(path.sizes.size)..]
+    is_there(path)
+      and trend.is_filled(path.sizes, @min_growth) == filled
+      and settled.min() != settled.max()
+  })
 
-    if paths.size < 2 { continue }
-    sizes = List<Size>.filled_by(paths[0].sizes.size, at => paths.sum(path => path.sizes[at]))
-    found = trend.judge(sizes, @min_growth) else continue
-    if found.shape != :steady { continue }
+  if paths.size < 2 { return }
+  sizes = sum_of(paths)
+  found = trend.judge(sizes, @min_growth) else return
+  if found.shape != :steady { return }
 
-    rise = Trend { shape: :filled_in_turn, bytes: sizes[sizes.size - 1] - sizes[0] }
-    @add(Verdict { place, trend: if filled { rise } else { found }, sizes, paths })
+  rise = Trend { shape: :filled_in_turn, bytes: sizes[sizes.size - 1] - sizes[0] }
+  @add(Verdict { place, trend: if filled { rise } else { found }, sizes, paths })
+}
+
+// `at_line` is all of a line's paths, whether or not they're in a finding.
+fn Work.try_buffer(edit self, place: Str, at_line: [CallPath]) {
+  paths = at_line.filter(path => path.sizes.any(size => size >= @min_growth))
+  if paths.size < 2 { return }
+
+  sizes = sum_of(paths)
+  for at in 0..sizes.size {
+    if paths.count(path => path.sizes[at] >= @min_growth) > 1 { return }
   }
+
+  if @found.any(each => each.trend.shape == :steady and at_line.has(each.paths[0])) { return }
+
+  found = trend.judge(sizes, @min_growth) else return
+  if found.shape.tier != :one_time { @add(Verdict { place, trend: found, sizes, paths }) }
+}
+
+fn sum_of(paths: [CallPath]) -> List<Size> {
+  List<Size>.filled_by(paths[0].sizes.size, at => paths.sum(path => path.sizes[at]))
 }
 
 fn Work.add(edit self, verdict: Verdict) {

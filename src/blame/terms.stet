@@ -76,6 +76,55 @@ spec fn is_suspect(path: Int, history: History, min_growth: MinGrowth) -> Bool {
     and trend.judge(sizes, min_growth)?.shape.tier != :leak
 }
 
+// If the line's large paths take turns to hold a steady leak, an accusation names the line.
+spec fn misses_no_buffer_at(
+  line: Frame,
+  findings: [Finding],
+  history: History,
+  min_growth: Int,
+) -> Bool {
+  spec paths = large_at(line, history, min_growth)
+  not (take_turns(paths, history, min_growth) and leak_together(paths, history, min_growth))
+    or any finding in findings { accuses_line(finding, line, history) }
+}
+
+spec fn accuses_line(finding: Finding, line: Frame, history: History) -> Bool {
+  opaque
+
+  finding.trend.shape.tier == :leak
+    and finding.place is not :beneath(_, _)
+    and any path in finding.paths { history.path_of(path).last() == line }
+}
+
+spec fn large_at(line: Frame, history: History, min_growth: Int) -> [Int] {
+  opaque
+
+  range_list(0, history.ends.size).filter(path => is_large_at(path, line, history, min_growth))
+}
+
+spec fn is_large_at(path: Int, line: Frame, history: History, min_growth: Int) -> Bool {
+  history.path_of(path).last() == line
+    and history.ledger.accounts.get(path) is some(sizes)
+    and any size in sizes { size >= min_growth }
+}
+
+// There are two or more paths, and no two of them are large in the same snapshot.
+spec fn take_turns(paths: [Int], history: History, min_growth: Int) -> Bool {
+  opaque
+
+  paths.size >= 2 and every at in 0..history.ledger.totals.size {
+    every a in paths {
+      every b in paths {
+        a == b or size_at(a, at, history) < min_growth or size_at(b, at, history) < min_growth
+      }
+    }
+  }
+}
+
+spec fn size_at(path: Int, at: Int, history: History) -> Int {
+  history.ledger.accounts.get(path)?.get(at) else 0
+}
+
 spec fn unlisted_beneath(
   node: Int,
   filled: Bool,
