@@ -119,7 +119,8 @@ pub fn rank(history: History, min_growth: MinGrowth) -> List<Finding> {
   var books = copy history.ledger
   books.mark_filled(min_growth)
   blame_paths(edit books, history, leaks)
-  blame_lines(edit books, history, leaks)
+  blame_lines(edit books, history, leaks, filled: false)
+  blame_lines(edit books, history, leaks, filled: true)
   blame_paths(edit books, history, anything)
   spec with_paths = books
   blame_callers(edit books, history, leaks, filled: false)

@@ -1,46 +1,52 @@
 // The pass over lines.
 part of blame
 
-// Blames a line whose paths leak together, though none does by itself. Its filled paths are summed
-// apart from the others.
-fn blame_lines(edit books: Ledger, history: History, criteria: Criteria) {
+// Blames a line whose paths leak together, though none does by itself. It takes either the filled
+// paths or the others.
+fn blame_lines(edit books: Ledger, history: History, criteria: Criteria, filled: Bool) {
   proved require follows(books, history), is_unmerged(books)
   proved require criteria.leaks_only, has_no_lone_leak(books, criteria.min_growth)
-  proved require every path, holder in books.holders {
+  proved require filled or every path, holder in books.holders {
     is_suspect(path, history, criteria.min_growth)
       == (holder is not none and not books.is_filled(path))
   }
 
   claim follows(books, history) and is_unmerged(books)
   claim adds_findings(old books, books, criteria.min_growth)
-  claim every line in history.tree.frames {
+  claim has_no_lone_leak(books, criteria.min_growth)
+  claim filled or every line in history.tree.frames {
     misses_no_leak_at(line, books.findings, history, criteria.min_growth)
   }
 
-  by_line = pools_by_line(books, history)
+  by_line = pools_by_line(books, history, filled)
   prove every line, pools in by_line {
-    line.1 or are_the_suspects(pools, line.0, history, criteria.min_growth)
+    filled or are_the_suspects(pools, line, history, criteria.min_growth)
   } by {
-    groups_are_the_suspects(by_line, books, history, criteria.min_growth, line.0)
+    if not filled {
+      groups_are_the_suspects(by_line, books, history, criteria.min_growth, line)
+    }
   }
 
   prove every at, line in history.tree.frames {
-    by_line.has((FrameId.at(history.tree.frames, at), false))
+    filled
+      or by_line.has(FrameId.at(history.tree.frames, at))
       or misses_no_leak_at(line, [], history, criteria.min_growth)
   } by {
     id = FrameId.at(history.tree.frames, at)
-    groups_are_the_suspects(by_line, books, history, criteria.min_growth, id)
-    if not by_line.has((id, false)) { one_suspect_is_no_leak([], id, history, criteria.min_growth) }
+    if not filled and not by_line.has(id) {
+      groups_are_the_suspects(by_line, books, history, criteria.min_growth, id)
+      one_suspect_is_no_leak([], id, history, criteria.min_growth)
+    }
   }
 
   for line, pools in by_line {
     invariant adds_findings(old books, books, criteria.min_growth)
       and has_no_lone_leak(books, criteria.min_growth)
     invariant every done, _ in by_line {
-      done.1
+      filled
         or _rest.has(done)
         or misses_no_leak_at(
-          history.tree.frames[Int(done.0)],
+          history.tree.frames[Int(done)],
           books.findings,
           history,
           criteria.min_growth,
@@ -50,49 +56,53 @@ fn blame_lines(edit books: Ledger, history: History, criteria: Criteria) {
     invariant follows(books, history) and is_unmerged(books)
     invariant every path, holder in (old books).holders {
       books.holders[path] == holder
-        or (line_of(books.filled, history, path) is some(its) and not _rest.has(its))
+        or (line_of(books.filled, history, path) is some(its) and not _rest.has(its.0))
     }
 
-    blame_line(edit books, history, pools, proof_only(line), criteria)
+    blame_line(edit books, history, pools, proof_only((line, filled)), criteria)
   }
 }
 
-fn pools_by_line(books: Ledger, history: History) -> Map<(FrameId, Bool), List<Pool>> {
+fn pools_by_line(books: Ledger, history: History, filled: Bool) -> Map<FrameId, List<Pool>> {
   proved require follows(books, history), is_unmerged(books)
 
   claim every line, pools in result {
-    are_on_line(pools, line, books.holders, books.filled, history)
+    are_on_line(pools, (line, filled), books.holders, books.filled, history)
   }
 
-  claim groups_what_changes(result, books, history)
+  claim groups_what_changes(result, books, history, filled)
 
-  var by_line = Map<(FrameId, Bool), List<Pool>>()
+  var by_line = Map<FrameId, List<Pool>>()
   for node, account in history.accounts {
     invariant every line, pools in by_line {
-      0 <= Int(line.0) < history.tree.frames.size
+      0 <= Int(line) < history.tree.frames.size
         and every pool in pools { changes(history.ledger.accounts[pool.account]) }
     }
 
     invariant every path, sizes in history.ledger.accounts {
-      if not _rest.has(history.ends[path]) and books.holders[path] is not none and changes(sizes) {
+      if not _rest.has(history.ends[path])
+          and books.holders[path] is not none
+          and books.is_filled(path) == filled
+          and changes(sizes) {
         line_of(books.filled, history, path) is some(line)
-          and by_line.get(line) is some(pools)
+          and by_line.get(line.0) is some(pools)
           and has_account(pools, path)
       }
     }
 
     invariant every line, pools in by_line {
-      are_on_line(pools, line, books.holders, books.filled, history)
+      are_on_line(pools, (line, filled), books.holders, books.filled, history)
     }
 
     invariant every _, pools in by_line {
       every pool in pools { not _rest.has(pool.spread.busiest) }
     }
 
+    if books.filled.has(account) != filled { continue }
     proof ledger.is_own_or_empty(books, account)
     pool = Pool.of(books, node, account) else continue
     call = history.tree.nodes[node].call else panic("no traceback is empty")
-    by_line.get_or_insert((call.frame, books.filled.has(account)), []).push(pool)
+    by_line.get_or_insert(call.frame, []).push(pool)
   }
 
   by_line

@@ -77,7 +77,7 @@ proof fn sum_around(pools: [Pool], one: Pool, amount: fn(Pool) -> Int) {
   if pools.size > 0 { sum_around(pools[..pools.size - 1], one, amount) }
 }
 
-// The key that blame_lines groups a path by.
+// The line that a path ends in, and whether it's filled.
 spec fn line_of(marked: Set<Size>, history: History, path: Int) -> (FrameId, Bool)? {
   call = try (try history.tree.nodes.get(Int(try history.ends.get(path)))).call
   (call.frame, Size.of(path) is some(account) and marked.has(account))

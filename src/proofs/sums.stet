@@ -74,21 +74,24 @@ proof fn accounts_come_once(pools: [Pool], path: Int) {
   if pools.size > 0 { accounts_come_once(pools[..pools.size - 1], path) }
 }
 
-// A path that hasn't been blamed has a pool at its line if it changes, and only then.
+// A path of this kind that hasn't been blamed has a pool at its line if it changes, and only then.
 spec fn groups_what_changes(
-  by_line: Map<(FrameId, Bool), List<Pool>>,
+  by_line: Map<FrameId, List<Pool>>,
   books: Ledger,
   history: History,
+  filled: Bool,
 ) -> Bool {
   (every line, pools in by_line {
-    0 <= Int(line.0) < history.tree.frames.size and every pool in pools {
+    0 <= Int(line) < history.tree.frames.size and every pool in pools {
       history.ledger.accounts.get(pool.account) is some(sizes) and changes(sizes)
     }
   })
     and every path, sizes in history.ledger.accounts {
-      if books.holders.get(path) is some(some(_)) and changes(sizes) {
+      if books.holders.get(path) is some(some(_))
+          and books.is_filled(path) == filled
+          and changes(sizes) {
         line_of(books.filled, history, path) is some(line)
-          and by_line.get(line) is some(pools)
+          and by_line.get(line.0) is some(pools)
           and has_account(pools, path)
       }
     }
@@ -122,15 +125,15 @@ proof fn suspects_are_exact(line: Frame, history: History, min_growth: MinGrowth
 }
 
 proof fn groups_are_the_suspects(
-  by_line: Map<(FrameId, Bool), List<Pool>>,
+  by_line: Map<FrameId, List<Pool>>,
   books: Ledger,
   history: History,
   min_growth: MinGrowth,
   line: FrameId,
 ) {
-  require follows(books, history), groups_what_changes(by_line, books, history)
+  require follows(books, history), groups_what_changes(by_line, books, history, filled: false)
   require every key, pools in by_line {
-    are_on_line(pools, key, books.holders, books.filled, history)
+    are_on_line(pools, (key, false), books.holders, books.filled, history)
   }
 
   require every path, holder in books.holders {
@@ -139,7 +142,7 @@ proof fn groups_are_the_suspects(
 
   require 0 <= Int(line) < history.tree.frames.size
 
-  spec pools = by_line.get((line, false)) else []
+  spec pools = by_line.get(line) else []
   claim are_the_suspects(pools, line, history, min_growth)
 }
 
