@@ -4,10 +4,6 @@
 - For a cache that spiked first, the last third has to stay within "a quarter of it". Is that a quarter
   of the gain, or of the last size? They only differ if the path doesn't begin at 0. The program takes
   the gain, since otherwise a large path that only wobbles could be said to have risen.
-- Should one growing buffer be accused when several callers add to it? Each resize moves all of it to
-  that caller's path. The path that has it last often counts as filled, so the owner's rule takes it
-  out of the line's sum. A real bytearray that gains 1 MB an hour from 8 handlers gets "No steady leak
-  was found", and four spikes. Accusing it would need an exception to rule 1.
 - Should a cache count as filled if it was full at first, was emptied and then refilled in one jump?
   By the owner's rule it doesn't unless it ends higher than it began. So four of them on one line,
   refilled in turn, are accused together and outrank a real leak, against the intent of rules 1 and 2.
@@ -27,7 +23,7 @@
 ## Rules that must always hold
 1. A slow, steady leak outranks caches that each fill once, however many, however large, and
    whatever line or caller they share. A filled path, as README.md defines it, is never part of an
-   accusation.
+   accusation, except as part of one buffer.
 2. A one-time spike or jump is never called a leak.
 3. No byte is in two findings, so none is blamed again on a caller or anywhere else.
 4. With too few snapshots to show a trend, the program says so and accuses nothing.
@@ -36,6 +32,7 @@
    is counted twice.
 7. With enough snapshots, names that disagree with the times by over 5 seconds are never passed over
    without a word.
+8. If one buffer's sum leaks evenly, its line is accused, however many callers add to it.
 
 ## Other rules
 - Hidden files, and anything that isn't a file, are left out, and the report says so. Any other file
@@ -49,8 +46,10 @@
   says that paths were cut.
 - Growth is unclear if it has just paused, is slowing, began late, is noisy, or comes in a few
   separate steps. So a dict that leaks nothing but its own table is unclear, and not accused.
-- Several paths are only ever one finding if together they climb like a steady leak. Such a finding
-  shows the busiest. One line or caller can have both an accusation and a sum of filled paths.
+- Unless they're one buffer, several paths are only ever one finding if together they climb like a
+  steady leak. Such a finding shows the busiest. One line or caller can have both an accusation and a
+  sum of filled paths.
+- A buffer is taken before its line's filled paths are summed, and before any caller's paths are.
 - If a cache allocates on the very same path as a leak, its bytes are in that finding's chart, though
   a single jump doesn't count toward the pace.
 - A cache that spiked first is "within a tenth of that by" the snapshot from which it never again fell

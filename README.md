@@ -59,19 +59,27 @@ the last third differs from the last by more than a quarter of that gain.
 Otherwise it goes to a line whose paths leak together, and then to the nearest caller at which what's
 left adds up to a leak. Bytes that have been blamed aren't passed on.
 
-**Filled paths** are never part of an accusation, and the other paths at their line or caller are
-judged without them. A path is *filled* if by itself it would be listed as "rose once", or if it ends
-higher than it began and either rose in at most two intervals or is level for the last third. Where
-filled paths together climb like a steady leak, at one line or, if they're too small to list alone,
-beneath one caller, their sum is one unclear finding. It's ranked by its last size less its first:
+**One buffer** that several callers add to moves between their paths, since tracemalloc files all of
+it under the last one that resized it. A line's *large* paths are those that hold at least
+`--min-growth` bytes in some snapshot. They're one buffer if there are two or more, no two of them
+hold that much in the same snapshot, and no path or sum at that line is accused already. Their sum is
+then judged as a single path would be. If it's a steady leak or unclear, it's one finding at that line.
+
+**Filled paths** are never part of an accusation, except as part of one buffer, and the other paths
+at their line or caller are judged without them. A path is *filled* if by itself it would be listed
+as "rose once", or if it ends higher than it began and either rose in at most two intervals or is
+level for the last third. Where filled paths together climb like a steady leak, at one line or, if
+they're too small to list alone, beneath one caller, their sum is one unclear finding. It's ranked by
+its last size less its first:
 
     2. decoder.py:353 rose by 38.0 MiB, on paths that each filled once
 
 ## Limits
 - Sizes can't tell caches that fill in turn from a leak that keeps taking new paths. So such a leak
   isn't accused. Look for it among the unclear findings, "on paths that each filled once".
-- One growing buffer that several callers add to isn't accused, since tracemalloc files all of it
-  under the last path that resized it. Look for several large spikes at the same line.
+- A buffer may still be missed if it's added to on several lines, or shares its line with other large
+  allocations. Look for several large spikes. And short-lived allocations at one line pass for a
+  buffer, if each snapshot catches just one and they keep getting larger.
 - A path that once fell by over a quarter of its growth, and hasn't settled in the last third, may be
   in no finding. It can hide small leaks at its line or beneath its callers. Look at the sum for
   "everywhere else".
@@ -85,6 +93,8 @@ beneath one caller, their sum is one unclear finding. It's ranked by its last si
   when tracebacks are cut short, so give `tracemalloc.start` enough frames to tell the callers apart.
 - Caches that were full in the first snapshot, were emptied and then refill in turn aren't filled
   paths unless they end higher than they began. At one line or caller they can add up to a leak.
+- A rise of any size counts toward the three that a leak needs. So a path that once rose by a few
+  bytes, and then jumped once in each later third, can be accused.
 - Each run of digits in a name is a number of its own, so 1.5.snap comes before both 1.25.snap and
   1.snap. If the names have fractions of different lengths, or don't count upward, use `--by-time`.
   The warning can't tell that from a folder that was copied, and needs times over 5 seconds apart.
@@ -111,14 +121,19 @@ reaches `--min-growth`.
 - A finding's heading names the line that all of its paths end in, or a caller that they all pass
   through, unless it says that they have none in common. The path that's picked to be shown is one of
   them, and their count is right.
-- No filled path is part of an accusation. For a path that "rose once", this takes the trend
-  measure's word for what did.
+- No filled path is part of an accusation, except as part of one buffer. For a path that "rose once",
+  this takes the trend measure's word for what did.
+- A buffer's finding has just its line's large paths. There are two or more, no two are large in the
+  same snapshot, and it isn't listed as one-time.
+- If a line has two or more large paths, no two are large in the same snapshot and their sum leaks
+  evenly, there's an accusation at that line.
 - If a path leaks evenly, there's an accusation of exactly its sizes.
 - Take a line's paths, without those that are filled or accused alone. If their sum leaks evenly, one
   accusation at that line has just those of them that change after the warm-up.
 - Beneath any caller, the unfilled paths that are in no finding never add up to an even leak, and nor
-  do the filled ones. A finding that isn't an accusation is one path that stands out by itself, or has
-  only filled paths. This is about the whole sum, so a noisy path in it can hide small even leaks.
+  do the filled ones. A finding that isn't an accusation is one path or buffer that stands out by
+  itself, or has only filled paths. This is about the whole sum, so a noisy path in it can hide small
+  even leaks.
 - A path is in a finding if it grew by at least 8 times `--min-growth`, and either never fell by more
   than a quarter of its growth, or stayed within that much of its last size for the last third.
 - A finding that's level for the last third, or ends as low as it has ever been, or rose in at most
@@ -139,17 +154,19 @@ reaches `--min-growth`.
 
 ## What's only tested
 - The Python side, that the disk is asked about the right folder and files, and which names are links.
-- That a spread leak is blamed on the *nearest* caller, that the path shown is the busiest, and which
-  filled paths are summed. These are compared with a plain version (src/plain.tests) on drawn
-  services. That adding filled paths changes no accusation is tested on drawn cases too.
+- That a spread leak is blamed on the *nearest* caller, that the path shown is the busiest, which
+  filled paths are summed, that a buffer gives way to its line's accusations, and that an unclear or
+  uneven buffer is found. These are compared with a plain version (src/plain.tests) on drawn
+  services. That adding filled paths changes no accusation is tested on drawn cases too, which have
+  no buffer.
 - That the two warnings appear only when they should, and where they stand.
 - The rest of the report's words, its charts and call paths, and which figure goes beside which label.
 - Every series that's noisier than those above, and which kind of unclear or one-time finding a series
   is. In simulations, pure noise, or a noisy cache that was full before the last third, passed for a
   leak under 3 times in 100 with 6 to 8 snapshots, and at most 3 times in 1,000 with more.
 
-test/planted.py checks real snapshots of the planted leaks, and test/late_imports.py those of imports
-that come in turn.
+test/planted.py checks real snapshots of the planted leaks, test/late_imports.py those of imports
+that come in turn, and test/shared_buffer.py those of a buffer with several callers.
 
 ## What's checked at run time
 That the snapshots have the same traceback limit, and that Python's figures are well formed. Indexes

@@ -8,8 +8,8 @@ import ./ledger {
 import ./loader { Frame }
 import ./trend { MinGrowth }
 
-part blame/terms, blame/lines, blame/callers, blame/pools
-part proofs/pools, proofs/sums, proofs/callers
+part blame/terms, blame/lines, blame/buffers, blame/callers, blame/pools
+part proofs/pools, proofs/sums, proofs/buffers, proofs/callers
 
 // Returns the leaks, then the unclear findings and then the one-time ones, each largest first.
 pub fn rank(history: History, min_growth: MinGrowth) -> List<Finding> {
@@ -28,14 +28,18 @@ pub fn rank(history: History, min_growth: MinGrowth) -> List<Finding> {
   // A finding names the path, line or caller that holds all of its bytes.
   claim are_placed(result, history)
 
-  // No accusation has a filled path in it.
+  // No accusation has a filled path in it, unless it's of one buffer.
   claim every finding in result {
     every path, sizes in history.ledger.accounts {
-      if finding.trend.shape.tier == :leak and finding.paths.has(path) {
+      if ledger.accuses_paths(finding) and finding.paths.has(path) {
         not trend.counts_as_filled(sizes, min_growth)
       }
     }
   }
+
+  // A buffer is all of one line's large paths, no two of which are large at once. So caches that
+  // fill in turn, and stay full, are never one.
+  claim are_true_buffers(result, history, min_growth)
 
   // The findings together never hold more of a snapshot than there was.
   claim every at, total in history.ledger.totals { ledger.blamed(result, at) <= total }
@@ -43,7 +47,7 @@ pub fn rank(history: History, min_growth: MinGrowth) -> List<Finding> {
   // The rest is exactly what's on the paths that are in no finding.
   claim leaves_just_the_unlisted(result, history)
 
-  // Caches that each filled once add nothing to what can be accused, wherever they are.
+  // Caches that each filled once add nothing to what can be accused, outside a buffer.
   claim every at in 0..history.ledger.totals.size {
     ledger.accused(result, at) <= ledger.held_outside_caches(history.ledger.accounts, at)
   }
@@ -71,8 +75,8 @@ pub fn rank(history: History, min_growth: MinGrowth) -> List<Finding> {
     }
   }
 
-  // Nor is such a leak listed without being accused, since any other finding is one path that's
-  // judged alone, or has only filled paths.
+  // Nor is such a leak listed without being accused, since any other finding is one path or
+  // buffer that's judged alone, or has only filled paths.
   claim every finding in result { is_judged_fairly(finding, history, min_growth) }
 
   // A path that grew a lot, and held it all along or for the last third, is in a finding.
@@ -114,12 +118,14 @@ pub fn rank(history: History, min_growth: MinGrowth) -> List<Finding> {
   anything = Criteria { min_growth, leaks_only: false }
 
   // Each pass sees only the bytes that the earlier ones left. Lines are tried before single paths
-  // are listed, so that a line's paths can make one finding. Callers come after, and so only gather
-  // what wasn't worth listing alone.
+  // are listed, so that a line's paths can make one finding. A buffer gives way to its line's
+  // accusations, but not to a sum of filled paths. Callers come last, and so only gather what
+  // wasn't worth listing alone.
   var books = copy history.ledger
   books.mark_filled(min_growth)
   blame_paths(edit books, history, leaks)
   blame_lines(edit books, history, leaks, filled: false)
+  blame_buffers(edit books, history, min_growth)
   blame_lines(edit books, history, leaks, filled: true)
   blame_paths(edit books, history, anything)
   spec with_paths = books
@@ -201,10 +207,17 @@ fn in_order(findings: [Finding]) -> List<Finding> {
 
 fn blame_paths(edit books: Ledger, history: History, criteria: Criteria) {
   proved require follows(books, history), is_unmerged(books)
+  proved require every path, sizes in history.ledger.accounts {
+    books.is_filled(path) == trend.counts_as_filled(sizes, criteria.min_growth)
+  }
 
   claim follows(books, history) and is_unmerged(books)
   claim has_no_lone_leak(books, criteria.min_growth)
   claim adds_findings(old books, books, criteria.min_growth)
+  claim if criteria.leaks_only and only_accuses_lines((old books).findings) {
+    only_accuses_lines(books.findings)
+  }
+
   claim every account, sizes in (old books).accounts {
     if criteria.leaks_only
         and not books.filled.has(account)
@@ -244,6 +257,10 @@ fn blame_paths(edit books: Ledger, history: History, criteria: Criteria) {
     }
 
     invariant follows(books, history) and is_unmerged(books)
+    invariant if criteria.leaks_only and only_accuses_lines((old books).findings) {
+      only_accuses_lines(books.findings)
+    }
+
     invariant every other, sizes in (old books).accounts {
       if criteria.leaks_only and not books.filled.has(other) {
         books.accounts[other] == sizes or accuses(books.findings, sizes)

@@ -9,6 +9,8 @@ fn findings(paths_at: fn(Int) -> List<(Text, Int)>) -> List<Text> {
     place = match finding.place {
       :one_path(node) => path_text(history.tree.path(node))
       :shared_line(spread) => "{spread.paths} like {path_text(history.tree.path(spread.busiest))}"
+      :one_buffer(spread) =>
+        "{spread.paths} in turn like {path_text(history.tree.path(spread.busiest))}"
       :beneath(node, spread) => "{spread.paths} beneath [{path_text(history.tree.path(node))}]"
     }
 
@@ -116,7 +118,7 @@ test "a finding never holds more than its place does" (paths: List<Growth>, min_
       words = path.path().words().list().join(" ")
       match finding.place {
         :one_path(node) => words == path_text(history.tree.path(node))
-        :shared_line(spread) =>
+        :shared_line(spread) | :one_buffer(spread) =>
           path_text(history.tree.path(spread.busiest)).ends_with(path.line.name)
         :beneath(node, _) => words.starts_with(path_text(history.tree.path(node)))
       }
@@ -249,6 +251,36 @@ test "small caches don't lift growth that's too small into a leak" {
   }).is_empty()
 }
 
+// A buffer that gains 2000 bytes in each interval, and moves to a new caller each time.
+fn moving_buffer(at: Int) -> (Text, Int) { ("main h{at} audit", (at + 1) * 2000) }
+
+test "a buffer that leaks evenly is accused at its line, whoever adds to it" (callers: [u8; 12]) {
+  handlers = each(1, 2, 8, 256)
+  expect findings(at => [("main h{Int(callers[at]) % handlers} audit", (at + 1) * 2000)])
+    .any(line => line.starts_with("steady") and line.ends_with(" audit"))
+}
+
+test "paths aren't one buffer if one of them, or a sum at their line, is accused already" {
+  expect findings(at => [
+    (if at < 2 { "main early audit" } else { "main a audit" }, (at + 1) * 2000),
+  ]) == ["steady 16000: main a audit", "spike 2000: main early audit"]
+  expect findings(at => [
+    (if at < 2 { "main early audit" } else { "main h{at % 2} audit" }, (at + 1) * 2000),
+  ]) == ["steady 16000: 2 like main h1 audit", "spike 2000: main early audit"]
+}
+
+test "a buffer doesn't hide the small leaks at its line" {
+  expect findings(at => [moving_buffer(at), ("main a audit", at * 70), ("main b audit", at * 80)])
+    == ["steady 16000: 12 in turn like main h11 audit", "steady 1200: 2 beneath [main]"]
+}
+
+test "a buffer leaves its line's small paths to be summed as before" {
+  expect findings(at => in_turn(at, 400, n => "main small{n} audit") + [moving_buffer(at)]) == [
+    "steady 16000: 12 in turn like main h11 audit",
+    "filled_in_turn 1600: 4 like main small0 audit",
+  ]
+}
+
 // Returns a series that drips, fills, spikes, shrinks or wobbles, and is often too small to list
 // alone.
 fn drawn_sizes(edit rng: random.Rng, snapshots: Size) -> List<Size> {
@@ -306,6 +338,8 @@ fn agrees_with_plain(seed: Int) -> List<Text> {
         ("path {path_text(history.tree.path(node))}", Spread { paths: 1, busiest: node })
       :shared_line(spread) =>
         ("line {path_text(history.tree.path(spread.busiest).last_items(1))}", spread)
+      :one_buffer(spread) =>
+        ("buffer {path_text(history.tree.path(spread.busiest).last_items(1))}", spread)
       :beneath(node, spread) => ("beneath {path_text(history.tree.path(node))}", spread)
     }
 
@@ -332,7 +366,7 @@ test "the drawn services have every kind of finding, at every kind of place" {
   var kinds = Set<Text>()
   for seed in 0..400 { kinds.extend(agrees_with_plain(seed)) }
   expect kinds.keys().sorted() == [
-    "beneath leak", "beneath unclear", "line leak", "line unclear", "path leak", "path one_time",
-    "path unclear",
+    "beneath leak", "beneath unclear", "buffer leak", "buffer unclear", "line leak", "line unclear",
+    "path leak", "path one_time", "path unclear",
   ]
 }

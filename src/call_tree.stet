@@ -120,6 +120,12 @@ pub fn CallTree.add_call(edit self, call: Call) -> NodeId {
   id
 }
 
+// Returns the frame that a traceback which ends at the node allocates in.
+pub fn CallTree.line(self, node: NodeId) -> FrameId {
+  call = @nodes[node].call else panic("no traceback is empty")
+  call.frame
+}
+
 // Returns the frames that lead to the node, outermost first.
 pub fn CallTree.path(self, node: NodeId) -> List<Frame> {
   claim @has(node) and result == @paths[Int(node)]

@@ -9,6 +9,7 @@ part proofs/holders
 pub type Place =
   | one_path(NodeId)
   | shared_line(Spread)      // Several paths end in the same line.
+  | one_buffer(Spread)       // A line's large paths take turns to hold the bytes.
   | beneath(NodeId, Spread)  // Several paths have this caller in common.
 
 // How many paths a finding covers, and which of them did most to make it grow.
@@ -37,7 +38,8 @@ pub type Ledger {
   pub readonly totals: List<Size>,
   pub readonly accounts: List<List<Size>> = [],
   pub readonly findings: List<Finding> = [],
-  // The accounts of filled paths. They never mix with the others, and are never accused.
+  // The accounts of filled paths. Except in a buffer, they never mix with the others, and are never
+  // accused.
   pub readonly filled: Set<Size> = Set(),
   // The sizes that were recorded for each path.
   pub readonly recorded: ProofOnly<List<List<Size>>> = proof_only([]),
@@ -57,26 +59,32 @@ pub type Ledger {
   claim every finding in @findings { is_sum(finding.sizes, @recorded, finding.paths) }
   claim every path, holder in @holders { times_blamed(@findings, path) == Int(holder is none) }
 
-  // A finding that isn't an accusation is one path that's judged alone, or has only filled paths.
+  // A finding that isn't an accusation is one path or buffer that's judged alone, or has only
+  // filled paths.
   claim every finding in @findings { is_fair(finding, @filled) }
 
-  // A filled path stays among its own kind, and is in no accusation.
+  // A filled path stays among its own kind, and is in no accusation but a buffer's.
   claim every path, holder in @holders {
     if holder is some(account) {
       0 <= account < @accounts.size and @is_filled(account) == @is_filled(path)
     }
   }
   claim every finding in @findings {
-    if finding.trend.shape.tier == :leak {
+    if accuses_paths(finding) {
       every path in finding.paths { not @is_filled(path) }
     }
   }
+
+// It's an accusation, and not of a buffer.
+pub spec fn accuses_paths(finding: Finding) -> Bool {
+  finding.trend.shape.tier == :leak and finding.place is not :one_buffer(_)
+}
 
 pub spec fn is_fair(finding: Finding, filled: Set<Size>) -> Bool {
   opaque
 
   finding.trend.shape.tier == :leak
-    or finding.place is :one_path(_)
+    or finding.place is :one_path(_) | :one_buffer(_)
     or every path in finding.paths { Size.of(path) is some(account) and filled.has(account) }
 }
 
@@ -121,6 +129,15 @@ pub spec fn moved(holders: [Int?], from: Int, to: Int?) -> [Int?] {
   holders.map(holder => if holder == from { to } else { holder })
 }
 
+// The holders after several accounts' bytes have gone to a finding.
+pub spec fn released(holders: [Int?], accounts: [Int]) -> [Int?] {
+  holders.map(holder => unless_among(holder, accounts))
+}
+
+spec fn unless_among(holder: Int?, accounts: [Int]) -> Int? {
+  if holder is some(account) and accounts.has(account) { none } else { holder }
+}
+
 pub spec fn times_blamed(findings: [Finding], path: Int) -> Int {
   findings.sum(finding => finding.paths.count_of(path))
 }
@@ -134,11 +151,7 @@ pub spec fn blamed(findings: [Finding], at: Int) -> Int {
 }
 
 pub spec fn accused(findings: [Finding], at: Int) -> Int {
-  findings.sum(finding => if finding.trend.shape.tier == :leak {
-    finding.sizes.get(at) else 0
-  } else {
-    0
-  })
+  findings.sum(finding => if accuses_paths(finding) { finding.sizes.get(at) else 0 } else { 0 })
 }
 
 pub spec fn held_outside_caches(accounts: [List<Size>], at: Int) -> Int {
@@ -153,12 +166,21 @@ pub spec fn is_leaking(sizes: [Size], min_growth: Int) -> Bool {
   any pace: Int { trend.is_steady_leak(sizes, pace, min_growth) }
 }
 
-// The earlier findings stay, and each new one is what its sizes are judged to be.
 pub spec fn adds_findings(before: Ledger, after: Ledger, min_growth: MinGrowth) -> Bool {
+  adds(before, after, min_growth, buffers: false)
+}
+
+pub spec fn adds_buffers(before: Ledger, after: Ledger, min_growth: MinGrowth) -> Bool {
+  adds(before, after, min_growth, buffers: true)
+}
+
+// The earlier findings stay, and each new one is what its sizes are judged to be.
+spec fn adds(before: Ledger, after: Ledger, min_growth: MinGrowth, buffers: Bool) -> Bool {
   before.findings.size <= after.findings.size
     and (every at, finding in before.findings { after.findings[at] == finding })
     and every at in before.findings.size..after.findings.size {
       is_as_judged(after.findings[at], min_growth)
+        and (after.findings[at].place is :one_buffer(_)) == buffers
     }
 }
 
@@ -272,6 +294,7 @@ pub fn Ledger.transfer(edit self, from: Size, to: Size) {
 // paths climb like a leak, they meet the criteria for one, but their finding is unclear.
 pub fn Ledger.blame(edit self, account: Size, place: Place, criteria: Criteria) -> Bool {
   proved require criteria.leaks_only or place is :one_path(_)
+  proved require place is not :one_buffer(_)
 
   claim adds_findings(old self, self, criteria.min_growth)
   claim @holders == if result { moved(old @holders, account, none) } else { old @holders }
@@ -315,4 +338,64 @@ pub fn Ledger.blame(edit self, account: Size, place: Place, criteria: Criteria) 
   }
 
   true
+}
+
+// Judges the accounts' sum as one path, whether or not they're filled. If it's a leak or unclear,
+// empties them into a new finding.
+pub fn Ledger.blame_buffer(edit self, accounts: [Size], spread: Spread, min_growth: MinGrowth) {
+  spec paths = accounts.map(account => Int(account))
+  proved require @is_unmerged(true), @is_unmerged(false)
+  proved require every path in paths { @holders.get(path) == some(some(path)) }
+  proved require every path in 0..@holders.size { paths.count_of(path) <= 1 }
+
+  claim adds_buffers(old self, self, min_growth)
+  claim @findings.size <= (old @findings).size + 1
+  claim if @findings.size > (old @findings).size {
+    @holders == released(old @holders, paths)
+      and @findings.last() is some(finding)
+      and finding.place == :one_buffer(spread)
+      and finding.paths == paths
+      and finding.trend.shape.tier != :one_time
+  } else {
+    @holders == old @holders
+  }
+
+  claim if is_leaking((old self).pooled(accounts), min_growth) {
+    @findings.size > (old @findings).size and @findings.last()?.trend.shape.tier == :leak
+  }
+
+  sizes = @pooled(accounts)
+  found = trend.judge(sizes, min_growth) else return
+  if found.shape.tier == :one_time { return }
+
+  proof pooled_is_sum(self, accounts, sizes)
+  for done, account in accounts {
+    invariant @accounts.size == (old @accounts).size
+    invariant every other, left in @accounts {
+      left.size == @totals.size
+        and if paths[..done].has(other) {
+          left.all(size => size == 0)
+        } else {
+          left == (old @accounts)[other]
+        }
+    }
+
+    invariant every at in 0..@totals.size {
+      held(@accounts, at) + sum_at(old @accounts, paths[..done], at) == held(old @accounts, at)
+    }
+
+    prove not paths[..done].has(account) by {
+      prove paths[..done] + [Int(account)] + paths[done + 1..] == paths
+      prove paths[..done].count_of(account) + 1 <= paths.count_of(account)
+    }
+
+    @accounts[account] = List.filled(@totals.size, 0)
+  }
+
+  place: Place = :one_buffer(spread)
+  @findings.push(Finding { place, trend: found, sizes, paths: proof_only(paths) })
+  @holders = proof_only(released(@holders, paths))
+  prove every other, left in @accounts { is_sum(left, @recorded, held_by(@holders, other)) } by {
+    holdings_are_released(old @holders, paths, other)
+  }
 }

@@ -4,7 +4,7 @@ import ./trend { MinGrowth, Trend }
 
 pub data CallPath { words: List<Text>, sizes: List<Size> }
 
-// `place` is "path", "line" or "beneath", and then its words.
+// `place` is "path", "line", "buffer" or "beneath", and then its words.
 pub data Verdict { place: Text, trend: Trend, sizes: List<Size>, paths: List<CallPath> }
 
 // Returns the findings in no particular order. No two of the paths may have the same words.
@@ -17,7 +17,7 @@ pub fn verdicts(paths: [CallPath], min_growth: MinGrowth) -> List<Verdict> {
   for line in Set.of(paths.map(path => path.words[path.words.size - 1])) {
     place = "line {line}"
     work.try_sum(place, filled: false, is_there: path => path.words.last() == line)
-    work.try_buffer(place, paths.filter(path => path.words.last() == line))
+    work.try_buffer("buffer {line}", paths.filter(path => path.words.last() == line))
     work.try_sum(place, filled: true, is_there: path => path.words.last() == line)
   }
 

@@ -219,7 +219,7 @@ fn subject(finding: Finding, history: History) -> Text {
 
   match finding.place {
     :one_path(node) => last_frame(history.tree.path(node))
-    :shared_line(spread) => last_frame(history.tree.path(spread.busiest))
+    :shared_line(spread) | :one_buffer(spread) => last_frame(history.tree.path(spread.busiest))
     :beneath(node, _) if node == history.tree.root() => "Code with no caller in common"
     :beneath(node, _) => "Code beneath {last_frame(history.tree.path(node))}"
   }
@@ -249,7 +249,7 @@ fn details(finding: Finding, history: History, names: [Text]) -> List<Text> {
 
   (heading, node) = match finding.place {
     :one_path(node) => ("Call path, outermost first:", node)
-    :shared_line(spread) | :beneath(_, spread) =>
+    :shared_line(spread) | :one_buffer(spread) | :beneath(_, spread) =>
       ("It's the sum of {spread.paths} call paths. The busiest, outermost first:", spread.busiest)
   }
 

@@ -14,6 +14,10 @@ fn blame_lines(edit books: Ledger, history: History, criteria: Criteria, filled:
   claim follows(books, history) and is_unmerged(books)
   claim adds_findings(old books, books, criteria.min_growth)
   claim has_no_lone_leak(books, criteria.min_growth)
+  claim if not filled and only_accuses_lines((old books).findings) {
+    only_accuses_lines(books.findings)
+  }
+
   claim filled or every line in history.tree.frames {
     misses_no_leak_at(line, books.findings, history, criteria.min_growth)
   }
@@ -54,6 +58,10 @@ fn blame_lines(edit books: Ledger, history: History, criteria: Criteria, filled:
     }
 
     invariant follows(books, history) and is_unmerged(books)
+    invariant if not filled and only_accuses_lines((old books).findings) {
+      only_accuses_lines(books.findings)
+    }
+
     invariant every path, holder in (old books).holders {
       books.holders[path] == holder
         or (line_of(books.filled, history, path) is some(its) and not _rest.has(its.0))
@@ -101,8 +109,7 @@ fn pools_by_line(books: Ledger, history: History, filled: Bool) -> Map<FrameId, 
     if books.filled.has(account) != filled { continue }
     proof ledger.is_own_or_empty(books, account)
     pool = Pool.of(books, node, account) else continue
-    call = history.tree.nodes[node].call else panic("no traceback is empty")
-    by_line.get_or_insert(call.frame, []).push(pool)
+    by_line.get_or_insert(history.tree.line(node), []).push(pool)
   }
 
   by_line
@@ -127,6 +134,10 @@ fn blame_line(
       history,
       criteria.min_growth,
     )
+  claim if not line.1 and only_accuses_lines((old books).findings) {
+    only_accuses_lines(books.findings)
+  }
+
   claim follows(books, history)
   claim adds_findings(old books, books, criteria.min_growth)
   claim every path, holder in (old books).holders {

@@ -1,9 +1,17 @@
-// Adds paths together, for the passes over lines and callers.
+// Adds paths together, for the passes over lines, buffers and callers.
 part of blame
 
 // An account that holds the bytes of one or more paths. The busiest is the one that kept the most
 // without counting a single jump, and then the one that grew the most.
 data Pool { account: Size, spread: Spread, busiest_growth: (Int, Int) }
+
+fn Pool.new(books: Ledger, node: NodeId, account: Size) -> Pool {
+  claim result.account == account and result.spread == Spread { paths: 1, busiest: node }
+
+  sizes = books.accounts[account]
+  growth = (trend.kept(sizes), sizes[sizes.size - 1] - sizes[trend.warm_up(sizes.size)])
+  Pool { account, spread: Spread { paths: 1, busiest: node }, busiest_growth: growth }
+}
 
 // Returns none if the path doesn't change after the warm-up, and so can be no part of a leak.
 fn Pool.of(books: Ledger, node: NodeId, account: Size) -> Pool? {
@@ -16,10 +24,13 @@ fn Pool.of(books: Ledger, node: NodeId, account: Size) -> Pool? {
   if books.totals.size < trend.min_snapshots { return none }
 
   sizes = books.accounts[account][trend.warm_up(books.totals.size)..]
-  if sizes.all(size => size == sizes[0]) { return none }
+  if sizes.all(size => size == sizes[0]) { none } else { Pool(books, node, account) }
+}
 
-  growth = (trend.kept(books.accounts[account]), sizes[sizes.size - 1] - sizes[0])
-  Pool { account, spread: Spread { paths: 1, busiest: node }, busiest_growth: growth }
+fn busiest_of(pools: [Pool]) -> Pool {
+  claim pools.has(result)
+
+  pools.max_by(pool => pool.busiest_growth) else panic("there's a pool")
 }
 
 // Moves all the pools' bytes into one of their accounts.
@@ -32,7 +43,7 @@ fn merge(edit books: Ledger, pools: [Pool], history: ProofOnly<History>) -> Pool
 
   claim is_merged(pools, result, old books, books, history)
 
-  busiest = pools.max_by(pool => pool.busiest_growth) else panic("there's a pool to merge")
+  busiest = busiest_of(pools)
   spec into = busiest.account
   for done, pool in pools {
     invariant books.holders.size == (old books).holders.size

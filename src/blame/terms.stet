@@ -25,7 +25,7 @@ pub spec fn is_place_of(place: Place, paths: [Int], history: History) -> Bool {
 
   match place {
     :one_path(node) => paths.size == 1 and history.ends.get(paths[0]) == node
-    :shared_line(spread) => describes(spread, paths, history)
+    :shared_line(spread) | :one_buffer(spread) => describes(spread, paths, history)
       and history.tree.paths.get(Int(spread.busiest))?.last() is some(line)
       and every path in paths { history.path_of(path).last() == line }
     :beneath(node, spread) => describes(spread, paths, history)
@@ -96,6 +96,25 @@ spec fn accuses_line(finding: Finding, line: Frame, history: History) -> Bool {
     and any path in finding.paths { history.path_of(path).last() == line }
 }
 
+spec fn are_true_buffers(findings: [Finding], history: History, min_growth: Int) -> Bool {
+  every finding in findings {
+    if finding.place is :one_buffer(_) {
+      finding.trend.shape.tier != :one_time and is_buffer(finding.paths, history, min_growth)
+    }
+  }
+}
+
+// The paths are just the large ones of some line, and take turns.
+spec fn is_buffer(paths: [Int], history: History, min_growth: Int) -> Bool {
+  opaque
+
+  take_turns(paths, history, min_growth) and any line in history.tree.frames {
+    every path in 0..history.ends.size {
+      paths.has(path) == is_large_at(path, line, history, min_growth)
+    }
+  }
+}
+
 spec fn large_at(line: Frame, history: History, min_growth: Int) -> [Int] {
   opaque
 
@@ -103,20 +122,29 @@ spec fn large_at(line: Frame, history: History, min_growth: Int) -> [Int] {
 }
 
 spec fn is_large_at(path: Int, line: Frame, history: History, min_growth: Int) -> Bool {
-  history.path_of(path).last() == line
-    and history.ledger.accounts.get(path) is some(sizes)
-    and any size in sizes { size >= min_growth }
+  history.path_of(path).last() == line and is_large(path, history, min_growth)
+}
+
+spec fn is_large(path: Int, history: History, min_growth: Int) -> Bool {
+  history.ledger.accounts.get(path) is some(sizes) and any size in sizes { size >= min_growth }
 }
 
 // There are two or more paths, and no two of them are large in the same snapshot.
 spec fn take_turns(paths: [Int], history: History, min_growth: Int) -> Bool {
   opaque
 
-  paths.size >= 2 and every at in 0..history.ledger.totals.size {
-    every a in paths {
-      every b in paths {
-        a == b or size_at(a, at, history) < min_growth or size_at(b, at, history) < min_growth
-      }
+  (any a in paths {
+    any b in paths { a != b }
+  })
+    and every at in 0..history.ledger.totals.size {
+      at_most_one_is_large(paths, at, history, min_growth)
+    }
+}
+
+spec fn at_most_one_is_large(paths: [Int], at: Int, history: History, min_growth: Int) -> Bool {
+  every a in paths {
+    every b in paths {
+      a == b or size_at(a, at, history) < min_growth or size_at(b, at, history) < min_growth
     }
   }
 }
@@ -145,7 +173,7 @@ spec fn is_judged_fairly(finding: Finding, history: History, min_growth: MinGrow
   opaque
 
   finding.trend.shape.tier == :leak
-    or finding.place is :one_path(_)
+    or finding.place is :one_path(_) | :one_buffer(_)
     or every path in finding.paths { is_filled(path, history, min_growth) }
 }
 

@@ -137,8 +137,7 @@ pub proof fn caches_are_spared(books: Ledger, at: Int) {
 
 spec fn accused_paths(findings: [Finding]) -> [Int] {
   last = findings.last() else return []
-  accused_paths(findings[..findings.size - 1])
-    + if last.trend.shape.tier == :leak { last.paths } else { [] }
+  accused_paths(findings[..findings.size - 1]) + if accuses_paths(last) { last.paths } else { [] }
 }
 
 proof fn paths_of_accusations(findings: [Finding], recorded: [List<Size>], at: Int) {
@@ -152,9 +151,8 @@ proof fn paths_of_accusations(findings: [Finding], recorded: [List<Size>], at: I
   }
 
   claim every path in accused_paths(findings) {
-    0 <= path < recorded.size and any finding in findings {
-      finding.trend.shape.tier == :leak and finding.paths.has(path)
-    }
+    0 <= path < recorded.size
+      and any finding in findings { accuses_paths(finding) and finding.paths.has(path) }
   }
 
   if findings.size > 0 {
@@ -232,4 +230,35 @@ pub proof fn stays_blamed(before: Ledger, after: Ledger, min_growth: MinGrowth, 
   require 0 <= path < before.holders.size == after.holders.size
 
   claim if before.holders[path] is none { after.holders[path] is none }
+}
+
+proof fn holdings_are_released(holders: [Int?], accounts: [Int], account: Int) {
+  claim held_by(released(holders, accounts), account)
+    == if accounts.has(account) { [] } else { held_by(holders, account) }
+
+  if holders.size > 0 {
+    earlier = holders[..holders.size - 1]
+    holdings_are_released(earlier, accounts, account)
+    last_holding(holders, account)
+    last_holding(released(holders, accounts), account)
+    prove released(holders, accounts)[..holders.size - 1] == released(earlier, accounts)
+  }
+}
+
+// Accounts that each hold their own path add up to the sum of those paths.
+pub proof fn pooled_is_sum(books: Ledger, accounts: [Size], sizes: [Size]) {
+  spec paths = accounts.map(account => Int(account))
+
+  require books.is_unmerged(true), books.is_unmerged(false)
+  require every path in paths { books.holders.get(path) == some(some(path)) }
+  require sizes.size == books.totals.size,
+    every at, size in sizes {
+      size == accounts.sum(account => books.accounts.get(account)?.get(at) else 0)
+    }
+
+  claim is_sum(sizes, books.recorded, paths) and is_sum(sizes, books.accounts, paths)
+
+  prove every account in accounts { books.accounts[account] == books.recorded[account] } by {
+    is_own_or_empty(books, account)
+  }
 }

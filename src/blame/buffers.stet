@@ -1,0 +1,162 @@
+// The pass over buffers. tracemalloc files a whole buffer under the last path that resized it, so
+// one that has several callers moves between its line's paths, and none of them climbs by itself.
+part of blame
+
+// Judges each line's large paths as one, if they're one buffer.
+fn blame_buffers(edit books: Ledger, history: History, min_growth: MinGrowth) {
+  proved require follows(books, history), is_unmerged(books), only_accuses_lines(books.findings)
+
+  claim follows(books, history) and is_unmerged(books)
+  claim ledger.adds_buffers(old books, books, min_growth)
+  claim are_true_buffers(books.findings, history, min_growth)
+  claim every line in history.tree.frames {
+    misses_no_buffer_at(line, books.findings, history, min_growth)
+  }
+
+  if books.totals.size < trend.min_snapshots { return }
+
+  accused = accused_lines(books.findings, history)
+  by_line = large_by_line(history, min_growth)
+  prove every at, line in history.tree.frames {
+    by_line.has(FrameId.at(history.tree.frames, at))
+      or misses_no_buffer_at(line, [], history, min_growth)
+  } by {
+    large_are_exact(line, history, min_growth)
+  }
+
+  for line, pools in by_line {
+    invariant follows(books, history) and is_unmerged(books)
+    invariant ledger.adds_buffers(old books, books, min_growth)
+    invariant are_true_buffers(books.findings, history, min_growth)
+    invariant every done, _ in by_line {
+      _rest.has(done)
+        or misses_no_buffer_at(history.tree.frames[Int(done)], books.findings, history, min_growth)
+    }
+
+    invariant every path, holder in (old books).holders {
+      books.holders[path] == holder or (end_of(path, history) is some(its) and not _rest.has(its))
+    }
+
+    if accused.has(line) { continue }
+    proof unaccused_are_left(line, old books, history)
+    blame_buffer(edit books, history, pools, proof_only(line), min_growth)
+  }
+}
+
+fn accused_lines(findings: [Finding], history: History) -> Set<FrameId> {
+  proved require are_placed(findings, history), only_accuses_lines(findings)
+
+  claim every at, line in history.tree.frames {
+    result.has(FrameId.at(history.tree.frames, at))
+      == any finding in findings { accuses_line(finding, line, history) }
+  }
+
+  var lines = Set<FrameId>()
+  for done, finding in findings {
+    invariant every at, line in history.tree.frames {
+      lines.has(FrameId.at(history.tree.frames, at))
+        == any earlier in findings[..done] { accuses_line(earlier, line, history) }
+    }
+
+    node = match finding.place {
+      :one_path(node) => node
+      :shared_line(spread) => spread.busiest
+      :one_buffer(_) | :beneath(_, _) => panic("those passes come later")
+    }
+
+    proof accuses_just_its_line(finding, node, history)
+    lines.add(history.tree.line(node))
+  }
+
+  lines
+}
+
+// A path is large if it holds `min_growth` bytes in some snapshot, even just in the warm-up.
+fn large_by_line(history: History, min_growth: MinGrowth) -> Map<FrameId, List<Pool>> {
+  claim every line, pools in result { are_large_at(pools, line, history, min_growth) }
+  claim every path in 0..history.ends.size {
+    if is_large(path, history, min_growth) {
+      end_of(path, history) is some(line)
+        and result.get(line) is some(pools)
+        and has_account(pools, path)
+    }
+  }
+
+  var by_line = Map<FrameId, List<Pool>>()
+  for node, account in history.accounts {
+    invariant every line, pools in by_line { are_large_at(pools, line, history, min_growth) }
+    invariant every _, pools in by_line {
+      every pool in pools { not _rest.has(pool.spread.busiest) }
+    }
+
+    invariant every path in 0..history.ends.size {
+      if not _rest.has(history.ends[path]) and is_large(path, history, min_growth) {
+        end_of(path, history) is some(line)
+          and by_line.get(line) is some(pools)
+          and has_account(pools, path)
+      }
+    }
+
+    if history.ledger.accounts[account].any(size => size >= min_growth) {
+      pool = Pool(history.ledger, node, account)
+      by_line.get_or_insert(history.tree.line(node), []).push(pool)
+    }
+  }
+
+  by_line
+}
+
+fn blame_buffer(
+  edit books: Ledger,
+  history: History,
+  pools: [Pool],
+  line: ProofOnly<FrameId>,
+  min_growth: MinGrowth,
+) {
+  proved require follows(books, history), is_unmerged(books)
+  proved require are_large_at(pools, line, history, min_growth)
+  proved require are_all_the_large(pools, line, history, min_growth)
+  proved require every pool in pools { books.holders[pool.account] is not none }
+
+  claim follows(books, history) and is_unmerged(books)
+  claim ledger.adds_buffers(old books, books, min_growth)
+  claim if are_true_buffers((old books).findings, history, min_growth) {
+    are_true_buffers(books.findings, history, min_growth)
+  }
+
+  claim misses_no_buffer_at(history.tree.frames[Int(line)], books.findings, history, min_growth)
+  claim every path, holder in (old books).holders {
+    books.holders[path] == holder or (books.holders[path] is none and has_account(pools, path))
+  }
+
+  proof pools_are_the_buffer(pools, line, history, min_growth)
+  if not are_large_in_turn(pools, history, min_growth) { return }
+
+  spread = Spread { ..busiest_of(pools).spread, paths: pools.size }
+  proof buffer_is_place(pools, spread, line, history, min_growth)
+  accounts = pools.map(pool => pool.account)
+  prove accounts.map(account => Int(account)) == accounts_of(pools)
+  spec sizes = books.pooled(accounts)
+  spec large = large_at(history.tree.frames[Int(line)], history, min_growth)
+  proof ledger.pooled_is_sum(books, accounts, sizes)
+  proof leak_alike(large, accounts_of(pools), sizes, history, min_growth)
+  books.blame_buffer(accounts, spread, min_growth)
+}
+
+fn are_large_in_turn(pools: [Pool], history: History, min_growth: MinGrowth) -> Bool {
+  proved require are_apart(pools)
+
+  claim result == take_turns(accounts_of(pools), history, min_growth)
+
+  for at in 0..history.ledger.totals.size {
+    invariant every earlier in 0..at {
+      at_most_one_is_large(accounts_of(pools), earlier, history, min_growth)
+    }
+
+    holders = pools.count(pool => history.ledger.accounts[pool.account][at] >= min_growth)
+    proof large_are_counted(pools, at, history, min_growth)
+    if holders > 1 { return false }
+  }
+
+  pools.size >= 2
+}
