@@ -4,21 +4,8 @@
 - For a cache that spiked first, the last third has to stay within "a quarter of it". Is that a quarter
   of the gain, or of the last size? They only differ if the path doesn't begin at 0. The program takes
   the gain, since otherwise a large path that only wobbles could be said to have risen.
-- Should a cache count as filled if it was full at first, was emptied and then refilled in one jump?
-  By the owner's rule it doesn't unless it ends higher than it began. So four of them on one line,
-  refilled in turn, are accused together and outrank a real leak, against the intent of rules 1 and 2.
-  Counting them would also take paths that mostly shrink out of sums, so that bytes which only move
-  could look like a leak. The program keeps to the owner's rule.
-- Should two large jumps be accused because of a third, tiny rise? A path that gains 64 B in the
-  warm-up, and 8 MiB once in each later third, "leaks about 2.0 MiB per snapshot" and outranks a real
-  leak. It isn't filled by the owner's rule, which counts a rise of any size.
-- Should a spike be kept out of its line's accusation, as a filled path is? Today a path that only
-  spiked is summed with the line's leaking paths, and isn't listed apart. It doesn't add to the pace.
-- Should a cache count as filled if it rose in three or more intervals, and only stopped during the
-  last third? By the owner's rule it usually doesn't, so several on one line or beneath one caller
-  can still be accused together, and outrank a real leak. The program keeps to that rule.
-- Does a path that was full by the end of the warm-up belong in a sum of filled paths? It takes no
-  part in the climb, so it's left out, as it is of any sum, and is listed alone if it's large enough.
+- Is such a cache a filled path? The program says yes, since it's listed as "rose once". So it's left
+  out of any accusation of its line or caller, which it could be part of before.
 
 ## Rules that must always hold
 1. A slow, steady leak outranks caches that each fill once, however many, however large, and
@@ -49,6 +36,11 @@
 - Unless they're one buffer, several paths are only ever one finding if together they climb like a
   steady leak. Such a finding shows the busiest. One line or caller can have both an accusation and a
   sum of filled paths.
+- A path that only spiked is summed into its line's accusation, and isn't listed apart. It doesn't add
+  to the pace.
+- A path that doesn't change after the warm-up is left out of any sum but a buffer's, and is listed
+  alone if it's large enough.
+- Beneath a caller, any filled path that isn't listed alone is summed, even a large one.
 - A buffer is taken before its line's filled paths are summed, and before any caller's paths are.
 - If a cache allocates on the very same path as a leak, its bytes are in that finding's chart, though
   a single jump doesn't count toward the pace.
