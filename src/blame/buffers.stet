@@ -141,6 +141,12 @@ fn blame_buffer(
   proof ledger.pooled_is_sum(books, accounts, sizes)
   proof leak_alike(large, accounts_of(pools), sizes, history, min_growth)
   books.blame_buffer(accounts, spread, min_growth)
+
+  // Without this, the search takes half a minute.
+  prove if is_leaking(sizes, min_growth) {
+    books.findings.last() is some(finding)
+      and accuses_line(finding, history.tree.frames[Int(line)], history)
+  }
 }
 
 fn are_large_in_turn(pools: [Pool], history: History, min_growth: MinGrowth) -> Bool {
