@@ -17,8 +17,8 @@
 5. Nothing is ranked unless each snapshot's sizes by traceback add up to its totals by file.
 6. Snapshots are compared in the order they were taken, none is dropped without a word, and no file
    is counted twice.
-7. With enough snapshots, names that disagree with the times by over 5 seconds are never passed over
-   without a word.
+7. With enough snapshots in order of name, one that was modified over 5 seconds before the one just
+   ahead of it is never passed over without a word.
 8. If one buffer's sum leaks evenly, its line is accused, however many callers add to it.
 
 ## Other rules
