@@ -106,8 +106,6 @@ fn find_step_back(times: [FileTime]) -> Int? {
   claim every at in 1..times.size { (result == at) == first_goes_back(times, at) }
 
   for at in 1..times.size {
-    invariant every earlier in 1..at { not goes_back(times, earlier) }
-
     seconds = i128(times[at - 1].seconds) - times[at].seconds
     gap = seconds * 1_000_000_000 + times[at - 1].subsecond_nanos - times[at].subsecond_nanos
     if gap > 5_000_000_000 { return at }

@@ -47,8 +47,6 @@ proof fn large_are_exact(line: Frame, history: History, min_growth: Int) {
   }
 
   claim every path in paths { 0 <= path < history.ends.size }
-
-  chosen_once(history.ends.size, path => is_large_at(path, line, history, min_growth))
 }
 
 proof fn accuses_just_its_line(finding: Finding, node: NodeId, history: History) {
@@ -101,11 +99,7 @@ proof fn pools_are_the_buffer(pools: [Pool], line: FrameId, history: History, mi
 
   ends_in(line, history)
   large_are_exact(history.tree.frames[Int(line)], history, min_growth)
-  prove every path in 0..history.ends.size {
-    paths.count_of(path) == Int(has_account(pools, path))
-  } by {
-    accounts_come_once(pools, path)
-  }
+  prove every path in 0..history.ends.size { paths.count_of(path) == Int(has_account(pools, path)) }
 
   prove every path in 0..history.ends.size { paths.has(path) == large.has(path) }
   prove every path in paths { large.has(path) }
@@ -126,6 +120,4 @@ proof fn buffer_is_place(
   claim any path in accounts_of(pools) {
     history.path_of(path).last() == history.tree.frames[Int(line)]
   }
-
-  ends_in(line, history)
 }

@@ -241,7 +241,6 @@ proof fn holdings_are_released(holders: [Int?], accounts: [Int], account: Int) {
     holdings_are_released(earlier, accounts, account)
     last_holding(holders, account)
     last_holding(released(holders, accounts), account)
-    prove released(holders, accounts)[..holders.size - 1] == released(earlier, accounts)
   }
 }
 
