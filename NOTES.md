@@ -1,11 +1,7 @@
 # Notes
 
 ## Open questions
-- For a cache that spiked first, the last third has to stay within "a quarter of it". Is that a quarter
-  of the gain, or of the last size? They only differ if the path doesn't begin at 0. The program takes
-  the gain, since otherwise a large path that only wobbles could be said to have risen.
-- Is such a cache a filled path? The program says yes, since it's listed as "rose once". So it's left
-  out of any accusation of its line or caller, which it could be part of before.
+None.
 
 ## Rules that must always hold
 1. A slow, steady leak outranks caches that each fill once, however many, however large, and
@@ -20,6 +16,10 @@
 7. With enough snapshots in order of name, one that was modified over 5 seconds before the one just
    ahead of it is never passed over without a word.
 8. If one buffer's sum leaks evenly, its line is accused, however many callers add to it.
+9. If an own line's unfilled paths leak evenly together, leaving out those in the findings that are
+   kept for buffers, one accusation headed by that line has all of them that change after the warm-up.
+10. Whatever the prefixes, a path that leaks evenly is accused, and the rules above hold. Without
+    `--mine`, no path has an own line, and the report says nothing of them.
 
 ## Other rules
 - Hidden files, and anything that isn't a file, are left out, and the report says so. Any other file
@@ -33,13 +33,15 @@
   says that paths were cut.
 - Growth is unclear if it has just paused, is slowing, began late, is noisy, or comes in a few
   separate steps. So a dict that leaks nothing but its own table is unclear, and not accused.
-- Unless they're one buffer, several paths are only ever one finding if together they climb like a
-  steady leak. Such a finding shows the busiest. One line or caller can have both an accusation and a
-  sum of filled paths.
+- Unless they're one buffer or share an own line, several paths are only ever one finding if together
+  they climb like a steady leak. One line or caller can have both an accusation and a sum of filled
+  paths.
+- A sum shows its busiest path, which is the one that kept the most after the warm-up, and then the one
+  that grew the most after it. In an own line's sum, a tie goes to the larger last size less first.
 - A path that only spiked is summed into its line's accusation, and isn't listed apart. It doesn't add
   to the pace.
-- A path that doesn't change after the warm-up is left out of any sum but a buffer's, and is listed
-  alone if it's large enough.
+- A path that doesn't change after the warm-up is left out of any sum but a buffer's, or that of an
+  own line's filled paths. Otherwise it's listed alone if it's large enough.
 - Beneath a caller, any filled path that isn't listed alone is summed, even a large one.
 - A buffer is taken before its line's filled paths are summed, and before any caller's paths are.
 - If a cache allocates on the very same path as a leak, its bytes are in that finding's chart, though
