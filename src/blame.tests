@@ -347,6 +347,8 @@ fn agrees_with_plain(seed: Int) -> List<Text> {
       else panic("the plain version has no {finding.trend.shape.name} at {place}")
     verdict = verdicts.remove(at)
     expect finding.sizes == verdict.sizes and spread.paths == verdict.paths.size
+    expect finding.paths.map(path => path_text(history.tree.path(history.ends[path]))).sorted()
+      == verdict.paths.map(path => path.words.join(" ")).sorted()
 
     shown = path_text(history.tree.path(spread.busiest))
     expect verdict.paths.first_where(path => path.words.join(" ") == shown) is some(busiest)

@@ -13,7 +13,7 @@ pub type History {
   // Whether any traceback reached the limit, and so may lack its outer callers.
   pub readonly may_be_cut: Bool = false,
   // The node of each account.
-  pub readonly ends: ProofOnly<List<NodeId>> = proof_only([]),
+  pub readonly ends: List<NodeId> = [],
   // The tracebacks that were added for each snapshot.
   pub readonly added: ProofOnly<List<List<Traced>>>,
 }
@@ -164,7 +164,7 @@ fn History.account_of(edit self, node: NodeId) -> Size {
 
   account = @ledger.open_account()
   @accounts[node] = account
-  @ends = proof_only(@ends + [node])
+  @ends.push(node)
   prove every other in 0..account { @path_of(other) == (old self).path_of(other) }
   account
 }

@@ -20,7 +20,7 @@ pub type Finding {
   pub readonly trend: Trend,
   pub readonly sizes: List<Size>,
   // The paths whose bytes these are.
-  pub readonly paths: ProofOnly<List<Int>>,
+  pub readonly paths: List<Int>,
 }
   claim @sizes.size >= 6
   claim if trend.is_innocent(@sizes) { @trend.shape.tier != :leak }
@@ -38,6 +38,8 @@ pub type Ledger {
   pub readonly totals: List<Size>,
   pub readonly accounts: List<List<Size>> = [],
   pub readonly findings: List<Finding> = [],
+  // The paths whose bytes each account holds now.
+  pub readonly holdings: List<List<Int>> = [],
   // The accounts of filled paths. Except in a buffer, they never mix with the others, and are never
   // accused.
   pub readonly filled: Set<Size> = Set(),
@@ -46,7 +48,7 @@ pub type Ledger {
   // The account that holds each path's bytes now, or none once they've been blamed.
   pub readonly holders: ProofOnly<List<Int?>> = proof_only([]),
 }
-  claim @recorded.size == @holders.size == @accounts.size
+  claim @recorded.size == @holders.size == @holdings.size == @accounts.size
   claim every sizes in @recorded { sizes.size == @totals.size }
   claim every sizes in @accounts { sizes.size == @totals.size }
   claim every finding in @findings { finding.sizes.size == @totals.size }
@@ -56,6 +58,7 @@ pub type Ledger {
 
   // An account or a finding is the sum of whole paths, and no path is in two of them.
   claim every account, sizes in @accounts { is_sum(sizes, @recorded, held_by(@holders, account)) }
+  claim every account, paths in @holdings { is_permutation(paths, held_by(@holders, account)) }
   claim every finding in @findings { is_sum(finding.sizes, @recorded, finding.paths) }
   claim every path, holder in @holders { times_blamed(@findings, path) == Int(holder is none) }
 
@@ -200,6 +203,7 @@ pub fn Ledger.open_account(edit self) -> Size {
 
   claim @is_untouched()
 
+  @holdings.push([@accounts.size])
   @accounts.push(List.filled(@totals.size, 0))
   @recorded = proof_only(@accounts)
   @holders = proof_only(@holders + [some(@holders.size)])
@@ -282,6 +286,8 @@ pub fn Ledger.transfer(edit self, from: Size, to: Size) {
     @accounts[to][at] += bytes
   }
 
+  paths = replace(edit @holdings[from], [])
+  @holdings[to].append(paths)
   @holders = proof_only(moved(@holders, from, to))
   prove every account, sizes in @accounts {
     is_sum(sizes, @recorded, held_by(@holders, account))
@@ -328,9 +334,9 @@ pub fn Ledger.blame(edit self, account: Size, place: Place, criteria: Criteria) 
     found = Trend { shape: :filled_in_turn, bytes: sizes[sizes.size - 1] - sizes[0] }
   }
 
-  spec paths = held_by(@holders, account)
+  paths = replace(edit @holdings[account], []).sorted()
   proof holdings_are_exact(@holders, account)
-  @findings.push(Finding { place, trend: found, sizes, paths: proof_only(paths) })
+  @findings.push(Finding { place, trend: found, sizes, paths })
   @holders = proof_only(moved(@holders, account, none))
   prove every other, left in @accounts { is_sum(left, @recorded, held_by(@holders, other)) } by {
     holdings_move(old @holders, account, none, other)
@@ -369,8 +375,31 @@ pub fn Ledger.blame_buffer(edit self, accounts: [Size], spread: Spread, min_grow
   if found.shape.tier == :one_time { return }
 
   proof pooled_is_sum(self, accounts, sizes)
-  for done, account in accounts {
-    invariant @accounts.size == (old @accounts).size
+  place: Place = :one_buffer(spread)
+  @add(Finding { place, trend: found, sizes, paths: accounts.map(account => Int(account)) })
+}
+
+// Empties the finding's paths into it. Each has to be in its own account still.
+fn Ledger.add(edit self, finding: Finding) {
+  proved require @is_unmerged(true), @is_unmerged(false)
+  proved require every path in finding.paths { @holders.get(path) == some(some(path)) }
+  proved require every path in 0..@holders.size { finding.paths.count_of(path) <= 1 }
+  proved require finding.sizes.size == @totals.size, is_sum(finding.sizes, @recorded, finding.paths)
+  proved require is_fair(finding, @filled)
+  proved require if accuses_paths(finding) {
+    every path in finding.paths { not @is_filled(path) }
+  }
+
+  claim @findings == old @findings + [finding]
+  claim @holders == released(old @holders, finding.paths)
+
+  paths = finding.paths
+  prove every path in paths { @accounts[path] == @recorded[path] } by {
+    is_own_or_empty(self, path)
+  }
+
+  for done, path in paths {
+    invariant @accounts.size == @holdings.size == (old @accounts).size
     invariant every other, left in @accounts {
       left.size == @totals.size
         and if paths[..done].has(other) {
@@ -380,20 +409,24 @@ pub fn Ledger.blame_buffer(edit self, accounts: [Size], spread: Spread, min_grow
         }
     }
 
+    invariant every other, left in @holdings {
+      if paths[..done].has(other) { left.is_empty() } else { left == (old @holdings)[other] }
+    }
+
     invariant every at in 0..@totals.size {
-      held(@accounts, at) + sum_at(old @accounts, paths[..done], at) == held(old @accounts, at)
+      held(@accounts, at) + sum_at(@recorded, paths[..done], at) == held(old @accounts, at)
     }
 
-    prove not paths[..done].has(account) by {
-      prove paths[..done] + [Int(account)] + paths[done + 1..] == paths
-      prove paths[..done].count_of(account) + 1 <= paths.count_of(account)
+    prove not paths[..done].has(path) by {
+      prove paths[..done] + [path] + paths[done + 1..] == paths
+      prove paths[..done].count_of(path) + 1 <= paths.count_of(path)
     }
 
-    @accounts[account] = List.filled(@totals.size, 0)
+    @accounts[path] = List.filled(@totals.size, 0)
+    @holdings[path] = []
   }
 
-  place: Place = :one_buffer(spread)
-  @findings.push(Finding { place, trend: found, sizes, paths: proof_only(paths) })
+  @findings.push(finding)
   @holders = proof_only(released(@holders, paths))
   prove every other, left in @accounts { is_sum(left, @recorded, held_by(@holders, other)) } by {
     holdings_are_released(old @holders, paths, other)
