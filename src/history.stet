@@ -2,6 +2,7 @@
 import ./call_tree { Call, CallTree, FrameId, NodeId }
 import ./ledger { Ledger }
 import ./loader { Figures, Frame, Traceback }
+import ./own { Prefixes }
 import ./snapshot { Snapshot }
 
 pub type History {
@@ -59,6 +60,12 @@ pub spec fn History.path_of(self, account: Int) -> [Frame] {
 // True if the account's path passes through the node, or ends there.
 pub spec fn History.is_beneath(self, account: Int, node: Int) -> Bool {
   @ends.get(account) is some(end) and @tree.is_beneath(Int(end), node)
+}
+
+// Returns the innermost frame that's the user's on the account's path, if there is one.
+pub fn History.own_line(self, account: Int, prefixes: Prefixes) -> Frame? {
+  path = @tree.path(@ends[account])
+  path[try prefixes.find_own_line(path)]
 }
 
 // No call path has two accounts.

@@ -10,6 +10,7 @@ import ./folder
 import ./history { History, Traced, traced_in }
 import ./loader { Loader }
 import ./outline
+import ./own { Prefix, Prefixes }
 import ./report
 import ./snapshot { Snapshot }
 import ./trend
@@ -18,14 +19,20 @@ import ./trend
 // Use only your own snapshots: loading one unpickles it, which can run code.
 data Options {
   folder: cli.File,
-  suffix: Text = "",                   // load only the files whose names end in this
-  by_time: Bool,                       // order the snapshots by modification time, and not by name
-  top: outline.Top = 5,                // how many findings of each kind to show
+  suffix: Text = "",  // load only the files whose names end in this
+  by_time: Bool,  // order the snapshots by modification time, and not by name
+  top: outline.Top = 5,  // how many findings of each kind to show
   min_growth: trend.MinGrowth = 1024,  // ignore growth of fewer bytes than this
-}
+  mine: List<Prefix>,  // blame your own lines, in the files whose names begin with this
+  not_mine: List<Prefix>,  // but not in those that begin with this: the longest prefix decides
+} where not_mine.is_empty() or not mine.is_empty(), "--not-mine needs a --mine"
 
 Options is cli.Cli {
-  folder as "FOLDER", suffix as "--suffix TEXT", min_growth as "--min-growth BYTES"
+  folder as "FOLDER",
+  suffix as "--suffix TEXT",
+  min_growth as "--min-growth BYTES",
+  mine as "--mine PREFIX",
+  not_mine as "--not-mine PREFIX"
 }
 
 type Failure { message: Text }
@@ -76,6 +83,12 @@ spec fn is_loaded(call: CallOf<Loader.load>, name: Str, added: [Traced]) -> Bool
     and added == traced_in(figures)
 }
 
+fn Options.prefixes(self) -> Prefixes {
+  claim result.mine == @mine and result.not_mine == @not_mine
+
+  Prefixes { mine: @mine, not_mine: @not_mine }
+}
+
 fn run(options: Options) {
   // What's printed is the report on the folder's snapshots, loaded in the order that was asked for,
   // and ranked with the options that were given.
@@ -87,7 +100,8 @@ fn run(options: Options) {
           names == listing.names and any blame.rank(of, min_growth) returned ranked {
             identical(of, history)
               and min_growth == options.min_growth
-              and text == report.write(listing, history, ranked, options.top).bytes
+              and text
+                == report.write(listing, history, ranked, options.top, options.prefixes()).bytes
           }
         }
     }
@@ -111,7 +125,7 @@ fn run(options: Options) {
 
   history = load_history(grants.readable(options.folder.path()), listing.names)
   ranked = blame.rank(history, options.min_growth)
-  io.write_stdout(report.write(listing, history, ranked, options.top)) catch e {
+  io.write_stdout(report.write(listing, history, ranked, options.top, options.prefixes())) catch e {
     fail Failure { message: "the report is incomplete: {e}" }
   }
 }

@@ -936,3 +936,17 @@ test "a buffer that rose once has its paths listed alone" {
 
     """
 }
+
+test "--not-mine without --mine is refused" {
+  save_series(6)
+  expect leakrank("snaps --not-mine lib/") == 2 and Stdout.out == ""
+  expect complaint().contains("--not-mine needs a --mine")
+}
+
+test "an empty prefix is refused" {
+  save_series(6)
+  option = each("--mine", "--not-mine")
+  Env.arguments = ["snaps", "--mine", "app/", option, ""]
+  expect main() == 2 and Stdout.out == ""
+  expect complaint().contains(option) and complaint().contains("can't be empty")
+}

@@ -9,6 +9,7 @@ import ./history { History }
 import ./ledger { Finding, Place }
 import ./loader { Frame }
 import ./outline { Block, Top }
+import ./own { Prefixes }
 import ./trend { Tier }
 
 table title(tier: Tier) -> Str {
@@ -17,17 +18,23 @@ table title(tier: Tier) -> Str {
   :one_time => "One-time rises and spikes, not accused"
 }
 
-pub fn write(listing: Listing, history: History, ranked: [Finding], top: Top) -> Text {
+pub fn write(
+  listing: Listing,
+  history: History,
+  ranked: [Finding],
+  top: Top,
+  prefixes: Prefixes,
+) -> Text {
   proved require is_ranked(ranked), leaves_just_the_unlisted(ranked, history)
 
   // It has each block of the outline, in turn, and nothing else.
   claim result == as_text(
     outline.of(listing.names.size, ranked, top)
-      .flat_map(block => lines_of(block, listing, history, ranked))
+      .flat_map(block => lines_of(block, listing, history, ranked, prefixes))
   )
 
   blocks = outline.of(listing.names.size, ranked, top)
-  as_text(blocks.flat_map(block => lines_of(block, listing, history, ranked)))
+  as_text(blocks.flat_map(block => lines_of(block, listing, history, ranked, prefixes)))
 }
 
 // File names come from outside, and mustn't control the terminal.
@@ -35,7 +42,13 @@ fn as_text(lines: [Text]) -> Text {
   lines.map(line => "{printf.replace_control_chars(line)}\n").join("")
 }
 
-fn lines_of(block: Block, listing: Listing, history: History, ranked: [Finding]) -> List<Text> {
+fn lines_of(
+  block: Block,
+  listing: Listing,
+  history: History,
+  ranked: [Finding],
+  prefixes: Prefixes,
+) -> List<Text> {
   proved require leaves_just_the_unlisted(ranked, history)
 
   claim if block == :too_few { result[0].starts_with("Too few snapshots to show a trend") }
@@ -59,7 +72,7 @@ fn lines_of(block: Block, listing: Listing, history: History, ranked: [Finding])
 
   // A finding begins with its rank and its own place.
   claim if block is :finding(at) {
-    result[1].starts_with("{at + 1}. {subject(ranked[at], history)} ")
+    result[1].starts_with("{at + 1}. {subject(ranked[at], history, prefixes)} ")
   }
 
   match block {
@@ -70,8 +83,8 @@ fn lines_of(block: Block, listing: Listing, history: History, ranked: [Finding])
     :finding(at) => {
       finding = ranked[at]
       headline = account.headline(finding.trend, finding.sizes.size)
-      heading: List<Text> = ["", "{at + 1}. {subject(finding, history)} {headline}"]
-      heading + details(finding, history, listing.names).map(line => "   {line}")
+      heading: List<Text> = ["", "{at + 1}. {subject(finding, history, prefixes)} {headline}"]
+      heading + details(finding, history, listing.names, prefixes).map(line => "   {line}")
     }
     :more(_, hidden) => ["", "And {hidden} more, which a larger --top shows."]
   }
@@ -207,7 +220,17 @@ fn frame_text(frame: Frame) -> Text { "{frame.file}:{frame.line}" }
 
 fn last_frame(path: [Frame]) -> Text { frame_text(path[path.size - 1]) }
 
-fn subject(finding: Finding, history: History) -> Text {
+fn subject(finding: Finding, history: History, prefixes: Prefixes) -> Text {
+  line = shared_own_line(finding, history, prefixes) else return place_text(finding, history)
+  frame_text(line)
+}
+
+fn shared_own_line(finding: Finding, history: History, prefixes: Prefixes) -> Frame? {
+  line = try history.own_line(finding.paths[0], prefixes)
+  if finding.paths.all(path => history.own_line(path, prefixes) == line) { line } else { none }
+}
+
+fn place_text(finding: Finding, history: History) -> Text {
   // The line that it prints is on every one of the finding's paths.
   claim if blame.is_place_of(finding.place, finding.paths, history) {
     every path in finding.paths {
@@ -235,7 +258,7 @@ spec fn names_a_place_on(text: Str, place: Place, path: [Frame]) -> Bool {
   }
 }
 
-fn details(finding: Finding, history: History, names: [Text]) -> List<Text> {
+fn details(finding: Finding, history: History, names: [Text], prefixes: Prefixes) -> List<Text> {
   sizes = finding.sizes
   var lines: List<Text> = [chart_line(sizes)]
 
@@ -254,5 +277,18 @@ fn details(finding: Finding, history: History, names: [Text]) -> List<Text> {
   lines
     + account.describe(finding.trend, sizes, names)
     + [heading]
-    + history.tree.path(node).map(frame => "  {frame_text(frame)}")
+    + path_lines(history.tree.path(node), prefixes).map(line => "  {line}")
+}
+
+// Two or more frames between the path's own line and its last frame become one line.
+fn path_lines(path: [Frame], prefixes: Prefixes) -> List<Text> {
+  if prefixes.find_own_line(path) is some(at) {
+    between = path.size - at - 2
+    if between >= 2 {
+      return path[..at + 1].map(frame_text)
+        + ["... {between} frames of other code", last_frame(path)]
+    }
+  }
+
+  path.map(frame_text)
 }

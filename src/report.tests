@@ -10,9 +10,13 @@ fn listing_of(count: Size, left_out: List<Text> = []) -> Listing {
   }
 }
 
-fn report(count: Size, paths_at: fn(Int) -> List<(Text, Int)>) -> Text {
+fn report(
+  count: Size,
+  paths_at: fn(Int) -> List<(Text, Int)>,
+  prefixes: Prefixes = Prefixes {},
+) -> Text {
   history = history_of(count, paths_at)
-  write(listing_of(count), history, blame.rank(history, 1000), 2)
+  write(listing_of(count), history, blame.rank(history, 1000), 2, prefixes)
 }
 
 test "with no growth, the report says that it found no leak" {
@@ -50,7 +54,7 @@ test "a chart's caption gives a peak that its ends don't show" {
 test "every file that's left out is named or counted, however few the snapshots" {
   count = each(0, 9)
   listing = listing_of(count, left_out: ["a", "b", "c", "d", "e"])
-  expect write(listing, history_of(count, _ => []), [], 2)
+  expect write(listing, history_of(count, _ => []), [], 2, Prefixes {})
     .contains("\nLeft out: a, b, c and 2 more.\n")
 }
 
@@ -102,4 +106,33 @@ test "the same total on different paths, or an earlier repeat, isn't taken for a
   expect not report(9, at => [("a x", at), ("b x", 8 - at)]).contains("copy")
   expect not report(9, at => [(if at == 8 { "a" } else { "b" }, 500)]).contains("copy")
   expect not report(9, at => [("a", at / 2 * 500)]).contains("copy")
+}
+
+const app_is_mine = Prefixes { mine: ["app"] }
+
+test "a sum is headed by an own line only if all of its paths have it" {
+  (other, heading) = each(
+    ("main app:1 b", "app:1"),
+    ("main app:2 b", "Code beneath main:1"),
+    ("main b", "Code beneath main:1"),
+    ("main app:1 app:2 b", "Code beneath app:1"),
+    ("main app:2 a", "a:1"),
+  )
+
+  expect report(9, at => [("main app:1 a", at * 110), (other, at * 90)], app_is_mine)
+    .contains("\n1. {heading} leaks about 200 B per snapshot\n")
+}
+
+test "two or more frames between the own line and the last frame become one line" {
+  (path, shown) = each(
+    ("a b c app", "a:1, b:1, c:1, app:1"),
+    ("app z", "app:1, z:1"),
+    ("app a z", "app:1, a:1, z:1"),
+    ("app a b z", "app:1, ... 2 frames of other code, z:1"),
+    ("app a b app a b c z", "app:1, a:1, b:1, app:1, ... 3 frames of other code, z:1"),
+    ("a b c z", "a:1, b:1, c:1, z:1"),
+  )
+
+  frames = path.words().map(file => Frame { file, line: 1 })
+  expect path_lines(frames, app_is_mine).join(", ") == shown
 }

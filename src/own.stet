@@ -1,0 +1,45 @@
+// Tells the user's own code from other code, by how the names of its files begin.
+import ./loader { Frame }
+
+pub type Prefix = Text where not it.is_empty(), "can't be empty"
+
+pub data Prefixes { mine: List<Prefix> = [], not_mine: List<Prefix> = [] }
+
+// The longest prefix that the name begins with is one of `mine`, and isn't in `not_mine` too.
+pub spec fn Prefixes.is_hers(self, file: Str) -> Bool {
+  opaque
+
+  any prefix in @mine {
+    file.starts_with(prefix)
+      and every other in @not_mine { not file.starts_with(other) or other.size < prefix.size }
+  }
+}
+
+fn Prefixes.owns(self, file: Str) -> Bool {
+  claim result == @is_hers(file)
+
+  longest_match(@mine, file) > longest_match(@not_mine, file)
+}
+
+// Returns the size of the longest prefix that the name begins with, or 0 if there's none.
+fn longest_match(prefixes: [Prefix], file: Str) -> Int {
+  claim every prefix in prefixes { not file.starts_with(prefix) or prefix.size <= result }
+  claim result == 0 or any prefix in prefixes { file.starts_with(prefix) and prefix.size == result }
+
+  var longest = 0
+  for prefix in prefixes {
+    if file.starts_with(prefix) { longest = max(longest, prefix.size) }
+  }
+
+  longest
+}
+
+// Returns the position of the path's own line, which is its innermost frame that's hers.
+pub fn Prefixes.find_own_line(self, path: [Frame]) -> Int? {
+  claim if result is some(at) { 0 <= at < path.size and @is_hers(path[at].file) }
+  claim every at, frame in path {
+    if @is_hers(frame.file) { result is some(innermost) and at <= innermost }
+  }
+
+  path.find_last_where(frame => @owns(frame.file))
+}
