@@ -950,3 +950,68 @@ test "an empty prefix is refused" {
   expect main() == 2 and Stdout.out == ""
   expect complaint().contains(option) and complaint().contains("can't be empty")
 }
+
+test "a prefix that matches no file is named once, and so is the change outside her code" {
+  text = report_on(
+    at => [
+      ("lib/thread.py:1 lib/pool.py:2 lib/pool.py:3 lib/db.py:4", (at + 1) * 2000),
+      ("app/main.py:1 lib/db.py:4", (at + 1) * 700),
+    ],
+    "--mine ap/ --mine app/ --mine main.py --mine ap/",
+  )
+
+  expect text == """
+    12 snapshots, from 1.snap to 12.snap, by name.
+    In each, the sizes by traceback add up to the totals by file.
+    No file in the snapshots begins with ap/.
+    No file in the snapshots begins with main.py.
+    Call paths with no line of yours changed by +21.5 KiB.
+
+    All traced memory  ▁▁▂▃▃▄▅▆▆▇██  2.6 KiB to 31.6 KiB
+      on leaking paths   +29.0 KiB
+      on unclear paths   +0 B
+      on one-time paths  +0 B
+      everywhere else    +0 B
+
+    == Steady leaks ==
+
+    1. lib/db.py:4 leaks about 2.0 KiB per snapshot
+       ▁▁▂▃▃▄▅▆▆▇██  2.0 KiB to 23.4 KiB
+       It rose in 11 of 11 intervals, and never fell.
+       What it never gave back kept climbing after the warm-up, and hasn't leveled off.
+       Call path, outermost first:
+         lib/thread.py:1
+         lib/pool.py:2
+         lib/pool.py:3
+         lib/db.py:4
+
+    2. app/main.py:1 leaks about 700 B per snapshot
+       ▁▁▂▃▃▄▅▆▆▇██  700 B to 8.2 KiB
+       It rose in 11 of 11 intervals, and never fell.
+       What it never gave back kept climbing after the warm-up, and hasn't leveled off.
+       Call path, outermost first:
+         app/main.py:1
+         lib/db.py:4
+
+    """
+}
+
+test "the notes on prefixes follow all the others, and take enough snapshots" {
+  count = each(5, 6)
+  for at in 0..count {
+    save("{at}.snap", Figures { ..figures(100 - min(at, 1), 0), depth_limit: 2 })
+  }
+
+  expect leakrank("snaps --mine src/ --not-mine lib/") == 0
+  lines = (Stdout.out.utf8() else panic("the report is text")).lines()
+  if count == 5 {
+    expect lines.size == 1 and lines[0].starts_with("Too few snapshots")
+  } else {
+    expect lines[4..8] == [
+      "Call paths were cut to 2 frames. Give tracemalloc.start a larger number for more.",
+      "No file in the snapshots begins with src/.",
+      "Call paths with no line of yours changed by -1 B.",
+      "",
+    ]
+  }
+}

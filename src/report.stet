@@ -77,7 +77,7 @@ fn lines_of(
 
   match block {
     :too_few => [too_few(listing.names.size)] + left_out(listing)
-    :overview => overview(listing, history, ranked)
+    :overview => overview(listing, history, ranked, prefixes)
     :no_leak => ["", "No steady leak was found."]
     :title(tier) => ["", "== {title(tier)} =="]
     :finding(at) => {
@@ -141,7 +141,37 @@ fn copy_warning(last: Str) -> Text {
   "The last two snapshots have the same sizes. {advice}"
 }
 
-fn overview(listing: Listing, history: History, ranked: [Finding]) -> List<Text> {
+// These point out a prefix that's mistyped, and code that the prefixes miss.
+fn prefix_notes(history: History, prefixes: Prefixes) -> List<Text> {
+  if prefixes.mine.is_empty() { return [] }
+
+  var notes = Set.of(prefixes.mine)
+    .keys()
+    .filter(prefix => not history.tree.frames.any(frame => frame.file.starts_with(prefix)))
+    .map(prefix => "No file in the snapshots begins with {prefix}.")
+  unowned = change_without_own_line(history, prefixes)
+  if unowned != 0 {
+    notes.push("Call paths with no line of yours changed by {change_text(unowned)}.")
+  }
+
+  notes
+}
+
+fn change_without_own_line(history: History, prefixes: Prefixes) -> Int {
+  var total = 0
+  for path, sizes in history.ledger.accounts {
+    if history.own_line(path, prefixes) is none { total += change(sizes) }
+  }
+
+  total
+}
+
+fn overview(
+  listing: Listing,
+  history: History,
+  ranked: [Finding],
+  prefixes: Prefixes,
+) -> List<Text> {
   proved require leaves_just_the_unlisted(ranked, history)
 
   names = listing.names
@@ -170,7 +200,7 @@ fn overview(listing: Listing, history: History, ranked: [Finding]) -> List<Text>
     lines.push("Call paths were cut to {frames}. Give tracemalloc.start a larger number for more.")
   }
 
-  lines + [
+  lines + prefix_notes(history, prefixes) + [
     "",
     "All traced memory  {chart_line(totals)}",
     "  on leaking paths   {change_text(tier_change(ranked, :leak))}",

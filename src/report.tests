@@ -136,3 +136,7 @@ test "two or more frames between the own line and the last frame become one line
   frames = path.words().map(file => Frame { file, line: 1 })
   expect path_lines(frames, app_is_mine).join(", ") == shown
 }
+
+test "changes outside her code that add up to 0 get no note" {
+  expect not report(9, at => [("a", at), ("b", 8 - at), ("app", at)], app_is_mine).contains("yours")
+}
