@@ -6,13 +6,18 @@ import ./ledger {
   Criteria, Finding, Ledger, Place, Spread, accuses, adds_findings, held_by, is_leaking,
 }
 import ./loader { Frame }
-import ./trend { MinGrowth }
+import ./own { Prefixes }
+import ./trend { MinGrowth, Shape }
 
-part blame/terms, blame/lines, blame/buffers, blame/callers, blame/pools
+part blame/terms, blame/lines, blame/buffers, blame/own_lines, blame/callers, blame/pools
 part proofs/pools, proofs/sums, proofs/buffers, proofs/callers
 
 // Returns the leaks, then the unclear findings and then the one-time ones, each largest first.
-pub fn rank(history: History, min_growth: MinGrowth) -> List<Finding> {
+pub fn rank(
+  history: History,
+  min_growth: MinGrowth,
+  prefixes: Prefixes = Prefixes {},
+) -> List<Finding> {
   claim if history.ledger.totals.size < 6 { result.is_empty() }
 
   // A finding is the sum of its paths, and no path is in two findings, or twice in one.
@@ -117,15 +122,19 @@ pub fn rank(history: History, min_growth: MinGrowth) -> List<Finding> {
   leaks = Criteria { min_growth, leaks_only: true }
   anything = Criteria { min_growth, leaks_only: false }
 
-  // Each pass sees only the bytes that the earlier ones left. Lines are tried before single paths
-  // are listed, so that a line's paths can make one finding. A buffer gives way to its line's
-  // accusations, but not to a sum of filled paths. Callers come last, and so only gather what
-  // wasn't worth listing alone.
-  var books = copy history.ledger
-  books.mark_filled(min_growth)
-  blame_paths(edit books, history, leaks)
-  blame_lines(edit books, history, leaks, filled: false)
-  blame_buffers(edit books, history, min_growth)
+  // Each pass sees only the bytes that the earlier ones left. Own lines come before all but
+  // buffers. Lines are tried before single paths are listed, so that a line's paths can make one
+  // finding. Callers come last, and so only gather what wasn't worth listing alone.
+  own_lines = accounts_by_own_line(history, prefixes)
+  var books = blame_allocators(history, min_growth)
+  if not prefixes.mine.is_empty() {
+    books = keep_buffers(books, history, min_growth)
+    blame_own_lines(edit books, history, own_lines, :changing, min_growth)
+    blame_own_lines(edit books, history, own_lines, :leaking, min_growth)
+    blame_paths(edit books, history, leaks)
+    blame_lines(edit books, history, leaks, filled: false)
+  }
+
   blame_lines(edit books, history, leaks, filled: true)
   blame_paths(edit books, history, anything)
   spec with_paths = books
@@ -196,6 +205,18 @@ pub fn rank(history: History, min_growth: MinGrowth) -> List<Finding> {
   }
 
   ranked
+}
+
+// Returns the books after the passes that accuse an allocating line. A buffer gives way to its
+// line's other accusations.
+fn blame_allocators(history: History, min_growth: MinGrowth) -> Ledger {
+  leaks = Criteria { min_growth, leaks_only: true }
+  var books = copy history.ledger
+  books.mark_filled(min_growth)
+  blame_paths(edit books, history, leaks)
+  blame_lines(edit books, history, leaks, filled: false)
+  blame_buffers(edit books, history, min_growth)
+  books
 }
 
 fn in_order(findings: [Finding]) -> List<Finding> {

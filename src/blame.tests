@@ -3,14 +3,19 @@ import ./plain { CallPath }
 import ./planted { history_of, path_text }
 
 // Returns a line for each finding among 12 snapshots, in the order of their rank.
-fn findings(paths_at: fn(Int) -> List<(Text, Int)>) -> List<Text> {
+fn findings(
+  paths_at: fn(Int) -> List<(Text, Int)>,
+  prefixes: Prefixes = Prefixes {},
+) -> List<Text> {
   history = history_of(12, paths_at)
-  rank(history, 1000).map(finding => {
+  rank(history, 1000, prefixes).map(finding => {
     place = match finding.place {
       :one_path(node) => path_text(history.tree.path(node))
       :shared_line(spread) => "{spread.paths} like {path_text(history.tree.path(spread.busiest))}"
       :one_buffer(spread) =>
         "{spread.paths} in turn like {path_text(history.tree.path(spread.busiest))}"
+      :own_line(spread) =>
+        "{spread.paths} of hers like {path_text(history.tree.path(spread.busiest))}"
       :beneath(node, spread) => "{spread.paths} beneath [{path_text(history.tree.path(node))}]"
     }
 
@@ -120,6 +125,7 @@ test "a finding never holds more than its place does" (paths: List<Growth>, min_
         :one_path(node) => words == path_text(history.tree.path(node))
         :shared_line(spread) | :one_buffer(spread) =>
           path_text(history.tree.path(spread.busiest)).ends_with(path.line.name)
+        :own_line(_) => panic("no line is hers")
         :beneath(node, _) => words.starts_with(path_text(history.tree.path(node)))
       }
     })
@@ -312,7 +318,7 @@ fn drawn_buffer(edit rng: random.Rng, snapshots: Size) -> List<CallPath> {
 }
 
 // Ranks a drawn service, compares that with the plain version, and returns the kinds of finding.
-fn agrees_with_plain(seed: Int) -> List<Text> {
+fn agrees_with_plain(seed: Int, prefixes: Prefixes = Prefixes {}) -> List<Text> {
   var rng = random.new(seed), paths = List<CallPath>()
   snapshots: Size = 6 + rng.below(10)
   for _ in 0..rng.below(40) {
@@ -330,8 +336,9 @@ fn agrees_with_plain(seed: Int) -> List<Text> {
 
   history =
     history_of(snapshots, at => paths.map(path => (path.words.join(" "), Int(path.sizes[at]))))
-  ranked = rank(history, 1000)
-  var verdicts = plain.verdicts(paths, 1000), kinds = List<Text>()
+  ranked = rank(history, 1000, prefixes)
+  var verdicts = plain.verdicts(paths, 1000, prefixes.mine.map(word => "{word}"))
+  var kinds = List<Text>()
   for finding in ranked {
     (place, spread) = match finding.place {
       :one_path(node) =>
@@ -340,6 +347,10 @@ fn agrees_with_plain(seed: Int) -> List<Text> {
         ("line {path_text(history.tree.path(spread.busiest).last_items(1))}", spread)
       :one_buffer(spread) =>
         ("buffer {path_text(history.tree.path(spread.busiest).last_items(1))}", spread)
+      :own_line(spread) => {
+        line = history.own_line(finding.paths[0], prefixes) else panic("it has an own line")
+        ("own {line.file}", spread)
+      }
       :beneath(node, spread) => ("beneath {path_text(history.tree.path(node))}", spread)
     }
 
@@ -371,4 +382,55 @@ test "the drawn services have every kind of finding, at every kind of place" {
     "beneath leak", "beneath unclear", "buffer leak", "buffer unclear", "line leak", "line unclear",
     "path leak", "path one_time", "path unclear",
   ]
+}
+
+// Each of these prefixes matches just one word of a drawn service.
+const drawn_prefixes = [
+  Prefixes { mine: ["caller0"] },
+  Prefixes { mine: ["caller0", "caller1"] },
+  Prefixes { mine: ["caller1", "handler0", "handler1", "line2", "line3"] },
+  Prefixes { mine: ["line4"] },
+]
+
+test "with --mine, the findings are the plain version's too" (seed: u32) {
+  for prefixes in drawn_prefixes { _ = agrees_with_plain(seed, prefixes) }
+}
+
+test "with --mine, the drawn services have every kind of finding too" {
+  set_time_limit(120s)
+  var kinds = Set<Text>()
+  for seed in 0..400 {
+    kinds.extend(agrees_with_plain(seed, drawn_prefixes[seed % 4]))
+  }
+
+  expect kinds.keys().sorted() == [
+    "beneath leak", "beneath unclear", "buffer leak", "buffer unclear", "line leak", "line unclear",
+    "own leak", "path leak", "path one_time", "path unclear",
+  ]
+}
+
+const app_is_mine = Prefixes { mine: ["app"] }
+
+test "a buffer is accused whichever of her lines add to it" (callers: [u8; 12]) {
+  handlers = each(1, 2, 8, 256)
+  expect findings(at => {
+    line = Int(callers[at]) % handlers
+    [("app:{line} audit", (at + 1) * 2000), ("app:{line} noise", at % 3 * 900_000)]
+  }, app_is_mine).any(line => line.starts_with("steady") and line.ends_with(" audit"))
+}
+
+test "an accusation at a line whose large paths take turns is kept out of its own line's" {
+  expect findings(
+    at => [
+      (if at < 2 { "early audit" } else { "app audit" }, (at + 1) * 2000),
+      ("app a", at * 70),
+      ("app b", at * 80),
+    ],
+    app_is_mine,
+  ) == ["steady 16000: app audit", "steady 1200: 2 of hers like app b", "spike 2000: early audit"]
+}
+
+test "with --mine and too few snapshots, there are no findings" {
+  history = history_of(each(0..6), at => [("app a", at * 9000), ("app b", min(at, 1) * 9000)])
+  expect rank(history, 1000, app_is_mine).is_empty()
 }

@@ -10,6 +10,7 @@ pub type Place =
   | one_path(NodeId)
   | shared_line(Spread)      // Several paths end in the same line.
   | one_buffer(Spread)       // A line's large paths take turns to hold the bytes.
+  | own_line(Spread)         // Several paths have the same innermost line of the user's.
   | beneath(NodeId, Spread)  // Several paths have this caller in common.
 
 // How many paths a finding covers, and which of them did most to make it grow.
@@ -379,8 +380,15 @@ pub fn Ledger.blame_buffer(edit self, accounts: [Size], spread: Spread, min_grow
   @add(Finding { place, trend: found, sizes, paths: accounts.map(account => Int(account)) })
 }
 
+// Returns the finding that the accounts would make if they were one path.
+pub fn Ledger.judge_sum(self, accounts: [Size], place: Place, min_growth: MinGrowth) -> Finding? {
+  sizes = @pooled(accounts)
+  found = try trend.judge(sizes, min_growth)
+  Finding { place, trend: found, sizes, paths: accounts.map(account => Int(account)) }
+}
+
 // Empties the finding's paths into it. Each has to be in its own account still.
-fn Ledger.add(edit self, finding: Finding) {
+pub fn Ledger.add(edit self, finding: Finding) {
   proved require @is_unmerged(true), @is_unmerged(false)
   proved require every path in finding.paths { @holders.get(path) == some(some(path)) }
   proved require every path in 0..@holders.size { finding.paths.count_of(path) <= 1 }

@@ -97,9 +97,10 @@ fn run(options: Options) {
       suffix == options.suffix
         and (order == :by_time) == options.by_time
         and any load_history(_, names) returned history {
-          names == listing.names and any blame.rank(of, min_growth) returned ranked {
+          names == listing.names and any blame.rank(of, min_growth, prefixes) returned ranked {
             identical(of, history)
               and min_growth == options.min_growth
+              and prefixes == options.prefixes()
               and text
                 == report.write(listing, history, ranked, options.top, options.prefixes()).bytes
           }
@@ -124,7 +125,7 @@ fn run(options: Options) {
   }
 
   history = load_history(grants.readable(options.folder.path()), listing.names)
-  ranked = blame.rank(history, options.min_growth)
+  ranked = blame.rank(history, options.min_growth, options.prefixes())
   io.write_stdout(report.write(listing, history, ranked, options.top, options.prefixes())) catch e {
     fail Failure { message: "the report is incomplete: {e}" }
   }

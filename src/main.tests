@@ -1015,3 +1015,216 @@ test "the notes on prefixes follow all the others, and take enough snapshots" {
     ]
   }
 }
+
+test "a line that leaks through a library is one finding, with its whole pace" {
+  copying = "lib/copy.py:146 lib/copy.py:231"
+  serving = "app/main.py:6 lib/web.py:7 lib/web.py:8"
+  text = report_on(
+    at => [
+      ("app/main.py:5 app/jobs.py:34 {copying} {copying}", (at + 1) * 3000),
+      ("app/main.py:5 app/jobs.py:34 {copying}", (at + 1) * 2000),
+      ("{serving} app/jobs.py:34 lib/copy.py:146 lib/copy.py:228", (at + 1) * 1000),
+      ("app/main.py:5 app/jobs.py:34", (at + 1) * 100),
+      ("{serving} app/jobs.py:40", (at + 1) * 4000),
+      ("app/main.py:5 app/jobs.py:36 lib/xml.py:10 lib/xml.py:20", (at + 1) * 500),
+    ],
+    "--mine app/",
+  )
+
+  expect text == """
+    12 snapshots, from 1.snap to 12.snap, by name.
+    In each, the sizes by traceback add up to the totals by file.
+
+    All traced memory  ▁▁▂▃▃▄▅▆▆▇██  10.4 KiB to 124.2 KiB
+      on leaking paths   +113.9 KiB
+      on unclear paths   +0 B
+      on one-time paths  +0 B
+      everywhere else    +0 B
+
+    == Steady leaks ==
+
+    1. app/jobs.py:34 leaks about 6.0 KiB per snapshot
+       ▁▁▂▃▃▄▅▆▆▇██  6.0 KiB to 71.5 KiB
+       It rose in 11 of 11 intervals, and never fell.
+       What it never gave back kept climbing after the warm-up, and hasn't leveled off.
+       It's the sum of 4 call paths. The busiest, outermost first:
+         app/main.py:5
+         app/jobs.py:34
+         ... 3 frames of other code
+         lib/copy.py:231
+
+    2. app/jobs.py:40 leaks about 3.9 KiB per snapshot
+       ▁▁▂▃▃▄▅▆▆▇██  3.9 KiB to 46.9 KiB
+       It rose in 11 of 11 intervals, and never fell.
+       What it never gave back kept climbing after the warm-up, and hasn't leveled off.
+       Call path, outermost first:
+         app/main.py:6
+         lib/web.py:7
+         lib/web.py:8
+         app/jobs.py:40
+
+    3. app/jobs.py:36 leaks about 500 B per snapshot
+       ▁▁▂▃▃▄▅▆▆▇██  500 B to 5.9 KiB
+       It rose in 11 of 11 intervals, and never fell.
+       What it never gave back kept climbing after the warm-up, and hasn't leveled off.
+       Call path, outermost first:
+         app/main.py:5
+         app/jobs.py:36
+         lib/xml.py:10
+         lib/xml.py:20
+
+    """
+}
+
+test "the longest prefix says whose a line is" {
+  nested = "--mine app/venv/ours/ --mine app/ --not-mine app/venv/"
+  text = report_on(
+    at => [
+      ("app/main.py:1 app/b.py:3 app/venv/ours/db.py:4 app/venv/json.py:30", (at + 1) * 700),
+      ("app/main.py:2 tools/t.py:5", (at + 1) * 300),
+      ("app/main.py:1 app/a.py:2 app/venv/json.py:9", (at + 1) * 110),
+      ("app/main.py:1 app/a.py:2 app/venv/json.py:12", (at + 1) * 90),
+      ("app/main.py:1 app/b.py:3 app/venv/json.py:9", (at + 1) * 80),
+      ("app/main.py:1 app/b.py:3 app/venv/json.py:12", (at + 1) * 70),
+    ],
+    "{nested} --not-mine tools/ --mine tools/",
+  )
+
+  expect text == """
+    12 snapshots, from 1.snap to 12.snap, by name.
+    In each, the sizes by traceback add up to the totals by file.
+
+    All traced memory  ▁▁▂▃▃▄▅▆▆▇██  1.3 KiB to 15.8 KiB
+      on leaking paths   +14.5 KiB
+      on unclear paths   +0 B
+      on one-time paths  +0 B
+      everywhere else    +0 B
+
+    == Steady leaks ==
+
+    1. app/venv/ours/db.py:4 leaks about 700 B per snapshot
+       ▁▁▂▃▃▄▅▆▆▇██  700 B to 8.2 KiB
+       It rose in 11 of 11 intervals, and never fell.
+       What it never gave back kept climbing after the warm-up, and hasn't leveled off.
+       Call path, outermost first:
+         app/main.py:1
+         app/b.py:3
+         app/venv/ours/db.py:4
+         app/venv/json.py:30
+
+    2. app/main.py:2 leaks about 300 B per snapshot
+       ▁▁▂▃▃▄▅▆▆▇██  300 B to 3.5 KiB
+       It rose in 11 of 11 intervals, and never fell.
+       What it never gave back kept climbing after the warm-up, and hasn't leveled off.
+       Call path, outermost first:
+         app/main.py:2
+         tools/t.py:5
+
+    3. app/a.py:2 leaks about 200 B per snapshot
+       ▁▁▂▃▃▄▅▆▆▇██  200 B to 2.3 KiB
+       It rose in 11 of 11 intervals, and never fell.
+       What it never gave back kept climbing after the warm-up, and hasn't leveled off.
+       It's the sum of 2 call paths. The busiest, outermost first:
+         app/main.py:1
+         app/a.py:2
+         app/venv/json.py:9
+
+    4. app/b.py:3 leaks about 150 B per snapshot
+       ▁▁▂▃▃▄▅▆▆▇██  150 B to 1.8 KiB
+       It rose in 11 of 11 intervals, and never fell.
+       What it never gave back kept climbing after the warm-up, and hasn't leveled off.
+       It's the sum of 2 call paths. The busiest, outermost first:
+         app/main.py:1
+         app/b.py:3
+         app/venv/json.py:9
+
+    """
+}
+
+test "a noisy path doesn't split the leaks at its own line" {
+  noise = [500, 900, 100, 800, 200, 900, 300, 700, 100, 900, 400, 50]
+  text = report_on(
+    at => [
+      ("app/main.py:1 app/api.py:7 lib/db.py:50", noise[at] * 1000),
+      ("app/main.py:1 app/api.py:7 lib/db.py:10", (at + 1) * 2000),
+      ("app/main.py:1 app/api.py:7 lib/db.py:11", (at + 1) * 1000),
+    ],
+    "--mine app/",
+  )
+
+  expect text == """
+    12 snapshots, from 1.snap to 12.snap, by name.
+    In each, the sizes by traceback add up to the totals by file.
+
+    All traced memory  ▄█▁▇▂█▃▇▁█▄▁  491.2 KiB to 84.0 KiB, with a peak of 908.2 KiB
+      on leaking paths   +32.2 KiB
+      on unclear paths   +0 B
+      on one-time paths  +0 B
+      everywhere else    -439.5 KiB
+
+    == Steady leaks ==
+
+    1. app/api.py:7 leaks about 2.9 KiB per snapshot
+       ▁▁▂▃▃▄▅▆▆▇██  2.9 KiB to 35.2 KiB
+       It rose in 11 of 11 intervals, and never fell.
+       What it never gave back kept climbing after the warm-up, and hasn't leveled off.
+       It's the sum of 2 call paths. The busiest, outermost first:
+         app/main.py:1
+         app/api.py:7
+         lib/db.py:10
+
+    """
+}
+
+test "a buffer or a small leak that several of her lines share is headed by the library's line" {
+  text = report_on(
+    at => [
+      ("app/main.py:1 app/h.py:1 lib/db.py:4", (at + 1) * 3_000_000),
+      ("app/main.py:1 app/h.py:{at % 3 + 1} lib/log.py:88", (at + 1) * 100_000),
+      ("app/main.py:1 app/x.py:1 lib/text.py:6", (at + 1) * 100),
+      ("app/main.py:1 app/x.py:2 lib/text.py:6", (at + 1) * 90),
+    ],
+    "--mine app/",
+  )
+
+  expect text == """
+    12 snapshots, from 1.snap to 12.snap, by name.
+    In each, the sizes by traceback add up to the totals by file.
+
+    All traced memory  ▁▁▂▃▃▄▅▆▆▇██  3.0 MiB to 35.5 MiB
+      on leaking paths   +32.5 MiB
+      on unclear paths   +0 B
+      on one-time paths  +0 B
+      everywhere else    +0 B
+
+    == Steady leaks ==
+
+    1. app/h.py:1 leaks about 2.9 MiB per snapshot
+       ▁▁▂▃▃▄▅▆▆▇██  2.9 MiB to 34.3 MiB
+       It rose in 11 of 11 intervals, and never fell.
+       What it never gave back kept climbing after the warm-up, and hasn't leveled off.
+       Call path, outermost first:
+         app/main.py:1
+         app/h.py:1
+         lib/db.py:4
+
+    2. lib/log.py:88 leaks about 97.7 KiB per snapshot
+       ▁▁▂▃▃▄▅▆▆▇██  97.7 KiB to 1.1 MiB
+       It rose in 11 of 11 intervals, and never fell.
+       What it never gave back kept climbing after the warm-up, and hasn't leveled off.
+       It's the sum of 3 call paths. The busiest, outermost first:
+         app/main.py:1
+         app/h.py:3
+         lib/log.py:88
+
+    3. lib/text.py:6 leaks about 190 B per snapshot
+       ▁▁▂▃▃▄▅▆▆▇██  190 B to 2.2 KiB
+       It rose in 11 of 11 intervals, and never fell.
+       What it never gave back kept climbing after the warm-up, and hasn't leveled off.
+       It's the sum of 2 call paths. The busiest, outermost first:
+         app/main.py:1
+         app/x.py:1
+         lib/text.py:6
+
+    """
+}

@@ -1,24 +1,44 @@
 // A slow, plain version of the README's rules of blame, with no tree, ledger or pools. It shares
 // only the trend measure with the program.
-import ./trend { MinGrowth, Trend }
+import ./trend { MinGrowth, Shape, Trend }
 
 pub data CallPath { words: List<Text>, sizes: List<Size> }
 
-// `place` is "path", "line", "buffer" or "beneath", and then its words.
+// `place` is "path", "line", "buffer", "own" or "beneath", and then its words.
 pub data Verdict { place: Text, trend: Trend, sizes: List<Size>, paths: List<CallPath> }
 
-// Returns the findings in no particular order. No two of the paths may have the same words.
-pub fn verdicts(paths: [CallPath], min_growth: MinGrowth) -> List<Verdict> {
+// Returns the findings in no particular order. No two of the paths may have the same words. `mine`
+// has the words that are the user's lines.
+pub fn verdicts(paths: [CallPath], min_growth: MinGrowth, mine: [Text]) -> List<Verdict> {
   var work = Work { left: copy paths, found: [], min_growth }
-  for path in paths {
-    if trend.judge(path.sizes, min_growth)?.shape == :steady { work.list_alone(path) }
+  lines = Set.of(paths.map(path => path.line())).keys()
+
+  first = lines.filter(
+    line => mine.is_empty() or take_turns(large_at(line, paths, min_growth), min_growth)
+  )
+  for line in first {
+    work.accuse_at(line)
+    work.try_buffer(line, large_at(line, paths, min_growth))
   }
 
-  for line in Set.of(paths.map(path => path.words[path.words.size - 1])) {
-    place = "line {line}"
-    work.try_sum(place, filled: false, is_there: path => path.words.last() == line)
-    work.try_buffer("buffer {line}", paths.filter(path => path.words.last() == line))
-    work.try_sum(place, filled: true, is_there: path => path.words.last() == line)
+  for line in mine {
+    work.try_own(
+      line,
+      mine,
+      path => not trend.is_filled(path.sizes, min_growth) and path.changes(),
+      shape => shape == :steady,
+    )
+    work.try_own(
+      line,
+      mine,
+      path => trend.judge(path.sizes, min_growth)?.shape == :steady,
+      shape => shape == :steady,
+    )
+  }
+
+  for line in lines {
+    if not mine.is_empty() { work.accuse_at(line) }
+    work.try_sum("line {line}", filled: true, is_there: path => path.line() == line)
   }
 
   for path in copy work.left { work.list_alone(path) }
@@ -38,6 +58,27 @@ pub fn verdicts(paths: [CallPath], min_growth: MinGrowth) -> List<Verdict> {
   work.found
 }
 
+fn CallPath.line(self) -> Text { @words[@words.size - 1] }
+
+fn CallPath.changes(self) -> Bool {
+  settled = @sizes[trend.warm_up(@sizes.size)..]
+  settled.min() != settled.max()
+}
+
+fn large_at(line: Str, paths: [CallPath], min_growth: MinGrowth) -> List<CallPath> {
+  paths.filter(path => path.line() == line and path.sizes.any(size => size >= min_growth))
+}
+
+fn take_turns(paths: [CallPath], min_growth: MinGrowth) -> Bool {
+  if paths.size < 2 { return false }
+
+  for at in 0..paths[0].sizes.size {
+    if paths.count(path => path.sizes[at] >= min_growth) > 1 { return false }
+  }
+
+  true
+}
+
 type Work { left: List<CallPath>, found: List<Verdict>, min_growth: MinGrowth }
 
 fn Work.list_alone(edit self, path: CallPath) {
@@ -50,13 +91,18 @@ fn Work.list_alone(edit self, path: CallPath) {
   })
 }
 
+fn Work.accuse_at(edit self, line: Str) {
+  for path in @left.filter(path => path.line() == line) {
+    if trend.judge(path.sizes, @min_growth)?.shape == :steady { @list_alone(path) }
+  }
+
+  @try_sum("line {line}", filled: false, is_there: path => path.line() == line)
+}
+
 fn Work.try_sum(edit self, place: Str, filled: Bool, is_there: fn(CallPath) -> Bool) {
-  paths = @left.filter(path => {
-    settled = path.sizes[trend.warm_up(path.sizes.size)..]
-    is_there(path)
-      and trend.is_filled(path.sizes, @min_growth) == filled
-      and settled.min() != settled.max()
-  })
+  paths = @left.filter(
+    path => is_there(path) and trend.is_filled(path.sizes, @min_growth) == filled and path.changes()
+  )
 
   if paths.size < 2 { return }
   sizes = sum_of(paths)
@@ -67,20 +113,38 @@ fn Work.try_sum(edit self, place: Str, filled: Bool, is_there: fn(CallPath) -> B
   @add(Verdict { place, trend: if filled { rise } else { found }, sizes, paths })
 }
 
-// `at_line` is all of a line's paths, whether or not they're in a finding.
-fn Work.try_buffer(edit self, place: Str, at_line: [CallPath]) {
-  paths = at_line.filter(path => path.sizes.any(size => size >= @min_growth))
-  if paths.size < 2 { return }
+// `paths` is all of the line's large paths, whether or not they're in a finding.
+fn Work.try_buffer(edit self, line: Str, paths: [CallPath]) {
+  if not take_turns(paths, @min_growth) { return }
+  if @found.any(each => each.trend.shape == :steady and each.paths[0].line() == line) { return }
 
   sizes = sum_of(paths)
-  for at in 0..sizes.size {
-    if paths.count(path => path.sizes[at] >= @min_growth) > 1 { return }
-  }
-
-  if @found.any(each => each.trend.shape == :steady and at_line.has(each.paths[0])) { return }
-
   found = trend.judge(sizes, @min_growth) else return
-  if found.shape.tier != :one_time { @add(Verdict { place, trend: found, sizes, paths }) }
+  if found.shape.tier != :one_time {
+    @add(Verdict { place: "buffer {line}", trend: found, sizes, paths })
+  }
+}
+
+fn Work.try_own(
+  edit self,
+  line: Str,
+  mine: [Text],
+  is_summed: fn(CallPath) -> Bool,
+  is_listed: fn(Shape) -> Bool,
+) {
+  paths = @left.filter(
+    path => path.words.filter(word => mine.has(word)).last() == line and is_summed(path)
+  )
+  if paths.is_empty() { return }
+
+  sizes = sum_of(paths)
+  found = trend.judge(sizes, @min_growth) else return
+  if not is_listed(found.shape) { return }
+  if paths is [path] {
+    @list_alone(path)
+  } else {
+    @add(Verdict { place: "own {line}", trend: found, sizes, paths })
+  }
 }
 
 fn sum_of(paths: [CallPath]) -> List<Size> {

@@ -271,6 +271,7 @@ fn place_text(finding: Finding, history: History) -> Text {
   match finding.place {
     :one_path(node) => last_frame(history.tree.path(node))
     :shared_line(spread) | :one_buffer(spread) => last_frame(history.tree.path(spread.busiest))
+    :own_line(_) => panic("its paths share an own line, which heads it")
     :beneath(node, _) if node == history.tree.root() => "Code with no caller in common"
     :beneath(node, _) => "Code beneath {last_frame(history.tree.path(node))}"
   }
@@ -300,7 +301,7 @@ fn details(finding: Finding, history: History, names: [Text], prefixes: Prefixes
 
   (heading, node) = match finding.place {
     :one_path(node) => ("Call path, outermost first:", node)
-    :shared_line(spread) | :one_buffer(spread) | :beneath(_, spread) =>
+    :shared_line(spread) | :one_buffer(spread) | :own_line(spread) | :beneath(_, spread) =>
       ("It's the sum of {spread.paths} call paths. The busiest, outermost first:", spread.busiest)
   }
 

@@ -16,7 +16,7 @@ fn report(
   prefixes: Prefixes = Prefixes {},
 ) -> Text {
   history = history_of(count, paths_at)
-  write(listing_of(count), history, blame.rank(history, 1000), 2, prefixes)
+  write(listing_of(count), history, blame.rank(history, 1000, prefixes), 2, prefixes)
 }
 
 test "with no growth, the report says that it found no leak" {

@@ -61,7 +61,7 @@ fn accused_lines(findings: [Finding], history: History) -> Set<FrameId> {
     node = match finding.place {
       :one_path(node) => node
       :shared_line(spread) => spread.busiest
-      :one_buffer(_) | :beneath(_, _) => panic("those passes come later")
+      :one_buffer(_) | :own_line(_) | :beneath(_, _) => panic("those passes come later")
     }
 
     proof accuses_just_its_line(finding, node, history)
@@ -165,4 +165,28 @@ fn are_large_in_turn(pools: [Pool], history: History, min_growth: MinGrowth) -> 
   }
 
   pools.size >= 2
+}
+
+// Returns new books with just the findings at lines whose large paths take turns. Any of those may
+// be a buffer, which would be torn apart if each of its paths went to its own line.
+fn keep_buffers(books: Ledger, history: History, min_growth: MinGrowth) -> Ledger {
+  lines = lines_large_in_turn(history, min_growth)
+  var kept = copy history.ledger
+  kept.mark_filled(min_growth)
+  for finding in books.findings {
+    if lines.has(history.tree.line(history.ends[finding.paths[0]])) { kept.add(finding) }
+  }
+
+  kept
+}
+
+fn lines_large_in_turn(history: History, min_growth: MinGrowth) -> Set<FrameId> {
+  var lines = Set<FrameId>()
+  if history.ledger.totals.size < trend.min_snapshots { return lines }
+
+  for line, pools in large_by_line(history, min_growth) {
+    if are_large_in_turn(pools, history, min_growth) { lines.add(line) }
+  }
+
+  lines
 }

@@ -8,9 +8,12 @@ data Pool { account: Size, spread: Spread, busiest_growth: (Int, Int) }
 fn Pool.new(books: Ledger, node: NodeId, account: Size) -> Pool {
   claim result.account == account and result.spread == Spread { paths: 1, busiest: node }
 
-  sizes = books.accounts[account]
-  growth = (trend.kept(sizes), sizes[sizes.size - 1] - sizes[trend.warm_up(sizes.size)])
+  growth = growth_of(books.accounts[account])
   Pool { account, spread: Spread { paths: 1, busiest: node }, busiest_growth: growth }
+}
+
+fn growth_of(sizes: [Size]) -> (Int, Int) {
+  (trend.kept(sizes), sizes[sizes.size - 1] - sizes[trend.warm_up(sizes.size)])
 }
 
 // Returns none if the path doesn't change after the warm-up, and so can be no part of a leak.
@@ -21,10 +24,16 @@ fn Pool.of(books: Ledger, node: NodeId, account: Size) -> Pool? {
     pool.account == account and pool.spread == Spread { paths: 1, busiest: node }
   }
 
-  if books.totals.size < trend.min_snapshots { return none }
+  if changes_after_warm_up(books.accounts[account]) { Pool(books, node, account) } else { none }
+}
 
-  sizes = books.accounts[account][trend.warm_up(books.totals.size)..]
-  if sizes.all(size => size == sizes[0]) { none } else { Pool(books, node, account) }
+fn changes_after_warm_up(sizes: [Size]) -> Bool {
+  claim result == changes(sizes)
+
+  if sizes.size < trend.min_snapshots { return false }
+
+  settled = sizes[trend.warm_up(sizes.size)..]
+  settled.any(size => size != settled[0])
 }
 
 fn busiest_of(pools: [Pool]) -> Pool {

@@ -28,6 +28,7 @@ pub spec fn is_place_of(place: Place, paths: [Int], history: History) -> Bool {
     :shared_line(spread) | :one_buffer(spread) => describes(spread, paths, history)
       and history.tree.paths.get(Int(spread.busiest))?.last() is some(line)
       and every path in paths { history.path_of(path).last() == line }
+    :own_line(spread) => describes(spread, paths, history)
     :beneath(node, spread) => describes(spread, paths, history)
       and every path in paths { history.is_beneath(path, Int(node)) }
   }
