@@ -131,11 +131,13 @@ pub fn rank(
     books = keep_buffers(books, history, min_growth)
     blame_own_lines(edit books, history, own_lines, :changing, min_growth)
     blame_own_lines(edit books, history, own_lines, :leaking, min_growth)
+    blame_own_lines(edit books, history, own_lines, :filled, min_growth)
     blame_paths(edit books, history, leaks)
     blame_lines(edit books, history, leaks, filled: false)
   }
 
   blame_lines(edit books, history, leaks, filled: true)
+  blame_own_lines(edit books, history, own_lines, :unclear, min_growth)
   blame_paths(edit books, history, anything)
   spec with_paths = books
   blame_callers(edit books, history, leaks, filled: false)

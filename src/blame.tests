@@ -405,7 +405,7 @@ test "with --mine, the drawn services have every kind of finding too" {
 
   expect kinds.keys().sorted() == [
     "beneath leak", "beneath unclear", "buffer leak", "buffer unclear", "line leak", "line unclear",
-    "own leak", "path leak", "path one_time", "path unclear",
+    "own leak", "own one_time", "own unclear", "path leak", "path one_time", "path unclear",
   ]
 }
 
@@ -433,4 +433,55 @@ test "an accusation at a line whose large paths take turns is kept out of its ow
 test "with --mine and too few snapshots, there are no findings" {
   history = history_of(each(0..6), at => [("app a", at * 9000), ("app b", min(at, 1) * 9000)])
   expect rank(history, 1000, app_is_mine).is_empty()
+}
+
+test "an own line's filled paths aren't one finding if together they spike" {
+  expect findings(
+    at => [
+      ("app cache", min(at, 1) * 5000),
+      ("app export", if at == 5 { 90_000 } else { min(at, 1) * 10 }),
+    ],
+    app_is_mine,
+  ) == ["spike 89990: app export", "rose_once 5000: app cache"]
+}
+
+test "unclear paths whose sum isn't unclear are listed alone" {
+  // Their sum is steady, and the noise keeps their own line from being accused.
+  expect findings(
+    at => [
+      ("app early", min(at, 8) * 2000),
+      ("app late", max(at - 8, 0) * 2000),
+      ("app noise", at % 3 * 900_000),
+    ],
+    app_is_mine,
+  ) == ["stalled 10000: app early", "recent 6000: app late"]
+}
+
+test "only a tie for the busiest path goes to the larger last size less first" {
+  is_reversed = each(false, true)
+  (late, busiest) = each((0, "large"), (10, "small"))
+  expect findings(at => {
+    paths: List<(Text, Int)> = [
+      ("app small", 90_000 + min(at, 1) * 2000 + if at >= 6 { late } else { 0 }),
+      ("app large", min(at, 1) * 9000),
+    ]
+
+    if is_reversed { paths.reversed() } else { paths }
+  }, app_is_mine) == ["rose_once {11_000 + late}: 2 of hers like app {busiest}"]
+}
+
+test "caches that each fill once don't join or outrank a slow leak at their own line" (
+  caches: List<Cache>,
+) {
+  ranked = findings(at => {
+    var paths: List<(Text, Int)> = [("app seep", at * 60), ("app drip", at * 65)]
+    for n, cache in caches {
+      paths.push(("app cache{n} {cache.line.name}", cache.size(at)))
+    }
+
+    paths
+  }, app_is_mine)
+
+  expect ranked[0] == "steady 1000: 2 of hers like app drip"
+  expect ranked.count(line => line.starts_with("steady")) == 1
 }

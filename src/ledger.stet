@@ -297,6 +297,10 @@ pub fn Ledger.transfer(edit self, from: Size, to: Size) {
   }
 }
 
+fn filled_in_turn(sizes: [Size]) -> Trend {
+  Trend { shape: :filled_in_turn, bytes: sizes[sizes.size - 1] - sizes[0] }
+}
+
 // If the account meets the criteria, empties it into a new finding and returns true. If filled
 // paths climb like a leak, they meet the criteria for one, but their finding is unclear.
 pub fn Ledger.blame(edit self, account: Size, place: Place, criteria: Criteria) -> Bool {
@@ -331,9 +335,7 @@ pub fn Ledger.blame(edit self, account: Size, place: Place, criteria: Criteria) 
 
   var found = criteria.judge(@accounts[account]) else return false
   sizes = replace(edit @accounts[account], List.filled(@totals.size, 0))
-  if found.shape.tier == :leak and @filled.has(account) {
-    found = Trend { shape: :filled_in_turn, bytes: sizes[sizes.size - 1] - sizes[0] }
-  }
+  if found.shape.tier == :leak and @filled.has(account) { found = filled_in_turn(sizes) }
 
   paths = replace(edit @holdings[account], []).sorted()
   proof holdings_are_exact(@holders, account)
@@ -380,10 +382,15 @@ pub fn Ledger.blame_buffer(edit self, accounts: [Size], spread: Spread, min_grow
   @add(Finding { place, trend: found, sizes, paths: accounts.map(account => Int(account)) })
 }
 
-// Returns the finding that the accounts would make if they were one path.
+// Returns the finding that the accounts would make if they were one path. If filled paths climb
+// like a leak, it's unclear.
 pub fn Ledger.judge_sum(self, accounts: [Size], place: Place, min_growth: MinGrowth) -> Finding? {
   sizes = @pooled(accounts)
-  found = try trend.judge(sizes, min_growth)
+  var found = try trend.judge(sizes, min_growth)
+  if found.shape.tier == :leak and accounts.any(account => @filled.has(account)) {
+    found = filled_in_turn(sizes)
+  }
+
   Finding { place, trend: found, sizes, paths: accounts.map(account => Int(account)) }
 }
 

@@ -1228,3 +1228,115 @@ test "a buffer or a small leak that several of her lines share is headed by the 
 
     """
 }
+
+test "an own line's filled paths are one finding, apart from its leak" {
+  importing = "app/main.py:20 lib/imp.py:1 lib/imp.py:2"
+  text = report_on(at => {
+    tables = List.filled_by(4, n => {
+      bytes = loaded(at, 5 + n * 2, 1_000_000 + n * 1000)
+      ("app/main.py:{n + 1} app/load.py:5 lib/json.py:353", bytes)
+    })
+
+    tables + [
+      ("app/main.py:9 app/load.py:5 lib/json.py:353", (at + 1) * 500),
+      ("{importing} lib/imp.py:3", loaded(at, 2, 200_000)),
+      ("{importing} lib/mail.py:8", loaded(at, 3, 300_000)),
+      ("app/main.py:20 lib/imp.py:4", loaded(at, 3, 600)),
+    ]
+  }, "--mine app/")
+
+  expect text == """
+    12 snapshots, from 1.snap to 12.snap, by name.
+    In each, the sizes by traceback add up to the totals by file.
+
+    All traced memory  ▁▁▁▁▃▃▅▅▇▇██  500 B to 4.3 MiB
+      on leaking paths   +5.4 KiB
+      on unclear paths   +3.8 MiB
+      on one-time paths  +488.9 KiB
+      everywhere else    +0 B
+
+    == Steady leaks ==
+
+    1. app/load.py:5 leaks about 500 B per snapshot
+       ▁▁▂▃▃▄▅▆▆▇██  500 B to 5.9 KiB
+       It rose in 11 of 11 intervals, and never fell.
+       What it never gave back kept climbing after the warm-up, and hasn't leveled off.
+       Call path, outermost first:
+         app/main.py:9
+         app/load.py:5
+         lib/json.py:353
+
+    == Unclear, and not accused ==
+
+    2. app/load.py:5 rose by 3.8 MiB, on paths that each filled once
+       ▁▁▁▁▂▂▄▄▆▆██  0 B to 3.8 MiB
+       It rose in 4 of 11 intervals, and never fell.
+       No path in it keeps growing, so it may be caches that filled in turn.
+       It's the sum of 4 call paths. The busiest, outermost first:
+         app/main.py:4
+         app/load.py:5
+         lib/json.py:353
+
+    == One-time rises and spikes, not accused ==
+
+    3. app/main.py:20 rose once, by 488.9 KiB
+       ▁▄██████████  0 B to 488.9 KiB
+       It rose in 2 of 11 intervals, and never fell.
+       It was within a tenth of that by 3.snap, and then leveled off.
+       It's the sum of 3 call paths. The busiest, outermost first:
+         app/main.py:20
+         ... 2 frames of other code
+         lib/mail.py:8
+
+    """
+}
+
+test "an own line's unclear paths are one finding, apart from its spike" {
+  zipping = "lib/zip.py:1 lib/zip.py:2 lib/zip.py:3"
+  text = report_on(
+    at => [
+      ("app/main.py:1 app/cache.py:14 lib/json.py:1", min(at + 1, 10) * 5000),
+      ("app/main.py:2 app/cache.py:14 lib/json.py:2", min(at + 1, 10) * 3000),
+      ("app/main.py:1 app/cache.py:14 {zipping}", if at == 5 { 900_000 } else { 0 }),
+    ],
+    "--mine app/",
+  )
+
+  expect text == """
+    12 snapshots, from 1.snap to 12.snap, by name.
+    In each, the sizes by traceback add up to the totals by file.
+    The last two snapshots have the same sizes. If 12.snap is a copy, remove it: it makes leaks look paused.
+
+    All traced memory  ▁▁▁▁▁█▁▁▁▁▁▁  7.8 KiB to 78.1 KiB, with a peak of 925.8 KiB
+      on leaking paths   +0 B
+      on unclear paths   +70.3 KiB
+      on one-time paths  +0 B
+      everywhere else    +0 B
+
+    No steady leak was found.
+
+    == Unclear, and not accused ==
+
+    1. app/cache.py:14 kept 46.9 KiB after the warm-up, and then paused
+       ▁▁▂▃▄▅▆▇████  7.8 KiB to 78.1 KiB
+       It rose in 9 of 11 intervals, and never fell.
+       It ends in its longest pause, so it may be a cache that has just filled.
+       It's the sum of 2 call paths. The busiest, outermost first:
+         app/main.py:1
+         app/cache.py:14
+         lib/json.py:1
+
+    == One-time rises and spikes, not accused ==
+
+    2. app/cache.py:14 spiked by 878.9 KiB
+       ▁▁▁▁▁█▁▁▁▁▁▁  0 B to 0 B, with a peak of 878.9 KiB
+       It rose in 1 of 11 intervals, and fell in 1.
+       It peaked at 6.snap, and has given back 878.9 KiB.
+       Call path, outermost first:
+         app/main.py:1
+         app/cache.py:14
+         ... 2 frames of other code
+         lib/zip.py:3
+
+    """
+}

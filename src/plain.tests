@@ -34,11 +34,27 @@ pub fn verdicts(paths: [CallPath], min_growth: MinGrowth, mine: [Text]) -> List<
       path => trend.judge(path.sizes, min_growth)?.shape == :steady,
       shape => shape == :steady,
     )
+    work.try_own(
+      line,
+      mine,
+      path => trend.is_filled(path.sizes, min_growth),
+      shape => shape != :spike,
+    )
   }
 
   for line in lines {
     if not mine.is_empty() { work.accuse_at(line) }
     work.try_sum("line {line}", filled: true, is_there: path => path.line() == line)
+  }
+
+  for line in mine {
+    work.try_own(
+      line,
+      mine,
+      path => not trend.is_filled(path.sizes, min_growth)
+        and trend.judge(path.sizes, min_growth)?.shape.tier == :unclear,
+      shape => shape.tier == :unclear,
+    )
   }
 
   for path in copy work.left { work.list_alone(path) }
@@ -109,8 +125,7 @@ fn Work.try_sum(edit self, place: Str, filled: Bool, is_there: fn(CallPath) -> B
   found = trend.judge(sizes, @min_growth) else return
   if found.shape != :steady { return }
 
-  rise = Trend { shape: :filled_in_turn, bytes: sizes[sizes.size - 1] - sizes[0] }
-  @add(Verdict { place, trend: if filled { rise } else { found }, sizes, paths })
+  @add(Verdict { place, trend: if filled { in_turn(sizes) } else { found }, sizes, paths })
 }
 
 // `paths` is all of the line's large paths, whether or not they're in a finding.
@@ -142,9 +157,15 @@ fn Work.try_own(
   if not is_listed(found.shape) { return }
   if paths is [path] {
     @list_alone(path)
+  } else if found.shape == :steady and trend.is_filled(paths[0].sizes, @min_growth) {
+    @add(Verdict { place: "own {line}", trend: in_turn(sizes), sizes, paths })
   } else {
     @add(Verdict { place: "own {line}", trend: found, sizes, paths })
   }
+}
+
+fn in_turn(sizes: [Size]) -> Trend {
+  Trend { shape: :filled_in_turn, bytes: sizes[sizes.size - 1] - sizes[0] }
 }
 
 fn sum_of(paths: [CallPath]) -> List<Size> {

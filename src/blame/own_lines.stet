@@ -3,12 +3,14 @@
 part of blame
 
 // Which of an own line's paths a pass adds up.
-type Summed = changing | leaking
+type Summed = changing | leaking | filled | unclear
 
 fn Summed.takes(self, sizes: [Size], filled: Bool, min_growth: MinGrowth) -> Bool {
   match self {
     :changing => not filled and changes_after_warm_up(sizes)
     :leaking => not filled and trend.judge(sizes, min_growth)?.shape.tier == :leak
+    :filled => filled
+    :unclear => not filled and trend.judge(sizes, min_growth)?.shape.tier == :unclear
   }
 }
 
@@ -16,6 +18,8 @@ fn Summed.takes(self, sizes: [Size], filled: Bool, min_growth: MinGrowth) -> Boo
 fn Summed.lists(self, shape: Shape) -> Bool {
   match self {
     :changing | :leaking => shape.tier == :leak
+    :filled => shape != :spike
+    :unclear => shape.tier == :unclear
   }
 }
 
@@ -54,7 +58,7 @@ fn blame_own_line(
     account => not books.holdings[account].is_empty()
       and summed.takes(books.accounts[account], books.filled.has(account), min_growth)
   )
-  if accounts.is_empty() { return }
+  if accounts.is_empty() or books.totals.size < trend.min_snapshots { return }
 
   finding = books.judge_sum(accounts, own_place(accounts, history), min_growth) else return
   if summed.lists(finding.trend.shape) { books.add(finding) }
