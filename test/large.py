@@ -25,8 +25,11 @@ for at in range(snapshots):
     traces.append((0, 300 * (at + 1), leak, 25))
     tracemalloc.Snapshot(traces, 25).dump(f"snapshots/{at}.snap")
 
-start = time.monotonic()
-text = subprocess.run([os.environ["PROGRAM"], "snapshots"], check=True, capture_output=True, text=True).stdout
-print(f"{snapshots} snapshots of {tracebacks} tracebacks took {time.monotonic() - start:.1f} s")
-leaks = [line for line in text.splitlines() if "leaks about" in line]
-assert leaks == ["1. leak.py:1 leaks about 300 B per snapshot"], text
+# The second run gives most paths an own line, but only the leak has that one.
+for options in [[], ["--mine", "module1", "--not-mine", "module19", "--mine", "leak.py"]]:
+    start = time.monotonic()
+    command = [os.environ["PROGRAM"], "snapshots", *options]
+    text = subprocess.run(command, check=True, capture_output=True, text=True).stdout
+    print(f"{snapshots} snapshots of {tracebacks} tracebacks took {time.monotonic() - start:.1f} s", *options)
+    leaks = [line for line in text.splitlines() if "leaks about" in line]
+    assert leaks == ["1. leak.py:1 leaks about 300 B per snapshot"], text
