@@ -3,14 +3,14 @@
 import ./call_tree { FrameId, NodeId }
 import ./history { History }
 import ./ledger {
-  Criteria, Finding, Ledger, Place, Spread, accuses, adds_findings, held_by, is_leaking,
+  Criteria, Finding, Ledger, Place, Spread, accuses, adds_findings, as_paths, held_by, is_leaking,
 }
 import ./loader { Frame }
 import ./own { Prefixes }
 import ./trend { MinGrowth, Shape }
 
 part blame/terms, blame/lines, blame/buffers, blame/own_lines, blame/callers, blame/pools
-part proofs/pools, proofs/sums, proofs/buffers, proofs/callers
+part proofs/pools, proofs/sums, proofs/buffers, proofs/own_lines, proofs/callers
 
 // Returns the leaks, then the unclear findings and then the one-time ones, each largest first.
 pub fn rank(
@@ -57,13 +57,18 @@ pub fn rank(
     ledger.accused(result, at) <= ledger.held_outside_caches(history.ledger.accounts, at)
   }
 
-  // A path that leaks steadily is accused by itself, of just its own bytes.
+  // Whatever the prefixes, a path that leaks steadily is in an accusation.
+  claim accuse_each_leak(result, history, min_growth)
+
+  // Without `--mine`, it's accused by itself, of just its own bytes.
   claim every sizes in history.ledger.accounts {
-    if is_leaking(sizes, min_growth) { accuses(result, sizes) }
+    if prefixes.mine.is_empty() and is_leaking(sizes, min_growth) { accuses(result, sizes) }
   }
 
   // So is a line whose other paths leak steadily together, leaving out the filled ones.
-  claim every line in history.tree.frames { misses_no_leak_at(line, result, history, min_growth) }
+  claim every line in history.tree.frames {
+    if prefixes.mine.is_empty() { misses_no_leak_at(line, result, history, min_growth) }
+  }
 
   // A line is accused too if one buffer leaks steadily there, however many callers add to it.
   claim every line in history.tree.frames { misses_no_buffer_at(line, result, history, min_growth) }
@@ -81,8 +86,12 @@ pub fn rank(
   }
 
   // Nor is such a leak listed without being accused, since any other finding is one path or
-  // buffer that's judged alone, or has only filled paths.
+  // buffer that's judged alone, or has only filled paths, or is an own line's sum.
   claim every finding in result { is_judged_fairly(finding, history, min_growth) }
+
+  // Unless that sum is accused, its paths are all filled, or each unclear by itself. They do share
+  // an own line, so there's no such sum without `--mine`.
+  claim are_own_sums(result, history, min_growth, prefixes)
 
   // A path that grew a lot, and held it all along or for the last third, is in a finding.
   claim every path, sizes in history.ledger.accounts {
@@ -125,19 +134,14 @@ pub fn rank(
   // Each pass sees only the bytes that the earlier ones left. Own lines come before all but
   // buffers. Lines are tried before single paths are listed, so that a line's paths can make one
   // finding. Callers come last, and so only gather what wasn't worth listing alone.
-  own_lines = accounts_by_own_line(history, prefixes)
   var books = blame_allocators(history, min_growth)
   if not prefixes.mine.is_empty() {
-    books = keep_buffers(books, history, min_growth)
-    blame_own_lines(edit books, history, own_lines, :changing, min_growth)
-    blame_own_lines(edit books, history, own_lines, :leaking, min_growth)
-    blame_own_lines(edit books, history, own_lines, :filled, min_growth)
-    blame_paths(edit books, history, leaks)
-    blame_lines(edit books, history, leaks, filled: false)
+    books = blame_own_lines_first(books, history, min_growth, prefixes)
   }
 
+  spec accusing = books
   blame_lines(edit books, history, leaks, filled: true)
-  blame_own_lines(edit books, history, own_lines, :unclear, min_growth)
+  blame_own_lines(edit books, history, :unclear, min_growth, prefixes)
   blame_paths(edit books, history, anything)
   spec with_paths = books
   blame_callers(edit books, history, leaks, filled: false)
@@ -150,14 +154,9 @@ pub fn rank(
     ledger.caches_are_spared(books, at)
   }
 
-  prove every sizes in history.ledger.accounts {
-    if is_leaking(sizes, min_growth) { accuses(books.findings, sizes) }
-  }
-
-  prove every line in history.tree.frames {
-    misses_no_leak_at(line, books.findings, history, min_growth)
-  }
-
+  prove every at, finding in accusing.findings { books.findings.get(at) == finding }
+  prove are_own_sums(books.findings, history, min_growth, prefixes)
+  prove are_true_buffers(books.findings, history, min_growth)
   prove every path, sizes in history.ledger.accounts {
     if trend.grew_for_good(sizes, min_growth) { books.holders[path] is none }
   } by {
@@ -166,6 +165,8 @@ pub fn rank(
 
   prove every finding in books.findings { ledger.is_as_judged(finding, min_growth) }
   ranked = in_order(books.findings)
+  prove ranked.is_empty() or books.findings[0].sizes.size == history.ledger.totals.size
+  proof accusations_stay(accusing.findings, ranked, history, min_growth)
   prove every path, holder in books.holders {
     ledger.times_blamed(ranked, path) == Int(holder is none)
   }
@@ -212,12 +213,68 @@ pub fn rank(
 // Returns the books after the passes that accuse an allocating line. A buffer gives way to its
 // line's other accusations.
 fn blame_allocators(history: History, min_growth: MinGrowth) -> Ledger {
+  claim are_sound(result, history, min_growth) and has_no_lone_leak(result, min_growth)
+  claim accuse_each_leak(result.findings, history, min_growth)
+  claim every finding in result.findings { finding.place is not :own_line(_) }
+  claim every sizes in history.ledger.accounts {
+    if is_leaking(sizes, min_growth) { accuses(result.findings, sizes) }
+  }
+
+  claim every line in history.tree.frames {
+    misses_no_leak_at(line, result.findings, history, min_growth)
+  }
+
+  claim every line in history.tree.frames {
+    misses_no_buffer_at(line, result.findings, history, min_growth)
+  }
+
   leaks = Criteria { min_growth, leaks_only: true }
   var books = copy history.ledger
   books.mark_filled(min_growth)
   blame_paths(edit books, history, leaks)
   blame_lines(edit books, history, leaks, filled: false)
   blame_buffers(edit books, history, min_growth)
+  books
+}
+
+// Begins again with just those of `first`'s findings that may be buffers. Own lines come next, and
+// paths and allocating lines are then accused of what's left.
+fn blame_own_lines_first(
+  first: Ledger,
+  history: History,
+  min_growth: MinGrowth,
+  prefixes: Prefixes,
+) -> Ledger {
+  proved require are_sound(first, history, min_growth)
+  proved require accuse_each_leak(first.findings, history, min_growth)
+  proved require every finding in first.findings { finding.place is not :own_line(_) }
+  proved require every line in history.tree.frames {
+    misses_no_buffer_at(line, first.findings, history, min_growth)
+  }
+
+  claim are_sound(result, history, min_growth) and has_no_lone_leak(result, min_growth)
+  claim accuse_each_leak(result.findings, history, min_growth)
+  claim are_own_sums(result.findings, history, min_growth, prefixes)
+  claim every line in history.tree.frames {
+    misses_no_buffer_at(line, result.findings, history, min_growth)
+  }
+
+  proof leaks_are_only_accused(first, history, min_growth)
+  proof buffers_stay_accused(first.findings, history, min_growth)
+  var books = keep_buffers(first, history, min_growth)
+  spec kept = books.findings
+  blame_own_lines(edit books, history, :changing, min_growth, prefixes)
+  blame_own_lines(edit books, history, :leaking, min_growth, prefixes)
+  blame_own_lines(edit books, history, :filled, min_growth, prefixes)
+  prove excuse_no_leak(books.findings, history, min_growth)
+  prove are_own_sums(books.findings, history, min_growth, prefixes)
+  proof blamed_leaks_are_accused(books, history, min_growth)
+
+  leaks = Criteria { min_growth, leaks_only: true }
+  blame_paths(edit books, history, leaks)
+  blame_lines(edit books, history, leaks, filled: false)
+  prove every at, finding in kept { books.findings.get(at) == finding }
+  proof accusations_stay(kept, books.findings, history, min_growth)
   books
 }
 
@@ -260,7 +317,19 @@ fn blame_paths(edit books: Ledger, history: History, criteria: Criteria) {
     }
   }
 
+  claim every path, sizes in history.ledger.accounts {
+    if is_leaking(sizes, criteria.min_growth) {
+      (old books).holders[path] is none or accuses_path(books.findings, path)
+    }
+  }
+
   for node, account in history.accounts {
+    invariant every path, sizes in history.ledger.accounts {
+      if is_leaking(sizes, criteria.min_growth) and books.holders[path] is none {
+        (old books).holders[path] is none or accuses_path(books.findings, path)
+      }
+    }
+
     invariant every path, sizes in history.ledger.accounts {
       _rest.has(history.ends[path])
         or books.holders[path] is none

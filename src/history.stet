@@ -64,6 +64,8 @@ pub spec fn History.is_beneath(self, account: Int, node: Int) -> Bool {
 
 // Returns the innermost frame that's the user's on the account's path, if there is one.
 pub fn History.own_line(self, account: Int, prefixes: Prefixes) -> Frame? {
+  claim result == prefixes.own_line(@path_of(account))
+
   path = @tree.path(@ends[account])
   path[try prefixes.find_own_line(path)]
 }

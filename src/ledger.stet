@@ -40,7 +40,7 @@ pub type Ledger {
   pub readonly accounts: List<List<Size>> = [],
   pub readonly findings: List<Finding> = [],
   // The paths whose bytes each account holds now.
-  pub readonly holdings: List<List<Int>> = [],
+  holdings: List<List<Int>> = [],
   // The accounts of filled paths. Except in a buffer, they never mix with the others, and are never
   // accused.
   pub readonly filled: Set<Size> = Set(),
@@ -59,12 +59,12 @@ pub type Ledger {
 
   // An account or a finding is the sum of whole paths, and no path is in two of them.
   claim every account, sizes in @accounts { is_sum(sizes, @recorded, held_by(@holders, account)) }
-  claim every account, paths in @holdings { is_permutation(paths, held_by(@holders, account)) }
+  claim every account, paths in @holdings { are_held_by(paths, @holders, account) }
   claim every finding in @findings { is_sum(finding.sizes, @recorded, finding.paths) }
   claim every path, holder in @holders { times_blamed(@findings, path) == Int(holder is none) }
 
-  // A finding that isn't an accusation is one path or buffer that's judged alone, or has only
-  // filled paths.
+  // A finding that isn't an accusation is a path, a buffer or an own line's sum that's judged as
+  // one path, or has only filled paths.
   claim every finding in @findings { is_fair(finding, @filled) }
 
   // A filled path stays among its own kind, and is in no accusation but a buffer's.
@@ -88,7 +88,7 @@ pub spec fn is_fair(finding: Finding, filled: Set<Size>) -> Bool {
   opaque
 
   finding.trend.shape.tier == :leak
-    or finding.place is :one_path(_) | :one_buffer(_)
+    or finding.place is :one_path(_) | :one_buffer(_) | :own_line(_)
     or every path in finding.paths { Size.of(path) is some(account) and filled.has(account) }
 }
 
@@ -122,10 +122,21 @@ pub spec fn sum_at(recorded: [List<Size>], paths: [Int], at: Int) -> Int {
   paths.sum(path => recorded.get(path)?.get(at) else 0)
 }
 
+pub spec fn as_paths(accounts: [Size]) -> [Int] { accounts.map(account => Int(account)) }
+
 pub spec fn held_by(holders: [Int?], account: Int) -> [Int] {
   opaque
 
   range_list(0, holders.size).filter(path => holders[path] == account)
+}
+
+// The paths are just those that the account holds, once each, in any order.
+spec fn are_held_by(paths: [Int], holders: [Int?], account: Int) -> Bool {
+  opaque
+
+  every path: Int {
+    paths.count_of(path) == Int(holders.get(path) == some(some(account)))
+  }
 }
 
 // The holders after one account's bytes have gone to another, or to a finding if that's none.
@@ -185,6 +196,7 @@ spec fn adds(before: Ledger, after: Ledger, min_growth: MinGrowth, buffers: Bool
     and every at in before.findings.size..after.findings.size {
       is_as_judged(after.findings[at], min_growth)
         and (after.findings[at].place is :one_buffer(_)) == buffers
+        and after.findings[at].place is not :own_line(_)
     }
 }
 
@@ -242,6 +254,17 @@ pub fn Ledger.mark_filled(edit self, min_growth: MinGrowth) {
   }
 
   @filled = filled
+}
+
+// Returns false if the account's own path has been blamed.
+pub fn Ledger.is_left(self, account: Size) -> Bool {
+  require account < @accounts.size
+  proved require @is_unmerged(true), @is_unmerged(false)
+
+  claim result == (@holders[account] is not none)
+
+  proof holdings_are_listed(@holdings[account], @holders, account)
+  not @holdings[account].is_empty()
 }
 
 // Returns what the accounts hold together.
@@ -305,7 +328,7 @@ fn filled_in_turn(sizes: [Size]) -> Trend {
 // paths climb like a leak, they meet the criteria for one, but their finding is unclear.
 pub fn Ledger.blame(edit self, account: Size, place: Place, criteria: Criteria) -> Bool {
   proved require criteria.leaks_only or place is :one_path(_)
-  proved require place is not :one_buffer(_)
+  proved require place is :one_path(_) | :shared_line(_) | :beneath(_, _)
 
   claim adds_findings(old self, self, criteria.min_growth)
   claim @holders == if result { moved(old @holders, account, none) } else { old @holders }
@@ -338,6 +361,7 @@ pub fn Ledger.blame(edit self, account: Size, place: Place, criteria: Criteria) 
   if found.shape.tier == :leak and @filled.has(account) { found = filled_in_turn(sizes) }
 
   paths = replace(edit @holdings[account], []).sorted()
+  proof sorted_holdings(paths, (old @holdings)[account], @holders, account)
   proof holdings_are_exact(@holders, account)
   @findings.push(Finding { place, trend: found, sizes, paths })
   @holders = proof_only(moved(@holders, account, none))
@@ -385,7 +409,21 @@ pub fn Ledger.blame_buffer(edit self, accounts: [Size], spread: Spread, min_grow
 // Returns the finding that the accounts would make if they were one path. If filled paths climb
 // like a leak, it's unclear.
 pub fn Ledger.judge_sum(self, accounts: [Size], place: Place, min_growth: MinGrowth) -> Finding? {
+  proved require @is_unmerged(true), @is_unmerged(false)
+  proved require every path in as_paths(accounts) { @holders.get(path) == some(some(path)) }
+
+  spec has_filled = any account in accounts { @filled.has(account) }
+  claim if result is some(finding) {
+    finding.place == place
+      and finding.paths == as_paths(accounts)
+      and finding.sizes.size == @totals.size
+      and is_sum(finding.sizes, @recorded, finding.paths)
+      and is_as_judged(finding, min_growth)
+      and not (has_filled and finding.trend.shape.tier == :leak)
+  }
+
   sizes = @pooled(accounts)
+  proof pooled_is_sum(self, accounts, sizes)
   var found = try trend.judge(sizes, min_growth)
   if found.shape.tier == :leak and accounts.any(account => @filled.has(account)) {
     found = filled_in_turn(sizes)

@@ -15,6 +15,14 @@ pub spec fn Prefixes.is_hers(self, file: Str) -> Bool {
   }
 }
 
+// The path's innermost frame that's hers.
+pub spec fn Prefixes.own_line(self, path: [Frame]) -> Frame? {
+  claim if @mine.is_empty() { result is none }
+
+  last = try path.last()
+  if @is_hers(last.file) { last } else { @own_line(path[..path.size - 1]) }
+}
+
 fn Prefixes.owns(self, file: Str) -> Bool {
   claim result == @is_hers(file)
 
@@ -34,12 +42,19 @@ fn longest_match(prefixes: [Prefix], file: Str) -> Int {
   longest
 }
 
-// Returns the position of the path's own line, which is its innermost frame that's hers.
+// Returns the position of the path's own line. If that line comes twice, it's the later one.
 pub fn Prefixes.find_own_line(self, path: [Frame]) -> Int? {
-  claim if result is some(at) { 0 <= at < path.size and @is_hers(path[at].file) }
-  claim every at, frame in path {
-    if @is_hers(frame.file) { result is some(innermost) and at <= innermost }
+  claim if result is some(at) {
+    0 <= at < path.size and @own_line(path) == path[at]
+  } else {
+    @own_line(path) is none
   }
 
-  path.find_last_where(frame => @owns(frame.file))
+  for at, frame in reverse path {
+    invariant @own_line(path) == @own_line(path[..at])
+
+    if @owns(frame.file) { return at }
+  }
+
+  none
 }

@@ -170,21 +170,56 @@ fn are_large_in_turn(pools: [Pool], history: History, min_growth: MinGrowth) -> 
 // Returns new books with just the findings at lines whose large paths take turns. Any of those may
 // be a buffer, which would be torn apart if each of its paths went to its own line.
 fn keep_buffers(books: Ledger, history: History, min_growth: MinGrowth) -> Ledger {
+  proved require are_sound(books, history, min_growth)
+
+  claim result.findings == kept_for_buffers(books.findings, history, min_growth)
+  claim are_sound(result, history, min_growth)
+
   lines = lines_large_in_turn(history, min_growth)
   var kept = copy history.ledger
   kept.mark_filled(min_growth)
-  for finding in books.findings {
-    if lines.has(history.tree.line(history.ends[finding.paths[0]])) { kept.add(finding) }
+  prove every path in 0..history.ends.size { kept.is_filled(path) == books.is_filled(path) }
+  for done, finding in books.findings {
+    invariant is_unmerged(kept)
+    invariant kept.findings == kept_for_buffers(books.findings[..done], history, min_growth)
+    invariant every path, holder in kept.holders {
+      Int(holder is none) <= ledger.times_blamed(books.findings[..done], path)
+    }
+
+    line = history.tree.line(history.ends[finding.paths[0]])
+    prove lines.has(line) == may_be_buffer(finding, history, min_growth)
+    proof ledger.paths_are_new(books, done)
+    if lines.has(line) { kept.add(finding) }
   }
 
   kept
 }
 
 fn lines_large_in_turn(history: History, min_growth: MinGrowth) -> Set<FrameId> {
+  claim history.ledger.totals.size < 6 or every at, line in history.tree.frames {
+    result.has(FrameId.at(history.tree.frames, at)) == is_large_in_turn(line, history, min_growth)
+  }
+
   var lines = Set<FrameId>()
   if history.ledger.totals.size < trend.min_snapshots { return lines }
 
-  for line, pools in large_by_line(history, min_growth) {
+  by_line = large_by_line(history, min_growth)
+  prove every at, line in history.tree.frames {
+    by_line.has(FrameId.at(history.tree.frames, at))
+      or not is_large_in_turn(line, history, min_growth)
+  } by {
+    large_are_exact(line, history, min_growth)
+    ends_in(FrameId.at(history.tree.frames, at), history)
+  }
+
+  for line, pools in by_line {
+    invariant every at, frame in history.tree.frames {
+      lines.has(FrameId.at(history.tree.frames, at))
+        == (not _rest.has(FrameId.at(history.tree.frames, at))
+          and is_large_in_turn(frame, history, min_growth))
+    }
+
+    proof pools_are_the_buffer(pools, line, history, min_growth)
     if are_large_in_turn(pools, history, min_growth) { lines.add(line) }
   }
 

@@ -6,10 +6,6 @@ part of blame
 fn blame_lines(edit books: Ledger, history: History, criteria: Criteria, filled: Bool) {
   proved require follows(books, history), is_unmerged(books)
   proved require criteria.leaks_only, has_no_lone_leak(books, criteria.min_growth)
-  proved require filled or every path, holder in books.holders {
-    is_suspect(path, history, criteria.min_growth)
-      == (holder is not none and not books.is_filled(path))
-  }
 
   claim follows(books, history) and is_unmerged(books)
   claim adds_findings(old books, books, criteria.min_growth)
@@ -18,26 +14,28 @@ fn blame_lines(edit books: Ledger, history: History, criteria: Criteria, filled:
     only_accuses_lines(books.findings)
   }
 
-  claim filled or every line in history.tree.frames {
+  // Once own lines have taken some of a line's suspects, this says nothing about the others.
+  spec is_partial = filled or not leaves_the_suspects(old books, history, criteria.min_growth)
+  claim is_partial or every line in history.tree.frames {
     misses_no_leak_at(line, books.findings, history, criteria.min_growth)
   }
 
   by_line = pools_by_line(books, history, filled)
   prove every line, pools in by_line {
-    filled or are_the_suspects(pools, line, history, criteria.min_growth)
+    is_partial or are_the_suspects(pools, line, history, criteria.min_growth)
   } by {
-    if not filled {
+    if not is_partial {
       groups_are_the_suspects(by_line, books, history, criteria.min_growth, line)
     }
   }
 
   prove every at, line in history.tree.frames {
-    filled
+    is_partial
       or by_line.has(FrameId.at(history.tree.frames, at))
       or misses_no_leak_at(line, [], history, criteria.min_growth)
   } by {
     id = FrameId.at(history.tree.frames, at)
-    if not filled and not by_line.has(id) {
+    if not is_partial and not by_line.has(id) {
       groups_are_the_suspects(by_line, books, history, criteria.min_growth, id)
       one_suspect_is_no_leak([], id, history, criteria.min_growth)
     }
@@ -47,7 +45,7 @@ fn blame_lines(edit books: Ledger, history: History, criteria: Criteria, filled:
     invariant adds_findings(old books, books, criteria.min_growth)
       and has_no_lone_leak(books, criteria.min_growth)
     invariant every done, _ in by_line {
-      filled
+      is_partial
         or _rest.has(done)
         or misses_no_leak_at(
           history.tree.frames[Int(done)],
@@ -125,9 +123,9 @@ fn blame_line(
   proved require follows(books, history), is_unmerged(books)
   proved require are_on_line(pools, line, books.holders, books.filled, history)
   proved require criteria.leaks_only, has_no_lone_leak(books, criteria.min_growth)
-  proved require line.1 or are_the_suspects(pools, line.0, history, criteria.min_growth)
 
   claim line.1
+    or not are_the_suspects(pools, line.0, history, criteria.min_growth)
     or misses_no_leak_at(
       history.tree.frames[Int(line.0)],
       books.findings,

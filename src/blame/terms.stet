@@ -93,7 +93,7 @@ spec fn accuses_line(finding: Finding, line: Frame, history: History) -> Bool {
   opaque
 
   finding.trend.shape.tier == :leak
-    and finding.place is not :beneath(_, _)
+    and finding.place is :one_path(_) | :shared_line(_) | :one_buffer(_)
     and any path in finding.paths { history.path_of(path).last() == line }
 }
 
@@ -114,6 +114,24 @@ spec fn is_buffer(paths: [Int], history: History, min_growth: Int) -> Bool {
       paths.has(path) == is_large_at(path, line, history, min_growth)
     }
   }
+}
+
+// The findings that come before any own line's.
+spec fn kept_for_buffers(findings: [Finding], history: History, min_growth: Int) -> [Finding] {
+  findings.filter(finding => may_be_buffer(finding, history, min_growth))
+}
+
+// This is for a finding whose paths all end in one line.
+spec fn may_be_buffer(finding: Finding, history: History, min_growth: Int) -> Bool {
+  opaque
+
+  finding.paths.first() is some(path)
+    and history.path_of(path).last() is some(line)
+    and is_large_in_turn(line, history, min_growth)
+}
+
+spec fn is_large_in_turn(line: Frame, history: History, min_growth: Int) -> Bool {
+  take_turns(large_at(line, history, min_growth), history, min_growth)
 }
 
 spec fn large_at(line: Frame, history: History, min_growth: Int) -> [Int] {
@@ -154,6 +172,58 @@ spec fn size_at(path: Int, at: Int, history: History) -> Int {
   history.ledger.accounts.get(path)?.get(at) else 0
 }
 
+spec fn accuse_each_leak(findings: [Finding], history: History, min_growth: Int) -> Bool {
+  every path, sizes in history.ledger.accounts {
+    if is_leaking(sizes, min_growth) { accuses_path(findings, path) }
+  }
+}
+
+spec fn accuses_path(findings: [Finding], path: Int) -> Bool {
+  any finding in findings {
+    finding.trend.shape.tier == :leak and finding.paths.has(path)
+  }
+}
+
+spec fn own_line_of(path: Int, history: History, prefixes: Prefixes) -> Frame? {
+  prefixes.own_line(history.path_of(path))
+}
+
+spec fn are_own_sums(
+  findings: [Finding],
+  history: History,
+  min_growth: MinGrowth,
+  prefixes: Prefixes,
+) -> Bool {
+  every finding in findings {
+    if finding.place is :own_line(_) { is_own_sum(finding, history, min_growth, prefixes) }
+  }
+}
+
+// It has two or more paths, with one own line. It's an accusation, or they're filled and it isn't a
+// spike, or it's unclear and so is each of them.
+spec fn is_own_sum(
+  finding: Finding,
+  history: History,
+  min_growth: MinGrowth,
+  prefixes: Prefixes,
+) -> Bool {
+  opaque
+
+  spec shape = finding.trend.shape
+  finding.paths.size >= 2
+    and own_line_of(finding.paths[0], history, prefixes) is some(line)
+    and (every path in finding.paths { own_line_of(path, history, prefixes) == line })
+    and (shape.tier == :leak
+      or (shape != :spike and every path in finding.paths { is_filled(path, history, min_growth) })
+      or (shape.tier == :unclear
+        and every path in finding.paths { is_unclear(path, history, min_growth) }))
+}
+
+spec fn is_unclear(path: Int, history: History, min_growth: MinGrowth) -> Bool {
+  history.ledger.accounts.get(path) is some(sizes)
+    and trend.judge(sizes, min_growth)?.shape.tier == :unclear
+}
+
 spec fn unlisted_beneath(
   node: Int,
   filled: Bool,
@@ -174,7 +244,7 @@ spec fn is_judged_fairly(finding: Finding, history: History, min_growth: MinGrow
   opaque
 
   finding.trend.shape.tier == :leak
-    or finding.place is :one_path(_) | :one_buffer(_)
+    or finding.place is :one_path(_) | :one_buffer(_) | :own_line(_)
     or every path in finding.paths { is_filled(path, history, min_growth) }
 }
 

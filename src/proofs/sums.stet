@@ -97,6 +97,13 @@ spec fn groups_what_changes(
     }
 }
 
+// The unfilled paths that are left are just those that aren't accused by themselves.
+spec fn leaves_the_suspects(books: Ledger, history: History, min_growth: MinGrowth) -> Bool {
+  every path, holder in books.holders {
+    is_suspect(path, history, min_growth) == (holder is not none and not books.is_filled(path))
+  }
+}
+
 spec fn are_the_suspects(
   pools: [Pool],
   line: FrameId,
@@ -136,10 +143,7 @@ proof fn groups_are_the_suspects(
     are_on_line(pools, (key, false), books.holders, books.filled, history)
   }
 
-  require every path, holder in books.holders {
-    is_suspect(path, history, min_growth) == (holder is not none and not books.is_filled(path))
-  }
-
+  require leaves_the_suspects(books, history, min_growth)
   require 0 <= Int(line) < history.tree.frames.size
 
   spec pools = by_line.get(line) else []
@@ -257,9 +261,9 @@ proof fn line_is_ready(
 ) {
   require follows(books, history), is_unmerged(books), has_no_lone_leak(books, min_growth)
   require are_on_line(pools, line, books.holders, books.filled, history)
-  require line.1 or are_the_suspects(pools, line.0, history, min_growth)
 
-  claim if not line.1 and pools.size == 1 {
+  spec are_suspects = not line.1 and are_the_suspects(pools, line.0, history, min_growth)
+  claim if are_suspects and pools.size == 1 {
     misses_no_leak_at(history.tree.frames[Int(line.0)], [], history, min_growth)
   }
 
@@ -270,7 +274,7 @@ proof fn line_is_ready(
     ledger.is_own_or_empty(books, pool.account)
   }
 
-  if not line.1 and pools.size == 1 { one_suspect_is_no_leak(pools, line.0, history, min_growth) }
+  if are_suspects and pools.size == 1 { one_suspect_is_no_leak(pools, line.0, history, min_growth) }
 }
 
 proof fn line_leaks_as_pooled(
@@ -281,7 +285,7 @@ proof fn line_leaks_as_pooled(
   history: History,
   min_growth: MinGrowth,
 ) {
-  require are_apart(pools), line.1 or are_the_suspects(pools, line.0, history, min_growth)
+  require are_apart(pools)
   require every pool in pools {
     pool.account < history.ends.size
       and books.accounts.get(pool.account) == history.ledger.accounts[pool.account]
@@ -292,11 +296,11 @@ proof fn line_leaks_as_pooled(
     size == pools.sum(pool => books.accounts.get(pool.account)?.get(at) else 0)
   }
 
-  claim line.1
+  claim not are_the_suspects(pools, line.0, history, min_growth)
     or is_leaking(pooled, min_growth)
     or misses_no_leak_at(history.tree.frames[Int(line.0)], [], history, min_growth)
 
-  if not line.1 {
+  if are_the_suspects(pools, line.0, history, min_growth) {
     pools_leak_as_suspects_do(pools, pooled, line.0, history, min_growth)
   }
 }

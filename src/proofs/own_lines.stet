@@ -1,0 +1,175 @@
+// What holds of the books until own lines are done, and why those passes keep it.
+part of blame
+
+spec fn are_sound(books: Ledger, history: History, min_growth: MinGrowth) -> Bool {
+  follows(books, history)
+    and is_unmerged(books)
+    and (every path, sizes in history.ledger.accounts {
+      books.is_filled(path) == trend.counts_as_filled(sizes, min_growth)
+    })
+    and (every finding in books.findings { ledger.is_as_judged(finding, min_growth) })
+    and are_true_buffers(books.findings, history, min_growth)
+}
+
+// No path that leaks by itself is in a finding that isn't an accusation.
+spec fn excuse_no_leak(findings: [Finding], history: History, min_growth: MinGrowth) -> Bool {
+  every finding in findings { excuses_no_leak(finding, history, min_growth) }
+}
+
+spec fn excuses_no_leak(finding: Finding, history: History, min_growth: MinGrowth) -> Bool {
+  opaque
+
+  finding.trend.shape.tier == :leak or every path, sizes in history.ledger.accounts {
+    not (finding.paths.has(path) and is_leaking(sizes, min_growth))
+  }
+}
+
+// A path that's accused, and is blamed just once, is in no other kind of finding.
+proof fn is_only_accused(findings: [Finding], path: Int) {
+  claim ledger.times_blamed(findings, path) >= 0
+  claim every finding in findings {
+    finding.paths.count_of(path) <= ledger.times_blamed(findings, path)
+  }
+
+  claim if accuses_path(findings, path) and ledger.times_blamed(findings, path) <= 1 {
+    every finding in findings {
+      finding.trend.shape.tier == :leak or not finding.paths.has(path)
+    }
+  }
+
+  if findings.size > 0 { is_only_accused(findings[..findings.size - 1], path) }
+}
+
+proof fn leaks_are_only_accused(books: Ledger, history: History, min_growth: MinGrowth) {
+  require books.holders.size == history.ends.size
+  require accuse_each_leak(books.findings, history, min_growth)
+
+  claim excuse_no_leak(books.findings, history, min_growth)
+
+  prove every path, sizes in history.ledger.accounts {
+    every finding in books.findings {
+      finding.trend.shape.tier == :leak
+        or not (finding.paths.has(path) and is_leaking(sizes, min_growth))
+    }
+  } by {
+    is_only_accused(books.findings, path)
+  }
+}
+
+// The accounts are just those before `end` that have this own line, once each.
+spec fn are_owned_by(
+  accounts: [Size],
+  line: Frame,
+  end: Int,
+  history: History,
+  prefixes: Prefixes,
+) -> Bool {
+  (every account in accounts {
+    account < end and own_line_of(account, history, prefixes) == line
+  })
+    and every path in 0..end {
+      ledger.as_paths(accounts).count_of(path) == Int(own_line_of(path, history, prefixes) == line)
+    }
+}
+
+spec fn is_chosen(path: Int, books: Ledger, summed: Summed, min_growth: MinGrowth) -> Bool {
+  books.holders.get(path) == some(some(path))
+    and books.recorded.get(path) is some(sizes)
+    and summed.is_for(sizes, books.is_filled(path), min_growth)
+}
+
+spec fn Summed.is_for(self, sizes: [Size], filled: Bool, min_growth: MinGrowth) -> Bool {
+  opaque
+
+  filled == (self == :filled) and match self {
+    :changing => changes(sizes)
+    :leaking => trend.judge(sizes, min_growth)?.shape.tier == :leak
+    :filled => true
+    :unclear => trend.judge(sizes, min_growth)?.shape.tier == :unclear
+  }
+}
+
+// The earlier findings stay, and each new one is a single path or a fair sum at an own line.
+spec fn adds_own_sums(
+  before: Ledger,
+  after: Ledger,
+  history: History,
+  min_growth: MinGrowth,
+  prefixes: Prefixes,
+) -> Bool {
+  before.findings.size <= after.findings.size
+    and (every at, finding in before.findings { after.findings[at] == finding })
+    and every at in before.findings.size..after.findings.size {
+      excuses_no_leak(after.findings[at], history, min_growth)
+        and (after.findings[at].place is :one_path(_)
+          or is_own_sum(after.findings[at], history, min_growth, prefixes))
+    }
+}
+
+proof fn sum_is_fair(
+  finding: Finding,
+  books: Ledger,
+  history: History,
+  summed: Summed,
+  min_growth: MinGrowth,
+  line: Frame,
+  prefixes: Prefixes,
+) {
+  require are_sound(books, history, min_growth), summed.lists(finding.trend.shape)
+  require every path in finding.paths {
+    is_chosen(path, books, summed, min_growth) and own_line_of(path, history, prefixes) == line
+  }
+
+  claim excuses_no_leak(finding, history, min_growth)
+  claim finding.paths.size < 2 or is_own_sum(finding, history, min_growth, prefixes)
+}
+
+proof fn blamed_leaks_are_accused(books: Ledger, history: History, min_growth: MinGrowth) {
+  require books.holders.size == history.ends.size,
+    excuse_no_leak(books.findings, history, min_growth)
+
+  claim every path, sizes in history.ledger.accounts {
+    if is_leaking(sizes, min_growth) and books.holders[path] is none {
+      accuses_path(books.findings, path)
+    }
+  } by {
+    is_in_a_finding(books.findings, path)
+  }
+}
+
+proof fn is_in_a_finding(findings: [Finding], path: Int) {
+  claim ledger.times_blamed(findings, path) == 0
+    or any finding in findings { finding.paths.has(path) }
+
+  if findings.size > 0 { is_in_a_finding(findings[..findings.size - 1], path) }
+}
+
+// More findings, or another order, undo no accusation.
+proof fn accusations_stay(
+  before: [Finding],
+  after: [Finding],
+  history: History,
+  min_growth: MinGrowth,
+) {
+  require every finding in before { after.has(finding) }
+
+  claim if accuse_each_leak(before, history, min_growth) {
+    accuse_each_leak(after, history, min_growth)
+  }
+
+  claim every sizes in history.ledger.accounts {
+    not accuses(before, sizes) or accuses(after, sizes)
+  }
+
+  claim every line in history.tree.frames {
+    if misses_no_leak_at(line, before, history, min_growth) {
+      misses_no_leak_at(line, after, history, min_growth)
+    }
+  }
+
+  claim every line in history.tree.frames {
+    if misses_no_buffer_at(line, before, history, min_growth) {
+      misses_no_buffer_at(line, after, history, min_growth)
+    }
+  }
+}
