@@ -73,6 +73,15 @@ pub fn rank(
   // A line is accused too if one buffer leaks steadily there, however many callers add to it.
   claim every line in history.tree.frames { misses_no_buffer_at(line, result, history, min_growth) }
 
+  // The prefixes don't change the accusations and buffers at lines whose large paths take turns.
+  spec kept = kept_for_buffers(blame_allocators(history, min_growth).findings, history, min_growth)
+  claim every finding in kept { result.has(finding) }
+
+  // If an own line's other unfilled paths leak steadily together, they're one accusation.
+  claim every line: Frame {
+    misses_no_own_leak(line, kept, result, history, min_growth, prefixes)
+  }
+
   // Beneath any caller, the paths that are in no finding don't add up to a steady leak. That's so
   // of the filled ones, and of the others.
   claim every node in 0..history.tree.nodes.size {
@@ -167,6 +176,8 @@ pub fn rank(
   ranked = in_order(books.findings)
   prove ranked.is_empty() or books.findings[0].sizes.size == history.ledger.totals.size
   proof accusations_stay(accusing.findings, ranked, history, min_growth)
+  prove every finding in kept { accusing.findings.has(finding) }
+  proof own_leaks_stay_accused(kept, accusing.findings, ranked, history, min_growth, prefixes)
   prove every path, holder in books.holders {
     ledger.times_blamed(ranked, path) == Int(holder is none)
   }
@@ -259,11 +270,17 @@ fn blame_own_lines_first(
     misses_no_buffer_at(line, result.findings, history, min_growth)
   }
 
+  spec kept = kept_for_buffers(first.findings, history, min_growth)
+  claim every finding in kept { result.findings.has(finding) }
+  claim every line: Frame {
+    misses_no_own_leak(line, kept, result.findings, history, min_growth, prefixes)
+  }
+
   proof leaks_are_only_accused(first, history, min_growth)
   proof buffers_stay_accused(first.findings, history, min_growth)
   var books = keep_buffers(first, history, min_growth)
-  spec kept = books.findings
   blame_own_lines(edit books, history, :changing, min_growth, prefixes)
+  spec with_sums = books.findings
   blame_own_lines(edit books, history, :leaking, min_growth, prefixes)
   blame_own_lines(edit books, history, :filled, min_growth, prefixes)
   prove excuse_no_leak(books.findings, history, min_growth)
@@ -275,6 +292,8 @@ fn blame_own_lines_first(
   blame_lines(edit books, history, leaks, filled: false)
   prove every at, finding in kept { books.findings.get(at) == finding }
   proof accusations_stay(kept, books.findings, history, min_growth)
+  prove every at, finding in with_sums { books.findings.get(at) == finding }
+  proof own_leaks_stay_accused(kept, with_sums, books.findings, history, min_growth, prefixes)
   books
 }
 

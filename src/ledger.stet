@@ -413,6 +413,10 @@ pub fn Ledger.judge_sum(self, accounts: [Size], place: Place, min_growth: MinGro
   proved require every path in as_paths(accounts) { @holders.get(path) == some(some(path)) }
 
   spec has_filled = any account in accounts { @filled.has(account) }
+  claim if is_leaking(@pooled(accounts), min_growth) and not has_filled {
+    result is some(finding) and finding.trend.shape.tier == :leak
+  }
+
   claim if result is some(finding) {
     finding.place == place
       and finding.paths == as_paths(accounts)

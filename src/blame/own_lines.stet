@@ -36,12 +36,60 @@ fn blame_own_lines(
 
   claim are_sound(books, history, min_growth)
   claim adds_own_sums(old books, books, history, min_growth, prefixes)
+  claim every line: Frame {
+    summed != :changing
+      or misses_no_own_leak(
+        line,
+        (old books).findings,
+        books.findings,
+        history,
+        min_growth,
+        prefixes,
+      )
+  } by {
+    unowned_is_no_leak(line, (old books).findings, history, min_growth, prefixes)
+  }
 
-  for line, accounts in accounts_by_own_line(history, prefixes) {
+  by_line = accounts_by_own_line(history, prefixes)
+  for line, accounts in by_line {
+    invariant every done, _ in by_line {
+      summed != :changing
+        or _rest.has(done)
+        or misses_no_own_leak(
+          done,
+          (old books).findings,
+          books.findings,
+          history,
+          min_growth,
+          prefixes,
+        )
+    }
+
+    invariant every path, holder in (old books).holders {
+      books.holders[path] == holder
+        or (own_line_of(path, history, prefixes) is some(its) and not _rest.has(its))
+    }
+
     invariant are_sound(books, history, min_growth)
     invariant adds_own_sums(old books, books, history, min_growth, prefixes)
 
     chosen = choose(books, accounts, summed, min_growth)
+    proof chosen_are_suspects(as_paths(chosen), line, old books, history, min_growth, prefixes)
+    prove every path in 0..history.ends.size {
+      as_paths(chosen).count_of(path) == Int(
+        own_line_of(path, history, prefixes) == line
+          and is_chosen(path, old books, summed, min_growth)
+      )
+    }
+
+    proof chosen_leak_as_suspects_do(
+      as_paths(chosen),
+      line,
+      (old books).findings,
+      history,
+      min_growth,
+      prefixes,
+    )
     blame_own_line(
       edit books,
       history,
@@ -57,6 +105,10 @@ fn blame_own_lines(
 fn accounts_by_own_line(history: History, prefixes: Prefixes) -> Map<Frame, List<Size>> {
   claim every line, accounts in result {
     are_owned_by(accounts, line, history.ends.size, history, prefixes)
+  }
+
+  claim every path in 0..history.ends.size {
+    if own_line_of(path, history, prefixes) is some(line) { result.has(line) }
   }
 
   var by_line = Map<Frame, List<Size>>()
@@ -138,9 +190,22 @@ fn blame_own_line(
 
   claim are_sound(books, history, min_growth)
   claim adds_own_sums(old books, books, history, min_growth, prefixes)
+  claim every path, holder in (old books).holders {
+    books.holders[path] == holder or own_line_of(path, history, prefixes) == line
+  }
 
+  claim if summed == :changing and leak_together(as_paths(accounts), history, min_growth) {
+    any finding in books.findings {
+      finding.trend.shape.tier == :leak and finding.paths == as_paths(accounts)
+    }
+  }
+
+  proof level_paths_are_no_leak([], history, min_growth)
   if accounts.is_empty() or books.totals.size < trend.min_snapshots { return }
 
+  spec sizes = books.pooled(accounts)
+  proof ledger.pooled_is_sum(books, accounts, sizes)
+  proof leak_alike(as_paths(accounts), as_paths(accounts), sizes, history, min_growth)
   finding = books.judge_sum(accounts, own_place(accounts, history), min_growth) else return
   if summed.lists(finding.trend.shape) {
     proof sum_is_fair(finding, books, history, summed, min_growth, line, prefixes)

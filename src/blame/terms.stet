@@ -188,6 +188,55 @@ spec fn own_line_of(path: Int, history: History, prefixes: Prefixes) -> Frame? {
   prefixes.own_line(history.path_of(path))
 }
 
+// If the own line's unfilled paths leak together, leaving out those that `kept` has, one accusation
+// has just those of them that change at all.
+spec fn misses_no_own_leak(
+  line: Frame,
+  kept: [Finding],
+  findings: [Finding],
+  history: History,
+  min_growth: MinGrowth,
+  prefixes: Prefixes,
+) -> Bool {
+  spec paths = own_suspects(line, kept, history, min_growth, prefixes)
+  not leak_together(paths, history, min_growth)
+    or any finding in findings { accuses_what_changes(finding, paths, history) }
+}
+
+spec fn accuses_what_changes(finding: Finding, paths: [Int], history: History) -> Bool {
+  opaque
+
+  finding.trend.shape.tier == :leak and every path, sizes in history.ledger.accounts {
+    finding.paths.has(path) == (paths.has(path) and changes(sizes))
+  }
+}
+
+spec fn own_suspects(
+  line: Frame,
+  kept: [Finding],
+  history: History,
+  min_growth: MinGrowth,
+  prefixes: Prefixes,
+) -> [Int] {
+  opaque
+
+  range_list(0, history.ends.size)
+    .filter(path => is_own_suspect(path, line, kept, history, min_growth, prefixes))
+}
+
+spec fn is_own_suspect(
+  path: Int,
+  line: Frame,
+  kept: [Finding],
+  history: History,
+  min_growth: MinGrowth,
+  prefixes: Prefixes,
+) -> Bool {
+  own_line_of(path, history, prefixes) == line
+    and not is_filled(path, history, min_growth)
+    and ledger.times_blamed(kept, path) == 0
+}
+
 spec fn are_own_sums(
   findings: [Finding],
   history: History,

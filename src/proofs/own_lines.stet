@@ -173,3 +173,117 @@ proof fn accusations_stay(
     }
   }
 }
+
+// The paths are just those of the own line's suspects that change, once each.
+spec fn are_own_suspects(
+  paths: [Int],
+  line: Frame,
+  kept: [Finding],
+  history: History,
+  min_growth: MinGrowth,
+  prefixes: Prefixes,
+) -> Bool {
+  every path, sizes in history.ledger.accounts {
+    paths.count_of(path)
+      == Int(is_own_suspect(path, line, kept, history, min_growth, prefixes) and changes(sizes))
+  }
+}
+
+proof fn chosen_are_suspects(
+  chosen: [Int],
+  line: Frame,
+  books: Ledger,
+  history: History,
+  min_growth: MinGrowth,
+  prefixes: Prefixes,
+) {
+  require are_sound(books, history, min_growth)
+
+  spec are_chosen = every path in 0..history.ends.size {
+    chosen.count_of(path) == Int(
+      own_line_of(path, history, prefixes) == line and is_chosen(path, books, :changing, min_growth)
+    )
+  }
+
+  claim if are_chosen {
+    are_own_suspects(chosen, line, books.findings, history, min_growth, prefixes)
+  }
+
+  prove every path, sizes in history.ledger.accounts {
+    is_chosen(path, books, :changing, min_growth)
+      == (not is_filled(path, history, min_growth)
+        and ledger.times_blamed(books.findings, path) == 0
+        and changes(sizes))
+  }
+}
+
+// The suspects that don't change add nothing to how the sum rises.
+proof fn chosen_leak_as_suspects_do(
+  chosen: [Int],
+  line: Frame,
+  kept: [Finding],
+  history: History,
+  min_growth: MinGrowth,
+  prefixes: Prefixes,
+) {
+  spec paths = own_suspects(line, kept, history, min_growth, prefixes)
+  claim if are_own_suspects(chosen, line, kept, history, min_growth, prefixes)
+      and leak_together(paths, history, min_growth) {
+    leak_together(chosen, history, min_growth) and every path, sizes in history.ledger.accounts {
+      chosen.has(path) == (paths.has(path) and changes(sizes))
+    }
+  }
+
+  chosen_once(
+    history.ends.size,
+    path => is_own_suspect(path, line, kept, history, min_growth, prefixes),
+  )
+  snapshots = history.ledger.totals.size
+  if are_own_suspects(chosen, line, kept, history, min_growth, prefixes) and snapshots >= 6 {
+    prove every at in snapshots - 1 - snapshots / 3 * 2..snapshots - 1 {
+      gain(history.ledger.accounts, chosen, at) == gain(history.ledger.accounts, paths, at)
+    } by {
+      gain_alike(chosen, paths, history.ledger.accounts, snapshots, at)
+    }
+  }
+}
+
+proof fn unowned_is_no_leak(
+  line: Frame,
+  kept: [Finding],
+  history: History,
+  min_growth: MinGrowth,
+  prefixes: Prefixes,
+) {
+  spec paths = own_suspects(line, kept, history, min_growth, prefixes)
+  claim if leak_together(paths, history, min_growth) {
+    any path in 0..history.ends.size { own_line_of(path, history, prefixes) == line }
+  }
+
+  chosen_once(
+    history.ends.size,
+    path => is_own_suspect(path, line, kept, history, min_growth, prefixes),
+  )
+  level_paths_are_no_leak([], history, min_growth)
+  prove paths.is_empty() or own_line_of(paths[0], history, prefixes) == line
+}
+
+proof fn own_leaks_stay_accused(
+  kept: [Finding],
+  before: [Finding],
+  after: [Finding],
+  history: History,
+  min_growth: MinGrowth,
+  prefixes: Prefixes,
+) {
+  require every finding in before { after.has(finding) }
+  require prefixes.mine.is_empty() or every line: Frame {
+    misses_no_own_leak(line, kept, before, history, min_growth, prefixes)
+  }
+
+  claim every line: Frame {
+    misses_no_own_leak(line, kept, after, history, min_growth, prefixes)
+  } by {
+    unowned_is_no_leak(line, kept, history, min_growth, prefixes)
+  }
+}
