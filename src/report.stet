@@ -143,6 +143,8 @@ fn copy_warning(last: Str) -> Text {
 
 // These point out a prefix that's mistyped, and code that the prefixes miss.
 fn prefix_notes(history: History, prefixes: Prefixes) -> List<Text> {
+  claim if prefixes.mine.is_empty() { result.is_empty() }
+
   if prefixes.mine.is_empty() { return [] }
 
   var notes = Set.of(prefixes.mine)
@@ -157,9 +159,21 @@ fn prefix_notes(history: History, prefixes: Prefixes) -> List<Text> {
   notes
 }
 
+// The path's last size less its first, or 0 if it has an own line.
+spec fn unowned_change(path: Int, history: History, prefixes: Prefixes) -> Int {
+  sizes = history.ledger.accounts.get(path) else return 0
+  if sizes.is_empty() or prefixes.own_line(history.path_of(path)) is not none { return 0 }
+  sizes[sizes.size - 1] - sizes[0]
+}
+
 fn change_without_own_line(history: History, prefixes: Prefixes) -> Int {
+  claim result
+    == range_list(0, history.ends.size).sum(path => unowned_change(path, history, prefixes))
+
   var total = 0
   for path, sizes in history.ledger.accounts {
+    invariant total == range_list(0, path).sum(each => unowned_change(each, history, prefixes))
+
     if history.own_line(path, prefixes) is none { total += change(sizes) }
   }
 
@@ -251,11 +265,28 @@ fn frame_text(frame: Frame) -> Text { "{frame.file}:{frame.line}" }
 fn last_frame(path: [Frame]) -> Text { frame_text(path[path.size - 1]) }
 
 fn subject(finding: Finding, history: History, prefixes: Prefixes) -> Text {
+  // If all of the finding's paths have one own line, it's that line alone.
+  claim every line: Frame {
+    if is_all_at(line, finding, history, prefixes) { result == "{line.file}:{line.line}" }
+  }
+
+  // Otherwise it's the finding's place, as it is without `--mine`.
+  claim (any line: Frame { is_all_at(line, finding, history, prefixes) })
+    or result == place_text(finding, history)
+
   line = shared_own_line(finding, history, prefixes) else return place_text(finding, history)
   frame_text(line)
 }
 
+spec fn is_all_at(line: Frame, finding: Finding, history: History, prefixes: Prefixes) -> Bool {
+  every path in finding.paths { prefixes.own_line(history.path_of(path)) == line }
+}
+
 fn shared_own_line(finding: Finding, history: History, prefixes: Prefixes) -> Frame? {
+  claim every line: Frame {
+    (result == line) == is_all_at(line, finding, history, prefixes)
+  }
+
   line = try history.own_line(finding.paths[0], prefixes)
   if finding.paths.all(path => history.own_line(path, prefixes) == line) { line } else { none }
 }
