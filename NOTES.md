@@ -38,8 +38,8 @@ None.
   paths.
 - A sum shows its busiest path, which is the one that kept the most after the warm-up, and then the one
   that grew the most after it. In an own line's sum, a tie goes to the larger last size less first.
-- A path that only spiked is summed into its line's accusation, and isn't listed apart. It doesn't add
-  to the pace.
+- A path that only spiked is summed into its line's or own line's accusation, and isn't listed apart,
+  unless that has just the paths that leak by themselves. It doesn't add to the pace.
 - A path that doesn't change after the warm-up is left out of any sum but a buffer's, or that of an
   own line's filled paths. Otherwise it's listed alone if it's large enough.
 - Beneath a caller, any filled path that isn't listed alone is summed, even a large one.

@@ -35,6 +35,8 @@ to show a trend, and 9 or more to tell one well from noise.
 | `--by-time` | Order by modification time. Otherwise it's by name, with 9 before 10. |
 | `--top N` | Show this many findings of each kind (5). |
 | `--min-growth BYTES` | Ignore less growth than this (1024). |
+| `--mine PREFIX` | Blame your own lines, in the files whose names begin with this. Repeatable. |
+| `--not-mine PREFIX` | Leave these files out of yours. Repeatable, and needs a `--mine`. |
 
 When the order is by name, the report warns of the first snapshot that was modified more than 5
 seconds before the one just ahead of it. It also warns if the last two snapshots have the same size on
@@ -44,6 +46,30 @@ neither warning changes a finding.
 It exits with 0 after any report, even "too few snapshots", with 1 if a snapshot can't be loaded,
 doesn't reconcile or is there twice, and with 2 for a wrong option. Nearly all of its time goes to
 Python, which takes 1.5 to 2 seconds for a snapshot of 40,000 different 25-frame tracebacks.
+
+## Blaming your own lines
+One leaking line that calls a library can make many findings, each headed by a line of the library.
+Say which files are yours, and you get your line once, with its whole pace:
+
+    tmp/main snapshots --mine /srv/app/ --not-mine /srv/app/venv/
+
+    1. /srv/app/jobs.py:34 leaks about 1.3 MiB per snapshot
+       ▁▁▂▃▃▄▅▆▆▇██  1.3 MiB to 15.5 MiB
+       It rose in 11 of 11 intervals, and never fell.
+       What it never gave back kept climbing after the warm-up, and hasn't leveled off.
+       It's the sum of 20 call paths. The busiest, outermost first:
+         /srv/app/main.py:5
+         /srv/app/jobs.py:34
+         ... 5 frames of other code
+         /srv/app/venv/copy.py:231
+
+A frame is yours if the longest prefix that its file's name begins with is a `--mine`. At a tie,
+`--not-mine` wins. Names are compared as plain text, so write them as the report shows them, and end
+a folder with a slash. A prefix can't be empty. A path's *own line* is its innermost frame that's
+yours, and it heads any finding whose paths all have it.
+
+The report names each `--mine` that no file begins with. It also gives the change on the paths that
+have no own line, unless that's 0. Those paths are still judged and listed.
 
 ## How it decides
 **The trend.** The first third of the series is the warm-up. After it, the program follows each
@@ -74,7 +100,25 @@ its last size less its first:
 
     2. decoder.py:353 rose by 38.0 MiB, on paths that each filled once
 
+**With `--mine`,** each of these steps takes only what the earlier ones left. A sum is judged as a
+single path would be.
+
+1. Where a line has two or more large paths, and no two are large at once, its accusations or its
+   buffer are kept as they are without `--mine`. So a buffer isn't split among your lines.
+2. At each own line, the unfilled paths that change after the warm-up are one accusation if their sum
+   is a steady leak. If not, the same is tried with just those that are steady leaks by themselves.
+3. At each own line, all the filled paths are one finding, unless their sum is a spike or doesn't
+   stand out. If it climbs like a steady leak, it's unclear, "on paths that each filled once".
+4. Single paths are accused, and each allocating line's paths are summed.
+5. At each own line, the unfilled paths that are each unclear are one finding if their sum is unclear.
+6. Single paths are listed, and what's left is summed beneath callers.
+
 ## Limits
+- A traceback that was cut short may have lost your line, and then has no own line. If much changed
+  on "call paths with no line of yours", give `tracemalloc.start` more frames.
+- An own line can head more than one accusation, if step 1 kept one, or if a noisy path spoiled its
+  sum in step 2. And a small leak that several of your lines share may lose a part to one line's
+  accusation, and leave too little to list.
 - Sizes can't tell caches that fill in turn from a leak that keeps taking new paths. So such a leak
   isn't accused. Look for it among the unclear findings, "on paths that each filled once".
 - A buffer may still be missed if it's added to on several lines, or shares its line with other large
@@ -118,22 +162,25 @@ reaches `--min-growth`.
 
 **Blame**
 - A finding's sizes are the sum of whole paths. No path is in two findings, or twice in one.
-- A finding's heading names the line that all of its paths end in, or a caller that they all pass
-  through, unless it says that they have none in common. The path that's picked to be shown is one of
-  them, and their count is right.
+- If all of a finding's paths have one own line, that's its heading. Otherwise the heading names the
+  line that they all end in, or a caller that they all pass through, unless it says that they have
+  none in common. The path that's picked to be shown is one of them, and their count is right.
 - No filled path is part of an accusation, except as part of one buffer. For a path that "rose once",
   this takes the trend measure's word for what did.
 - A buffer's finding has just its line's large paths. There are two or more, no two are large in the
   same snapshot, and it isn't listed as one-time.
 - If a line has two or more large paths, no two are large in the same snapshot and their sum leaks
-  evenly, there's an accusation at that line.
-- If a path leaks evenly, there's an accusation of exactly its sizes.
-- Take a line's paths, without those that are filled or accused alone. If their sum leaks evenly, one
-  accusation at that line has just those of them that change after the warm-up.
+  evenly, there's an accusation whose paths all end in that line.
+- If a path leaks evenly, it's in an accusation. Without `--mine`, there's one of exactly its sizes.
+- Without `--mine`, take a line's paths, less those that are filled or accused alone. If their sum
+  leaks evenly, one accusation at that line has just those of them that change after the warm-up.
+- Step 1's findings are among the findings with any prefixes, or none.
+- Take an own line's unfilled paths, outside step 1's findings. If their sum leaks evenly, one
+  accusation has just those of them that change after the warm-up.
 - Beneath any caller, the unfilled paths that are in no finding never add up to an even leak, and nor
   do the filled ones. A finding that isn't an accusation is one path or buffer that stands out by
-  itself, or has only filled paths. This is about the whole sum, so a noisy path in it can hide small
-  even leaks.
+  itself, or has only filled paths, or is an unclear sum of one own line's unclear paths. This is
+  about the whole sum, so a noisy path in it can hide small even leaks.
 - A path is in a finding if it grew by at least 8 times `--min-growth`, and either never fell by more
   than a quarter of its growth, or stayed within that much of its last size for the last third.
 - A finding that's level for the last third, or ends as low as it has ever been, or rose in at most
@@ -150,6 +197,7 @@ reaches `--min-growth`.
   the report names the first such pair.
 - With 6 or more, if no path changed between the last two, it warns that the last may be a copy.
 - The sum for "everywhere else" is the change on just the paths that are in no finding.
+- The figure for "no line of yours" is the change on just the paths that have no own line.
 - That report, for the options that were given, is what's printed.
 
 ## What's only tested
@@ -159,14 +207,18 @@ reaches `--min-growth`.
   uneven buffer is found. These are compared with a plain version (src/plain.tests) on drawn
   services. That adding filled paths changes no accusation is tested on drawn cases too, which have
   no buffer.
-- That the two warnings appear only when they should, and where they stand.
+- The rest of steps 2 to 6, and their order, which are compared with the plain version too. That a
+  report without `--mine` has nothing of own lines in it is tested on whole reports.
+- That the two warnings appear only when they should, that the notes on prefixes appear just when they
+  should, and where they all stand.
 - The rest of the report's words, its charts and call paths, and which figure goes beside which label.
 - Every series that's noisier than those above, and which kind of unclear or one-time finding a series
   is. In simulations, pure noise, or a noisy cache that was full before the last third, passed for a
   leak under 3 times in 100 with 6 to 8 snapshots, and at most 3 times in 1,000 with more.
 
 test/planted.py checks real snapshots of the planted leaks, test/late_imports.py those of imports
-that come in turn, and test/shared_buffer.py those of a buffer with several callers.
+that come in turn, test/shared_buffer.py those of a buffer with several callers, and test/own_line.py
+those of a line that leaks through a library.
 
 ## What's checked at run time
 That the snapshots have the same traceback limit, and that Python's figures are well formed. Indexes
