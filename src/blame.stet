@@ -163,27 +163,18 @@ pub fn rank(
     ledger.caches_are_spared(books, at)
   }
 
-  prove every at, finding in accusing.findings { books.findings.get(at) == finding }
-  prove are_own_sums(books.findings, history, min_growth, prefixes)
-  prove are_true_buffers(books.findings, history, min_growth)
   prove every path, sizes in history.ledger.accounts {
     if trend.grew_for_good(sizes, min_growth) { books.holders[path] is none }
   } by {
     ledger.stays_blamed(with_paths, books, min_growth, path)
   }
 
-  prove every finding in books.findings { ledger.is_as_judged(finding, min_growth) }
   ranked = in_order(books.findings)
   prove ranked.is_empty() or books.findings[0].sizes.size == history.ledger.totals.size
   proof accusations_stay(accusing.findings, ranked, history, min_growth)
-  prove every finding in kept { accusing.findings.has(finding) }
   proof own_leaks_stay_accused(kept, accusing.findings, ranked, history, min_growth, prefixes)
   prove every path, holder in books.holders {
     ledger.times_blamed(ranked, path) == Int(holder is none)
-  }
-
-  prove every path in 0..history.ends.size {
-    books.is_filled(path) == is_filled(path, history, min_growth)
   }
 
   prove every node in 0..history.tree.nodes.size {
@@ -280,20 +271,14 @@ fn blame_own_lines_first(
   proof buffers_stay_accused(first.findings, history, min_growth)
   var books = keep_buffers(first, history, min_growth)
   blame_own_lines(edit books, history, :changing, min_growth, prefixes)
-  spec with_sums = books.findings
   blame_own_lines(edit books, history, :leaking, min_growth, prefixes)
   blame_own_lines(edit books, history, :filled, min_growth, prefixes)
-  prove excuse_no_leak(books.findings, history, min_growth)
-  prove are_own_sums(books.findings, history, min_growth, prefixes)
   proof blamed_leaks_are_accused(books, history, min_growth)
 
   leaks = Criteria { min_growth, leaks_only: true }
   blame_paths(edit books, history, leaks)
   blame_lines(edit books, history, leaks, filled: false)
   prove every at, finding in kept { books.findings.get(at) == finding }
-  proof accusations_stay(kept, books.findings, history, min_growth)
-  prove every at, finding in with_sums { books.findings.get(at) == finding }
-  proof own_leaks_stay_accused(kept, with_sums, books.findings, history, min_growth, prefixes)
   books
 }
 

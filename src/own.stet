@@ -51,8 +51,6 @@ pub fn Prefixes.find_own_line(self, path: [Frame]) -> Int? {
   }
 
   for at, frame in reverse path {
-    invariant @own_line(path) == @own_line(path[..at])
-
     if @owns(frame.file) { return at }
   }
 

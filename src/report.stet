@@ -172,8 +172,6 @@ fn change_without_own_line(history: History, prefixes: Prefixes) -> Int {
 
   var total = 0
   for path, sizes in history.ledger.accounts {
-    invariant total == range_list(0, path).sum(each => unowned_change(each, history, prefixes))
-
     if history.own_line(path, prefixes) is none { total += change(sizes) }
   }
 

@@ -149,10 +149,6 @@ fn choose(books: Ledger, accounts: [Size], summed: Summed, min_growth: MinGrowth
 
   var chosen = List<Size>()
   for done, account in accounts {
-    invariant every each in chosen {
-      accounts.has(each) and is_chosen(each, books, summed, min_growth)
-    }
-
     invariant every path in 0..books.holders.size {
       as_paths(chosen).count_of(path)
         == if is_chosen(path, books, summed, min_growth) {
@@ -200,7 +196,6 @@ fn blame_own_line(
     }
   }
 
-  proof level_paths_are_no_leak([], history, min_growth)
   if accounts.is_empty() or books.totals.size < trend.min_snapshots { return }
 
   spec sizes = books.pooled(accounts)

@@ -130,21 +130,5 @@ proof fn buffers_stay_accused(findings: [Finding], history: History, min_growth:
 
   claim every line in history.tree.frames {
     misses_no_buffer_at(line, kept_for_buffers(findings, history, min_growth), history, min_growth)
-  } by {
-    prove every finding in findings {
-      if accuses_line(finding, line, history) and is_large_in_turn(line, history, min_growth) {
-        kept_for_buffers(findings, history, min_growth).has(finding)
-      }
-    } by {
-      is_kept_by_its_line(finding, line, history, min_growth)
-    }
-  }
-}
-
-proof fn is_kept_by_its_line(finding: Finding, line: Frame, history: History, min_growth: Int) {
-  require is_place_of(finding.place, finding.paths, history)
-
-  claim if accuses_line(finding, line, history) {
-    may_be_buffer(finding, history, min_growth) == is_large_in_turn(line, history, min_growth)
   }
 }

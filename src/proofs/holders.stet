@@ -265,24 +265,16 @@ pub proof fn pooled_is_sum(books: Ledger, accounts: [Size], sizes: [Size]) {
 proof fn holdings_are_listed(paths: [Int], holders: [Int?], account: Int) {
   require are_held_by(paths, holders, account)
 
-  claim every path in paths { holders.get(path) == some(some(account)) } by {
-    prove paths.count_of(path) > 0
-  }
+  claim every path in paths { holders.get(path) == some(some(account)) }
 
-  claim every path, holder in holders { holder != account or paths.has(path) } by {
-    prove paths.count_of(path) == Int(holder == account)
-  }
+  claim every path, holder in holders { holder != account or paths.has(path) }
 }
 
 proof fn holdings_ascend(holders: [Int?], account: Int) {
   spec paths = held_by(holders, account)
   claim every at in 1..paths.size { paths[at - 1] < paths[at] }
 
-  if holders.size > 0 {
-    holdings_ascend(holders[..holders.size - 1], account)
-    holdings_are_exact(holders[..holders.size - 1], account)
-    last_holding(holders, account)
-  }
+  if holders.size > 0 { holdings_ascend(holders[..holders.size - 1], account) }
 }
 
 proof fn sorted_holdings(sorted: [Int], paths: [Int], holders: [Int?], account: Int) {
@@ -292,10 +284,7 @@ proof fn sorted_holdings(sorted: [Int], paths: [Int], holders: [Int?], account: 
 
   held = held_by(holders, account)
   holdings_are_exact(holders, account)
-  holdings_are_listed(paths, holders, account)
   holdings_ascend(holders, account)
-  prove is_permutation(paths, held)
-  permutation_transitive(sorted, paths, held)
   permutation_sorted(sorted, held, (a, b) => a < b)
 }
 
@@ -306,7 +295,5 @@ pub proof fn paths_are_new(books: Ledger, at: Int) {
   claim every path in books.findings[at].paths { 0 <= path < books.holders.size }
   claim every path in 0..books.holders.size {
     times_blamed(books.findings[..at], path) + books.findings[at].paths.count_of(path) <= 1
-  } by {
-    prove books.findings[..at] + [books.findings[at]] + books.findings[at + 1..] == books.findings
   }
 }

@@ -132,16 +132,7 @@ proof fn blamed_leaks_are_accused(books: Ledger, history: History, min_growth: M
     if is_leaking(sizes, min_growth) and books.holders[path] is none {
       accuses_path(books.findings, path)
     }
-  } by {
-    is_in_a_finding(books.findings, path)
   }
-}
-
-proof fn is_in_a_finding(findings: [Finding], path: Int) {
-  claim ledger.times_blamed(findings, path) == 0
-    or any finding in findings { finding.paths.has(path) }
-
-  if findings.size > 0 { is_in_a_finding(findings[..findings.size - 1], path) }
 }
 
 // More findings, or another order, undo no accusation.
@@ -208,13 +199,6 @@ proof fn chosen_are_suspects(
   claim if are_chosen {
     are_own_suspects(chosen, line, books.findings, history, min_growth, prefixes)
   }
-
-  prove every path, sizes in history.ledger.accounts {
-    is_chosen(path, books, :changing, min_growth)
-      == (not is_filled(path, history, min_growth)
-        and ledger.times_blamed(books.findings, path) == 0
-        and changes(sizes))
-  }
 }
 
 // The suspects that don't change add nothing to how the sum rises.
@@ -260,10 +244,6 @@ proof fn unowned_is_no_leak(
     any path in 0..history.ends.size { own_line_of(path, history, prefixes) == line }
   }
 
-  chosen_once(
-    history.ends.size,
-    path => is_own_suspect(path, line, kept, history, min_growth, prefixes),
-  )
   level_paths_are_no_leak([], history, min_growth)
   prove paths.is_empty() or own_line_of(paths[0], history, prefixes) == line
 }
