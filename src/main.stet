@@ -25,7 +25,7 @@ data Options {
   min_growth: trend.MinGrowth = 1024,  // ignore growth of fewer bytes than this
   mine: List<Prefix>,  // blame your own lines, in the files whose names begin with this
   not_mine: List<Prefix>,  // but not in those that begin with this: the longest prefix decides
-} where not_mine.is_empty() or not mine.is_empty(), "--not-mine needs a --mine"
+}
 
 Options is cli.Cli {
   folder as "FOLDER",
@@ -133,6 +133,12 @@ fn run(options: Options) {
 
 fn main() -> u8 {
   options = cli.read<Options>("leakrank") catch e { return cli.report(e) }
+
+  // With a `where` on Options, the compiler couldn't tell that only FOLDER is read.
+  if options.mine.is_empty() and not options.not_mine.is_empty() {
+    return cli.report(cli.invalid("leakrank", "--not-mine needs a --mine"))
+  }
+
   run(options) catch failure {
     return io.report(1, "leakrank: {system.unquoted_line(failure.message)}")
   }
