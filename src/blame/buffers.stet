@@ -142,6 +142,11 @@ fn blame_buffer(
   proof leak_alike(large, accounts_of(pools), sizes, history, min_growth)
   books.blame_buffer(accounts, spread, min_growth)
 
+  // Without these, only the longer search finds that the other paths stay where they are.
+  prove every path in accounts_of(pools) { has_account(pools, path) }
+  prove books.holders == (old books).holders
+    or books.holders == ledger.released((old books).holders, accounts_of(pools))
+
   // Without this, the search takes half a minute.
   prove if is_leaking(sizes, min_growth) {
     books.findings.last() is some(finding)
