@@ -1,7 +1,12 @@
 # Notes
 
 ## Open questions
-None.
+- Should "Too few snapshots" say what `--from` skipped? The ticket puts that line after one that this
+  report doesn't have. By rule 6 it does, straight after its first line.
+- Should `--from` get past a name whose place is in doubt? For now the run still stops if a skipped
+  snapshot has a second name in the series, such as a hard link, since it may be from before the
+  restart. It also stops at a link that leaves the folder or loops, wherever its name sorts, since
+  nothing says whether that's a snapshot, or when it was saved.
 
 ## Rules that must always hold
 1. A slow, steady leak outranks caches that each fill once, however many, however large, and
@@ -14,20 +19,23 @@ None.
 6. Snapshots are compared in the order they were taken, none is dropped without a word, and no file
    is counted twice.
 7. With enough snapshots in order of name, one that was modified over 5 seconds before the one just
-   ahead of it is never passed over without a word.
+   ahead of it in the series is never passed over without a word.
 8. If one buffer's sum leaks evenly, its line is accused, however many callers add to it.
 9. If an own line's unfilled paths leak evenly together, leaving out those in the findings that are
    kept for buffers, one accusation headed by that line has all of them that change after the warm-up.
 10. Whatever the prefixes, a path that leaks evenly is accused, and the rules above hold. Without
     `--mine`, no path has an own line, and the report says nothing of them.
+11. With `--from`, the findings are exactly those of a folder that holds only that snapshot and the
+    later ones. The earlier ones are never loaded. Without `--from`, none is skipped.
 
 ## Other rules
 - Hidden files, and anything that isn't a file, are left out, and the report says so. Any other file
-  that doesn't load stops the run, even if there are too few snapshots. So does a link that leaves
-  the folder.
-- A link to a snapshot that's loaded by its own name, such as "latest", is left out too. Any other two
-  names for one file, such as hard links, stop the run, since either could be its place in the series.
-- Snapshots with different traceback limits are refused, since their paths can't be compared.
+  in the series that doesn't load stops the run, even if there are too few snapshots. So does a link
+  that leaves the folder.
+- A link to a snapshot that's loaded or skipped by its own name, such as "latest", is left out too. Any
+  other two names for one file, such as hard links, stop the run, since either could be its place in
+  the series. But if `--from` skips both, each just counts as skipped.
+- A series with different traceback limits is refused, since its paths can't be compared.
 - A path that's missing from a snapshot has 0 bytes there.
 - A traceback that was cut at the limit is filed under its outermost remaining frame, and the report
   says that paths were cut.
