@@ -10,25 +10,36 @@ pub table Order | words: Str {
   by_time       | "modification time"
 }
 
-// `modified` has a time for each of the names.
-pub data Listing { names: List<Text>, modified: List<FileTime>, left_out: List<Text>, order: Order }
-  where modified.size == names.size
+pub type Name = Text where not it.is_empty(), "can't be empty"
+
+// `names` is the series, and `modified` has a time for each. `skipped` has the snapshots before it.
+pub data Listing {
+  names: List<Text>,
+  modified: List<FileTime>,
+  skipped: List<Text>,
+  left_out: List<Text>,
+  order: Order,
+} where modified.size == names.size
 
 // Either name could be the one that gives the snapshot's place in the series.
 pub data SameFile { first: Text, second: Text }
 
-// Takes each file whose name ends in `suffix`, unless it's hidden or a link to one that's taken.
-pub fn list(folder: Path, suffix: Str, order: Order) -> Listing {
-  // Each name in the folder is either taken or left out, once.
+pub data NoSuchSnapshot { name: Text }
+
+// Each file whose name ends in `suffix` is a snapshot, unless it's hidden or a link to one. The
+// series begins at the one named `from`, or else at the first.
+pub fn list(folder: Path, suffix: Str, order: Order, from: Name? = none) -> Listing {
+  // Each name in the folder is either taken, skipped or left out, once.
   claim if succeeds {
     any io.list_names(path) returned names {
       path == folder and every name: Text {
-        result.names.count_of(name) + result.left_out.count_of(name) == names.count_of(name)
+        (result.skipped + result.names).count_of(name) + result.left_out.count_of(name)
+          == names.count_of(name)
       }
     }
   }
 
-  // A name that's wanted is only left out if it isn't a file, or is a link to one that's taken.
+  // A name that's wanted is only left out if it isn't a file, or is a link to a snapshot.
   claim if succeeds {
     every name in result.left_out {
       name.starts_with(".")
@@ -44,7 +55,7 @@ pub fn list(folder: Path, suffix: Str, order: Order) -> Listing {
 
   claim if succeeds {
     result.order == order and any in_order(_, by) returned files {
-      by == order and result.names == files.map(file => file.name)
+      by == order and result.skipped + result.names == files.map(file => file.name)
     }
   }
 
@@ -60,7 +71,8 @@ pub fn list(folder: Path, suffix: Str, order: Order) -> Listing {
   // No file is taken twice, whatever its names.
   claim if succeeds {
     any in_order(_, _) returned files {
-      result.names == files.map(file => file.name) and files.all_distinct(file => file.id)
+      result.skipped + result.names == files.map(file => file.name)
+        and files.all_distinct(file => file.id)
     }
   }
 
@@ -85,13 +97,20 @@ pub fn list(folder: Path, suffix: Str, order: Order) -> Listing {
   (taken, aliases) = without_aliases(files)
   left_out.append(aliases.map(alias => alias.name))
   ordered = in_order(taken, order)
+  start = find_start(ordered, from)
   refuse_repeats(ordered)
   Listing {
-    names: ordered.map(file => file.name),
-    modified: ordered.map(file => file.modified),
+    names: ordered[start..].map(file => file.name),
+    modified: ordered[start..].map(file => file.modified),
+    skipped: ordered[..start].map(file => file.name),
     left_out,
     order,
   }
+}
+
+fn find_start(files: [File], from: Name?) -> Size {
+  name = from else return 0
+  files.find_where(file => file.name == name) else fail NoSuchSnapshot { name }
 }
 
 // All the names of a file, and all the links to it, have the same id.

@@ -21,6 +21,7 @@ data Options {
   folder: cli.File,
   suffix: Text = "",  // load only the files whose names end in this
   by_time: Bool,  // order the snapshots by modification time, and not by name
+  from: folder.Name?,  // begin at the snapshot with this file name, and skip those before it
   top: outline.Top = 5,  // how many findings of each kind to show
   min_growth: trend.MinGrowth = 1024,  // ignore growth of fewer bytes than this
   mine: List<Prefix>,  // blame your own lines, in the files whose names begin with this
@@ -30,12 +31,13 @@ data Options {
 Options is cli.Cli {
   folder as "FOLDER",
   suffix as "--suffix TEXT",
+  from as "--from NAME",
   min_growth as "--min-growth BYTES",
   mine as "--mine PREFIX",
   not_mine as "--not-mine PREFIX"
 }
 
-type Failure { message: Text }
+type Failure { message: Text, exit_code: u8 = 1 }
 
 fn load(files: grants.Readable, name: Str) -> Snapshot {
   figures = Loader.load(files, name) catch e {
@@ -93,9 +95,10 @@ fn run(options: Options) {
   // What's printed is the report on the folder's snapshots, loaded in the order that was asked for,
   // and ranked with the options that were given.
   claim before io.write_stdout(text) {
-    any folder.list(_, suffix, order) returned listing {
+    any folder.list(_, suffix, order, from) returned listing {
       suffix == options.suffix
         and (order == :by_time) == options.by_time
+        and from == options.from
         and any load_history(_, names) returned history {
           names == listing.names and any blame.rank(of, min_growth, prefixes) returned ranked {
             identical(of, history)
@@ -114,14 +117,16 @@ fn run(options: Options) {
   claim never uses Stdout except [io.write_stdout]
 
   order: folder.Order = if options.by_time { :by_time } else { :by_name }
-  listing = folder.list(options.folder.path(), options.suffix, order) catch e {
-    message = match e {
+  listing = folder.list(options.folder.path(), options.suffix, order, options.from) catch e {
+    (message, exit_code) = match e {
+      folder.NoSuchSnapshot(missing) =>
+        ("--from: {missing.name} isn't one of the folder's snapshots", u8(2))
       folder.SameFile(same) =>
-        "{same.first} and {same.second} are the same file, so remove one name"
-      io.Error(error) => "{error}"
+        ("{same.first} and {same.second} are the same file, so remove one name", u8(1))
+      io.Error(error) => ("{error}", u8(1))
     }
 
-    fail Failure { message }
+    fail Failure { message, exit_code }
   }
 
   history = load_history(grants.readable(options.folder.path()), listing.names)
@@ -140,7 +145,7 @@ fn main() -> u8 {
   }
 
   run(options) catch failure {
-    return io.report(1, "leakrank: {system.unquoted_line(failure.message)}")
+    return io.report(failure.exit_code, "leakrank: {system.unquoted_line(failure.message)}")
   }
 
   0

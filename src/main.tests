@@ -1340,3 +1340,233 @@ test "an own line's unclear paths are one finding, apart from its spike" {
 
     """
 }
+
+// Saves one run of a service with a leak and a cache, as the snapshots with these numbers.
+fn save_run(first: Int, last: Int, feed_pace: Int = 0) {
+  for at in 0..=last - first {
+    var paths: List<(Str, Int)> = [
+      ("app/main.py:5 app/jobs.py:34", (at + 1) * 2048),
+      ("app/main.py:5 app/cache.py:12", 1024 + min(at, 2) * 102_400),
+    ]
+
+    if feed_pace > 0 {
+      paths.push(("app/main.py:5 old/feed.py:8", (at + 1) * feed_pace))
+    }
+
+    save("{first + at}.snap", snapshot_of(paths).figures)
+  }
+}
+
+fn damage(name: Str) { _ = Loader.snapshots.swap_remove(name) }
+
+test "--from begins at the snapshot after a restart" {
+  save_run(1, 8, feed_pace: 50_000)
+  save_run(9, 20)
+  expect leakrank("snaps --from 9.snap") == 0
+  expect Stdout.out == """
+    12 snapshots, from 9.snap to 20.snap, by name.
+    In each, the sizes by traceback add up to the totals by file.
+    Skipped 8 snapshots before 9.snap.
+
+    All traced memory  ▁▄██████████  3.0 KiB to 225.0 KiB
+      on leaking paths   +22.0 KiB
+      on unclear paths   +0 B
+      on one-time paths  +200.0 KiB
+      everywhere else    +0 B
+
+    == Steady leaks ==
+
+    1. app/jobs.py:34 leaks about 2.0 KiB per snapshot
+       ▁▁▂▃▃▄▅▆▆▇██  2.0 KiB to 24.0 KiB
+       It rose in 11 of 11 intervals, and never fell.
+       What it never gave back kept climbing after the warm-up, and hasn't leveled off.
+       Call path, outermost first:
+         app/main.py:5
+         app/jobs.py:34
+
+    == One-time rises and spikes, not accused ==
+
+    2. app/cache.py:12 rose once, by 200.0 KiB
+       ▁▄██████████  1.0 KiB to 201.0 KiB
+       It rose in 2 of 11 intervals, and never fell.
+       It was within a tenth of that by 11.snap, and then leveled off.
+       Call path, outermost first:
+         app/main.py:5
+         app/cache.py:12
+
+    """
+}
+
+// The report on nine snapshots of one run, with these notes after its first two lines.
+fn report_of_nine(first: Int, notes: Str) -> Text {
+  """
+    9 snapshots, from {first}.snap to {first + 8}.snap, by name.
+    In each, the sizes by traceback add up to the totals by file.
+    {notes}
+    All traced memory  ▁▄███████  3.0 KiB to 219.0 KiB
+      on leaking paths   +16.0 KiB
+      on unclear paths   +0 B
+      on one-time paths  +200.0 KiB
+      everywhere else    +0 B
+
+    == Steady leaks ==
+
+    1. app/jobs.py:34 leaks about 2.0 KiB per snapshot
+       ▁▁▂▃▄▅▆▇█  2.0 KiB to 18.0 KiB
+       It rose in 8 of 8 intervals, and never fell.
+       What it never gave back kept climbing after the warm-up, and hasn't leveled off.
+       Call path, outermost first:
+         app/main.py:5
+         app/jobs.py:34
+
+    == One-time rises and spikes, not accused ==
+
+    2. app/cache.py:12 rose once, by 200.0 KiB
+       ▁▄███████  1.0 KiB to 201.0 KiB
+       It rose in 2 of 8 intervals, and never fell.
+       It was within a tenth of that by {first + 2}.snap, and then leveled off.
+       Call path, outermost first:
+         app/main.py:5
+         app/cache.py:12
+
+    """
+}
+
+test "a skipped snapshot isn't loaded, so it may be damaged" {
+  Fs.files["snaps/1.snap"] = []
+  save_run(2, 10)
+  expect leakrank("snaps --from 2.snap") == 0 and Loader.load(name: "1.snap") never called
+  expect Stdout.out == report_of_nine(2, "Skipped 1 snapshot before 2.snap.\n")
+}
+
+test "--from the first snapshot changes nothing" {
+  save_run(1, 9)
+  expect leakrank(each("snaps --from 1.snap", "snaps")) == 0 and Stdout.out == report_of_nine(1, "")
+}
+
+test "a file that's left out doesn't count as skipped" {
+  save_run(1, 3)
+  save_run(4, 12)
+  Fs.files["snaps/2.txt"] = []
+  expect leakrank("snaps --suffix .snap --from 4.snap") == 0
+  expect Stdout.out == report_of_nine(4, "Skipped 3 snapshots before 4.snap.\nLeft out: 2.txt.\n")
+}
+
+test "a link to a skipped snapshot is still left out" {
+  save_run(1, 3)
+  save_run(4, 12)
+  link = each("0.snap", "baseline.snap")
+  save_link(link, "1.snap")
+  expect leakrank("snaps --from 4.snap") == 0
+  expect Stdout.out == report_of_nine(4, "Skipped 3 snapshots before 4.snap.\nLeft out: {link}.\n")
+}
+
+test "a skipped snapshot's traceback limit and files don't reach the report" {
+  for number in 1..=4 {
+    save("{number}.snap", snapshot_of([("old/feed.py:8", 9000)], depth_limit: 1).figures)
+  }
+
+  for n in 1..=6 {
+    job = "app/main.py:5 app/jobs.py:34"
+    copying = "{job} lib/copy.py:231"
+    save("{n + 4}.snap", snapshot_of([(job, n * 1024), (copying, n * 3072)]).figures)
+  }
+
+  expect leakrank("snaps --from 5.snap --mine app/ --mine old/") == 0
+  expect Stdout.out == """
+    6 snapshots, from 5.snap to 10.snap, by name.
+    In each, the sizes by traceback add up to the totals by file.
+    Skipped 4 snapshots before 5.snap.
+    With under 9 snapshots, noise can pass for a leak.
+    No file in the snapshots begins with old/.
+
+    All traced memory  ▁▂▄▅▇█  4.0 KiB to 24.0 KiB
+      on leaking paths   +20.0 KiB
+      on unclear paths   +0 B
+      on one-time paths  +0 B
+      everywhere else    +0 B
+
+    == Steady leaks ==
+
+    1. app/jobs.py:34 leaks about 4.0 KiB per snapshot
+       ▁▂▄▅▇█  4.0 KiB to 24.0 KiB
+       It rose in 5 of 5 intervals, and never fell.
+       What it never gave back kept climbing after the warm-up, and hasn't leveled off.
+       It's the sum of 2 call paths. The busiest, outermost first:
+         app/main.py:5
+         app/jobs.py:34
+         lib/copy.py:231
+
+    """
+}
+
+test "a damaged snapshot in the series still stops the run" {
+  save_run(1, 12)
+  name = each("4.snap", "7.snap")
+  damage("2.snap")
+  damage(name)
+  expect leakrank("snaps --from 4.snap") == 1 and Stdout.out == ""
+  expect complaint().contains(" {name} can't be loaded")
+}
+
+test "--from has to be the whole name of a snapshot" {
+  save_run(1, 9)
+  for other in ["2.txt", ".3.snap", "old.snap/1.snap"] { Fs.files["snaps/{other}"] = [] }
+  save_link("latest.snap", "9.snap")
+  name = each(
+    "03.snap",
+    "3",
+    "3.SNAP",
+    "snaps/3.snap",
+    "./3.snap",
+    "10.snap",
+    "2.txt",
+    ".3.snap",
+    "old.snap",
+    "latest.snap",
+  )
+
+  expect leakrank("snaps --suffix .snap --from {name}") == 2 and Stdout.out == ""
+  expect complaint().contains(" {name} isn't one of the folder's snapshots")
+}
+
+test "an empty --from is refused" {
+  save_run(1, 9)
+  Env.arguments = ["snaps", "--from", ""]
+  expect main() == 2 and Stdout.out == ""
+  expect complaint().contains("--from") and complaint().contains("can't be empty")
+}
+
+test "a series that --from leaves too short accuses nothing, and says what was skipped" {
+  save_run(1, 12)
+  Fs.files["snaps/.notes"] = []
+  first = each(8..=12)
+  expect leakrank("snaps --from {first}.snap") == 0
+  expect Stdout.out == """
+    Too few snapshots to show a trend: found {13 - first}, and at least 6 are needed. Nothing is accused.
+    Skipped {first - 1} snapshots before {first}.snap.
+    Left out: .notes.
+
+    """
+}
+
+test "with --by-time, --from skips the snapshots that were saved earlier" {
+  names: List<Str> = ["h", "a", "g", "f", "e", "d", "c", "b"]
+  save_timed(List.filled_by(8, at => (names[at], at * 60 * second)))
+  expect leakrank("snaps --by-time --from g") == 0 and Stdout.out.starts_with("""
+    6 snapshots, from g to b, by modification time.
+    In each, the sizes by traceback add up to the totals by file.
+    Skipped 2 snapshots before g.
+    """)
+}
+
+test "the warning about the order looks only at the series" {
+  late = each(0..7)
+  names: List<Str> = ["a", "b", "c", "d", "e", "f", "g", "h"]
+  save_timed(List.filled_by(8, at => (names[at], if at == late { 60 * second } else { 0 })))
+  expect leakrank("snaps --from c") == 0
+    and Stdout.out.contains(" was saved before ") == (late >= 2)
+  if late >= 2 {
+    expect Stdout.out.contains("before c.\n{names[late + 1]} was saved before {names[late]}. ")
+  }
+}

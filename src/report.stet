@@ -76,7 +76,7 @@ fn lines_of(
   }
 
   match block {
-    :too_few => [too_few(listing.names.size)] + left_out(listing)
+    :too_few => [too_few(listing.names.size)] + skipped(listing) + left_out(listing)
     :overview => overview(listing, history, ranked, prefixes)
     :no_leak => ["", "No steady leak was found."]
     :title(tier) => ["", "== {title(tier)} =="]
@@ -93,6 +93,12 @@ fn lines_of(
 fn too_few(count: Int) -> Text {
   needed = "at least {trend.min_snapshots} are needed"
   "Too few snapshots to show a trend: found {count}, and {needed}. Nothing is accused."
+}
+
+fn skipped(listing: Listing) -> List<Text> {
+  if listing.skipped.is_empty() { return [] }
+
+  ["Skipped {listing.skipped.size.with_noun("snapshot", "snapshots")} before {listing.names[0]}."]
 }
 
 fn left_out(listing: Listing) -> List<Text> {
@@ -193,6 +199,7 @@ fn overview(
     "In each, the sizes by traceback add up to the totals by file.",
   ]
 
+  lines.append(skipped(listing))
   lines.append(left_out(listing))
   if listing.order == :by_name and find_step_back(listing.modified) is some(at) {
     lines.push(order_warning(names[at], names[at - 1]))

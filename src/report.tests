@@ -5,6 +5,7 @@ fn listing_of(count: Size, left_out: List<Text> = []) -> Listing {
   Listing {
     names: List.filled_by(count, at => "s{at}"),
     modified: List.filled_by(count, at => FileTime.from_seconds(at)),
+    skipped: [],
     left_out,
     order: :by_name,
   }
