@@ -68,11 +68,11 @@ pub fn list(folder: Path, suffix: Str, order: Order, from: Name? = none) -> List
     }
   }
 
-  // No file is taken twice, whatever its names.
+  // No file is taken twice, or both skipped and taken, whatever its names.
   claim if succeeds {
     any in_order(_, _) returned files {
       result.skipped + result.names == files.map(file => file.name)
-        and files.all_distinct(file => file.id)
+        and has_no_repeat_from(files, result.skipped.size)
     }
   }
 
@@ -98,7 +98,7 @@ pub fn list(folder: Path, suffix: Str, order: Order, from: Name? = none) -> List
   left_out.append(aliases.map(alias => alias.name))
   ordered = in_order(taken, order)
   start = find_start(ordered, from)
-  refuse_repeats(ordered)
+  refuse_repeats(ordered, start)
   Listing {
     names: ordered[start..].map(file => file.name),
     modified: ordered[start..].map(file => file.modified),
@@ -158,10 +158,18 @@ fn without_aliases(files: [File]) -> (List<File>, List<File>) {
   (files.filter(file => not is_alias(file, files)), files.filter(file => is_alias(file, files)))
 }
 
-fn refuse_repeats(files: [File]) {
-  claim succeeds == files.all_distinct(file => file.id)
+spec fn has_no_repeat_from(files: [File], start: Int) -> Bool {
+  every at, file in files {
+    at < start or every earlier in 0..at { files[earlier].id != file.id }
+  }
+}
 
-  for at, file in files {
+// A file may have two names if both are before `start`, since it's skipped either way.
+fn refuse_repeats(files: [File], start: Size) {
+  claim succeeds == has_no_repeat_from(files, start)
+
+  for at in start..files.size {
+    file = files[at]
     if files[..at].first_where(earlier => earlier.id == file.id) is some(earlier) {
       fail SameFile { first: earlier.name, second: file.name }
     }

@@ -1570,3 +1570,20 @@ test "the warning about the order looks only at the series" {
     expect Stdout.out.contains("before c.\n{names[late + 1]} was saved before {names[late]}. ")
   }
 }
+
+test "two names for one file don't stop the run if both are skipped" {
+  save_run(1, 1)
+  file_details.make_hard_link("snaps/1.snap", "snaps/2.snap")
+  save_run(3, 11)
+  expect leakrank("snaps --from 3.snap") == 0
+  expect Stdout.out == report_of_nine(3, "Skipped 2 snapshots before 3.snap.\n")
+}
+
+test "two names for one file stop the run if either is in the series" {
+  save_run(1, 11)
+  (original, link) = each(("1.snap", "first.snap"), ("3.snap", "0.snap"), ("9.snap", "last.snap"))
+  file_details.make_hard_link("snaps/{original}", "snaps/{link}")
+  expect leakrank("snaps --from 3.snap") == 1 and Stdout.out == ""
+  expect complaint().contains(" are the same file")
+  expect complaint().contains(original) and complaint().contains(link)
+}
