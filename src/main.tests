@@ -1587,3 +1587,47 @@ test "two names for one file stop the run if either is in the series" {
   expect complaint().contains(" are the same file")
   expect complaint().contains(original) and complaint().contains(link)
 }
+
+data Saved { second: u8, leaked: u8, cached: u8, depth_limit: u8, is_damaged: Bool }
+
+// Returns all that's printed, as lines.
+fn report_lines(arguments: Str) -> List<Text> {
+  Stdout.out.clear()
+  expect leakrank(arguments) == 0
+  (Stdout.out.utf8() else panic("the report is text")).lines().map(line => "{line}")
+}
+
+test "--from reports what a folder of just that series would" (drawn: [Saved; 14], start: u8) {
+  by_time = each(false, true)
+  options = "{if by_time { "--by-time" } else { "" }} {each("", "--mine app.py --top 1")}"
+
+  // Few times are possible, so there are ties, which the names settle.
+  var numbers = List<Int>.filled_by(14, at => at)
+  if by_time {
+    numbers.sort_by(number => (drawn[number].second % 16, number))
+  }
+
+  skipped = Int(start) % 14
+  for at, number in numbers {
+    saved = drawn[number]
+    name = "{number}.snap"
+    depth_limit = if at < skipped { Int(saved.depth_limit) } else { 25 }
+    sizes = figures(at * 1024 + saved.leaked, Int(saved.cached) * 100)
+    save(name, Figures { ..sizes, depth_limit })
+    if at < skipped and saved.is_damaged { damage(name) }
+    time = system.FileTime.from_seconds(saved.second % 16)
+    file_details.set_times("snaps/{name}", time, time)
+  }
+
+  first = "{numbers[skipped]}.snap"
+  with_from = report_lines("snaps --from {first} {options}")
+
+  for number in numbers[..skipped] { io.remove("snaps/{number}.snap") }
+  var expected = report_lines("snaps {options}")
+  if skipped > 0 {
+    note = "Skipped {skipped} {if skipped == 1 { "snapshot" } else { "snapshots" }} before {first}."
+    expected.insert(if 14 - skipped < 6 { 1 } else { 2 }, note)
+  }
+
+  expect with_from == expected
+}
