@@ -98,7 +98,11 @@ fn too_few(count: Int) -> Text {
 fn skipped(listing: Listing) -> List<Text> {
   if listing.skipped.is_empty() { return [] }
 
-  ["Skipped {listing.skipped.size.with_noun("snapshot", "snapshots")} before {listing.names[0]}."]
+  [skipped_note(listing.skipped.size, listing.names[0])]
+}
+
+fn skipped_note(count: Int, first: Str) -> Text {
+  "Skipped {count} {if count == 1 { "snapshot" } else { "snapshots" }} before {first}."
 }
 
 fn left_out(listing: Listing) -> List<Text> {

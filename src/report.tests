@@ -59,6 +59,12 @@ test "every file that's left out is named or counted, however few the snapshots"
     .contains("\nLeft out: a, b, c and 2 more.\n")
 }
 
+test "a large count of skipped snapshots has no comma, like the count of the series" {
+  listing = Listing { ..listing_of(9), skipped: List.filled_by(1200, at => "r{at}") }
+  expect write(listing, history_of(9, _ => []), [], 2, Prefixes {})
+    .contains("\nSkipped 1200 snapshots before s0.\n")
+}
+
 test "everywhere else has what no finding does, even if --top hides the finding" {
   text = report(9, at => [
     ("a", at * 9000),
