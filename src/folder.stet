@@ -59,6 +59,17 @@ pub fn list(folder: Path, suffix: Str, order: Order, from: Name? = none) -> List
     }
   }
 
+  // The series begins at `from`. Without it, nothing is skipped.
+  claim if succeeds {
+    if from is some(name) { result.names.first() == name } else { result.skipped.is_empty() }
+  }
+
+  // A name is only refused if no snapshot has it.
+  claim if fails NoSuchSnapshot(_) {
+    from is some(name)
+      and any in_order(_, _) returned files { not files.any(file => file.name == name) }
+  }
+
   // Each name comes with its own file's time.
   claim if succeeds {
     every at, name in result.names {

@@ -111,6 +111,11 @@ fn run(options: Options) {
     }
   }
 
+  // Loading runs a file's code, so nothing outside the series is loaded, even in a run that fails.
+  claim before Loader.load(_, name) {
+    any folder.list(_, _, _, _) returned listing { listing.names.has(name) }
+  }
+
   // It's printed once, and the run only succeeds if it was.
   claim io.write_stdout.calls.size <= 1
   claim if succeeds { io.write_stdout returned _ }

@@ -58,6 +58,11 @@ fn lines_of(
     any line in result { line.starts_with("Left out: ") }
   }
 
+  // Whether or not there are enough snapshots, it counts those that were skipped.
+  claim if block is :too_few | :overview and not listing.skipped.is_empty() {
+    result.has(skipped_note(listing.skipped.size, listing.names[0]))
+  }
+
   // If the names disagree with the times anywhere, it names the first such pair.
   claim every at in 1..listing.names.size {
     if block == :overview and listing.order == :by_name and first_goes_back(listing.modified, at) {
