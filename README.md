@@ -33,6 +33,7 @@ to show a trend, and 9 or more to tell one well from noise.
 |-|-|
 | `--suffix TEXT` | Load only the files whose names end in this. |
 | `--by-time` | Order by modification time. Otherwise it's by name, with 9 before 10. |
+| `--from NAME` | Begin at the snapshot with this file name, and skip those before it. |
 | `--top N` | Show this many findings of each kind (5). |
 | `--min-growth BYTES` | Ignore less growth than this (1024). |
 | `--mine PREFIX` | Blame your own lines, in the files whose names begin with this. Repeatable. |
@@ -44,8 +45,24 @@ every call path, since a copy of the last one makes every leak look paused. It s
 neither warning changes a finding.
 
 It exits with 0 after any report, even "too few snapshots", with 1 if a snapshot can't be loaded,
-doesn't reconcile or is there twice, and with 2 for a wrong option. Nearly all of its time goes to
-Python, which takes 1.5 to 2 seconds for a snapshot of 40,000 different 25-frame tracebacks.
+doesn't reconcile or is there twice, and with 2 for a wrong option, such as a `--from` that names no
+snapshot. Nearly all of its time goes to Python, which takes 1.5 to 2 seconds for a snapshot of 40,000
+different 25-frame tracebacks.
+
+## After a restart
+A restart gives all the memory back, so a leak looks like a spike. Name the first snapshot after it:
+
+    tmp/main snapshots --from 24.snap
+
+    12 snapshots, from 24.snap to 35.snap, by name.
+    In each, the sizes by traceback add up to the totals by file.
+    Skipped 24 snapshots before 24.snap.
+
+Give the whole file name, without the folder. It's compared as plain text, and can't be that of a file
+that's left out. The series runs from there to the last snapshot, by name or with `--by-time` by time,
+and the findings are those of a folder that holds only that series. The earlier snapshots aren't
+loaded, so they may be damaged or have another traceback limit. Files that are left out are still
+reported, wherever their names sort, and don't count as skipped.
 
 ## Blaming your own lines
 One leaking line that calls a library can make many findings, each headed by a line of the library.
@@ -129,8 +146,10 @@ single path would be.
   "everywhere else".
 - A cache that spiked first is listed as a spike if its peak is `--min-growth` above where it ends,
   and was only neared once. Its caption shows how much it kept.
-- Snapshots are taken to be evenly spaced, and from one run. A restart isn't noticed. Nor is a copy of
-  a snapshot, unless the two come last.
+- Snapshots are taken to be evenly spaced, and from one run. A restart isn't noticed, so use `--from`
+  to begin after it. Nor is a copy of a snapshot noticed, unless the two come last.
+- `--from` doesn't get past a link that leaves the folder or loops, or a skipped snapshot that has a
+  hard link in the series. Those still stop the run.
 - A cache that's still filling evenly counts as a leak. Caches that filled gradually, and only stopped
   during the last third, can add up to one too. Later snapshots will clear them.
 - Caches with the same call path are one path, which is accused if it climbs in bursts. That happens
@@ -151,9 +170,14 @@ warm-up, by amounts within a factor of 1.5, and the smallest rise times the numb
 reaches `--min-growth`.
 
 **Loading**
-- Each name in the folder is either loaded or left out. It's only left out if it's hidden, has another
-  suffix, isn't a file or is a link to a file that's loaded, and then the report has a "Left out" line.
-- No file is loaded under two names.
+- Each name in the folder is either loaded, skipped or left out. It's only left out if it's hidden, has
+  another suffix, isn't a file or is a link to a file that's loaded or skipped, and then the report has
+  a "Left out" line.
+- With `--from`, the series is that snapshot and all the later ones, and no report is printed if there's
+  no such snapshot. A snapshot's name is never called unknown. Without `--from`, none is skipped.
+- Only the series is loaded, even in a run that fails, and the findings are ranked from it alone. If
+  any snapshots were skipped, the report has a line for their count, even with too few left.
+- No file is loaded under two names, or skipped under one and loaded under another.
 - Snapshots take their places in the series by name, or with `--by-time` by time and then by name. Of
   two names that are alike up to a number, the one with the smaller number comes first.
 - A snapshot is accepted exactly when each file's sizes by traceback add up to its total by file, no
@@ -193,8 +217,8 @@ reaches `--min-growth`.
   place. With 6 or more it never does.
 - Otherwise it shows the first `--top` findings of each kind, once each, in the order of their rank
   and under their kind's title. It counts the rest, and says that it found no leak just when that's so.
-- With 6 or more in order of name, if any file is over 5 seconds older than the one just ahead of it,
-  the report names the first such pair.
+- With 6 or more in order of name, if any file in the series is over 5 seconds older than the one just
+  ahead of it there, the report names the first such pair.
 - With 6 or more, if no path changed between the last two, it warns that the last may be a copy.
 - The sum for "everywhere else" is the change on just the paths that are in no finding.
 - The figure for "no line of yours" is the change on just the paths that have no own line.
@@ -209,6 +233,9 @@ reaches `--min-growth`.
   no buffer.
 - The rest of steps 2 to 6, and their order, which are compared with the plain version too. That a
   report without `--mine` has nothing of own lines in it is tested on whole reports.
+- That the whole report with `--from` is that of a folder with just the series, but for its "Skipped"
+  line. This is compared on drawn folders. That line's words and place, and the exit codes, are tested
+  on examples.
 - That the two warnings appear only when they should, that the notes on prefixes appear just when they
   should, and where they all stand.
 - The rest of the report's words, its charts and call paths, and which figure goes beside which label.
@@ -217,8 +244,8 @@ reaches `--min-growth`.
   leak under 3 times in 100 with 6 to 8 snapshots, and at most 3 times in 1,000 with more.
 
 test/planted.py checks real snapshots of the planted leaks, test/late_imports.py those of imports
-that come in turn, test/shared_buffer.py those of a buffer with several callers, and test/own_line.py
-those of a line that leaks through a library.
+that come in turn, test/shared_buffer.py those of a buffer with several callers, test/own_line.py
+those of a line that leaks through a library, and test/restart.py those of a service that restarted.
 
 ## What's checked at run time
 That the snapshots have the same traceback limit, and that Python's figures are well formed. Indexes
