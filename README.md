@@ -167,30 +167,34 @@ single path would be.
 The proofs begin with the names and times that the disk gives and the figures that Python gives. They
 cover the runs that don't panic. Below, sizes *leak evenly* if they rise in every interval after the
 warm-up, by amounts within a factor of 1.5, and the smallest rise times the number of those intervals
-reaches `--min-growth`.
+reaches `--min-growth`. They're *level* only if they don't change by a single byte.
+
+**That a slow leak outranks a cache is proved only in part:** for a leak that's even, and a cache that's
+level for the last third or rose in at most two intervals. A full cache whose size still wobbles can be
+accused, and a leak with a spike or noise on its path can be missed. REVIEWS.md has a case of each.
 
 **Loading**
 - Each name in the folder is either loaded, skipped or left out. It's only left out if it's hidden, has
   another suffix, isn't a file or is a link to a file that's loaded or skipped, and then the report has
   a "Left out" line.
-- With `--from`, the series is that snapshot and all the later ones, and no report is printed if there's
-  no such snapshot. A snapshot's name is never called unknown. Without `--from`, none is skipped.
+- With `--from`, the series is that snapshot and all the later ones. The name is refused, and no report
+  is printed, just when no snapshot has it. Without `--from`, none is skipped.
 - Only the series is loaded, even in a run that fails, and the findings are ranked from it alone. If
   any snapshots were skipped, the report has a line for their count, even with too few left.
 - No file is loaded under two names, or skipped under one and loaded under another.
 - Snapshots take their places in the series by name, or with `--by-time` by time and then by name. Of
   two names that are alike up to a number, the one with the smaller number comes first.
-- A snapshot is accepted exactly when each file's sizes by traceback add up to its total by file, no
-  size is negative and the sum is at most 2^56. No report is printed unless every one is accepted.
-- Each call path has one account, which has just that path's bytes in each snapshot.
+- A snapshot reconciles exactly when each file's sizes by traceback add up to its total by file, no
+  size is negative and the sum is at most 2^56. No report is printed unless the whole series does.
+- Each call path is followed once, with just its own bytes in each snapshot.
 
 **Blame**
 - A finding's sizes are the sum of whole paths. No path is in two findings, or twice in one.
 - If all of a finding's paths have one own line, that's its heading. Otherwise the heading names the
   line that they all end in, or a caller that they all pass through, unless it says that they have
   none in common. The path that's picked to be shown is one of them, and their count is right.
-- No filled path is part of an accusation, except as part of one buffer. For a path that "rose once",
-  this takes the trend measure's word for what did.
+- No filled path is part of an accusation, except as part of one buffer. It isn't proved that every
+  cache that "rose once" is recognized as filled.
 - A buffer's finding has just its line's large paths. There are two or more, no two are large in the
   same snapshot, and it isn't listed as one-time.
 - If a line has two or more large paths, no two are large in the same snapshot and their sum leaks
@@ -198,25 +202,28 @@ reaches `--min-growth`.
 - If a path leaks evenly, it's in an accusation. Without `--mine`, there's one of exactly its sizes.
 - Without `--mine`, take a line's paths, less those that are filled or accused alone. If their sum
   leaks evenly, one accusation at that line has just those of them that change after the warm-up.
-- Step 1's findings are among the findings with any prefixes, or none.
+- The findings that step 1 keeps for buffers are the same with any `--mine`, or none.
 - Take an own line's unfilled paths, outside step 1's findings. If their sum leaks evenly, one
   accusation has just those of them that change after the warm-up.
 - Beneath any caller, the unfilled paths that are in no finding never add up to an even leak, and nor
-  do the filled ones. A finding that isn't an accusation is one path or buffer that stands out by
-  itself, or has only filled paths, or is an unclear sum of one own line's unclear paths. This is
-  about the whole sum, so a noisy path in it can hide small even leaks.
-- A path is in a finding if it grew by at least 8 times `--min-growth`, and either never fell by more
-  than a quarter of its growth, or stayed within that much of its last size for the last third.
+  do the filled ones. This is about the whole sum, so a noisy path in it can hide small even leaks.
+- A finding that isn't an accusation is one path or buffer that stands out by itself, or has only
+  filled paths, or is an unclear sum of one own line's unclear paths.
+- A path is in a finding, of some kind, if it grew by at least 8 times `--min-growth`, and either never
+  fell by more than a quarter of its growth, or stayed within that much of its last size for the last
+  third.
 - A finding that's level for the last third, or ends as low as it has ever been, or rose in at most
   two intervals, is never called a leak.
 
 **The ranking and the report**
 - Accusations come first, then unclear findings and then one-time ones. Each kind is in order of the
-  trend measure's figure. Of two even leaks, the faster comes first if it's over 1.5 times as fast.
+  pace or size that was measured for it. Of two accusations that leak evenly, one comes first if its
+  smallest rise after the warm-up is over 1.5 times the other's.
 - With fewer than 6 snapshots there are no findings, and the report says "Too few snapshots" in their
   place. With 6 or more it never does.
 - Otherwise it shows the first `--top` findings of each kind, once each, in the order of their rank
-  and under their kind's title. It counts the rest, and says that it found no leak just when that's so.
+  and under their kind's title. It counts the rest, and says that it found no leak just when nothing is
+  accused.
 - With 6 or more in order of name, if any file in the series is over 5 seconds older than the one just
   ahead of it there, the report names the first such pair.
 - With 6 or more, if no path changed between the last two, it warns that the last may be a copy.
@@ -240,8 +247,10 @@ reaches `--min-growth`.
   should, and where they all stand.
 - The rest of the report's words, its charts and call paths, and which figure goes beside which label.
 - Every series that's noisier than those above, and which kind of unclear or one-time finding a series
-  is. In simulations, pure noise, or a noisy cache that was full before the last third, passed for a
-  leak under 3 times in 100 with 6 to 8 snapshots, and at most 3 times in 1,000 with more.
+  is. In simulations, pure noise, or a noisy cache that filled steadily from the first snapshot and was
+  full before the last third, passed for a leak under 3 times in 100 with 6 to 8 snapshots, and at most
+  3 times in 1,000 with 9 to 60. That's for noise that's fresh in each snapshot. A cache that turns over
+  slowly passes more often, and a noisy one that filled at once after the warm-up far more often.
 
 test/planted.py checks real snapshots of the planted leaks, test/late_imports.py those of imports
 that come in turn, test/shared_buffer.py those of a buffer with several callers, test/own_line.py
