@@ -82,3 +82,79 @@ A real leak, but "No steady leak was found":
 
 A link that leaves the folder stops the run, even if it's to another folder, or leads back in by `..`.
 Its message gives advice about package.stet, which a user can't follow.
+
+## 2027-01-06, again, at 1497fc6
+Tried, on the built program, what the first review didn't: many caches at one line; leaks that follow
+daily traffic, nightly jobs and random arrivals; sawtooths, waves and dips; a real asyncio service with
+threads, with no leak and with leaked exceptions, tasks, loggers and list slots; odd and linked folder
+names, nested folders, Python's environment variables and a full disk; and 100,000 findings, 1,000-frame
+recursion and paths that are new in each snapshot. Nothing panicked, and those large runs took at most
+20 s. The asyncio service was accused just when it leaked. There are two more bugs.
+
+### Bug 3: caches that each fill once, and wobble, are summed into an accusation above a real leak
+Run this, and then `tmp/main snaps`:
+
+    import os, random, tracemalloc
+    os.mkdir("snaps"); rng = random.Random(1); log, caches = [], {}
+    def load(): return [bytearray(rng.randrange(10_000, 30_000)) for _ in range(10)]
+    loaders = [eval(compile("lambda: load()", f"feature{n}.py", "eval")) for n in range(24)]
+    tracemalloc.start(25)
+    for hour in range(24):
+        log.append(bytearray(500))  # line 7, the leak
+        for n in range(hour): caches[n] = loaders[n]()
+        tracemalloc.take_snapshot().dump(f"snaps/{hour}.snap")
+
+**The right answer:** line 7 comes first, and line 3 isn't accused. Each cache has a call path of its
+own, fills in one interval, and from then on is refreshed with the same number of entries. Rule 1 in
+NOTES.md says that a slow leak outranks caches that each fill once, "however many, however large, and
+whatever line or caller they share".
+
+**What it did** (shortened), with or without a `--mine` for the script's folder:
+
+    1. svc.py:3 leaks about 119.6 KiB per snapshot
+       It's the sum of 12 call paths.
+    2. svc.py:7 leaks about 565 B per snapshot
+
+This isn't bug 1: given alone, none of these 23 caches is accused. Such a sum came first for 6 of the
+seeds 1 to 20. With 30 entries in each cache, which wobble by about 5%, it did for 14, and with 100 for
+none.
+
+### Bug 4: a leak that had a busy spell "rose once" and "leveled off", though it's still climbing
+Run this, and then `tmp/main snaps`:
+
+    import os, tracemalloc
+    os.mkdir("snaps"); kept = []
+    tracemalloc.start(25)
+    for hour in range(3, 27):
+        requests = 1000 if 9 <= hour % 24 < 17 else 100
+        for _ in range(requests): kept.append(bytearray(1000))  # line 6, the leak
+        tracemalloc.take_snapshot().dump(f"snaps/{hour}.snap")
+
+**The right answer:** line 6 is accused, or at least unclear. It leaks on every request, and never
+gains less than 100 KiB in an hour. NOTES.md says that growth that's slowing is unclear. Nor has it
+leveled off: with `--from 17.snap`, the program itself says "leaks about 103.2 KiB per snapshot".
+
+**What it did:** "No steady leak was found", and under one-time findings:
+
+    1. svc.py:6 rose once, by 9.7 MiB
+       It rose in 23 of 23 intervals, and never fell.
+       It was within a tenth of that by 17.snap, and then leveled off.
+
+Of the 24 hours at which such a day could begin, 6 give "rose once", 14 unclear, and 4 an accusation.
+An even leak of 100 kB an hour gets the same words if a 20 MB cache on its path fills in hours 10 and
+11, as when both call `json.loads` under a plain `tracemalloc.start()`.
+
+### More gaps for the owner to decide
+I saw each of these, and none is in README.md's limits.
+- A small service that leaks nothing is accused of taking its snapshots: "tracemalloc.py:558 leaks
+  about 72 B per snapshot", with 24 to 168 of them. Calling `gc.collect()` before each one stops it.
+- One quiet interval at the end undoes any amount of evidence. After 166 rises of 1 MB and a last one
+  of 200 kB, "No steady leak was found", and the path is unclear.
+- A nightly job that leaks about 10 MB "rose once" in 48 hourly snapshots. With 96 it's "slowing down"
+  for 325 of 1,000 drawn series, and with 168 for 151.
+- The pace of a leak that follows traffic can be far out. For a day that begins at 9, bug 4's service
+  "leaks about 104.3 KiB per snapshot", which is a quarter of its average.
+- A path that gains 1 MB a snapshot, but is empty in one of them after the warm-up, is in no finding
+  for 257 of 1,000 series of 12, and 134 of 24.
+- Memory goes by all the paths ever seen, times the snapshots. 1,000 snapshots that each had just 200
+  paths, all new, took 7 GiB.
