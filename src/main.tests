@@ -176,9 +176,9 @@ test "snapshots with different traceback limits aren't compared" {
   expect leakrank("snaps") == 1 and complaint().contains("2.snap has a traceback limit of 2")
 }
 
-// Returns the report on snapshots 1 to 12. `paths_at` is given 0 for the first.
-fn report_on(paths_at: fn(Int) -> List<(Text, Int)>, options: Str = "") -> Text {
-  for at in 0..12 {
+// Returns the report on snapshots that are numbered from 1. `paths_at` is given 0 for the first.
+fn report_on(paths_at: fn(Int) -> List<(Text, Int)>, options: Str = "", count: Int = 12) -> Text {
+  for at in 0..count {
     paths = paths_at(at)
     save("{at + 1}.snap", snapshot_of(paths.map(((path, bytes)) => (path[..], bytes))).figures)
   }
@@ -1630,4 +1630,90 @@ test "--from reports what a folder of just that series would" (drawn: [Saved; 14
   }
 
   expect with_from == expected
+}
+
+test "a leak is accused beneath a backlog or a low spike, and a backlog alone isn't" {
+  expect report_on(at => [
+    ("main.py:4 queue.py:5", (at + 1) * 100_000 + if at is 5 | 6 { 30_000_000 } else { 0 }),
+    ("main.py:5 jobs.py:8", (at + 1) * 50_000 + if at == 5 { 250_000 } else { 0 }),
+    ("main.py:6 batch.py:2", 4000 + if at is 8 | 9 { 20_000_000 } else { 0 }),
+  ]) == """
+    12 snapshots, from 1.snap to 12.snap, by name.
+    In each, the sizes by traceback add up to the totals by file.
+
+    All traced memory  ▁▁▁▁▁██▁▆▆▁▁  150.4 KiB to 1.7 MiB, with a peak of 29.7 MiB
+      on leaking paths   +1.6 MiB
+      on unclear paths   +0 B
+      on one-time paths  +0 B
+      everywhere else    +0 B
+
+    == Steady leaks ==
+
+    1. queue.py:5 leaks about 97.7 KiB per snapshot
+       ▁▁▁▁▁██▁▁▁▁▁  97.7 KiB to 1.1 MiB, with a peak of 29.3 MiB
+       It rose in 10 of 11 intervals, and fell in 1.
+       What it never gave back kept climbing after the warm-up, and hasn't leveled off.
+       Call path, outermost first:
+         main.py:4
+         queue.py:5
+
+    2. jobs.py:8 leaks about 48.8 KiB per snapshot
+       ▁▁▂▃▃█▅▆▆▇██  48.8 KiB to 585.9 KiB
+       It rose in 10 of 11 intervals, and fell in 1.
+       What it never gave back kept climbing after the warm-up, and hasn't leveled off.
+       Call path, outermost first:
+         main.py:5
+         jobs.py:8
+
+    == One-time rises and spikes, not accused ==
+
+    3. batch.py:2 spiked by 19.1 MiB
+       ▁▁▁▁▁▁▁▁██▁▁  3.9 KiB to 3.9 KiB, with a peak of 19.1 MiB
+       It rose in 1 of 11 intervals, and fell in 1.
+       It peaked at 9.snap, and has given back 19.1 MiB.
+       Call path, outermost first:
+         main.py:6
+         batch.py:2
+
+    """
+}
+
+fn log_leak(at: Int) -> (Text, Int) { ("main.py:3 log.py:5", (at + 1) * 500) }
+
+test "a backlog may build up and drain over a sixth of the snapshots" {
+  backlog = List.filled(19, 0) + [8_000_000, 30_000_000, 22_000_000, 5_000_000, 0]
+  text = report_on(
+    at => [log_leak(at), ("main.py:4 queue.py:5", (at + 1) * 100_000 + backlog[at])],
+    count: 24,
+  )
+
+  expect text == """
+    24 snapshots, from 1.snap to 24.snap, by name.
+    In each, the sizes by traceback add up to the totals by file.
+
+    All traced memory  ▁▁▁▁▁▁▁▁▁▁▁▁▁▁▁▁▁▁▁▃█▇▂▁  98.1 KiB to 2.3 MiB, with a peak of 30.6 MiB
+      on leaking paths   +2.2 MiB
+      on unclear paths   +0 B
+      on one-time paths  +0 B
+      everywhere else    +0 B
+
+    == Steady leaks ==
+
+    1. queue.py:5 leaks about 97.7 KiB per snapshot
+       ▁▁▁▁▁▁▁▁▁▁▁▁▁▁▁▁▁▁▁▃█▇▂▁  97.7 KiB to 2.3 MiB, with a peak of 30.6 MiB
+       It rose in 20 of 23 intervals, and fell in 3.
+       What it never gave back kept climbing after the warm-up, and hasn't leveled off.
+       Call path, outermost first:
+         main.py:4
+         queue.py:5
+
+    2. log.py:5 leaks about 500 B per snapshot
+       ▁▁▁▂▂▂▃▃▃▄▄▄▅▅▅▆▆▆▇▇▇███  500 B to 11.7 KiB
+       It rose in 23 of 23 intervals, and never fell.
+       What it never gave back kept climbing after the warm-up, and hasn't leveled off.
+       Call path, outermost first:
+         main.py:3
+         log.py:5
+
+    """
 }
