@@ -3,6 +3,7 @@
 // The first third of a series is the warm-up, and says nothing about leaks. After it, the measure
 // follows the floor: the bytes that no later snapshot gave back. A leak raises the floor in the
 // last third about as fast as in the middle one, and neither a full cache nor a spike does.
+part trend/spikes
 
 // This leaves five sizes after the warm-up. With fewer, noise would often rise all the way by
 // chance.
@@ -139,6 +140,15 @@ pub fn judge(sizes: [Size], min_growth: MinGrowth) -> Trend? {
   claim if result is some(found) and is_innocent(sizes) { found.shape.tier != :leak }
   claim every pace: Int {
     if is_steady_leak(sizes, pace, min_growth) { result is some(found) and found.shape == :steady }
+  }
+
+  // One spike changes neither that nor the pace.
+  claim every pace: Int {
+    if leaks_beneath_spike(sizes, pace, min_growth) {
+      result is some(found)
+        and found.shape == :steady
+        and is_near(found.bytes, pace * (sizes.size / 3 * 2))
+    }
   }
 
   claim if result is some(found) and found.shape.tier == :leak { is_measured(sizes, found.bytes) }

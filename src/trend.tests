@@ -88,6 +88,24 @@ test "a spike doesn't hide the leak beneath it" {
   expect shape(sizes) == :steady
 }
 
+test "a tall spike of any shape doesn't hide an uneven leak, or change its pace much" (seed: u32) {
+  var rng = random.new(seed), sizes: List<Size> = [0]
+  count = 6 + rng.below(60)
+  for at in 1..count {
+    sizes.push(sizes[at - 1] + if at % 2 == 0 { 1000 } else { 1501 })
+  }
+
+  length = 1 + rng.below(count / 6)
+  start = 1 + rng.below(count - length - 1)
+  for at in start..start + length { sizes[at] += 20_000 << rng.below(8) }
+  sizes[start + rng.below(length)] += 1_000_000
+
+  judged = judged_intervals(count)
+  expect judge(sizes, 10) is some(found)
+    and found.shape == :steady
+    and 1000 * judged <= found.bytes <= 1501 * judged
+}
+
 test "a short series that climbs with setbacks is unclear" {
   expect shape([0, 100, 200, 420, 400, 500, 600]) == :noisy
 }
