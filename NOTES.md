@@ -23,8 +23,8 @@
 8. If one buffer's sum leaks evenly, its line is accused, however many callers add to it.
 9. If an own line's unfilled paths leak evenly together, leaving out those in the findings that are
    kept for buffers, one accusation headed by that line has all of them that change after the warm-up.
-10. Whatever the prefixes, a path that leaks evenly is accused, and the rules above hold. Without
-    `--mine`, no path has an own line, and the report says nothing of them.
+10. Whatever the prefixes, a path that leaks evenly, or would but for one spike, is accused, and the
+    other rules hold. Without `--mine`, no path has an own line, and the report says nothing of them.
 11. With `--from`, the findings are exactly those of a folder that holds only that snapshot and the
     later ones. The earlier ones are never loaded. Without `--from`, none is skipped.
 
@@ -39,6 +39,9 @@
 - A path that's missing from a snapshot has 0 bytes there.
 - A traceback that was cut at the limit is filed under its outermost remaining frame, and the report
   says that paths were cut.
+- A spike's height is how far its peak stands above both of its neighbors. Of equally tall ones, the
+  one that ends first is discounted, and then the shortest. It may begin in the warm-up, and the line
+  across it is rounded down to whole bytes.
 - Growth is unclear if it has just paused, is slowing, began late, is noisy, or comes in a few
   separate steps. So a dict that leaks nothing but its own table is unclear, and not accused.
 - Unless they're one buffer or share an own line, several paths are only ever one finding if together

@@ -98,6 +98,13 @@ and is listed below them without being accused. If none of that fits a path, as 
 before it filled, it still "rose once" if it gained at least 8 times `--min-growth`, and no size in
 the last third differs from the last by more than a quarter of that gain.
 
+**A spike** on a leak's path may last for up to a sixth of the snapshots, rounded down, if each holds
+more than the snapshot after it. Sizes *leak evenly* if they rise in every interval after the warm-up,
+by amounts within a factor of 1.5, and the smallest rise times the number of those intervals reaches
+`--min-growth`. If a straight line across one spike, of any height, leaves sizes that leak evenly, the
+path is accused at their pace. Otherwise the tallest spike is discounted in the same way, if its peak
+stands above both of its neighbors by over twice what the floor gained.
+
 **The blame** goes to a whole call path, down to the allocating line, if that path leaks by itself.
 Otherwise it goes to a line whose paths leak together, and then to the nearest caller at which what's
 left adds up to a leak. Bytes that have been blamed aren't passed on.
@@ -144,6 +151,8 @@ single path would be.
 - A path that once fell by over a quarter of its growth, and hasn't settled in the last third, may be
   in no finding. It can hide small leaks at its line or beneath its callers. Look at the sum for
   "everywhere else".
+- Only one spike is discounted. A second one, one that lasts for over a sixth of the snapshots or into
+  the last, or a low one on an uneven leak can still make a leak unclear, or pass it off as one-time.
 - A cache that spiked first is listed as a spike if its peak is `--min-growth` above where it ends,
   and was only neared once. Its caption shows how much it kept.
 - Snapshots are taken to be evenly spaced, and from one run. A restart isn't noticed, so use `--from`
@@ -165,9 +174,7 @@ single path would be.
 
 ## What's proved
 The proofs begin with the names and times that the disk gives and the figures that Python gives. They
-cover the runs that don't panic. Below, sizes *leak evenly* if they rise in every interval after the
-warm-up, by amounts within a factor of 1.5, and the smallest rise times the number of those intervals
-reaches `--min-growth`. They're *level* only if they don't change by a single byte.
+cover the runs that don't panic. Below, sizes are *level* only if they don't change by a single byte.
 
 **That a slow leak outranks a cache is proved only in part:** for a leak that's even, and a cache that's
 level for the last third or rose in at most two intervals. A full cache whose size still wobbles can be

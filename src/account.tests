@@ -40,7 +40,7 @@ test "an unclear finding says why it isn't accused, and is never said to leak" {
     ([0, 100, 200, 300, 400, 500, 600, 700, 800, 800], "and then paused", "longest pause"),
     ([0, 300, 540, 730, 880, 1000, 1090, 1160, 1210, 1250], "is slowing down", "gained less"),
     ([0, 0, 0, 0, 0, 0, 0, 100, 200, 300], "most of it lately", "for long enough"),
-    ([0, 100, 200, 420, 400, 500, 600], "with setbacks", "rule out chance"),
+    ([0, 100, 200, 420, 400, 500, 660], "with setbacks", "rule out chance"),
     ([0, 100, 100, 300, 300, 300, 700, 700, 700, 700], "in separate steps", "between steps"),
   ]
 

@@ -3,11 +3,11 @@
 import ./call_tree { FrameId, NodeId }
 import ./history { History }
 import ./ledger {
-  Criteria, Finding, Ledger, Place, Spread, accuses, adds_findings, as_paths, held_by, is_leaking,
+  Criteria, Finding, Ledger, Place, Spread, accuses, adds_findings, as_paths, held_by,
 }
 import ./loader { Frame }
 import ./own { Prefixes }
-import ./trend { MinGrowth, Shape }
+import ./trend { MinGrowth, Shape, is_leaking }
 
 part blame/terms, blame/lines, blame/buffers, blame/own_lines, blame/callers, blame/pools
 part proofs/pools, proofs/sums, proofs/buffers, proofs/own_lines, proofs/callers
@@ -57,7 +57,7 @@ pub fn rank(
     ledger.accused(result, at) <= ledger.held_outside_caches(history.ledger.accounts, at)
   }
 
-  // Whatever the prefixes, a path that leaks steadily is in an accusation.
+  // Whatever the prefixes, a path that leaks steadily is in an accusation, even beneath a spike.
   claim accuse_each_leak(result, history, min_growth)
 
   // Without `--mine`, it's accused by itself, of just its own bytes.

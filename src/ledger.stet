@@ -2,7 +2,7 @@
 // for it. Each account begins with one path's bytes, and a path is known by that account's
 // position.
 import ./call_tree { NodeId }
-import ./trend { MinGrowth, Trend }
+import ./trend { MinGrowth, Trend, is_leaking }
 
 part proofs/holders
 
@@ -175,10 +175,6 @@ pub spec fn held_outside_caches(accounts: [List<Size>], at: Int) -> Int {
 
 pub spec fn accuses(findings: [Finding], sizes: [Size]) -> Bool {
   any finding in findings { finding.sizes == sizes and finding.trend.shape.tier == :leak }
-}
-
-pub spec fn is_leaking(sizes: [Size], min_growth: Int) -> Bool {
-  any pace: Int { trend.is_steady_leak(sizes, pace, min_growth) }
 }
 
 pub spec fn adds_findings(before: Ledger, after: Ledger, min_growth: MinGrowth) -> Bool {

@@ -3,7 +3,7 @@
 // The first third of a series is the warm-up, and says nothing about leaks. After it, the measure
 // follows the floor: the bytes that no later snapshot gave back. A leak raises the floor in the
 // last third about as fast as in the middle one, and neither a full cache nor a spike does.
-part trend/spikes
+part trend/spikes, proofs/spikes
 
 // This leaves five sizes after the warm-up. With fewer, noise would often rise all the way by
 // chance.
@@ -123,6 +123,13 @@ pub spec fn is_steady_leak(sizes: [Size], pace: Int, min_growth: Int) -> Bool {
   climbs_at(sizes, pace) and pace * (sizes.size / 3 * 2) >= min_growth
 }
 
+// It leaks evenly, or would but for one spike.
+pub spec fn is_leaking(sizes: [Size], min_growth: Int) -> Bool {
+  any pace: Int {
+    is_steady_leak(sizes, pace, min_growth) or leaks_beneath_spike(sizes, pace, min_growth)
+  }
+}
+
 // If the series climbs evenly, `bytes` is about what it gained after the warm-up.
 pub spec fn is_measured(sizes: [Size], bytes: Int) -> Bool {
   every pace: Int {
@@ -156,6 +163,27 @@ pub fn judge(sizes: [Size], min_growth: MinGrowth) -> Trend? {
   claim if grew_for_good(sizes, min_growth) { result is not none }
 
   if sizes.size < min_snapshots { return none }
+
+  if even_leak_beneath_spike(sizes, min_growth) is some(beneath) {
+    proof hidden_leak_is_not_innocent(sizes, min_growth)
+    return Trend { shape: :steady, bytes: kept(beneath) }
+  }
+
+  judge_by_floor(sizes, min_growth)
+}
+
+fn judge_by_floor(sizes: [Size], min_growth: MinGrowth) -> Trend? {
+  require sizes.size >= min_snapshots
+
+  claim if sizes.all(size => size == 0) { result is none }
+  claim if result is some(found) and is_innocent(sizes) { found.shape.tier != :leak }
+  claim every pace: Int {
+    if is_steady_leak(sizes, pace, min_growth) { result is some(found) and found.shape == :steady }
+  }
+
+  claim if result is some(found) and found.shape.tier == :leak { is_measured(sizes, found.bytes) }
+  claim if grew_and_held(sizes, min_growth) { result is some(found) and found.shape != :spike }
+  claim if grew_for_good(sizes, min_growth) { result is not none }
 
   climb = Climb.of(sizes)
   is_growing = has_repeated(sizes) and climb.kept() >= min_growth and climb.late * 4 >= climb.middle
@@ -198,10 +226,9 @@ pub fn judge(sizes: [Size], min_growth: MinGrowth) -> Trend? {
 // accusation.
 pub fn is_filled(sizes: [Size], min_growth: MinGrowth) -> Bool {
   claim result == counts_as_filled(sizes, min_growth)
-  claim every pace: Int {
-    if is_steady_leak(sizes, pace, min_growth) { not result }
-  }
+  claim if is_leaking(sizes, min_growth) { not result }
 
+  proof hidden_leak_is_not_innocent(sizes, min_growth)
   last = sizes.size - 1
   if sizes.is_empty() or sizes[last] <= sizes[0] { return false }
 
@@ -324,6 +351,21 @@ spec fn never_falls_from(sizes: [Size], start: Int) -> Bool {
   every at in start..sizes.size - 1 { rise(sizes, at) >= 0 }
 }
 
+// Returns the position of the last size, from `start` on, that's larger than the next one.
+fn find_last_fall(sizes: [Size], start: Size) -> Int? {
+  claim if result is some(at) {
+    at >= start and rise(sizes, at) < 0 and never_falls_from(sizes, at + 1)
+  } else {
+    never_falls_from(sizes, start)
+  }
+
+  for at in reverse start..sizes.size - 1 {
+    if sizes[at + 1] < sizes[at] { return at }
+  }
+
+  none
+}
+
 // Returns how far the floor rose in each interval between two snapshots.
 fn floor_gains(sizes: [Size]) -> List<Size> {
   require sizes.size > 0
@@ -417,35 +459,21 @@ fn Pauses.of(gains: [Size], enough: Int) -> Pauses {
   pauses
 }
 
-// Returns the sizes after the warm-up, with their tallest one-snapshot spike put halfway between
-// its neighbors if it's over twice what the floor gained. Otherwise one busy moment could hide
-// the leak beneath it.
+// Returns the sizes after the warm-up, with a straight line across their tallest spike if it's over
+// twice what the floor gained. Otherwise one busy spell could hide the leak beneath it.
 fn settled_sizes(sizes: [Size]) -> List<Size> {
   require sizes.size >= min_snapshots
 
   claim result.size == judged_intervals(sizes.size) + 1
 
-  // A size is only changed if the next one is smaller.
+  // A size is only changed if there's a fall after it.
   claim every at in warm_up(sizes.size)..sizes.size {
-    result[at - warm_up(sizes.size)] == sizes[at] or rise(sizes, at) < 0
+    if never_falls_from(sizes, at) { result[at - warm_up(sizes.size)] == sizes[at] }
   }
 
   start = warm_up(sizes.size)
-  var settled = copy sizes[start..]
-  var tallest = floor_gains(settled).sum() * 2, peak: Int? = none
-  for at in start..sizes.size - 1 {
-    invariant if peak is some(i) { start <= i < sizes.size - 1 and sizes[i] > sizes[i + 1] }
-    invariant tallest >= 0
-
-    height = sizes[at] - max(sizes[at - 1], sizes[at + 1])
-    if height > tallest {
-      tallest = height
-      peak = at
-    }
-  }
-
-  if peak is some(at) { settled[at - start] = (sizes[at - 1] + sizes[at + 1]) / 2 }
-  settled
+  spike = tallest_spike(sizes, floor_gains(sizes[start..]).sum() * 2) else return sizes[start..]
+  copy without_spike(sizes, spike)[start..]
 }
 
 // Among all pairs of snapshots, how often the later one is larger, and how often it's smaller.

@@ -106,8 +106,48 @@ test "a tall spike of any shape doesn't hide an uneven leak, or change its pace 
     and 1000 * judged <= found.bytes <= 1501 * judged
 }
 
-test "a short series that climbs with setbacks is unclear" {
-  expect shape([0, 100, 200, 420, 400, 500, 600]) == :noisy
+test "a spike lasts for at most a sixth of the snapshots, rounded down" {
+  count = each(6..26)
+  length = count / 6 + each(0, 1)
+  sizes = List<Size>.filled_by(
+    count,
+    at => 100 * at + if count - 2 - length <= at < count - 2 { 90_000 } else { 0 },
+  )
+
+  expect (even_leak_beneath_spike(sizes, 10) is not none) == (length == count / 6)
+  expect (tallest_spike(sizes, 1000) is not none) == (length == count / 6)
+}
+
+test "beneath a low spike, the leak has to be even and reach the minimum" {
+  expect judge([0, 100, 200, 401, 400, 500, 650], 400) == Trend { shape: :steady, bytes: 400 }
+  expect judge([0, 100, 200, 401, 400, 500, 650], 401)?.shape != :steady
+  expect shape([0, 100, 200, 401, 400, 500, 651]) == :noisy
+}
+
+test "the tallest spike is the one that trying them all finds" (seed: u32) {
+  var rng = random.new(seed)
+  range = 2 + rng.below(30)
+  sizes = List<Size>.filled_by(6 + rng.below(40), _ => rng.below(range))
+  min_height = rng.below(range)
+
+  var tallest: Spike? = none, best = min_height
+  for end in warm_up(sizes.size) + 1..sizes.size {
+    for start in reverse end - sizes.size / 6..end {
+      peak = sizes[start..end].max() else panic("it has a snapshot")
+      height = peak - max(sizes[start - 1], sizes[end])
+      if sizes[start..end].all(size => size > sizes[end]) and height > best {
+        best = height
+        tallest = Spike { start, end }
+      }
+    }
+  }
+
+  expect tallest_spike(sizes, min_height) == tallest
+}
+
+test "a short series that climbs with setbacks is unclear, unless it's even but for one" {
+  expect shape([0, 100, 200, 420, 400, 500, 660]) == :noisy
+  expect shape([0, 100, 200, 420, 400, 500, 600]) == :steady
 }
 
 // Returns how many series are accused, when up to `noise` bytes are added to each size.

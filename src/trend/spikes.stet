@@ -35,3 +35,162 @@ pub spec fn leaks_beneath_spike(sizes: [Size], pace: Int, min_growth: Int) -> Bo
     any end in 0..sizes.size { climbs_beneath(sizes, start, end, pace) }
   }
 }
+
+// `end` is the position of the snapshot after it.
+data Spike { start: Int, end: Int } where 0 < start < end
+
+// Returns the sizes with a straight line across the spike.
+fn without_spike(sizes: [Size], spike: Spike) -> List<Size> {
+  require spike.end < sizes.size
+
+  claim result.size == sizes.size
+  claim every at, size in result { size == size_beneath(sizes, spike.start, spike.end, at) }
+
+  before = sizes[spike.start - 1]
+  change = sizes[spike.end] - before
+  var beneath = copy sizes
+  for at in spike.start..spike.end {
+    invariant beneath.size == sizes.size
+    invariant every i, size in beneath {
+      size == if i < at { size_beneath(sizes, spike.start, spike.end, i) } else { sizes[i] }
+    }
+
+    share = change.mul_div(at - spike.start + 1, spike.end - spike.start + 1, :floor)
+      else panic("a share of the change fits")
+    beneath[at] = before + share
+  }
+
+  beneath
+}
+
+// If a straight line across one spike after the warm-up leaves sizes that leak evenly, returns
+// those.
+fn even_leak_beneath_spike(sizes: [Size], min_growth: MinGrowth) -> List<Size>? {
+  require sizes.size >= min_snapshots
+
+  claim every pace: Int {
+    if leaks_beneath_spike(sizes, pace, min_growth) {
+      if result is some(beneath) {
+        climbs_at(beneath, pace)
+      } else {
+        is_steady_leak(sizes, pace, min_growth)
+      }
+    }
+  }
+
+  claim if result is some(beneath) {
+    beneath.size == sizes.size
+      and not never_falls_from(sizes, warm_up(sizes.size))
+      and any pace: Int { leaks_beneath_spike(sizes, pace, min_growth) }
+  }
+
+  prove every pace: Int {
+    every start in 0..sizes.size {
+      every end in warm_up(sizes.size) + 1..sizes.size {
+        if climbs_beneath(sizes, start, end, pace) {
+          sizes[start - 1] <= sizes[end] and never_falls_from(sizes, end)
+        }
+      }
+    }
+  } by {
+    rises_around_spike(sizes, start, end, pace)
+  }
+
+  spike = try last_spike(sizes)
+  beneath = without_spike(sizes, spike)
+  prove every pace: Int {
+    climbs_at(beneath, pace) == climbs_beneath(sizes, spike.start, spike.end, pace)
+  }
+
+  if leaks_evenly(beneath, min_growth) { beneath } else { none }
+}
+
+// Returns the whole of the spike that ends with the last fall after the warm-up. No other can have
+// an even leak beneath it.
+fn last_spike(sizes: [Size]) -> Spike? {
+  require sizes.size >= min_snapshots
+
+  claim if result is some(spike) {
+    is_spike(sizes, spike.start, spike.end) and spike.end > warm_up(sizes.size)
+  }
+
+  claim every start in 0..sizes.size {
+    every end in warm_up(sizes.size) + 1..sizes.size {
+      if is_spike(sizes, start, end)
+          and sizes[start - 1] <= sizes[end]
+          and never_falls_from(sizes, end) {
+        result is some(spike) and spike.start == start and spike.end == end
+      }
+    }
+  }
+
+  end = (try find_last_fall(sizes, warm_up(sizes.size))) + 1
+  start = (try sizes[..end].find_last_where(size => size <= sizes[end])) + 1
+  if end - start <= longest_spike(sizes.size) { Spike { start, end } } else { none }
+}
+
+fn longest_spike(snapshots: Size) -> Int { snapshots / 6 }
+
+fn leaks_evenly(sizes: [Size], min_growth: MinGrowth) -> Bool {
+  require sizes.size >= min_snapshots
+
+  claim result == any pace: Int { is_steady_leak(sizes, pace, min_growth) }
+
+  start = warm_up(sizes.size)
+  var least = sizes[start + 1] - sizes[start], most = least
+  for at in start + 1..sizes.size - 1 {
+    invariant every i in start..at { least <= rise(sizes, i) <= most }
+    invariant any i in start..at { rise(sizes, i) == least }
+    invariant any i in start..at { rise(sizes, i) == most }
+
+    gain = sizes[at + 1] - sizes[at]
+    least = min(least, gain)
+    most = max(most, gain)
+  }
+
+  is_even = most * 2 <= least * 3 and i128(least) * judged_intervals(sizes.size) >= min_growth
+  prove is_even == is_steady_leak(sizes, least, min_growth)
+  is_even
+}
+
+// Returns the first of the tallest spikes that end after the warm-up, if it's over `min_height`.
+// A spike's height is how far its peak stands above both of its neighbors.
+fn tallest_spike(sizes: [Size], min_height: Int) -> Spike? {
+  claim if result is some(spike) { spike.end < sizes.size and rise(sizes, spike.end - 1) < 0 }
+
+  // These cover the snapshots so far, and no floor is below the one before it. So the spikes that
+  // a size ends are made of the last few, and the whole search takes one pass.
+  var stretches = List<Stretch>()
+  var tallest: Spike? = none, height_to_beat = min_height
+  for end, size in sizes {
+    invariant every stretch in stretches { stretch.start < end }
+    invariant if stretches.last() is some(stretch) { end > 0 and stretch.floor == sizes[end - 1] }
+    invariant if tallest is some(spike) { spike.end < end and rise(sizes, spike.end - 1) < 0 }
+
+    var start = end, peak = size
+    while stretches.last() is some(stretch) and stretch.floor > size {
+      invariant every each in stretches { each.start < end }
+      invariant start <= end
+      invariant rise(sizes, end - 1) < 0 or if stretches.last() is some(each) { each.floor <= size }
+      invariant if tallest is some(spike) { spike.end <= end and rise(sizes, spike.end - 1) < 0 }
+
+      start = stretch.start
+      peak = max(peak, stretch.peak)
+      _ = stretches.pop()
+      if end <= warm_up(sizes.size) or end - start > longest_spike(sizes.size) { continue }
+
+      height = peak - max(sizes[start - 1], size)
+      if height > height_to_beat {
+        height_to_beat = height
+        tallest = Spike { start, end }
+      }
+    }
+
+    stretches.push(Stretch { start, peak, floor: size })
+  }
+
+  tallest
+}
+
+// Some snapshots in a row, of which the last has the smallest size, `floor`.
+data Stretch { start: Int, peak: Size, floor: Size }
