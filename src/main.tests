@@ -1717,3 +1717,77 @@ test "a backlog may build up and drain over a sixth of the snapshots" {
 
     """
 }
+
+test "a cache that fills at once, and then wobbles, rose once" {
+  kilobytes = List.filled(12, 0) + [
+    10_029, 10_135, 10_070, 10_173, 10_115, 10_263, 10_390, 10_023, 10_172, 10_297, 10_396, 10_250,
+  ]
+
+  text = report_on(at => [log_leak(at), ("main.py:4 cache.py:6", kilobytes[at] * 1000)], count: 24)
+  expect text == """
+    24 snapshots, from 1.snap to 24.snap, by name.
+    In each, the sizes by traceback add up to the totals by file.
+
+    All traced memory  ▁▁▁▁▁▁▁▁▁▁▁▁████████████  500 B to 9.8 MiB, with a peak of 9.9 MiB
+      on leaking paths   +11.2 KiB
+      on unclear paths   +0 B
+      on one-time paths  +9.8 MiB
+      everywhere else    +0 B
+
+    == Steady leaks ==
+
+    1. log.py:5 leaks about 500 B per snapshot
+       ▁▁▁▂▂▂▃▃▃▄▄▄▅▅▅▆▆▆▇▇▇███  500 B to 11.7 KiB
+       It rose in 23 of 23 intervals, and never fell.
+       What it never gave back kept climbing after the warm-up, and hasn't leveled off.
+       Call path, outermost first:
+         main.py:3
+         log.py:5
+
+    == One-time rises and spikes, not accused ==
+
+    2. cache.py:6 rose once, by 9.8 MiB
+       ▁▁▁▁▁▁▁▁▁▁▁▁████████████  0 B to 9.8 MiB, with a peak of 9.9 MiB
+       It rose in 8 of 23 intervals, and fell in 4.
+       It was within a tenth of that by 13.snap, and then leveled off.
+       Call path, outermost first:
+         main.py:4
+         cache.py:6
+
+    """
+}
+
+test "a leak that jumped, and has dipped since, is still accused" {
+  var stored = List.filled_by(24, at => (at + 1) * 10_000 + if at >= 10 { 5_000_000 } else { 0 })
+  stored[16] -= 12_000
+  text = report_on(at => [log_leak(at), ("main.py:4 store.py:9", stored[at])], count: 24)
+  expect text == """
+    24 snapshots, from 1.snap to 24.snap, by name.
+    In each, the sizes by traceback add up to the totals by file.
+
+    All traced memory  ▁▁▁▁▁▁▁▁▁▁██████████████  10.3 KiB to 5.0 MiB
+      on leaking paths   +5.0 MiB
+      on unclear paths   +0 B
+      on one-time paths  +0 B
+      everywhere else    +0 B
+
+    == Steady leaks ==
+
+    1. store.py:9 leaks about 10.5 KiB per snapshot
+       ▁▁▁▁▁▁▁▁▁▁██████████████  9.8 KiB to 5.0 MiB
+       It rose in 22 of 23 intervals, and fell in 1.
+       What it never gave back kept climbing after the warm-up, and hasn't leveled off.
+       Call path, outermost first:
+         main.py:4
+         store.py:9
+
+    2. log.py:5 leaks about 500 B per snapshot
+       ▁▁▁▂▂▂▃▃▃▄▄▄▅▅▅▆▆▆▇▇▇███  500 B to 11.7 KiB
+       It rose in 23 of 23 intervals, and never fell.
+       What it never gave back kept climbing after the warm-up, and hasn't leveled off.
+       Call path, outermost first:
+         main.py:3
+         log.py:5
+
+    """
+}
