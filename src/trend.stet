@@ -3,7 +3,7 @@
 // The first third of a series is the warm-up, and says nothing about leaks. After it, the measure
 // follows the floor: the bytes that no later snapshot gave back. A leak raises the floor in the
 // last third about as fast as in the middle one, and neither a full cache nor a spike does.
-part trend/spikes, proofs/spikes
+part trend/spikes, trend/jumps, proofs/spikes
 
 // This leaves five sizes after the warm-up. With fewer, noise would often rise all the way by
 // chance.
@@ -161,6 +161,15 @@ pub fn judge(sizes: [Size], min_growth: MinGrowth) -> Trend? {
   claim if result is some(found) and found.shape.tier == :leak { is_measured(sizes, found.bytes) }
   claim if grew_and_held(sizes, min_growth) { result is some(found) and found.shape != :spike }
   claim if grew_for_good(sizes, min_growth) { result is not none }
+
+  // If it jumped and has fallen since, it's only accused if a side is, or beneath a spike.
+  claim every foot in 0..sizes.size {
+    if falls_after_jump(sizes, foot) and result?.shape.tier == :leak {
+      is_leaking(sizes, min_growth)
+        or judge(sizes[..foot + 1], min_growth)?.shape.tier == :leak
+        or judge(sizes[foot + 1..], min_growth)?.shape.tier == :leak
+    }
+  }
 
   if sizes.size < min_snapshots { return none }
 

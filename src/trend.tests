@@ -168,6 +168,14 @@ test "noise is seldom taken for a leak, alone or on top of a full cache" {
   expect accused_with_noise(count, 20_000, at => min(at, full) * 1_000_000) <= allowed
 }
 
+test "noise is seldom taken for a leak on a cache that filled at once, however long the series" {
+  // A side of 6 to 8 snapshots can pass for a leak by chance.
+  (count, allowed) = each((6, 25), (12, 25), (24, 3), (48, 3), (96, 3))
+  full = each(count * 5 / 12, count / 2, count * 7 / 12)
+  expect accused_with_noise(count, 200_000, at => if at >= full { 50_000_000 } else { 0 })
+    <= allowed
+}
+
 test "a leak is usually accused through noise" {
   (count, noise) = each((6, 500), (12, 1000), (24, 2000), (60, 5000))
   expect accused_with_noise(count, noise, at => at * 1000) >= 850
