@@ -27,6 +27,8 @@
     other rules hold. Without `--mine`, no path has an own line, and the report says nothing of them.
 11. With `--from`, the findings are exactly those of a folder that holds only that snapshot and the
     later ones. The earlier ones are never loaded. Without `--from`, none is skipped.
+12. A path that jumped and has fallen since is never accused, unless a side of it is a steady leak or
+    it leaks evenly beneath a spike.
 
 ## Other rules
 - Hidden files, and anything that isn't a file, are left out, and the report says so. Any other file
@@ -42,6 +44,9 @@
 - A spike's height is how far its peak stands above both of its neighbors. Of equally tall ones, the
   one that ends first is discounted, and then the shortest. It may begin in the warm-up, and the line
   across it is rounded down to whole bytes.
+- Each side of a jump is judged by all the rules, with its own warm-up, spike and jump. A side that
+  leaks only lets an accusation stand, and doesn't make one.
+- A jump only "rose once" if its last size is at least `--min-growth` above its first.
 - Growth is unclear if it has just paused, is slowing, began late, is noisy, or comes in a few
   separate steps. So a dict that leaks nothing but its own table is unclear, and not accused.
 - Unless they're one buffer or share an own line, several paths are only ever one finding if together

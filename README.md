@@ -105,6 +105,12 @@ by amounts within a factor of 1.5, and the smallest rise times the number of tho
 path is accused at their pace. Otherwise the tallest spike is discounted in the same way, if its peak
 stands above both of its neighbors by over twice what the floor gained.
 
+**A jump** comes next. A path *jumped* if it has a rise, in one interval after the warm-up, such that
+each earlier size differs from the rise's foot, and each later size from its top, by less than half
+that rise. If it has fallen since, its two sides are judged as series of their own: up to the foot,
+and from the top on. It can be accused only if a side is a steady leak. If neither is even unclear, it
+"rose once". Any other accusation that's lost becomes unclear, "with setbacks".
+
 **The blame** goes to a whole call path, down to the allocating line, if that path leaks by itself.
 Otherwise it goes to a line whose paths leak together, and then to the nearest caller at which what's
 left adds up to a leak. Bytes that have been blamed aren't passed on.
@@ -153,6 +159,11 @@ single path would be.
   "everywhere else".
 - Only one spike is discounted. A second one, one that lasts for over a sixth of the snapshots or into
   the last, or a low one on an uneven leak can still make a leak unclear, or pass it off as one-time.
+- A side of a jump needs 6 snapshots to show a trend. So in a short series, a leak that jumped and
+  then dipped "rose once". And a side of 6 to 8 can pass for a leak by chance.
+- A wobbling cache hasn't jumped if it filled in the warm-up or over several intervals, or wobbles by
+  half its rise. Such caches can still be accused, alone or in a sum. So can one that jumped and hasn't
+  fallen yet, as happens to about 1 in 20 that fill halfway through 6 snapshots.
 - A cache that spiked first is listed as a spike if its peak is `--min-growth` above where it ends,
   and was only neared once. Its caption shows how much it kept.
 - Snapshots are taken to be evenly spaced, and from one run. A restart isn't noticed, so use `--from`

@@ -178,7 +178,14 @@ pub fn judge(sizes: [Size], min_growth: MinGrowth) -> Trend? {
     return Trend { shape: :steady, bytes: kept(beneath) }
   }
 
-  judge_by_floor(sizes, min_growth)
+  whole = judge_by_floor(sizes, min_growth)
+  if find_jump(sizes) is some(foot) and find_last_fall(sizes, foot + 1) is not none {
+    before = judge(sizes[..foot + 1], min_growth)?.shape.tier
+    after = judge(sizes[foot + 1..], min_growth)?.shape.tier
+    return judge_by_sides(sizes, whole, [before, after], min_growth)
+  }
+
+  whole
 }
 
 fn judge_by_floor(sizes: [Size], min_growth: MinGrowth) -> Trend? {

@@ -170,10 +170,20 @@ test "noise is seldom taken for a leak, alone or on top of a full cache" {
 
 test "noise is seldom taken for a leak on a cache that filled at once, however long the series" {
   // A side of 6 to 8 snapshots can pass for a leak by chance.
-  (count, allowed) = each((6, 25), (12, 25), (24, 3), (48, 3), (96, 3))
+  (count, allowed) = each((12, 25), (24, 3), (48, 3), (96, 3))
   full = each(count * 5 / 12, count / 2, count * 7 / 12)
   expect accused_with_noise(count, 200_000, at => if at >= full { 50_000_000 } else { 0 })
     <= allowed
+}
+
+test "in 6 snapshots, such a cache is only accused if it hasn't fallen since it filled" {
+  var rng = random.new(6)
+  full = each(2, 3)
+  for _ in 0..1000 {
+    sizes =
+      List<Size>.filled_by(6, at => rng.below(200_000) + if at >= full { 50_000_000 } else { 0 })
+    expect sizes[full..].is_sorted() or not is_accused(sizes)
+  }
 }
 
 test "a leak is usually accused through noise" {
@@ -225,4 +235,53 @@ test "a rise after a fall takes 8 times the minimum, and a last third within a q
 test "a path that rose once after a fall is filled" {
   sizes: List<Size> = [0, 900, 0, 1000, 1001, 1002, 1003, 1004, 1005]
   expect is_filled(sizes, 100) and not is_filled(sizes, 200)
+}
+
+test "a jump comes after the warm-up, and the other sizes stay within less than half of it" {
+  expect find_jump([100, 100, 100, 200, 200, 200, 200]) == 2
+  expect find_jump([100, 100, 200, 200, 200, 200, 200]) is none
+  expect find_jump([100, 100, 100, 100, 100, 100, 200]) == 5
+
+  var sizes: List<Size> = [100, 100, 100, 200, 200, 200, 200]
+  offset = each(-50, -49, 49, 50)
+  sizes[each(0, 1, 4, 5, 6)] += offset
+  expect (find_jump(sizes) == 2) == (offset.abs() < 50)
+}
+
+// Returns 12 sizes from `before`, a jump of about a megabyte, and 12 sizes from `after`.
+fn around_jump(before: fn(Int) -> Int, after: fn(Int) -> Int) -> List<Size> {
+  List<Size>.filled_by(24, at => if at < 12 { before(at) } else { 1_000_000 + after(at - 12) })
+}
+
+const wobble = [29, 135, 70, 173, 115, 263, 390, 23, 172, 297, 396, 250]
+
+test "a path that jumped and has fallen since is accused only if a side is a steady leak" {
+  (rises, expected) = each((11, Shape.steady), (10, Shape.noisy), (5, Shape.rose_once))
+  sizes = around_jump(at => min(at, rises) * 10, at => wobble[at])
+  expect judge_by_floor(sizes, 10)?.shape == :steady and shape(sizes) == expected
+  expect judge(sizes, 10)?.bytes == if expected == :rose_once { 1_000_250 } else { kept(sizes) }
+}
+
+test "a side that leaks doesn't make an accusation by itself" {
+  expect shape(around_jump(at => at * 1000, at => at % 2)) == :rose_once
+}
+
+test "a path that jumped and never fell is judged whole, though its sides are too short" {
+  expect shape([0, 10, 20, 30, 9040, 9050, 9060, 9070]) == :steady
+}
+
+test "a side is judged by its own jump too" {
+  side = around_jump(_ => 0, at => wobble[at])
+  expect shape(List<Size>.filled(24, 0) + side.map(size => Size(size + 9_000_000))) == :rose_once
+}
+
+test "an even leak beneath a spike comes before the rule for jumps" {
+  sizes: List<Size> = [10, 10, 45, 30, 40, 50]
+  expect find_jump(sizes) == 1 and judge(sizes, 10) == Trend { shape: :steady, bytes: 40 }
+}
+
+test "a jump that has fallen rose once, and isn't a spike, if its growth reaches the minimum" {
+  sizes: List<Size> = [0, 0, 0, 1000, 1400, 600, 900]
+  expect judge(sizes, each(10, 900)) == Trend { shape: :rose_once, bytes: 900 }
+  expect judge(sizes, 901) is none
 }

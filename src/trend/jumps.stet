@@ -13,3 +13,54 @@ spec fn jumps_at(sizes: [Size], foot: Int) -> Bool {
 spec fn falls_after_jump(sizes: [Size], foot: Int) -> Bool {
   jumps_at(sizes, foot) and not never_falls_from(sizes, foot + 1)
 }
+
+// Returns the position of the jump's foot. Only the largest rise can be a jump.
+fn find_jump(sizes: [Size]) -> Int? {
+  claim every foot: Int { (result == foot) == jumps_at(sizes, foot) }
+
+  if sizes.size < 2 { return none }
+
+  var foot = 0
+  for at in 1..sizes.size - 1 {
+    invariant 0 <= foot < at
+    invariant every earlier in 0..at { rise(sizes, earlier) <= rise(sizes, foot) }
+
+    if sizes[at + 1] - sizes[at] > sizes[foot + 1] - sizes[foot] { foot = at }
+  }
+
+  prove every other: Int {
+    if jumps_at(sizes, other) { other == foot }
+  }
+
+  top = foot + 1
+  height = sizes[top] - sizes[foot]
+  is_jump = foot >= warm_up(sizes.size)
+    and sizes[..top].all(size => (size - sizes[foot]).abs() * 2 < height)
+    and sizes[top..].all(size => (size - sizes[top]).abs() * 2 < height)
+  prove is_jump == jumps_at(sizes, foot)
+  if is_jump { foot } else { none }
+}
+
+// Judges a series that jumped and has fallen since. `whole` is what it seems to be when it's taken
+// whole, and `sides` has what each side of the jump is by itself.
+fn judge_by_sides(
+  sizes: [Size],
+  whole: Trend?,
+  sides: [Tier?; 2],
+  min_growth: MinGrowth,
+) -> Trend? {
+  require sizes.size >= min_snapshots
+
+  if sides.has(:leak) { return whole }
+
+  growth = sizes[sizes.size - 1] - sizes[0]
+  if not sides.has(:unclear) and growth >= min_growth {
+    return Trend {
+      shape: if whole?.shape == :refilled { :refilled } else { :rose_once },
+      bytes: growth,
+    }
+  }
+
+  found = try whole
+  if found.shape.tier == :leak { Trend { ..found, shape: :noisy } } else { found }
+}
