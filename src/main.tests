@@ -1791,3 +1791,78 @@ test "a leak that jumped, and has dipped since, is still accused" {
 
     """
 }
+
+test "caches that fill in turn at one line, and wobble, aren't summed into a leak" {
+  // Each cache's kilobytes, from the snapshot in which it filled.
+  caches: List<List<Int>> = [
+    [206, 172, 197, 200, 206, 170, 183, 199, 222, 201, 222, 187],
+    [211, 221, 180, 172, 203, 201, 190, 174, 185, 230, 230],
+    [217, 193, 172, 196, 225, 178, 208, 192, 194, 196],
+    [188, 222, 213, 186, 199, 181, 213, 189, 212],
+    [193, 178, 199, 219, 225, 185, 198, 209],
+    [194, 172, 207, 170, 185, 178, 182],
+    [230, 228, 189, 204, 193, 219],
+    [227, 185, 190, 212, 205],
+    [198, 197, 200, 174],
+    [211, 207, 190],
+    [224, 202],
+    [180],
+  ]
+
+  text = report_on(
+    at => [log_leak(at)] + caches.map(kilobytes => {
+      full = 18 - kilobytes.size
+      bytes = if at < full { 0 } else { kilobytes[at - full] * 1000 }
+      ("main.py:4 feature{full}.py:1 cache.py:3", bytes)
+    }),
+    count: 18,
+  )
+
+  expect text == """
+    18 snapshots, from 1.snap to 18.snap, by name.
+    In each, the sizes by traceback add up to the totals by file.
+
+    All traced memory  ▁▁▁▁▁▁▁▂▃▃▄▄▅▆▆▇██  500 B to 2.3 MiB
+      on leaking paths   +8.3 KiB
+      on unclear paths   +2.3 MiB
+      on one-time paths  +0 B
+      everywhere else    +0 B
+
+    == Steady leaks ==
+
+    1. log.py:5 leaks about 500 B per snapshot
+       ▁▁▁▂▂▃▃▄▄▅▅▆▆▇▇███  500 B to 8.8 KiB
+       It rose in 17 of 17 intervals, and never fell.
+       What it never gave back kept climbing after the warm-up, and hasn't leveled off.
+       Call path, outermost first:
+         main.py:3
+         log.py:5
+
+    == Unclear, and not accused ==
+
+    2. cache.py:3 rose by 2.3 MiB, on paths that each filled once
+       ▁▁▁▁▁▁▁▂▃▃▄▄▅▆▆▇██  0 B to 2.3 MiB
+       It rose in 12 of 17 intervals, and never fell.
+       No path in it keeps growing, so it may be caches that filled in turn.
+       It's the sum of 12 call paths. The busiest, outermost first:
+         main.py:4
+         feature7.py:1
+         cache.py:3
+
+    """
+}
+
+test "nor are wobbling caches that are each too small to list" {
+  text = report_on(
+    at => [log_leak(at)] + List.filled_by(4, cache => {
+      bytes = if at < 8 + cache * 4 { 0 } else { [800, 840, 880, 820][at % 4] }
+      ("main.py:4 feature{cache}.py:1 cache.py:3", bytes)
+    }),
+    count: 24,
+  )
+
+  expect text.lines().filter(line => line.get(1) == '.') == [
+    "1. log.py:5 leaks about 500 B per snapshot",
+    "2. cache.py:3 rose by 3.2 KiB, on paths that each filled once",
+  ]
+}
