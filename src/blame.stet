@@ -42,6 +42,15 @@ pub fn rank(
     }
   }
 
+  // So adding paths up never accuses one that jumped, unless it's a leak by itself.
+  claim every finding in result {
+    every path, sizes in history.ledger.accounts {
+      if ledger.accuses_paths(finding) and finding.paths.has(path) and trend.has_jumped(sizes) {
+        trend.judge(sizes, min_growth)?.shape.tier == :leak
+      }
+    }
+  }
+
   // A buffer is all of one line's large paths, no two of which are large at once. So caches that
   // fill in turn, and stay full, are never one.
   claim are_true_buffers(result, history, min_growth)

@@ -156,8 +156,9 @@ type Position = Int where 1 <= it <= 11
 type Filling =
   | jump(Position)
   | two_jumps(Position, Position)
-  | ramp(full: Position)      // It's level for the last third.
+  | ramp(full: Position)  // It's level for the last third.
   | wobbling(full: Position)  // It's never quite level, but by itself it "rose once".
+  | churning(full: Position, noise: [u8; 12])  // It jumps, and then goes up and down in turn.
 
 data Cache { caller: Name?, line: Name, filling: Filling, scale: Scale, start: u8 }
 
@@ -175,6 +176,10 @@ fn Cache.size(self, at: Int) -> Int {
     :two_jumps(first, second) => [first, second].count(when => at >= when) * step
     :ramp(full) => min(at, min(full, 7)) * step
     :wobbling(full) => min(at, min(full, 7)) * (step + 1000) + at
+    :churning(full, noise) => {
+      swing = step * (at % 2 * 256 + noise[at]) / 1100
+      if at >= max(full, 4) { step + swing } else { 0 }
+    }
   }
 }
 

@@ -10,6 +10,12 @@ spec fn jumps_at(sizes: [Size], foot: Int) -> Bool {
   }
 }
 
+pub spec fn has_jumped(sizes: [Size]) -> Bool {
+  opaque
+
+  any foot in 0..sizes.size { jumps_at(sizes, foot) }
+}
+
 spec fn falls_after_jump(sizes: [Size], foot: Int) -> Bool {
   jumps_at(sizes, foot) and not never_falls_from(sizes, foot + 1)
 }
