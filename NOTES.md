@@ -27,8 +27,8 @@
     other rules hold. Without `--mine`, no path has an own line, and the report says nothing of them.
 11. With `--from`, the findings are exactly those of a folder that holds only that snapshot and the
     later ones. The earlier ones are never loaded. Without `--from`, none is skipped.
-12. A path that jumped and has fallen since is never accused, unless a side of it is a steady leak or
-    it leaks evenly beneath a spike.
+12. A path that jumped and has fallen since is never accused, alone or in any sum but a buffer's,
+    unless a side of it is a steady leak or it leaks evenly beneath a spike.
 
 ## Other rules
 - Hidden files, and anything that isn't a file, are left out, and the report says so. Any other file

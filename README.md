@@ -124,9 +124,9 @@ then judged as a single path would be. If it's a steady leak or unclear, it's on
 **Filled paths** are never part of an accusation, except as part of one buffer, and the other paths
 at their line or caller are judged without them. A path is *filled* if by itself it would be listed
 as "rose once", or if it ends higher than it began and either rose in at most two intervals or is
-level for the last third. Where filled paths together climb like a steady leak, at one line or, if
-they're too small to list alone, beneath one caller, their sum is one unclear finding. It's ranked by
-its last size less its first:
+level for the last third. So is a path that jumped, unless it's accused by itself. Where filled paths
+together climb like a steady leak, at one line or, if they're too small to list alone, beneath one
+caller, their sum is one unclear finding. It's ranked by its last size less its first:
 
     2. decoder.py:353 rose by 38.0 MiB, on paths that each filled once
 

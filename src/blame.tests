@@ -143,11 +143,13 @@ test "a cache that shares a leaking line isn't shown as the busiest path" {
 }
 
 test "a path that isn't filled, but mostly jumped, isn't shown as the busiest" {
+  // With a first size of 0 it has jumped, and so is filled.
+  (first, expected) = each((500, "steady 1280: 3"), (0, "steady 1200: 2"))
   expect findings(at => [
     ("main a helper", at * 70),
     ("main b helper", at * 80),
-    ("main jump helper", at * 10 + if at > 5 { 800 } else { 0 }),
-  ]) == ["steady 1280: 3 like main b helper"]
+    ("main jump helper", at * 10 + if at > 5 { 800 } else if at == 0 { first } else { 0 }),
+  ]) == ["{expected} like main b helper"]
 }
 
 type Position = Int where 1 <= it <= 11

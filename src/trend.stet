@@ -69,9 +69,12 @@ pub spec fn filled_once(sizes: [Size]) -> Bool {
     and (has_leveled_off(sizes) or seldom_rose(sizes))
 }
 
-// The owner's whole rule, which also takes in a path that would be listed as "rose once".
+// The owner's whole rule, which also takes in a path that would be listed as "rose once", and one
+// that jumped and isn't accused by itself.
 pub spec fn counts_as_filled(sizes: [Size], min_growth: MinGrowth) -> Bool {
-  filled_once(sizes) or judge(sizes, min_growth)?.shape is some(:rose_once | :refilled)
+  filled_once(sizes)
+    or judge(sizes, min_growth)?.shape is some(:rose_once | :refilled)
+    or (has_jumped(sizes) and judge(sizes, min_growth)?.shape.tier != :leak)
 }
 
 // Growth that nobody would want to miss, whatever its shape: it ends far higher than it began, and
@@ -249,9 +252,10 @@ pub fn is_filled(sizes: [Size], min_growth: MinGrowth) -> Bool {
   if sizes.is_empty() or sizes[last] <= sizes[0] { return false }
 
   is_level = last_third(sizes).all(size => size == sizes[last])
-  is_level
-    or count_rises(sizes) <= 2
-    or judge(sizes, min_growth)?.shape is some(:rose_once | :refilled)
+  if is_level or count_rises(sizes) <= 2 { return true }
+
+  shape = judge(sizes, min_growth)?.shape
+  shape is some(:rose_once | :refilled) or (find_jump(sizes) is not none and shape?.tier != :leak)
 }
 
 fn last_third(sizes: [Size]) -> [Size] { sizes[sizes.size - 1 - sizes.size / 3..] }

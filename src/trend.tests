@@ -285,3 +285,11 @@ test "a jump that has fallen rose once, and isn't a spike, if its growth reaches
   expect judge(sizes, each(10, 900)) == Trend { shape: :rose_once, bytes: 900 }
   expect judge(sizes, 901) is none
 }
+
+test "a path that jumped is filled, whether or not it has fallen, unless it's accused" {
+  expect is_filled([0, 10, 20, 30, 840, 850, each(845, 860)], 1000)
+  expect not is_filled([0, 10, 20, 30, 840, 850, 860], 10)
+
+  unclear = around_jump(at => min(at, 10) * 10, at => wobble[at])
+  expect shape(unclear) == :noisy and is_filled(unclear, 10)
+}
