@@ -1866,3 +1866,158 @@ test "nor are wobbling caches that are each too small to list" {
     "2. cache.py:3 rose by 3.2 KiB, on paths that each filled once",
   ]
 }
+
+test "a leak that had a busy spell is slowing down, and hasn't leveled off" {
+  text = report_on(
+    at => [("main.py:4 web.py:6", (at + 1) * 100_000 + (at.clamp(5, 13) - 5) * 900_000)],
+    count: 24,
+  )
+
+  expect text == """
+    24 snapshots, from 1.snap to 24.snap, by name.
+    In each, the sizes by traceback add up to the totals by file.
+
+    All traced memory  ▁▁▁▁▁▁▂▃▃▄▅▆▇███████████  97.7 KiB to 9.2 MiB
+      on leaking paths   +0 B
+      on unclear paths   +9.1 MiB
+      on one-time paths  +0 B
+      everywhere else    +0 B
+
+    No steady leak was found.
+
+    == Unclear, and not accused ==
+
+    1. web.py:6 kept 6.7 MiB after the warm-up, but is slowing down
+       ▁▁▁▁▁▁▂▃▃▄▅▆▇███████████  97.7 KiB to 9.2 MiB
+       It rose in 23 of 23 intervals, and never fell.
+       It gained less in the last third than in the middle one, as a filling cache would.
+       Call path, outermost first:
+         main.py:4
+         web.py:6
+
+    """
+}
+
+test "a path is still rising if its last third gained --min-growth in all" {
+  text = report_on(
+    at => [
+      ("main.py:4 decoder.py:353", (at + 1) * 100_000 + (at.clamp(9, 11) - 9) * 10_000_000),
+      ("main.py:5 names.py:2", (at.clamp(8, 11) - 8) * 1_000_000 + max((at - 15) * 128, 0)),
+      ("main.py:6 rates.py:7", (at.clamp(8, 11) - 8) * 2_000_000 + max((at - 15) * 128 - 1, 0)),
+    ],
+    count: 24,
+  )
+
+  expect text == """
+    24 snapshots, from 1.snap to 24.snap, by name.
+    In each, the sizes by traceback add up to the totals by file.
+
+    All traced memory  ▁▁▁▁▁▁▁▁▁▁▅█████████████  97.7 KiB to 29.9 MiB
+      on leaking paths   +0 B
+      on unclear paths   +24.1 MiB
+      on one-time paths  +5.7 MiB
+      everywhere else    +0 B
+
+    No steady leak was found.
+
+    == Unclear, and not accused ==
+
+    1. decoder.py:353 kept 20.6 MiB after the warm-up, but is slowing down
+       ▁▁▁▁▁▁▁▁▁▁▄█████████████  97.7 KiB to 21.4 MiB
+       It rose in 23 of 23 intervals, and never fell.
+       It gained less in the last third than in the middle one, as a filling cache would.
+       Call path, outermost first:
+         main.py:4
+         decoder.py:353
+
+    2. names.py:2 kept 2.9 MiB after the warm-up, but is slowing down
+       ▁▁▁▁▁▁▁▁▁▃▆█████████████  0 B to 2.9 MiB
+       It rose in 11 of 23 intervals, and never fell.
+       It gained less in the last third than in the middle one, as a filling cache would.
+       Call path, outermost first:
+         main.py:5
+         names.py:2
+
+    == One-time rises and spikes, not accused ==
+
+    3. rates.py:7 rose once, by 5.7 MiB
+       ▁▁▁▁▁▁▁▁▁▃▆█████████████  0 B to 5.7 MiB
+       It rose in 11 of 23 intervals, and never fell.
+       It was within a tenth of that by 12.snap, and then leveled off.
+       Call path, outermost first:
+         main.py:6
+         rates.py:7
+
+    """
+}
+
+test "caches that are still rising count as filled, and aren't summed into a leak" {
+  text = report_on(at => {
+    caches = [6, 8, 10].map(first => {
+      filled = (at + 1 - first).clamp(0, 2) * (1_000_000 + first * 1000)
+      ("main.py:4 feature{first}.py:1 cache.py:3", filled + max(at - 1 - first, 0) * (300 + first))
+    })
+
+    [log_leak(at)] + caches + [("main.py:4 feature12.py:1 cache.py:3", max(at - 11, 0) * 1_000_000)]
+  }, count: 18)
+
+  expect text == """
+    18 snapshots, from 1.snap to 18.snap, by name.
+    In each, the sizes by traceback add up to the totals by file.
+
+    All traced memory  ▁▁▁▁▁▁▁▂▃▃▄▅▅▆▇▇██  500 B to 11.5 MiB
+      on leaking paths   +8.3 KiB
+      on unclear paths   +11.5 MiB
+      on one-time paths  +0 B
+      everywhere else    +0 B
+
+    == Steady leaks ==
+
+    1. log.py:5 leaks about 500 B per snapshot
+       ▁▁▁▂▂▃▃▄▄▅▅▆▆▇▇███  500 B to 8.8 KiB
+       It rose in 17 of 17 intervals, and never fell.
+       What it never gave back kept climbing after the warm-up, and hasn't leveled off.
+       Call path, outermost first:
+         main.py:3
+         log.py:5
+
+    == Unclear, and not accused ==
+
+    2. cache.py:3 kept 5.7 MiB after the warm-up, most of it lately
+       ▁▁▁▁▁▁▁▁▁▁▁▁▂▃▄▆▇█  0 B to 5.7 MiB
+       It rose in 6 of 17 intervals, and never fell.
+       It hasn't grown at this pace for long enough to call it a leak.
+       Call path, outermost first:
+         main.py:4
+         feature12.py:1
+         cache.py:3
+
+    3. cache.py:3 kept 1.9 MiB after the warm-up, but is slowing down
+       ▁▁▁▁▁▁▁▁▁▁▄███████  0 B to 1.9 MiB
+       It rose in 8 of 17 intervals, and never fell.
+       It gained less in the last third than in the middle one, as a filling cache would.
+       Call path, outermost first:
+         main.py:4
+         feature10.py:1
+         cache.py:3
+
+    4. cache.py:3 kept 1.9 MiB after the warm-up, but is slowing down
+       ▁▁▁▁▁▁▁▁▄█████████  0 B to 1.9 MiB
+       It rose in 10 of 17 intervals, and never fell.
+       It gained less in the last third than in the middle one, as a filling cache would.
+       Call path, outermost first:
+         main.py:4
+         feature8.py:1
+         cache.py:3
+
+    5. cache.py:3 kept 1.9 MiB after the warm-up, but is slowing down
+       ▁▁▁▁▁▁▄███████████  0 B to 1.9 MiB
+       It rose in 12 of 17 intervals, and never fell.
+       It gained less in the last third than in the middle one, as a filling cache would.
+       Call path, outermost first:
+         main.py:4
+         feature6.py:1
+         cache.py:3
+
+    """
+}
