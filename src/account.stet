@@ -54,16 +54,8 @@ fn count_steps(sizes: [Size]) -> Text {
 }
 
 fn describe_rise(found: Trend, sizes: [Size], names: [Text]) -> Text {
-  last = sizes.size - 1
-  nearly_full = sizes[last] - (sizes[last] - sizes[0]) / 10
-  at = if found.shape == :refilled {
-    // Its earlier spike may have reached the mark too.
-    (sizes.find_last_where(size => size < nearly_full) else panic("the first size is smaller")) + 1
-  } else {
-    sizes.find_where(size => size >= nearly_full) else panic("the last size is that large")
-  }
-
-  if at == last {
+  at = trend.nearly_full_at(found.shape, sizes)
+  if at == sizes.size - 1 {
     return "The rise ran into the last snapshot, so it's too early to say more."
   }
 

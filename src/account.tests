@@ -1,3 +1,5 @@
+import random
+
 fn told(sizes: [Size]) -> List<Text> {
   found = trend.judge(sizes, 1) else panic("the series stands out")
   names = List<Text>.filled_by(sizes.size, at => "s{at}")
@@ -47,4 +49,15 @@ test "an unclear finding says why it isn't accused, and is never said to leak" {
   (sizes, ending, reason) = cases[each(0..cases.size)]
   lines = told(sizes)
   expect lines[0].ends_with(ending) and not lines[0].contains("leak") and lines[2].contains(reason)
+}
+
+test "whatever came before, a last third that keeps rising hasn't leveled off" (seed: u32) {
+  var rng = random.new(seed), sizes: List<Size> = [10_000]
+  count = 6 + rng.below(30)
+  for at in 1..count {
+    steps = if at < count - count / 3 { [-200, 0, 30, 9000] } else { [1, 5, 30, 700] }
+    sizes.push(sizes[at - 1] + steps[rng.below(4)])
+  }
+
+  expect trend.judge(sizes, 1) is none or not told(sizes)[2].contains("and then leveled off")
 }

@@ -112,6 +112,14 @@ pub spec fn grew_for_good(sizes: [Size], min_growth: Int) -> Bool {
   grew_and_held(sizes, min_growth) or grew_and_stayed(sizes, min_growth)
 }
 
+// It rose in every interval of the last third, by `min_growth` or more in all.
+spec fn keeps_rising(sizes: [Size], min_growth: Int) -> Bool {
+  spec start = sizes.size - 1 - sizes.size / 3
+  sizes.size >= 6
+    and sizes[sizes.size - 1] - sizes[start] >= min_growth
+    and every at in start..sizes.size - 1 { rise(sizes, at) > 0 }
+}
+
 // A steady leak: in every interval after the warm-up, it rose by `pace`, or up to half as much
 // again.
 pub spec fn climbs_at(sizes: [Size], pace: Int) -> Bool {
@@ -172,6 +180,11 @@ pub fn judge(sizes: [Size], min_growth: MinGrowth) -> Trend? {
         or judge(sizes[..foot + 1], min_growth)?.shape.tier == :leak
         or judge(sizes[foot + 1..], min_growth)?.shape.tier == :leak
     }
+  }
+
+  // What keeps rising is never said to have leveled off.
+  claim if result is some(found) and found.shape is :rose_once | :refilled {
+    not keeps_rising(sizes, min_growth) or nearly_full_at(found.shape, sizes) == sizes.size - 1
   }
 
   if sizes.size < min_snapshots { return none }
@@ -256,6 +269,19 @@ pub fn is_filled(sizes: [Size], min_growth: MinGrowth) -> Bool {
 
   shape = judge(sizes, min_growth)?.shape
   shape is some(:rose_once | :refilled) or (find_jump(sizes) is not none and shape?.tier != :leak)
+}
+
+// Returns the position by which a series that rose once was within a tenth of its growth. It has
+// leveled off unless that's the last.
+pub fn nearly_full_at(shape: Shape, sizes: [Size]) -> Int {
+  last = sizes[sizes.size - 1]
+  nearly_full = last - (last - sizes[0]) / 10
+  if shape == :refilled {
+    // Its earlier spike may have reached the mark too.
+    (sizes.find_last_where(size => size < nearly_full) else panic("the first size is smaller")) + 1
+  } else {
+    sizes.find_where(size => size >= nearly_full) else panic("the last size is that large")
+  }
 }
 
 fn last_third(sizes: [Size]) -> [Size] { sizes[sizes.size - 1 - sizes.size / 3..] }
