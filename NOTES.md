@@ -7,6 +7,8 @@
   snapshot has a second name in the series, such as a hard link, since it may be from before the
   restart. It also stops at a link that leaves the folder or loops, wherever its name sorts, since
   nothing says whether that's a snapshot, or when it was saved.
+- Which words should a rise get that keeps rising, but isn't "slowing down"? The ticket only says
+  that it's unclear. For now it "kept" its bytes "after the warm-up, most of it lately".
 
 ## Rules that must always hold
 1. A slow, steady leak outranks caches that each fill once, however many, however large, and
@@ -47,6 +49,9 @@
 - Each side of a jump is judged by all the rules, with its own warm-up, spike and jump. A side that
   leaks only lets an accusation stand, and doesn't make one.
 - A jump only "rose once" if its last size is at least `--min-growth` above its first.
+- Whether a rise that keeps rising is "slowing down" goes by the sizes at the ends of each third. But
+  what it "kept" is measured as for other unclear growth, without one jump and one spike, and so may
+  be far less than it rose. A rise that ran into the last snapshot still "rose once".
 - Growth is unclear if it has just paused, is slowing, began late, is noisy, or comes in a few
   separate steps. So a dict that leaks nothing but its own table is unclear, and not accused.
 - Unless they're one buffer or share an own line, several paths are only ever one finding if together

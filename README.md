@@ -111,6 +111,10 @@ that rise. If it has fallen since, its two sides are judged as series of their o
 and from the top on. It can be accused only if a side is a steady leak. If neither is even unclear, it
 "rose once". Any other accusation that's lost becomes unclear, "with setbacks".
 
+**A rise that keeps rising** hasn't leveled off. A finding that would say so is unclear instead if it
+rose in every interval of the last third, by at least `--min-growth` in all. It's "slowing down" if it
+gained less there than in the middle third. Such a path still counts as filled.
+
 **The blame** goes to a whole call path, down to the allocating line, if that path leaks by itself.
 Otherwise it goes to a line whose paths leak together, and then to the nearest caller at which what's
 left adds up to a leak. Bytes that have been blamed aren't passed on.
@@ -164,6 +168,8 @@ single path would be.
 - A wobbling cache hasn't jumped if it filled in the warm-up or over several intervals, or wobbles by
   half its rise. Such caches can still be accused, alone or in a sum. So can one that jumped and hasn't
   fallen yet, as happens to about 1 in 20 that fill halfway through 6 snapshots.
+- A leak that had a busy spell is only unclear, and still "leveled off" if it didn't rise in even one
+  interval of the last third. A full cache that keeps creeping up is unclear too.
 - A cache that spiked first is listed as a spike if its peak is `--min-growth` above where it ends,
   and was only neared once. Its caption shows how much it kept.
 - Snapshots are taken to be evenly spaced, and from one run. A restart isn't noticed, so use `--from`

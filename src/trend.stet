@@ -17,17 +17,20 @@ pub type MinGrowth = Int where it >= 1
 // In the order of their rank. Only a leak is an accusation.
 pub type Tier = leak | unclear | one_time
 
-pub table Shape  | tier: Tier {
-  steady         | :leak
-  stalled        | :unclear
-  slowing        | :unclear
-  recent         | :unclear
-  noisy          | :unclear
-  stepped        | :unclear
-  filled_in_turn | :unclear
-  rose_once      | :one_time
-  refilled       | :one_time  // It rose once too, after a fall.
-  spike          | :one_time
+// A path counts as filled if its shape `is_one_rise`.
+pub table Shape  | tier: Tier | is_one_rise: Bool {
+  steady         | :leak      | false
+  stalled        | :unclear   | false
+  slowing        | :unclear   | false
+  recent         | :unclear   | false
+  noisy          | :unclear   | false
+  stepped        | :unclear   | false
+  filled_in_turn | :unclear   | false
+  tapering       | :unclear   | true  // It rose once, and is still rising more slowly.
+  resumed        | :unclear   | true  // It rose once, and is rising again.
+  rose_once      | :one_time  | true
+  refilled       | :one_time  | true  // It rose once too, after a fall.
+  spike          | :one_time  | false
 }
 
 pub data Trend {
@@ -69,11 +72,11 @@ pub spec fn filled_once(sizes: [Size]) -> Bool {
     and (has_leveled_off(sizes) or seldom_rose(sizes))
 }
 
-// The owner's whole rule, which also takes in a path that would be listed as "rose once", and one
-// that jumped and isn't accused by itself.
+// The owner's whole rule, which also takes in a path that rose once, even if it's still rising,
+// and one that jumped and isn't accused by itself.
 pub spec fn counts_as_filled(sizes: [Size], min_growth: MinGrowth) -> Bool {
   filled_once(sizes)
-    or judge(sizes, min_growth)?.shape is some(:rose_once | :refilled)
+    or judge(sizes, min_growth)?.shape.is_one_rise == true
     or (has_jumped(sizes) and judge(sizes, min_growth)?.shape.tier != :leak)
 }
 
@@ -194,14 +197,14 @@ pub fn judge(sizes: [Size], min_growth: MinGrowth) -> Trend? {
     return Trend { shape: :steady, bytes: kept(beneath) }
   }
 
-  whole = judge_by_floor(sizes, min_growth)
+  var verdict = judge_by_floor(sizes, min_growth)
   if find_jump(sizes) is some(foot) and find_last_fall(sizes, foot + 1) is not none {
     before = judge(sizes[..foot + 1], min_growth)?.shape.tier
     after = judge(sizes[foot + 1..], min_growth)?.shape.tier
-    return judge_by_sides(sizes, whole, [before, after], min_growth)
+    verdict = judge_by_sides(sizes, verdict, [before, after], min_growth)
   }
 
-  whole
+  unless_still_rising(try verdict, sizes, min_growth)
 }
 
 fn judge_by_floor(sizes: [Size], min_growth: MinGrowth) -> Trend? {
@@ -254,6 +257,25 @@ fn judge_by_floor(sizes: [Size], min_growth: MinGrowth) -> Trend? {
   }
 }
 
+// A rise that would be said to have leveled off is unclear instead, if it keeps rising.
+fn unless_still_rising(found: Trend, sizes: [Size], min_growth: MinGrowth) -> Trend {
+  require sizes.size >= min_snapshots
+
+  last = sizes.size - 1
+  if not found.shape.is_one_rise or nearly_full_at(found.shape, sizes) == last { return found }
+
+  start = last - sizes.size / 3
+  for at in start..last {
+    if sizes[at + 1] <= sizes[at] { return found }
+  }
+
+  late = sizes[last] - sizes[start]
+  if late < min_growth { return found }
+
+  middle = sizes[start] - sizes[warm_up(sizes.size)]
+  Trend { shape: if late < middle { :tapering } else { :resumed }, bytes: kept(sizes) }
+}
+
 // Returns true for a path that looks like a cache that filled once. It's never part of an
 // accusation.
 pub fn is_filled(sizes: [Size], min_growth: MinGrowth) -> Bool {
@@ -268,7 +290,7 @@ pub fn is_filled(sizes: [Size], min_growth: MinGrowth) -> Bool {
   if is_level or count_rises(sizes) <= 2 { return true }
 
   shape = judge(sizes, min_growth)?.shape
-  shape is some(:rose_once | :refilled) or (find_jump(sizes) is not none and shape?.tier != :leak)
+  shape?.is_one_rise == true or (find_jump(sizes) is not none and shape?.tier != :leak)
 }
 
 // Returns the position by which a series that rose once was within a tenth of its growth. It has

@@ -293,3 +293,15 @@ test "a path that jumped is filled, whether or not it has fallen, unless it's ac
   unclear = around_jump(at => min(at, 10) * 10, at => wobble[at])
   expect shape(unclear) == :noisy and is_filled(unclear, 10)
 }
+
+test "a rise that goes on is slowing only if the last third gained less than the middle one" {
+  (last, expected) = each((9018, Shape.rose_once), (9019, Shape.tapering), (9020, Shape.resumed))
+  sizes: List<Size> = [0, 9000, 9000, 8990, 9010, 9015, last]
+  expect judge(sizes, 9)?.shape == expected and is_filled(sizes, 9)
+}
+
+test "a rise still rose once if it paused in the last third, or ran into the last snapshot" {
+  expect shape([0, 0, 0, 4000, 8000, 8001, 8100]) == :tapering
+  expect shape([0, 0, 0, 4000, 8000, 8000, 8100]) == :rose_once
+  expect shape([0, 0, 0, 0, 0, 1, 8000]) == :rose_once
+}
