@@ -1560,6 +1560,18 @@ test "with --by-time, --from skips the snapshots that were saved earlier" {
     """)
 }
 
+test "--from keeps the warning about names that go round the clock, even with too few left" {
+  names = List<Text>.filled_by(24, at => "{((at + 9) % 24).zero_pad(2)}00.snap")
+  save_timed(List.filled_by(24, at => (names[at][..], at * 3600 * second)))
+  Fs.files["snaps/.notes"] = []
+  hour = each(12, 22)
+  expect leakrank("snaps --from {hour}00.snap") == 0 and Stdout.out.contains("""
+    Skipped {hour} snapshots before {hour}00.snap.
+    Left out: .notes.
+    0900.snap was saved before 0800.snap. Unless the folder was copied, use --by-time.
+    """)
+}
+
 test "the warning about the order looks only at the series" {
   late = each(0..7)
   names: List<Str> = ["a", "b", "c", "d", "e", "f", "g", "h"]
