@@ -1609,6 +1609,19 @@ fn report_lines(arguments: Str) -> List<Text> {
   (Stdout.out.utf8() else panic("the report is text")).lines().map(line => "{line}")
 }
 
+fn is_order_warning(line: Str) -> Bool { line.contains(" was saved before ") }
+
+test "the warning on order is the same with any --from as with none" (seconds: [u8; 9]) {
+  names: List<Str> = ["a", "b", "c", "d", "e", "f", "g", "h", "i"]
+  count = each(5, 6, 9)
+  save_timed(List.filled_by(count, at => (names[at], Int(seconds[at] % 12) * second)))
+  options = each("", "--by-time")
+  warnings = report_lines("snaps {options}").filter(is_order_warning)
+  for name in names[..count] {
+    expect report_lines("snaps {options} --from {name}").filter(is_order_warning) == warnings
+  }
+}
+
 test "--from reports what a folder of just that series would" (drawn: [Saved; 14], start: u8) {
   by_time = each(false, true)
   options = "{if by_time { "--by-time" } else { "" }} {each("", "--mine app.py --top 1")}"
