@@ -1,12 +1,6 @@
 # Notes
 
 ## Open questions
-- Should "Too few snapshots" say what `--from` skipped? The ticket puts that line after one that this
-  report doesn't have. By rule 6 it does, straight after its first line.
-- Should `--from` get past a name whose place is in doubt? For now the run still stops if a skipped
-  snapshot has a second name in the series, such as a hard link, since it may be from before the
-  restart. It also stops at a link that leaves the folder or loops, wherever its name sorts, since
-  nothing says whether that's a snapshot, or when it was saved.
 - Which words should a rise get that keeps rising, but isn't "slowing down"? The ticket only says
   that it's unclear. For now it "kept" its bytes "after the warm-up, most of it lately".
 
@@ -20,8 +14,9 @@
 5. Nothing is ranked unless each snapshot's sizes by traceback add up to its totals by file.
 6. Snapshots are compared in the order they were taken, none is dropped without a word, and no file
    is counted twice.
-7. With enough snapshots in order of name, one that was modified over 5 seconds before the one just
-   ahead of it in the series is never passed over without a word.
+7. With 6 or more snapshots in order of name, skipped or not, one that was modified over 5 seconds
+   before the one just ahead of it is never passed over without a word. So `--from` never takes away
+   that warning.
 8. If one buffer's sum leaks evenly, its line is accused, however many callers add to it.
 9. If an own line's unfilled paths leak evenly together, leaving out those in the findings that are
    kept for buffers, one accusation headed by that line has all of them that change after the warm-up.
@@ -39,6 +34,8 @@
 - A link to a snapshot that's loaded or skipped by its own name, such as "latest", is left out too. Any
   other two names for one file, such as hard links, stop the run, since either could be its place in
   the series. But if `--from` skips both, each just counts as skipped.
+- "Too few snapshots" is followed by what was skipped, then what was left out, and then any warning on
+  order. A full report has them in that order too.
 - A series with different traceback limits is refused, since its paths can't be compared.
 - A path that's missing from a snapshot has 0 bytes there.
 - A traceback that was cut at the limit is filed under its outermost remaining frame, and the report

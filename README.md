@@ -40,9 +40,10 @@ to show a trend, and 9 or more to tell one well from noise.
 | `--not-mine PREFIX` | Leave these files out of yours. Repeatable, and needs a `--mine`. |
 
 When the order is by name, the report warns of the first snapshot that was modified more than 5
-seconds before the one just ahead of it. It also warns if the last two snapshots have the same size on
-every call path, since a copy of the last one makes every leak look paused. It still counts both, and
-neither warning changes a finding.
+seconds before the one just ahead of it. That covers all the folder's snapshots, even those that
+`--from` skips, whenever there are 6 or more. It also warns if the last two snapshots have the same
+size on every call path, since a copy of the last one makes every leak look paused. It still counts
+both, and neither warning changes a finding.
 
 It exits with 0 after any report, even "too few snapshots", with 1 if a snapshot can't be loaded,
 doesn't reconcile or is there twice, and with 2 for a wrong option, such as a `--from` that names no

@@ -12,14 +12,22 @@ pub table Order | words: Str {
 
 pub type Name = Text where not it.is_empty(), "can't be empty"
 
-// `names` is the series, and `modified` has a time for each. `skipped` has the snapshots before it.
+// `names` is the series, and `skipped` has the snapshots before it. `modified` has a time for each
+// of `skipped`, and then for each of `names`.
 pub data Listing {
   names: List<Text>,
   modified: List<FileTime>,
   skipped: List<Text>,
   left_out: List<Text>,
   order: Order,
-} where modified.size == names.size
+} where modified.size == skipped.size + names.size
+
+// Returns the name that goes with a position in `modified`.
+pub fn Listing.name_at(self, at: Int) -> Str {
+  require 0 <= at < @modified.size
+
+  if at < @skipped.size { @skipped[at] } else { @names[at - @skipped.size] }
+}
 
 // Either name could be the one that gives the snapshot's place in the series.
 pub data SameFile { first: Text, second: Text }
@@ -70,11 +78,11 @@ pub fn list(folder: Path, suffix: Str, order: Order, from: Name? = none) -> List
       and any in_order(_, _) returned files { not files.any(file => file.name == name) }
   }
 
-  // Each name comes with its own file's time.
+  // Each name, skipped or not, comes with its own file's time.
   claim if succeeds {
-    every at, name in result.names {
+    every at, time in result.modified {
       any find_file(_, asked) returned some(file) {
-        asked == name and result.modified[at] == file.modified
+        asked == result.name_at(at) and time == file.modified
       }
     }
   }
@@ -112,7 +120,7 @@ pub fn list(folder: Path, suffix: Str, order: Order, from: Name? = none) -> List
   refuse_repeats(ordered, start)
   Listing {
     names: ordered[start..].map(file => file.name),
-    modified: ordered[start..].map(file => file.modified),
+    modified: ordered.map(file => file.modified),
     skipped: ordered[..start].map(file => file.name),
     left_out,
     order,

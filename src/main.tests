@@ -1572,15 +1572,12 @@ test "--from keeps the warning about names that go round the clock, even with to
     """)
 }
 
-test "the warning about the order looks only at the series" {
+test "the warning about the order looks at the skipped snapshots too" {
   late = each(0..7)
   names: List<Str> = ["a", "b", "c", "d", "e", "f", "g", "h"]
   save_timed(List.filled_by(8, at => (names[at], if at == late { 60 * second } else { 0 })))
   expect leakrank("snaps --from c") == 0
-    and Stdout.out.contains(" was saved before ") == (late >= 2)
-  if late >= 2 {
-    expect Stdout.out.contains("before c.\n{names[late + 1]} was saved before {names[late]}. ")
-  }
+  expect Stdout.out.contains("before c.\n{names[late + 1]} was saved before {names[late]}. ")
 }
 
 test "two names for one file don't stop the run if both are skipped" {
@@ -1647,11 +1644,17 @@ test "--from reports what a folder of just that series would" (drawn: [Saved; 14
   first = "{numbers[skipped]}.snap"
   with_from = report_lines("snaps --from {first} {options}")
 
+  // The warning on order is that of the whole folder.
+  for number in numbers[..skipped] { Loader.snapshots["{number}.snap"] = figures(0, 0) }
+  warning = report_lines("snaps {options}").first_where(is_order_warning)
+
   for number in numbers[..skipped] { io.remove("snaps/{number}.snap") }
-  var expected = report_lines("snaps {options}")
+  var expected = report_lines("snaps {options}").filter(line => not is_order_warning(line))
+  notes_at = if 14 - skipped < 6 { 1 } else { 2 }
+  if warning is some(line) { expected.insert(notes_at, line) }
   if skipped > 0 {
     note = "Skipped {skipped} {if skipped == 1 { "snapshot" } else { "snapshots" }} before {first}."
-    expected.insert(if 14 - skipped < 6 { 1 } else { 2 }, note)
+    expected.insert(notes_at, note)
   }
 
   expect with_from == expected

@@ -63,10 +63,14 @@ fn lines_of(
     result.has(skipped_note(listing.skipped.size, listing.names[0]))
   }
 
-  // If the names disagree with the times anywhere, it names the first such pair.
-  claim every at in 1..listing.names.size {
-    if block == :overview and listing.order == :by_name and first_goes_back(listing.modified, at) {
-      result.has(order_warning(listing.names[at], listing.names[at - 1]))
+  // If the names disagree with the times anywhere among six or more snapshots, it names the first
+  // such pair, however many are skipped.
+  claim every at in 1..listing.modified.size {
+    if block is :too_few | :overview
+        and listing.order == :by_name
+        and listing.skipped.size + listing.names.size >= 6
+        and first_goes_back(listing.modified, at) {
+      result.has(order_warning(listing.name_at(at), listing.name_at(at - 1)))
     }
   }
 
@@ -81,7 +85,7 @@ fn lines_of(
   }
 
   match block {
-    :too_few => [too_few(listing.names.size)] + skipped(listing) + left_out(listing)
+    :too_few => [too_few(listing.names.size)] + folder_notes(listing)
     :overview => overview(listing, history, ranked, prefixes)
     :no_leak => ["", "No steady leak was found."]
     :title(tier) => ["", "== {title(tier)} =="]
@@ -100,6 +104,10 @@ fn too_few(count: Int) -> Text {
   "Too few snapshots to show a trend: found {count}, and {needed}. Nothing is accused."
 }
 
+fn folder_notes(listing: Listing) -> List<Text> {
+  skipped(listing) + left_out(listing) + out_of_order(listing)
+}
+
 fn skipped(listing: Listing) -> List<Text> {
   if listing.skipped.is_empty() { return [] }
 
@@ -116,6 +124,13 @@ fn left_out(listing: Listing) -> List<Text> {
   named = listing.left_out.first_items(3)
   others = listing.left_out.size - named.size
   ["Left out: {named.join(", ")}{if others > 0 { " and {others} more" } else { "" }}."]
+}
+
+fn out_of_order(listing: Listing) -> List<Text> {
+  if listing.order != :by_name or listing.modified.size < trend.min_snapshots { return [] }
+
+  at = find_step_back(listing.modified) else return []
+  [order_warning(listing.name_at(at), listing.name_at(at - 1))]
 }
 
 // The time at this position is the first that's over 5 seconds before the one just ahead of it.
@@ -208,11 +223,7 @@ fn overview(
     "In each, the sizes by traceback add up to the totals by file.",
   ]
 
-  lines.append(skipped(listing))
-  lines.append(left_out(listing))
-  if listing.order == :by_name and find_step_back(listing.modified) is some(at) {
-    lines.push(order_warning(names[at], names[at - 1]))
-  }
+  lines.append(folder_notes(listing))
 
   last = totals.size - 1
   if history.ledger.accounts.all(sizes => sizes[last] == sizes[last - 1]) {

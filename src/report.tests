@@ -60,7 +60,12 @@ test "every file that's left out is named or counted, however few the snapshots"
 }
 
 test "a large count of skipped snapshots has no comma, like the count of the series" {
-  listing = Listing { ..listing_of(9), skipped: List.filled_by(1200, at => "r{at}") }
+  listing = Listing {
+    ..listing_of(9),
+    skipped: List.filled_by(1200, at => "r{at}"),
+    modified: listing_of(1209).modified,
+  }
+
   expect write(listing, history_of(9, _ => []), [], 2, Prefixes {})
     .contains("\nSkipped 1200 snapshots before s0.\n")
 }
