@@ -305,3 +305,13 @@ test "a rise still rose once if it paused in the last third, or ran into the las
   expect shape([0, 0, 0, 4000, 8000, 8000, 8100]) == :rose_once
   expect shape([0, 0, 0, 0, 0, 1, 8000]) == :rose_once
 }
+
+test "a jump beneath a long spike isn't accused, unless a side of it leaks" {
+  (pace, expected) = each((0, Shape.noisy), (10_000, Shape.steady))
+  sizes = List<Size>.filled_by(48, at => {
+    cached = if at < 28 { 0 } else if at < 35 { 10_000_000 } else { 1_000_000 }
+    cached + at % 3 * 9000 + at * pace
+  })
+
+  expect shape(sizes) == expected
+}
