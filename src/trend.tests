@@ -315,3 +315,18 @@ test "a jump beneath a long spike isn't accused, unless a side of it leaks" {
 
   expect shape(sizes) == expected
 }
+
+test "a noisy cache that overshot as it filled is seldom accused, wherever and however long" {
+  count = each(24, 48, 96)
+  var accused = 0, series = 0
+  for length in 2..=count / 6 {
+    for start in count / 3..count - length {
+      series += 10
+      accused += accused_with_noise(count, 20_000, series: 10, size_at: at => {
+        if at < start { 0 } else if at < start + length { 10_000_000 } else { 1_000_000 }
+      })
+    }
+  }
+
+  expect accused * 1000 <= series * 3
+}
