@@ -1,6 +1,9 @@
 # Notes
 
 ## Open questions
+- May the line across a long spike turn a jump into a leak? By the ticket's words, it would for about
+  1 in 50 noisy caches that overshoot as they fill, in 48 snapshots. That breaks rule 2, so for now
+  such an accusation needs a side that leaks, and is otherwise unclear, "with setbacks".
 - Which words should a rise get that keeps rising, but isn't "slowing down"? The ticket only says
   that it's unclear. For now it "kept" its bytes "after the warm-up, most of it lately".
 

@@ -110,7 +110,9 @@ stands above both of its neighbors by over twice what the floor gained.
 each earlier size differs from the rise's foot, and each later size from its top, by less than half
 that rise. If it has fallen since, its two sides are judged as series of their own: up to the foot,
 and from the top on. It can be accused only if a side is a steady leak. If neither is even unclear, it
-"rose once". Any other accusation that's lost becomes unclear, "with setbacks".
+"rose once". Any other accusation that's lost becomes unclear, "with setbacks". So does that of an
+uneven path whose discounted spike lasts for several snapshots and has such a rise beneath it, unless
+the sizes before or after the spike are a steady leak.
 
 **A rise that keeps rising** hasn't leveled off. A finding that would say so is unclear instead if it
 rose in every interval of the last third, by at least `--min-growth` in all. It's "slowing down" if it

@@ -204,7 +204,15 @@ pub fn judge(sizes: [Size], min_growth: MinGrowth) -> Trend? {
     verdict = judge_by_sides(sizes, verdict, [before, after], min_growth)
   }
 
-  unless_still_rising(try verdict, sizes, min_growth)
+  found = try verdict
+  if found.shape.tier == :leak
+      and spike_over_jump(sizes) is some(spike)
+      and judge(sizes[..spike.start], min_growth)?.shape.tier != :leak
+      and judge(sizes[spike.end..], min_growth)?.shape.tier != :leak {
+    return Trend { ..found, shape: :noisy }
+  }
+
+  unless_still_rising(found, sizes, min_growth)
 }
 
 fn judge_by_floor(sizes: [Size], min_growth: MinGrowth) -> Trend? {
@@ -527,8 +535,8 @@ fn Pauses.of(gains: [Size], enough: Int) -> Pauses {
   pauses
 }
 
-// Returns the sizes after the warm-up, with a straight line across their tallest spike if it's over
-// twice what the floor gained. Otherwise one busy spell could hide the leak beneath it.
+// Returns the sizes after the warm-up, with a straight line across one tall spike. Otherwise a busy
+// spell could hide the leak beneath it.
 fn settled_sizes(sizes: [Size]) -> List<Size> {
   require sizes.size >= min_snapshots
 
@@ -540,7 +548,7 @@ fn settled_sizes(sizes: [Size]) -> List<Size> {
   }
 
   start = warm_up(sizes.size)
-  spike = tallest_spike(sizes, floor_gains(sizes[start..]).sum() * 2) else return sizes[start..]
+  spike = discounted_spike(sizes) else return sizes[start..]
   copy without_spike(sizes, spike)[start..]
 }
 

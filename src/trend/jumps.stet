@@ -38,13 +38,29 @@ fn find_jump(sizes: [Size]) -> Int? {
     if jumps_at(sizes, other) { other == foot }
   }
 
-  top = foot + 1
-  height = sizes[top] - sizes[foot]
-  is_jump = foot >= warm_up(sizes.size)
-    and sizes[..top].all(size => (size - sizes[foot]).abs() * 2 < height)
-    and sizes[top..].all(size => (size - sizes[top]).abs() * 2 < height)
+  is_jump = foot >= warm_up(sizes.size) and dwarfs_its_sides(sizes, foot, foot + 1)
   prove is_jump == jumps_at(sizes, foot)
   if is_jump { foot } else { none }
+}
+
+// Returns true if the sizes up to `foot`, and those from `top` on, stay within less than half of
+// the rise between the two.
+fn dwarfs_its_sides(sizes: [Size], foot: Int, top: Int) -> Bool {
+  height = sizes[top] - sizes[foot]
+  sizes[..foot + 1].all(size => (size - sizes[foot]).abs() * 2 < height)
+    and sizes[top..].all(size => (size - sizes[top]).abs() * 2 < height)
+}
+
+// Returns the spike that's discounted, if it lasts for several snapshots and has a jump beneath it.
+// The line across it spreads that jump out, so that a cache that overshot seems to climb.
+fn spike_over_jump(sizes: [Size]) -> Spike? {
+  require sizes.size >= min_snapshots
+
+  claim result is none or not never_falls_from(sizes, warm_up(sizes.size))
+
+  spike = try discounted_spike(sizes)
+  is_long = spike.end - spike.start > 1
+  if is_long and dwarfs_its_sides(sizes, spike.start - 1, spike.end) { spike } else { none }
 }
 
 // Judges a series that jumped and has fallen since. `whole` is what it seems to be when it's taken

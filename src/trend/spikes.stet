@@ -153,10 +153,21 @@ fn leaks_evenly(sizes: [Size], min_growth: MinGrowth) -> Bool {
   is_even
 }
 
+// Returns the tallest spike, if it's over twice what the floor gained after the warm-up.
+fn discounted_spike(sizes: [Size]) -> Spike? {
+  require sizes.size >= min_snapshots
+
+  tallest_spike(sizes, floor_gains(sizes[warm_up(sizes.size)..]).sum() * 2)
+}
+
+spec fn ends_in_judged_fall(sizes: [Size], spike: Spike) -> Bool {
+  sizes.size - 1 - sizes.size / 3 * 2 < spike.end < sizes.size and rise(sizes, spike.end - 1) < 0
+}
+
 // Returns the first of the tallest spikes that end after the warm-up, if it's over `min_height`.
 // A spike's height is how far its peak stands above both of its neighbors.
 fn tallest_spike(sizes: [Size], min_height: Int) -> Spike? {
-  claim if result is some(spike) { spike.end < sizes.size and rise(sizes, spike.end - 1) < 0 }
+  claim if result is some(spike) { ends_in_judged_fall(sizes, spike) }
 
   // These cover the snapshots so far, and no floor is below the one before it. So the spikes that
   // a size ends are made of the last few, and the whole search takes one pass.
@@ -165,14 +176,14 @@ fn tallest_spike(sizes: [Size], min_height: Int) -> Spike? {
   for end, size in sizes {
     invariant every stretch in stretches { stretch.start < end }
     invariant if stretches.last() is some(stretch) { end > 0 and stretch.floor == sizes[end - 1] }
-    invariant if tallest is some(spike) { spike.end < end and rise(sizes, spike.end - 1) < 0 }
+    invariant if tallest is some(spike) { ends_in_judged_fall(sizes, spike) }
 
     var start = end, peak = size
     while stretches.last() is some(stretch) and stretch.floor > size {
       invariant every each in stretches { each.start < end }
       invariant start <= end
       invariant rise(sizes, end - 1) < 0 or if stretches.last() is some(each) { each.floor <= size }
-      invariant if tallest is some(spike) { spike.end <= end and rise(sizes, spike.end - 1) < 0 }
+      invariant if tallest is some(spike) { ends_in_judged_fall(sizes, spike) }
 
       start = stretch.start
       peak = max(peak, stretch.peak)
