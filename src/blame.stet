@@ -244,7 +244,12 @@ fn blame_allocators(history: History, min_growth: MinGrowth) -> Ledger {
   books.mark_filled(min_growth)
   blame_paths(edit books, history, leaks)
   blame_lines(edit books, history, leaks, filled: false)
+  spec with_lines = books
   blame_buffers(edit books, history, min_growth)
+  prove every path, holder in with_lines.holders {
+    if holder is none { books.holders[path] is none }
+  }
+
   books
 }
 

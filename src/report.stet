@@ -105,6 +105,8 @@ fn too_few(count: Int) -> Text {
 }
 
 fn folder_notes(listing: Listing) -> List<Text> {
+  claim listing.left_out.is_empty() or any line in result { line.starts_with("Left out: ") }
+
   skipped(listing) + left_out(listing) + out_of_order(listing)
 }
 
@@ -215,6 +217,8 @@ fn overview(
   prefixes: Prefixes,
 ) -> List<Text> {
   proved require leaves_just_the_unlisted(ranked, history)
+
+  claim every note in folder_notes(listing) { result.has(note) }
 
   names = listing.names
   totals = history.ledger.totals

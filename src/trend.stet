@@ -75,6 +75,8 @@ pub spec fn filled_once(sizes: [Size]) -> Bool {
 // The owner's whole rule, which also takes in a path that rose once, even if it's still rising,
 // and one that jumped and isn't accused by itself.
 pub spec fn counts_as_filled(sizes: [Size], min_growth: MinGrowth) -> Bool {
+  opaque
+
   filled_once(sizes)
     or judge(sizes, min_growth)?.shape.is_one_rise == true
     or (has_jumped(sizes) and judge(sizes, min_growth)?.shape.tier != :leak)
@@ -139,6 +141,8 @@ pub spec fn is_steady_leak(sizes: [Size], pace: Int, min_growth: Int) -> Bool {
 
 // It leaks evenly, or would but for one spike.
 pub spec fn is_leaking(sizes: [Size], min_growth: Int) -> Bool {
+  opaque
+
   any pace: Int {
     is_steady_leak(sizes, pace, min_growth) or leaks_beneath_spike(sizes, pace, min_growth)
   }

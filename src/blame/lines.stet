@@ -149,6 +149,7 @@ fn blame_line(
   proof line_leaks_as_pooled(pools, line, pooled, books, history, criteria.min_growth)
   if criteria.judge(pooled) is none { return }
 
+  prove every pool in pools { books.filled.has(pool.account) == line.1 }
   merged = merge(edit books, pools, proof_only(history))
   prove books.accounts[merged.account] == pooled
   proof merged_is_on_line(pools, line, merged, old books, books, history)

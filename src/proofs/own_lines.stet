@@ -6,6 +6,7 @@ spec fn are_sound(books: Ledger, history: History, min_growth: MinGrowth) -> Boo
     and is_unmerged(books)
     and (every path, sizes in history.ledger.accounts {
       books.is_filled(path) == trend.counts_as_filled(sizes, min_growth)
+        and not (books.is_filled(path) and is_leaking(sizes, min_growth))
     })
     and (every finding in books.findings { ledger.is_as_judged(finding, min_growth) })
     and are_true_buffers(books.findings, history, min_growth)
@@ -224,6 +225,12 @@ proof fn chosen_leak_as_suspects_do(
   )
   snapshots = history.ledger.totals.size
   if are_own_suspects(chosen, line, kept, history, min_growth, prefixes) and snapshots >= 6 {
+    prove every path in 0..history.ends.size {
+      paths.count_of(path) == Int(is_own_suspect(path, line, kept, history, min_growth, prefixes))
+    } by {
+      unfold own_suspects(line, kept, history, min_growth, prefixes)
+    }
+
     prove every at in snapshots - 1 - snapshots / 3 * 2..snapshots - 1 {
       gain(history.ledger.accounts, chosen, at) == gain(history.ledger.accounts, paths, at)
     } by {
