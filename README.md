@@ -166,6 +166,8 @@ single path would be.
   "everywhere else".
 - Only one spike is discounted. A second one, one that lasts for over a sixth of the snapshots or into
   the last, or a low one on an uneven leak can still make a leak unclear, or pass it off as one-time.
+- The line across a spike is itself a smooth rise or fall. So a spike on a noisy path, or a cache that
+  overshot as it filled, is sometimes unclear and not one-time.
 - A side of a jump needs 6 snapshots to show a trend. So in a short series, a leak that jumped and
   then dipped "rose once". And a side of 6 to 8 can pass for a leak by chance.
 - A wobbling cache hasn't jumped if it filled in the warm-up or over several intervals, or wobbles by
@@ -196,9 +198,10 @@ single path would be.
 The proofs begin with the names and times that the disk gives and the figures that Python gives. They
 cover the runs that don't panic. Below, sizes are *level* only if they don't change by a single byte.
 
-**That a slow leak outranks a cache is proved only in part:** for a leak that's even, and a cache that's
-level for the last third or rose in at most two intervals. A full cache whose size still wobbles can be
-accused, and a leak with a spike or noise on its path can be missed. REVIEWS.md has a case of each.
+**That a slow leak outranks a cache is proved only in part:** for a leak that's even, or would be but
+for one spike, and a cache that's level for the last third, rose in at most two intervals, or jumped
+and has fallen since with neither side judged a leak. Other wobbling caches can be accused, and an
+uneven leak can be missed. See Limits.
 
 **Loading**
 - Each name in the folder is either loaded, skipped or left out. It's only left out if it's hidden, has
@@ -226,7 +229,12 @@ accused, and a leak with a spike or noise on its path can be missed. REVIEWS.md 
   same snapshot, and it isn't listed as one-time.
 - If a line has two or more large paths, no two are large in the same snapshot and their sum leaks
   evenly, there's an accusation whose paths all end in that line.
-- If a path leaks evenly, it's in an accusation. Without `--mine`, there's one of exactly its sizes.
+- If a path leaks evenly, or would but for one spike, it's in an accusation. Without `--mine`, there's
+  one of exactly its sizes. Its own pace is from 1 to 1.5 times the even leak's smallest rise.
+- A path that jumped is in no accusation but a buffer's, unless it's judged a leak by itself. If it
+  has fallen since, that takes a side that's judged a leak, or an even leak beneath a spike.
+- Sizes that rose in every interval of the last third, by `--min-growth` in all, are only judged to
+  have risen once if that rise ran into the last snapshot. The report's words for that are only tested.
 - Without `--mine`, take a line's paths, less those that are filled or accused alone. If their sum
   leaks evenly, one accusation at that line has just those of them that change after the warm-up.
 - The findings that step 1 keeps for buffers are the same with any `--mine`, or none.
@@ -251,8 +259,8 @@ accused, and a leak with a spike or noise on its path can be missed. REVIEWS.md 
 - Otherwise it shows the first `--top` findings of each kind, once each, in the order of their rank
   and under their kind's title. It counts the rest, and says that it found no leak just when nothing is
   accused.
-- With 6 or more in order of name, if any file in the series is over 5 seconds older than the one just
-  ahead of it there, the report names the first such pair.
+- With 6 or more in order of name, skipped or not, if any is over 5 seconds older than the one just
+  ahead of it, the report names the first such pair, even if `--from` leaves too few.
 - With 6 or more, if no path changed between the last two, it warns that the last may be a copy.
 - The sum for "everywhere else" is the change on just the paths that are in no finding.
 - The figure for "no line of yours" is the change on just the paths that have no own line.
@@ -268,8 +276,10 @@ accused, and a leak with a spike or noise on its path can be missed. REVIEWS.md 
 - The rest of steps 2 to 6, and their order, which are compared with the plain version too. That a
   report without `--mine` has nothing of own lines in it is tested on whole reports.
 - That the whole report with `--from` is that of a folder with just the series, but for its "Skipped"
-  line. This is compared on drawn folders. That line's words and place, and the exit codes, are tested
-  on examples.
+  line and the warning on order. This is compared on drawn folders. That line's words and place, and
+  the exit codes, are tested on examples.
+- That an uneven leak is accused beneath a tall spike, and that the tallest spike is the one that's
+  discounted, on drawn series. What a jump or a rise that keeps rising is called, on examples.
 - That the two warnings appear only when they should, that the notes on prefixes appear just when they
   should, and where they all stand.
 - The rest of the report's words, its charts and call paths, and which figure goes beside which label.
@@ -277,11 +287,14 @@ accused, and a leak with a spike or noise on its path can be missed. REVIEWS.md 
   is. In simulations, pure noise, or a noisy cache that filled steadily from the first snapshot and was
   full before the last third, passed for a leak under 3 times in 100 with 6 to 8 snapshots, and at most
   3 times in 1,000 with 9 to 60. That's for noise that's fresh in each snapshot. A cache that turns over
-  slowly passes more often, and a noisy one that filled at once after the warm-up far more often.
+  slowly passes more often. A noisy one that filled at once, near the middle of the series, passed at
+  most 25 times in 1,000 with 12 snapshots, and 3 with 24 to 96. With 24 to 96, that also held for one
+  that overshot tenfold after the warm-up, for between two snapshots and a sixth of them.
 
 test/planted.py checks real snapshots of the planted leaks, test/late_imports.py those of imports
 that come in turn, test/shared_buffer.py those of a buffer with several callers, test/own_line.py
-those of a line that leaks through a library, and test/restart.py those of a service that restarted.
+those of a line that leaks through a library, test/restart.py those of a service that restarted, and
+test/caches_and_busy_spells.py those of wobbling caches, a backlog and a leak with office hours.
 
 ## What's checked at run time
 That the snapshots have the same traceback limit, and that Python's figures are well formed. Indexes
