@@ -245,14 +245,6 @@ proof fn unlisted_are_left(
 
   claim unlisted_beneath(node, filled, findings, history, min_growth)
     == left_beneath(node, filled, books, history)
-
-  filter_same(
-    range_list(0, history.ends.size),
-    path => is_left(path, node, filled, books, history),
-    path => history.is_beneath(path, node)
-      and is_filled(path, history, min_growth) == filled
-      and ledger.times_blamed(findings, path) == 0,
-  )
 }
 
 proof fn visit_begins(

@@ -225,12 +225,6 @@ proof fn chosen_leak_as_suspects_do(
   )
   snapshots = history.ledger.totals.size
   if are_own_suspects(chosen, line, kept, history, min_growth, prefixes) and snapshots >= 6 {
-    prove every path in 0..history.ends.size {
-      paths.count_of(path) == Int(is_own_suspect(path, line, kept, history, min_growth, prefixes))
-    } by {
-      unfold own_suspects(line, kept, history, min_growth, prefixes)
-    }
-
     prove every at in snapshots - 1 - snapshots / 3 * 2..snapshots - 1 {
       gain(history.ledger.accounts, chosen, at) == gain(history.ledger.accounts, paths, at)
     } by {
@@ -252,7 +246,6 @@ proof fn unowned_is_no_leak(
   }
 
   level_paths_are_no_leak([], history, min_growth)
-  prove paths.is_empty() or own_line_of(paths[0], history, prefixes) == line
 }
 
 proof fn own_leaks_stay_accused(

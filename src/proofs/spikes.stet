@@ -13,9 +13,8 @@ proof fn hidden_leak_is_not_innocent(sizes: [Size], min_growth: Int) {
       }
     }
   } by {
-    rises_around_spike(sizes, start, end, pace)
+    // Two thirds of the intervals, less the spike's sixth, leave at least three rises.
     rises_add_up(sizes, start, end, sizes.size - 1)
-    prove rise(sizes, sizes.size - 2) != 0
   }
 }
 
@@ -23,17 +22,6 @@ proof fn hidden_leak_is_not_innocent(sizes: [Size], min_growth: Int) {
 spec fn rises_around(sizes: [Size], start: Int, end: Int) -> Bool {
   every at in sizes.size - 1 - sizes.size / 3 * 2..sizes.size - 1 {
     start <= at < end or rise(sizes, at) > 0
-  }
-}
-
-proof fn rises_around_spike(sizes: [Size], start: Int, end: Int, pace: Int) {
-  require climbs_beneath(sizes, start, end, pace)
-
-  claim if end > sizes.size - 1 - sizes.size / 3 * 2 { sizes[start - 1] < sizes[end] }
-  claim rises_around(sizes, start, end)
-
-  prove if end > sizes.size - 1 - sizes.size / 3 * 2 { sizes[start - 1] < sizes[end] } by {
-    prove size_beneath(sizes, start, end, end - 1) < size_beneath(sizes, start, end, end)
   }
 }
 

@@ -117,20 +117,6 @@ spec fn are_the_suspects(
     }
 }
 
-proof fn suspects_are_exact(line: Frame, history: History, min_growth: MinGrowth) {
-  spec paths = suspects_at(line, history, min_growth)
-  claim every path in 0..history.ends.size {
-    paths.count_of(path) == Int(paths.has(path))
-      and paths.has(path)
-        == (history.path_of(path).last() == line and is_suspect(path, history, min_growth))
-  }
-
-  chosen_once(
-    history.ends.size,
-    path => history.path_of(path).last() == line and is_suspect(path, history, min_growth),
-  )
-}
-
 proof fn groups_are_the_suspects(
   by_line: Map<FrameId, List<Pool>>,
   books: Ledger,
@@ -164,7 +150,6 @@ proof fn pools_leak_as_suspects_do(
   spec paths = suspects_at(history.tree.frames[Int(line)], history, min_growth)
   claim if leak_together(paths, history, min_growth) { is_leaking(sizes, min_growth) }
 
-  suspects_are_exact(history.tree.frames[Int(line)], history, min_growth)
   prove every path in 0..history.ends.size {
     accounts_of(pools).count_of(path) == Int(has_account(pools, path))
   } by {

@@ -50,7 +50,6 @@ fn without_spike(sizes: [Size], spike: Spike) -> List<Size> {
   change = sizes[spike.end] - before
   var beneath = copy sizes
   for at in spike.start..spike.end {
-    invariant beneath.size == sizes.size
     invariant every i, size in beneath {
       size == if i < at { size_beneath(sizes, spike.start, spike.end, i) } else { sizes[i] }
     }
@@ -92,8 +91,6 @@ fn even_leak_beneath_spike(sizes: [Size], min_growth: MinGrowth) -> List<Size>? 
         }
       }
     }
-  } by {
-    rises_around_spike(sizes, start, end, pace)
   }
 
   spike = try last_spike(sizes)
