@@ -2049,3 +2049,283 @@ test "caches that are still rising count as filled, and aren't summed into a lea
 
     """
 }
+
+test "with too few left, the report counts what was skipped and names three files that were left out" {
+  for at in 0..8 {
+    save("{at + 1}.snap", snapshot_of([("main.py:3 log.py:5", (at + 1) * 500)]).figures)
+  }
+
+  for name in ["a", "b", "c", "d", "e"] { Fs.files["snaps/{name}.txt"] = [] }
+  expect leakrank("snaps --suffix .snap --from 4.snap") == 0
+  expect Stdout.out == """
+    Too few snapshots to show a trend: found 5, and at least 6 are needed. Nothing is accused.
+    Skipped 3 snapshots before 4.snap.
+    Left out: a.txt, b.txt, c.txt and 2 more.
+
+    """
+}
+
+test "--top cuts each kind of finding, and the ranks count those that it hides" {
+  text = report_on(
+    at => [
+      ("main.py:1 a.py:1", at * 900),
+      ("main.py:2 b.py:2", at * 700),
+      ("main.py:3 c.py:3", at * 300),
+      ("main.py:4 d.py:4", min(at, 10) * 5000),
+      ("main.py:5 e.py:5", min(at, 10) * 3000),
+      ("main.py:6 f.py:6", loaded(at, 3, 80_000)),
+      ("main.py:7 g.py:7", if at == 6 { 40_000 } else { 0 }),
+    ],
+    "--top 1",
+  )
+
+  expect text == """
+    12 snapshots, from 1.snap to 12.snap, by name.
+    In each, the sizes by traceback add up to the totals by file.
+
+    All traced memory  ▁▁▅▅▆▆█▇████  0 B to 176.7 KiB
+      on leaking paths   +20.4 KiB
+      on unclear paths   +78.1 KiB
+      on one-time paths  +78.1 KiB
+      everywhere else    +0 B
+
+    == Steady leaks ==
+
+    1. a.py:1 leaks about 900 B per snapshot
+       ▁▁▂▃▃▄▅▆▆▇██  0 B to 9.7 KiB
+       It rose in 11 of 11 intervals, and never fell.
+       What it never gave back kept climbing after the warm-up, and hasn't leveled off.
+       Call path, outermost first:
+         main.py:1
+         a.py:1
+
+    And 2 more, which a larger --top shows.
+
+    == Unclear, and not accused ==
+
+    4. d.py:4 kept 34.2 KiB after the warm-up, and then paused
+       ▁▁▂▃▄▄▅▆▇███  0 B to 48.8 KiB
+       It rose in 10 of 11 intervals, and never fell.
+       It ends in its longest pause, so it may be a cache that has just filled.
+       Call path, outermost first:
+         main.py:4
+         d.py:4
+
+    And 1 more, which a larger --top shows.
+
+    == One-time rises and spikes, not accused ==
+
+    6. f.py:6 rose once, by 78.1 KiB
+       ▁▁██████████  0 B to 78.1 KiB
+       It rose in 1 of 11 intervals, and never fell.
+       It was within a tenth of that by 3.snap, and then leveled off.
+       Call path, outermost first:
+         main.py:6
+         f.py:6
+
+    And 1 more, which a larger --top shows.
+
+    """
+}
+
+test "a noisy cache that overshot for several snapshots is unclear, and isn't accused" {
+  text = report_on(at => {
+    cached = if at < 28 { 0 } else if at < 35 { 10_000_000 } else { 1_000_000 }
+    [log_leak(at), ("main.py:4 cache.py:6", cached + at % 3 * 9000)]
+  }, count: 48)
+
+  expect text == """
+    48 snapshots, from 1.snap to 48.snap, by name.
+    In each, the sizes by traceback add up to the totals by file.
+
+    All traced memory  ▁▁▁▁▁▁▁▁▁▁▁▁▁▁▁▁▁▁▁▁▁▁▁▁▁▁▁▁███████▁▁▁▁▁▁▁▁▁▁▁▁▁  500 B to 1017.6 KiB, with a peak of 9.6 MiB
+      on leaking paths   +22.9 KiB
+      on unclear paths   +994.1 KiB
+      on one-time paths  +0 B
+      everywhere else    +0 B
+
+    == Steady leaks ==
+
+    1. log.py:5 leaks about 500 B per snapshot
+       ▁▁▁▁▁▁▂▂▂▂▂▂▃▃▃▃▃▃▄▄▄▄▄▄▅▅▅▅▅▅▆▆▆▆▆▆▇▇▇▇▇▇██████  500 B to 23.4 KiB
+       It rose in 47 of 47 intervals, and never fell.
+       What it never gave back kept climbing after the warm-up, and hasn't leveled off.
+       Call path, outermost first:
+         main.py:3
+         log.py:5
+
+    == Unclear, and not accused ==
+
+    2. cache.py:6 kept 994.1 KiB after the warm-up, with setbacks
+       ▁▁▁▁▁▁▁▁▁▁▁▁▁▁▁▁▁▁▁▁▁▁▁▁▁▁▁▁███████▁▁▁▁▁▁▁▁▁▁▁▁▁  0 B to 994.1 KiB, with a peak of 9.6 MiB
+       It rose in 31 of 47 intervals, and fell in 16.
+       It goes up and down too much to rule out chance.
+       Call path, outermost first:
+         main.py:4
+         cache.py:6
+
+    """
+}
+
+test "a table that doubles, and a cache that's rising again, are each unclear" {
+  doubling = [1, 2, 2, 4, 4, 4, 8, 8, 8, 8, 8, 8]
+  cached = [0, 900, 900, 900, 900, 899, 900, 900, 901, 902, 903, 904]
+  text = report_on(at => [
+    ("main.py:5 table.py:9", doubling[at] * 1000),
+    ("main.py:4 names.py:2", cached[at] * 1000),
+  ])
+
+  expect text == """
+    12 snapshots, from 1.snap to 12.snap, by name.
+    In each, the sizes by traceback add up to the totals by file.
+
+    All traced memory  ▁███████████  1000 B to 890.6 KiB
+      on leaking paths   +0 B
+      on unclear paths   +889.6 KiB
+      on one-time paths  +0 B
+      everywhere else    +0 B
+
+    No steady leak was found.
+
+    == Unclear, and not accused ==
+
+    1. table.py:9 rose by 6.8 KiB, in separate steps
+       ▁▂▂▄▄▄██████  1000 B to 7.8 KiB
+       It rose in 3 of 11 intervals, and never fell.
+       It's between steps now, as a leaking dict is until it next doubles its table.
+       Call path, outermost first:
+         main.py:5
+         table.py:9
+
+    2. names.py:2 kept 4.9 KiB after the warm-up, most of it lately
+       ▁███████████  0 B to 882.8 KiB
+       ▂▂▁▂▂▄▅▇█  878.9 KiB to 882.8 KiB, after the warm-up
+       It rose in 6 of 11 intervals, and fell in 1.
+       It hasn't grown at this pace for long enough to call it a leak.
+       Call path, outermost first:
+         main.py:4
+         names.py:2
+
+    """
+}
+
+test "a leak behind a large warm-up outranks small leaks that have no caller in common" {
+  text = report_on(at => [
+    ("main.py:1 warm.py:2", loaded(at, 2, 1_000_000) + at * 1024),
+    ("web.py:1 a.py:7", at * 70),
+    ("cron.py:1 b.py:8", at * 80),
+  ])
+
+  expect text == """
+    12 snapshots, from 1.snap to 12.snap, by name.
+    In each, the sizes by traceback add up to the totals by file.
+
+    All traced memory  ▁███████████  0 B to 989.2 KiB
+      on leaking paths   +989.2 KiB
+      on unclear paths   +0 B
+      on one-time paths  +0 B
+      everywhere else    +0 B
+
+    == Steady leaks ==
+
+    1. warm.py:2 leaks about 1.0 KiB per snapshot
+       ▁███████████  0 B to 987.6 KiB
+       ▁▁▂▃▄▅▆▇█  979.6 KiB to 987.6 KiB, after the warm-up
+       It rose in 11 of 11 intervals, and never fell.
+       What it never gave back kept climbing after the warm-up, and hasn't leveled off.
+       Call path, outermost first:
+         main.py:1
+         warm.py:2
+
+    2. Code with no caller in common leaks about 150 B per snapshot
+       ▁▁▂▃▃▄▅▆▆▇██  0 B to 1.6 KiB
+       It rose in 11 of 11 intervals, and never fell.
+       What it never gave back kept climbing after the warm-up, and hasn't leveled off.
+       It's the sum of 2 call paths. The busiest, outermost first:
+         cron.py:1
+         b.py:8
+
+    """
+}
+
+test "a long series keeps its spike in the chart, and the report says that paths were cut" {
+  for at in 0..60 {
+    paths: List<(Str, Int)> = [
+      ("jobs.py:4 log.py:5", (at + 1) * 500),
+      ("jobs.py:6 export.py:3", if at == 33 { 2_000_000 } else { 0 }),
+    ]
+
+    save("{at + 1}.snap", snapshot_of(paths, depth_limit: 2).figures)
+  }
+
+  expect leakrank("snaps") == 0
+  expect Stdout.out == """
+    60 snapshots, from 1.snap to 60.snap, by name.
+    In each, the sizes by traceback add up to the totals by file.
+    Call paths were cut to 2 frames. Give tracemalloc.start a larger number for more.
+
+    All traced memory  ▁▁▁▁▁▁▁▁▁▁▁▁▁▁▁▁▁▁▁▁▁▁▁▁▁▁▁█▁▁▁▁▁▁▁▁▁▁▁▁▁▁▁▁▁▁▁▁  500 B to 29.3 KiB, with a peak of 1.9 MiB
+      on leaking paths   +28.8 KiB
+      on unclear paths   +0 B
+      on one-time paths  +0 B
+      everywhere else    +0 B
+
+    == Steady leaks ==
+
+    1. log.py:5 leaks about 500 B per snapshot
+       ▁▁▁▁▁▁▁▂▂▂▂▂▃▃▃▃▃▃▃▄▄▄▄▄▅▅▅▅▅▅▆▆▆▆▆▆▇▇▇▇▇▇██████  500 B to 29.3 KiB
+       It rose in 59 of 59 intervals, and never fell.
+       What it never gave back kept climbing after the warm-up, and hasn't leveled off.
+       Call path, outermost first:
+         jobs.py:4
+         log.py:5
+
+    == One-time rises and spikes, not accused ==
+
+    2. export.py:3 spiked by 1.9 MiB
+       ▁▁▁▁▁▁▁▁▁▁▁▁▁▁▁▁▁▁▁▁▁▁▁▁▁▁▁█▁▁▁▁▁▁▁▁▁▁▁▁▁▁▁▁▁▁▁▁  0 B to 0 B, with a peak of 1.9 MiB
+       It rose in 1 of 59 intervals, and fell in 1.
+       It peaked at 34.snap, and has given back 1.9 MiB.
+       Call path, outermost first:
+         jobs.py:6
+         export.py:3
+
+    """
+}
+
+test "a leak of under a byte per snapshot has its pace over the whole stretch" {
+  text = report_on(at => [("main.py:1 drip.py:2", 100 + (at + 1) / 2)], "--min-growth 1")
+  expect text == """
+    12 snapshots, from 1.snap to 12.snap, by name.
+    In each, the sizes by traceback add up to the totals by file.
+
+    All traced memory  ▁▂▂▃▃▄▄▅▅▆▆▇  100 B to 106 B
+      on leaking paths   +6 B
+      on unclear paths   +0 B
+      on one-time paths  +0 B
+      everywhere else    +0 B
+
+    == Steady leaks ==
+
+    1. drip.py:2 leaks about 4 B in 8 snapshots
+       ▁▂▂▃▃▄▄▅▅▆▆▇  100 B to 106 B
+       It rose in 6 of 11 intervals, and never fell.
+       What it never gave back kept climbing after the warm-up, and hasn't leveled off.
+       Call path, outermost first:
+         main.py:1
+         drip.py:2
+
+    """
+}
+
+test "the snapshot at which the traceback limit changes is named, and nothing is printed" {
+  for at in 0..8 {
+    depth_limit = if at < 4 { 25 } else { 10 }
+    save(
+      "{at + 1}.snap",
+      snapshot_of([("main.py:3 log.py:5", (at + 1) * 500)], depth_limit).figures,
+    )
+  }
+
+  expect leakrank("snaps") == 1 and Stdout.out == "" and complaint().contains(" 5.snap ")
+}
