@@ -202,3 +202,20 @@ fn tallest_spike(sizes: [Size], min_height: Int) -> Spike? {
 
 // Some snapshots in a row, of which the last has the smallest size, `floor`.
 data Stretch { start: Int, peak: Size, floor: Size }
+
+// Returns the sizes after the warm-up, with a straight line across one tall spike. Otherwise a busy
+// spell could hide the leak beneath it.
+fn settled_sizes(sizes: [Size]) -> List<Size> {
+  require sizes.size >= min_snapshots
+
+  claim result.size == judged_intervals(sizes.size) + 1
+
+  // A size is only changed if there's a fall after it.
+  claim every at in warm_up(sizes.size)..sizes.size {
+    if never_falls_from(sizes, at) { result[at - warm_up(sizes.size)] == sizes[at] }
+  }
+
+  start = warm_up(sizes.size)
+  spike = discounted_spike(sizes) else return sizes[start..]
+  copy without_spike(sizes, spike)[start..]
+}

@@ -1,0 +1,125 @@
+// The terms that the claims about a series use. None of this is built into the program.
+part of trend
+
+pub spec fn rise(sizes: [Size], at: Int) -> Int {
+  if 0 <= at < sizes.size - 1 { sizes[at + 1] - sizes[at] } else { 0 }
+}
+
+spec fn never_falls_from(sizes: [Size], start: Int) -> Bool {
+  every at in start..sizes.size - 1 { rise(sizes, at) >= 0 }
+}
+
+// A cache: it didn't change at all in the last third of the series.
+pub spec fn has_leveled_off(sizes: [Size]) -> Bool {
+  every at in 0..sizes.size {
+    if at >= sizes.size - 1 - sizes.size / 3 { sizes[at] == sizes[sizes.size - 1] }
+  }
+}
+
+// A spike: it ends as low as it has ever been.
+pub spec fn was_given_back(sizes: [Size]) -> Bool {
+  every size in sizes { size >= sizes[sizes.size - 1] }
+}
+
+// A jump: it rose in only one or two intervals.
+pub spec fn seldom_rose(sizes: [Size]) -> Bool {
+  range_list(0, sizes.size - 1).count(at => rise(sizes, at) > 0) <= 2
+}
+
+pub spec fn is_innocent(sizes: [Size]) -> Bool {
+  has_leveled_off(sizes) or was_given_back(sizes) or seldom_rose(sizes)
+}
+
+// A cache that filled once: it ends higher than it began, but has leveled off or only jumped.
+pub spec fn filled_once(sizes: [Size]) -> Bool {
+  sizes.size > 0
+    and sizes[sizes.size - 1] > sizes[0]
+    and (has_leveled_off(sizes) or seldom_rose(sizes))
+}
+
+// The owner's whole rule, which also takes in a path that rose once, even if it's still rising,
+// and one that jumped and isn't accused by itself.
+pub spec fn counts_as_filled(sizes: [Size], min_growth: MinGrowth) -> Bool {
+  opaque
+
+  filled_once(sizes)
+    or judge(sizes, min_growth)?.shape.is_one_rise == true
+    or (has_jumped(sizes) and judge(sizes, min_growth)?.shape.tier != :leak)
+}
+
+// Growth that nobody would want to miss, whatever its shape: it ends far higher than it began, and
+// never fell by more than a quarter of that.
+spec fn grew_and_held(sizes: [Size], min_growth: Int) -> Bool {
+  opaque
+
+  sizes.size >= 6
+    and sizes[sizes.size - 1] - sizes[0] >= min_growth * 8
+    and falls_at_most(sizes, (sizes[sizes.size - 1] - sizes[0]) / 4)
+}
+
+spec fn falls_at_most(sizes: [Size], bytes: Int) -> Bool {
+  every at, size in sizes {
+    every earlier in sizes[..at] { earlier - size <= bytes }
+  }
+}
+
+// The same, whatever it did before: it ends far higher than it began, and for the last third it
+// stayed within a quarter of that gain of where it ends.
+spec fn grew_and_stayed(sizes: [Size], min_growth: Int) -> Bool {
+  opaque
+
+  last = sizes.last() else return false
+  sizes.size >= 6
+    and last - sizes[0] >= min_growth * 8
+    and every at in sizes.size - 1 - sizes.size / 3..sizes.size {
+      (sizes[at] - last).abs() * 4 <= last - sizes[0]
+    }
+}
+
+pub spec fn grew_for_good(sizes: [Size], min_growth: Int) -> Bool {
+  opaque
+
+  grew_and_held(sizes, min_growth) or grew_and_stayed(sizes, min_growth)
+}
+
+// It rose in every interval of the last third, by `min_growth` or more in all.
+spec fn keeps_rising(sizes: [Size], min_growth: Int) -> Bool {
+  spec start = sizes.size - 1 - sizes.size / 3
+  sizes.size >= 6
+    and sizes[sizes.size - 1] - sizes[start] >= min_growth
+    and every at in start..sizes.size - 1 { rise(sizes, at) > 0 }
+}
+
+// A steady leak: in every interval after the warm-up, it rose by `pace`, or up to half as much
+// again.
+pub spec fn climbs_at(sizes: [Size], pace: Int) -> Bool {
+  sizes.size >= 6 and pace > 0 and every at in sizes.size - 1 - sizes.size / 3 * 2..sizes.size - 1 {
+    is_near(rise(sizes, at), pace)
+  }
+}
+
+pub spec fn is_near(gain: Int, pace: Int) -> Bool { pace <= gain and gain * 2 <= pace * 3 }
+
+spec fn are_near(gains: [Size], pace: Int) -> Bool {
+  every gain in gains { is_near(gain, pace) }
+}
+
+pub spec fn is_steady_leak(sizes: [Size], pace: Int, min_growth: Int) -> Bool {
+  climbs_at(sizes, pace) and pace * (sizes.size / 3 * 2) >= min_growth
+}
+
+// It leaks evenly, or would but for one spike.
+pub spec fn is_leaking(sizes: [Size], min_growth: Int) -> Bool {
+  opaque
+
+  any pace: Int {
+    is_steady_leak(sizes, pace, min_growth) or leaks_beneath_spike(sizes, pace, min_growth)
+  }
+}
+
+// If the series climbs evenly, `bytes` is about what it gained after the warm-up.
+pub spec fn is_measured(sizes: [Size], bytes: Int) -> Bool {
+  every pace: Int {
+    if climbs_at(sizes, pace) { is_near(bytes, pace * (sizes.size / 3 * 2)) }
+  }
+}
