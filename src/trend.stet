@@ -41,6 +41,10 @@ pub data Trend {
 }
 
 // Returns none if nothing stands out, or if there are too few snapshots to tell.
+//
+// An even leak beneath a spike is beyond doubt, so that comes first. Any other series gets the
+// shape that it has when it's taken whole, which is then corrected in two ways: a jump can make a
+// cache look like a leak, and a busy spell can make a leak look like a cache.
 pub fn judge(sizes: [Size], min_growth: MinGrowth) -> Trend? {
   claim if sizes.size < 6 or sizes.all(size => size == 0) { result is none }
   claim if result is some(found) and is_innocent(sizes) { found.shape.tier != :leak }
@@ -82,21 +86,8 @@ pub fn judge(sizes: [Size], min_growth: MinGrowth) -> Trend? {
     return Trend { shape: :steady, bytes: kept(beneath) }
   }
 
-  var verdict = judge_by_floor(sizes, min_growth)
-  if find_jump(sizes) is some(foot) and find_last_fall(sizes, foot + 1) is not none {
-    before = judge(sizes[..foot + 1], min_growth)?.shape.tier
-    after = judge(sizes[foot + 1..], min_growth)?.shape.tier
-    verdict = judge_by_sides(sizes, verdict, [before, after], min_growth)
-  }
-
-  found = try verdict
-  if found.shape.tier == :leak
-      and spike_over_jump(sizes) is some(spike)
-      and judge(sizes[..spike.start], min_growth)?.shape.tier != :leak
-      and judge(sizes[spike.end..], min_growth)?.shape.tier != :leak {
-    return Trend { ..found, shape: :noisy }
-  }
-
+  whole = judge_by_floor(sizes, min_growth)
+  found = try judge_by_sides(sizes, whole, min_growth)
   unless_still_rising(found, sizes, min_growth)
 }
 

@@ -20,6 +20,56 @@ spec fn falls_after_jump(sizes: [Size], foot: Int) -> Bool {
   jumps_at(sizes, foot) and not never_falls_from(sizes, foot + 1)
 }
 
+// One side of a jump runs up to its foot, and the other from its top on.
+data Jump { foot: Int, top: Int }
+
+// Corrects `whole`, which is what the series seems to be when it's taken whole. If it has a jump
+// that could mislead, an accusation only stands if a side of that jump leaks.
+fn judge_by_sides(sizes: [Size], whole: Trend?, min_growth: MinGrowth) -> Trend? {
+  require sizes.size >= min_snapshots
+
+  if jump_before_fall(sizes) is some(jump) {
+    sides = Sides.of(sizes, jump, min_growth)
+    growth = sizes[sizes.size - 1] - sizes[0]
+    if sides == :quiet and growth >= min_growth {
+      shape: Shape = if whole?.shape == :refilled { :refilled } else { :rose_once }
+      return Trend { shape, bytes: growth }
+    }
+
+    if sides != :leaking { return unaccused(try whole) }
+  }
+
+  found = try whole
+  if found.shape.tier == :leak
+      and jump_beneath_spike(sizes) is some(jump)
+      and Sides.of(sizes, jump, min_growth) != :leaking {
+    return unaccused(found)
+  }
+
+  found
+}
+
+// What the worse of a jump's two sides is. A quiet side has only one-time growth, or none.
+type Sides = leaking | unclear | quiet
+
+// Judges each side as a series of its own.
+fn Sides.of(sizes: [Size], jump: Jump, min_growth: MinGrowth) -> Sides {
+  before = judge(sizes[..jump.foot + 1], min_growth)?.shape.tier
+  if before == :leak { return :leaking }
+
+  after = judge(sizes[jump.top..], min_growth)?.shape.tier
+  if after == :leak { return :leaking }
+  if before == :unclear or after == :unclear { :unclear } else { :quiet }
+}
+
+// Returns the series' jump, if it has fallen since.
+fn jump_before_fall(sizes: [Size]) -> Jump? {
+  claim result is none or not never_falls_from(sizes, warm_up(sizes.size))
+
+  foot = try find_jump(sizes)
+  if find_last_fall(sizes, foot + 1) is none { none } else { Jump { foot, top: foot + 1 } }
+}
+
 // Returns the position of the jump's foot. Only the largest rise can be a jump.
 fn find_jump(sizes: [Size]) -> Int? {
   claim every foot: Int { (result == foot) == jumps_at(sizes, foot) }
@@ -38,51 +88,27 @@ fn find_jump(sizes: [Size]) -> Int? {
     if jumps_at(sizes, other) { other == foot }
   }
 
-  is_jump = foot >= warm_up(sizes.size) and dwarfs_its_sides(sizes, foot, foot + 1)
+  is_jump = foot >= warm_up(sizes.size) and dwarfs_its_sides(sizes, Jump { foot, top: foot + 1 })
   prove is_jump == jumps_at(sizes, foot)
   if is_jump { foot } else { none }
 }
 
-// Returns true if the sizes up to `foot`, and those from `top` on, stay within less than half of
-// the rise between the two.
-fn dwarfs_its_sides(sizes: [Size], foot: Int, top: Int) -> Bool {
-  height = sizes[top] - sizes[foot]
-  sizes[..foot + 1].all(size => (size - sizes[foot]).abs() * 2 < height)
-    and sizes[top..].all(size => (size - sizes[top]).abs() * 2 < height)
+// Returns true if each side stays within less than half of the rise between the two.
+fn dwarfs_its_sides(sizes: [Size], jump: Jump) -> Bool {
+  height = sizes[jump.top] - sizes[jump.foot]
+  sizes[..jump.foot + 1].all(size => (size - sizes[jump.foot]).abs() * 2 < height)
+    and sizes[jump.top..].all(size => (size - sizes[jump.top]).abs() * 2 < height)
 }
 
-// Returns the spike that's discounted, if it lasts for several snapshots and has a jump beneath it.
-// The line across it spreads that jump out, so that a cache that overshot seems to climb.
-fn spike_over_jump(sizes: [Size]) -> Spike? {
+// Returns the jump beneath the spike that's discounted, if that lasts for several snapshots. The
+// line across it spreads the jump out, so that a cache that overshot seems to climb.
+fn jump_beneath_spike(sizes: [Size]) -> Jump? {
   require sizes.size >= min_snapshots
 
   claim result is none or not never_falls_from(sizes, warm_up(sizes.size))
 
   spike = try discounted_spike(sizes)
+  jump = Jump { foot: spike.start - 1, top: spike.end }
   is_long = spike.end - spike.start > 1
-  if is_long and dwarfs_its_sides(sizes, spike.start - 1, spike.end) { spike } else { none }
-}
-
-// Judges a series that jumped and has fallen since. `whole` is what it seems to be when it's taken
-// whole, and `sides` has what each side of the jump is by itself.
-fn judge_by_sides(
-  sizes: [Size],
-  whole: Trend?,
-  sides: [Tier?; 2],
-  min_growth: MinGrowth,
-) -> Trend? {
-  require sizes.size >= min_snapshots
-
-  if sides.has(:leak) { return whole }
-
-  growth = sizes[sizes.size - 1] - sizes[0]
-  if not sides.has(:unclear) and growth >= min_growth {
-    return Trend {
-      shape: if whole?.shape == :refilled { :refilled } else { :rose_once },
-      bytes: growth,
-    }
-  }
-
-  found = try whole
-  if found.shape.tier == :leak { Trend { ..found, shape: :noisy } } else { found }
+  if is_long and dwarfs_its_sides(sizes, jump) { jump } else { none }
 }

@@ -83,3 +83,8 @@ fn spike_height(sizes: [Size]) -> Int {
 
   if climbs == 1 { height } else { 0 }
 }
+
+// Turns an accusation into unclear growth "with setbacks", and leaves any other verdict alone.
+fn unaccused(found: Trend) -> Trend {
+  if found.shape.tier == :leak { Trend { ..found, shape: :noisy } } else { found }
+}
