@@ -10,7 +10,7 @@ import ./ledger { Finding, Place }
 import ./loader { Frame }
 import ./outline { Block, Top }
 import ./own { Prefixes }
-import ./trend { Tier }
+import ./trend { Tier, change }
 
 table title(tier: Tier) -> Str {
   :leak     => "Steady leaks"
@@ -252,8 +252,6 @@ fn overview(
     "  everywhere else    {change_text(change_elsewhere(ranked, history))}",
   ]
 }
-
-fn change(sizes: [Size]) -> Int { sizes[sizes.size - 1] - sizes[0] }
 
 fn tier_change(ranked: [Finding], tier: Tier) -> Int {
   claim result == ranked.sum(finding => if finding.trend.shape.tier == tier {

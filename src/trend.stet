@@ -108,6 +108,9 @@ pub fn is_filled(sizes: [Size], min_growth: MinGrowth) -> Bool {
   shape?.is_one_rise == true or (find_jump(sizes) is not none and shape?.tier != :leak)
 }
 
+// Returns the last size less the first.
+pub fn change(sizes: [Size]) -> Int { sizes[sizes.size - 1] - sizes[0] }
+
 fn last_third(sizes: [Size]) -> [Size] { sizes[sizes.size - 1 - sizes.size / 3..] }
 
 fn count_rises(sizes: [Size]) -> Int {

@@ -65,10 +65,22 @@ fn Climb.kept(self) -> Int { @middle + @late }
 
 fn Climb.shape(self) -> Shape {
   if has_stalled(@gains) { return :stalled }
-  if @late * 3 < @middle * 2 { return :slowing }
-  if @middle * 4 < @late { return :recent }
+  if @is_slowing() { return :slowing }
+  if @is_recent() { return :recent }
   :steady
 }
+
+// An even leak's rises are within a factor of 1.5, so its last third gains at least two thirds of
+// what its middle one did.
+fn Climb.is_slowing(self) -> Bool { @late * 3 < @middle * 2 }
+
+// A leak may speed up. But if one third gained over four times what the other did, the climb is in
+// just that third: it has either only begun, or is all but over.
+const lopsided = 4
+
+fn Climb.is_recent(self) -> Bool { @late > @middle * lopsided }
+
+fn Climb.has_faded(self) -> Bool { @middle > @late * lopsided }
 
 // Two rises can be a single burst that a snapshot happened to cut in half, so this asks for three.
 fn has_repeated(sizes: [Size]) -> Bool {
@@ -150,6 +162,7 @@ fn has_stalled(gains: [Size]) -> Bool {
     if are_near(gains, pace) { not result }
   }
 
+  // A trickle doesn't end a pause, or a full cache that still creeps up would never be in one.
   quarter_of_average = gains.sum().ceil_div(4 * gains.size)
   pauses = Pauses.of(gains, quarter_of_average)
   pauses.current > pauses.longest
@@ -158,7 +171,9 @@ fn has_stalled(gains: [Size]) -> Bool {
 // A leaking dict doubles its table, and so waits twice as long for each step as for the last one.
 // Returns true if there have been three steps, and a fourth of that kind isn't overdue.
 fn may_step_again(gains: [Size], growth: Int) -> Bool {
-  pauses = Pauses.of(gains, growth.ceil_div(32))
+  // This counts a table's last five doublings, and not the small entries between them.
+  smallest_step = growth.ceil_div(32)
+  pauses = Pauses.of(gains, smallest_step)
   pauses.ended >= 2 and pauses.current <= pauses.longest * 2 + 2
 }
 

@@ -30,7 +30,7 @@ fn judge_by_sides(sizes: [Size], whole: Trend?, min_growth: MinGrowth) -> Trend?
 
   if jump_before_fall(sizes) is some(jump) {
     sides = Sides.of(sizes, jump, min_growth)
-    growth = sizes[sizes.size - 1] - sizes[0]
+    growth = change(sizes)
     if sides == :quiet and growth >= min_growth {
       shape: Shape = if whole?.shape == :refilled { :refilled } else { :rose_once }
       return Trend { shape, bytes: growth }

@@ -1,6 +1,15 @@
 // The Mann-Kendall test, which asks whether sizes rise more consistently than chance would.
 part of trend
 
+// Strong evidence is enough for an accusation, and suggestive evidence for an unclear finding.
+type Evidence = weak | suggestive | strong
+
+fn evidence_of_rise(sizes: [Size]) -> Evidence {
+  pairs = Pairs.of(sizes)
+  if pairs.is_beyond_chance(sizes.size) { return :strong }
+  if pairs.is_suggestive(sizes.size) { :suggestive } else { :weak }
+}
+
 // Among all pairs of snapshots, how often the later one is larger, and how often it's smaller.
 data Pairs { rising: Int = 0, falling: Int = 0 }
 

@@ -1,6 +1,7 @@
 // Finds the shape that a series has when it's taken whole.
 part of trend
 
+// Returns the first reading that fits the series.
 fn judge_by_floor(sizes: [Size], min_growth: MinGrowth) -> Trend? {
   require sizes.size >= min_snapshots
 
@@ -14,37 +15,89 @@ fn judge_by_floor(sizes: [Size], min_growth: MinGrowth) -> Trend? {
   claim if grew_and_held(sizes, min_growth) { result is some(found) and found.shape != :spike }
   claim if grew_for_good(sizes, min_growth) { result is not none }
 
+  series = Measures.of(sizes, min_growth)
+  series.as_clear_climb()
+    else series.as_finished_rise(sizes)
+    else series.as_doubtful_climb(min_growth)
+    else as_lone_peak(sizes, min_growth)
+    else as_refill(sizes, min_growth)
+}
+
+// The measures that several of the shapes go by.
+data Measures {
+  climb: Climb,
+  // How sure it is that the floor is still climbing.
+  evidence: Evidence,
+  // The last size less the first.
+  growth: Int,
+  // It grew by `min_growth` or more, and never gave much of that back.
+  has_held: Bool,
+  // Whatever growth it had is over.
+  has_ended: Bool,
+}
+
+fn Measures.of(sizes: [Size], min_growth: MinGrowth) -> Measures {
+  require sizes.size >= min_snapshots
+
   climb = Climb.of(sizes)
-  is_growing = has_repeated(sizes) and climb.kept() >= min_growth and climb.late * 4 >= climb.middle
-  pairs = if is_growing { Pairs.of(climb.sizes) } else { Pairs {} }
-  if is_growing and pairs.is_beyond_chance(climb.sizes.size) {
-    return Trend { shape: climb.shape(), bytes: climb.kept() }
+  growth = change(sizes)
+  is_repeated = has_repeated(sizes)
+  is_climbing = is_repeated and climb.kept() >= min_growth and not climb.has_faded()
+  Measures {
+    evidence: if is_climbing { evidence_of_rise(climb.sizes) } else { :weak },
+    growth,
+    has_held: growth >= min_growth and is_wobble(largest_fall(sizes), growth),
+    has_ended: not is_repeated or is_creep(climb.late, growth),
+    climb,
   }
+}
 
-  growth = sizes[sizes.size - 1] - sizes[0]
-  has_ended = not has_repeated(sizes) or climb.late * 8 <= growth
-  has_held = growth >= min_growth and largest_fall(sizes) * 4 <= growth
-  if has_held and has_ended {
-    shape: Shape = if may_step_again(floor_gains(sizes), growth) { :stepped } else { :rose_once }
-    return Trend { shape, bytes: growth }
-  }
+// A full cache still moves as its entries come and go. Up to a quarter of its growth counts as
+// that, and not as memory that's given back.
+fn is_wobble(bytes: Int, growth: Int) -> Bool { bytes * 4 <= growth }
 
-  if is_growing and pairs.is_suggestive(climb.sizes.size) {
-    return Trend { shape: :noisy, bytes: climb.kept() }
-  }
+// A leak gains about a third of its growth in the last third. An eighth is far less, as when a full
+// cache still creeps up.
+fn is_creep(late_gain: Int, growth: Int) -> Bool { late_gain * 8 <= growth }
 
-  // It's still rising, but is too uneven to accuse.
-  if has_held and climb.kept() >= min_growth {
-    shape = climb.shape()
-    return Trend { shape: if shape == :steady { :noisy } else { shape }, bytes: climb.kept() }
-  }
+// The floor is still climbing, beyond chance. No other reading can be a leak.
+fn Measures.as_clear_climb(self) -> Trend? {
+  if @evidence == :strong { Trend { shape: @climb.shape(), bytes: @climb.kept() } } else { none }
+}
 
-  height = spike_height(sizes)
-  if height >= min_growth { return Trend { shape: :spike, bytes: height } }
+// It grew and then stopped, for good or until its next step.
+fn Measures.as_finished_rise(self, sizes: [Size]) -> Trend? {
+  if not (@has_held and @has_ended) { return none }
 
+  shape: Shape = if may_step_again(floor_gains(sizes), @growth) { :stepped } else { :rose_once }
+  Trend { shape, bytes: @growth }
+}
+
+// It's still rising, but is too uneven to accuse.
+fn Measures.as_doubtful_climb(self, min_growth: MinGrowth) -> Trend? {
+  bytes = @climb.kept()
+  if @evidence == :suggestive { return Trend { shape: :noisy, bytes } }
+  if not @has_held or bytes < min_growth { return none }
+
+  unaccused(Trend { shape: @climb.shape(), bytes })
+}
+
+// The whole series is one spike, of any length.
+fn as_lone_peak(sizes: [Size], min_growth: MinGrowth) -> Trend? {
+  height = lone_peak_height(sizes)
+  if height >= min_growth { Trend { shape: :spike, bytes: height } } else { none }
+}
+
+// A series that fell a long way may just be noise that happens to end high. So it has to gain this
+// many times `min_growth` to be listed.
+const refill_margin = 8
+
+// Whatever it did before, it ends far higher than it began, and only wobbled in the last third.
+fn as_refill(sizes: [Size], min_growth: MinGrowth) -> Trend? {
+  growth = change(sizes)
   last = sizes[sizes.size - 1]
-  has_stayed = last_third(sizes).all(size => (size - last).abs() * 4 <= growth)
-  if growth / 8 >= min_growth and has_stayed {
+  has_stayed = last_third(sizes).all(size => is_wobble((size - last).abs(), growth))
+  if growth / refill_margin >= min_growth and has_stayed {
     Trend { shape: :refilled, bytes: growth }
   } else {
     none
@@ -70,7 +123,7 @@ fn largest_fall(sizes: [Size]) -> Int {
 
 // Returns how far the peak stands above both ends, or 0 if the series climbs halfway there more
 // than once, as memory that's in regular use does.
-fn spike_height(sizes: [Size]) -> Int {
+fn lone_peak_height(sizes: [Size]) -> Int {
   require sizes.size > 0
 
   peak = sizes.max() else panic("the series isn't empty")
