@@ -10,8 +10,8 @@ pub fn headline(found: Trend, snapshots: Size) -> Text {
   match found.shape {
     :steady => "leaks about {pace_text(found.bytes, trend.judged_intervals(snapshots))}"
     :stalled => "kept {size} after the warm-up, and then paused"
-    :slowing | :tapering => "kept {size} after the warm-up, but is slowing down"
-    :recent | :resumed => "kept {size} after the warm-up, most of it lately"
+    :slowing | :slowing_after_rise => "kept {size} after the warm-up, but is slowing down"
+    :recent | :recent_after_rise => "kept {size} after the warm-up, most of it lately"
     :noisy => "kept {size} after the warm-up, with setbacks"
     :stepped => "rose by {size}, in separate steps"
     :filled_in_turn => "rose by {size}, on paths that each filled once"
@@ -30,9 +30,10 @@ pub fn describe(found: Trend, sizes: [Size], names: [Text]) -> List<Text> {
   reading = match found.shape {
     :steady => "What it never gave back kept climbing after the warm-up, and hasn't leveled off."
     :stalled => "It ends in its longest pause, so it may be a cache that has just filled."
-    :slowing | :tapering =>
+    :slowing | :slowing_after_rise =>
       "It gained less in the last third than in the middle one, as a filling cache would."
-    :recent | :resumed => "It hasn't grown at this pace for long enough to call it a leak."
+    :recent | :recent_after_rise =>
+      "It hasn't grown at this pace for long enough to call it a leak."
     :noisy => "It goes up and down too much to rule out chance."
     :stepped => "It's between steps now, as a leaking dict is until it next doubles its table."
     :filled_in_turn => "No path in it keeps growing, so it may be caches that filled in turn."

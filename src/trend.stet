@@ -17,20 +17,22 @@ pub type MinGrowth = Int where it >= 1
 // In the order of their rank. Only a leak is an accusation.
 pub type Tier = leak | unclear | one_time
 
-// A path counts as filled if its shape `is_one_rise`.
-pub table Shape  | tier: Tier | is_one_rise: Bool {
-  steady         | :leak      | false
-  stalled        | :unclear   | false
-  slowing        | :unclear   | false
-  recent         | :unclear   | false
-  noisy          | :unclear   | false
-  stepped        | :unclear   | false
-  filled_in_turn | :unclear   | false
-  tapering       | :unclear   | true  // It rose once, and is still rising more slowly.
-  resumed        | :unclear   | true  // It rose once, and is rising again.
-  rose_once      | :one_time  | true
-  refilled       | :one_time  | true  // It rose once too, after a fall.
-  spike          | :one_time  | false
+// A path counts as filled if its shape `is_one_rise`. The two shapes that come "after a rise" are
+// for a path that rose once and keeps rising. The report words them like `slowing` and `recent`,
+// but such a path is still filled, and so is kept out of the sums that can be accused.
+pub table Shape      | tier: Tier | is_one_rise: Bool {
+  steady             | :leak      | false
+  stalled            | :unclear   | false
+  slowing            | :unclear   | false
+  recent             | :unclear   | false
+  noisy              | :unclear   | false
+  stepped            | :unclear   | false
+  filled_in_turn     | :unclear   | false  // Only a sum of filled paths has this shape.
+  slowing_after_rise | :unclear   | true
+  recent_after_rise  | :unclear   | true
+  rose_once          | :one_time  | true
+  refilled           | :one_time  | true  // It rose once too, after a fall.
+  spike              | :one_time  | false
 }
 
 pub data Trend {

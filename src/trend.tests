@@ -295,13 +295,14 @@ test "a path that jumped is filled, whether or not it has fallen, unless it's ac
 }
 
 test "a rise that goes on is slowing only if the last third gained less than the middle one" {
-  (last, expected) = each((9018, Shape.rose_once), (9019, Shape.tapering), (9020, Shape.resumed))
+  (last, expected) =
+    each((9018, Shape.rose_once), (9019, Shape.slowing_after_rise), (9020, Shape.recent_after_rise))
   sizes: List<Size> = [0, 9000, 9000, 8990, 9010, 9015, last]
   expect judge(sizes, 9)?.shape == expected and is_filled(sizes, 9)
 }
 
 test "a rise still rose once if it paused in the last third, or ran into the last snapshot" {
-  expect shape([0, 0, 0, 4000, 8000, 8001, 8100]) == :tapering
+  expect shape([0, 0, 0, 4000, 8000, 8001, 8100]) == :slowing_after_rise
   expect shape([0, 0, 0, 4000, 8000, 8000, 8100]) == :rose_once
   expect shape([0, 0, 0, 0, 0, 1, 8000]) == :rose_once
 }

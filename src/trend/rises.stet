@@ -17,7 +17,10 @@ fn unless_still_rising(found: Trend, sizes: [Size], min_growth: MinGrowth) -> Tr
   if late < min_growth { return found }
 
   middle = sizes[start] - sizes[warm_up(sizes.size)]
-  Trend { shape: if late < middle { :tapering } else { :resumed }, bytes: kept(sizes) }
+  Trend {
+    shape: if late < middle { :slowing_after_rise } else { :recent_after_rise },
+    bytes: kept(sizes),
+  }
 }
 
 // Returns the position by which a series that rose once was within a tenth of its growth. It has

@@ -1,4 +1,11 @@
-// Looks beneath a spike, so that one busy spell doesn't hide a leak.
+// Looks beneath a spike, so that one busy spell doesn't hide a leak. There are two searches:
+// - An even leak shows through a spike of any height. It never falls, so only the spike that ends
+//   with the last fall can hide one, and `spike_at_last_fall` finds that.
+// - Any other series may have many small ups and downs. So before its floor is measured, only its
+//   `tallest_spike` is discounted, and only if that dwarfs what the floor gained.
+//
+// Neither makes a finding of the shape `spike`. That's for a series that's nothing but one peak,
+// and goes by `lone_peak_height`.
 part of trend
 
 // The snapshots from `start` until just before `end` are at most a sixth of the series, and each
@@ -93,7 +100,7 @@ fn even_leak_beneath_spike(sizes: [Size], min_growth: MinGrowth) -> List<Size>? 
     }
   }
 
-  spike = try last_spike(sizes)
+  spike = try spike_at_last_fall(sizes)
   beneath = without_spike(sizes, spike)
   prove every pace: Int {
     climbs_at(beneath, pace) == climbs_beneath(sizes, spike.start, spike.end, pace)
@@ -104,7 +111,7 @@ fn even_leak_beneath_spike(sizes: [Size], min_growth: MinGrowth) -> List<Size>? 
 
 // Returns the whole of the spike that ends with the last fall after the warm-up. No other can have
 // an even leak beneath it.
-fn last_spike(sizes: [Size]) -> Spike? {
+fn spike_at_last_fall(sizes: [Size]) -> Spike? {
   require sizes.size >= min_snapshots
 
   claim if result is some(spike) {
