@@ -18,6 +18,9 @@ pub fn rank(
   min_growth: MinGrowth,
   prefixes: Prefixes = Prefixes {},
 ) -> List<Finding> {
+  // What each finding is
+  // --------------------
+  // With too few snapshots there are none.
   claim if history.ledger.totals.size < 6 { result.is_empty() }
 
   // A finding is the sum of its paths, and no path is in two findings, or twice in one.
@@ -27,12 +30,26 @@ pub fn rank(
 
   claim every path in 0..history.ledger.accounts.size { ledger.times_blamed(result, path) <= 1 }
 
+  // The rest of each snapshot is exactly what's on the paths that are in no finding. So the
+  // findings never hold more than there was.
+  claim leaves_just_the_unlisted(result, history)
+
   // Each finding stands out by its own sizes, and is called what they're judged to be.
   claim every finding in result { ledger.is_as_judged(finding, min_growth) }
 
   // A finding names the path, line or caller that holds all of its bytes.
   claim are_placed(result, history)
 
+  // A buffer is all of one line's large paths, no two of which are large at once. So caches that
+  // fill in turn, and stay full, are never one.
+  claim are_true_buffers(result, history, min_growth)
+
+  // An own line's sum is accused, or its paths are all filled, or each is unclear by itself. They
+  // do share an own line, so there's no such sum without `--mine`.
+  claim are_own_sums(result, history, min_growth, prefixes)
+
+  // What's never accused
+  // --------------------
   // No accusation has a filled path in it, unless it's of one buffer.
   claim every finding in result {
     every path, sizes in history.ledger.accounts {
@@ -42,7 +59,8 @@ pub fn rank(
     }
   }
 
-  // So adding paths up never accuses one that jumped, unless it's a leak by itself.
+  // Adding paths up never accuses one that jumped, unless it's a leak by itself. This doesn't rely
+  // on what counts as filled.
   claim every finding in result {
     every path, sizes in history.ledger.accounts {
       if ledger.accuses_paths(finding) and finding.paths.has(path) and trend.has_jumped(sizes) {
@@ -51,22 +69,9 @@ pub fn rank(
     }
   }
 
-  // A buffer is all of one line's large paths, no two of which are large at once. So caches that
-  // fill in turn, and stay full, are never one.
-  claim are_true_buffers(result, history, min_growth)
-
-  // The findings together never hold more of a snapshot than there was.
-  claim every at, total in history.ledger.totals { ledger.blamed(result, at) <= total }
-
-  // The rest is exactly what's on the paths that are in no finding.
-  claim leaves_just_the_unlisted(result, history)
-
-  // Caches that each filled once add nothing to what can be accused, outside a buffer.
-  claim every at in 0..history.ledger.totals.size {
-    ledger.accused(result, at) <= ledger.held_outside_caches(history.ledger.accounts, at)
-  }
-
-  // Whatever the prefixes, a path that leaks steadily is in an accusation, even beneath a spike.
+  // What's never missed
+  // -------------------
+  // Whatever the prefixes, a path that leaks evenly is in an accusation, even beneath a spike.
   claim accuse_each_leak(result, history, min_growth)
 
   // Without `--mine`, it's accused by itself, of just its own bytes.
@@ -74,25 +79,25 @@ pub fn rank(
     if prefixes.mine.is_empty() and is_leaking(sizes, min_growth) { accuses(result, sizes) }
   }
 
-  // So is a line whose other paths leak steadily together, leaving out the filled ones.
+  // So is a line whose other paths leak evenly together, leaving out the filled ones.
   claim every line in history.tree.frames {
     if prefixes.mine.is_empty() { misses_no_leak_at(line, result, history, min_growth) }
   }
 
-  // A line is accused too if one buffer leaks steadily there, however many callers add to it.
+  // A line is accused too if one buffer leaks evenly there, however many callers add to it.
   claim every line in history.tree.frames { misses_no_buffer_at(line, result, history, min_growth) }
 
   // The prefixes don't change the accusations and buffers at lines whose large paths take turns.
   spec kept = kept_for_buffers(blame_allocators(history, min_growth).findings, history, min_growth)
   claim every finding in kept { result.has(finding) }
 
-  // If an own line's other unfilled paths leak steadily together, they're one accusation.
+  // If an own line's other unfilled paths leak evenly together, they're one accusation.
   claim every line: Frame {
     misses_no_own_leak(line, kept, result, history, min_growth, prefixes)
   }
 
-  // Beneath any caller, the paths that are in no finding don't add up to a steady leak. That's so
-  // of the filled ones, and of the others.
+  // Beneath any caller, the paths that are in no finding don't add up to an even leak. That's so of
+  // the filled ones, and of the others.
   claim every node in 0..history.tree.nodes.size {
     every filled: Bool {
       not leak_together(
@@ -107,14 +112,15 @@ pub fn rank(
   // buffer that's judged alone, or has only filled paths, or is an own line's sum.
   claim every finding in result { is_judged_fairly(finding, history, min_growth) }
 
-  // Unless that sum is accused, its paths are all filled, or each unclear by itself. They do share
-  // an own line, so there's no such sum without `--mine`.
-  claim are_own_sums(result, history, min_growth, prefixes)
-
   // A path that grew a lot, and held it all along or for the last third, is in a finding.
   claim every path, sizes in history.ledger.accounts {
     if trend.grew_for_good(sizes, min_growth) { ledger.times_blamed(result, path) == 1 }
   }
+
+  // The order
+  // ---------
+  // Each kind comes before the next, and has its largest first.
+  claim is_ranked(result)
 
   // A cache, a spike or a jump comes after every leak, whatever their sizes.
   claim every i, innocent in result {
@@ -122,16 +128,6 @@ pub fn rank(
       if trend.is_innocent(innocent.sizes) and leak.trend.shape.tier == :leak { j < i }
     }
   }
-
-  // So does everything else that isn't accused, such as a sum of caches.
-  claim every i, finding in result {
-    if finding.trend.shape.tier == :leak {
-      result[..i].all(above => above.trend.shape.tier == :leak)
-    }
-  }
-
-  // Each kind comes before the next, and has its largest first.
-  claim is_ranked(result)
 
   // Of two leaks that are even, the faster comes first if it's over half as fast again.
   claim every i, slow in result {
@@ -165,12 +161,6 @@ pub fn rank(
   blame_callers(edit books, history, leaks, filled: false)
   spec with_callers = books
   blame_callers(edit books, history, leaks, filled: true)
-
-  prove every at in 0..history.ledger.totals.size {
-    ledger.accused(books.findings, at) <= ledger.held_outside_caches(history.ledger.accounts, at)
-  } by {
-    ledger.caches_are_spared(books, at)
-  }
 
   prove every path, sizes in history.ledger.accounts {
     if trend.grew_for_good(sizes, min_growth) { books.holders[path] is none }

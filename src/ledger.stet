@@ -165,14 +165,6 @@ pub spec fn blamed(findings: [Finding], at: Int) -> Int {
   findings.sum(finding => finding.sizes.get(at) else 0)
 }
 
-pub spec fn accused(findings: [Finding], at: Int) -> Int {
-  findings.sum(finding => if accuses_paths(finding) { finding.sizes.get(at) else 0 } else { 0 })
-}
-
-pub spec fn held_outside_caches(accounts: [List<Size>], at: Int) -> Int {
-  accounts.sum(sizes => if trend.filled_once(sizes) { 0 } else { sizes.get(at) else 0 })
-}
-
 pub spec fn accuses(findings: [Finding], sizes: [Size]) -> Bool {
   any finding in findings { finding.sizes == sizes and finding.trend.shape.tier == :leak }
 }

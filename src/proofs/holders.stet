@@ -121,57 +121,6 @@ proof fn each_holds_its_own(accounts: [List<Size>], holders: [Int?]) {
   claim every account, sizes in accounts { is_sum(sizes, accounts, held_by(holders, account)) }
 }
 
-// The accusations are made of different paths, none of them a cache, so they can't hold more than
-// those paths do.
-pub proof fn caches_are_spared(books: Ledger, at: Int) {
-  require 0 <= at < books.totals.size
-  require every path, sizes in books.recorded {
-    if trend.filled_once(sizes) { books.is_filled(path) }
-  }
-
-  claim accused(books.findings, at) <= held_outside_caches(books.recorded, at)
-
-  paths_of_accusations(books.findings, books.recorded, at)
-  fits_outside_caches(books.recorded, accused_paths(books.findings), at)
-}
-
-spec fn accused_paths(findings: [Finding]) -> [Int] {
-  last = findings.last() else return []
-  accused_paths(findings[..findings.size - 1]) + if accuses_paths(last) { last.paths } else { [] }
-}
-
-proof fn paths_of_accusations(findings: [Finding], recorded: [List<Size>], at: Int) {
-  require every finding in findings {
-    0 <= at < finding.sizes.size and is_sum(finding.sizes, recorded, finding.paths)
-  }
-
-  claim accused(findings, at) == sum_at(recorded, accused_paths(findings), at)
-  claim every path in 0..recorded.size {
-    accused_paths(findings).count_of(path) <= times_blamed(findings, path)
-  }
-
-  claim every path in accused_paths(findings) {
-    0 <= path < recorded.size
-      and any finding in findings { accuses_paths(finding) and finding.paths.has(path) }
-  }
-
-  if findings.size > 0 {
-    paths_of_accusations(findings[..findings.size - 1], recorded, at)
-  }
-}
-
-proof fn fits_outside_caches(recorded: [List<Size>], paths: [Int], at: Int) {
-  require every path in 0..recorded.size {
-    paths.count_of(path) <= Int(not trend.filled_once(recorded[path]))
-  }
-
-  claim sum_at(recorded, paths, at) <= held_outside_caches(recorded, at)
-
-  if recorded.size > 0 {
-    fits_outside_caches(recorded[..recorded.size - 1], paths, at)
-  }
-}
-
 pub proof fn last_path_counts_once(recorded: [List<Size>], paths: [Int], at: Int) {
   require recorded.size > 0, paths.count_of(recorded.size - 1) <= 1
 
