@@ -10,7 +10,7 @@ import ./own { Prefixes }
 import ./trend { MinGrowth, Shape, is_leaking }
 
 part blame/terms, blame/lines, blame/buffers, blame/own_lines, blame/callers, blame/pools
-part proofs/pools, proofs/sums, proofs/buffers, proofs/own_lines, proofs/callers
+part proofs/pools, proofs/sums, proofs/buffers, proofs/own_lines, proofs/callers, proofs/ranking
 
 // Returns the leaks, then the unclear findings and then the one-time ones, each largest first.
 pub fn rank(

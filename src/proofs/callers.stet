@@ -1,6 +1,116 @@
 // Why the pass over callers leaves no leak beneath any of them.
 part of blame
 
+// blame_callers visits the nodes from the last to the first. While `left` of them remain, a path
+// that it takes waits at the nearest of those on its way to the root. Otherwise this is -1.
+spec fn stop_of(marked: Set<Size>, history: History, filled: Bool, path: Int, left: Int) -> Int {
+  opaque
+
+  end = history.ends.get(path) else return -1
+  if is_taken(marked, history, filled, path) { nearest(history.tree, Int(end), left) } else { -1 }
+}
+
+spec fn is_taken(marked: Set<Size>, history: History, filled: Bool, path: Int) -> Bool {
+  Size.of(path) is some(account)
+    and marked.has(account) == filled
+    and history.ledger.accounts.get(path) is some(sizes)
+    and changes(sizes)
+}
+
+spec fn nearest(tree: call_tree.CallTree, node: Int, left: Int) -> Int {
+  decreases node + 1
+
+  if node < left or node < 0 { node } else { nearest(tree, caller_of(tree, node), left) }
+}
+
+spec fn caller_of(tree: call_tree.CallTree, node: Int) -> Int {
+  claim result >= -1 and (result < node or node < 0)
+
+  if tree.nodes.get(node)?.call is some(call) { Int(call.caller) } else { -1 }
+}
+
+spec fn are_waiting(
+  waiting: Map<NodeId, List<Pool>>,
+  books: Ledger,
+  history: History,
+  filled: Bool,
+  left: Int,
+) -> Bool {
+  (every stop, pools in waiting { wait_at(Int(stop), pools, books, history, filled, left) })
+    and every path, holder in books.holders {
+      if holder is some(account) {
+        stop_of(books.filled, history, filled, path, left)
+          == stop_of(books.filled, history, filled, account, left)
+      }
+    }
+}
+
+spec fn wait_at(
+  stop: Int,
+  pools: [Pool],
+  books: Ledger,
+  history: History,
+  filled: Bool,
+  left: Int,
+) -> Bool {
+  0 <= stop < left and are_apart(pools) and every pool in pools {
+    is_pool(pool, books.holders, history)
+      and books.filled.has(pool.account) == filled
+      and stop_of(books.filled, history, filled, pool.account, left) == stop
+  }
+}
+
+proof fn begins_at_its_end(marked: Set<Size>, history: History, filled: Bool, path: Int) {
+  require 0 <= path < history.ends.size
+
+  claim stop_of(marked, history, filled, path, history.tree.nodes.size)
+    == if is_taken(marked, history, filled, path) { Int(history.ends[path]) } else { -1 }
+}
+
+proof fn nearest_moves_up(tree: call_tree.CallTree, from: Int, node: Int) {
+  require -1 <= from < tree.nodes.size, 0 <= node < tree.nodes.size
+  decreases from + 1
+
+  spec stop = nearest(tree, from, node + 1)
+  claim nearest(tree, from, node) == if stop == node { caller_of(tree, node) } else { stop }
+  claim (stop == node) == tree.is_beneath(from, node)
+
+  if from >= 0 {
+    nearest_moves_up(tree, caller_of(tree, from), node)
+    call_tree.beneath_by_callers(tree, from, node)
+  }
+}
+
+// The paths that wait at a node are just those beneath it, and they go on to its caller.
+proof fn stops_move_up(marked: Set<Size>, history: History, filled: Bool, node: Int) {
+  require 0 <= node < history.tree.nodes.size
+
+  claim every path in 0..history.ends.size { moves_up(marked, history, filled, path, node) }
+
+  prove every path in 0..history.ends.size { moves_up(marked, history, filled, path, node) } by {
+    nearest_moves_up(history.tree, Int(history.ends[path]), node)
+  }
+}
+
+spec fn moves_up(marked: Set<Size>, history: History, filled: Bool, path: Int, node: Int) -> Bool {
+  spec stop = stop_of(marked, history, filled, path, node + 1)
+  stop_of(marked, history, filled, path, node)
+      == (if stop == node { caller_of(history.tree, node) } else { stop })
+    and (stop == node)
+      == (is_taken(marked, history, filled, path) and history.is_beneath(path, node))
+}
+
+proof fn caller_is_place(pool: Pool, node: NodeId, holders: [Int?], history: History) {
+  require is_pool(pool, holders, history)
+  require every path, holder in holders {
+    if holder == pool.account { history.is_beneath(path, Int(node)) }
+  }
+
+  claim is_place_of(:beneath(node, pool.spread), held_by(holders, pool.account), history)
+
+  ledger.holdings_are_exact(holders, pool.account)
+}
+
 // The path is of this kind, is beneath the node and hasn't been blamed.
 spec fn is_left(path: Int, node: Int, filled: Bool, books: Ledger, history: History) -> Bool {
   history.is_beneath(path, node)

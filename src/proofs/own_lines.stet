@@ -136,36 +136,6 @@ proof fn blamed_leaks_are_accused(books: Ledger, history: History, min_growth: M
   }
 }
 
-// More findings, or another order, undo no accusation.
-proof fn accusations_stay(
-  before: [Finding],
-  after: [Finding],
-  history: History,
-  min_growth: MinGrowth,
-) {
-  require every finding in before { after.has(finding) }
-
-  claim if accuse_each_leak(before, history, min_growth) {
-    accuse_each_leak(after, history, min_growth)
-  }
-
-  claim every sizes in history.ledger.accounts {
-    not accuses(before, sizes) or accuses(after, sizes)
-  }
-
-  claim every line in history.tree.frames {
-    if misses_no_leak_at(line, before, history, min_growth) {
-      misses_no_leak_at(line, after, history, min_growth)
-    }
-  }
-
-  claim every line in history.tree.frames {
-    if misses_no_buffer_at(line, before, history, min_growth) {
-      misses_no_buffer_at(line, after, history, min_growth)
-    }
-  }
-}
-
 // The paths are just those of the own line's suspects that change, once each.
 spec fn are_own_suspects(
   paths: [Int],
