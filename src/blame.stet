@@ -122,7 +122,7 @@ pub fn rank(
   // Each kind comes before the next, and has its largest first.
   claim is_ranked(result)
 
-  // A cache, a spike or a jump comes after every leak, whatever their sizes.
+  // A cache, a spike or a burst comes after every leak, whatever their sizes.
   claim every i, innocent in result {
     every j, leak in result {
       if trend.is_innocent(innocent.sizes) and leak.trend.shape.tier == :leak { j < i }

@@ -1,7 +1,7 @@
 // Lays out the report.
 import printf
 import system { FileTime }
-import ./account { size_text }
+import ./wording { size_text }
 import ./blame { is_ranked, leaves_just_the_unlisted }
 import ./chart
 import ./folder { Listing }
@@ -91,7 +91,7 @@ fn lines_of(
     :title(tier) => ["", "== {title(tier)} =="]
     :finding(at) => {
       finding = ranked[at]
-      headline = account.headline(finding.trend, finding.sizes.size)
+      headline = wording.headline(finding.trend, finding.sizes.size)
       heading: List<Text> = ["", "{at + 1}. {subject(finding, history, prefixes)} {headline}"]
       heading + details(finding, history, listing.names, prefixes).map(line => "   {line}")
     }
@@ -364,7 +364,7 @@ fn details(finding: Finding, history: History, names: [Text], prefixes: Prefixes
   }
 
   lines
-    + account.describe(finding.trend, sizes, names)
+    + wording.describe(finding.trend, sizes, names)
     + [heading]
     + path_lines(history.tree.path(node), prefixes).map(line => "  {line}")
 }

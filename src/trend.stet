@@ -51,7 +51,7 @@ pub fn judge(sizes: [Size], min_growth: MinGrowth) -> Trend? {
   claim if sizes.size < 6 or sizes.all(size => size == 0) { result is none }
   claim if result is some(found) and is_innocent(sizes) { found.shape.tier != :leak }
   claim every pace: Int {
-    if is_steady_leak(sizes, pace, min_growth) { result is some(found) and found.shape == :steady }
+    if leaks_evenly_at(sizes, pace, min_growth) { result is some(found) and found.shape == :steady }
   }
 
   // One spike changes neither that nor the pace.
@@ -94,7 +94,7 @@ pub fn judge(sizes: [Size], min_growth: MinGrowth) -> Trend? {
 }
 
 // Returns true for a path that looks like a cache that filled once. It's never part of an
-// accusation.
+// accusation, except as part of one buffer.
 pub fn is_filled(sizes: [Size], min_growth: MinGrowth) -> Bool {
   claim result == counts_as_filled(sizes, min_growth)
   claim if is_leaking(sizes, min_growth) { not result }

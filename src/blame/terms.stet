@@ -77,7 +77,7 @@ spec fn is_suspect(path: Int, history: History, min_growth: MinGrowth) -> Bool {
     and trend.judge(sizes, min_growth)?.shape.tier != :leak
 }
 
-// If the line's large paths take turns to hold a steady leak, an accusation names the line.
+// If the line's large paths take turns to hold an even leak, an accusation names the line.
 spec fn misses_no_buffer_at(
   line: Frame,
   findings: [Finding],
@@ -301,7 +301,7 @@ spec fn is_filled(path: Int, history: History, min_growth: MinGrowth) -> Bool {
   history.ledger.accounts.get(path) is some(sizes) and trend.counts_as_filled(sizes, min_growth)
 }
 
-// The paths' sum rises as evenly, and as far, as `is_leaking` asks of one path.
+// The paths' sum leaks evenly. Unlike `is_leaking`, this allows no spike.
 spec fn leak_together(paths: [Int], history: History, min_growth: Int) -> Bool {
   opaque
 

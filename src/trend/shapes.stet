@@ -8,7 +8,7 @@ fn judge_by_floor(sizes: [Size], min_growth: MinGrowth) -> Trend? {
   claim if sizes.all(size => size == 0) { result is none }
   claim if result is some(found) and is_innocent(sizes) { found.shape.tier != :leak }
   claim every pace: Int {
-    if is_steady_leak(sizes, pace, min_growth) { result is some(found) and found.shape == :steady }
+    if leaks_evenly_at(sizes, pace, min_growth) { result is some(found) and found.shape == :steady }
   }
 
   claim if result is some(found) and found.shape.tier == :leak { is_measured(sizes, found.bytes) }

@@ -34,7 +34,7 @@ spec fn climbs_beneath(sizes: [Size], start: Int, end: Int, pace: Int) -> Bool {
     }
 }
 
-// It would be a steady leak at this pace, but for one spike of any height.
+// It would leak evenly at this pace, but for one spike of any height.
 pub spec fn leaks_beneath_spike(sizes: [Size], pace: Int, min_growth: Int) -> Bool {
   opaque
 
@@ -79,7 +79,7 @@ fn even_leak_beneath_spike(sizes: [Size], min_growth: MinGrowth) -> List<Size>? 
       if result is some(beneath) {
         climbs_at(beneath, pace)
       } else {
-        is_steady_leak(sizes, pace, min_growth)
+        leaks_evenly_at(sizes, pace, min_growth)
       }
     }
   }
@@ -138,7 +138,7 @@ fn longest_spike(snapshots: Size) -> Int { snapshots / 6 }
 fn leaks_evenly(sizes: [Size], min_growth: MinGrowth) -> Bool {
   require sizes.size >= min_snapshots
 
-  claim result == any pace: Int { is_steady_leak(sizes, pace, min_growth) }
+  claim result == any pace: Int { leaks_evenly_at(sizes, pace, min_growth) }
 
   start = warm_up(sizes.size)
   var least = sizes[start + 1] - sizes[start], most = least
@@ -153,7 +153,7 @@ fn leaks_evenly(sizes: [Size], min_growth: MinGrowth) -> Bool {
   }
 
   is_even = most * 2 <= least * 3 and i128(least) * judged_intervals(sizes.size) >= min_growth
-  prove is_even == is_steady_leak(sizes, least, min_growth)
+  prove is_even == leaks_evenly_at(sizes, least, min_growth)
   is_even
 }
 

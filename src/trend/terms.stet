@@ -21,7 +21,7 @@ pub spec fn was_given_back(sizes: [Size]) -> Bool {
   every size in sizes { size >= sizes[sizes.size - 1] }
 }
 
-// A jump: it rose in only one or two intervals.
+// One burst, which a snapshot may have cut in half: it rose in at most two intervals.
 pub spec fn seldom_rose(sizes: [Size]) -> Bool {
   range_list(0, sizes.size - 1).count(at => rise(sizes, at) > 0) <= 2
 }
@@ -90,8 +90,7 @@ spec fn keeps_rising(sizes: [Size], min_growth: Int) -> Bool {
     and every at in start..sizes.size - 1 { rise(sizes, at) > 0 }
 }
 
-// A steady leak: in every interval after the warm-up, it rose by `pace`, or up to half as much
-// again.
+// In every interval after the warm-up, it rose by `pace`, or up to half as much again.
 pub spec fn climbs_at(sizes: [Size], pace: Int) -> Bool {
   sizes.size >= 6 and pace > 0 and every at in sizes.size - 1 - sizes.size / 3 * 2..sizes.size - 1 {
     is_near(rise(sizes, at), pace)
@@ -104,7 +103,9 @@ spec fn are_near(gains: [Size], pace: Int) -> Bool {
   every gain in gains { is_near(gain, pace) }
 }
 
-pub spec fn is_steady_leak(sizes: [Size], pace: Int, min_growth: Int) -> Bool {
+// This is what README.md calls "leaks evenly". Its "steady leak" is wider: that's whatever `judge`
+// gives the shape `steady`.
+pub spec fn leaks_evenly_at(sizes: [Size], pace: Int, min_growth: Int) -> Bool {
   climbs_at(sizes, pace) and pace * (sizes.size / 3 * 2) >= min_growth
 }
 
@@ -113,7 +114,7 @@ pub spec fn is_leaking(sizes: [Size], min_growth: Int) -> Bool {
   opaque
 
   any pace: Int {
-    is_steady_leak(sizes, pace, min_growth) or leaks_beneath_spike(sizes, pace, min_growth)
+    leaks_evenly_at(sizes, pace, min_growth) or leaks_beneath_spike(sizes, pace, min_growth)
   }
 }
 

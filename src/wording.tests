@@ -15,7 +15,7 @@ test "a pace of less than a byte isn't rounded to nothing" {
   expect told(List<Size>.filled_by(12, at => (at + 1) / 2))[0] == "leaks about 4 B in 8 snapshots"
 }
 
-test "a cache's account says when it filled" {
+test "a cache's description says when it filled" {
   expect told([0, 500, 950, 1000, 990, 1000, 1000]) == [
     "rose once, by 1000 B",
     "It rose in 4 of 6 intervals, and fell in 1.",
@@ -33,7 +33,7 @@ test "a jump at the very end isn't said to have leveled off" {
   expect told([0, 0, 0, 0, 0, 700])[2].contains("too early")
 }
 
-test "a spike's account says when it peaked" {
+test "a spike's description says when it peaked" {
   expect told([0, 0, 0, 900, 100, 100])[2] == "It peaked at s3, and has given back 800 B."
 }
 
