@@ -76,12 +76,12 @@ pub fn rank(
 
   // Without `--mine`, it's accused by itself, of just its own bytes.
   claim every sizes in history.ledger.accounts {
-    if prefixes.mine.is_empty() and is_leaking(sizes, min_growth) { accuses(result, sizes) }
+    if prefixes.own.is_empty() and is_leaking(sizes, min_growth) { accuses(result, sizes) }
   }
 
   // So is a line whose other paths leak evenly together, leaving out the filled ones.
   claim every line in history.tree.frames {
-    if prefixes.mine.is_empty() { misses_no_leak_at(line, result, history, min_growth) }
+    if prefixes.own.is_empty() { misses_no_leak_at(line, result, history, min_growth) }
   }
 
   // A line is accused too if one buffer leaks evenly there, however many callers add to it.
@@ -149,7 +149,7 @@ pub fn rank(
   // buffers. Lines are tried before single paths are listed, so that a line's paths can make one
   // finding. Callers come last, and so only gather what wasn't worth listing alone.
   var books = blame_allocators(history, min_growth)
-  if not prefixes.mine.is_empty() {
+  if not prefixes.own.is_empty() {
     books = blame_own_lines_first(books, history, min_growth, prefixes)
   }
 

@@ -15,7 +15,7 @@ fn findings(
       :one_buffer(spread) =>
         "{spread.paths} in turn like {path_text(history.tree.path(spread.busiest))}"
       :own_line(spread) =>
-        "{spread.paths} of hers like {path_text(history.tree.path(spread.busiest))}"
+        "{spread.paths} at an own line like {path_text(history.tree.path(spread.busiest))}"
       :beneath(node, spread) => "{spread.paths} beneath [{path_text(history.tree.path(node))}]"
     }
 
@@ -125,7 +125,7 @@ test "a finding never holds more than its place does" (paths: List<Growth>, min_
         :one_path(node) => words == path_text(history.tree.path(node))
         :shared_line(spread) | :one_buffer(spread) =>
           path_text(history.tree.path(spread.busiest)).ends_with(path.line.name)
-        :own_line(_) => panic("no line is hers")
+        :own_line(_) => panic("no path has an own line")
         :beneath(node, _) => words.starts_with(path_text(history.tree.path(node)))
       }
     })
@@ -344,7 +344,7 @@ fn agrees_with_plain(seed: Int, prefixes: Prefixes = Prefixes {}) -> List<Text> 
   history =
     history_of(snapshots, at => paths.map(path => (path.words.join(" "), Int(path.sizes[at]))))
   ranked = rank(history, 1000, prefixes)
-  var verdicts = plain.verdicts(paths, 1000, prefixes.mine.map(word => "{word}"))
+  var verdicts = plain.verdicts(paths, 1000, prefixes.own.map(word => "{word}"))
   var kinds = List<Text>()
   for finding in ranked {
     (place, spread) = match finding.place {
@@ -393,10 +393,10 @@ test "the drawn services have every kind of finding, at every kind of place" {
 
 // Each of these prefixes matches just one word of a drawn service.
 const drawn_prefixes = [
-  Prefixes { mine: ["caller0"] },
-  Prefixes { mine: ["caller0", "caller1"] },
-  Prefixes { mine: ["caller1", "handler0", "handler1", "line2", "line3"] },
-  Prefixes { mine: ["line4"] },
+  Prefixes { own: ["caller0"] },
+  Prefixes { own: ["caller0", "caller1"] },
+  Prefixes { own: ["caller1", "handler0", "handler1", "line2", "line3"] },
+  Prefixes { own: ["line4"] },
 ]
 
 test "with --mine, the findings are the plain version's too" (seed: u32) {
@@ -416,14 +416,14 @@ test "with --mine, the drawn services have every kind of finding too" {
   ]
 }
 
-const app_is_mine = Prefixes { mine: ["app"] }
+const app_is_own = Prefixes { own: ["app"] }
 
-test "a buffer is accused whichever of her lines add to it" (callers: [u8; 12]) {
+test "a buffer is accused whichever own lines add to it" (callers: [u8; 12]) {
   handlers = each(1, 2, 8, 256)
   expect findings(at => {
     line = Int(callers[at]) % handlers
     [("app:{line} audit", (at + 1) * 2000), ("app:{line} noise", at % 3 * 900_000)]
-  }, app_is_mine).any(line => line.starts_with("steady") and line.ends_with(" audit"))
+  }, app_is_own).any(line => line.starts_with("steady") and line.ends_with(" audit"))
 }
 
 test "an accusation at a line whose large paths take turns is kept out of its own line's" {
@@ -433,13 +433,18 @@ test "an accusation at a line whose large paths take turns is kept out of its ow
       ("app a", at * 70),
       ("app b", at * 80),
     ],
-    app_is_mine,
-  ) == ["steady 16000: app audit", "steady 1200: 2 of hers like app b", "spike 2000: early audit"]
+    app_is_own,
+  )
+    == [
+      "steady 16000: app audit",
+      "steady 1200: 2 at an own line like app b",
+      "spike 2000: early audit",
+    ]
 }
 
 test "with --mine and too few snapshots, there are no findings" {
   history = history_of(each(0..6), at => [("app a", at * 9000), ("app b", min(at, 1) * 9000)])
-  expect rank(history, 1000, app_is_mine).is_empty()
+  expect rank(history, 1000, app_is_own).is_empty()
 }
 
 test "an own line's filled paths aren't one finding if together they spike" {
@@ -448,7 +453,7 @@ test "an own line's filled paths aren't one finding if together they spike" {
       ("app cache", min(at, 1) * 5000),
       ("app export", if at == 5 { 90_000 } else { min(at, 1) * 10 }),
     ],
-    app_is_mine,
+    app_is_own,
   ) == ["spike 89990: app export", "rose_once 5000: app cache"]
 }
 
@@ -460,7 +465,7 @@ test "unclear paths whose sum isn't unclear are listed alone" {
       ("app late", max(at - 8, 0) * 2000),
       ("app noise", at % 3 * 900_000),
     ],
-    app_is_mine,
+    app_is_own,
   ) == ["stalled 10000: app early", "recent 6000: app late"]
 }
 
@@ -474,7 +479,7 @@ test "only a tie for the busiest path goes to the larger last size less first" {
     ]
 
     if is_reversed { paths.reversed() } else { paths }
-  }, app_is_mine) == ["rose_once {11_000 + late}: 2 of hers like app {busiest}"]
+  }, app_is_own) == ["rose_once {11_000 + late}: 2 at an own line like app {busiest}"]
 }
 
 test "caches that each fill once don't join or outrank a slow leak at their own line" (
@@ -487,8 +492,8 @@ test "caches that each fill once don't join or outrank a slow leak at their own 
     }
 
     paths
-  }, app_is_mine)
+  }, app_is_own)
 
-  expect ranked[0] == "steady 1000: 2 of hers like app drip"
+  expect ranked[0] == "steady 1000: 2 at an own line like app drip"
   expect ranked.count(line => line.starts_with("steady")) == 1
 }

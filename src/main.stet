@@ -86,9 +86,9 @@ spec fn is_loaded(call: CallOf<Loader.load>, name: Str, added: [Traced]) -> Bool
 }
 
 fn Options.prefixes(self) -> Prefixes {
-  claim result.mine == @mine and result.not_mine == @not_mine
+  claim result.own == @mine and result.not_own == @not_mine
 
-  Prefixes { mine: @mine, not_mine: @not_mine }
+  Prefixes { own: @mine, not_own: @not_mine }
 }
 
 fn run(options: Options) {

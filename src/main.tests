@@ -951,7 +951,7 @@ test "an empty prefix is refused" {
   expect complaint().contains(option) and complaint().contains("can't be empty")
 }
 
-test "a prefix that matches no file is named once, and so is the change outside her code" {
+test "a prefix that matches no file is named once, and so is the change on paths with no own line" {
   text = report_on(
     at => [
       ("lib/thread.py:1 lib/pool.py:2 lib/pool.py:3 lib/db.py:4", (at + 1) * 2000),
@@ -1176,7 +1176,7 @@ test "a noisy path doesn't split the leaks at its own line" {
     """
 }
 
-test "a buffer or a small leak that several of her lines share is headed by the library's line" {
+test "a buffer or a small leak that several own lines share is headed by the library's line" {
   text = report_on(
     at => [
       ("app/main.py:1 app/h.py:1 lib/db.py:4", (at + 1) * 3_000_000),

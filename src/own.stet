@@ -3,30 +3,32 @@ import ./loader { Frame }
 
 pub type Prefix = Text where not it.is_empty(), "can't be empty"
 
-pub data Prefixes { mine: List<Prefix> = [], not_mine: List<Prefix> = [] }
+// These come from `--mine` and `--not-mine`. Everywhere but in those options' names, the user's
+// code is called "own".
+pub data Prefixes { own: List<Prefix> = [], not_own: List<Prefix> = [] }
 
-// The longest prefix that the name begins with is one of `mine`, and isn't in `not_mine` too.
-pub spec fn Prefixes.is_hers(self, file: Str) -> Bool {
+// The longest prefix that the name begins with is one of `own`, and isn't in `not_own` too.
+pub spec fn Prefixes.is_own_file(self, file: Str) -> Bool {
   opaque
 
-  any prefix in @mine {
+  any prefix in @own {
     file.starts_with(prefix)
-      and every other in @not_mine { not file.starts_with(other) or other.size < prefix.size }
+      and every other in @not_own { not file.starts_with(other) or other.size < prefix.size }
   }
 }
 
-// The path's innermost frame that's hers.
+// The path's innermost frame that's in an own file.
 pub spec fn Prefixes.own_line(self, path: [Frame]) -> Frame? {
-  claim if @mine.is_empty() { result is none }
+  claim if @own.is_empty() { result is none }
 
   last = try path.last()
-  if @is_hers(last.file) { last } else { @own_line(path[..path.size - 1]) }
+  if @is_own_file(last.file) { last } else { @own_line(path[..path.size - 1]) }
 }
 
 fn Prefixes.owns(self, file: Str) -> Bool {
-  claim result == @is_hers(file)
+  claim result == @is_own_file(file)
 
-  longest_match(@mine, file) > longest_match(@not_mine, file)
+  longest_match(@own, file) > longest_match(@not_own, file)
 }
 
 // Returns the size of the longest prefix that the name begins with, or 0 if there's none.

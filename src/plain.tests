@@ -7,50 +7,50 @@ pub data CallPath { words: List<Text>, sizes: List<Size> }
 // `place` is "path", "line", "buffer", "own" or "beneath", and then its words.
 pub data Verdict { place: Text, trend: Trend, sizes: List<Size>, paths: List<CallPath> }
 
-// Returns the findings in no particular order. No two of the paths may have the same words. `mine`
-// has the words that are the user's lines.
-pub fn verdicts(paths: [CallPath], min_growth: MinGrowth, mine: [Text]) -> List<Verdict> {
+// Returns the findings in no particular order. No two of the paths may have the same words.
+// `own_lines` has the words that are the user's lines.
+pub fn verdicts(paths: [CallPath], min_growth: MinGrowth, own_lines: [Text]) -> List<Verdict> {
   var work = Work { left: copy paths, found: [], min_growth }
   lines = Set.of(paths.map(path => path.line())).keys()
 
   first = lines.filter(
-    line => mine.is_empty() or take_turns(large_at(line, paths, min_growth), min_growth)
+    line => own_lines.is_empty() or take_turns(large_at(line, paths, min_growth), min_growth)
   )
   for line in first {
     work.accuse_at(line)
     work.try_buffer(line, large_at(line, paths, min_growth))
   }
 
-  for line in mine {
+  for line in own_lines {
     work.try_own(
       line,
-      mine,
+      own_lines,
       path => not trend.is_filled(path.sizes, min_growth) and path.changes(),
       shape => shape == :steady,
     )
     work.try_own(
       line,
-      mine,
+      own_lines,
       path => trend.judge(path.sizes, min_growth)?.shape == :steady,
       shape => shape == :steady,
     )
     work.try_own(
       line,
-      mine,
+      own_lines,
       path => trend.is_filled(path.sizes, min_growth),
       shape => shape != :spike,
     )
   }
 
   for line in lines {
-    if not mine.is_empty() { work.accuse_at(line) }
+    if not own_lines.is_empty() { work.accuse_at(line) }
     work.try_sum("line {line}", filled: true, is_there: path => path.line() == line)
   }
 
-  for line in mine {
+  for line in own_lines {
     work.try_own(
       line,
-      mine,
+      own_lines,
       path => not trend.is_filled(path.sizes, min_growth)
         and trend.judge(path.sizes, min_growth)?.shape.tier == :unclear,
       shape => shape.tier == :unclear,
@@ -143,12 +143,12 @@ fn Work.try_buffer(edit self, line: Str, paths: [CallPath]) {
 fn Work.try_own(
   edit self,
   line: Str,
-  mine: [Text],
+  own_lines: [Text],
   is_summed: fn(CallPath) -> Bool,
   is_listed: fn(Shape) -> Bool,
 ) {
   paths = @left.filter(
-    path => path.words.filter(word => mine.has(word)).last() == line and is_summed(path)
+    path => path.words.filter(word => own_lines.has(word)).last() == line and is_summed(path)
   )
   if paths.is_empty() { return }
 

@@ -175,11 +175,11 @@ fn copy_warning(last: Str) -> Text {
 
 // These point out a prefix that's mistyped, and code that the prefixes miss.
 fn prefix_notes(history: History, prefixes: Prefixes) -> List<Text> {
-  claim if prefixes.mine.is_empty() { result.is_empty() }
+  claim if prefixes.own.is_empty() { result.is_empty() }
 
-  if prefixes.mine.is_empty() { return [] }
+  if prefixes.own.is_empty() { return [] }
 
-  var notes = Set.of(prefixes.mine)
+  var notes = Set.of(prefixes.own)
     .keys()
     .filter(prefix => not history.tree.frames.any(frame => frame.file.starts_with(prefix)))
     .map(prefix => "No file in the snapshots begins with {prefix}.")

@@ -120,7 +120,7 @@ test "the same total on different paths, or an earlier repeat, isn't taken for a
   expect not report(9, at => [("a", at / 2 * 500)]).contains("copy")
 }
 
-const app_is_mine = Prefixes { mine: ["app"] }
+const app_is_own = Prefixes { own: ["app"] }
 
 test "a sum is headed by an own line only if all of its paths have it" {
   (other, heading) = each(
@@ -131,7 +131,7 @@ test "a sum is headed by an own line only if all of its paths have it" {
     ("main app:2 a", "a:1"),
   )
 
-  expect report(9, at => [("main app:1 a", at * 110), (other, at * 90)], app_is_mine)
+  expect report(9, at => [("main app:1 a", at * 110), (other, at * 90)], app_is_own)
     .contains("\n1. {heading} leaks about 200 B per snapshot\n")
 }
 
@@ -146,9 +146,9 @@ test "two or more frames between the own line and the last frame become one line
   )
 
   frames = path.words().map(file => Frame { file, line: 1 })
-  expect path_lines(frames, app_is_mine).join(", ") == shown
+  expect path_lines(frames, app_is_own).join(", ") == shown
 }
 
-test "changes outside her code that add up to 0 get no note" {
-  expect not report(9, at => [("a", at), ("b", 8 - at), ("app", at)], app_is_mine).contains("yours")
+test "changes on paths with no own line that add up to 0 get no note" {
+  expect not report(9, at => [("a", at), ("b", 8 - at), ("app", at)], app_is_own).contains("yours")
 }

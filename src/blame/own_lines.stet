@@ -112,7 +112,7 @@ fn accounts_by_own_line(history: History, prefixes: Prefixes) -> Map<Frame, List
   }
 
   var by_line = Map<Frame, List<Size>>()
-  if prefixes.mine.is_empty() { return by_line }
+  if prefixes.own.is_empty() { return by_line }
 
   for account in 0..history.ends.size {
     invariant every line, accounts in by_line {

@@ -227,7 +227,7 @@ proof fn own_leaks_stay_accused(
   prefixes: Prefixes,
 ) {
   require every finding in before { after.has(finding) }
-  require prefixes.mine.is_empty() or every line: Frame {
+  require prefixes.own.is_empty() or every line: Frame {
     misses_no_own_leak(line, kept, before, history, min_growth, prefixes)
   }
 
