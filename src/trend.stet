@@ -59,7 +59,7 @@ pub fn judge(sizes: [Size], min_growth: MinGrowth) -> Trend? {
     if leaks_beneath_spike(sizes, pace, min_growth) {
       result is some(found)
         and found.shape == :steady
-        and is_near(found.bytes, pace * (sizes.size / 3 * 2))
+        and is_near(found.bytes, pace * intervals_after_warm_up(sizes.size))
     }
   }
 

@@ -306,11 +306,12 @@ spec fn leak_together(paths: [Int], history: History, min_growth: Int) -> Bool {
   opaque
 
   spec snapshots = history.ledger.totals.size
-  spec judged = snapshots / 3 * 2
   snapshots >= 6 and any pace: Int {
-    pace > 0 and pace * judged >= min_growth and every at in snapshots - 1 - judged..snapshots - 1 {
-      trend.is_near(gain(history.ledger.accounts, paths, at), pace)
-    }
+    pace > 0
+      and pace * trend.intervals_after_warm_up(snapshots) >= min_growth
+      and every at in trend.warm_up_end(snapshots)..snapshots - 1 {
+        trend.is_near(gain(history.ledger.accounts, paths, at), pace)
+      }
   }
 }
 
@@ -320,7 +321,7 @@ spec fn gain(recorded: [List<Size>], paths: [Int], at: Int) -> Int {
 
 // The series isn't level after the warm-up.
 spec fn changes(sizes: [Size]) -> Bool {
-  spec start = sizes.size - 1 - sizes.size / 3 * 2
+  spec start = trend.warm_up_end(sizes.size)
   sizes.size >= 6 and any at in start..sizes.size { sizes[at] != sizes[start] }
 }
 

@@ -195,7 +195,7 @@ proof fn chosen_leak_as_suspects_do(
   )
   snapshots = history.ledger.totals.size
   if are_own_suspects(chosen, line, kept, history, min_growth, prefixes) and snapshots >= 6 {
-    prove every at in snapshots - 1 - snapshots / 3 * 2..snapshots - 1 {
+    prove every at in trend.warm_up_end(snapshots)..snapshots - 1 {
       gain(history.ledger.accounts, chosen, at) == gain(history.ledger.accounts, paths, at)
     } by {
       gain_alike(chosen, paths, history.ledger.accounts, snapshots, at)

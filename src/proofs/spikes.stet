@@ -20,16 +20,14 @@ proof fn hidden_leak_is_not_innocent(sizes: [Size], min_growth: Int) {
 
 // After the warm-up, it rises from each snapshot that's outside the spike.
 spec fn rises_around(sizes: [Size], start: Int, end: Int) -> Bool {
-  every at in sizes.size - 1 - sizes.size / 3 * 2..sizes.size - 1 {
-    start <= at < end or rise(sizes, at) > 0
-  }
+  every at in warm_up_end(sizes.size)..sizes.size - 1 { start <= at < end or rise(sizes, at) > 0 }
 }
 
 proof fn rises_add_up(sizes: [Size], start: Int, end: Int, done: Int) {
   require rises_around(sizes, start, end), 0 <= start <= end, 0 <= done < sizes.size
 
   claim range_list(0, done).count(at => rise(sizes, at) > 0)
-    >= done - (sizes.size - 1 - sizes.size / 3 * 2) - (min(done, end) - min(done, start))
+    >= done - warm_up_end(sizes.size) - (min(done, end) - min(done, start))
 
   if done > 0 { rises_add_up(sizes, start, end, done - 1) }
 }

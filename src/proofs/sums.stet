@@ -27,7 +27,7 @@ spec fn change_alike(a: [Int], b: [Int], recorded: [List<Size>]) -> Bool {
 
 proof fn gain_alike(a: [Int], b: [Int], recorded: [List<Size>], snapshots: Int, at: Int) {
   require change_alike(a, b, recorded), every sizes in recorded { sizes.size == snapshots }
-  require snapshots >= 6, snapshots - 1 - snapshots / 3 * 2 <= at < snapshots - 1
+  require snapshots >= 6, trend.warm_up_end(snapshots) <= at < snapshots - 1
 
   claim gain(recorded, a, at) == gain(recorded, b, at)
 
@@ -45,7 +45,7 @@ proof fn leak_alike(paths: [Int], held: [Int], sizes: [Size], history: History, 
   claim if leak_together(paths, history, min_growth) { is_leaking(sizes, min_growth) }
 
   if sizes.size >= 6 {
-    prove every at in sizes.size - 1 - sizes.size / 3 * 2..sizes.size - 1 {
+    prove every at in trend.warm_up_end(sizes.size)..sizes.size - 1 {
       trend.rise(sizes, at) == gain(history.ledger.accounts, paths, at)
     } by {
       gain_alike(paths, held, history.ledger.accounts, sizes.size, at)

@@ -18,7 +18,7 @@ fn Climb.of(sizes: [Size]) -> Climb {
 
   claim result.middle >= 0 and result.late >= 0
   claim if has_leveled_off(sizes) { result.late == 0 }
-  claim result.gains.size == sizes.size / 3 * 2
+  claim result.gains.size == intervals_after_warm_up(sizes.size)
   claim every pace: Int {
     if climbs_at(sizes, pace) {
       result.sizes.is_sorted()
@@ -95,7 +95,7 @@ fn has_repeated(sizes: [Size]) -> Bool {
   for at, gain in floor_gains(sizes) {
     invariant rises <= range_list(0, at).count(i => rise(sizes, i) > 0)
     invariant every pace: Int {
-      if climbs_at(sizes, pace) { rises >= at - warm_up(sizes.size) }
+      if climbs_at(sizes, pace) { rises >= at - warm_up_end(sizes.size) }
     }
 
     if gain > 0 { rises += 1 }

@@ -5,7 +5,7 @@ part of trend
 // It rose in the interval after `foot`, past the warm-up. Each earlier size differs from the foot,
 // and each later one from the top, by less than half of that rise.
 spec fn jumps_at(sizes: [Size], foot: Int) -> Bool {
-  sizes.size - 1 - sizes.size / 3 * 2 <= foot < sizes.size - 1 and every at, size in sizes {
+  warm_up_end(sizes.size) <= foot < sizes.size - 1 and every at, size in sizes {
     (size - sizes[if at <= foot { foot } else { foot + 1 }]).abs() * 2 < rise(sizes, foot)
   }
 }
@@ -64,7 +64,7 @@ fn Sides.of(sizes: [Size], jump: Jump, min_growth: MinGrowth) -> Sides {
 
 // Returns the series' jump, if it has fallen since.
 fn jump_before_fall(sizes: [Size]) -> Jump? {
-  claim result is none or not never_falls_from(sizes, warm_up(sizes.size))
+  claim result is none or not never_falls_from(sizes, warm_up_end(sizes.size))
 
   foot = try find_jump(sizes)
   if find_last_fall(sizes, foot + 1) is none { none } else { Jump { foot, top: foot + 1 } }
@@ -105,7 +105,7 @@ fn dwarfs_its_sides(sizes: [Size], jump: Jump) -> Bool {
 fn jump_beneath_spike(sizes: [Size]) -> Jump? {
   require sizes.size >= min_snapshots
 
-  claim result is none or not never_falls_from(sizes, warm_up(sizes.size))
+  claim result is none or not never_falls_from(sizes, warm_up_end(sizes.size))
 
   spike = try discounted_spike(sizes)
   jump = Jump { foot: spike.start - 1, top: spike.end }

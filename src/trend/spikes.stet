@@ -27,18 +27,16 @@ spec fn size_beneath(sizes: [Size], start: Int, end: Int, at: Int) -> Int {
 }
 
 spec fn climbs_beneath(sizes: [Size], start: Int, end: Int, pace: Int) -> Bool {
-  is_spike(sizes, start, end)
-    and pace > 0
-    and every at in sizes.size - 1 - sizes.size / 3 * 2..sizes.size - 1 {
-      is_near(size_beneath(sizes, start, end, at + 1) - size_beneath(sizes, start, end, at), pace)
-    }
+  is_spike(sizes, start, end) and pace > 0 and every at in warm_up_end(sizes.size)..sizes.size - 1 {
+    is_near(size_beneath(sizes, start, end, at + 1) - size_beneath(sizes, start, end, at), pace)
+  }
 }
 
 // It would leak evenly at this pace, but for one spike of any height.
 pub spec fn leaks_beneath_spike(sizes: [Size], pace: Int, min_growth: Int) -> Bool {
   opaque
 
-  pace * (sizes.size / 3 * 2) >= min_growth and any start in 0..sizes.size {
+  pace * intervals_after_warm_up(sizes.size) >= min_growth and any start in 0..sizes.size {
     any end in 0..sizes.size { climbs_beneath(sizes, start, end, pace) }
   }
 }
@@ -86,13 +84,13 @@ fn even_leak_beneath_spike(sizes: [Size], min_growth: MinGrowth) -> List<Size>? 
 
   claim if result is some(beneath) {
     beneath.size == sizes.size
-      and not never_falls_from(sizes, warm_up(sizes.size))
+      and not never_falls_from(sizes, warm_up_end(sizes.size))
       and any pace: Int { leaks_beneath_spike(sizes, pace, min_growth) }
   }
 
   prove every pace: Int {
     every start in 0..sizes.size {
-      every end in warm_up(sizes.size) + 1..sizes.size {
+      every end in warm_up_end(sizes.size) + 1..sizes.size {
         if climbs_beneath(sizes, start, end, pace) {
           sizes[start - 1] <= sizes[end] and never_falls_from(sizes, end)
         }
@@ -115,11 +113,11 @@ fn spike_at_last_fall(sizes: [Size]) -> Spike? {
   require sizes.size >= min_snapshots
 
   claim if result is some(spike) {
-    is_spike(sizes, spike.start, spike.end) and spike.end > warm_up(sizes.size)
+    is_spike(sizes, spike.start, spike.end) and spike.end > warm_up_end(sizes.size)
   }
 
   claim every start in 0..sizes.size {
-    every end in warm_up(sizes.size) + 1..sizes.size {
+    every end in warm_up_end(sizes.size) + 1..sizes.size {
       if is_spike(sizes, start, end)
           and sizes[start - 1] <= sizes[end]
           and never_falls_from(sizes, end) {
@@ -165,7 +163,7 @@ fn discounted_spike(sizes: [Size]) -> Spike? {
 }
 
 spec fn ends_in_judged_fall(sizes: [Size], spike: Spike) -> Bool {
-  sizes.size - 1 - sizes.size / 3 * 2 < spike.end < sizes.size and rise(sizes, spike.end - 1) < 0
+  warm_up_end(sizes.size) < spike.end < sizes.size and rise(sizes, spike.end - 1) < 0
 }
 
 // Returns the first of the tallest spikes that end after the warm-up, if it's over `min_height`.
@@ -215,11 +213,11 @@ data Stretch { start: Int, peak: Size, floor: Size }
 fn settled_sizes(sizes: [Size]) -> List<Size> {
   require sizes.size >= min_snapshots
 
-  claim result.size == judged_intervals(sizes.size) + 1
+  claim result.size == intervals_after_warm_up(sizes.size) + 1
 
   // A size is only changed if there's a fall after it.
-  claim every at in warm_up(sizes.size)..sizes.size {
-    if never_falls_from(sizes, at) { result[at - warm_up(sizes.size)] == sizes[at] }
+  claim every at in warm_up_end(sizes.size)..sizes.size {
+    if never_falls_from(sizes, at) { result[at - warm_up_end(sizes.size)] == sizes[at] }
   }
 
   start = warm_up(sizes.size)

@@ -1,6 +1,16 @@
 // The terms that the claims about a series use. None of this is built into the program.
 part of trend
 
+// The series is cut in three from its end, and what's over goes to the warm-up. This is the
+// position of the snapshot with which the warm-up ends, and the middle third begins.
+pub spec fn warm_up_end(snapshots: Int) -> Int {
+  snapshots - 1 - intervals_after_warm_up(snapshots)
+}
+
+pub spec fn intervals_after_warm_up(snapshots: Int) -> Int { snapshots / 3 * 2 }
+
+spec fn last_third_start(snapshots: Int) -> Int { snapshots - 1 - snapshots / 3 }
+
 pub spec fn rise(sizes: [Size], at: Int) -> Int {
   if 0 <= at < sizes.size - 1 { sizes[at + 1] - sizes[at] } else { 0 }
 }
@@ -12,7 +22,7 @@ spec fn never_falls_from(sizes: [Size], start: Int) -> Bool {
 // A cache: it didn't change at all in the last third of the series.
 pub spec fn has_leveled_off(sizes: [Size]) -> Bool {
   every at in 0..sizes.size {
-    if at >= sizes.size - 1 - sizes.size / 3 { sizes[at] == sizes[sizes.size - 1] }
+    if at >= last_third_start(sizes.size) { sizes[at] == sizes[sizes.size - 1] }
   }
 }
 
@@ -71,7 +81,7 @@ spec fn grew_and_stayed(sizes: [Size], min_growth: Int) -> Bool {
   last = sizes.last() else return false
   sizes.size >= 6
     and last - sizes[0] >= min_growth * 8
-    and every at in sizes.size - 1 - sizes.size / 3..sizes.size {
+    and every at in last_third_start(sizes.size)..sizes.size {
       (sizes[at] - last).abs() * 4 <= last - sizes[0]
     }
 }
@@ -84,7 +94,7 @@ pub spec fn grew_for_good(sizes: [Size], min_growth: Int) -> Bool {
 
 // It rose in every interval of the last third, by `min_growth` or more in all.
 spec fn keeps_rising(sizes: [Size], min_growth: Int) -> Bool {
-  spec start = sizes.size - 1 - sizes.size / 3
+  spec start = last_third_start(sizes.size)
   sizes.size >= 6
     and sizes[sizes.size - 1] - sizes[start] >= min_growth
     and every at in start..sizes.size - 1 { rise(sizes, at) > 0 }
@@ -92,9 +102,9 @@ spec fn keeps_rising(sizes: [Size], min_growth: Int) -> Bool {
 
 // In every interval after the warm-up, it rose by `pace`, or up to half as much again.
 pub spec fn climbs_at(sizes: [Size], pace: Int) -> Bool {
-  sizes.size >= 6 and pace > 0 and every at in sizes.size - 1 - sizes.size / 3 * 2..sizes.size - 1 {
-    is_near(rise(sizes, at), pace)
-  }
+  sizes.size >= 6
+    and pace > 0
+    and every at in warm_up_end(sizes.size)..sizes.size - 1 { is_near(rise(sizes, at), pace) }
 }
 
 pub spec fn is_near(gain: Int, pace: Int) -> Bool { pace <= gain and gain * 2 <= pace * 3 }
@@ -106,7 +116,7 @@ spec fn are_near(gains: [Size], pace: Int) -> Bool {
 // This is what README.md calls "leaks evenly". Its "steady leak" is wider: that's whatever `judge`
 // gives the shape `steady`.
 pub spec fn leaks_evenly_at(sizes: [Size], pace: Int, min_growth: Int) -> Bool {
-  climbs_at(sizes, pace) and pace * (sizes.size / 3 * 2) >= min_growth
+  climbs_at(sizes, pace) and pace * intervals_after_warm_up(sizes.size) >= min_growth
 }
 
 // It leaks evenly, or would but for one spike.
@@ -121,6 +131,6 @@ pub spec fn is_leaking(sizes: [Size], min_growth: Int) -> Bool {
 // If the series climbs evenly, `bytes` is about what it gained after the warm-up.
 pub spec fn is_measured(sizes: [Size], bytes: Int) -> Bool {
   every pace: Int {
-    if climbs_at(sizes, pace) { is_near(bytes, pace * (sizes.size / 3 * 2)) }
+    if climbs_at(sizes, pace) { is_near(bytes, pace * intervals_after_warm_up(sizes.size)) }
   }
 }
