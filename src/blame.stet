@@ -296,7 +296,7 @@ fn in_order(findings: [Finding]) -> List<Finding> {
 fn blame_paths(edit books: Ledger, history: History, criteria: Criteria) {
   proved require follows(books, history), is_unmerged(books)
   proved require every path, sizes in history.ledger.accounts {
-    books.is_filled(path) == trend.counts_as_filled(sizes, criteria.min_growth)
+    books.filled.has(path) == trend.counts_as_filled(sizes, criteria.min_growth)
   }
 
   claim follows(books, history) and is_unmerged(books)

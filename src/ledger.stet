@@ -43,7 +43,7 @@ pub type Ledger {
   holdings: List<List<Int>> = [],
   // The accounts of filled paths. Except in a buffer, they never mix with the others, and are never
   // accused.
-  pub readonly filled: Set<Size> = Set(),
+  pub readonly filled: Set<Int> = Set(),
   // The sizes that were recorded for each path.
   pub readonly recorded: ProofOnly<List<List<Size>>> = proof_only([]),
   // The account that holds each path's bytes now, or none once they've been blamed.
@@ -70,12 +70,12 @@ pub type Ledger {
   // A filled path stays among its own kind, and is in no accusation but a buffer's.
   claim every path, holder in @holders {
     if holder is some(account) {
-      0 <= account < @accounts.size and @is_filled(account) == @is_filled(path)
+      0 <= account < @accounts.size and @filled.has(account) == @filled.has(path)
     }
   }
   claim every finding in @findings {
     if accuses_paths(finding) {
-      every path in finding.paths { not @is_filled(path) }
+      every path in finding.paths { not @filled.has(path) }
     }
   }
 
@@ -84,16 +84,12 @@ pub spec fn accuses_paths(finding: Finding) -> Bool {
   finding.trend.shape.tier == :leak and finding.place is not :one_buffer(_)
 }
 
-pub spec fn is_fair(finding: Finding, filled: Set<Size>) -> Bool {
+pub spec fn is_fair(finding: Finding, filled: Set<Int>) -> Bool {
   opaque
 
   finding.trend.shape.tier == :leak
     or finding.place is :one_path(_) | :one_buffer(_) | :own_line(_)
-    or every path in finding.paths { Size.of(path) is some(account) and filled.has(account) }
-}
-
-pub spec fn Ledger.is_filled(self, path: Int) -> Bool {
-  Size.of(path) is some(account) and @filled.has(account)
+    or every path in finding.paths { filled.has(path) }
 }
 
 // Each account still holds its own path.
@@ -106,7 +102,7 @@ pub spec fn Ledger.is_untouched(self) -> Bool {
 // Among the filled paths, or else among the others, none has gone to another's account.
 pub spec fn Ledger.is_unmerged(self, filled: Bool) -> Bool {
   every path, holder in @holders {
-    @is_filled(path) != filled or holder is none or holder == path
+    @filled.has(path) != filled or holder is none or holder == path
   }
 }
 
@@ -236,7 +232,7 @@ pub fn Ledger.mark_filled(edit self, min_growth: MinGrowth) {
     if is_leaking(sizes, min_growth) { not @filled.has(account) }
   }
 
-  var filled = Set<Size>()
+  var filled = Set<Int>()
   for account, sizes in @accounts {
     if trend.is_filled(sizes, min_growth) { filled.add(account) }
   }
@@ -432,7 +428,7 @@ pub fn Ledger.add(edit self, finding: Finding) {
   proved require finding.sizes.size == @totals.size, is_sum(finding.sizes, @recorded, finding.paths)
   proved require is_fair(finding, @filled)
   proved require if accuses_paths(finding) {
-    every path in finding.paths { not @is_filled(path) }
+    every path in finding.paths { not @filled.has(path) }
   }
 
   claim @findings == old @findings + [finding]

@@ -183,7 +183,7 @@ fn keep_buffers(books: Ledger, history: History, min_growth: MinGrowth) -> Ledge
   lines = lines_large_in_turn(history, min_growth)
   var kept = copy history.ledger
   kept.mark_filled(min_growth)
-  prove every path in 0..history.ends.size { kept.is_filled(path) == books.is_filled(path) }
+  prove every path in 0..history.ends.size { kept.filled.has(path) == books.filled.has(path) }
   for done, finding in books.findings {
     invariant is_unmerged(kept)
     invariant kept.findings == kept_for_buffers(books.findings[..done], history, min_growth)

@@ -88,7 +88,7 @@ fn pools_by_line(books: Ledger, history: History, filled: Bool) -> Map<FrameId, 
     invariant every path, sizes in history.ledger.accounts {
       if not _rest.has(history.ends[path])
           and books.holders[path] is not none
-          and books.is_filled(path) == filled
+          and books.filled.has(path) == filled
           and changes(sizes) {
         line_of(books.filled, history, path) is some(line)
           and by_line.get(line.0) is some(pools)

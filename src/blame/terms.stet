@@ -233,7 +233,7 @@ spec fn is_own_suspect(
   prefixes: Prefixes,
 ) -> Bool {
   own_line_of(path, history, prefixes) == line
-    and not is_filled(path, history, min_growth)
+    and not path_counts_as_filled(path, history, min_growth)
     and ledger.times_blamed(kept, path) == 0
 }
 
@@ -263,7 +263,8 @@ spec fn is_own_sum(
     and own_line_of(finding.paths[0], history, prefixes) is some(line)
     and (every path in finding.paths { own_line_of(path, history, prefixes) == line })
     and (shape.tier == :leak
-      or (shape != :spike and every path in finding.paths { is_filled(path, history, min_growth) })
+      or (shape != :spike
+        and every path in finding.paths { path_counts_as_filled(path, history, min_growth) })
       or (shape.tier == :unclear
         and every path in finding.paths { is_unclear(path, history, min_growth) }))
 }
@@ -284,7 +285,7 @@ spec fn unlisted_beneath(
 
   range_list(0, history.ends.size).filter(
     path => history.is_beneath(path, node)
-      and is_filled(path, history, min_growth) == filled
+      and path_counts_as_filled(path, history, min_growth) == filled
       and ledger.times_blamed(findings, path) == 0
   )
 }
@@ -294,10 +295,10 @@ spec fn is_judged_fairly(finding: Finding, history: History, min_growth: MinGrow
 
   finding.trend.shape.tier == :leak
     or finding.place is :one_path(_) | :one_buffer(_) | :own_line(_)
-    or every path in finding.paths { is_filled(path, history, min_growth) }
+    or every path in finding.paths { path_counts_as_filled(path, history, min_growth) }
 }
 
-spec fn is_filled(path: Int, history: History, min_growth: MinGrowth) -> Bool {
+spec fn path_counts_as_filled(path: Int, history: History, min_growth: MinGrowth) -> Bool {
   history.ledger.accounts.get(path) is some(sizes) and trend.counts_as_filled(sizes, min_growth)
 }
 

@@ -3,14 +3,14 @@ part of blame
 
 // blame_callers visits the nodes from the last to the first. While `left` of them remain, a path
 // that it takes waits at the nearest of those on its way to the root. Otherwise this is -1.
-spec fn stop_of(marked: Set<Size>, history: History, filled: Bool, path: Int, left: Int) -> Int {
+spec fn stop_of(marked: Set<Int>, history: History, filled: Bool, path: Int, left: Int) -> Int {
   opaque
 
   end = history.ends.get(path) else return -1
   if is_taken(marked, history, filled, path) { nearest(history.tree, Int(end), left) } else { -1 }
 }
 
-spec fn is_taken(marked: Set<Size>, history: History, filled: Bool, path: Int) -> Bool {
+spec fn is_taken(marked: Set<Int>, history: History, filled: Bool, path: Int) -> Bool {
   Size.of(path) is some(account)
     and marked.has(account) == filled
     and history.ledger.accounts.get(path) is some(sizes)
@@ -60,7 +60,7 @@ spec fn wait_at(
   }
 }
 
-proof fn begins_at_its_end(marked: Set<Size>, history: History, filled: Bool, path: Int) {
+proof fn begins_at_its_end(marked: Set<Int>, history: History, filled: Bool, path: Int) {
   require 0 <= path < history.ends.size
 
   claim stop_of(marked, history, filled, path, history.tree.nodes.size)
@@ -82,7 +82,7 @@ proof fn nearest_moves_up(tree: call_tree.CallTree, from: Int, node: Int) {
 }
 
 // The paths that wait at a node are just those beneath it, and they go on to its caller.
-proof fn stops_move_up(marked: Set<Size>, history: History, filled: Bool, node: Int) {
+proof fn stops_move_up(marked: Set<Int>, history: History, filled: Bool, node: Int) {
   require 0 <= node < history.tree.nodes.size
 
   claim every path in 0..history.ends.size { moves_up(marked, history, filled, path, node) }
@@ -92,7 +92,7 @@ proof fn stops_move_up(marked: Set<Size>, history: History, filled: Bool, node: 
   }
 }
 
-spec fn moves_up(marked: Set<Size>, history: History, filled: Bool, path: Int, node: Int) -> Bool {
+spec fn moves_up(marked: Set<Int>, history: History, filled: Bool, path: Int, node: Int) -> Bool {
   spec stop = stop_of(marked, history, filled, path, node + 1)
   stop_of(marked, history, filled, path, node)
       == (if stop == node { caller_of(history.tree, node) } else { stop })
@@ -114,7 +114,7 @@ proof fn caller_is_place(pool: Pool, node: NodeId, holders: [Int?], history: His
 // The path is of this kind, is beneath the node and hasn't been blamed.
 spec fn is_left(path: Int, node: Int, filled: Bool, books: Ledger, history: History) -> Bool {
   history.is_beneath(path, node)
-    and books.is_filled(path) == filled
+    and books.filled.has(path) == filled
     and books.holders.get(path) is some(some(_))
 }
 
@@ -348,8 +348,8 @@ proof fn unlisted_are_left(
 ) {
   require books.holders.size == history.ends.size
   require every path, holder in books.holders {
-    books.is_filled(path) == is_filled(path, history, min_growth)
-      and (books.is_filled(path) != filled
+    books.filled.has(path) == path_counts_as_filled(path, history, min_growth)
+      and (books.filled.has(path) != filled
         or ledger.times_blamed(findings, path) == Int(holder is none))
   }
 

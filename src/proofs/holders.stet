@@ -134,7 +134,7 @@ pub proof fn last_path_counts_once(recorded: [List<Size>], paths: [Int], at: Int
 
 // An account that has never been merged has its own path's sizes, or nothing if they were blamed.
 pub proof fn is_own_or_empty(books: Ledger, account: Size) {
-  require account < books.accounts.size, books.is_unmerged(books.is_filled(account))
+  require account < books.accounts.size, books.is_unmerged(books.filled.has(account))
 
   claim if books.holders[account] is none {
     books.accounts[account].all(size => size == 0)

@@ -5,8 +5,8 @@ spec fn are_sound(books: Ledger, history: History, min_growth: MinGrowth) -> Boo
   follows(books, history)
     and is_unmerged(books)
     and (every path, sizes in history.ledger.accounts {
-      books.is_filled(path) == trend.counts_as_filled(sizes, min_growth)
-        and not (books.is_filled(path) and is_leaking(sizes, min_growth))
+      books.filled.has(path) == trend.counts_as_filled(sizes, min_growth)
+        and not (books.filled.has(path) and is_leaking(sizes, min_growth))
     })
     and (every finding in books.findings { ledger.is_as_judged(finding, min_growth) })
     and are_true_buffers(books.findings, history, min_growth)
@@ -76,7 +76,7 @@ spec fn are_owned_by(
 spec fn is_chosen(path: Int, books: Ledger, summed: Summed, min_growth: MinGrowth) -> Bool {
   books.holders.get(path) == some(some(path))
     and books.recorded.get(path) is some(sizes)
-    and summed.is_for(sizes, books.is_filled(path), min_growth)
+    and summed.is_for(sizes, books.filled.has(path), min_growth)
 }
 
 spec fn Summed.is_for(self, sizes: [Size], filled: Bool, min_growth: MinGrowth) -> Bool {

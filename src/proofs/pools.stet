@@ -14,7 +14,7 @@ spec fn is_unmerged(books: Ledger) -> Bool {
 
 spec fn leaves_others(before: Ledger, after: Ledger, filled: Bool) -> Bool {
   every path, holder in before.holders {
-    before.is_filled(path) == filled or after.holders.get(path) == some(holder)
+    before.filled.has(path) == filled or after.holders.get(path) == some(holder)
   }
 }
 
@@ -78,7 +78,7 @@ proof fn sum_around(pools: [Pool], one: Pool, amount: fn(Pool) -> Int) {
 }
 
 // The line that a path ends in, and whether it's filled.
-spec fn line_of(marked: Set<Size>, history: History, path: Int) -> (FrameId, Bool)? {
+spec fn line_of(marked: Set<Int>, history: History, path: Int) -> (FrameId, Bool)? {
   call = try (try history.tree.nodes.get(Int(try history.ends.get(path)))).call
   (call.frame, Size.of(path) is some(account) and marked.has(account))
 }
@@ -87,7 +87,7 @@ spec fn are_on_line(
   pools: [Pool],
   line: (FrameId, Bool),
   holders: [Int?],
-  marked: Set<Size>,
+  marked: Set<Int>,
   history: History,
 ) -> Bool {
   are_apart(pools) and every pool in pools {

@@ -88,7 +88,7 @@ spec fn groups_what_changes(
   })
     and every path, sizes in history.ledger.accounts {
       if books.holders.get(path) is some(some(_))
-          and books.is_filled(path) == filled
+          and books.filled.has(path) == filled
           and changes(sizes) {
         line_of(books.filled, history, path) is some(line)
           and by_line.get(line.0) is some(pools)
@@ -100,7 +100,7 @@ spec fn groups_what_changes(
 // The unfilled paths that are left are just those that aren't accused by themselves.
 spec fn leaves_the_suspects(books: Ledger, history: History, min_growth: MinGrowth) -> Bool {
   every path, holder in books.holders {
-    is_suspect(path, history, min_growth) == (holder is not none and not books.is_filled(path))
+    is_suspect(path, history, min_growth) == (holder is not none and not books.filled.has(path))
   }
 }
 

@@ -40,19 +40,14 @@ pub spec fn is_innocent(sizes: [Size]) -> Bool {
   has_leveled_off(sizes) or was_given_back(sizes) or seldom_rose(sizes)
 }
 
-// A cache that filled once: it ends higher than it began, but has leveled off or only jumped.
-pub spec fn filled_once(sizes: [Size]) -> Bool {
-  sizes.size > 0
-    and sizes[sizes.size - 1] > sizes[0]
-    and (has_leveled_off(sizes) or seldom_rose(sizes))
-}
-
-// The owner's whole rule, which also takes in a path that rose once, even if it's still rising,
-// and one that jumped and isn't accused by itself.
+// This is what README.md calls "filled", and what `is_filled` works out. There are three ways: it
+// ends higher than it began, but has leveled off or seldom rose; it rose once, even if it's still
+// rising; or it jumped, and isn't accused by itself.
 pub spec fn counts_as_filled(sizes: [Size], min_growth: MinGrowth) -> Bool {
   opaque
 
-  filled_once(sizes)
+  spec ends_higher = sizes.size > 0 and sizes[sizes.size - 1] > sizes[0]
+  (ends_higher and (has_leveled_off(sizes) or seldom_rose(sizes)))
     or judge(sizes, min_growth)?.shape.is_one_rise == true
     or (has_jumped(sizes) and judge(sizes, min_growth)?.shape.tier != :leak)
 }
