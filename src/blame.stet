@@ -2,12 +2,11 @@
 // findings.
 import ./call_tree { FrameId, NodeId }
 import ./history { History }
-import ./ledger {
-  Criteria, Finding, Ledger, Place, Spread, accuses, adds_findings, as_paths, held_by,
-}
+import ./ledger { Criteria, Finding, Ledger, Listed, Sum, accuses, adds_findings, follows, held_by }
 import ./loader { Frame }
 import ./own { Prefixes }
-import ./trend { MinGrowth, Shape, is_leaking }
+import ./place { Grouping, Place, Spread, is_place_of }
+import ./trend { MinGrowth, is_leaking }
 
 part blame/terms, blame/lines, blame/buffers, blame/own_lines, blame/callers, blame/pools
 part proofs/pools, proofs/sums, proofs/buffers, proofs/own_lines, proofs/callers, proofs/ranking
@@ -142,8 +141,8 @@ pub fn rank(
     faster_is_larger(fast, slow)
   }
 
-  leaks = Criteria { min_growth, leaks_only: true }
-  anything = Criteria { min_growth, leaks_only: false }
+  leaks = Criteria { min_growth, listed: :leaks }
+  anything = Criteria { min_growth, listed: :anything }
 
   // Each pass sees only the bytes that the earlier ones left. Own lines come before all but
   // buffers. Lines are tried before single paths are listed, so that a line's paths can make one
@@ -229,7 +228,7 @@ fn blame_allocators(history: History, min_growth: MinGrowth) -> Ledger {
     misses_no_buffer_at(line, result.findings, history, min_growth)
   }
 
-  leaks = Criteria { min_growth, leaks_only: true }
+  leaks = Criteria { min_growth, listed: :leaks }
   var books = copy history.ledger
   books.mark_filled(min_growth)
   blame_paths(edit books, history, leaks)
@@ -279,7 +278,7 @@ fn blame_own_lines_first(
   blame_own_lines(edit books, history, :filled, min_growth, prefixes)
   proof blamed_leaks_are_accused(books, history, min_growth)
 
-  leaks = Criteria { min_growth, leaks_only: true }
+  leaks = Criteria { min_growth, listed: :leaks }
   blame_paths(edit books, history, leaks)
   blame_lines(edit books, history, leaks, filled: false)
   prove every at, finding in kept { books.findings.get(at) == finding }
@@ -302,12 +301,12 @@ fn blame_paths(edit books: Ledger, history: History, criteria: Criteria) {
   claim follows(books, history) and is_unmerged(books)
   claim has_no_lone_leak(books, criteria.min_growth)
   claim adds_findings(old books, books, criteria.min_growth)
-  claim if criteria.leaks_only and only_accuses_lines((old books).findings) {
+  claim if criteria.listed == :leaks and only_accuses_lines((old books).findings) {
     only_accuses_lines(books.findings)
   }
 
   claim every account, sizes in (old books).accounts {
-    if criteria.leaks_only
+    if criteria.listed == :leaks
         and not books.filled.has(account)
         and is_leaking(sizes, criteria.min_growth) {
       accuses(books.findings, sizes)
@@ -320,7 +319,7 @@ fn blame_paths(edit books: Ledger, history: History, criteria: Criteria) {
   }
 
   claim every path, sizes in history.ledger.accounts {
-    if not criteria.leaks_only and trend.grew_for_good(sizes, criteria.min_growth) {
+    if criteria.listed == :anything and trend.grew_for_good(sizes, criteria.min_growth) {
       books.holders[path] is none
     }
   }
@@ -351,24 +350,24 @@ fn blame_paths(edit books: Ledger, history: History, criteria: Criteria) {
     }
 
     invariant every path, sizes in history.ledger.accounts {
-      if not criteria.leaks_only and trend.grew_for_good(sizes, criteria.min_growth) {
+      if criteria.listed == :anything and trend.grew_for_good(sizes, criteria.min_growth) {
         _rest.has(history.ends[path]) or books.holders[path] is none
       }
     }
 
     invariant follows(books, history) and is_unmerged(books)
-    invariant if criteria.leaks_only and only_accuses_lines((old books).findings) {
+    invariant if criteria.listed == :leaks and only_accuses_lines((old books).findings) {
       only_accuses_lines(books.findings)
     }
 
     invariant every other, sizes in (old books).accounts {
-      if criteria.leaks_only and not books.filled.has(other) {
+      if criteria.listed == :leaks and not books.filled.has(other) {
         books.accounts[other] == sizes or accuses(books.findings, sizes)
       }
     }
 
     invariant every other, sizes in (old books).accounts {
-      if criteria.leaks_only
+      if criteria.listed == :leaks
           and not books.filled.has(other)
           and is_leaking(sizes, criteria.min_growth) {
         _rest.has(history.ends[other]) or accuses(books.findings, sizes)

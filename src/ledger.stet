@@ -1,20 +1,11 @@
 // Keeps every byte of every snapshot in exactly one place: an account, or a finding that's blamed
 // for it. Each account begins with one path's bytes, and a path is known by that account's
 // position.
-import ./call_tree { NodeId }
-import ./trend { MinGrowth, Trend, is_leaking }
+import ./history { History }
+import ./place { Grouping, Place, Spread, is_place_of }
+import ./trend { MinGrowth, Shape, Trend, is_leaking }
 
 part proofs/holders
-
-pub type Place =
-  | one_path(NodeId)
-  | shared_line(Spread)      // Several paths end in the same line.
-  | one_buffer(Spread)       // A line's large paths take turns to hold the bytes.
-  | own_line(Spread)         // Several paths have the same innermost line of the user's.
-  | beneath(NodeId, Spread)  // Several paths have this caller in common.
-
-// How many paths a finding covers, and which of them did most to make it grow.
-pub data Spread { paths: Int, busiest: NodeId }
 
 pub type Finding {
   pub readonly place: Place,
@@ -27,11 +18,39 @@ pub type Finding {
   claim if trend.is_innocent(@sizes) { @trend.shape.tier != :leak }
   claim if @trend.shape.tier == :leak { trend.is_measured(@sizes, @trend.bytes) }
 
-pub data Criteria { min_growth: MinGrowth, leaks_only: Bool }
+// Which verdicts a pass makes a finding of.
+pub type Listed = leaks | unclear | leaks_or_unclear | all_but_spikes | anything
+
+pub fn Listed.has(self, shape: Shape) -> Bool {
+  match self {
+    :leaks => shape.tier == :leak
+    :unclear => shape.tier == :unclear
+    :leaks_or_unclear => shape.tier != :one_time
+    :all_but_spikes => shape != :spike
+    :anything => true
+  }
+}
+
+pub data Criteria { min_growth: MinGrowth, listed: Listed }
 
 pub fn Criteria.judge(self, sizes: [Size]) -> Trend? {
   found = try trend.judge(sizes, @min_growth)
-  if @leaks_only and found.shape.tier != :leak { none } else { found }
+  if @listed.has(found.shape) { found } else { none }
+}
+
+// What some paths held together in each snapshot.
+pub data Sum { paths: List<Int>, sizes: List<Size> }
+
+pub fn Sum.of(paths: [Int], history: History) -> Sum {
+  claim result.paths == paths and result.adds_up(history)
+
+  accounts = history.ledger.accounts
+  snapshots = history.ledger.totals.size
+  Sum { paths, sizes: List.filled_by(snapshots, at => paths.sum(path => accounts[path][at])) }
+}
+
+pub spec fn Sum.adds_up(self, history: History) -> Bool {
+  @sizes.size == history.ledger.totals.size and is_sum(@sizes, history.ledger.accounts, @paths)
 }
 
 pub type Ledger {
@@ -92,6 +111,21 @@ pub spec fn is_fair(finding: Finding, filled: Set<Int>) -> Bool {
     or every path in finding.paths { filled.has(path) }
 }
 
+pub spec fn Ledger.is_blamed(self, path: Int) -> Bool { @holders.get(path) == some(none) }
+
+// Each of the paths comes once, and is in no finding yet.
+pub spec fn Ledger.are_left(self, paths: [Int]) -> Bool {
+  every path: Int { paths.count_of(path) <= Int(not @is_blamed(path)) }
+}
+
+// The books are for this history, and what they've found so far is in the right place.
+pub spec fn follows(books: Ledger, history: History) -> Bool {
+  books.recorded == history.ledger.accounts and every finding in books.findings {
+    finding.sizes.size == history.ledger.totals.size
+      and is_place_of(finding.place, finding.paths, history)
+  }
+}
+
 // Each account still holds its own path.
 pub spec fn Ledger.is_untouched(self) -> Bool {
   @findings.is_empty()
@@ -117,8 +151,6 @@ pub spec fn is_sum(sizes: [Size], recorded: [List<Size>], paths: [Int]) -> Bool 
 pub spec fn sum_at(recorded: [List<Size>], paths: [Int], at: Int) -> Int {
   paths.sum(path => recorded.get(path)?.get(at) else 0)
 }
-
-pub spec fn as_paths(accounts: [Size]) -> [Int] { accounts.map(account => Int(account)) }
 
 pub spec fn held_by(holders: [Int?], account: Int) -> [Int] {
   opaque
@@ -311,7 +343,7 @@ fn filled_in_turn(sizes: [Size]) -> Trend {
 // If the account meets the criteria, empties it into a new finding and returns true. If filled
 // paths climb like a leak, they meet the criteria for one, but their finding is unclear.
 pub fn Ledger.blame(edit self, account: Size, place: Place, criteria: Criteria) -> Bool {
-  proved require criteria.leaks_only or place is :one_path(_)
+  proved require criteria.listed == :leaks or place is :one_path(_)
   proved require place is :one_path(_) | :shared_line(_) | :beneath(_, _)
 
   claim adds_findings(old self, self, criteria.min_growth)
@@ -331,13 +363,13 @@ pub fn Ledger.blame(edit self, account: Size, place: Place, criteria: Criteria) 
     @accounts[other] == sizes or (other == account and result)
   }
 
-  claim if result and criteria.leaks_only and not @filled.has(account) {
+  claim if result and criteria.listed == :leaks and not @filled.has(account) {
     accuses(@findings, (old @accounts)[account])
   }
 
   claim if is_leaking((old @accounts)[account], criteria.min_growth) { result }
   claim if trend.grew_for_good((old @accounts)[account], criteria.min_growth) {
-    result or criteria.leaks_only
+    result or criteria.listed != :anything
   }
 
   var found = criteria.judge(@accounts[account]) else return false
@@ -390,34 +422,61 @@ pub fn Ledger.blame_buffer(edit self, accounts: [Size], spread: Spread, min_grow
   @add(Finding { place, trend: found, sizes, paths: accounts.map(account => Int(account)) })
 }
 
-// Returns the finding that the accounts would make if they were one path. If filled paths climb
-// like a leak, it's unclear.
-pub fn Ledger.judge_sum(self, accounts: [Size], place: Place, min_growth: MinGrowth) -> Finding? {
-  proved require @is_unmerged(true), @is_unmerged(false)
-  proved require every path in as_paths(accounts) { @holders.get(path) == some(some(path)) }
-
-  spec has_filled = any account in accounts { @filled.has(account) }
-  claim if is_leaking(@pooled(accounts), min_growth) and not has_filled {
-    result is some(finding) and finding.trend.shape.tier == :leak
+// Judges the sum as if it were one path. If it meets the criteria, makes it a finding and returns
+// true. Filled paths that climb like a leak meet the criteria for one, but unless they're one
+// buffer, their finding is unclear.
+pub fn Ledger.blame_sum(
+  edit self,
+  sum: Sum,
+  grouping: Grouping,
+  criteria: Criteria,
+  history: History,
+) -> Bool {
+  spec has_filled = any path in sum.paths { (old @filled).has(path) }
+  spec are_all_filled = every path in sum.paths { (old @filled).has(path) }
+  proved require follows(self, history), sum.adds_up(history), @are_left(sum.paths)
+  proved require grouping.fits(sum.paths, history)
+  proved require if grouping is :shared_line | :beneath(_) {
+    criteria.listed == :leaks and (are_all_filled or not has_filled)
   }
 
-  claim if result is some(finding) {
-    finding.place == place
-      and finding.paths == as_paths(accounts)
-      and finding.sizes.size == @totals.size
-      and is_sum(finding.sizes, @recorded, finding.paths)
-      and is_as_judged(finding, min_growth)
-      and not (has_filled and finding.trend.shape.tier == :leak)
+  claim follows(self, history)
+  claim result == (criteria.judge(sum.sizes) is not none)
+  claim if is_leaking(sum.sizes, criteria.min_growth) and criteria.listed != :unclear {
+    result and criteria.judge(sum.sizes)?.shape == :steady
   }
 
-  sizes = @pooled(accounts)
-  proof pooled_is_sum(self, accounts, sizes)
-  var found = try trend.judge(sizes, min_growth)
-  if found.shape.tier == :leak and accounts.any(account => @filled.has(account)) {
-    found = filled_in_turn(sizes)
+  claim if trend.grew_for_good(sum.sizes, criteria.min_growth) and criteria.listed == :anything {
+    result
   }
 
-  Finding { place, trend: found, sizes, paths: accounts.map(account => Int(account)) }
+  claim every path: Int {
+    @is_blamed(path) == ((old self).is_blamed(path) or (result and sum.paths.has(path)))
+  }
+
+  claim if result {
+    @findings.last() is some(finding)
+      and @findings == old @findings + [finding]
+      and finding.paths == sum.paths
+      and finding.sizes == sum.sizes
+      and finding.place.grouping() == grouping
+      and is_as_judged(finding, criteria.min_growth)
+      and (finding.trend == criteria.judge(sum.sizes)
+        or (has_filled and grouping != :one_buffer and finding.trend.shape == :filled_in_turn))
+  } else {
+    @findings == old @findings
+  }
+
+  var found = criteria.judge(sum.sizes) else return false
+  if found.shape.tier == :leak
+      and grouping != :one_buffer
+      and sum.paths.any(path => @filled.has(path)) {
+    found = filled_in_turn(sum.sizes)
+  }
+
+  place = grouping.place(sum.paths, history)
+  @add(Finding { place, trend: found, sizes: sum.sizes, paths: sum.paths })
+  true
 }
 
 // Empties the finding's paths into it. Each has to be in its own account still.

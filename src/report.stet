@@ -6,10 +6,11 @@ import ./blame { is_ranked, leaves_just_the_unlisted }
 import ./chart
 import ./folder { Listing }
 import ./history { History }
-import ./ledger { Finding, Place }
+import ./ledger { Finding }
 import ./loader { Frame }
 import ./outline { Block, Top }
 import ./own { Prefixes }
+import ./place { Place, is_place_of }
 import ./trend { Tier, change }
 
 table title(tier: Tier) -> Str {
@@ -320,7 +321,7 @@ fn shared_own_line(finding: Finding, history: History, prefixes: Prefixes) -> Fr
 
 fn place_text(finding: Finding, history: History) -> Text {
   // The line that it prints is on every one of the finding's paths.
-  claim if blame.is_place_of(finding.place, finding.paths, history) {
+  claim if is_place_of(finding.place, finding.paths, history) {
     every path in finding.paths {
       names_a_place_on(result, finding.place, history.path_of(path))
     }

@@ -5,7 +5,7 @@ part of blame
 // takes either the filled paths or the others.
 fn blame_callers(edit books: Ledger, history: History, criteria: Criteria, filled: Bool) {
   proved require follows(books, history), books.is_unmerged(filled)
-  proved require criteria.leaks_only, has_no_lone_leak(books, criteria.min_growth)
+  proved require criteria.listed == :leaks, has_no_lone_leak(books, criteria.min_growth)
 
   claim leaves_no_leak(0, filled, books, history, criteria.min_growth)
   claim has_no_lone_leak(books, criteria.min_growth)
@@ -78,7 +78,7 @@ fn blame_caller(
   criteria: Criteria,
   filled: ProofOnly<Bool>,
 ) {
-  proved require criteria.leaks_only, follows(books, history), history.tree.has(node)
+  proved require criteria.listed == :leaks, follows(books, history), history.tree.has(node)
   proved require has_reached(Int(node) + 1, waiting, books, history, filled, criteria.min_growth)
 
   claim follows(books, history) and adds_findings(old books, books, criteria.min_growth)

@@ -5,7 +5,7 @@ part of blame
 // paths or the others.
 fn blame_lines(edit books: Ledger, history: History, criteria: Criteria, filled: Bool) {
   proved require follows(books, history), is_unmerged(books)
-  proved require criteria.leaks_only, has_no_lone_leak(books, criteria.min_growth)
+  proved require criteria.listed == :leaks, has_no_lone_leak(books, criteria.min_growth)
 
   claim follows(books, history) and is_unmerged(books)
   claim adds_findings(old books, books, criteria.min_growth)
@@ -122,7 +122,7 @@ fn blame_line(
 ) {
   proved require follows(books, history), is_unmerged(books)
   proved require are_on_line(pools, line, books.holders, books.filled, history)
-  proved require criteria.leaks_only, has_no_lone_leak(books, criteria.min_growth)
+  proved require criteria.listed == :leaks, has_no_lone_leak(books, criteria.min_growth)
 
   claim line.1
     or not are_the_suspects(pools, line.0, history, criteria.min_growth)

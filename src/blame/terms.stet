@@ -20,25 +20,6 @@ spec fn are_placed(findings: [Finding], history: History) -> Bool {
   every finding in findings { is_place_of(finding.place, finding.paths, history) }
 }
 
-pub spec fn is_place_of(place: Place, paths: [Int], history: History) -> Bool {
-  opaque
-
-  match place {
-    :one_path(node) => paths.size == 1 and history.ends.get(paths[0]) == node
-    :shared_line(spread) | :one_buffer(spread) => describes(spread, paths, history)
-      and history.tree.paths.get(Int(spread.busiest))?.last() is some(line)
-      and every path in paths { history.path_of(path).last() == line }
-    :own_line(spread) => describes(spread, paths, history)
-    :beneath(node, spread) => describes(spread, paths, history)
-      and every path in paths { history.is_beneath(path, Int(node)) }
-  }
-}
-
-// The count is right, and the path that's shown is one of them.
-spec fn describes(spread: Spread, paths: [Int], history: History) -> Bool {
-  spread.paths == paths.size and any path in paths { history.ends.get(path) == spread.busiest }
-}
-
 // If the line's suspects leak together, one accusation has just those that change at all.
 spec fn misses_no_leak_at(
   line: Frame,

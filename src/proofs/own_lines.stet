@@ -57,24 +57,24 @@ proof fn leaks_are_only_accused(books: Ledger, history: History, min_growth: Min
   }
 }
 
-// The accounts are just those before `end` that have this own line, once each.
+// The paths are just those before `end` that have this own line, once each.
 spec fn are_owned_by(
-  accounts: [Size],
+  paths: [Int],
   line: Frame,
   end: Int,
   history: History,
   prefixes: Prefixes,
 ) -> Bool {
-  (every account in accounts {
-    account < end and own_line_of(account, history, prefixes) == line
+  (every path in paths {
+    0 <= path < end and own_line_of(path, history, prefixes) == line
   })
     and every path in 0..end {
-      ledger.as_paths(accounts).count_of(path) == Int(own_line_of(path, history, prefixes) == line)
+      paths.count_of(path) == Int(own_line_of(path, history, prefixes) == line)
     }
 }
 
 spec fn is_chosen(path: Int, books: Ledger, summed: Summed, min_growth: MinGrowth) -> Bool {
-  books.holders.get(path) == some(some(path))
+  not books.is_blamed(path)
     and books.recorded.get(path) is some(sizes)
     and summed.is_for(sizes, books.filled.has(path), min_growth)
 }
@@ -116,7 +116,9 @@ proof fn sum_is_fair(
   line: Frame,
   prefixes: Prefixes,
 ) {
-  require are_sound(books, history, min_growth), summed.lists(finding.trend.shape)
+  require are_sound(books, history, min_growth),
+    summed.listed.has(finding.trend.shape)
+      or (summed == :filled and finding.trend.shape == :filled_in_turn)
   require every path in finding.paths {
     is_chosen(path, books, summed, min_growth) and own_line_of(path, history, prefixes) == line
   }

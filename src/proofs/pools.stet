@@ -1,13 +1,6 @@
 // What the passes of blame keep true of the ledger and of their pools.
 part of blame
 
-// The books are for this history, and what they've found so far is in the right place.
-spec fn follows(books: Ledger, history: History) -> Bool {
-  books.recorded == history.ledger.accounts
-    and books.totals == history.ledger.totals
-    and are_placed(books.findings, history)
-}
-
 spec fn is_unmerged(books: Ledger) -> Bool {
   every path, holder in books.holders { holder is none or holder == path }
 }
