@@ -389,39 +389,6 @@ pub fn Ledger.blame(edit self, account: Size, place: Place, criteria: Criteria) 
   true
 }
 
-// Judges the accounts' sum as one path, whether or not they're filled. If it's a leak or unclear,
-// empties them into a new finding.
-pub fn Ledger.blame_buffer(edit self, accounts: [Size], spread: Spread, min_growth: MinGrowth) {
-  spec paths = accounts.map(account => Int(account))
-  proved require @is_unmerged(true), @is_unmerged(false)
-  proved require every path in paths { @holders.get(path) == some(some(path)) }
-  proved require every path in 0..@holders.size { paths.count_of(path) <= 1 }
-
-  claim adds_buffers(old self, self, min_growth)
-  claim @findings.size <= (old @findings).size + 1
-  claim if @findings.size > (old @findings).size {
-    @holders == released(old @holders, paths)
-      and @findings.last() is some(finding)
-      and finding.place == :one_buffer(spread)
-      and finding.paths == paths
-      and finding.trend.shape.tier != :one_time
-  } else {
-    @holders == old @holders
-  }
-
-  claim if is_leaking((old self).pooled(accounts), min_growth) {
-    @findings.size > (old @findings).size and @findings.last()?.trend.shape.tier == :leak
-  }
-
-  sizes = @pooled(accounts)
-  found = trend.judge(sizes, min_growth) else return
-  if found.shape.tier == :one_time { return }
-
-  proof pooled_is_sum(self, accounts, sizes)
-  place: Place = :one_buffer(spread)
-  @add(Finding { place, trend: found, sizes, paths: accounts.map(account => Int(account)) })
-}
-
 // Judges the sum as if it were one path. If it meets the criteria, makes it a finding and returns
 // true. Filled paths that climb like a leak meet the criteria for one, but unless they're one
 // buffer, their finding is unclear.

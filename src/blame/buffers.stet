@@ -24,7 +24,7 @@ fn blame_buffers(edit books: Ledger, history: History, min_growth: MinGrowth) {
     large_are_exact(line, history, min_growth)
   }
 
-  for line, pools in by_line {
+  for line, paths in by_line {
     invariant follows(books, history) and is_unmerged(books)
     invariant ledger.adds_buffers(old books, books, min_growth)
     invariant are_true_buffers(books.findings, history, min_growth)
@@ -33,13 +33,14 @@ fn blame_buffers(edit books: Ledger, history: History, min_growth: MinGrowth) {
         or misses_no_buffer_at(history.tree.frames[Int(done)], books.findings, history, min_growth)
     }
 
-    invariant every path, holder in (old books).holders {
-      books.holders[path] == holder or (end_of(path, history) is some(its) and not _rest.has(its))
+    invariant every path: Int {
+      books.is_blamed(path) == (old books).is_blamed(path)
+        or (end_of(path, history) is some(its) and not _rest.has(its))
     }
 
     if accused.has(line) { continue }
     proof unaccused_are_left(line, old books, history)
-    blame_buffer(edit books, history, pools, proof_only(line), min_growth)
+    blame_buffer(edit books, history, paths, proof_only(line), min_growth)
   }
 }
 
@@ -72,104 +73,76 @@ fn accused_lines(findings: [Finding], history: History) -> Set<FrameId> {
 }
 
 // A path is large if it holds `min_growth` bytes in some snapshot, even just in the warm-up.
-fn large_by_line(history: History, min_growth: MinGrowth) -> Map<FrameId, List<Pool>> {
-  claim every line, pools in result { are_large_at(pools, line, history, min_growth) }
+fn large_by_line(history: History, min_growth: MinGrowth) -> Map<FrameId, List<Int>> {
+  claim every line, paths in result { are_the_large(paths, line, history, min_growth) }
   claim every path in 0..history.ends.size {
     if is_large(path, history, min_growth) {
-      end_of(path, history) is some(line)
-        and result.get(line) is some(pools)
-        and has_account(pools, path)
+      end_of(path, history) is some(line) and result.has(line)
     }
   }
 
-  var by_line = Map<FrameId, List<Pool>>()
-  for node, account in history.accounts {
-    invariant every line, pools in by_line { are_large_at(pools, line, history, min_growth) }
-    invariant every _, pools in by_line {
-      every pool in pools { not _rest.has(pool.spread.busiest) }
+  var large = List<Int>()
+  for done, sizes in history.ledger.accounts {
+    invariant every path: Int {
+      large.count_of(path) == Int(path < done and is_large(path, history, min_growth))
     }
 
-    invariant every path in 0..history.ends.size {
-      if not _rest.has(history.ends[path]) and is_large(path, history, min_growth) {
-        end_of(path, history) is some(line)
-          and by_line.get(line) is some(pools)
-          and has_account(pools, path)
-      }
-    }
-
-    if history.ledger.accounts[account].any(size => size >= min_growth) {
-      pool = Pool(history.ledger, node, account)
-      by_line.get_or_insert(history.tree.line(node), []).push(pool)
-    }
+    if sizes.any(size => size >= min_growth) { large.push(done) }
   }
 
-  by_line
+  group_by_line(large, history)
 }
 
 fn blame_buffer(
   edit books: Ledger,
   history: History,
-  pools: [Pool],
+  paths: [Int],
   line: ProofOnly<FrameId>,
   min_growth: MinGrowth,
 ) {
-  proved require follows(books, history), is_unmerged(books)
-  proved require are_large_at(pools, line, history, min_growth)
-  proved require are_all_the_large(pools, line, history, min_growth)
-  proved require every pool in pools { books.holders[pool.account] is not none }
+  proved require follows(books, history), are_the_large(paths, line, history, min_growth)
+  proved require every path in paths { not books.is_blamed(path) }
 
-  claim follows(books, history) and is_unmerged(books)
+  claim follows(books, history)
   claim ledger.adds_buffers(old books, books, min_growth)
   claim if are_true_buffers((old books).findings, history, min_growth) {
     are_true_buffers(books.findings, history, min_growth)
   }
 
   claim misses_no_buffer_at(history.tree.frames[Int(line)], books.findings, history, min_growth)
-  claim every path, holder in (old books).holders {
-    books.holders[path] == holder or (books.holders[path] is none and has_account(pools, path))
+  claim every path: Int {
+    books.is_blamed(path) == (old books).is_blamed(path) or end_of(path, history) == line
   }
 
-  proof pools_are_the_buffer(pools, line, history, min_growth)
-  if not are_large_in_turn(pools, history, min_growth) { return }
+  proof paths_are_the_buffer(paths, line, history, min_growth)
+  if not are_large_in_turn(paths, history, min_growth) { return }
 
-  spread = Spread { ..busiest_of(pools).spread, paths: pools.size }
-  proof buffer_is_place(pools, spread, line, history, min_growth)
-  accounts = pools.map(pool => pool.account)
-  prove accounts.map(account => Int(account)) == accounts_of(pools)
-  spec sizes = books.pooled(accounts)
+  sum = Sum.of(paths, history)
   spec large = large_at(history.tree.frames[Int(line)], history, min_growth)
-  proof ledger.pooled_is_sum(books, accounts, sizes)
-  proof leak_alike(large, accounts_of(pools), sizes, history, min_growth)
-  books.blame_buffer(accounts, spread, min_growth)
-
-  // Without these, only the longer search finds that the other paths stay where they are.
-  prove every path in accounts_of(pools) { has_account(pools, path) }
-  prove books.holders == (old books).holders
-    or books.holders == ledger.released((old books).holders, accounts_of(pools))
+  proof leak_alike(large, paths, sum.sizes, history, min_growth)
+  _ = books.blame_sum(sum, :one_buffer, Criteria { min_growth, listed: :leaks_or_unclear }, history)
 
   // Without this, the search takes half a minute.
-  prove if is_leaking(sizes, min_growth) {
+  prove if is_leaking(sum.sizes, min_growth) {
     books.findings.last() is some(finding)
       and accuses_line(finding, history.tree.frames[Int(line)], history)
   }
 }
 
-fn are_large_in_turn(pools: [Pool], history: History, min_growth: MinGrowth) -> Bool {
-  proved require are_apart(pools)
+fn are_large_in_turn(paths: [Int], history: History, min_growth: MinGrowth) -> Bool {
+  proved require every path: Int { paths.count_of(path) <= 1 }
 
-  claim result == take_turns(accounts_of(pools), history, min_growth)
+  claim result == take_turns(paths, history, min_growth)
 
   for at in 0..history.ledger.totals.size {
-    invariant every earlier in 0..at {
-      at_most_one_is_large(accounts_of(pools), earlier, history, min_growth)
-    }
+    invariant every earlier in 0..at { at_most_one_is_large(paths, earlier, history, min_growth) }
 
-    holders = pools.count(pool => history.ledger.accounts[pool.account][at] >= min_growth)
-    proof large_are_counted(pools, at, history, min_growth)
+    holders = paths.count(path => history.ledger.accounts[path][at] >= min_growth)
+    proof large_are_counted(paths, at, history, min_growth)
     if holders > 1 { return false }
   }
 
-  pools.size >= 2
+  paths.size >= 2
 }
 
 // Returns new books with just the findings at lines whose large paths take turns. Any of those may
@@ -217,15 +190,15 @@ fn lines_large_in_turn(history: History, min_growth: MinGrowth) -> Set<FrameId> 
     ends_in(FrameId.at(history.tree.frames, at), history)
   }
 
-  for line, pools in by_line {
+  for line, paths in by_line {
     invariant every at, frame in history.tree.frames {
       lines.has(FrameId.at(history.tree.frames, at))
         == (not _rest.has(FrameId.at(history.tree.frames, at))
           and is_large_in_turn(frame, history, min_growth))
     }
 
-    proof pools_are_the_buffer(pools, line, history, min_growth)
-    if are_large_in_turn(pools, history, min_growth) { lines.add(line) }
+    proof paths_are_the_buffer(paths, line, history, min_growth)
+    if are_large_in_turn(paths, history, min_growth) { lines.add(line) }
   }
 
   lines

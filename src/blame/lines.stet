@@ -155,3 +155,21 @@ fn blame_line(
   proof merged_is_on_line(pools, line, merged, old books, books, history)
   _ = books.blame(merged.account, :shared_line(merged.spread), criteria)
 }
+
+// Groups the paths by the line that they end in. The lines and their paths stay in order.
+fn group_by_line(paths: [Int], history: History) -> Map<FrameId, List<Int>> {
+  claim every line, group in result { is_group(group, line, paths, history) }
+  claim every path in paths { end_of(path, history) is some(line) and result.has(line) }
+
+  var by_line = Map<FrameId, List<Int>>()
+  for done, next in paths {
+    invariant every line, group in by_line { is_group(group, line, paths[..done], history) }
+    invariant every path in paths[..done] {
+      end_of(path, history) is some(line) and by_line.has(line)
+    }
+
+    by_line.get_or_insert(history.tree.line(history.ends[next]), []).push(next)
+  }
+
+  by_line
+}

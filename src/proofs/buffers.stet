@@ -8,34 +8,11 @@ spec fn only_accuses_lines(findings: [Finding]) -> Bool {
   }
 }
 
-// The frame that a path ends in.
-spec fn end_of(path: Int, history: History) -> FrameId? {
-  history.tree.nodes.get(Int(try history.ends.get(path)))?.call?.frame
-}
-
-// Each pool is one of the line's large paths, and none comes twice.
-spec fn are_large_at(pools: [Pool], line: FrameId, history: History, min_growth: Int) -> Bool {
-  0 <= Int(line) < history.tree.frames.size and are_apart(pools) and every pool in pools {
-    history.ends.get(pool.account) == pool.spread.busiest
-      and end_of(pool.account, history) == line
-      and is_large(pool.account, history, min_growth)
-  }
-}
-
-spec fn are_all_the_large(pools: [Pool], line: FrameId, history: History, min_growth: Int) -> Bool {
-  every path in 0..history.ends.size {
-    if end_of(path, history) == line and is_large(path, history, min_growth) {
-      has_account(pools, path)
-    }
-  }
-}
-
-proof fn ends_in(line: FrameId, history: History) {
-  require 0 <= Int(line) < history.tree.frames.size
-
-  claim every path in 0..history.ends.size {
-    (history.path_of(path).last() == history.tree.frames[Int(line)])
-      == (end_of(path, history) == line)
+// The paths are just the line's large ones, once each.
+spec fn are_the_large(paths: [Int], line: FrameId, history: History, min_growth: Int) -> Bool {
+  0 <= Int(line) < history.tree.frames.size and every path: Int {
+    paths.count_of(path)
+      == Int(end_of(path, history) == line and is_large(path, history, min_growth))
   }
 }
 
@@ -67,59 +44,38 @@ proof fn unaccused_are_left(line: FrameId, books: Ledger, history: History) {
     not accuses_line(finding, history.tree.frames[Int(line)], history)
   }
 
-  claim every path, holder in books.holders { end_of(path, history) != line or holder is not none }
+  claim every path: Int { end_of(path, history) != line or not books.is_blamed(path) }
 
   ends_in(line, history)
 }
 
-proof fn large_are_counted(pools: [Pool], at: Int, history: History, min_growth: Int) {
-  require are_apart(pools)
+proof fn large_are_counted(paths: [Int], at: Int, history: History, min_growth: Int) {
+  require every path: Int { paths.count_of(path) <= 1 }
 
-  spec large = pools.count(pool => size_at(pool.account, at, history) >= min_growth)
-  claim (large <= 1) == at_most_one_is_large(accounts_of(pools), at, history, min_growth)
+  spec large = paths.count(path => size_at(path, at, history) >= min_growth)
+  claim (large <= 1) == at_most_one_is_large(paths, at, history, min_growth)
 
-  if pools.size > 0 {
-    large_are_counted(pools[..pools.size - 1], at, history, min_growth)
+  if paths.size > 0 {
+    large_are_counted(paths[..paths.size - 1], at, history, min_growth)
   }
 }
 
-// What the claims say of a line's large paths is so of its pools.
-proof fn pools_are_the_buffer(pools: [Pool], line: FrameId, history: History, min_growth: Int) {
-  require are_large_at(pools, line, history, min_growth)
-  require are_all_the_large(pools, line, history, min_growth)
+// What the claims say of a line's large paths is so of the ones that the pass found.
+proof fn paths_are_the_buffer(paths: [Int], line: FrameId, history: History, min_growth: Int) {
+  require are_the_large(paths, line, history, min_growth)
 
-  spec paths = accounts_of(pools)
-  spec large = large_at(history.tree.frames[Int(line)], history, min_growth)
-  claim every path in 0..history.ends.size {
-    paths.count_of(path) == large.count_of(path) == Int(has_account(pools, path))
-  }
-
+  spec frame = history.tree.frames[Int(line)]
+  spec large = large_at(frame, history, min_growth)
+  claim every path in 0..history.ends.size { paths.count_of(path) == large.count_of(path) }
+  claim every path in paths { history.path_of(path).last() == frame }
   claim take_turns(large, history, min_growth) == take_turns(paths, history, min_growth)
   claim if take_turns(paths, history, min_growth) { is_buffer(paths, history, min_growth) }
 
   ends_in(line, history)
-  large_are_exact(history.tree.frames[Int(line)], history, min_growth)
-  prove every path in 0..history.ends.size { paths.count_of(path) == Int(has_account(pools, path)) }
-
+  large_are_exact(frame, history, min_growth)
   prove every path in 0..history.ends.size { paths.has(path) == large.has(path) }
   prove every path in paths { large.has(path) }
   prove every path in large { paths.has(path) }
-}
-
-proof fn buffer_is_place(
-  pools: [Pool],
-  spread: Spread,
-  line: FrameId,
-  history: History,
-  min_growth: Int,
-) {
-  require are_large_at(pools, line, history, min_growth)
-  require spread.paths == pools.size, any pool in pools { pool.spread.busiest == spread.busiest }
-
-  claim is_place_of(:one_buffer(spread), accounts_of(pools), history)
-  claim any path in accounts_of(pools) {
-    history.path_of(path).last() == history.tree.frames[Int(line)]
-  }
 }
 
 proof fn buffers_stay_accused(findings: [Finding], history: History, min_growth: Int) {

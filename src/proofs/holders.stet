@@ -193,24 +193,6 @@ proof fn holdings_are_released(holders: [Int?], accounts: [Int], account: Int) {
   }
 }
 
-// Accounts that each hold their own path add up to the sum of those paths.
-pub proof fn pooled_is_sum(books: Ledger, accounts: [Size], sizes: [Size]) {
-  spec paths = accounts.map(account => Int(account))
-
-  require books.is_unmerged(true), books.is_unmerged(false)
-  require every path in paths { books.holders.get(path) == some(some(path)) }
-  require sizes.size == books.totals.size,
-    every at, size in sizes {
-      size == accounts.sum(account => books.accounts.get(account)?.get(at) else 0)
-    }
-
-  claim is_sum(sizes, books.recorded, paths) and is_sum(sizes, books.accounts, paths)
-
-  prove every account in accounts { books.accounts[account] == books.recorded[account] } by {
-    is_own_or_empty(books, account)
-  }
-}
-
 proof fn holdings_are_listed(paths: [Int], holders: [Int?], account: Int) {
   require are_held_by(paths, holders, account)
 
