@@ -9,7 +9,13 @@ import ./place { Grouping, Place, Spread, is_place_of }
 import ./trend { MinGrowth, is_leaking }
 
 part blame/terms, blame/lines, blame/buffers, blame/own_lines, blame/callers, blame/pools
-part proofs/pools, proofs/sums, proofs/buffers, proofs/own_lines, proofs/callers, proofs/ranking
+part proofs/pools
+part proofs/sums
+part proofs/lines
+part proofs/buffers
+part proofs/own_lines
+part proofs/callers
+part proofs/ranking
 
 // Returns the leaks, then the unclear findings and then the one-time ones, each largest first.
 pub fn rank(
@@ -153,7 +159,7 @@ pub fn rank(
   }
 
   spec accusing = books
-  blame_lines(edit books, history, leaks, filled: true)
+  blame_lines(edit books, history, min_growth, filled: true)
   blame_own_lines(edit books, history, :unclear, min_growth, prefixes)
   blame_paths(edit books, history, anything)
   spec with_paths = books
@@ -232,7 +238,7 @@ fn blame_allocators(history: History, min_growth: MinGrowth) -> Ledger {
   var books = copy history.ledger
   books.mark_filled(min_growth)
   blame_paths(edit books, history, leaks)
-  blame_lines(edit books, history, leaks, filled: false)
+  blame_lines(edit books, history, min_growth, filled: false)
   spec with_lines = books
   blame_buffers(edit books, history, min_growth)
   prove every path, holder in with_lines.holders {
@@ -280,7 +286,7 @@ fn blame_own_lines_first(
 
   leaks = Criteria { min_growth, listed: :leaks }
   blame_paths(edit books, history, leaks)
-  blame_lines(edit books, history, leaks, filled: false)
+  blame_lines(edit books, history, min_growth, filled: false)
   prove every at, finding in kept { books.findings.get(at) == finding }
   books
 }
@@ -292,93 +298,62 @@ fn in_order(findings: [Finding]) -> List<Finding> {
   findings.sorted_by(finding => (Int(finding.trend.shape.tier), -finding.trend.bytes))
 }
 
+// Judges each path that's left by itself.
 fn blame_paths(edit books: Ledger, history: History, criteria: Criteria) {
-  proved require follows(books, history), is_unmerged(books)
-  proved require every path, sizes in history.ledger.accounts {
-    books.filled.has(path) == trend.counts_as_filled(sizes, criteria.min_growth)
-  }
+  spec min_growth = criteria.min_growth
+  proved require follows(books, history), criteria.listed is :leaks | :anything
+  proved require marks_the_filled(books, min_growth)
 
-  claim follows(books, history) and is_unmerged(books)
-  claim has_no_lone_leak(books, criteria.min_growth)
-  claim adds_findings(old books, books, criteria.min_growth)
+  claim follows(books, history) and adds_findings(old books, books, min_growth)
+  claim has_no_lone_leak(books, min_growth)
   claim if criteria.listed == :leaks and only_accuses_lines((old books).findings) {
     only_accuses_lines(books.findings)
   }
 
-  claim every account, sizes in (old books).accounts {
-    if criteria.listed == :leaks
-        and not books.filled.has(account)
-        and is_leaking(sizes, criteria.min_growth) {
-      accuses(books.findings, sizes)
+  claim every path, sizes in history.ledger.accounts {
+    books.is_blamed(path) == ((old books).is_blamed(path) or criteria.judge(sizes) is not none)
+  }
+
+  claim every path, sizes in history.ledger.accounts {
+    if criteria.listed == :anything and trend.grew_for_good(sizes, min_growth) {
+      books.is_blamed(path)
     }
   }
 
   claim every path, sizes in history.ledger.accounts {
-    (books.holders[path] is none)
-      == ((old books).holders[path] is none or criteria.judge(sizes) is not none)
-  }
-
-  claim every path, sizes in history.ledger.accounts {
-    if criteria.listed == :anything and trend.grew_for_good(sizes, criteria.min_growth) {
-      books.holders[path] is none
+    if is_leaking(sizes, min_growth) and not (old books).is_blamed(path) {
+      accuses_path(books.findings, path) and accuses(books.findings, sizes)
     }
   }
 
-  claim every path, sizes in history.ledger.accounts {
-    if is_leaking(sizes, criteria.min_growth) {
-      (old books).holders[path] is none or accuses_path(books.findings, path)
-    }
-  }
-
-  for node, account in history.accounts {
-    invariant every path, sizes in history.ledger.accounts {
-      if is_leaking(sizes, criteria.min_growth) and books.holders[path] is none {
-        (old books).holders[path] is none or accuses_path(books.findings, path)
-      }
-    }
-
-    invariant every path, sizes in history.ledger.accounts {
-      _rest.has(history.ends[path])
-        or books.holders[path] is none
-        or not is_leaking(sizes, criteria.min_growth)
-    }
-
-    invariant every path, sizes in history.ledger.accounts {
-      (books.holders[path] is none)
-        == ((old books).holders[path] is none
-          or (not _rest.has(history.ends[path]) and criteria.judge(sizes) is not none))
-    }
-
-    invariant every path, sizes in history.ledger.accounts {
-      if criteria.listed == :anything and trend.grew_for_good(sizes, criteria.min_growth) {
-        _rest.has(history.ends[path]) or books.holders[path] is none
-      }
-    }
-
-    invariant follows(books, history) and is_unmerged(books)
+  for done in 0..history.ends.size {
+    invariant follows(books, history) and adds_findings(old books, books, min_growth)
     invariant if criteria.listed == :leaks and only_accuses_lines((old books).findings) {
       only_accuses_lines(books.findings)
     }
 
-    invariant every other, sizes in (old books).accounts {
-      if criteria.listed == :leaks and not books.filled.has(other) {
-        books.accounts[other] == sizes or accuses(books.findings, sizes)
+    invariant every path, sizes in history.ledger.accounts {
+      books.is_blamed(path)
+        == ((old books).is_blamed(path) or (path < done and criteria.judge(sizes) is not none))
+    }
+
+    invariant every path, sizes in history.ledger.accounts[..done] {
+      if criteria.listed == :anything and trend.grew_for_good(sizes, min_growth) {
+        books.is_blamed(path)
       }
     }
 
-    invariant every other, sizes in (old books).accounts {
-      if criteria.listed == :leaks
-          and not books.filled.has(other)
-          and is_leaking(sizes, criteria.min_growth) {
-        _rest.has(history.ends[other]) or accuses(books.findings, sizes)
+    invariant every path, sizes in history.ledger.accounts[..done] {
+      if is_leaking(sizes, min_growth) and not (old books).is_blamed(path) {
+        books.is_blamed(path)
+          and accuses_path(books.findings, path)
+          and accuses(books.findings, sizes)
       }
     }
 
-    proof ledger.is_own_or_empty(books, account)
-    prove if books.holders[account] is not none {
-      is_place_of(:one_path(node), held_by(books.holders, account), history)
-    }
-
-    _ = books.blame(account, :one_path(node), criteria)
+    if not books.is_left(done) { continue }
+    sum = Sum.of([done], history)
+    prove sum.sizes == history.ledger.accounts[done]
+    _ = books.blame_sum(sum, :one_path, criteria, history)
   }
 }

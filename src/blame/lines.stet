@@ -3,157 +3,103 @@ part of blame
 
 // Blames a line whose paths leak together, though none does by itself. It takes either the filled
 // paths or the others.
-fn blame_lines(edit books: Ledger, history: History, criteria: Criteria, filled: Bool) {
-  proved require follows(books, history), is_unmerged(books)
-  proved require criteria.listed == :leaks, has_no_lone_leak(books, criteria.min_growth)
+fn blame_lines(edit books: Ledger, history: History, min_growth: MinGrowth, filled: Bool) {
+  proved require follows(books, history), has_no_lone_leak(books, min_growth)
 
-  claim follows(books, history) and is_unmerged(books)
-  claim adds_findings(old books, books, criteria.min_growth)
-  claim has_no_lone_leak(books, criteria.min_growth)
+  claim follows(books, history) and adds_findings(old books, books, min_growth)
+  claim has_no_lone_leak(books, min_growth)
   claim if not filled and only_accuses_lines((old books).findings) {
     only_accuses_lines(books.findings)
   }
 
   // Once own lines have taken some of a line's suspects, this says nothing about the others.
-  spec is_partial = filled or not leaves_the_suspects(old books, history, criteria.min_growth)
+  spec is_partial = filled or not leaves_the_suspects(old books, history, min_growth)
   claim is_partial or every line in history.tree.frames {
-    misses_no_leak_at(line, books.findings, history, criteria.min_growth)
+    misses_no_leak_at(line, books.findings, history, min_growth)
   }
 
-  by_line = pools_by_line(books, history, filled)
-  prove every line, pools in by_line {
-    is_partial or are_the_suspects(pools, line, history, criteria.min_growth)
+  summable = summable_paths(books, history, filled)
+  by_line = group_by_line(summable, history)
+  prove every line, paths in by_line {
+    is_partial or are_the_suspects(paths, line, history, min_growth)
   } by {
     if not is_partial {
-      groups_are_the_suspects(by_line, books, history, criteria.min_growth, line)
+      group_is_the_suspects(paths, line, summable, books, history, min_growth)
     }
   }
 
   prove every at, line in history.tree.frames {
     is_partial
       or by_line.has(FrameId.at(history.tree.frames, at))
-      or misses_no_leak_at(line, [], history, criteria.min_growth)
+      or misses_no_leak_at(line, [], history, min_growth)
   } by {
     id = FrameId.at(history.tree.frames, at)
     if not is_partial and not by_line.has(id) {
-      groups_are_the_suspects(by_line, books, history, criteria.min_growth, id)
-      one_suspect_is_no_leak([], id, history, criteria.min_growth)
+      group_is_the_suspects([], id, summable, books, history, min_growth)
+      one_suspect_is_no_leak([], id, history, min_growth)
     }
   }
 
-  for line, pools in by_line {
-    invariant adds_findings(old books, books, criteria.min_growth)
-      and has_no_lone_leak(books, criteria.min_growth)
+  for line, paths in by_line {
+    invariant follows(books, history) and adds_findings(old books, books, min_growth)
+    invariant has_no_lone_leak(books, min_growth)
     invariant every done, _ in by_line {
       is_partial
         or _rest.has(done)
-        or misses_no_leak_at(
-          history.tree.frames[Int(done)],
-          books.findings,
-          history,
-          criteria.min_growth,
-        )
+        or misses_no_leak_at(history.tree.frames[Int(done)], books.findings, history, min_growth)
     }
 
-    invariant follows(books, history) and is_unmerged(books)
     invariant if not filled and only_accuses_lines((old books).findings) {
       only_accuses_lines(books.findings)
     }
 
-    invariant every path, holder in (old books).holders {
-      books.holders[path] == holder
-        or (line_of(books.filled, history, path) is some(its) and not _rest.has(its.0))
+    invariant every path: Int {
+      books.is_blamed(path) == (old books).is_blamed(path)
+        or (end_of(path, history) is some(its) and not _rest.has(its))
     }
 
-    blame_line(edit books, history, pools, proof_only((line, filled)), criteria)
+    blame_line(edit books, history, paths, min_growth, proof_only(line), proof_only(filled))
   }
-}
-
-fn pools_by_line(books: Ledger, history: History, filled: Bool) -> Map<FrameId, List<Pool>> {
-  proved require follows(books, history), is_unmerged(books)
-
-  claim every line, pools in result {
-    are_on_line(pools, (line, filled), books.holders, books.filled, history)
-  }
-
-  claim groups_what_changes(result, books, history, filled)
-
-  var by_line = Map<FrameId, List<Pool>>()
-  for node, account in history.accounts {
-    invariant every line, pools in by_line {
-      0 <= Int(line) < history.tree.frames.size
-        and every pool in pools { changes(history.ledger.accounts[pool.account]) }
-    }
-
-    invariant every path, sizes in history.ledger.accounts {
-      if not _rest.has(history.ends[path])
-          and books.holders[path] is not none
-          and books.filled.has(path) == filled
-          and changes(sizes) {
-        line_of(books.filled, history, path) is some(line)
-          and by_line.get(line.0) is some(pools)
-          and has_account(pools, path)
-      }
-    }
-
-    invariant every line, pools in by_line {
-      are_on_line(pools, (line, filled), books.holders, books.filled, history)
-    }
-
-    invariant every _, pools in by_line {
-      every pool in pools { not _rest.has(pool.spread.busiest) }
-    }
-
-    if books.filled.has(account) != filled { continue }
-    proof ledger.is_own_or_empty(books, account)
-    pool = Pool.of(books, node, account) else continue
-    by_line.get_or_insert(history.tree.line(node), []).push(pool)
-  }
-
-  by_line
 }
 
 fn blame_line(
   edit books: Ledger,
   history: History,
-  pools: [Pool],
-  line: ProofOnly<(FrameId, Bool)>,
-  criteria: Criteria,
+  paths: [Int],
+  min_growth: MinGrowth,
+  line: ProofOnly<FrameId>,
+  filled: ProofOnly<Bool>,
 ) {
-  proved require follows(books, history), is_unmerged(books)
-  proved require are_on_line(pools, line, books.holders, books.filled, history)
-  proved require criteria.listed == :leaks, has_no_lone_leak(books, criteria.min_growth)
+  proved require follows(books, history), has_no_lone_leak(books, min_growth)
+  proved require 0 <= Int(line) < history.tree.frames.size, books.are_left(paths)
+  proved require every path in paths {
+    end_of(path, history) == line and books.filled.has(path) == filled
+  }
 
-  claim line.1
-    or not are_the_suspects(pools, line.0, history, criteria.min_growth)
-    or misses_no_leak_at(
-      history.tree.frames[Int(line.0)],
-      books.findings,
-      history,
-      criteria.min_growth,
-    )
-  claim if not line.1 and only_accuses_lines((old books).findings) {
+  claim follows(books, history) and adds_findings(old books, books, min_growth)
+  claim if not filled and are_the_suspects(paths, line, history, min_growth) {
+    misses_no_leak_at(history.tree.frames[Int(line)], books.findings, history, min_growth)
+  }
+
+  claim if not filled and only_accuses_lines((old books).findings) {
     only_accuses_lines(books.findings)
   }
 
-  claim follows(books, history)
-  claim adds_findings(old books, books, criteria.min_growth)
-  claim every path, holder in (old books).holders {
-    books.holders[path] == holder or (books.holders[path] is none and has_account(pools, path))
+  claim has_no_lone_leak(books, min_growth)
+  claim every path: Int {
+    books.is_blamed(path) == (old books).is_blamed(path) or end_of(path, history) == line
   }
 
-  proof line_is_ready(pools, line, books, history, criteria.min_growth)
-  if pools.size == 1 { return }
+  // One path has been judged by itself already.
+  if paths.size < 2 {
+    proof one_suspect_is_no_leak(paths, line, history, min_growth)
+    return
+  }
 
-  pooled = books.pooled(pools.map(pool => pool.account))
-  proof line_leaks_as_pooled(pools, line, pooled, books, history, criteria.min_growth)
-  if criteria.judge(pooled) is none { return }
-
-  prove every pool in pools { books.filled.has(pool.account) == line.1 }
-  merged = merge(edit books, pools, proof_only(history))
-  prove books.accounts[merged.account] == pooled
-  proof merged_is_on_line(pools, line, merged, old books, books, history)
-  _ = books.blame(merged.account, :shared_line(merged.spread), criteria)
+  sum = Sum.of(paths, history)
+  proof ends_in(line, history)
+  proof sum_leaks_as_suspects_do(sum, line, history, min_growth)
+  _ = books.blame_sum(sum, :shared_line, Criteria { min_growth, listed: :leaks }, history)
 }
 
 // Groups the paths by the line that they end in. The lines and their paths stay in order.

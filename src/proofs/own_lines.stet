@@ -4,10 +4,7 @@ part of blame
 spec fn are_sound(books: Ledger, history: History, min_growth: MinGrowth) -> Bool {
   follows(books, history)
     and is_unmerged(books)
-    and (every path, sizes in history.ledger.accounts {
-      books.filled.has(path) == trend.counts_as_filled(sizes, min_growth)
-        and not (books.filled.has(path) and is_leaking(sizes, min_growth))
-    })
+    and marks_the_filled(books, min_growth)
     and (every finding in books.findings { ledger.is_as_judged(finding, min_growth) })
     and are_true_buffers(books.findings, history, min_growth)
 }

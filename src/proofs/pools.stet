@@ -70,41 +70,6 @@ proof fn sum_around(pools: [Pool], one: Pool, amount: fn(Pool) -> Int) {
   if pools.size > 0 { sum_around(pools[..pools.size - 1], one, amount) }
 }
 
-// The line that a path ends in, and whether it's filled.
-spec fn line_of(marked: Set<Int>, history: History, path: Int) -> (FrameId, Bool)? {
-  call = try (try history.tree.nodes.get(Int(try history.ends.get(path)))).call
-  (call.frame, Size.of(path) is some(account) and marked.has(account))
-}
-
-spec fn are_on_line(
-  pools: [Pool],
-  line: (FrameId, Bool),
-  holders: [Int?],
-  marked: Set<Int>,
-  history: History,
-) -> Bool {
-  are_apart(pools) and every pool in pools {
-    pool.account < holders.size
-      and holders[pool.account] == pool.account
-      and history.ends.get(pool.account) == pool.spread.busiest
-      and pool.spread.paths == 1
-      and line_of(marked, history, pool.account) == line
-  }
-}
-
-proof fn line_is_place(pool: Pool, frame: FrameId, holders: [Int?], history: History) {
-  require is_pool(pool, holders, history)
-  require every path, holder in holders {
-    if holder == pool.account {
-      history.ends.get(path) is some(end) and history.tree.nodes[Int(end)].call?.frame == frame
-    }
-  }
-
-  claim is_place_of(:shared_line(pool.spread), held_by(holders, pool.account), history)
-
-  ledger.holdings_are_exact(holders, pool.account)
-}
-
 // The frame that a path ends in.
 spec fn end_of(path: Int, history: History) -> FrameId? {
   history.tree.nodes.get(Int(try history.ends.get(path)))?.call?.frame
@@ -123,5 +88,19 @@ proof fn ends_in(line: FrameId, history: History) {
 spec fn is_group(group: [Int], line: FrameId, paths: [Int], history: History) -> Bool {
   0 <= Int(line) < history.tree.frames.size and every path: Int {
     group.count_of(path) == if end_of(path, history) == line { paths.count_of(path) } else { 0 }
+  }
+}
+
+spec fn is_summable(path: Int, books: Ledger, history: History, filled: Bool) -> Bool {
+  not books.is_blamed(path)
+    and books.filled.has(path) == filled
+    and history.ledger.accounts.get(path) is some(sizes)
+    and changes(sizes)
+}
+
+spec fn marks_the_filled(books: Ledger, min_growth: MinGrowth) -> Bool {
+  every path, sizes in books.recorded {
+    books.filled.has(path) == trend.counts_as_filled(sizes, min_growth)
+      and not (books.filled.has(path) and is_leaking(sizes, min_growth))
   }
 }
