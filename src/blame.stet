@@ -147,9 +147,6 @@ pub fn rank(
     faster_is_larger(fast, slow)
   }
 
-  leaks = Criteria { min_growth, listed: :leaks }
-  anything = Criteria { min_growth, listed: :anything }
-
   // Each pass sees only the bytes that the earlier ones left. Own lines come before all but
   // buffers. Lines are tried before single paths are listed, so that a line's paths can make one
   // finding. Callers come last, and so only gather what wasn't worth listing alone.
@@ -161,11 +158,11 @@ pub fn rank(
   spec accusing = books
   blame_lines(edit books, history, min_growth, filled: true)
   blame_own_lines(edit books, history, :unclear, min_growth, prefixes)
-  blame_paths(edit books, history, anything)
+  blame_paths(edit books, history, Criteria { min_growth, listed: :anything })
   spec with_paths = books
-  blame_callers(edit books, history, leaks, filled: false)
+  blame_callers(edit books, history, min_growth, filled: false)
   spec with_callers = books
-  blame_callers(edit books, history, leaks, filled: true)
+  blame_callers(edit books, history, min_growth, filled: true)
 
   prove every path, sizes in history.ledger.accounts {
     if trend.grew_for_good(sizes, min_growth) { books.holders[path] is none }

@@ -49,6 +49,22 @@ pub fn Sum.of(paths: [Int], history: History) -> Sum {
   Sum { paths, sizes: List.filled_by(snapshots, at => paths.sum(path => accounts[path][at])) }
 }
 
+pub fn Sum.add(edit self, other: Sum, history: ProofOnly<History>) {
+  proved require @adds_up(history), other.adds_up(history)
+
+  claim @paths == old @paths + other.paths and @adds_up(history)
+
+  @paths.extend(other.paths)
+  for at, size in other.sizes {
+    invariant @sizes.size == other.sizes.size
+    invariant every i, total in @sizes {
+      total == (old @sizes)[i] + if i < at { other.sizes[i] } else { 0 }
+    }
+
+    @sizes[at] += size
+  }
+}
+
 pub spec fn Sum.adds_up(self, history: History) -> Bool {
   @sizes.size == history.ledger.totals.size and is_sum(@sizes, history.ledger.accounts, @paths)
 }
@@ -167,11 +183,6 @@ spec fn are_held_by(paths: [Int], holders: [Int?], account: Int) -> Bool {
   }
 }
 
-// The holders after one account's bytes have gone to another, or to a finding if that's none.
-pub spec fn moved(holders: [Int?], from: Int, to: Int?) -> [Int?] {
-  holders.map(holder => if holder == from { to } else { holder })
-}
-
 // The holders after several accounts' bytes have gone to a finding.
 pub spec fn released(holders: [Int?], accounts: [Int]) -> [Int?] {
   holders.map(holder => unless_among(holder, accounts))
@@ -283,110 +294,8 @@ pub fn Ledger.is_left(self, account: Size) -> Bool {
   not @holdings[account].is_empty()
 }
 
-// Returns what the accounts hold together.
-pub fn Ledger.pooled(self, accounts: [Size]) -> List<Size> {
-  claim result.size == @totals.size
-  claim every at, size in result {
-    size == accounts.sum(account => @accounts.get(account)?.get(at) else 0)
-  }
-
-  List<Size>.filled_by(@totals.size, at => accounts.sum(account => @accounts[account][at]))
-}
-
-pub fn Ledger.transfer(edit self, from: Size, to: Size) {
-  require from != to, from < @accounts.size, to < @accounts.size
-  proved require @filled.has(from) == @filled.has(to)
-
-  claim @holders == moved(old @holders, from, to)
-  claim @accounts.size == (old @accounts).size
-  claim every account, sizes in old @accounts {
-    account == from or account == to or @accounts[account] == sizes
-  }
-
-  claim every at, size in @accounts[to] {
-    size == (old @accounts)[from][at] + (old @accounts)[to][at]
-  }
-
-  for at in 0..@totals.size {
-    invariant every account, sizes in @accounts {
-      sizes.size == @totals.size and every i, size in sizes {
-        size
-          == if i >= at or (account != from and account != to) {
-            (old @accounts)[account][i]
-          } else if account == to {
-            (old @accounts)[from][i] + (old @accounts)[to][i]
-          } else {
-            0
-          }
-      }
-    }
-
-    bytes = @accounts[from][at]
-    @accounts[from][at] = 0
-    @accounts[to][at] += bytes
-  }
-
-  paths = replace(edit @holdings[from], [])
-  @holdings[to].append(paths)
-  @holders = proof_only(moved(@holders, from, to))
-  prove every account, sizes in @accounts {
-    is_sum(sizes, @recorded, held_by(@holders, account))
-  } by {
-    sums_move(old @accounts, @recorded, old @holders, from, to, account, sizes)
-  }
-}
-
 fn filled_in_turn(sizes: [Size]) -> Trend {
   Trend { shape: :filled_in_turn, bytes: sizes[sizes.size - 1] - sizes[0] }
-}
-
-// If the account meets the criteria, empties it into a new finding and returns true. If filled
-// paths climb like a leak, they meet the criteria for one, but their finding is unclear.
-pub fn Ledger.blame(edit self, account: Size, place: Place, criteria: Criteria) -> Bool {
-  proved require criteria.listed == :leaks or place is :one_path(_)
-  proved require place is :one_path(_) | :shared_line(_) | :beneath(_, _)
-
-  claim adds_findings(old self, self, criteria.min_growth)
-  claim @holders == if result { moved(old @holders, account, none) } else { old @holders }
-  claim result == (criteria.judge((old @accounts)[account]) is not none)
-  claim @findings.size == (old @findings).size + Int(result)
-  claim if result {
-    @findings.last() is some(finding)
-      and finding.place == place
-      and finding.paths == held_by(old @holders, account)
-      and finding.sizes == (old @accounts)[account]
-      and (@filled.has(account) or finding.trend == criteria.judge(finding.sizes))
-  }
-
-  claim @accounts.size == (old @accounts).size
-  claim every other, sizes in old @accounts {
-    @accounts[other] == sizes or (other == account and result)
-  }
-
-  claim if result and criteria.listed == :leaks and not @filled.has(account) {
-    accuses(@findings, (old @accounts)[account])
-  }
-
-  claim if is_leaking((old @accounts)[account], criteria.min_growth) { result }
-  claim if trend.grew_for_good((old @accounts)[account], criteria.min_growth) {
-    result or criteria.listed != :anything
-  }
-
-  var found = criteria.judge(@accounts[account]) else return false
-  sizes = replace(edit @accounts[account], List.filled(@totals.size, 0))
-  if found.shape.tier == :leak and @filled.has(account) { found = filled_in_turn(sizes) }
-
-  paths = replace(edit @holdings[account], []).sorted()
-  proof sorted_holdings(paths, (old @holdings)[account], @holders, account)
-  proof holdings_are_exact(@holders, account)
-  @findings.push(Finding { place, trend: found, sizes, paths })
-  @holders = proof_only(moved(@holders, account, none))
-  prove every other, left in @accounts { is_sum(left, @recorded, held_by(@holders, other)) } by {
-    holdings_move(old @holders, account, none, other)
-    cases other == account
-  }
-
-  true
 }
 
 // Judges the sum as if it were one path. If it meets the criteria, makes it a finding and returns

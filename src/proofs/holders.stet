@@ -30,79 +30,6 @@ proof fn last_holding(holders: [Int?], account: Int) {
     == held_by(earlier, account)
 }
 
-pub proof fn holdings_move(holders: [Int?], from: Int, to: Int?, account: Int) {
-  require to != from
-
-  spec after = held_by(moved(holders, from, to), account)
-  claim if account == from { after.is_empty() }
-  claim if account != from and to != account { after == held_by(holders, account) }
-  claim if to == account {
-    after.size == held_by(holders, account).size + held_by(holders, from).size
-  }
-
-  if holders.size > 0 {
-    earlier = holders[..holders.size - 1]
-    holdings_move(earlier, from, to, account)
-    last_holding(holders, account)
-    prove moved(holders, from, to)[..holders.size - 1] == moved(earlier, from, to)
-  }
-}
-
-proof fn holdings_add_up(recorded: [List<Size>], holders: [Int?], from: Int, to: Int, at: Int) {
-  require to != from
-
-  claim sum_at(recorded, held_by(moved(holders, from, to), to), at)
-    == sum_at(recorded, held_by(holders, from), at) + sum_at(recorded, held_by(holders, to), at)
-
-  if holders.size > 0 {
-    earlier = holders[..holders.size - 1]
-    holdings_add_up(recorded, earlier, from, to, at)
-    last_holding(holders, to)
-    last_holding(holders, from)
-    last_holding(moved(holders, from, to), to)
-    prove moved(holders, from, to)[..holders.size - 1] == moved(earlier, from, to)
-  }
-}
-
-// `sizes` is what the account has after a transfer, and `before` is the accounts before it.
-proof fn sums_move(
-  before: [List<Size>],
-  recorded: [List<Size>],
-  holders: [Int?],
-  from: Int,
-  to: Int,
-  account: Int,
-  sizes: [Size],
-) {
-  require holders.size == recorded.size == before.size
-  require 0 <= from < before.size, 0 <= to < before.size, 0 <= account < before.size, from != to
-  require every each, held in before {
-    held.size == sizes.size and is_sum(held, recorded, held_by(holders, each))
-  }
-
-  require every at, size in sizes {
-    size
-      == if account == from {
-        0
-      } else if account == to {
-        before[from][at] + before[to][at]
-      } else {
-        before[account][at]
-      }
-  }
-
-  claim is_sum(sizes, recorded, held_by(moved(holders, from, to), account))
-
-  holdings_move(holders, from, to, account)
-  if account == to {
-    prove every at, size in sizes {
-      size == sum_at(recorded, held_by(moved(holders, from, to), to), at)
-    } by {
-      holdings_add_up(recorded, holders, from, to, at)
-    }
-  }
-}
-
 pub proof fn holds_only_its_own(holders: [Int?], account: Int) {
   require every path, holder in holders { (holder == account) == (path == account) }
   require account >= 0
@@ -148,31 +75,6 @@ pub proof fn is_own_or_empty(books: Ledger, account: Size) {
   if books.holders[account] is not none { holds_only_its_own(books.holders, account) }
 }
 
-pub proof fn all_holdings_move(holders: [Int?], from: Int, to: Int?) {
-  require to != from
-
-  claim every account in 0..holders.size {
-    account == from
-      or to == account
-      or held_by(moved(holders, from, to), account) == held_by(holders, account)
-  }
-
-  claim if to is some(account) {
-    held_by(moved(holders, from, to), account).size
-      == held_by(holders, account).size + held_by(holders, from).size
-  }
-
-  prove every account in 0..holders.size {
-    account == from
-      or to == account
-      or held_by(moved(holders, from, to), account) == held_by(holders, account)
-  } by {
-    holdings_move(holders, from, to, account)
-  }
-
-  if to is some(account) { holdings_move(holders, from, to, account) }
-}
-
 // Adding findings takes no path out of one.
 pub proof fn stays_blamed(before: Ledger, after: Ledger, min_growth: MinGrowth, path: Int) {
   require adds_findings(before, after, min_growth)
@@ -199,24 +101,6 @@ proof fn holdings_are_listed(paths: [Int], holders: [Int?], account: Int) {
   claim every path in paths { holders.get(path) == some(some(account)) }
 
   claim every path, holder in holders { holder != account or paths.has(path) }
-}
-
-proof fn holdings_ascend(holders: [Int?], account: Int) {
-  spec paths = held_by(holders, account)
-  claim every at in 1..paths.size { paths[at - 1] < paths[at] }
-
-  if holders.size > 0 { holdings_ascend(holders[..holders.size - 1], account) }
-}
-
-proof fn sorted_holdings(sorted: [Int], paths: [Int], holders: [Int?], account: Int) {
-  require are_held_by(paths, holders, account), is_permutation(sorted, paths), sorted.is_sorted()
-
-  claim sorted == held_by(holders, account)
-
-  held = held_by(holders, account)
-  holdings_are_exact(holders, account)
-  holdings_ascend(holders, account)
-  permutation_sorted(sorted, held, (a, b) => a < b)
 }
 
 // A finding has each of its paths once, and no earlier finding has any of them.
