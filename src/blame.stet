@@ -1,15 +1,15 @@
 // Decides where to place the blame, which is as deep as the evidence allows, and ranks the
 // findings.
 import ./call_tree { FrameId, NodeId }
-import ./history { History }
-import ./ledger { Criteria, Finding, Ledger, Listed, Sum, accuses, adds_findings, follows, held_by }
+import ./history { History, held }
+import ./ledger { Criteria, Finding, Ledger, Listed, Sum, accuses, adds_findings, follows }
 import ./loader { Frame }
 import ./own { Prefixes }
 import ./place { Grouping, Place, Spread, is_place_of }
 import ./trend { MinGrowth, is_leaking }
 
-part blame/terms, blame/lines, blame/buffers, blame/own_lines, blame/callers, blame/pools
-part proofs/pools
+part blame/terms, blame/lines, blame/buffers, blame/own_lines, blame/callers, blame/choosing
+part proofs/choosing
 part proofs/sums
 part proofs/lines
 part proofs/buffers
@@ -26,14 +26,14 @@ pub fn rank(
   // What each finding is
   // --------------------
   // With too few snapshots there are none.
-  claim if history.ledger.totals.size < 6 { result.is_empty() }
+  claim if history.totals.size < 6 { result.is_empty() }
 
   // A finding is the sum of its paths, and no path is in two findings, or twice in one.
   claim every finding in result {
-    ledger.is_sum(finding.sizes, history.ledger.accounts, finding.paths)
+    ledger.is_sum(finding.sizes, history.accounts, finding.paths)
   }
 
-  claim every path in 0..history.ledger.accounts.size { ledger.times_blamed(result, path) <= 1 }
+  claim every path in 0..history.accounts.size { ledger.times_blamed(result, path) <= 1 }
 
   // The rest of each snapshot is exactly what's on the paths that are in no finding. So the
   // findings never hold more than there was.
@@ -57,7 +57,7 @@ pub fn rank(
   // --------------------
   // No accusation has a filled path in it, unless it's of one buffer.
   claim every finding in result {
-    every path, sizes in history.ledger.accounts {
+    every path, sizes in history.accounts {
       if ledger.accuses_paths(finding) and finding.paths.has(path) {
         not trend.counts_as_filled(sizes, min_growth)
       }
@@ -67,7 +67,7 @@ pub fn rank(
   // Adding paths up never accuses one that jumped, unless it's a leak by itself. This doesn't rely
   // on what counts as filled.
   claim every finding in result {
-    every path, sizes in history.ledger.accounts {
+    every path, sizes in history.accounts {
       if ledger.accuses_paths(finding) and finding.paths.has(path) and trend.has_jumped(sizes) {
         trend.judge(sizes, min_growth)?.shape.tier == :leak
       }
@@ -80,7 +80,7 @@ pub fn rank(
   claim accuse_each_leak(result, history, min_growth)
 
   // Without `--mine`, it's accused by itself, of just its own bytes.
-  claim every sizes in history.ledger.accounts {
+  claim every sizes in history.accounts {
     if prefixes.own.is_empty() and is_leaking(sizes, min_growth) { accuses(result, sizes) }
   }
 
@@ -118,7 +118,7 @@ pub fn rank(
   claim every finding in result { is_judged_fairly(finding, history, min_growth) }
 
   // A path that grew a lot, and held it all along or for the last third, is in a finding.
-  claim every path, sizes in history.ledger.accounts {
+  claim every path, sizes in history.accounts {
     if trend.grew_for_good(sizes, min_growth) { ledger.times_blamed(result, path) == 1 }
   }
 
@@ -164,18 +164,18 @@ pub fn rank(
   spec with_callers = books
   blame_callers(edit books, history, min_growth, filled: true)
 
-  prove every path, sizes in history.ledger.accounts {
-    if trend.grew_for_good(sizes, min_growth) { books.holders[path] is none }
+  prove every path, sizes in history.accounts {
+    if trend.grew_for_good(sizes, min_growth) { books.blamed.has(path) }
   } by {
     ledger.stays_blamed(with_paths, books, min_growth, path)
   }
 
   ranked = in_order(books.findings)
-  prove ranked.is_empty() or books.findings[0].sizes.size == history.ledger.totals.size
+  prove ranked.is_empty() or books.findings[0].sizes.size == history.totals.size
   proof accusations_stay(accusing.findings, ranked, history, min_growth)
   proof own_leaks_stay_accused(kept, accusing.findings, ranked, history, min_growth, prefixes)
-  prove every path, holder in books.holders {
-    ledger.times_blamed(ranked, path) == Int(holder is none)
+  prove every path: Int {
+    ledger.times_blamed(ranked, path) == Int(books.blamed.has(path))
   }
 
   prove every node in 0..history.tree.nodes.size {
@@ -202,9 +202,8 @@ pub fn rank(
     prove every path in finding.paths { 0 <= path < history.ends.size }
   }
 
-  prove every at, total in history.ledger.totals {
-    ledger.blamed(ranked, at)
-        + ledger.sum_at(history.ledger.accounts, unlisted(ranked, history), at)
+  prove every at, total in history.totals {
+    ledger.blamed(ranked, at) + ledger.sum_at(history.accounts, unlisted(ranked, history), at)
       == total
   } by {
     the_rest_is_unlisted(ranked, history, at)
@@ -219,7 +218,7 @@ fn blame_allocators(history: History, min_growth: MinGrowth) -> Ledger {
   claim are_sound(result, history, min_growth) and has_no_lone_leak(result, min_growth)
   claim accuse_each_leak(result.findings, history, min_growth)
   claim every finding in result.findings { finding.place is not :own_line(_) }
-  claim every sizes in history.ledger.accounts {
+  claim every sizes in history.accounts {
     if is_leaking(sizes, min_growth) { accuses(result.findings, sizes) }
   }
 
@@ -232,16 +231,12 @@ fn blame_allocators(history: History, min_growth: MinGrowth) -> Ledger {
   }
 
   leaks = Criteria { min_growth, listed: :leaks }
-  var books = copy history.ledger
-  books.mark_filled(min_growth)
+  var books = Ledger(history, min_growth)
   blame_paths(edit books, history, leaks)
   blame_lines(edit books, history, min_growth, filled: false)
   spec with_lines = books
   blame_buffers(edit books, history, min_growth)
-  prove every path, holder in with_lines.holders {
-    if holder is none { books.holders[path] is none }
-  }
-
+  prove every path in with_lines.blamed { books.blamed.has(path) }
   books
 }
 
@@ -299,7 +294,7 @@ fn in_order(findings: [Finding]) -> List<Finding> {
 fn blame_paths(edit books: Ledger, history: History, criteria: Criteria) {
   spec min_growth = criteria.min_growth
   proved require follows(books, history), criteria.listed is :leaks | :anything
-  proved require marks_the_filled(books, min_growth)
+  proved require ledger.marks_the_filled(books, min_growth)
 
   claim follows(books, history) and adds_findings(old books, books, min_growth)
   claim has_no_lone_leak(books, min_growth)
@@ -307,18 +302,18 @@ fn blame_paths(edit books: Ledger, history: History, criteria: Criteria) {
     only_accuses_lines(books.findings)
   }
 
-  claim every path, sizes in history.ledger.accounts {
-    books.is_blamed(path) == ((old books).is_blamed(path) or criteria.judge(sizes) is not none)
+  claim every path, sizes in history.accounts {
+    books.blamed.has(path) == ((old books).blamed.has(path) or criteria.judge(sizes) is not none)
   }
 
-  claim every path, sizes in history.ledger.accounts {
+  claim every path, sizes in history.accounts {
     if criteria.listed == :anything and trend.grew_for_good(sizes, min_growth) {
-      books.is_blamed(path)
+      books.blamed.has(path)
     }
   }
 
-  claim every path, sizes in history.ledger.accounts {
-    if is_leaking(sizes, min_growth) and not (old books).is_blamed(path) {
+  claim every path, sizes in history.accounts {
+    if is_leaking(sizes, min_growth) and not (old books).blamed.has(path) {
       accuses_path(books.findings, path) and accuses(books.findings, sizes)
     }
   }
@@ -329,28 +324,28 @@ fn blame_paths(edit books: Ledger, history: History, criteria: Criteria) {
       only_accuses_lines(books.findings)
     }
 
-    invariant every path, sizes in history.ledger.accounts {
-      books.is_blamed(path)
-        == ((old books).is_blamed(path) or (path < done and criteria.judge(sizes) is not none))
+    invariant every path, sizes in history.accounts {
+      books.blamed.has(path)
+        == ((old books).blamed.has(path) or (path < done and criteria.judge(sizes) is not none))
     }
 
-    invariant every path, sizes in history.ledger.accounts[..done] {
+    invariant every path, sizes in history.accounts[..done] {
       if criteria.listed == :anything and trend.grew_for_good(sizes, min_growth) {
-        books.is_blamed(path)
+        books.blamed.has(path)
       }
     }
 
-    invariant every path, sizes in history.ledger.accounts[..done] {
-      if is_leaking(sizes, min_growth) and not (old books).is_blamed(path) {
-        books.is_blamed(path)
+    invariant every path, sizes in history.accounts[..done] {
+      if is_leaking(sizes, min_growth) and not (old books).blamed.has(path) {
+        books.blamed.has(path)
           and accuses_path(books.findings, path)
           and accuses(books.findings, sizes)
       }
     }
 
-    if not books.is_left(done) { continue }
+    if books.blamed.has(done) { continue }
     sum = Sum.of([done], history)
-    prove sum.sizes == history.ledger.accounts[done]
-    _ = books.blame_sum(sum, :one_path, criteria, history)
+    prove sum.sizes == history.accounts[done]
+    _ = books.blame(sum, :one_path, criteria, history)
   }
 }

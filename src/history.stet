@@ -1,15 +1,16 @@
 // Merges a series of snapshots into one call tree, with an account of sizes for each traceback.
 import ./call_tree { Call, CallTree, FrameId, NodeId }
-import ./ledger { Ledger }
 import ./loader { Figures, Frame, Traceback }
 import ./own { Prefixes }
 import ./snapshot { Snapshot }
 
 pub type History {
   pub readonly tree: CallTree = CallTree(),
-  pub readonly ledger: Ledger,
+  // Each list of sizes has one for each snapshot. A path is known by its account's position.
+  pub readonly totals: List<Size>,
+  pub readonly accounts: List<List<Size>> = [],
   // A node has an account if a traceback ends there. That holds none of its callees' bytes.
-  pub readonly accounts: Map<NodeId, Size> = Map(),
+  pub readonly account_ids: Map<NodeId, Size> = Map(),
   pub readonly depth_limit: Int? = none,
   // Whether any traceback reached the limit, and so may lack its outer callers.
   pub readonly may_be_cut: Bool = false,
@@ -18,10 +19,13 @@ pub type History {
   // The tracebacks that were added for each snapshot.
   pub readonly added: ProofOnly<List<List<Traced>>>,
 }
-  claim @ledger.is_untouched()
-  claim @ends.size == @ledger.accounts.size and @added.size == @ledger.totals.size
-  claim every node, account in @accounts { @ends.get(account) == node }
-  claim every account, node in @ends { @tree.has(node) and @accounts.get(node) == account }
+  claim every sizes in @accounts { sizes.size == @totals.size }
+  claim @ends.size == @accounts.size and @added.size == @totals.size
+  claim every node, account in @account_ids { @ends.get(account) == node }
+  claim every account, node in @ends { @tree.has(node) and @account_ids.get(node) == account }
+
+  // No byte is counted twice, and none is lost.
+  claim every at, total in @totals { held(@accounts, at) == total }
 
   // Each traceback has an account, and each account has just the bytes of its own path.
   claim every tracebacks in @added {
@@ -29,9 +33,13 @@ pub type History {
       any account in 0..@ends.size { @path_of(account) == traced.path }
     }
   }
-  claim every account, sizes in @ledger.accounts {
+  claim every account, sizes in @accounts {
     every at, tracebacks in @added { sizes.get(at) == bytes_on(@path_of(account), tracebacks) }
   }
+
+pub spec fn held(accounts: [List<Size>], at: Int) -> Int {
+  accounts.sum(sizes => sizes.get(at) else 0)
+}
 
 pub spec data Traced { path: List<Frame>, bytes: Int }
 
@@ -85,20 +93,19 @@ pub data DepthChanged { before: Int, now: Int }
 pub fn History.new(snapshots: Size) -> History {
   claim result.added.size == snapshots and result.added.all(tracebacks => tracebacks.is_empty())
 
-  History { ledger: Ledger(snapshots), added: proof_only(range_list(0, snapshots).map(_ => [])) }
+  History {
+    totals: List.filled(snapshots, 0),
+    added: proof_only(range_list(0, snapshots).map(_ => [])),
+  }
 }
 
 // Adds the snapshot that's at position `at` in the series.
 pub fn History.add(edit self, at: Size, snapshot: Snapshot) {
-  require at < @ledger.totals.size
+  require at < @totals.size
 
-  claim if succeeds {
-    @ledger.totals == (old @ledger.totals).with_item_at(at, @ledger.totals[at])
-  }
+  claim if succeeds { @totals == (old @totals).with_item_at(at, @totals[at]) }
 
-  claim if succeeds {
-    @ledger.totals[at] == (old @ledger.totals)[at] + snapshot.total
-  }
+  claim if succeeds { @totals[at] == (old @totals)[at] + snapshot.total }
 
   claim if succeeds {
     @added == (old @added).with_item_at(at, (old @added)[at] + traced_in(snapshot.figures))
@@ -119,8 +126,7 @@ pub fn History.add(edit self, at: Size, snapshot: Snapshot) {
 
   for done, traceback in figures.tracebacks {
     invariant @added == (old @added).with_item_at(at, (old @added)[at] + traced_in(figures)[..done])
-    invariant @ledger.totals[at]
-      == (old @ledger.totals)[at] + figures.tracebacks[..done].sum(each => each.bytes)
+    invariant @totals[at] == (old @totals)[at] + figures.tracebacks[..done].sum(each => each.bytes)
 
     node = @add_path(traceback.frames, frame_ids, proof_only(figures.frames))
     account = @account_of(node)
@@ -161,7 +167,7 @@ fn History.account_of(edit self, node: NodeId) -> Size {
 
   claim @ends.get(result) == node
 
-  if @accounts.get(node) is some(known) { return known }
+  if @account_ids.get(node) is some(known) { return known }
 
   prove every account in 0..@ends.size { @path_of(account) != @tree.paths[Int(node)] } by {
     call_tree.paths_differ(@tree, Int(@ends[account]), Int(node))
@@ -171,19 +177,20 @@ fn History.account_of(edit self, node: NodeId) -> Size {
     prove every each in tracebacks { each.path != @tree.paths[Int(node)] }
   }
 
-  account = @ledger.open_account()
-  @accounts[node] = account
+  account: Size = @accounts.size
+  @accounts.push(List.filled(@totals.size, 0))
+  @account_ids[node] = account
   @ends.push(node)
   prove every other in 0..account { @path_of(other) == (old self).path_of(other) }
   account
 }
 
 fn History.record(edit self, account: Size, at: Size, bytes: Size) {
-  require at < @ledger.totals.size
+  require at < @totals.size
 
   claim @added
     == (old @added).with_item_at(at, (old @added)[at] + [Traced { path: @path_of(account), bytes }])
-  claim @ledger.totals == (old @ledger.totals).with_item_at(at, (old @ledger.totals)[at] + bytes)
+  claim @totals == (old @totals).with_item_at(at, (old @totals)[at] + bytes)
 
   prove every other in 0..@ends.size {
     if account < @ends.size and other != account { @path_of(other) != @path_of(account) }
@@ -192,15 +199,15 @@ fn History.record(edit self, account: Size, at: Size, bytes: Size) {
   }
 
   spec traced = Traced { path: @path_of(account), bytes }
-  @ledger.record(account, at, bytes)
+  @totals[at] += bytes
+  @accounts[account][at] += bytes
   @added = proof_only(@added.with_item_at(at, @added[at] + [traced]))
-  prove every other, sizes in @ledger.accounts {
+  prove every other, sizes in @accounts {
     every position, tracebacks in @added {
       sizes.get(position) == bytes_on(@path_of(other), tracebacks)
     }
   } by {
     prove @path_of(other) == (old self).path_of(other)
-    prove (old @ledger).accounts[other].get(position)
-      == bytes_on(@path_of(other), (old @added)[position])
+    prove (old @accounts)[other].get(position) == bytes_on(@path_of(other), (old @added)[position])
   }
 }

@@ -1,7 +1,7 @@
 import ./planted { history_of, path_text, snapshot_of }
 
 fn History.lines(self) -> List<Text> {
-  @accounts.map((node, account) => "{path_text(@tree.path(node))}: {@ledger.accounts[account]}")
+  @account_ids.map((node, account) => "{path_text(@tree.path(node))}: {@accounts[account]}")
 }
 
 test "paths share their common callers, and each is followed through time" {
@@ -10,7 +10,7 @@ test "paths share their common callers, and each is followed through time" {
   history.add(1, snapshot_of([("main c", 8), ("main a x", 16)]))
   expect history.lines()
     == ["main a x: [1, 16]", "main a: [2, 0]", "main b x: [4, 0]", "main c: [0, 8]"]
-  expect history.tree.nodes.size == 7 and history.ledger.totals == [7, 24]
+  expect history.tree.nodes.size == 7 and history.totals == [7, 24]
 }
 
 test "each level of a recursion is a node of its own" {
@@ -54,9 +54,9 @@ test "each path has one account, with just its own bytes" (samples: List<Sample>
     }
   }
 
-  found = history.accounts.map((node, account) => {
+  found = history.account_ids.map((node, account) => {
     frames = history.tree.path(node).map(frame => "{frame.file}:{frame.line}")
-    (frames.join(" "), history.ledger.accounts[account])
+    (frames.join(" "), history.accounts[account])
   })
 
   expect found.size == expected.size and Map.of_pairs(found) == expected

@@ -1,11 +1,9 @@
-// Keeps every byte of every snapshot in exactly one place: an account, or a finding that's blamed
-// for it. Each account begins with one path's bytes, and a path is known by that account's
-// position.
+// Turns sums of paths into findings, and keeps each path in at most one of them.
 import ./history { History }
 import ./place { Grouping, Place, Spread, is_place_of }
 import ./trend { MinGrowth, Shape, Trend, is_leaking }
 
-part proofs/holders
+part proofs/ledger
 
 pub type Finding {
   pub readonly place: Place,
@@ -44,9 +42,9 @@ pub data Sum { paths: List<Int>, sizes: List<Size> }
 pub fn Sum.of(paths: [Int], history: History) -> Sum {
   claim result.paths == paths and result.adds_up(history)
 
-  accounts = history.ledger.accounts
-  snapshots = history.ledger.totals.size
-  Sum { paths, sizes: List.filled_by(snapshots, at => paths.sum(path => accounts[path][at])) }
+  sizes =
+    List<Size>.filled_by(history.totals.size, at => paths.sum(path => history.accounts[path][at]))
+  Sum { paths, sizes }
 }
 
 pub fn Sum.add(edit self, other: Sum, history: ProofOnly<History>) {
@@ -66,48 +64,27 @@ pub fn Sum.add(edit self, other: Sum, history: ProofOnly<History>) {
 }
 
 pub spec fn Sum.adds_up(self, history: History) -> Bool {
-  @sizes.size == history.ledger.totals.size and is_sum(@sizes, history.ledger.accounts, @paths)
+  @sizes.size == history.totals.size and is_sum(@sizes, history.accounts, @paths)
 }
 
 pub type Ledger {
-  // Each list of sizes has one for each snapshot.
-  pub readonly totals: List<Size>,
-  pub readonly accounts: List<List<Size>> = [],
   pub readonly findings: List<Finding> = [],
-  // The paths whose bytes each account holds now.
-  holdings: List<List<Int>> = [],
-  // The accounts of filled paths. Except in a buffer, they never mix with the others, and are never
-  // accused.
-  pub readonly filled: Set<Int> = Set(),
-  // The sizes that were recorded for each path.
-  pub readonly recorded: ProofOnly<List<List<Size>>> = proof_only([]),
-  // The account that holds each path's bytes now, or none once they've been blamed.
-  pub readonly holders: ProofOnly<List<Int?>> = proof_only([]),
+  // The paths that are in a finding.
+  pub readonly blamed: Set<Int> = Set(),
+  // Except in a buffer, these paths are never accused.
+  pub readonly filled: Set<Int>,
+  // The history's sizes for each path.
+  pub readonly recorded: ProofOnly<List<List<Size>>>,
 }
-  claim @recorded.size == @holders.size == @holdings.size == @accounts.size
-  claim every sizes in @recorded { sizes.size == @totals.size }
-  claim every sizes in @accounts { sizes.size == @totals.size }
-  claim every finding in @findings { finding.sizes.size == @totals.size }
-
-  // No byte is counted twice, and none is lost.
-  claim every at in 0..@totals.size { held(@accounts, at) + blamed(@findings, at) == @totals[at] }
-
-  // An account or a finding is the sum of whole paths, and no path is in two of them.
-  claim every account, sizes in @accounts { is_sum(sizes, @recorded, held_by(@holders, account)) }
-  claim every account, paths in @holdings { are_held_by(paths, @holders, account) }
+  // A finding is the sum of whole paths, and no path is in two of them, or twice in one.
   claim every finding in @findings { is_sum(finding.sizes, @recorded, finding.paths) }
-  claim every path, holder in @holders { times_blamed(@findings, path) == Int(holder is none) }
+  claim every path: Int { times_blamed(@findings, path) == Int(@blamed.has(path)) }
 
   // A finding that isn't an accusation is a path, a buffer or an own line's sum that's judged as
   // one path, or has only filled paths.
   claim every finding in @findings { is_fair(finding, @filled) }
 
-  // A filled path stays among its own kind, and is in no accusation but a buffer's.
-  claim every path, holder in @holders {
-    if holder is some(account) {
-      0 <= account < @accounts.size and @filled.has(account) == @filled.has(path)
-    }
-  }
+  // A filled path is in no accusation but a buffer's.
   claim every finding in @findings {
     if accuses_paths(finding) {
       every path in finding.paths { not @filled.has(path) }
@@ -127,32 +104,22 @@ pub spec fn is_fair(finding: Finding, filled: Set<Int>) -> Bool {
     or every path in finding.paths { filled.has(path) }
 }
 
-pub spec fn Ledger.is_blamed(self, path: Int) -> Bool { @holders.get(path) == some(none) }
-
 // Each of the paths comes once, and is in no finding yet.
 pub spec fn Ledger.are_left(self, paths: [Int]) -> Bool {
-  every path: Int { paths.count_of(path) <= Int(not @is_blamed(path)) }
+  every path: Int { paths.count_of(path) <= Int(not @blamed.has(path)) }
 }
 
 // The books are for this history, and what they've found so far is in the right place.
 pub spec fn follows(books: Ledger, history: History) -> Bool {
-  books.recorded == history.ledger.accounts and every finding in books.findings {
-    finding.sizes.size == history.ledger.totals.size
-      and is_place_of(finding.place, finding.paths, history)
+  books.recorded == history.accounts and every finding in books.findings {
+    finding.sizes.size == history.totals.size and is_place_of(finding.place, finding.paths, history)
   }
 }
 
-// Each account still holds its own path.
-pub spec fn Ledger.is_untouched(self) -> Bool {
-  @findings.is_empty()
-    and @recorded == @accounts
-    and every path, holder in @holders { holder == path }
-}
-
-// Among the filled paths, or else among the others, none has gone to another's account.
-pub spec fn Ledger.is_unmerged(self, filled: Bool) -> Bool {
-  every path, holder in @holders {
-    @filled.has(path) != filled or holder is none or holder == path
+pub spec fn marks_the_filled(books: Ledger, min_growth: MinGrowth) -> Bool {
+  every path, sizes in books.recorded {
+    books.filled.has(path) == trend.counts_as_filled(sizes, min_growth)
+      and not (books.filled.has(path) and is_leaking(sizes, min_growth))
   }
 }
 
@@ -168,36 +135,8 @@ pub spec fn sum_at(recorded: [List<Size>], paths: [Int], at: Int) -> Int {
   paths.sum(path => recorded.get(path)?.get(at) else 0)
 }
 
-pub spec fn held_by(holders: [Int?], account: Int) -> [Int] {
-  opaque
-
-  range_list(0, holders.size).filter(path => holders[path] == account)
-}
-
-// The paths are just those that the account holds, once each, in any order.
-spec fn are_held_by(paths: [Int], holders: [Int?], account: Int) -> Bool {
-  opaque
-
-  every path: Int {
-    paths.count_of(path) == Int(holders.get(path) == some(some(account)))
-  }
-}
-
-// The holders after several accounts' bytes have gone to a finding.
-pub spec fn released(holders: [Int?], accounts: [Int]) -> [Int?] {
-  holders.map(holder => unless_among(holder, accounts))
-}
-
-spec fn unless_among(holder: Int?, accounts: [Int]) -> Int? {
-  if holder is some(account) and accounts.has(account) { none } else { holder }
-}
-
 pub spec fn times_blamed(findings: [Finding], path: Int) -> Int {
   findings.sum(finding => finding.paths.count_of(path))
-}
-
-pub spec fn held(accounts: [List<Size>], at: Int) -> Int {
-  accounts.sum(sizes => sizes.get(at) else 0)
 }
 
 pub spec fn blamed(findings: [Finding], at: Int) -> Int {
@@ -235,73 +174,24 @@ pub spec fn is_as_judged(finding: Finding, min_growth: MinGrowth) -> Bool {
       or (finding.trend.shape == :filled_in_turn and found.shape.tier == :leak))
 }
 
-pub fn Ledger.new(snapshots: Size) -> Ledger { Ledger { totals: List.filled(snapshots, 0) } }
-
-// Returns the new account's position.
-pub fn Ledger.open_account(edit self) -> Size {
-  proved require @is_untouched()
-
-  claim @is_untouched()
-
-  @holdings.push([@accounts.size])
-  @accounts.push(List.filled(@totals.size, 0))
-  @recorded = proof_only(@accounts)
-  @holders = proof_only(@holders + [some(@holders.size)])
-  proof each_holds_its_own(@accounts, @holders)
-  @accounts.size - 1
-}
-
-pub fn Ledger.record(edit self, account: Size, snapshot: Size, bytes: Size) {
-  proved require @is_untouched()
-
-  claim @is_untouched()
-
-  @totals[snapshot] += bytes
-  @accounts[account][snapshot] += bytes
-  @recorded = proof_only(@accounts)
-  proof each_holds_its_own(@accounts, @holders)
-}
-
-// Call this while each account still holds one path, since a sum of filled paths can look like a
-// leak.
-pub fn Ledger.mark_filled(edit self, min_growth: MinGrowth) {
-  proved require @is_untouched()
-
-  claim every account, sizes in @accounts {
-    @filled.has(account) == trend.counts_as_filled(sizes, min_growth)
-  }
-
-  claim every account, sizes in @accounts {
-    if is_leaking(sizes, min_growth) { not @filled.has(account) }
-  }
+// Returns books with no findings yet. Whether a path is filled goes by its own sizes, since a sum
+// of filled paths can look like a leak.
+pub fn Ledger.new(history: History, min_growth: MinGrowth) -> Ledger {
+  claim result.findings.is_empty() and follows(result, history)
+  claim marks_the_filled(result, min_growth)
 
   var filled = Set<Int>()
-  for account, sizes in @accounts {
-    if trend.is_filled(sizes, min_growth) { filled.add(account) }
+  for path, sizes in history.accounts {
+    if trend.is_filled(sizes, min_growth) { filled.add(path) }
   }
 
-  @filled = filled
-}
-
-// Returns false if the account's own path has been blamed.
-pub fn Ledger.is_left(self, account: Size) -> Bool {
-  require account < @accounts.size
-  proved require @is_unmerged(true), @is_unmerged(false)
-
-  claim result == (@holders[account] is not none)
-
-  proof holdings_are_listed(@holdings[account], @holders, account)
-  not @holdings[account].is_empty()
-}
-
-fn filled_in_turn(sizes: [Size]) -> Trend {
-  Trend { shape: :filled_in_turn, bytes: sizes[sizes.size - 1] - sizes[0] }
+  Ledger { filled, recorded: proof_only(history.accounts) }
 }
 
 // Judges the sum as if it were one path. If it meets the criteria, makes it a finding and returns
 // true. Filled paths that climb like a leak meet the criteria for one, but unless they're one
 // buffer, their finding is unclear.
-pub fn Ledger.blame_sum(
+pub fn Ledger.blame(
   edit self,
   sum: Sum,
   grouping: Grouping,
@@ -327,7 +217,7 @@ pub fn Ledger.blame_sum(
   }
 
   claim every path: Int {
-    @is_blamed(path) == ((old self).is_blamed(path) or (result and sum.paths.has(path)))
+    @blamed.has(path) == ((old @blamed).has(path) or (result and sum.paths.has(path)))
   }
 
   claim if result {
@@ -347,7 +237,7 @@ pub fn Ledger.blame_sum(
   if found.shape.tier == :leak
       and grouping != :one_buffer
       and sum.paths.any(path => @filled.has(path)) {
-    found = filled_in_turn(sum.sizes)
+    found = Trend { shape: :filled_in_turn, bytes: trend.change(sum.sizes) }
   }
 
   place = grouping.place(sum.paths, history)
@@ -355,56 +245,16 @@ pub fn Ledger.blame_sum(
   true
 }
 
-// Empties the finding's paths into it. Each has to be in its own account still.
-pub fn Ledger.add(edit self, finding: Finding) {
-  proved require @is_unmerged(true), @is_unmerged(false)
-  proved require every path in finding.paths { @holders.get(path) == some(some(path)) }
-  proved require every path in 0..@holders.size { finding.paths.count_of(path) <= 1 }
-  proved require finding.sizes.size == @totals.size, is_sum(finding.sizes, @recorded, finding.paths)
+// Adds a finding that has been made already.
+pub fn Ledger.add(edit self, take finding: Finding) {
+  proved require @are_left(finding.paths), is_sum(finding.sizes, @recorded, finding.paths)
   proved require is_fair(finding, @filled)
   proved require if accuses_paths(finding) {
     every path in finding.paths { not @filled.has(path) }
   }
 
-  claim @findings == old @findings + [finding]
-  claim @holders == released(old @holders, finding.paths)
+  claim @findings == old @findings + [old finding]
 
-  paths = finding.paths
-  prove every path in paths { @accounts[path] == @recorded[path] } by {
-    is_own_or_empty(self, path)
-  }
-
-  for done, path in paths {
-    invariant @accounts.size == @holdings.size == (old @accounts).size
-    invariant every other, left in @accounts {
-      left.size == @totals.size
-        and if paths[..done].has(other) {
-          left.all(size => size == 0)
-        } else {
-          left == (old @accounts)[other]
-        }
-    }
-
-    invariant every other, left in @holdings {
-      if paths[..done].has(other) { left.is_empty() } else { left == (old @holdings)[other] }
-    }
-
-    invariant every at in 0..@totals.size {
-      held(@accounts, at) + sum_at(@recorded, paths[..done], at) == held(old @accounts, at)
-    }
-
-    prove not paths[..done].has(path) by {
-      prove paths[..done] + [path] + paths[done + 1..] == paths
-      prove paths[..done].count_of(path) + 1 <= paths.count_of(path)
-    }
-
-    @accounts[path] = List.filled(@totals.size, 0)
-    @holdings[path] = []
-  }
-
+  @blamed.extend(finding.paths)
   @findings.push(finding)
-  @holders = proof_only(released(@holders, paths))
-  prove every other, left in @accounts { is_sum(left, @recorded, held_by(@holders, other)) } by {
-    holdings_are_released(old @holders, paths, other)
-  }
 }

@@ -36,7 +36,7 @@ fn Grouping.spread(self, paths: [Int], history: History) -> Spread {
   claim describes(result, paths, history)
 
   busiest = paths.max_by(path => {
-    sizes = history.ledger.accounts[path]
+    sizes = history.accounts[path]
     settled = sizes[trend.warm_up(sizes.size)..]
     overall = if self == :own_line { trend.change(sizes) } else { 0 }
     (trend.kept(sizes), trend.change(settled), overall)

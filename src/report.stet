@@ -165,8 +165,8 @@ fn order_warning(early: Str, ahead: Str) -> Text {
 }
 
 spec fn ends_unchanged(history: History) -> Bool {
-  history.ledger.totals.size >= 2
-    and every sizes in history.ledger.accounts { trend.rise(sizes, sizes.size - 2) == 0 }
+  history.totals.size >= 2
+    and every sizes in history.accounts { trend.rise(sizes, sizes.size - 2) == 0 }
 }
 
 fn copy_warning(last: Str) -> Text {
@@ -194,7 +194,7 @@ fn prefix_notes(history: History, prefixes: Prefixes) -> List<Text> {
 
 // The path's last size less its first, or 0 if it has an own line.
 spec fn unowned_change(path: Int, history: History, prefixes: Prefixes) -> Int {
-  sizes = history.ledger.accounts.get(path) else return 0
+  sizes = history.accounts.get(path) else return 0
   if sizes.is_empty() or prefixes.own_line(history.path_of(path)) is not none { return 0 }
   sizes[sizes.size - 1] - sizes[0]
 }
@@ -204,7 +204,7 @@ fn change_without_own_line(history: History, prefixes: Prefixes) -> Int {
     == range_list(0, history.ends.size).sum(path => unowned_change(path, history, prefixes))
 
   var total = 0
-  for path, sizes in history.ledger.accounts {
+  for path, sizes in history.accounts {
     if history.own_line(path, prefixes) is none { total += change(sizes) }
   }
 
@@ -222,7 +222,7 @@ fn overview(
   claim every note in folder_notes(listing) { result.has(note) }
 
   names = listing.names
-  totals = history.ledger.totals
+  totals = history.totals
   var lines: List<Text> = [
     "{names.size} snapshots, from {names[0]} to {names[names.size - 1]}, by {listing.order.words}.",
     "In each, the sizes by traceback add up to the totals by file.",
@@ -231,7 +231,7 @@ fn overview(
   lines.append(folder_notes(listing))
 
   last = totals.size - 1
-  if history.ledger.accounts.all(sizes => sizes[last] == sizes[last - 1]) {
+  if history.accounts.all(sizes => sizes[last] == sizes[last - 1]) {
     lines.push(copy_warning(names[names.size - 1]))
   }
 
@@ -270,10 +270,10 @@ fn change_elsewhere(ranked: [Finding], history: History) -> Int {
   // It's the change on just the paths that are in no finding, shown or not.
   spec paths = blame.unlisted(ranked, history)
   claim result
-    == ledger.sum_at(history.ledger.accounts, paths, history.ledger.totals.size - 1)
-      - ledger.sum_at(history.ledger.accounts, paths, 0)
+    == ledger.sum_at(history.accounts, paths, history.totals.size - 1)
+      - ledger.sum_at(history.accounts, paths, 0)
 
-  change(history.ledger.totals) - ranked.sum(finding => change(finding.sizes))
+  change(history.totals) - ranked.sum(finding => change(finding.sizes))
 }
 
 fn change_text(bytes: Int) -> Text {

@@ -4,16 +4,16 @@ part of blame
 
 // Judges each line's large paths as one, if they're one buffer.
 fn blame_buffers(edit books: Ledger, history: History, min_growth: MinGrowth) {
-  proved require follows(books, history), is_unmerged(books), only_accuses_lines(books.findings)
+  proved require follows(books, history), only_accuses_lines(books.findings)
 
-  claim follows(books, history) and is_unmerged(books)
+  claim follows(books, history)
   claim ledger.adds_buffers(old books, books, min_growth)
   claim are_true_buffers(books.findings, history, min_growth)
   claim every line in history.tree.frames {
     misses_no_buffer_at(line, books.findings, history, min_growth)
   }
 
-  if books.totals.size < trend.min_snapshots { return }
+  if history.totals.size < trend.min_snapshots { return }
 
   accused = accused_lines(books.findings, history)
   by_line = large_by_line(history, min_growth)
@@ -25,7 +25,7 @@ fn blame_buffers(edit books: Ledger, history: History, min_growth: MinGrowth) {
   }
 
   for line, paths in by_line {
-    invariant follows(books, history) and is_unmerged(books)
+    invariant follows(books, history)
     invariant ledger.adds_buffers(old books, books, min_growth)
     invariant are_true_buffers(books.findings, history, min_growth)
     invariant every done, _ in by_line {
@@ -34,7 +34,7 @@ fn blame_buffers(edit books: Ledger, history: History, min_growth: MinGrowth) {
     }
 
     invariant every path: Int {
-      books.is_blamed(path) == (old books).is_blamed(path)
+      books.blamed.has(path) == (old books).blamed.has(path)
         or (end_of(path, history) is some(its) and not _rest.has(its))
     }
 
@@ -82,7 +82,7 @@ fn large_by_line(history: History, min_growth: MinGrowth) -> Map<FrameId, List<I
   }
 
   var large = List<Int>()
-  for done, sizes in history.ledger.accounts {
+  for done, sizes in history.accounts {
     invariant every path: Int {
       large.count_of(path) == Int(path < done and is_large(path, history, min_growth))
     }
@@ -101,7 +101,7 @@ fn blame_buffer(
   min_growth: MinGrowth,
 ) {
   proved require follows(books, history), are_the_large(paths, line, history, min_growth)
-  proved require every path in paths { not books.is_blamed(path) }
+  proved require every path in paths { not books.blamed.has(path) }
 
   claim follows(books, history)
   claim ledger.adds_buffers(old books, books, min_growth)
@@ -111,7 +111,7 @@ fn blame_buffer(
 
   claim misses_no_buffer_at(history.tree.frames[Int(line)], books.findings, history, min_growth)
   claim every path: Int {
-    books.is_blamed(path) == (old books).is_blamed(path) or end_of(path, history) == line
+    books.blamed.has(path) == (old books).blamed.has(path) or end_of(path, history) == line
   }
 
   proof paths_are_the_buffer(paths, line, history, min_growth)
@@ -120,7 +120,7 @@ fn blame_buffer(
   sum = Sum.of(paths, history)
   spec large = large_at(history.tree.frames[Int(line)], history, min_growth)
   proof leak_alike(large, paths, sum.sizes, history, min_growth)
-  _ = books.blame_sum(sum, :one_buffer, Criteria { min_growth, listed: :leaks_or_unclear }, history)
+  _ = books.blame(sum, :one_buffer, Criteria { min_growth, listed: :leaks_or_unclear }, history)
 
   // Without this, the search takes half a minute.
   prove if is_leaking(sum.sizes, min_growth) {
@@ -134,10 +134,10 @@ fn are_large_in_turn(paths: [Int], history: History, min_growth: MinGrowth) -> B
 
   claim result == take_turns(paths, history, min_growth)
 
-  for at in 0..history.ledger.totals.size {
+  for at in 0..history.totals.size {
     invariant every earlier in 0..at { at_most_one_is_large(paths, earlier, history, min_growth) }
 
-    holders = paths.count(path => history.ledger.accounts[path][at] >= min_growth)
+    holders = paths.count(path => history.accounts[path][at] >= min_growth)
     proof large_are_counted(paths, at, history, min_growth)
     if holders > 1 { return false }
   }
@@ -154,14 +154,12 @@ fn keep_buffers(books: Ledger, history: History, min_growth: MinGrowth) -> Ledge
   claim are_sound(result, history, min_growth)
 
   lines = lines_large_in_turn(history, min_growth)
-  var kept = copy history.ledger
-  kept.mark_filled(min_growth)
+  var kept = Ledger(history, min_growth)
   prove every path in 0..history.ends.size { kept.filled.has(path) == books.filled.has(path) }
   for done, finding in books.findings {
-    invariant is_unmerged(kept)
     invariant kept.findings == kept_for_buffers(books.findings[..done], history, min_growth)
-    invariant every path, holder in kept.holders {
-      Int(holder is none) <= ledger.times_blamed(books.findings[..done], path)
+    invariant every path: Int {
+      Int(kept.blamed.has(path)) <= ledger.times_blamed(books.findings[..done], path)
     }
 
     line = history.tree.line(history.ends[finding.paths[0]])
@@ -174,12 +172,12 @@ fn keep_buffers(books: Ledger, history: History, min_growth: MinGrowth) -> Ledge
 }
 
 fn lines_large_in_turn(history: History, min_growth: MinGrowth) -> Set<FrameId> {
-  claim history.ledger.totals.size < 6 or every at, line in history.tree.frames {
+  claim history.totals.size < 6 or every at, line in history.tree.frames {
     result.has(FrameId.at(history.tree.frames, at)) == is_large_in_turn(line, history, min_growth)
   }
 
   var lines = Set<FrameId>()
-  if history.ledger.totals.size < trend.min_snapshots { return lines }
+  if history.totals.size < trend.min_snapshots { return lines }
 
   by_line = large_by_line(history, min_growth)
   prove every at, line in history.tree.frames {

@@ -49,7 +49,7 @@ fn pools_by_node(
     }
 
     sum = Sum.of([next], history)
-    prove sum.sizes == history.ledger.accounts[next]
+    prove sum.sizes == history.accounts[next]
     waiting[history.ends[next]] = Pool { sum, is_judged: true }
   }
 
@@ -76,7 +76,7 @@ fn blame_caller(
   proof visit_begins(node, waiting, books, history, filled, min_growth)
   Pool { sum, is_judged } = waiting.swap_remove(node) else return
   leaks = Criteria { min_growth, listed: :leaks }
-  if not is_judged and books.blame_sum(sum, :beneath(node), leaks, history) {
+  if not is_judged and books.blame(sum, :beneath(node), leaks, history) {
     proof visit_blames(node, old waiting, waiting, old books, books, history, filled, min_growth)
     return
   }

@@ -54,7 +54,7 @@ fn blame_lines(edit books: Ledger, history: History, min_growth: MinGrowth, fill
     }
 
     invariant every path: Int {
-      books.is_blamed(path) == (old books).is_blamed(path)
+      books.blamed.has(path) == (old books).blamed.has(path)
         or (end_of(path, history) is some(its) and not _rest.has(its))
     }
 
@@ -87,7 +87,7 @@ fn blame_line(
 
   claim has_no_lone_leak(books, min_growth)
   claim every path: Int {
-    books.is_blamed(path) == (old books).is_blamed(path) or end_of(path, history) == line
+    books.blamed.has(path) == (old books).blamed.has(path) or end_of(path, history) == line
   }
 
   // One path has been judged by itself already.
@@ -99,23 +99,5 @@ fn blame_line(
   sum = Sum.of(paths, history)
   proof ends_in(line, history)
   proof sum_leaks_as_suspects_do(sum, line, history, min_growth)
-  _ = books.blame_sum(sum, :shared_line, Criteria { min_growth, listed: :leaks }, history)
-}
-
-// Groups the paths by the line that they end in. The lines and their paths stay in order.
-fn group_by_line(paths: [Int], history: History) -> Map<FrameId, List<Int>> {
-  claim every line, group in result { is_group(group, line, paths, history) }
-  claim every path in paths { end_of(path, history) is some(line) and result.has(line) }
-
-  var by_line = Map<FrameId, List<Int>>()
-  for done, next in paths {
-    invariant every line, group in by_line { is_group(group, line, paths[..done], history) }
-    invariant every path in paths[..done] {
-      end_of(path, history) is some(line) and by_line.has(line)
-    }
-
-    by_line.get_or_insert(history.tree.line(history.ends[next]), []).push(next)
-  }
-
-  by_line
+  _ = books.blame(sum, :shared_line, Criteria { min_growth, listed: :leaks }, history)
 }

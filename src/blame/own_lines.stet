@@ -61,8 +61,8 @@ fn blame_own_lines(
         )
     }
 
-    invariant every path, holder in (old books).holders {
-      books.holders[path] == holder
+    invariant every path: Int {
+      books.blamed.has(path) == (old books).blamed.has(path)
         or (own_line_of(path, history, prefixes) is some(its) and not _rest.has(its))
     }
 
@@ -150,8 +150,8 @@ fn choose(
         == if is_chosen(path, books, summed, min_growth) { paths[..done].count_of(path) } else { 0 }
     }
 
-    sizes = history.ledger.accounts[next]
-    if books.is_left(next) and summed.takes(sizes, books.filled.has(next), min_growth) {
+    sizes = history.accounts[next]
+    if not books.blamed.has(next) and summed.takes(sizes, books.filled.has(next), min_growth) {
       chosen.push(next)
     }
   }
@@ -176,8 +176,9 @@ fn blame_own_line(
 
   claim are_sound(books, history, min_growth)
   claim adds_own_sums(old books, books, history, min_growth, prefixes)
-  claim every path, holder in (old books).holders {
-    books.holders[path] == holder or own_line_of(path, history, prefixes) == line
+  claim every path: Int {
+    books.blamed.has(path) == (old books).blamed.has(path)
+      or own_line_of(path, history, prefixes) == line
   }
 
   claim if summed == :changing and leak_together(paths, history, min_growth) {
@@ -189,7 +190,7 @@ fn blame_own_line(
   sum = Sum.of(paths, history)
   proof leak_alike(paths, paths, sum.sizes, history, min_growth)
   grouping: Grouping = if paths.size == 1 { :one_path } else { :own_line }
-  if books.blame_sum(sum, grouping, Criteria { min_growth, listed: summed.listed }, history) {
+  if books.blame(sum, grouping, Criteria { min_growth, listed: summed.listed }, history) {
     spec finding = books.findings[books.findings.size - 1]
     proof sum_is_fair(finding, old books, history, summed, min_growth, line, prefixes)
   }

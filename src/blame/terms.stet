@@ -2,10 +2,9 @@
 part of blame
 
 pub spec fn leaves_just_the_unlisted(findings: [Finding], history: History) -> Bool {
-  (every finding in findings { finding.sizes.size == history.ledger.totals.size })
-    and every at, total in history.ledger.totals {
-      ledger.blamed(findings, at)
-          + ledger.sum_at(history.ledger.accounts, unlisted(findings, history), at)
+  (every finding in findings { finding.sizes.size == history.totals.size })
+    and every at, total in history.totals {
+      ledger.blamed(findings, at) + ledger.sum_at(history.accounts, unlisted(findings, history), at)
         == total
     }
 }
@@ -37,7 +36,7 @@ spec fn accuses_all(finding: Finding, paths: [Int], history: History) -> Bool {
 
   finding.trend.shape.tier == :leak
     and finding.place is :shared_line(_)
-    and every path, sizes in history.ledger.accounts {
+    and every path, sizes in history.accounts {
       finding.paths.has(path) == (paths.has(path) and changes(sizes))
     }
 }
@@ -53,7 +52,7 @@ spec fn suspects_at(line: Frame, history: History, min_growth: MinGrowth) -> [In
 spec fn is_suspect(path: Int, history: History, min_growth: MinGrowth) -> Bool {
   opaque
 
-  history.ledger.accounts.get(path) is some(sizes)
+  history.accounts.get(path) is some(sizes)
     and not trend.counts_as_filled(sizes, min_growth)
     and trend.judge(sizes, min_growth)?.shape.tier != :leak
 }
@@ -126,7 +125,7 @@ spec fn is_large_at(path: Int, line: Frame, history: History, min_growth: Int) -
 }
 
 spec fn is_large(path: Int, history: History, min_growth: Int) -> Bool {
-  history.ledger.accounts.get(path) is some(sizes) and any size in sizes { size >= min_growth }
+  history.accounts.get(path) is some(sizes) and any size in sizes { size >= min_growth }
 }
 
 // There are two or more paths, and no two of them are large in the same snapshot.
@@ -135,10 +134,7 @@ spec fn take_turns(paths: [Int], history: History, min_growth: Int) -> Bool {
 
   (any a in paths {
     any b in paths { a != b }
-  })
-    and every at in 0..history.ledger.totals.size {
-      at_most_one_is_large(paths, at, history, min_growth)
-    }
+  }) and every at in 0..history.totals.size { at_most_one_is_large(paths, at, history, min_growth) }
 }
 
 spec fn at_most_one_is_large(paths: [Int], at: Int, history: History, min_growth: Int) -> Bool {
@@ -150,11 +146,11 @@ spec fn at_most_one_is_large(paths: [Int], at: Int, history: History, min_growth
 }
 
 spec fn size_at(path: Int, at: Int, history: History) -> Int {
-  history.ledger.accounts.get(path)?.get(at) else 0
+  history.accounts.get(path)?.get(at) else 0
 }
 
 spec fn accuse_each_leak(findings: [Finding], history: History, min_growth: Int) -> Bool {
-  every path, sizes in history.ledger.accounts {
+  every path, sizes in history.accounts {
     if is_leaking(sizes, min_growth) { accuses_path(findings, path) }
   }
 }
@@ -187,7 +183,7 @@ spec fn misses_no_own_leak(
 spec fn accuses_what_changes(finding: Finding, paths: [Int], history: History) -> Bool {
   opaque
 
-  finding.trend.shape.tier == :leak and every path, sizes in history.ledger.accounts {
+  finding.trend.shape.tier == :leak and every path, sizes in history.accounts {
     finding.paths.has(path) == (paths.has(path) and changes(sizes))
   }
 }
@@ -251,7 +247,7 @@ spec fn is_own_sum(
 }
 
 spec fn is_unclear(path: Int, history: History, min_growth: MinGrowth) -> Bool {
-  history.ledger.accounts.get(path) is some(sizes)
+  history.accounts.get(path) is some(sizes)
     and trend.judge(sizes, min_growth)?.shape.tier == :unclear
 }
 
@@ -280,19 +276,19 @@ spec fn is_judged_fairly(finding: Finding, history: History, min_growth: MinGrow
 }
 
 spec fn path_counts_as_filled(path: Int, history: History, min_growth: MinGrowth) -> Bool {
-  history.ledger.accounts.get(path) is some(sizes) and trend.counts_as_filled(sizes, min_growth)
+  history.accounts.get(path) is some(sizes) and trend.counts_as_filled(sizes, min_growth)
 }
 
 // The paths' sum leaks evenly. Unlike `is_leaking`, this allows no spike.
 spec fn leak_together(paths: [Int], history: History, min_growth: Int) -> Bool {
   opaque
 
-  spec snapshots = history.ledger.totals.size
+  spec snapshots = history.totals.size
   snapshots >= 6 and any pace: Int {
     pace > 0
       and pace * trend.intervals_after_warm_up(snapshots) >= min_growth
       and every at in trend.warm_up_end(snapshots)..snapshots - 1 {
-        trend.is_near(gain(history.ledger.accounts, paths, at), pace)
+        trend.is_near(gain(history.accounts, paths, at), pace)
       }
   }
 }

@@ -44,7 +44,7 @@ proof fn unaccused_are_left(line: FrameId, books: Ledger, history: History) {
     not accuses_line(finding, history.tree.frames[Int(line)], history)
   }
 
-  claim every path: Int { end_of(path, history) != line or not books.is_blamed(path) }
+  claim every path: Int { end_of(path, history) != line or not books.blamed.has(path) }
 
   ends_in(line, history)
 }

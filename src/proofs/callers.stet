@@ -3,7 +3,7 @@ part of blame
 
 spec fn leaves_others(before: Ledger, after: Ledger, filled: Bool) -> Bool {
   every path: Int {
-    before.filled.has(path) == filled or after.is_blamed(path) == before.is_blamed(path)
+    before.filled.has(path) == filled or after.blamed.has(path) == before.blamed.has(path)
   }
 }
 
@@ -67,7 +67,7 @@ spec fn moves_up(history: History, path: Int, node: Int) -> Bool {
 
 // The path is of this kind, is beneath the node and hasn't been blamed.
 spec fn is_left(path: Int, node: Int, filled: Bool, books: Ledger, history: History) -> Bool {
-  history.is_beneath(path, node) and books.filled.has(path) == filled and not books.is_blamed(path)
+  history.is_beneath(path, node) and books.filled.has(path) == filled and not books.blamed.has(path)
 }
 
 spec fn left_beneath(node: Int, filled: Bool, books: Ledger, history: History) -> [Int] {
@@ -153,7 +153,7 @@ proof fn nothing_is_left(
   history: History,
   min_growth: Int,
 ) {
-  require every path, sizes in history.ledger.accounts {
+  require every path, sizes in history.accounts {
     not (is_left(path, node, filled, books, history) and changes(sizes))
   }
 
@@ -177,9 +177,9 @@ proof fn blame_uncovers_no_leak(
     follows(after, history),
     after.filled == before.filled
   require leaves_no_leak(node + 1, filled, before, history, min_growth)
-  require every path, sizes in history.ledger.accounts {
-    after.is_blamed(path)
-      == (before.is_blamed(path)
+  require every path, sizes in history.accounts {
+    after.blamed.has(path)
+      == (before.blamed.has(path)
         or (is_left(path, node, filled, before, history) and changes(sizes)))
   }
 
@@ -215,7 +215,7 @@ proof fn unlisted_are_left(
   require every path in 0..history.ends.size {
     books.filled.has(path) == path_counts_as_filled(path, history, min_growth)
       and (books.filled.has(path) != filled
-        or ledger.times_blamed(findings, path) == Int(books.is_blamed(path)))
+        or ledger.times_blamed(findings, path) == Int(books.blamed.has(path)))
   }
 
   claim unlisted_beneath(node, filled, findings, history, min_growth)
@@ -276,7 +276,7 @@ proof fn visit_blames(
   }
 
   require every path: Int {
-    after.is_blamed(path) == (before.is_blamed(path) or paths_at(had, node).has(path))
+    after.blamed.has(path) == (before.blamed.has(path) or paths_at(had, node).has(path))
   }
 
   claim are_waiting(waiting, after, history, filled, Int(node))

@@ -4,7 +4,7 @@ part of blame
 // The unfilled paths that are left are just those that aren't accused by themselves.
 spec fn leaves_the_suspects(books: Ledger, history: History, min_growth: MinGrowth) -> Bool {
   every path in 0..history.ends.size {
-    is_suspect(path, history, min_growth) == not (books.is_blamed(path) or books.filled.has(path))
+    is_suspect(path, history, min_growth) == not (books.blamed.has(path) or books.filled.has(path))
   }
 }
 
@@ -15,11 +15,10 @@ spec fn are_the_suspects(
   history: History,
   min_growth: MinGrowth,
 ) -> Bool {
-  history.tree.frames.get(Int(line)) is some(frame)
-    and every path, sizes in history.ledger.accounts {
-      paths.count_of(path)
-        == Int(suspects_at(frame, history, min_growth).has(path) and changes(sizes))
-    }
+  history.tree.frames.get(Int(line)) is some(frame) and every path, sizes in history.accounts {
+    paths.count_of(path)
+      == Int(suspects_at(frame, history, min_growth).has(path) and changes(sizes))
+  }
 }
 
 proof fn group_is_the_suspects(
@@ -68,7 +67,7 @@ proof fn one_suspect_is_no_leak(
 ) {
   require paths.size <= 1, 0 <= Int(line) < history.tree.frames.size
   require every path in paths {
-    history.ledger.accounts.get(path) is some(sizes) and not is_leaking(sizes, min_growth)
+    history.accounts.get(path) is some(sizes) and not is_leaking(sizes, min_growth)
   }
 
   spec suspects = suspects_at(history.tree.frames[Int(line)], history, min_growth)
@@ -78,7 +77,7 @@ proof fn one_suspect_is_no_leak(
 
   if are_the_suspects(paths, line, history, min_growth) {
     if paths is [path] {
-      leak_alike(suspects, paths, history.ledger.accounts[path], history, min_growth)
+      leak_alike(suspects, paths, history.accounts[path], history, min_growth)
     } else {
       level_paths_are_no_leak(suspects, history, min_growth)
     }

@@ -3,8 +3,7 @@ part of blame
 
 spec fn are_sound(books: Ledger, history: History, min_growth: MinGrowth) -> Bool {
   follows(books, history)
-    and is_unmerged(books)
-    and marks_the_filled(books, min_growth)
+    and ledger.marks_the_filled(books, min_growth)
     and (every finding in books.findings { ledger.is_as_judged(finding, min_growth) })
     and are_true_buffers(books.findings, history, min_growth)
 }
@@ -17,7 +16,7 @@ spec fn excuse_no_leak(findings: [Finding], history: History, min_growth: MinGro
 spec fn excuses_no_leak(finding: Finding, history: History, min_growth: MinGrowth) -> Bool {
   opaque
 
-  finding.trend.shape.tier == :leak or every path, sizes in history.ledger.accounts {
+  finding.trend.shape.tier == :leak or every path, sizes in history.accounts {
     not (finding.paths.has(path) and is_leaking(sizes, min_growth))
   }
 }
@@ -39,12 +38,12 @@ proof fn is_only_accused(findings: [Finding], path: Int) {
 }
 
 proof fn leaks_are_only_accused(books: Ledger, history: History, min_growth: MinGrowth) {
-  require books.holders.size == history.ends.size
+  require follows(books, history)
   require accuse_each_leak(books.findings, history, min_growth)
 
   claim excuse_no_leak(books.findings, history, min_growth)
 
-  prove every path, sizes in history.ledger.accounts {
+  prove every path, sizes in history.accounts {
     every finding in books.findings {
       finding.trend.shape.tier == :leak
         or not (finding.paths.has(path) and is_leaking(sizes, min_growth))
@@ -71,7 +70,7 @@ spec fn are_owned_by(
 }
 
 spec fn is_chosen(path: Int, books: Ledger, summed: Summed, min_growth: MinGrowth) -> Bool {
-  not books.is_blamed(path)
+  not books.blamed.has(path)
     and books.recorded.get(path) is some(sizes)
     and summed.is_for(sizes, books.filled.has(path), min_growth)
 }
@@ -125,11 +124,10 @@ proof fn sum_is_fair(
 }
 
 proof fn blamed_leaks_are_accused(books: Ledger, history: History, min_growth: MinGrowth) {
-  require books.holders.size == history.ends.size,
-    excuse_no_leak(books.findings, history, min_growth)
+  require follows(books, history), excuse_no_leak(books.findings, history, min_growth)
 
-  claim every path, sizes in history.ledger.accounts {
-    if is_leaking(sizes, min_growth) and books.holders[path] is none {
+  claim every path, sizes in history.accounts {
+    if is_leaking(sizes, min_growth) and books.blamed.has(path) {
       accuses_path(books.findings, path)
     }
   }
@@ -144,7 +142,7 @@ spec fn are_own_suspects(
   min_growth: MinGrowth,
   prefixes: Prefixes,
 ) -> Bool {
-  every path, sizes in history.ledger.accounts {
+  every path, sizes in history.accounts {
     paths.count_of(path)
       == Int(is_own_suspect(path, line, kept, history, min_growth, prefixes) and changes(sizes))
   }
@@ -183,7 +181,7 @@ proof fn chosen_leak_as_suspects_do(
   spec paths = own_suspects(line, kept, history, min_growth, prefixes)
   claim if are_own_suspects(chosen, line, kept, history, min_growth, prefixes)
       and leak_together(paths, history, min_growth) {
-    leak_together(chosen, history, min_growth) and every path, sizes in history.ledger.accounts {
+    leak_together(chosen, history, min_growth) and every path, sizes in history.accounts {
       chosen.has(path) == (paths.has(path) and changes(sizes))
     }
   }
@@ -192,12 +190,12 @@ proof fn chosen_leak_as_suspects_do(
     history.ends.size,
     path => is_own_suspect(path, line, kept, history, min_growth, prefixes),
   )
-  snapshots = history.ledger.totals.size
+  snapshots = history.totals.size
   if are_own_suspects(chosen, line, kept, history, min_growth, prefixes) and snapshots >= 6 {
     prove every at in trend.warm_up_end(snapshots)..snapshots - 1 {
-      gain(history.ledger.accounts, chosen, at) == gain(history.ledger.accounts, paths, at)
+      gain(history.accounts, chosen, at) == gain(history.accounts, paths, at)
     } by {
-      gain_alike(chosen, paths, history.ledger.accounts, snapshots, at)
+      gain_alike(chosen, paths, history.accounts, snapshots, at)
     }
   }
 }

@@ -23,9 +23,7 @@ proof fn accusations_stay(
     accuse_each_leak(after, history, min_growth)
   }
 
-  claim every sizes in history.ledger.accounts {
-    not accuses(before, sizes) or accuses(after, sizes)
-  }
+  claim every sizes in history.accounts { not accuses(before, sizes) or accuses(after, sizes) }
 
   claim every line in history.tree.frames {
     if misses_no_leak_at(line, before, history, min_growth) {
@@ -41,20 +39,20 @@ proof fn accusations_stay(
 }
 
 proof fn the_rest_is_unlisted(findings: [Finding], history: History, at: Int) {
-  require 0 <= at < history.ledger.totals.size
+  require 0 <= at < history.totals.size
   require every finding in findings {
-    at < finding.sizes.size and ledger.is_sum(finding.sizes, history.ledger.accounts, finding.paths)
+    at < finding.sizes.size and ledger.is_sum(finding.sizes, history.accounts, finding.paths)
   }
 
   require every path in 0..history.ends.size { ledger.times_blamed(findings, path) <= 1 }
 
   claim ledger.blamed(findings, at)
-      + ledger.sum_at(history.ledger.accounts, unlisted(findings, history), at)
-    == history.ledger.totals[at]
+      + ledger.sum_at(history.accounts, unlisted(findings, history), at)
+    == history.totals[at]
 
   chosen_once(history.ends.size, path => ledger.times_blamed(findings, path) == 0)
-  paths_of_findings(findings, history.ledger.accounts, at)
-  each_path_once(history.ledger.accounts, listed(findings), unlisted(findings, history), at)
+  paths_of_findings(findings, history.accounts, at)
+  each_path_once(history.accounts, listed(findings), unlisted(findings, history), at)
 }
 
 spec fn listed(findings: [Finding]) -> [Int] {
@@ -80,7 +78,7 @@ proof fn paths_of_findings(findings: [Finding], recorded: [List<Size>], at: Int)
 proof fn each_path_once(recorded: [List<Size>], a: [Int], b: [Int], at: Int) {
   require every path in 0..recorded.size { a.count_of(path) + b.count_of(path) == 1 }
 
-  claim ledger.sum_at(recorded, a, at) + ledger.sum_at(recorded, b, at) == ledger.held(recorded, at)
+  claim ledger.sum_at(recorded, a, at) + ledger.sum_at(recorded, b, at) == held(recorded, at)
 
   if recorded.size > 0 {
     each_path_once(recorded[..recorded.size - 1], a, b, at)

@@ -1,4 +1,4 @@
-// Why no leak is missed in a sum of paths: the pools that are judged rise just as the paths
+// Why no leak is missed in a sum of paths: the sums that are judged rise just as the paths
 // in its claims do.
 part of blame
 
@@ -38,32 +38,33 @@ proof fn gain_alike(a: [Int], b: [Int], recorded: [List<Size>], snapshots: Int, 
 }
 
 proof fn leak_alike(paths: [Int], held: [Int], sizes: [Size], history: History, min_growth: Int) {
-  require change_alike(paths, held, history.ledger.accounts)
-  require ledger.is_sum(sizes, history.ledger.accounts, held),
-    sizes.size == history.ledger.totals.size
+  require change_alike(paths, held, history.accounts)
+  require ledger.is_sum(sizes, history.accounts, held), sizes.size == history.totals.size
 
   claim if leak_together(paths, history, min_growth) { is_leaking(sizes, min_growth) }
 
   if sizes.size >= 6 {
     prove every at in trend.warm_up_end(sizes.size)..sizes.size - 1 {
-      trend.rise(sizes, at) == gain(history.ledger.accounts, paths, at)
+      trend.rise(sizes, at) == gain(history.accounts, paths, at)
     } by {
-      gain_alike(paths, held, history.ledger.accounts, sizes.size, at)
+      gain_alike(paths, held, history.accounts, sizes.size, at)
     }
   }
 }
 
 proof fn level_paths_are_no_leak(paths: [Int], history: History, min_growth: Int) {
-  require change_alike(paths, [], history.ledger.accounts)
+  require change_alike(paths, [], history.accounts)
 
   claim not leak_together(paths, history, min_growth)
 
-  snapshots = history.ledger.totals.size
+  snapshots = history.totals.size
   if snapshots >= 6 {
-    gain_alike(paths, [], history.ledger.accounts, snapshots, snapshots - 2)
+    gain_alike(paths, [], history.accounts, snapshots, snapshots - 2)
   }
 }
 
 spec fn has_no_lone_leak(books: Ledger, min_growth: Int) -> Bool {
-  every path, sizes in books.recorded { books.is_blamed(path) or not is_leaking(sizes, min_growth) }
+  every path, sizes in books.recorded {
+    books.blamed.has(path) or not is_leaking(sizes, min_growth)
+  }
 }

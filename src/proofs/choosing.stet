@@ -1,9 +1,5 @@
-// What the passes of blame keep true of the ledger and of their pools.
+// The terms for the paths that the passes choose and group.
 part of blame
-
-spec fn is_unmerged(books: Ledger) -> Bool {
-  every path, holder in books.holders { holder is none or holder == path }
-}
 
 // The frame that a path ends in.
 spec fn end_of(path: Int, history: History) -> FrameId? {
@@ -27,15 +23,8 @@ spec fn is_group(group: [Int], line: FrameId, paths: [Int], history: History) ->
 }
 
 spec fn is_summable(path: Int, books: Ledger, history: History, filled: Bool) -> Bool {
-  not books.is_blamed(path)
+  not books.blamed.has(path)
     and books.filled.has(path) == filled
-    and history.ledger.accounts.get(path) is some(sizes)
+    and history.accounts.get(path) is some(sizes)
     and changes(sizes)
-}
-
-spec fn marks_the_filled(books: Ledger, min_growth: MinGrowth) -> Bool {
-  every path, sizes in books.recorded {
-    books.filled.has(path) == trend.counts_as_filled(sizes, min_growth)
-      and not (books.filled.has(path) and is_leaking(sizes, min_growth))
-  }
 }
