@@ -40,6 +40,8 @@ pub fn Criteria.judge(self, sizes: [Size]) -> Trend? {
 pub data Sum { paths: List<Int>, sizes: List<Size> }
 
 pub fn Sum.of(paths: [Int], history: History) -> Sum {
+  proved require every path in paths { 0 <= path < history.ends.size }
+
   claim result.paths == paths and result.adds_up(history)
 
   sizes =
@@ -181,8 +183,14 @@ pub fn Ledger.new(history: History, min_growth: MinGrowth) -> Ledger {
   claim marks_the_filled(result, min_growth)
 
   var filled = Set<Int>()
-  for path, sizes in history.accounts {
-    if trend.is_filled(sizes, min_growth) { filled.add(path) }
+  for done, next in history.accounts {
+    invariant every path in filled { path < done }
+    invariant every path, sizes in history.accounts[..done] {
+      filled.has(path) == trend.counts_as_filled(sizes, min_growth)
+        and not (filled.has(path) and is_leaking(sizes, min_growth))
+    }
+
+    if trend.is_filled(next, min_growth) { filled.add(done) }
   }
 
   Ledger { filled, recorded: proof_only(history.accounts) }
