@@ -12,22 +12,16 @@ pub table Order | words: Str {
 
 pub type Name = Text where not it.is_empty(), "can't be empty"
 
-// `names` is the series, and `skipped` has the snapshots before it. `modified` has a time for each
-// of `skipped`, and then for each of `names`.
-pub data Listing {
-  names: List<Text>,
-  modified: List<FileTime>,
-  skipped: List<Text>,
-  left_out: List<Text>,
-  order: Order,
-} where modified.size == skipped.size + names.size
+pub data Entry { name: Text, modified: FileTime }
 
-// Returns the name that goes with a position in `modified`.
-pub fn Listing.name_at(self, at: Int) -> Str {
-  require 0 <= at < @modified.size
+// `snapshots` has all that the folder holds, in order. The first `skipped` of them come before the
+// series.
+pub data Listing { snapshots: List<Entry>, skipped: Size, left_out: List<Text>, order: Order }
+  where skipped <= snapshots.size
 
-  if at < @skipped.size { @skipped[at] } else { @names[at - @skipped.size] }
-}
+pub fn Listing.series(self) -> [Entry] { @snapshots[@skipped..] }
+
+pub fn names_of(entries: [Entry]) -> List<Text> { entries.map(entry => entry.name) }
 
 // Either name could be the one that gives the snapshot's place in the series.
 pub data SameFile { first: Text, second: Text }
@@ -41,7 +35,7 @@ pub fn list(folder: Path, suffix: Str, order: Order, from: Name? = none) -> List
   claim if succeeds {
     any io.list_names(path) returned names {
       path == folder and every name: Text {
-        (result.skipped + result.names).count_of(name) + result.left_out.count_of(name)
+        names_of(result.snapshots).count_of(name) + result.left_out.count_of(name)
           == names.count_of(name)
       }
     }
@@ -63,13 +57,13 @@ pub fn list(folder: Path, suffix: Str, order: Order, from: Name? = none) -> List
 
   claim if succeeds {
     result.order == order and any in_order(_, by) returned files {
-      by == order and result.skipped + result.names == files.map(file => file.name)
+      by == order and names_of(result.snapshots) == files.map(file => file.name)
     }
   }
 
   // The series begins at `from`. Without it, nothing is skipped.
   claim if succeeds {
-    if from is some(name) { result.names.first() == name } else { result.skipped.is_empty() }
+    if from is some(name) { result.series().first()?.name == name } else { result.skipped == 0 }
   }
 
   // A name is only refused if no snapshot has it.
@@ -80,9 +74,9 @@ pub fn list(folder: Path, suffix: Str, order: Order, from: Name? = none) -> List
 
   // Each name, skipped or not, comes with its own file's time.
   claim if succeeds {
-    every at, time in result.modified {
+    every entry in result.snapshots {
       any find_file(_, asked) returned some(file) {
-        asked == result.name_at(at) and time == file.modified
+        asked == entry.name and entry.modified == file.modified
       }
     }
   }
@@ -90,8 +84,8 @@ pub fn list(folder: Path, suffix: Str, order: Order, from: Name? = none) -> List
   // No file is taken twice, or both skipped and taken, whatever its names.
   claim if succeeds {
     any in_order(_, _) returned files {
-      result.skipped + result.names == files.map(file => file.name)
-        and has_no_repeat_from(files, result.skipped.size)
+      names_of(result.snapshots) == files.map(file => file.name)
+        and has_no_repeat_from(files, result.skipped)
     }
   }
 
@@ -118,13 +112,8 @@ pub fn list(folder: Path, suffix: Str, order: Order, from: Name? = none) -> List
   ordered = in_order(taken, order)
   start = find_start(ordered, from)
   refuse_repeats(ordered, start)
-  Listing {
-    names: ordered[start..].map(file => file.name),
-    modified: ordered.map(file => file.modified),
-    skipped: ordered[..start].map(file => file.name),
-    left_out,
-    order,
-  }
+  snapshots = ordered.map(file => Entry { name: file.name, modified: file.modified })
+  Listing { snapshots, skipped: start, left_out, order }
 }
 
 fn find_start(files: [File], from: Name?) -> Size {

@@ -100,20 +100,21 @@ fn run(options: Options) {
         and (order == :by_time) == options.by_time
         and from == options.from
         and any load_history(_, names) returned history {
-          names == listing.names and any blame.rank(of, min_growth, prefixes) returned ranked {
-            identical(of, history)
-              and min_growth == options.min_growth
-              and prefixes == options.prefixes()
-              and text
-                == report.write(listing, history, ranked, options.top, options.prefixes()).bytes
-          }
+          names == folder.names_of(listing.series())
+            and any blame.rank(of, min_growth, prefixes) returned ranked {
+              identical(of, history)
+                and min_growth == options.min_growth
+                and prefixes == options.prefixes()
+                and text
+                  == report.write(listing, history, ranked, options.top, options.prefixes()).bytes
+            }
         }
     }
   }
 
   // Loading runs a file's code, so nothing outside the series is loaded, even in a run that fails.
   claim before Loader.load(_, name) {
-    any folder.list(_, _, _, _) returned listing { listing.names.has(name) }
+    any folder.list(_, _, _, _) returned listing { folder.names_of(listing.series()).has(name) }
   }
 
   // It's printed once, and the run only succeeds if it was.
@@ -134,7 +135,7 @@ fn run(options: Options) {
     fail Failure { message, exit_code }
   }
 
-  history = load_history(grants.readable(options.folder.path()), listing.names)
+  history = load_history(grants.readable(options.folder.path()), folder.names_of(listing.series()))
   ranked = blame.rank(history, options.min_growth, options.prefixes())
   io.write_stdout(report.write(listing, history, ranked, options.top, options.prefixes())) catch e {
     fail Failure { message: "the report is incomplete: {e}" }

@@ -4,7 +4,7 @@ import system { FileTime }
 import ./wording { size_text }
 import ./blame { is_ranked, leaves_just_the_unlisted }
 import ./chart
-import ./folder { Listing }
+import ./folder { Entry, Listing }
 import ./history { History }
 import ./ledger { Finding }
 import ./loader { Frame }
@@ -30,11 +30,11 @@ pub fn write(
 
   // It has each block of the outline, in turn, and nothing else.
   claim result == as_text(
-    outline.of(listing.names.size, ranked, top)
+    outline.of(listing.series().size, ranked, top)
       .flat_map(block => lines_of(block, listing, history, ranked, prefixes))
   )
 
-  blocks = outline.of(listing.names.size, ranked, top)
+  blocks = outline.of(listing.series().size, ranked, top)
   as_text(blocks.flat_map(block => lines_of(block, listing, history, ranked, prefixes)))
 }
 
@@ -60,24 +60,24 @@ fn lines_of(
   }
 
   // Whether or not there are enough snapshots, it counts those that were skipped.
-  claim if block is :too_few | :overview and not listing.skipped.is_empty() {
-    result.has(skipped_note(listing.skipped.size, listing.names[0]))
+  claim if block is :too_few | :overview and listing.skipped > 0 {
+    result.has(skipped_note(listing.skipped, listing.series()[0].name))
   }
 
   // If the names disagree with the times anywhere among six or more snapshots, it names the first
   // such pair, however many are skipped.
-  claim every at in 1..listing.modified.size {
+  claim every at in 1..listing.snapshots.size {
     if block is :too_few | :overview
         and listing.order == :by_name
-        and listing.skipped.size + listing.names.size >= 6
-        and first_goes_back(listing.modified, at) {
-      result.has(order_warning(listing.name_at(at), listing.name_at(at - 1)))
+        and listing.snapshots.size >= 6
+        and first_goes_back(listing.snapshots, at) {
+      result.has(order_warning(listing.snapshots[at].name, listing.snapshots[at - 1].name))
     }
   }
 
   // If no call path changed between the last two snapshots, it names the last.
   claim if block == :overview and ends_unchanged(history) {
-    result.has(copy_warning(listing.names[listing.names.size - 1]))
+    result.has(copy_warning(listing.snapshots[listing.snapshots.size - 1].name))
   }
 
   // A finding begins with its rank and its own place.
@@ -86,7 +86,7 @@ fn lines_of(
   }
 
   match block {
-    :too_few => [too_few(listing.names.size)] + folder_notes(listing)
+    :too_few => [too_few(listing.series().size)] + folder_notes(listing)
     :overview => overview(listing, history, ranked, prefixes)
     :no_leak => ["", "No steady leak was found."]
     :title(tier) => ["", "== {title(tier)} =="]
@@ -94,7 +94,7 @@ fn lines_of(
       finding = ranked[at]
       headline = wording.headline(finding.trend, finding.sizes.size)
       heading: List<Text> = ["", "{at + 1}. {subject(finding, history, prefixes)} {headline}"]
-      heading + details(finding, history, listing.names, prefixes).map(line => "   {line}")
+      heading + details(finding, history, listing.series(), prefixes).map(line => "   {line}")
     }
     :more(_, hidden) => ["", "And {hidden} more, which a larger --top shows."]
   }
@@ -112,9 +112,9 @@ fn folder_notes(listing: Listing) -> List<Text> {
 }
 
 fn skipped(listing: Listing) -> List<Text> {
-  if listing.skipped.is_empty() { return [] }
+  if listing.skipped == 0 { return [] }
 
-  [skipped_note(listing.skipped.size, listing.names[0])]
+  [skipped_note(listing.skipped, listing.series()[0].name)]
 }
 
 fn skipped_note(count: Int, first: Str) -> Text {
@@ -130,30 +130,33 @@ fn left_out(listing: Listing) -> List<Text> {
 }
 
 fn out_of_order(listing: Listing) -> List<Text> {
-  if listing.order != :by_name or listing.modified.size < trend.min_snapshots { return [] }
+  if listing.order != :by_name or listing.snapshots.size < trend.min_snapshots { return [] }
 
-  at = find_step_back(listing.modified) else return []
-  [order_warning(listing.name_at(at), listing.name_at(at - 1))]
+  at = find_step_back(listing.snapshots) else return []
+  [order_warning(listing.snapshots[at].name, listing.snapshots[at - 1].name)]
 }
 
 // The time at this position is the first that's over 5 seconds before the one just ahead of it.
-spec fn first_goes_back(times: [FileTime], at: Int) -> Bool {
-  goes_back(times, at) and every earlier in 1..at { not goes_back(times, earlier) }
+spec fn first_goes_back(entries: [Entry], at: Int) -> Bool {
+  goes_back(entries, at) and every earlier in 1..at { not goes_back(entries, earlier) }
 }
 
-spec fn goes_back(times: [FileTime], at: Int) -> Bool {
-  0 < at < times.size and nanos(times[at - 1]) - nanos(times[at]) > 5_000_000_000
+spec fn goes_back(entries: [Entry], at: Int) -> Bool {
+  0 < at < entries.size
+    and nanos(entries[at - 1].modified) - nanos(entries[at].modified) > 5_000_000_000
 }
 
 spec fn nanos(time: FileTime) -> Int { time.seconds * 1_000_000_000 + time.subsecond_nanos }
 
 // Returns the position of the first time that's over 5 seconds before the one just ahead of it.
-fn find_step_back(times: [FileTime]) -> Int? {
-  claim every at in 1..times.size { (result == at) == first_goes_back(times, at) }
+fn find_step_back(entries: [Entry]) -> Int? {
+  claim every at in 1..entries.size { (result == at) == first_goes_back(entries, at) }
 
-  for at in 1..times.size {
-    seconds = i128(times[at - 1].seconds) - times[at].seconds
-    gap = seconds * 1_000_000_000 + times[at - 1].subsecond_nanos - times[at].subsecond_nanos
+  for at in 1..entries.size {
+    seconds = i128(entries[at - 1].modified.seconds) - entries[at].modified.seconds
+    gap = seconds * 1_000_000_000
+      + entries[at - 1].modified.subsecond_nanos
+      - entries[at].modified.subsecond_nanos
     if gap > 5_000_000_000 { return at }
   }
 
@@ -221,21 +224,21 @@ fn overview(
 
   claim every note in folder_notes(listing) { result.has(note) }
 
-  names = listing.names
+  series = listing.series()
+  last = series[series.size - 1].name
   totals = history.totals
   var lines: List<Text> = [
-    "{names.size} snapshots, from {names[0]} to {names[names.size - 1]}, by {listing.order.words}.",
+    "{series.size} snapshots, from {series[0].name} to {last}, by {listing.order.words}.",
     "In each, the sizes by traceback add up to the totals by file.",
   ]
 
   lines.append(folder_notes(listing))
 
-  last = totals.size - 1
-  if history.accounts.all(sizes => sizes[last] == sizes[last - 1]) {
-    lines.push(copy_warning(names[names.size - 1]))
+  if history.accounts.all(sizes => sizes[totals.size - 1] == sizes[totals.size - 2]) {
+    lines.push(copy_warning(last))
   }
 
-  if names.size < trend.ample_snapshots {
+  if series.size < trend.ample_snapshots {
     lines.push("With under {trend.ample_snapshots} snapshots, noise can pass for a leak.")
   }
 
@@ -348,7 +351,7 @@ spec fn names_a_place_on(text: Str, place: Place, path: [Frame]) -> Bool {
   }
 }
 
-fn details(finding: Finding, history: History, names: [Text], prefixes: Prefixes) -> List<Text> {
+fn details(finding: Finding, history: History, series: [Entry], prefixes: Prefixes) -> List<Text> {
   sizes = finding.sizes
   var lines: List<Text> = [chart_line(sizes)]
 
@@ -365,7 +368,7 @@ fn details(finding: Finding, history: History, names: [Text], prefixes: Prefixes
   }
 
   lines
-    + wording.describe(finding.trend, sizes, names)
+    + wording.describe(finding.trend, sizes, at => series[at].name)
     + [heading]
     + path_lines(history.tree.path(node), prefixes).map(line => "  {line}")
 }

@@ -3,9 +3,11 @@ import ./planted { history_of }
 
 fn listing_of(count: Size, left_out: List<Text> = []) -> Listing {
   Listing {
-    names: List.filled_by(count, at => "s{at}"),
-    modified: List.filled_by(count, at => FileTime.from_seconds(at)),
-    skipped: [],
+    snapshots: List.filled_by(count, at => Entry {
+      name: "s{at}",
+      modified: FileTime.from_seconds(at),
+    }),
+    skipped: 0,
     left_out,
     order: :by_name,
   }
@@ -60,14 +62,9 @@ test "every file that's left out is named or counted, however few the snapshots"
 }
 
 test "a large count of skipped snapshots has no comma, like the count of the series" {
-  listing = Listing {
-    ..listing_of(9),
-    skipped: List.filled_by(1200, at => "r{at}"),
-    modified: listing_of(1209).modified,
-  }
-
+  listing = Listing { ..listing_of(1209), skipped: 1200 }
   expect write(listing, history_of(9, _ => []), [], 2, Prefixes {})
-    .contains("\nSkipped 1200 snapshots before s0.\n")
+    .contains("\nSkipped 1200 snapshots before s1200.\n")
 }
 
 test "everywhere else has what no finding does, even if --top hides the finding" {

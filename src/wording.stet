@@ -25,8 +25,8 @@ fn pace_text(bytes: Int, intervals: Int) -> Text {
   "{size_text(bytes)} in {intervals} snapshots"
 }
 
-// Returns a sentence for each line. `names` has the name of the snapshot for each size.
-pub fn describe(found: Trend, sizes: [Size], names: [Text]) -> List<Text> {
+// Returns a sentence for each line. `name_at` gives the name of the snapshot at a position.
+pub fn describe(found: Trend, sizes: [Size], name_at: fn(Int) -> Text) -> List<Text> {
   reading = match found.shape {
     :steady => "What it never gave back kept climbing after the warm-up, and hasn't leveled off."
     :stalled => "It ends in its longest pause, so it may be a cache that has just filled."
@@ -37,8 +37,8 @@ pub fn describe(found: Trend, sizes: [Size], names: [Text]) -> List<Text> {
     :noisy => "It goes up and down too much to rule out chance."
     :stepped => "It's between steps now, as a leaking dict is until it next doubles its table."
     :filled_in_turn => "No path in it keeps growing, so it may be caches that filled in turn."
-    :rose_once | :refilled => describe_rise(found, sizes, names)
-    :spike => describe_spike(sizes, names)
+    :rose_once | :refilled => describe_rise(found, sizes, name_at)
+    :spike => describe_spike(sizes, name_at)
   }
 
   [count_steps(sizes), reading]
@@ -55,16 +55,16 @@ fn count_steps(sizes: [Size]) -> Text {
   "It rose in {rises} of {sizes.size - 1} intervals, and {falls_text}."
 }
 
-fn describe_rise(found: Trend, sizes: [Size], names: [Text]) -> Text {
+fn describe_rise(found: Trend, sizes: [Size], name_at: fn(Int) -> Text) -> Text {
   at = trend.nearly_full_at(found.shape, sizes)
   if at == sizes.size - 1 {
     return "The rise ran into the last snapshot, so it's too early to say more."
   }
 
-  "It was within a tenth of that by {names[at]}, and then leveled off."
+  "It was within a tenth of that by {name_at(at)}, and then leveled off."
 }
 
-fn describe_spike(sizes: [Size], names: [Text]) -> Text {
+fn describe_spike(sizes: [Size], name_at: fn(Int) -> Text) -> Text {
   at = sizes.find_max_by(size => size) else panic("a spike has a peak")
-  "It peaked at {names[at]}, and has given back {size_text(sizes[at] - sizes[sizes.size - 1])}."
+  "It peaked at {name_at(at)}, and has given back {size_text(sizes[at] - sizes[sizes.size - 1])}."
 }

@@ -2,8 +2,7 @@ import random
 
 fn told(sizes: [Size]) -> List<Text> {
   found = trend.judge(sizes, 1) else panic("the series stands out")
-  names = List<Text>.filled_by(sizes.size, at => "s{at}")
-  [headline(found, sizes.size)] + describe(found, sizes, names)
+  [headline(found, sizes.size)] + describe(found, sizes, at => "s{at}")
 }
 
 test "a leak's pace leaves out its warm-up" {
