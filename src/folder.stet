@@ -2,8 +2,9 @@
 import file_details
 import io
 import system { FileTime }
+import ./trend
 
-part proofs/names
+part folder/times, proofs/names
 
 pub table Order | words: Str {
   by_name       | "name"
@@ -19,9 +20,17 @@ pub data Entry { name: Text, modified: FileTime }
 pub data Listing { snapshots: List<Entry>, skipped: Size, left_out: List<Text>, order: Order }
   where skipped <= snapshots.size
 
-pub fn Listing.series(self) -> [Entry] { @snapshots[@skipped..] }
+pub fn Listing.series(self) -> [Entry] {
+  claim @snapshots[..@skipped] + result == @snapshots
 
-pub fn names_of(entries: [Entry]) -> List<Text> { entries.map(entry => entry.name) }
+  @snapshots[@skipped..]
+}
+
+pub fn names_of(entries: [Entry]) -> List<Text> {
+  claim result.size == entries.size and every at, entry in entries { result[at] == entry.name }
+
+  entries.map(entry => entry.name)
+}
 
 // Either name could be the one that gives the snapshot's place in the series.
 pub data SameFile { first: Text, second: Text }

@@ -3,6 +3,7 @@ import ./call_tree { Call, CallTree, FrameId, NodeId }
 import ./loader { Figures, Frame, Traceback }
 import ./own { Prefixes }
 import ./snapshot { Snapshot }
+import ./trend
 
 pub type History {
   pub readonly tree: CallTree = CallTree(),
@@ -76,6 +77,19 @@ pub fn History.own_line(self, account: Int, prefixes: Prefixes) -> Frame? {
 
   path = @tree.path(@ends[account])
   path[try prefixes.find_own_line(path)]
+}
+
+// Returns true if no path changed between the last two snapshots, as when one is a copy of the
+// other.
+pub fn History.may_end_in_copy(self) -> Bool {
+  claim result == @ends_unchanged()
+
+  last = @totals.size - 1
+  last >= 1 and @accounts.all(sizes => sizes[last] == sizes[last - 1])
+}
+
+pub spec fn History.ends_unchanged(self) -> Bool {
+  @totals.size >= 2 and every sizes in @accounts { trend.rise(sizes, sizes.size - 2) == 0 }
 }
 
 // No call path has two accounts.

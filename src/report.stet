@@ -1,6 +1,5 @@
 // Lays out the report.
 import printf
-import system { FileTime }
 import ./wording { size_text }
 import ./blame { is_ranked, leaves_just_the_unlisted }
 import ./chart
@@ -70,13 +69,13 @@ fn lines_of(
     if block is :too_few | :overview
         and listing.order == :by_name
         and listing.snapshots.size >= 6
-        and first_goes_back(listing.snapshots, at) {
+        and folder.first_goes_back(listing.snapshots, at) {
       result.has(order_warning(listing.snapshots[at].name, listing.snapshots[at - 1].name))
     }
   }
 
   // If no call path changed between the last two snapshots, it names the last.
-  claim if block == :overview and ends_unchanged(history) {
+  claim if block == :overview and history.ends_unchanged() {
     result.has(copy_warning(listing.snapshots[listing.snapshots.size - 1].name))
   }
 
@@ -130,46 +129,12 @@ fn left_out(listing: Listing) -> List<Text> {
 }
 
 fn out_of_order(listing: Listing) -> List<Text> {
-  if listing.order != :by_name or listing.snapshots.size < trend.min_snapshots { return [] }
-
-  at = find_step_back(listing.snapshots) else return []
+  at = listing.find_out_of_order() else return []
   [order_warning(listing.snapshots[at].name, listing.snapshots[at - 1].name)]
-}
-
-// The time at this position is the first that's over 5 seconds before the one just ahead of it.
-spec fn first_goes_back(entries: [Entry], at: Int) -> Bool {
-  goes_back(entries, at) and every earlier in 1..at { not goes_back(entries, earlier) }
-}
-
-spec fn goes_back(entries: [Entry], at: Int) -> Bool {
-  0 < at < entries.size
-    and nanos(entries[at - 1].modified) - nanos(entries[at].modified) > 5_000_000_000
-}
-
-spec fn nanos(time: FileTime) -> Int { time.seconds * 1_000_000_000 + time.subsecond_nanos }
-
-// Returns the position of the first time that's over 5 seconds before the one just ahead of it.
-fn find_step_back(entries: [Entry]) -> Int? {
-  claim every at in 1..entries.size { (result == at) == first_goes_back(entries, at) }
-
-  for at in 1..entries.size {
-    seconds = i128(entries[at - 1].modified.seconds) - entries[at].modified.seconds
-    gap = seconds * 1_000_000_000
-      + entries[at - 1].modified.subsecond_nanos
-      - entries[at].modified.subsecond_nanos
-    if gap > 5_000_000_000 { return at }
-  }
-
-  none
 }
 
 fn order_warning(early: Str, ahead: Str) -> Text {
   "{early} was saved before {ahead}. Unless the folder was copied, use --by-time."
-}
-
-spec fn ends_unchanged(history: History) -> Bool {
-  history.totals.size >= 2
-    and every sizes in history.accounts { trend.rise(sizes, sizes.size - 2) == 0 }
 }
 
 fn copy_warning(last: Str) -> Text {
@@ -234,9 +199,7 @@ fn overview(
 
   lines.append(folder_notes(listing))
 
-  if history.accounts.all(sizes => sizes[totals.size - 1] == sizes[totals.size - 2]) {
-    lines.push(copy_warning(last))
-  }
+  if history.may_end_in_copy() { lines.push(copy_warning(last)) }
 
   if series.size < trend.ample_snapshots {
     lines.push("With under {trend.ample_snapshots} snapshots, noise can pass for a leak.")

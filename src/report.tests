@@ -1,3 +1,4 @@
+import system { FileTime }
 import ./blame
 import ./planted { history_of }
 
