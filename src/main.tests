@@ -4,7 +4,7 @@ import glue
 import grants
 import system { FakeDisk, FakeEnv, FakeLog, FakeStdout }
 import tasks
-import ./loader { Figures, FileTotal, Frame, Traceback }
+import ./loader { Figures }
 import ./planted { snapshot_of }
 
 shared type FakeLoader { snapshots: Map<Text, Figures> = Map() }
@@ -21,35 +21,36 @@ with Env = FakeEnv.new(),
   Stdout, Console = FakeStdout.new(),
   Loader = FakeLoader {}
 
-// A snapshot in which app.py:1 calls a leak at leak.py:2 and a cache at cache.py:3.
-fn figures(leaked: Int, cached: Int) -> Figures {
-  Figures {
-    frames: [
-      Frame { file: "app.py", line: 1 },
-      Frame { file: "leak.py", line: 2 },
-      Frame { file: "cache.py", line: 3 },
-    ],
-    tracebacks: [
-      Traceback { frames: [0, 1], bytes: leaked },
-      Traceback { frames: [0, 2], bytes: cached },
-    ],
-    files: [
-      FileTotal { file: "leak.py", bytes: leaked },
-      FileTotal { file: "cache.py", bytes: cached },
-    ],
-    depth_limit: 25,
-  }
+// A snapshot's call paths, written as for `snapshot_of`, with their sizes.
+type Paths = List<(Text, Int)>
+
+const second = 1_000_000_000
+
+fn save(name: Str, paths: Paths, depth_limit: Int = 25) {
+  Fs.files["snaps/{name}"] = []
+  Loader.snapshots[name] = snapshot_of(paths, depth_limit).figures
 }
 
-fn save(name: Str, snapshot: Figures) {
-  Fs.files["snaps/{name}"] = []
-  Loader.snapshots[name] = snapshot
+// Saves snapshots that are numbered from `first`. `paths_at` is given 0 for the first of them.
+fn save_series(paths_at: fn(Int) -> Paths, count: Int, first: Int = 1, depth_limit: Int = 25) {
+  for at in 0..count { save("{first + at}.snap", paths_at(at), depth_limit) }
+}
+
+// Saves a leak's snapshots in turn, each with its name and its time in nanoseconds.
+fn save_timed(files: [(Str, Int)]) {
+  for at, (name, nanos) in files {
+    save(name, leak_and_cache(at * 1024, 0))
+    time = system.FileTime.from_nanos(nanos)
+    file_details.set_times("snaps/{name}", time, time)
+  }
 }
 
 fn save_link(name: Str, target: Str) {
   file_details.make_symlink_below(io.Folder.open_to_edit("snaps"), name, target)
   Loader.snapshots[name] = Loader.snapshots.get(target) else panic("the target was saved")
 }
+
+fn damage(name: Str) { _ = Loader.snapshots.swap_remove(name) }
 
 fn leakrank(arguments: Str) -> u8 {
   Env.arguments = arguments.words().map(word => "{word}")
@@ -58,12 +59,33 @@ fn leakrank(arguments: Str) -> u8 {
 
 fn complaint() -> Text { Log.lines.join("\n") }
 
-fn save_series(count: Int) {
-  for at in 0..count { save("{at + 5}.snap", figures(at * 1024, min(at, 2) << 20)) }
+// Returns the report of a run that has to succeed.
+fn printed(arguments: Str) -> Text {
+  Stdout.out.clear()
+  expect leakrank(arguments) == 0
+  Stdout.out.utf8() else panic("the report is text")
 }
 
+fn report_on(paths_at: fn(Int) -> Paths, options: Str = "", count: Int = 12) -> Text {
+  save_series(paths_at, count)
+  printed("snaps {options}")
+}
+
+fn leak_and_cache(leaked: Int, cached: Int) -> Paths {
+  [("app.py:1 leak.py:2", leaked), ("app.py:1 cache.py:3", cached)]
+}
+
+fn slow_leak_and_cache(at: Int) -> Paths { leak_and_cache(at * 1024, min(at, 2) << 20) }
+
+// The size of something that's loaded once, and is first seen in the snapshot with that number.
+fn loaded(at: Int, number: Int, bytes: Int) -> Int {
+  if at + 1 >= number { bytes } else { 0 }
+}
+
+fn log_leak(at: Int) -> (Text, Int) { ("main.py:3 log.py:5", (at + 1) * 500) }
+
 test "the report ranks a slow leak above a cache" {
-  save_series(8)
+  save_series(slow_leak_and_cache, count: 8, first: 5)
   Fs.files["snaps/notes.txt"] = []
   expect leakrank("snaps --suffix .snap") == 0
   expect Stdout.out == """
@@ -104,19 +126,19 @@ test "the report ranks a slow leak above a cache" {
 test "with too few snapshots, the program says so and accuses nothing" {
   count = each(0..6)
   io.make_folders("snaps")
-  save_series(count)
+  save_series(slow_leak_and_cache, count: count, first: 5)
   expect leakrank("snaps") == 0
   expect Stdout.out
     == "Too few snapshots to show a trend: found {count}, and at least 6 are needed. Nothing is accused.\n"
 }
 
 test "--min-growth hides a small leak" {
-  save_series(6)
+  save_series(slow_leak_and_cache, count: 6, first: 5)
   expect leakrank("snaps --min-growth 5000") == 0 and Stdout.out.contains("No steady leak")
 }
 
 test "--top limits how many findings of a kind are shown" {
-  for at in 0..6 { save("{at}.snap", figures(at * 1024, at * 2048)) }
+  save_series(at => leak_and_cache(at * 1024, at * 2048), count: 6, first: 0)
   expect leakrank("snaps --top 1") == 0 and Stdout.out.contains("\n1. cache.py:3 leaks")
   expect Stdout.out.contains("\nAnd 1 more,") and not Stdout.out.contains("leak.py")
 }
@@ -132,12 +154,13 @@ test "a file that isn't a snapshot is named" {
 }
 
 test "one bad snapshot stops the run, wherever it comes" {
-  save_series(8)
+  save_series(slow_leak_and_cache, count: 8, first: 5)
   name = "{each(5..13)}.snap"
   if each(false, true) {
-    _ = Loader.snapshots.swap_remove(name)
+    damage(name)
   } else {
-    save(name, Figures { ..figures(10, 20), files: [] })
+    save(name, leak_and_cache(10, 20))
+    Loader.snapshots[name].files = []
   }
 
   expect leakrank("snaps") == 1 and Stdout.out == "" and complaint().contains(" {name} ")
@@ -147,7 +170,7 @@ test "--by-time finds a leak that shrinks in the order of the names" {
   io.make_folders("snaps")
   for at, name in ["f", "e", "d", "c", "b", "a"] {
     io.save("snaps/{name}", "")
-    Loader.snapshots[name] = figures(at * 1024, 0)
+    Loader.snapshots[name] = snapshot_of(leak_and_cache(at * 1024, 0)).figures
     _ = tasks.sleep(1h)
   }
 
@@ -164,35 +187,20 @@ test "a missing folder is an error" {
 }
 
 test "a snapshot that doesn't reconcile stops the run" {
-  save("1.snap", Figures { ..figures(10, 20), files: figures(10, 21).files })
+  save("1.snap", leak_and_cache(10, 20))
+  Loader.snapshots["1.snap"].files[1].bytes = 21
   expect leakrank("snaps") == 1 and Stdout.out == ""
   expect complaint()
     .contains("1.snap doesn't reconcile: cache.py has 20 bytes by traceback, but 21 by file")
 }
 
 test "snapshots with different traceback limits aren't compared" {
-  save("1.snap", figures(10, 20))
-  save("2.snap", Figures { ..figures(10, 20), depth_limit: 2 })
+  save("1.snap", leak_and_cache(10, 20))
+  save("2.snap", leak_and_cache(10, 20), depth_limit: 2)
   expect leakrank("snaps") == 1 and complaint().contains("2.snap has a traceback limit of 2")
 }
 
-// Returns the report on snapshots that are numbered from 1. `paths_at` is given 0 for the first.
-fn report_on(paths_at: fn(Int) -> List<(Text, Int)>, options: Str = "", count: Int = 12) -> Text {
-  for at in 0..count {
-    paths = paths_at(at)
-    save("{at + 1}.snap", snapshot_of(paths.map(((path, bytes)) => (path[..], bytes))).figures)
-  }
-
-  expect leakrank("snaps {options}") == 0
-  Stdout.out.utf8() else panic("the report is text")
-}
-
 fn decoder_path(caller: Int) -> Text { "main.py:1 app.py:{caller} decoder.py:353" }
-
-// The size of something that's loaded once, and is first seen in the snapshot with that number.
-fn loaded(at: Int, number: Int, bytes: Int) -> Int {
-  if at + 1 >= number { bytes } else { 0 }
-}
 
 test "tables that load in turn through one line are unclear, and rank below a slow leak" {
   text = report_on(at => [
@@ -487,7 +495,7 @@ test "a cache that's nearly full is listed, and doesn't hide the small leaks bes
 }
 
 test "a link to a snapshot isn't another snapshot" {
-  save_series(12)
+  save_series(slow_leak_and_cache, count: 12, first: 5)
   (link, target) = each(("latest.snap", "16.snap"), ("baseline.snap", "5.snap"), ("0", "9.snap"))
   save_link(link, target)
   expect leakrank(each("snaps", "snaps --by-time")) == 0
@@ -496,29 +504,18 @@ test "a link to a snapshot isn't another snapshot" {
 }
 
 test "a link doesn't make up for too few snapshots" {
-  save_series(5)
+  save_series(slow_leak_and_cache, count: 5, first: 5)
   save_link("0.snap", "5.snap")
   expect leakrank("snaps") == 0 and Stdout.out.starts_with("Too few snapshots")
 }
 
 test "two names for one file stop the run, if neither is just a link to the other" {
-  save_series(12)
+  save_series(slow_leak_and_cache, count: 12, first: 5)
   file_details.make_hard_link("snaps/16.snap", "snaps/latest.snap")
   Loader.snapshots["latest.snap"] = Loader.snapshots.get("16.snap") else panic("it was saved")
   expect leakrank("snaps") == 1 and Stdout.out == ""
   expect complaint().contains("16.snap and latest.snap are the same file")
 }
-
-// Saves a leak's snapshots in turn, each with its time in nanoseconds.
-fn save_timed(files: [(Str, Int)]) {
-  for at, (name, nanos) in files {
-    save(name, figures(at * 1024, 0))
-    time = system.FileTime.from_nanos(nanos)
-    file_details.set_times("snaps/{name}", time, time)
-  }
-}
-
-const second = 1_000_000_000
 
 test "names that go round the clock get a warning, and keep their order" {
   names = List<Text>.filled_by(24, at => "{((at + 9) % 24).zero_pad(2)}00.snap")
@@ -559,7 +556,7 @@ test "the warning takes a gap of over 5 seconds, an order by name and enough sna
 }
 
 test "a copy of the last snapshot is counted, and is named" {
-  save("latest.snap", snapshot_of([("main.py:1 app.py:9", 5500)]).figures)
+  save("latest.snap", [("main.py:1 app.py:9", 5500)])
   Fs.files["snaps/.notes"] = []
   expect report_on(at => [("main.py:1 app.py:9", at * 500)]) == """
     13 snapshots, from 1.snap to latest.snap, by name.
@@ -592,7 +589,7 @@ test "the warning of a copy comes after the one about the order, and takes enoug
   count = each(5, 6)
   names: List<Str> = ["a", "b", "c", "d", "e", "f"]
   save_timed(List.filled_by(count, at => (names[at], if at == 0 { 60 * second } else { 0 })))
-  Loader.snapshots[names[count - 1]] = figures((count - 2) * 1024, 0)
+  Loader.snapshots[names[count - 1]] = snapshot_of(leak_and_cache((count - 2) * 1024, 0)).figures
   expect leakrank("snaps") == 0
   if count == 5 {
     expect Stdout.out.starts_with("Too few snapshots") and not Stdout.out.contains("copy")
@@ -786,7 +783,7 @@ test "a buffer that has paused is one unclear finding, without its line's small 
 }
 
 // One snapshot has 1024 bytes on another path at the buffer's line.
-fn buffer_with_neighbor(at: Int) -> List<(Text, Int)> {
+fn buffer_with_neighbor(at: Int) -> Paths {
   handlers = [10, 10, 10, 10, 20, 20, 20, 20, 30, 30, 30, 40]
   [(audit_path(handlers[at]), (at + 1) << 20), (audit_path(60), if at == 5 { 1024 } else { 0 })]
 }
@@ -938,13 +935,13 @@ test "a buffer that rose once has its paths listed alone" {
 }
 
 test "--not-mine without --mine is refused" {
-  save_series(6)
+  save_series(slow_leak_and_cache, count: 6, first: 5)
   expect leakrank("snaps --not-mine lib/") == 2 and Stdout.out == ""
   expect complaint().contains("--not-mine needs a --mine")
 }
 
 test "an empty prefix is refused" {
-  save_series(6)
+  save_series(slow_leak_and_cache, count: 6, first: 5)
   option = each("--mine", "--not-mine")
   Env.arguments = ["snaps", "--mine", "app/", option, ""]
   expect main() == 2 and Stdout.out == ""
@@ -998,12 +995,9 @@ test "a prefix that matches no file is named once, and so is the change on paths
 
 test "the notes on prefixes follow all the others, and take enough snapshots" {
   count = each(5, 6)
-  for at in 0..count {
-    save("{at}.snap", Figures { ..figures(100 - min(at, 1), 0), depth_limit: 2 })
-  }
-
-  expect leakrank("snaps --mine src/ --not-mine lib/") == 0
-  lines = (Stdout.out.utf8() else panic("the report is text")).lines()
+  save_series(at => leak_and_cache(100 - min(at, 1), 0), count, first: 0, depth_limit: 2)
+  text = printed("snaps --mine src/ --not-mine lib/")
+  lines = text.lines()
   if count == 5 {
     expect lines.size == 1 and lines[0].starts_with("Too few snapshots")
   } else {
@@ -1341,27 +1335,17 @@ test "an own line's unclear paths are one finding, apart from its spike" {
     """
 }
 
-// Saves one run of a service with a leak and a cache, as the snapshots with these numbers.
-fn save_run(first: Int, last: Int, feed_pace: Int = 0) {
-  for at in 0..=last - first {
-    var paths: List<(Str, Int)> = [
-      ("app/main.py:5 app/jobs.py:34", (at + 1) * 2048),
-      ("app/main.py:5 app/cache.py:12", 1024 + min(at, 2) * 102_400),
-    ]
-
-    if feed_pace > 0 {
-      paths.push(("app/main.py:5 old/feed.py:8", (at + 1) * feed_pace))
-    }
-
-    save("{first + at}.snap", snapshot_of(paths).figures)
-  }
+// One run of a service with a leak and a cache.
+fn one_run(at: Int) -> Paths {
+  [
+    ("app/main.py:5 app/jobs.py:34", (at + 1) * 2048),
+    ("app/main.py:5 app/cache.py:12", 1024 + min(at, 2) * 102_400),
+  ]
 }
 
-fn damage(name: Str) { _ = Loader.snapshots.swap_remove(name) }
-
 test "--from begins at the snapshot after a restart" {
-  save_run(1, 8, feed_pace: 50_000)
-  save_run(9, 20)
+  save_series(at => one_run(at) + [("app/main.py:5 old/feed.py:8", (at + 1) * 50_000)], count: 8)
+  save_series(one_run, count: 12, first: 9)
   expect leakrank("snaps --from 9.snap") == 0
   expect Stdout.out == """
     12 snapshots, from 9.snap to 20.snap, by name.
@@ -1434,27 +1418,27 @@ fn report_of_nine(first: Int, notes: Str) -> Text {
 
 test "a skipped snapshot isn't loaded, so it may be damaged" {
   Fs.files["snaps/1.snap"] = []
-  save_run(2, 10)
+  save_series(one_run, count: 9, first: 2)
   expect leakrank("snaps --from 2.snap") == 0 and Loader.load(name: "1.snap") never called
   expect Stdout.out == report_of_nine(2, "Skipped 1 snapshot before 2.snap.\n")
 }
 
 test "--from the first snapshot changes nothing" {
-  save_run(1, 9)
+  save_series(one_run, count: 9)
   expect leakrank(each("snaps --from 1.snap", "snaps")) == 0 and Stdout.out == report_of_nine(1, "")
 }
 
 test "a file that's left out doesn't count as skipped" {
-  save_run(1, 3)
-  save_run(4, 12)
+  save_series(one_run, count: 3)
+  save_series(one_run, count: 9, first: 4)
   Fs.files["snaps/2.txt"] = []
   expect leakrank("snaps --suffix .snap --from 4.snap") == 0
   expect Stdout.out == report_of_nine(4, "Skipped 3 snapshots before 4.snap.\nLeft out: 2.txt.\n")
 }
 
 test "a link to a skipped snapshot is still left out" {
-  save_run(1, 3)
-  save_run(4, 12)
+  save_series(one_run, count: 3)
+  save_series(one_run, count: 9, first: 4)
   link = each("0.snap", "baseline.snap")
   save_link(link, "1.snap")
   expect leakrank("snaps --from 4.snap") == 0
@@ -1462,16 +1446,13 @@ test "a link to a skipped snapshot is still left out" {
 }
 
 test "a skipped snapshot's traceback limit and files don't reach the report" {
-  for number in 1..=4 {
-    save("{number}.snap", snapshot_of([("old/feed.py:8", 9000)], depth_limit: 1).figures)
-  }
-
-  for n in 1..=6 {
-    job = "app/main.py:5 app/jobs.py:34"
-    copying = "{job} lib/copy.py:231"
-    save("{n + 4}.snap", snapshot_of([(job, n * 1024), (copying, n * 3072)]).figures)
-  }
-
+  job = "app/main.py:5 app/jobs.py:34"
+  save_series(_ => [("old/feed.py:8", 9000)], count: 4, depth_limit: 1)
+  save_series(
+    at => [(job, (at + 1) * 1024), ("{job} lib/copy.py:231", (at + 1) * 3072)],
+    count: 6,
+    first: 5,
+  )
   expect leakrank("snaps --from 5.snap --mine app/ --mine old/") == 0
   expect Stdout.out == """
     6 snapshots, from 5.snap to 10.snap, by name.
@@ -1501,7 +1482,7 @@ test "a skipped snapshot's traceback limit and files don't reach the report" {
 }
 
 test "a damaged snapshot in the series still stops the run" {
-  save_run(1, 12)
+  save_series(one_run, count: 12)
   name = each("4.snap", "7.snap")
   damage("2.snap")
   damage(name)
@@ -1510,7 +1491,7 @@ test "a damaged snapshot in the series still stops the run" {
 }
 
 test "--from has to be the whole name of a snapshot" {
-  save_run(1, 9)
+  save_series(one_run, count: 9)
   for other in ["2.txt", ".3.snap", "old.snap/1.snap"] { Fs.files["snaps/{other}"] = [] }
   save_link("latest.snap", "9.snap")
   name = each(
@@ -1531,14 +1512,14 @@ test "--from has to be the whole name of a snapshot" {
 }
 
 test "an empty --from is refused" {
-  save_run(1, 9)
+  save_series(one_run, count: 9)
   Env.arguments = ["snaps", "--from", ""]
   expect main() == 2 and Stdout.out == ""
   expect complaint().contains("--from") and complaint().contains("can't be empty")
 }
 
 test "a series that --from leaves too short accuses nothing, and says what was skipped" {
-  save_run(1, 12)
+  save_series(one_run, count: 12)
   Fs.files["snaps/.notes"] = []
   first = each(8..=12)
   expect leakrank("snaps --from {first}.snap") == 0
@@ -1581,15 +1562,15 @@ test "the warning about the order looks at the skipped snapshots too" {
 }
 
 test "two names for one file don't stop the run if both are skipped" {
-  save_run(1, 1)
+  save_series(one_run, count: 1)
   file_details.make_hard_link("snaps/1.snap", "snaps/2.snap")
-  save_run(3, 11)
+  save_series(one_run, count: 9, first: 3)
   expect leakrank("snaps --from 3.snap") == 0
   expect Stdout.out == report_of_nine(3, "Skipped 2 snapshots before 3.snap.\n")
 }
 
 test "two names for one file stop the run if either is in the series" {
-  save_run(1, 11)
+  save_series(one_run, count: 11)
   (original, link) = each(("1.snap", "first.snap"), ("3.snap", "0.snap"), ("9.snap", "last.snap"))
   file_details.make_hard_link("snaps/{original}", "snaps/{link}")
   expect leakrank("snaps --from 3.snap") == 1 and Stdout.out == ""
@@ -1599,12 +1580,7 @@ test "two names for one file stop the run if either is in the series" {
 
 data Saved { second: u8, leaked: u8, cached: u8, depth_limit: u8, is_damaged: Bool }
 
-// Returns all that's printed, as lines.
-fn report_lines(arguments: Str) -> List<Text> {
-  Stdout.out.clear()
-  expect leakrank(arguments) == 0
-  (Stdout.out.utf8() else panic("the report is text")).lines().map(line => "{line}")
-}
+fn report_lines(arguments: Str) -> List<Text> { printed(arguments).lines().map(line => "{line}") }
 
 fn is_order_warning(line: Str) -> Bool { line.contains(" was saved before ") }
 
@@ -1634,8 +1610,7 @@ test "--from reports what a folder of just that series would" (drawn: [Saved; 14
     saved = drawn[number]
     name = "{number}.snap"
     depth_limit = if at < skipped { Int(saved.depth_limit) } else { 25 }
-    sizes = figures(at * 1024 + saved.leaked, Int(saved.cached) * 100)
-    save(name, Figures { ..sizes, depth_limit })
+    save(name, leak_and_cache(at * 1024 + saved.leaked, Int(saved.cached) * 100), depth_limit)
     if at < skipped and saved.is_damaged { damage(name) }
     time = system.FileTime.from_seconds(saved.second % 16)
     file_details.set_times("snaps/{name}", time, time)
@@ -1645,7 +1620,10 @@ test "--from reports what a folder of just that series would" (drawn: [Saved; 14
   with_from = report_lines("snaps --from {first} {options}")
 
   // The warning on order is that of the whole folder.
-  for number in numbers[..skipped] { Loader.snapshots["{number}.snap"] = figures(0, 0) }
+  for number in numbers[..skipped] {
+    Loader.snapshots["{number}.snap"] = snapshot_of(leak_and_cache(0, 0)).figures
+  }
+
   warning = report_lines("snaps {options}").first_where(is_order_warning)
 
   for number in numbers[..skipped] { io.remove("snaps/{number}.snap") }
@@ -1705,8 +1683,6 @@ test "a leak is accused beneath a backlog or a low spike, and a backlog alone is
 
     """
 }
-
-fn log_leak(at: Int) -> (Text, Int) { ("main.py:3 log.py:5", (at + 1) * 500) }
 
 test "a backlog may build up and drain over a sixth of the snapshots" {
   backlog = List.filled(19, 0) + [8_000_000, 30_000_000, 22_000_000, 5_000_000, 0]
@@ -1880,7 +1856,7 @@ test "caches that fill in turn at one line, and wobble, aren't summed into a lea
     """
 }
 
-test "nor are wobbling caches that are each too small to list" {
+test "wobbling caches that are each too small to list aren't summed into a leak" {
   text = report_on(
     at => [log_leak(at)] + List.filled_by(4, cache => {
       bytes = if at < 8 + cache * 4 { 0 } else { [800, 840, 880, 820][at % 4] }
@@ -2051,10 +2027,7 @@ test "caches that are still rising count as filled, and aren't summed into a lea
 }
 
 test "with too few left, the report counts what was skipped and names three files that were left out" {
-  for at in 0..8 {
-    save("{at + 1}.snap", snapshot_of([("main.py:3 log.py:5", (at + 1) * 500)]).figures)
-  }
-
+  save_series(at => [log_leak(at)], count: 8)
   for name in ["a", "b", "c", "d", "e"] { Fs.files["snaps/{name}.txt"] = [] }
   expect leakrank("snaps --suffix .snap --from 4.snap") == 0
   expect Stdout.out == """
@@ -2249,14 +2222,14 @@ test "a leak behind a large warm-up outranks small leaks that have no caller in 
 }
 
 test "a long series keeps its spike in the chart, and the report says that paths were cut" {
-  for at in 0..60 {
-    paths: List<(Str, Int)> = [
+  save_series(
+    at => [
       ("jobs.py:4 log.py:5", (at + 1) * 500),
       ("jobs.py:6 export.py:3", if at == 33 { 2_000_000 } else { 0 }),
-    ]
-
-    save("{at + 1}.snap", snapshot_of(paths, depth_limit: 2).figures)
-  }
+    ],
+    count: 60,
+    depth_limit: 2,
+  )
 
   expect leakrank("snaps") == 0
   expect Stdout.out == """
@@ -2319,13 +2292,7 @@ test "a leak of under a byte per snapshot has its pace over the whole stretch" {
 }
 
 test "the snapshot at which the traceback limit changes is named, and nothing is printed" {
-  for at in 0..8 {
-    depth_limit = if at < 4 { 25 } else { 10 }
-    save(
-      "{at + 1}.snap",
-      snapshot_of([("main.py:3 log.py:5", (at + 1) * 500)], depth_limit).figures,
-    )
-  }
-
+  save_series(at => [log_leak(at)], count: 4)
+  save_series(at => [log_leak(at + 4)], count: 4, first: 5, depth_limit: 10)
   expect leakrank("snaps") == 1 and Stdout.out == "" and complaint().contains(" 5.snap ")
 }

@@ -9,7 +9,7 @@ fn frame_of(word: Str) -> Frame {
   Frame { file, line: digits.to_int() else panic("a line is a number") }
 }
 
-pub fn snapshot_of(paths: [(Str, Int)], depth_limit: Int = 25) -> Snapshot {
+pub fn snapshot_of(paths: [(Text, Int)], depth_limit: Int = 25) -> Snapshot {
   var frames = List<Frame>(), tracebacks = List<Traceback>(), files = List<FileTotal>()
   for (path, bytes) in paths {
     first = frames.size
@@ -25,11 +25,7 @@ pub fn snapshot_of(paths: [(Str, Int)], depth_limit: Int = 25) -> Snapshot {
 // `paths_at` returns the paths of the snapshot at a position, with their sizes.
 pub fn history_of(snapshots: Size, paths_at: fn(Int) -> List<(Text, Int)>) -> History {
   var history = History(snapshots)
-  for at in 0..snapshots {
-    paths = paths_at(at)
-    history.add(at, snapshot_of(paths.map(((path, bytes)) => (path[..], bytes))))
-  }
-
+  for at in 0..snapshots { history.add(at, snapshot_of(paths_at(at))) }
   history
 }
 
