@@ -23,134 +23,24 @@ fn findings(
   })
 }
 
-test "a slow leak outranks a huge cache and a huge spike" {
-  expect findings(at => [
-    ("main cache", min(at, 4) * 1_000_000),
-    ("main export", if at == 7 { 9_000_000 } else { 0 }),
-    ("main serve slow", at * 200),
-    ("main serve fast", at * 900),
-    ("main config", 50_000),
-  ])
-    == [
-      "steady 7200: main serve fast",
-      "steady 1600: main serve slow",
-      "spike 9000000: main export",
-      "rose_once 4000000: main cache",
-    ]
+const app_is_own = Prefixes { own: ["app"] }
+
+// Four caches that fill in turn after the warm-up. `path` is given each one's number.
+fn in_turn(at: Int, bytes: Int, path: fn(Int) -> Text) -> List<(Text, Int)> {
+  List.filled_by(4, n => (path(n), if at >= 4 + n * 2 { bytes } else { 0 }))
 }
 
-test "leaks are ranked by pace, and not by size or by their warm-up" {
-  expect findings(at => [
-    ("large", 9_000_000 + at * 200),
-    ("warm", min(at, 3) * 1_000_000 + at * 300),
-    ("fast", at * 400),
-  ]) == ["steady 3200: fast", "steady 2400: warm", "steady 1600: large"]
-}
-
-test "a slow leak outranks a cache that has only just filled" {
-  expect findings(at => [("cache", min(at, 10) * 1_000_000), ("leak", at * 200)])
-    == ["steady 1600: leak", "stalled 7000000: cache"]
-}
-
-test "a leak is blamed once, on its own line and not on its callers" {
-  expect findings(at => [("a", 10), ("a b", 10), ("a b c", 10), ("a b c d", at * 500)])
-    == ["steady 4000: a b c d"]
-}
-
-test "a caller that leaks too is blamed only for its own bytes" {
-  expect findings(at => [("a b", at * 300), ("a b c", at * 500)])
-    == ["steady 4000: a b c", "steady 2400: a b"]
-}
-
-test "a helper's leaking caller is told from its innocent one" {
-  expect findings(at => [("main good helper", 9000), ("main bad helper", at * 500)])
-    == ["steady 4000: main bad helper"]
-}
-
-test "a line that leaks through many rare callers is one finding, and is unclear" {
-  expect findings(at => {
-    List.filled_by(8, caller => ("main h{caller} audit", if at > 3 + caller { 5000 } else { 0 }))
-  }) == ["filled_in_turn 40000: 8 like main h0 audit"]
-}
-
-test "small leaks are blamed together on their nearest caller, without its cache" {
-  expect findings(at => [
-    ("main serve parse a", at * 70),
-    ("main serve parse b", at * 80),
-    ("main serve parse cache", min(at, 5) * 10_000),
-    ("main serve parse constant", 10_000),
-    ("main serve other", at * 10),
-  ]) == ["steady 1200: 2 beneath [main serve parse]", "rose_once 50000: main serve parse cache"]
-}
-
-test "a caller isn't blamed for a callee's leak on top of a little growth of its own" {
-  expect findings(at => [("main a", at * 10), ("main b", at * 10), ("main leak", at * 500)])
-    == ["steady 4000: main leak"]
-}
-
-test "small leaks with no caller in common are still found" {
-  expect findings(at => [("a", at * 70), ("b", at * 80)]) == ["steady 1200: 2 beneath []"]
-}
-
-test "caches that fill in turn don't add up to a leak in their caller" {
-  expect findings(at => {
-    List.filled_by(11, cache => ("main cache{cache}", if at > cache { 5000 } else { 0 }))
-  }).all(line => line.starts_with("rose_once"))
-}
+// A buffer that gains 2000 bytes in each interval, and moves to a new caller each time.
+fn moving_buffer(at: Int) -> (Text, Int) { ("main h{at} audit", (at + 1) * 2000) }
 
 // Few names, so that paths often share callers and lines.
 type Name = a | b | c
+
 data Growth { caller: Name?, line: Name, start: u8, steps: [u8; 8] }
 
 fn Growth.path(self) -> Text { "main {@caller?.name else ""} {@line.name}" }
 
 fn Growth.size(self, at: Int) -> Int { @steps[..at].sum(step => Int(step)) + @start }
-
-test "if every path only leaks, the findings hold each byte exactly once" (paths: List<Growth>) {
-  history = history_of(8, at => paths.map(path => (path.path(), path.size(at) + at * 2000)))
-  ranked = rank(history, 1)
-  for at in 0..8 {
-    expect ranked.sum(finding => finding.sizes[at]) == paths.sum(path => path.size(at) + at * 2000)
-  }
-}
-
-test "a finding never holds more than its place does" (paths: List<Growth>, min_growth: u8) {
-  history = history_of(8, at => paths.map(path => (path.path(), path.size(at))))
-  ranked = rank(history, Int(min_growth) * 4 + 1)
-  expect ranked.sum(finding => finding.sizes[7]) <= paths.sum(path => path.size(7))
-  for finding in ranked {
-    held = paths.filter(path => {
-      words = path.path().words().list().join(" ")
-      match finding.place {
-        :one_path(node) => words == path_text(history.tree.path(node))
-        :shared_line(spread) | :one_buffer(spread) =>
-          path_text(history.tree.path(spread.busiest)).ends_with(path.line.name)
-        :own_line(_) => panic("no path has an own line")
-        :beneath(node, _) => words.starts_with(path_text(history.tree.path(node)))
-      }
-    })
-
-    expect finding.sizes[7] <= held.sum(path => path.size(7))
-  }
-}
-
-test "a cache that shares a leaking line isn't shown as the busiest path" {
-  expect findings(at => [
-    ("main a helper", at * 70),
-    ("main b helper", at * 80),
-    ("main cache helper", if at > 5 { 900_000 } else { 0 }),
-  ])[0].ends_with("like main b helper")
-}
-
-test "a path that isn't filled, but mostly jumped, isn't shown as the busiest" {
-  // With a first size of 0 it has jumped, and so is filled.
-  (first, expected) = each((500, "steady 1280: 3"), (0, "steady 1200: 2"))
-  expect findings(at => [
-    ("main a helper", at * 70),
-    ("main b helper", at * 80),
-    ("main jump helper", at * 10 + if at > 5 { 800 } else if at == 0 { first } else { 0 }),
-  ]) == ["{expected} like main b helper"]
-}
 
 type Position = Int where 1 <= it <= 11
 
@@ -192,33 +82,36 @@ fn Drip.size(self, at: Int) -> Int {
   at * @pace + if @noise[at] { 20 } else { 0 }
 }
 
-test "caches that each fill once change no accusation, and rank below them all" (
-  drips: List<Drip>,
-  caches: List<Cache>,
-) {
-  // The numbers keep the paths apart, though they share callers and lines.
-  ranked = [0, caches.size].map(count => findings(at => {
-    var paths: List<(Text, Int)> = [("main slow_leak", at * 125)]
-    for n, drip in drips {
-      paths.push(("main {drip.caller?.name else ""} drip{n} {drip.line.name}", drip.size(at)))
-    }
+// The ranking
+// -----------
 
-    for n, cache in caches[..count] {
-      paths.push(("main {cache.caller?.name else ""} cache{n} {cache.line.name}", cache.size(at)))
-    }
-
-    paths
-  }))
-
-  leaks = ranked[0].filter(line => line.starts_with("steady"))
-  expect leaks.has("steady 1000: main slow_leak")
-  expect ranked[1].first_items(leaks.size) == leaks
-  expect ranked[1].count(line => line.starts_with("steady")) == leaks.size
+test "a slow leak outranks a huge cache and a huge spike" {
+  expect findings(at => [
+    ("main cache", min(at, 4) * 1_000_000),
+    ("main export", if at == 7 { 9_000_000 } else { 0 }),
+    ("main serve slow", at * 200),
+    ("main serve fast", at * 900),
+    ("main config", 50_000),
+  ])
+    == [
+      "steady 7200: main serve fast",
+      "steady 1600: main serve slow",
+      "spike 9000000: main export",
+      "rose_once 4000000: main cache",
+    ]
 }
 
-// Four caches that fill in turn after the warm-up. `path` is given each one's number.
-fn in_turn(at: Int, bytes: Int, path: fn(Int) -> Text) -> List<(Text, Int)> {
-  List.filled_by(4, n => (path(n), if at >= 4 + n * 2 { bytes } else { 0 }))
+test "leaks are ranked by pace, and not by size or by their warm-up" {
+  expect findings(at => [
+    ("large", 9_000_000 + at * 200),
+    ("warm", min(at, 3) * 1_000_000 + at * 300),
+    ("fast", at * 400),
+  ]) == ["steady 3200: fast", "steady 2400: warm", "steady 1600: large"]
+}
+
+test "a slow leak outranks a cache that has only just filled" {
+  expect findings(at => [("cache", min(at, 10) * 1_000_000), ("leak", at * 200)])
+    == ["steady 1600: leak", "stalled 7000000: cache"]
 }
 
 test "a sum of filled paths is ranked by its whole rise, among the other unclear findings" {
@@ -234,6 +127,120 @@ test "a sum of filled paths is ranked by its whole rise, among the other unclear
       "filled_in_turn 29010: 5 like main a0 decode",
       "stalled 28000: main smaller",
     ]
+}
+
+// Where the blame goes
+// --------------------
+
+test "a leak is blamed once, on its own line and not on its callers" {
+  expect findings(at => [("a", 10), ("a b", 10), ("a b c", 10), ("a b c d", at * 500)])
+    == ["steady 4000: a b c d"]
+}
+
+test "a caller that leaks too is blamed only for its own bytes" {
+  expect findings(at => [("a b", at * 300), ("a b c", at * 500)])
+    == ["steady 4000: a b c", "steady 2400: a b"]
+}
+
+test "a helper's leaking caller is told from its innocent one" {
+  expect findings(at => [("main good helper", 9000), ("main bad helper", at * 500)])
+    == ["steady 4000: main bad helper"]
+}
+
+test "small leaks are blamed together on their nearest caller, without its cache" {
+  expect findings(at => [
+    ("main serve parse a", at * 70),
+    ("main serve parse b", at * 80),
+    ("main serve parse cache", min(at, 5) * 10_000),
+    ("main serve parse constant", 10_000),
+    ("main serve other", at * 10),
+  ]) == ["steady 1200: 2 beneath [main serve parse]", "rose_once 50000: main serve parse cache"]
+}
+
+test "a caller isn't blamed for a callee's leak on top of a little growth of its own" {
+  expect findings(at => [("main a", at * 10), ("main b", at * 10), ("main leak", at * 500)])
+    == ["steady 4000: main leak"]
+}
+
+test "small leaks with no caller in common are still found" {
+  expect findings(at => [("a", at * 70), ("b", at * 80)]) == ["steady 1200: 2 beneath []"]
+}
+
+test "if every path only leaks, the findings hold each byte exactly once" (paths: List<Growth>) {
+  history = history_of(8, at => paths.map(path => (path.path(), path.size(at) + at * 2000)))
+  ranked = rank(history, 1)
+  for at in 0..8 {
+    expect ranked.sum(finding => finding.sizes[at]) == paths.sum(path => path.size(at) + at * 2000)
+  }
+}
+
+test "a finding never holds more than its place does" (paths: List<Growth>, min_growth: u8) {
+  history = history_of(8, at => paths.map(path => (path.path(), path.size(at))))
+  ranked = rank(history, Int(min_growth) * 4 + 1)
+  expect ranked.sum(finding => finding.sizes[7]) <= paths.sum(path => path.size(7))
+  for finding in ranked {
+    held = paths.filter(path => {
+      words = path.path().words().list().join(" ")
+      match finding.place {
+        :one_path(node) => words == path_text(history.tree.path(node))
+        :shared_line(spread) | :one_buffer(spread) =>
+          path_text(history.tree.path(spread.busiest)).ends_with(path.line.name)
+        :own_line(_) => panic("no path has an own line")
+        :beneath(node, _) => words.starts_with(path_text(history.tree.path(node)))
+      }
+    })
+
+    expect finding.sizes[7] <= held.sum(path => path.size(7))
+  }
+}
+
+// The busiest path
+// ----------------
+
+test "a cache that shares a leaking line isn't shown as the busiest path" {
+  expect findings(at => [
+    ("main a helper", at * 70),
+    ("main b helper", at * 80),
+    ("main cache helper", if at > 5 { 900_000 } else { 0 }),
+  ])[0].ends_with("like main b helper")
+}
+
+test "a path that isn't filled, but mostly jumped, isn't shown as the busiest" {
+  // With a first size of 0 it has jumped, and so is filled.
+  (first, expected) = each((500, "steady 1280: 3"), (0, "steady 1200: 2"))
+  expect findings(at => [
+    ("main a helper", at * 70),
+    ("main b helper", at * 80),
+    ("main jump helper", at * 10 + if at > 5 { 800 } else if at == 0 { first } else { 0 }),
+  ]) == ["{expected} like main b helper"]
+}
+
+test "only a tie for the busiest path goes to the larger last size less first" {
+  is_reversed = each(false, true)
+  (late, busiest) = each((0, "large"), (10, "small"))
+  expect findings(at => {
+    paths: List<(Text, Int)> = [
+      ("app small", 90_000 + min(at, 1) * 2000 + if at >= 6 { late } else { 0 }),
+      ("app large", min(at, 1) * 9000),
+    ]
+
+    if is_reversed { paths.reversed() } else { paths }
+  }, app_is_own) == ["rose_once {11_000 + late}: 2 at an own line like app {busiest}"]
+}
+
+// Filled paths
+// ------------
+
+test "a line that leaks through many rare callers is one finding, and is unclear" {
+  expect findings(at => {
+    List.filled_by(8, caller => ("main h{caller} audit", if at > 3 + caller { 5000 } else { 0 }))
+  }) == ["filled_in_turn 40000: 8 like main h0 audit"]
+}
+
+test "caches that fill in turn don't add up to a leak in their caller" {
+  expect findings(at => {
+    List.filled_by(11, cache => ("main cache{cache}", if at > cache { 5000 } else { 0 }))
+  }).all(line => line.starts_with("rose_once"))
 }
 
 test "a cache that was full by the end of the warm-up stays out of its line's sum" {
@@ -264,8 +271,32 @@ test "small caches don't lift growth that's too small into a leak" {
   }).is_empty()
 }
 
-// A buffer that gains 2000 bytes in each interval, and moves to a new caller each time.
-fn moving_buffer(at: Int) -> (Text, Int) { ("main h{at} audit", (at + 1) * 2000) }
+test "caches that each fill once change no accusation, and rank below them all" (
+  drips: List<Drip>,
+  caches: List<Cache>,
+) {
+  // The numbers keep the paths apart, though they share callers and lines.
+  ranked = [0, caches.size].map(count => findings(at => {
+    var paths: List<(Text, Int)> = [("main slow_leak", at * 125)]
+    for n, drip in drips {
+      paths.push(("main {drip.caller?.name else ""} drip{n} {drip.line.name}", drip.size(at)))
+    }
+
+    for n, cache in caches[..count] {
+      paths.push(("main {cache.caller?.name else ""} cache{n} {cache.line.name}", cache.size(at)))
+    }
+
+    paths
+  }))
+
+  leaks = ranked[0].filter(line => line.starts_with("steady"))
+  expect leaks.has("steady 1000: main slow_leak")
+  expect ranked[1].first_items(leaks.size) == leaks
+  expect ranked[1].count(line => line.starts_with("steady")) == leaks.size
+}
+
+// Buffers
+// -------
 
 test "a buffer that leaks evenly is accused at its line, whoever adds to it" (callers: [u8; 12]) {
   handlers = each(1, 2, 8, 256)
@@ -293,6 +324,79 @@ test "a buffer leaves its line's small paths to be summed as before" {
     "filled_in_turn 1600: 4 like main small0 audit",
   ]
 }
+
+// Own lines
+// ---------
+
+test "with --mine and too few snapshots, there are no findings" {
+  history = history_of(each(0..6), at => [("app a", at * 9000), ("app b", min(at, 1) * 9000)])
+  expect rank(history, 1000, app_is_own).is_empty()
+}
+
+test "a buffer is accused whichever own lines add to it" (callers: [u8; 12]) {
+  handlers = each(1, 2, 8, 256)
+  expect findings(at => {
+    line = Int(callers[at]) % handlers
+    [("app:{line} audit", (at + 1) * 2000), ("app:{line} noise", at % 3 * 900_000)]
+  }, app_is_own).any(line => line.starts_with("steady") and line.ends_with(" audit"))
+}
+
+test "an accusation at a line whose large paths take turns is kept out of its own line's" {
+  expect findings(
+    at => [
+      (if at < 2 { "early audit" } else { "app audit" }, (at + 1) * 2000),
+      ("app a", at * 70),
+      ("app b", at * 80),
+    ],
+    app_is_own,
+  )
+    == [
+      "steady 16000: app audit",
+      "steady 1200: 2 at an own line like app b",
+      "spike 2000: early audit",
+    ]
+}
+
+test "an own line's filled paths aren't one finding if together they spike" {
+  expect findings(
+    at => [
+      ("app cache", min(at, 1) * 5000),
+      ("app export", if at == 5 { 90_000 } else { min(at, 1) * 10 }),
+    ],
+    app_is_own,
+  ) == ["spike 89990: app export", "rose_once 5000: app cache"]
+}
+
+test "unclear paths whose sum isn't unclear are listed alone" {
+  // Their sum is steady, and the noise keeps their own line from being accused.
+  expect findings(
+    at => [
+      ("app early", min(at, 8) * 2000),
+      ("app late", max(at - 8, 0) * 2000),
+      ("app noise", at % 3 * 900_000),
+    ],
+    app_is_own,
+  ) == ["stalled 10000: app early", "recent 6000: app late"]
+}
+
+test "caches that each fill once don't join or outrank a slow leak at their own line" (
+  caches: List<Cache>,
+) {
+  ranked = findings(at => {
+    var paths: List<(Text, Int)> = [("app seep", at * 60), ("app drip", at * 65)]
+    for n, cache in caches {
+      paths.push(("app cache{n} {cache.line.name}", cache.size(at)))
+    }
+
+    paths
+  }, app_is_own)
+
+  expect ranked[0] == "steady 1000: 2 at an own line like app drip"
+  expect ranked.count(line => line.starts_with("steady")) == 1
+}
+
+// Drawn services, compared with the plain version
+// -----------------------------------------------
 
 // Returns a series that drips, fills, spikes, shrinks or wobbles, and is often too small to list
 // alone.
@@ -323,6 +427,14 @@ fn drawn_buffer(edit rng: random.Rng, snapshots: Size) -> List<CallPath> {
   for at, size in sizes { paths[rng.below(paths.size)].sizes[at] = size * 10 }
   paths
 }
+
+// Each of these prefixes matches just one word of a drawn service.
+const drawn_prefixes = [
+  Prefixes { own: ["caller0"] },
+  Prefixes { own: ["caller0", "caller1"] },
+  Prefixes { own: ["caller1", "handler0", "handler1", "line2", "line3"] },
+  Prefixes { own: ["line4"] },
+]
 
 // Ranks a drawn service, compares that with the plain version, and returns the kinds of finding.
 fn agrees_with_plain(seed: Int, prefixes: Prefixes = Prefixes {}) -> List<Text> {
@@ -391,14 +503,6 @@ test "the drawn services have every kind of finding, at every kind of place" {
   ]
 }
 
-// Each of these prefixes matches just one word of a drawn service.
-const drawn_prefixes = [
-  Prefixes { own: ["caller0"] },
-  Prefixes { own: ["caller0", "caller1"] },
-  Prefixes { own: ["caller1", "handler0", "handler1", "line2", "line3"] },
-  Prefixes { own: ["line4"] },
-]
-
 test "with --mine, the findings are the plain version's too" (seed: u32) {
   for prefixes in drawn_prefixes { _ = agrees_with_plain(seed, prefixes) }
 }
@@ -414,86 +518,4 @@ test "with --mine, the drawn services have every kind of finding too" {
     "beneath leak", "beneath unclear", "buffer leak", "buffer unclear", "line leak", "line unclear",
     "own leak", "own one_time", "own unclear", "path leak", "path one_time", "path unclear",
   ]
-}
-
-const app_is_own = Prefixes { own: ["app"] }
-
-test "a buffer is accused whichever own lines add to it" (callers: [u8; 12]) {
-  handlers = each(1, 2, 8, 256)
-  expect findings(at => {
-    line = Int(callers[at]) % handlers
-    [("app:{line} audit", (at + 1) * 2000), ("app:{line} noise", at % 3 * 900_000)]
-  }, app_is_own).any(line => line.starts_with("steady") and line.ends_with(" audit"))
-}
-
-test "an accusation at a line whose large paths take turns is kept out of its own line's" {
-  expect findings(
-    at => [
-      (if at < 2 { "early audit" } else { "app audit" }, (at + 1) * 2000),
-      ("app a", at * 70),
-      ("app b", at * 80),
-    ],
-    app_is_own,
-  )
-    == [
-      "steady 16000: app audit",
-      "steady 1200: 2 at an own line like app b",
-      "spike 2000: early audit",
-    ]
-}
-
-test "with --mine and too few snapshots, there are no findings" {
-  history = history_of(each(0..6), at => [("app a", at * 9000), ("app b", min(at, 1) * 9000)])
-  expect rank(history, 1000, app_is_own).is_empty()
-}
-
-test "an own line's filled paths aren't one finding if together they spike" {
-  expect findings(
-    at => [
-      ("app cache", min(at, 1) * 5000),
-      ("app export", if at == 5 { 90_000 } else { min(at, 1) * 10 }),
-    ],
-    app_is_own,
-  ) == ["spike 89990: app export", "rose_once 5000: app cache"]
-}
-
-test "unclear paths whose sum isn't unclear are listed alone" {
-  // Their sum is steady, and the noise keeps their own line from being accused.
-  expect findings(
-    at => [
-      ("app early", min(at, 8) * 2000),
-      ("app late", max(at - 8, 0) * 2000),
-      ("app noise", at % 3 * 900_000),
-    ],
-    app_is_own,
-  ) == ["stalled 10000: app early", "recent 6000: app late"]
-}
-
-test "only a tie for the busiest path goes to the larger last size less first" {
-  is_reversed = each(false, true)
-  (late, busiest) = each((0, "large"), (10, "small"))
-  expect findings(at => {
-    paths: List<(Text, Int)> = [
-      ("app small", 90_000 + min(at, 1) * 2000 + if at >= 6 { late } else { 0 }),
-      ("app large", min(at, 1) * 9000),
-    ]
-
-    if is_reversed { paths.reversed() } else { paths }
-  }, app_is_own) == ["rose_once {11_000 + late}: 2 at an own line like app {busiest}"]
-}
-
-test "caches that each fill once don't join or outrank a slow leak at their own line" (
-  caches: List<Cache>,
-) {
-  ranked = findings(at => {
-    var paths: List<(Text, Int)> = [("app seep", at * 60), ("app drip", at * 65)]
-    for n, cache in caches {
-      paths.push(("app cache{n} {cache.line.name}", cache.size(at)))
-    }
-
-    paths
-  }, app_is_own)
-
-  expect ranked[0] == "steady 1000: 2 at an own line like app drip"
-  expect ranked.count(line => line.starts_with("steady")) == 1
 }
