@@ -2,10 +2,11 @@
 """Finds one slow leak among many deep and noisy tracebacks. Takes [SNAPSHOTS [TRACEBACKS]]."""
 import os
 import random
-import subprocess
 import sys
 import time
 import tracemalloc
+
+from harness import headings, report
 
 snapshots = int(sys.argv[1]) if len(sys.argv) > 1 else 24
 tracebacks = int(sys.argv[2]) if len(sys.argv) > 2 else 5000
@@ -28,8 +29,7 @@ for at in range(snapshots):
 # The second run gives most paths an own line, but only the leak has that one.
 for options in [[], ["--mine", "module1", "--not-mine", "module19", "--mine", "leak.py"]]:
     start = time.monotonic()
-    command = [os.environ["PROGRAM"], "snapshots", *options]
-    text = subprocess.run(command, check=True, capture_output=True, text=True).stdout
+    text = report("snapshots", *options)
     print(f"{snapshots} snapshots of {tracebacks} tracebacks took {time.monotonic() - start:.1f} s", *options)
-    leaks = [line for line in text.splitlines() if "leaks about" in line]
+    leaks = [heading for heading in headings(text) if "leaks about" in heading]
     assert leaks == ["1. leak.py:1 leaks about 300 B per snapshot"], text

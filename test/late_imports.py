@@ -1,11 +1,9 @@
 #!/usr/bin/env python3
 """Checks on real snapshots that imports which come late, and in turn, aren't taken for leaks."""
-import os
-import subprocess
-import sys
+from harness import places, report, snapshots_of
 
 SERVICE = """\
-import tracemalloc
+import sys, tracemalloc
 log = []
 def serve(hour):
     log.append(bytearray(500))
@@ -16,12 +14,9 @@ def serve(hour):
 tracemalloc.start(25)
 for hour in range(1, 13):
     serve(hour)
-    tracemalloc.take_snapshot().dump(f"snapshots/{hour}.snap")
+    tracemalloc.take_snapshot().dump(f"{sys.argv[1]}/{hour}.snap")
 """
 
-os.mkdir("snapshots")
-subprocess.run([sys.executable, "-c", SERVICE], check=True)
-text = subprocess.run([os.environ["PROGRAM"], "snapshots"], check=True, capture_output=True, text=True).stdout
-accused = [line.split(" leaks ")[0] for line in text.splitlines() if " leaks " in line and line[0].isdigit()]
-assert accused == ["1. <string>:4"], text
+text = report(snapshots_of(SERVICE))
+assert places(text) == ["1. <string>:4"], text
 assert "on paths that each filled once" in text, text

@@ -2,12 +2,9 @@
 """Gives the built program odd and damaged files, to try what crosses from Python."""
 import os
 import pickle
-import subprocess
 import tracemalloc
 
-
-def run(folder):
-    return subprocess.run([os.environ["PROGRAM"], folder], capture_output=True, text=True)
+from harness import run
 
 
 def pickled(size, file="app.py"):

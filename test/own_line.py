@@ -1,9 +1,9 @@
 #!/usr/bin/env python3
 """Checks on real snapshots that a line which leaks through a library is one finding with --mine."""
 import os
-import subprocess
-import sys
 from pathlib import Path
+
+from harness import places, python, report
 
 SERVICE = """\
 import copy, tracemalloc
@@ -20,19 +20,12 @@ for hour in range(12):
 """
 APP = Path("app").resolve()
 
-
-def leaks(*options):
-    command = [os.environ["PROGRAM"], "snapshots", "--top", "99", *options]
-    text = subprocess.run(command, check=True, capture_output=True, text=True).stdout
-    return [line.split(" leaks about ")[0] for line in text.splitlines() if " leaks about " in line]
-
-
 os.mkdir("snapshots")
 APP.mkdir()
 (APP / "jobs.py").write_text(SERVICE)
-subprocess.run([sys.executable, APP / "jobs.py"], check=True)
+python(APP / "jobs.py")
 
-apart = leaks()
+apart = places(report("snapshots", "--top", "99"))
 assert apart[0] == f"1. {APP}/jobs.py:6" and sum("copy.py:" in place for place in apart) > 2, apart
-together = leaks("--mine", f"{APP}/")
+together = places(report("snapshots", "--top", "99", "--mine", f"{APP}/"))
 assert together == [f"1. {APP}/jobs.py:5", f"2. {APP}/jobs.py:6"], together

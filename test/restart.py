@@ -2,20 +2,14 @@
 """Checks --from on real snapshots of leaky_service.py, which restarts after 24 and saves 12 more."""
 import os
 import shutil
-import subprocess
-import sys
 from pathlib import Path
 
-SERVICE = Path(__file__).resolve().with_name("leaky_service.py")
-
-
-def run(*arguments):
-    return subprocess.run([os.environ["PROGRAM"], *arguments], capture_output=True, text=True)
+from harness import LEAKY_SERVICE, places, python, report, run
 
 
 def serve(folder, hours, first):
     """Numbers the run's snapshots from `first`."""
-    subprocess.run([sys.executable, SERVICE, folder, str(hours), "25"], check=True)
+    python(LEAKY_SERVICE, folder, hours, 25)
     saved = sorted(Path(folder).iterdir(), key=lambda path: int(path.stem.split("-")[1]))
     for number, path in enumerate(saved, first):
         path.rename(f"{folder}/{number}.snap")
@@ -24,10 +18,11 @@ def serve(folder, hours, first):
 serve("both", 24, first=0)
 serve("later", 12, first=24)
 shutil.copytree("later", "both", dirs_exist_ok=True)
-assert "No steady leak was found." in run("both").stdout
+assert "No steady leak was found." in report("both")
 
-expected = run("later").stdout.splitlines()
-assert sum("leaks about" in line for line in expected) == 2, expected
+later = report("later")
+assert len(places(later)) == 2, later
+expected = later.splitlines()
 expected.insert(2, "Skipped 24 snapshots before 24.snap.")
 
 # The service died while it was saving its last snapshot.

@@ -1,8 +1,6 @@
 #!/usr/bin/env python3
 """Checks on real snapshots that one buffer is accused, however many handlers add to it."""
-import os
-import subprocess
-import sys
+from harness import headings, report, snapshots_of
 
 SERVICE = """\
 import sys, tracemalloc
@@ -17,8 +15,6 @@ for hour in range(1, 13):
 """
 
 for handlers in ["1", "2", "8", "12"]:
-    os.mkdir(handlers)
-    subprocess.run([sys.executable, "-c", SERVICE, handlers], check=True)
-    text = subprocess.run([os.environ["PROGRAM"], handlers], check=True, capture_output=True, text=True).stdout
-    headings = [line for line in text.splitlines() if line[:1].isdigit() and "<string>:4 " in line]
-    assert len(headings) == 1 and headings[0].startswith("1. <string>:4 leaks about "), text
+    text = report(snapshots_of(SERVICE, folder=handlers))
+    found = [heading for heading in headings(text) if "<string>:4 " in heading]
+    assert len(found) == 1 and found[0].startswith("1. <string>:4 leaks about "), text
