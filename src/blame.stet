@@ -147,7 +147,7 @@ pub fn rank(
     faster_is_larger(fast, slow)
   }
 
-  // Each pass sees only the bytes that the earlier ones left. Own lines come before all but
+  // Each pass sees only the paths that the earlier ones left. Own lines come before all but
   // buffers. Lines are tried before single paths are listed, so that a line's paths can make one
   // finding. Callers come last, and so only gather what wasn't worth listing alone.
   var books = blame_allocators(history, min_growth)
@@ -203,7 +203,7 @@ pub fn rank(
   }
 
   prove every at, total in history.totals {
-    ledger.blamed(ranked, at) + ledger.sum_at(history.accounts, unlisted(ranked, history), at)
+    ledger.bytes_blamed(ranked, at) + ledger.sum_at(history.accounts, unlisted(ranked, history), at)
       == total
   } by {
     the_rest_is_unlisted(ranked, history, at)

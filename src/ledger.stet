@@ -1,6 +1,6 @@
 // Turns sums of paths into findings, and keeps each path in at most one of them.
 import ./history { History }
-import ./place { Grouping, Place, Spread, is_place_of }
+import ./place { Grouping, Place, is_place_of }
 import ./trend { MinGrowth, Shape, Trend, is_leaking }
 
 part proofs/ledger
@@ -141,7 +141,7 @@ pub spec fn times_blamed(findings: [Finding], path: Int) -> Int {
   findings.sum(finding => finding.paths.count_of(path))
 }
 
-pub spec fn blamed(findings: [Finding], at: Int) -> Int {
+pub spec fn bytes_blamed(findings: [Finding], at: Int) -> Int {
   findings.sum(finding => finding.sizes.get(at) else 0)
 }
 

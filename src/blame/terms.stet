@@ -4,7 +4,8 @@ part of blame
 pub spec fn leaves_just_the_unlisted(findings: [Finding], history: History) -> Bool {
   (every finding in findings { finding.sizes.size == history.totals.size })
     and every at, total in history.totals {
-      ledger.blamed(findings, at) + ledger.sum_at(history.accounts, unlisted(findings, history), at)
+      ledger.bytes_blamed(findings, at)
+          + ledger.sum_at(history.accounts, unlisted(findings, history), at)
         == total
     }
 }

@@ -46,7 +46,7 @@ proof fn the_rest_is_unlisted(findings: [Finding], history: History, at: Int) {
 
   require every path in 0..history.ends.size { ledger.times_blamed(findings, path) <= 1 }
 
-  claim ledger.blamed(findings, at)
+  claim ledger.bytes_blamed(findings, at)
       + ledger.sum_at(history.accounts, unlisted(findings, history), at)
     == history.totals[at]
 
@@ -65,7 +65,7 @@ proof fn paths_of_findings(findings: [Finding], recorded: [List<Size>], at: Int)
     0 <= at < finding.sizes.size and ledger.is_sum(finding.sizes, recorded, finding.paths)
   }
 
-  claim ledger.blamed(findings, at) == ledger.sum_at(recorded, listed(findings), at)
+  claim ledger.bytes_blamed(findings, at) == ledger.sum_at(recorded, listed(findings), at)
   claim every path in 0..recorded.size {
     listed(findings).count_of(path) == ledger.times_blamed(findings, path)
   }
