@@ -1,35 +1,72 @@
 # leakrank
 
-Reads a folder of Python `tracemalloc` snapshots, and ranks the call paths that keep growing. Steady
-leaks come first, apart from caches that level off and one-time spikes.
+leakrank finds the memory leak in a Python service that gets a little fatter every hour. You give it
+a folder of `tracemalloc` snapshots that the service saved along the way. It follows each call path
+through them, and lists the ones that keep growing. Steady leaks come first, apart from caches that
+level off and one-time spikes, however large those are.
 
 **Use only your own snapshots.** Loading one unpickles it, which can run code.
 
-## Running it
-Build it with `stet build`, which needs Python 3.11 or later. That writes tmp/main, and
-tmp/main.foreign, which has to stay beside it. To try it on a service with planted leaks:
+## Try it
+You need Stet, and Python 3.11 or later. Run these commands from this folder. They build the program,
+save 12 snapshots of a tiny service that has a leak and a cache, and rank what grew.
 
-    python3 test/leaky_service.py tmp/snapshots
-    tmp/main tmp/snapshots
+```sh
+stet build
+mkdir -p tmp/snapshots
+python3 - <<'END'
+import tracemalloc
+log, cache = [], []
+tracemalloc.start(25)
+for hour in range(1, 13):
+    log.append(bytearray(50_000))                     # line 5, a slow leak
+    if hour <= 3: cache.append(bytearray(9_000_000))  # line 6, a large cache
+    tracemalloc.take_snapshot().dump(f"tmp/snapshots/{hour}.snap")
+END
+tmp/main tmp/snapshots
+```
 
-Each finding looks like this, but with whole file paths:
+The last command prints this report. A few figures may differ with your version of Python.
 
-    2. leaky_service.py:20 leaks about 565 B per snapshot
-       ▁▁▂▃▃▄▅▆▆▇██  589 B to 6.7 KiB
-       It rose in 11 of 11 intervals, and never fell.
-       What it never gave back kept climbing after the warm-up, and hasn't leveled off.
-       Call path, outermost first:
-         leaky_service.py:61
-         leaky_service.py:56
-         leaky_service.py:47
-         leaky_service.py:41
-         leaky_service.py:20
+```text
+12 snapshots, from 1.snap to 12.snap, by name.
+In each, the sizes by traceback add up to the totals by file.
 
-In your own service, call `tracemalloc.start(25)` once, and then
-`tracemalloc.take_snapshot().dump(f"snapshots/{hour}.snap")` at even intervals. It takes 6 snapshots
-to show a trend, and 9 or more to tell one well from noise.
+All traced memory  ▁▄██████████  8.6 MiB to 26.3 MiB
+  on leaking paths   +537.8 KiB
+  on unclear paths   +0 B
+  on one-time paths  +17.2 MiB
+  everywhere else    +920 B
 
-| Option | |
+== Steady leaks ==
+
+1. <stdin>:5 leaks about 48.9 KiB per snapshot
+   ▁▁▂▃▃▄▅▆▆▇██  48.9 KiB to 586.7 KiB
+   It rose in 11 of 11 intervals, and never fell.
+   What it never gave back kept climbing after the warm-up, and hasn't leveled off.
+   Call path, outermost first:
+     <stdin>:5
+
+== One-time rises and spikes, not accused ==
+
+2. <stdin>:6 rose once, by 17.2 MiB
+   ▁▄██████████  8.6 MiB to 25.7 MiB
+   It rose in 2 of 11 intervals, and never fell.
+   It was within a tenth of that by 3.snap, and then leveled off.
+   Call path, outermost first:
+     <stdin>:6
+```
+
+The leak comes first, though the cache is far larger. Only a finding under "Steady leaks" is an
+*accusation*. Growth that might be a leak is listed between those two sections, as *unclear*.
+
+## Use it on your service
+Call `tracemalloc.start(25)` once, as the service starts. Then call
+`tracemalloc.take_snapshot().dump(f"snapshots/{hour}.snap")` at even intervals, and run
+`tmp/main snapshots`. It takes 6 snapshots to show a trend, and 9 or more to tell one well from noise.
+If you move tmp/main, keep tmp/main.foreign beside it.
+
+| Option | What it does |
 |-|-|
 | `--suffix TEXT` | Load only the files whose names end in this. |
 | `--by-time` | Order by modification time. Otherwise it's by name, with 9 before 10. |
@@ -39,18 +76,93 @@ to show a trend, and 9 or more to tell one well from noise.
 | `--mine PREFIX` | Blame your own lines, in the files whose names begin with this. Repeatable. |
 | `--not-mine PREFIX` | Leave these files out of yours. Repeatable, and needs a `--mine`. |
 
+The program exits with 0 after any report, even one that says "Too few snapshots". It exits with 1 if
+a snapshot can't be used, and with 2 if an option is wrong. Nearly all of its time goes to Python,
+which takes 1.5 to 2 seconds for a snapshot of 40,000 different 25-frame tracebacks.
+
+## What's proved, and what's only tested
+The compiler proves the statements below for every run that doesn't panic. The proofs begin with the
+names and times that the disk gives, and the figures that Python gives. The terms in italics are
+defined under [The rules in detail](#the-rules-in-detail).
+
+**A slow leak outranks a cache, but that's proved only in part.**
+- A path that *leaks evenly*, or would but for one spike, is always accused.
+- Accusations come before all other findings, and each kind is in order of the pace or size that was
+  measured for it. Of two accusations that leak evenly, one comes first if its smallest rise after
+  the *warm-up* is over 1.5 times the other's.
+- A finding is never called a leak if it doesn't change at all in the last third of the series, ends
+  as low as it has ever been, or rose in at most two intervals.
+- A *filled* path is never part of an accusation, except as part of one *buffer*. With that same
+  exception, a path that *jumped* and has fallen since is only accused if one of its sides is judged a
+  leak, or it leaks evenly beneath a spike.
+
+Other wobbling caches can be accused, and an uneven leak can be missed. See [Limits](#limits).
+
+**No byte is blamed twice, and the blame is in the right place.**
+- Each call path is followed with just its own bytes. A finding is the sum of whole paths, and no path
+  is in two findings.
+- A finding is headed by a line or a caller that all of its paths have, unless it says that they have
+  none in common.
+- The sum for "everywhere else" is the change on just the paths that are in no finding. With 6 or more
+  snapshots, that never has a path that grew by 8 times `--min-growth` and never fell by over a quarter
+  of its growth.
+
+**Even leaks that are spread over several paths are found.**
+- A buffer that leaks evenly is accused at its line, and `--mine` doesn't change that finding.
+- Without `--mine`, a line is accused if its paths leak evenly together, leaving out those that are
+  filled or accused alone. With it, an *own line* is accused if its unfilled paths do, leaving out
+  those that are kept for buffers.
+- Beneath any caller, the unfilled paths that are in no finding never add up to an even leak. This is
+  about their whole sum, so a noisy path among them can hide small leaks.
+
+**The report is about the right snapshots.**
+- Each file in the folder is loaded, skipped or left out, and the report says if any was skipped or
+  left out. No file is loaded under two names, and none outside the series is loaded at all.
+- The snapshots are in the order that you asked for, and the series begins at any `--from`.
+- No report is printed unless every snapshot's sizes by traceback add up to its totals by file.
+- With fewer than 6 snapshots, the report says that there are too few, and has no findings. Otherwise
+  it shows the first `--top` of each kind in order, and says that it found no leak just when nothing
+  is accused.
+- The warnings on order and on a copied snapshot appear whenever they're due.
+
+The exact statements, and some finer ones, are the claims in the source. Begin with those of `rank`
+in src/blame.stet, `judge` in src/trend.stet and `run` in src/main.stet.
+
+**These are only tested.**
+- The Python side is tested on real snapshots, by the scripts in test/. Which folder and files the
+  disk is asked about, and which names are links, are tested too.
+- What any other series is called, such as a noisy leak or a cache that "rose once", is tested on
+  examples and on drawn series. [Limits](#limits) says how often noise passes for a leak.
+- The finer choices of blame are compared with a plain version, src/plain.tests, on drawn services.
+  They include that the nearest caller is blamed, that the path shown is the busiest, which filled
+  paths are summed, and the order of the steps with `--mine`.
+- That the whole report with `--from` is that of a folder with just the series, but for its notes on
+  what was skipped and on order, is tested on drawn folders.
+- The report's other words, its charts and call paths, which figure goes beside which label, that no
+  warning appears without cause, and the exit codes are tested on examples.
+
+Each run also checks that Python's figures are well formed, and that the snapshots have the same
+traceback limit. Indexes and sums that the compiler can't prove safe are guarded, so a bug there
+panics.
+
+## The rules in detail
+
+### The folder
+Each file in the folder is a snapshot, unless it's hidden, lacks the `--suffix`, or is a link to
+another snapshot, as "latest" often is. Those are left out, as is anything that isn't a file, and the
+report says so.
+
+The run stops if a snapshot can't be loaded, doesn't reconcile, or has another traceback limit than
+those before it. It also stops if one file has two names, such as hard links, since either could be
+its place in the series.
+
 When the order is by name, the report warns of the first snapshot that was modified more than 5
 seconds before the one just ahead of it. That covers all the folder's snapshots, even those that
-`--from` skips, whenever there are 6 or more. It also warns if the last two snapshots have the same
-size on every call path, since a copy of the last one makes every leak look paused. It still counts
-both, and neither warning changes a finding.
+`--from` skips, whenever there are 6 or more. With 6 or more in the series, it also warns if the last
+two have the same size on every call path, since a copy of the last one makes every leak look paused.
+It still counts both, and neither warning changes a finding.
 
-It exits with 0 after any report, even "too few snapshots", with 1 if a snapshot can't be loaded,
-doesn't reconcile or is there twice, and with 2 for a wrong option, such as a `--from` that names no
-snapshot. Nearly all of its time goes to Python, which takes 1.5 to 2 seconds for a snapshot of 40,000
-different 25-frame tracebacks.
-
-## After a restart
+### After a restart
 A restart gives all the memory back, so a leak looks like a spike. Name the first snapshot after it:
 
     tmp/main snapshots --from 24.snap
@@ -65,7 +177,7 @@ and the findings are those of a folder that holds only that series. The earlier 
 loaded, so they may be damaged or have another traceback limit. Files that are left out are still
 reported, wherever their names sort, and don't count as skipped.
 
-## Blaming your own lines
+### Blaming your own lines
 One leaking line that calls a library can make many findings, each headed by a line of the library.
 Say which files are yours, and you get your line once, with its whole pace:
 
@@ -89,27 +201,34 @@ yours, and it heads any finding whose paths all have it.
 The report names each `--mine` that no file begins with. It also gives the change on the paths that
 have no own line, unless that's 0. Those paths are still judged and listed.
 
-## How it decides
-**The trend.** The first third of the series is the warm-up. After it, the program follows each
-path's floor, which is the bytes that no later snapshot gave back, and discounts one jump and one
-spike. A *steady leak* raises its floor in the last third at least two thirds as fast as in the middle
-one, doesn't end in its longest pause, and rises more consistently than chance would (by the
-Mann-Kendall test). Leaks are ranked by pace. Other growth that stands out is *unclear* or *one-time*,
-and is listed below them without being accused. If none of that fits a path, as when a cache spiked
-before it filled, it still "rose once" if it gained at least 8 times `--min-growth`, and no size in
-the last third differs from the last by more than a quarter of that gain.
+### How a series is judged
+The first third of the series is the *warm-up*. After it, the program follows each path's floor,
+which is the bytes that no later snapshot gave back, and discounts one jump and one spike.
+
+A *steady leak* raises its floor in the last third at least two thirds as fast as in the middle one.
+It doesn't end in its longest pause, and it rises more consistently than chance would, by the
+Mann-Kendall test. Leaks are ranked by their pace. Other growth that stands out is *unclear* or
+*one-time*, and is listed below them without being accused.
+
+A path may fit none of those, as when a cache spiked before it filled. It still "rose once" if it
+gained at least 8 times `--min-growth`, and no size in the last third differs from the last by more
+than a quarter of that gain.
+
+Sizes *leak evenly* if they rise in every interval after the warm-up, by amounts within a factor of
+1.5, and the smallest rise times the number of those intervals reaches `--min-growth`. Every even
+leak is a steady leak.
 
 **A spike** on a leak's path may last for up to a sixth of the snapshots, rounded down, if each holds
-more than the snapshot after it. Sizes *leak evenly* if they rise in every interval after the warm-up,
-by amounts within a factor of 1.5, and the smallest rise times the number of those intervals reaches
-`--min-growth`. If a straight line across one spike, of any height, leaves sizes that leak evenly, the
-path is accused at their pace. Otherwise the tallest spike is discounted in the same way, if its peak
-stands above both of its neighbors by over twice what the floor gained.
+more than the snapshot after it. If a straight line across one spike, of any height, leaves sizes that
+leak evenly, the path is accused at their pace. Otherwise the tallest spike is discounted in the same
+way, if its peak stands above both of its neighbors by over twice what the floor gained.
 
-**A jump** comes next. A path *jumped* if it has a rise, in one interval after the warm-up, such that
-each earlier size differs from the rise's foot, and each later size from its top, by less than half
-that rise. If it has fallen since, its two sides are judged as series of their own: up to the foot,
-and from the top on. It can be accused only if a side is a steady leak. If neither is even unclear, it
+**A jump** is looked for next. A path *jumped* if it has a rise, in one interval after the warm-up,
+such that each earlier size differs from the rise's foot, and each later size from its top, by less
+than half that rise.
+
+If the path has fallen since, its two sides are judged as series of their own: up to the foot, and
+from the top on. It can be accused only if a side is a steady leak. If neither is even unclear, it
 "rose once". Any other accusation that's lost becomes unclear, "with setbacks". So does that of an
 uneven path whose discounted spike lasts for several snapshots and has such a rise beneath it, unless
 the sizes before or after the spike are a steady leak.
@@ -118,13 +237,14 @@ the sizes before or after the spike are a steady leak.
 rose in every interval of the last third, by at least `--min-growth` in all. It's "slowing down" if it
 gained less there than in the middle third. Such a path still counts as filled.
 
-**The blame** goes to a whole call path, down to the allocating line, if that path leaks by itself.
+### Where the blame goes
+The blame goes to a whole call path, down to the allocating line, if that path leaks by itself.
 Otherwise it goes to a line whose paths leak together, and then to the nearest caller at which what's
 left adds up to a leak. Bytes that have been blamed aren't passed on.
 
 **One buffer** that several callers add to moves between their paths, since tracemalloc files all of
 it under the last one that resized it. A line's *large* paths are those that hold at least
-`--min-growth` bytes in some snapshot. They're one buffer if there are two or more, no two of them
+`--min-growth` bytes in some snapshot. They're one *buffer* if there are two or more, no two of them
 hold that much in the same snapshot, and no path or sum at that line is accused already. Their sum is
 then judged as a single path would be. If it's a steady leak or unclear, it's one finding at that line.
 
@@ -151,36 +271,22 @@ single path would be.
 6. Single paths are listed, and what's left is summed beneath callers.
 
 ## Limits
-- A traceback that was cut short may have lost your line, and then has no own line. If much changed
-  on "call paths with no line of yours", give `tracemalloc.start` more frames.
-- An own line can head more than one accusation, if step 1 kept one, or if a noisy path spoiled its
-  sum in step 2. And a small leak that several of your lines share may lose a part to one line's
-  accusation, and leave too little to list.
-- Sizes can't tell caches that fill in turn from a leak that keeps taking new paths. So such a leak
-  isn't accused. Look for it among the unclear findings, "on paths that each filled once".
-- A buffer may still be missed if it's added to on several lines, or shares its line with other large
-  allocations. Look for several large spikes. And short-lived allocations at one line pass for a
-  buffer, if each snapshot catches just one and they keep getting larger.
-- A path that once fell by over a quarter of its growth, and hasn't settled in the last third, may be
-  in no finding. It can hide small leaks at its line or beneath its callers. Look at the sum for
-  "everywhere else".
-- Only one spike is discounted. A second one, one that lasts for over a sixth of the snapshots or into
-  the last, or a low one on an uneven leak can still make a leak unclear, or pass it off as one-time.
-- The line across a spike is itself a smooth rise or fall. So a spike on a noisy path, or a cache that
-  overshot as it filled, is sometimes unclear and not one-time.
-- A side of a jump needs 6 snapshots to show a trend. So in a short series, a leak that jumped and
-  then dipped "rose once". And a side of 6 to 8 can pass for a leak by chance.
+
+### What can be accused, though it doesn't leak
+- Among thousands of noisy paths, a few can pass for leaks in a dozen snapshots, so take more. In
+  simulations with fresh noise in each snapshot, pure noise passed for a leak under 3 times in 100
+  with 6 to 8 snapshots, and at most 3 times in 1,000 with 9 to 60. So did a noisy cache that filled
+  steadily from the first snapshot, and was full before the last third.
+- A noisy cache that filled at once, near the middle of the series, passed at most 25 times in 1,000
+  with 12 snapshots, and 3 with 24 to 96. The second figure also held for one that overshot tenfold
+  after the warm-up, for between two snapshots and a sixth of them.
+- A small service can be accused at tracemalloc's own line. Calling `gc.collect()` before each
+  snapshot can stop that.
+- A cache of fixed size is accused if it's refreshed through a second caller. One that turns over
+  slowly is accused up to about 3 times in 100.
 - A wobbling cache hasn't jumped if it filled in the warm-up or over several intervals, or wobbles by
   half its rise. Such caches can still be accused, alone or in a sum. So can one that jumped and hasn't
   fallen yet, as happens to about 1 in 20 that fill halfway through 6 snapshots.
-- A leak that had a busy spell is only unclear, and still "leveled off" if it didn't rise in even one
-  interval of the last third. A full cache that keeps creeping up is unclear too.
-- A cache that spiked first is listed as a spike if its peak is `--min-growth` above where it ends,
-  and was only neared once. Its caption shows how much it kept.
-- Snapshots are taken to be evenly spaced, and from one run. A restart isn't noticed, so use `--from`
-  to begin after it. Nor is a copy of a snapshot noticed, unless the two come last.
-- `--from` doesn't get past a link that leaves the folder or loops, or a skipped snapshot that has a
-  hard link in the series. Those still stop the run.
 - A cache that's still filling evenly counts as a leak. Caches that filled gradually, and only stopped
   during the last third, can add up to one too. Later snapshots will clear them.
 - Caches with the same call path are one path, which is accused if it climbs in bursts. That happens
@@ -189,113 +295,49 @@ single path would be.
   paths unless they end higher than they began. At one line or caller they can add up to a leak.
 - A rise of any size counts toward the three that a leak needs. So a path that once rose by a few
   bytes, and then jumped once in each later third, can be accused.
+- Short-lived allocations at one line pass for a buffer, if each snapshot catches just one and they
+  keep getting larger.
+
+### What can be missed, or only be unclear
+- One quiet last interval makes a long even leak unclear. A nightly leak "rose once" in 48 hourly
+  snapshots.
+- Over a single day, a leak that follows traffic is usually unclear. If it's accused, its pace can be
+  far too low.
+- A leak that had a busy spell is only unclear, and still "leveled off" if it didn't rise in even one
+  interval of the last third. A full cache that keeps creeping up is unclear too.
+- A leak can be in no finding, or be called a spike, if its path is empty in one late snapshot, or
+  holds much more in every other snapshot or for the first half of them.
+- A path that once fell by over a quarter of its growth, and hasn't settled in the last third, may be
+  in no finding. It can hide small leaks at its line or beneath its callers. Look at the sum for
+  "everywhere else".
+- Only one spike is discounted. A second one, one that lasts for over a sixth of the snapshots or into
+  the last, or a low one on an uneven leak can still make a leak unclear, or pass it off as one-time.
+- A side of a jump needs 6 snapshots to show a trend. So in a short series, a leak that jumped and
+  then dipped "rose once". And a side of 6 to 8 can pass for a leak by chance.
+- Sizes can't tell caches that fill in turn from a leak that keeps taking new paths. So such a leak
+  isn't accused. Look for it among the unclear findings, "on paths that each filled once".
+- A buffer may still be missed if it's added to on several lines, or shares its line with other large
+  allocations. Look for several large spikes.
+
+### What can be labeled oddly
+- The line across a spike is itself a smooth rise or fall. So a spike on a noisy path, or a cache that
+  overshot as it filled, is sometimes unclear and not one-time.
+- A cache that spiked first is listed as a spike if its peak is `--min-growth` above where it ends,
+  and was only neared once. Its caption shows how much it kept.
+- A traceback that was cut short may have lost your line, and then has no own line. If much changed
+  on "call paths with no line of yours", give `tracemalloc.start` more frames.
+- An own line can head more than one accusation, if step 1 kept one, or if a noisy path spoiled its
+  sum in step 2. And a small leak that several of your lines share may lose a part to one line's
+  accusation, and leave too little to list.
+
+### The folder, and memory
+- Snapshots are taken to be evenly spaced, and from one run. A restart isn't noticed, so use `--from`
+  to begin after it. Nor is a copy of a snapshot noticed, unless the two come last.
 - Each run of digits in a name is a number of its own, so 1.5.snap comes before both 1.25.snap and
   1.snap. If the names have fractions of different lengths, or don't count upward, use `--by-time`.
   The warning can't tell that from a folder that was copied, and needs times over 5 seconds apart.
-- Among thousands of noisy paths, a few can pass for leaks in a dozen snapshots. Take more.
-
-## What's proved
-The proofs begin with the names and times that the disk gives and the figures that Python gives. They
-cover the runs that don't panic. Below, sizes are *level* only if they don't change by a single byte.
-
-**That a slow leak outranks a cache is proved only in part:** for a leak that's even, or would be but
-for one spike, and a cache that's level for the last third, rose in at most two intervals, or jumped
-and has fallen since with neither side judged a leak. Other wobbling caches can be accused, and an
-uneven leak can be missed. See Limits.
-
-**Loading**
-- Each name in the folder is either loaded, skipped or left out. It's only left out if it's hidden, has
-  another suffix, isn't a file or is a link to a file that's loaded or skipped, and then the report has
-  a "Left out" line.
-- With `--from`, the series is that snapshot and all the later ones. The name is refused, and no report
-  is printed, just when no snapshot has it. Without `--from`, none is skipped.
-- Only the series is loaded, even in a run that fails, and the findings are ranked from it alone. If
-  any snapshots were skipped, the report has a line for their count, even with too few left.
-- No file is loaded under two names, or skipped under one and loaded under another.
-- Snapshots take their places in the series by name, or with `--by-time` by time and then by name. Of
-  two names that are alike up to a number, the one with the smaller number comes first.
-- A snapshot reconciles exactly when each file's sizes by traceback add up to its total by file, no
-  size is negative and the sum is at most 2^56. No report is printed unless the whole series does.
-- Each call path is followed once, with just its own bytes in each snapshot.
-
-**Blame**
-- A finding's sizes are the sum of whole paths. No path is in two findings, or twice in one.
-- If all of a finding's paths have one own line, that's its heading. Otherwise the heading names the
-  line that they all end in, or a caller that they all pass through, unless it says that they have
-  none in common. The path that's picked to be shown is one of them, and their count is right.
-- No filled path is part of an accusation, except as part of one buffer. It isn't proved that every
-  cache that "rose once" is recognized as filled.
-- A buffer's finding has just its line's large paths. There are two or more, no two are large in the
-  same snapshot, and it isn't listed as one-time.
-- If a line has two or more large paths, no two are large in the same snapshot and their sum leaks
-  evenly, there's an accusation whose paths all end in that line.
-- If a path leaks evenly, or would but for one spike, it's in an accusation. Without `--mine`, there's
-  one of exactly its sizes. Its own pace is from 1 to 1.5 times the even leak's smallest rise.
-- A path that jumped is in no accusation but a buffer's, unless it's judged a leak by itself. If it
-  has fallen since, that takes a side that's judged a leak, or an even leak beneath a spike.
-- Sizes that rose in every interval of the last third, by `--min-growth` in all, are only judged to
-  have risen once if that rise ran into the last snapshot. The report's words for that are only tested.
-- Without `--mine`, take a line's paths, less those that are filled or accused alone. If their sum
-  leaks evenly, one accusation at that line has just those of them that change after the warm-up.
-- The findings that step 1 keeps for buffers are the same with any `--mine`, or none.
-- Take an own line's unfilled paths, outside step 1's findings. If their sum leaks evenly, one
-  accusation has just those of them that change after the warm-up.
-- Beneath any caller, the unfilled paths that are in no finding never add up to an even leak, and nor
-  do the filled ones. This is about the whole sum, so a noisy path in it can hide small even leaks.
-- A finding that isn't an accusation is one path or buffer that stands out by itself, or has only
-  filled paths, or is an unclear sum of one own line's unclear paths.
-- A path is in a finding, of some kind, if it grew by at least 8 times `--min-growth`, and either never
-  fell by more than a quarter of its growth, or stayed within that much of its last size for the last
-  third.
-- A finding that's level for the last third, or ends as low as it has ever been, or rose in at most
-  two intervals, is never called a leak.
-
-**The ranking and the report**
-- Accusations come first, then unclear findings and then one-time ones. Each kind is in order of the
-  pace or size that was measured for it. Of two accusations that leak evenly, one comes first if its
-  smallest rise after the warm-up is over 1.5 times the other's.
-- With fewer than 6 snapshots there are no findings, and the report says "Too few snapshots" in their
-  place. With 6 or more it never does.
-- Otherwise it shows the first `--top` findings of each kind, once each, in the order of their rank
-  and under their kind's title. It counts the rest, and says that it found no leak just when nothing is
-  accused.
-- With 6 or more in order of name, skipped or not, if any is over 5 seconds older than the one just
-  ahead of it, the report names the first such pair, even if `--from` leaves too few.
-- With 6 or more, if no path changed between the last two, it warns that the last may be a copy.
-- The sum for "everywhere else" is the change on just the paths that are in no finding.
-- The figure for "no line of yours" is the change on just the paths that have no own line.
-- That report, for the options that were given, is what's printed.
-
-## What's only tested
-- The Python side, that the disk is asked about the right folder and files, and which names are links.
-- That a spread leak is blamed on the *nearest* caller, that the path shown is the busiest, which
-  filled paths are summed, that a buffer gives way to its line's accusations, and that an unclear or
-  uneven buffer is found. These are compared with a plain version (src/plain.tests) on drawn
-  services. That adding filled paths changes no accusation is tested on drawn cases too, which have
-  no buffer.
-- The rest of steps 2 to 6, and their order, which are compared with the plain version too. That a
-  report without `--mine` has nothing of own lines in it is tested on whole reports.
-- That the whole report with `--from` is that of a folder with just the series, but for its "Skipped"
-  line and the warning on order. This is compared on drawn folders. That line's words and place, and
-  the exit codes, are tested on examples.
-- That an uneven leak is accused beneath a tall spike, and that the tallest spike is the one that's
-  discounted, on drawn series. What a jump or a rise that keeps rising is called, on examples.
-- That the two warnings appear only when they should, that the notes on prefixes appear just when they
-  should, and where they all stand.
-- The rest of the report's words, its charts and call paths, and which figure goes beside which label.
-- Every series that's noisier than those above, and which kind of unclear or one-time finding a series
-  is. In simulations, pure noise, or a noisy cache that filled steadily from the first snapshot and was
-  full before the last third, passed for a leak under 3 times in 100 with 6 to 8 snapshots, and at most
-  3 times in 1,000 with 9 to 60. That's for noise that's fresh in each snapshot. A cache that turns over
-  slowly passes more often. A noisy one that filled at once, near the middle of the series, passed at
-  most 25 times in 1,000 with 12 snapshots, and 3 with 24 to 96. With 24 to 96, that also held for one
-  that overshot tenfold after the warm-up, for between two snapshots and a sixth of them.
-
-test/planted.py checks real snapshots of the planted leaks, test/late_imports.py those of imports
-that come in turn, test/shared_buffer.py those of a buffer with several callers, test/own_line.py
-those of a line that leaks through a library, test/restart.py those of a service that restarted, and
-test/caches_and_busy_spells.py those of wobbling caches, a backlog and a leak with office hours.
-
-## What's checked at run time
-That the snapshots have the same traceback limit, and that Python's figures are well formed. Indexes
-and sums that the compiler can't prove safe are guarded, so a bug there panics.
+- A link that leaves the folder stops the run, with advice about package.stet. Copy the file in
+  instead.
+- `--from` doesn't get past a link that leaves the folder or loops, or a skipped snapshot that has a
+  hard link in the series. Those still stop the run.
+- The program's memory use goes by all the paths ever seen, times the number of snapshots.
