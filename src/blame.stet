@@ -174,9 +174,6 @@ pub fn rank(
   prove ranked.is_empty() or books.findings[0].sizes.size == history.totals.size
   proof accusations_stay(accusing.findings, ranked, history, min_growth)
   proof own_leaks_stay_accused(kept, accusing.findings, ranked, history, min_growth, prefixes)
-  prove every path: Int {
-    ledger.times_blamed(ranked, path) == Int(books.blamed.has(path))
-  }
 
   prove every node in 0..history.tree.nodes.size {
     every filled: Bool {
@@ -234,9 +231,7 @@ fn blame_allocators(history: History, min_growth: MinGrowth) -> Ledger {
   var books = Ledger(history, min_growth)
   blame_paths(edit books, history, leaks)
   blame_lines(edit books, history, min_growth, filled: false)
-  spec with_lines = books
   blame_buffers(edit books, history, min_growth)
-  prove every path in with_lines.blamed { books.blamed.has(path) }
   books
 }
 

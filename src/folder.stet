@@ -122,6 +122,9 @@ pub fn list(folder: Path, suffix: Str, order: Order, from: Name? = none) -> List
   start = find_start(ordered, from)
   refuse_repeats(ordered, start)
   snapshots = ordered.map(file => Entry { name: file.name, modified: file.modified })
+
+  // Without this, only the longer search finds that no name is lost.
+  prove names_of(snapshots) == ordered.map(file => file.name)
   Listing { snapshots, skipped: start, left_out, order }
 }
 

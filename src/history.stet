@@ -187,9 +187,7 @@ fn History.account_of(edit self, node: NodeId) -> Size {
     call_tree.paths_differ(@tree, Int(@ends[account]), Int(node))
   }
 
-  prove every tracebacks in @added { bytes_on(@tree.paths[Int(node)], tracebacks) == 0 } by {
-    prove every each in tracebacks { each.path != @tree.paths[Int(node)] }
-  }
+  prove every tracebacks in @added { bytes_on(@tree.paths[Int(node)], tracebacks) == 0 }
 
   account: Size = @accounts.size
   @accounts.push(List.filled(@totals.size, 0))
@@ -216,12 +214,4 @@ fn History.record(edit self, account: Size, at: Size, bytes: Size) {
   @totals[at] += bytes
   @accounts[account][at] += bytes
   @added = proof_only(@added.with_item_at(at, @added[at] + [traced]))
-  prove every other, sizes in @accounts {
-    every position, tracebacks in @added {
-      sizes.get(position) == bytes_on(@path_of(other), tracebacks)
-    }
-  } by {
-    prove @path_of(other) == (old self).path_of(other)
-    prove (old @accounts)[other].get(position) == bytes_on(@path_of(other), (old @added)[position])
-  }
 }

@@ -55,14 +55,7 @@ pub fn Sum.add(edit self, other: Sum, history: ProofOnly<History>) {
   claim @paths == old @paths + other.paths and @adds_up(history)
 
   @paths.extend(other.paths)
-  for at, size in other.sizes {
-    invariant @sizes.size == other.sizes.size
-    invariant every i, total in @sizes {
-      total == (old @sizes)[i] + if i < at { other.sizes[i] } else { 0 }
-    }
-
-    @sizes[at] += size
-  }
+  for at, size in other.sizes { @sizes[at] += size }
 }
 
 pub spec fn Sum.adds_up(self, history: History) -> Bool {
@@ -185,10 +178,6 @@ pub fn Ledger.new(history: History, min_growth: MinGrowth) -> Ledger {
   var filled = Set<Int>()
   for done, next in history.accounts {
     invariant every path in filled { path < done }
-    invariant every path, sizes in history.accounts[..done] {
-      filled.has(path) == trend.counts_as_filled(sizes, min_growth)
-        and not (filled.has(path) and is_leaking(sizes, min_growth))
-    }
 
     if trend.is_filled(next, min_growth) { filled.add(done) }
   }

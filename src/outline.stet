@@ -91,7 +91,6 @@ fn section(tier: Tier, ranked: [Finding], top: Top) -> List<Block> {
   for at, finding in ranked {
     invariant count == count_of(ranked[..at], tier)
     invariant shown_in(blocks) == top_of(tier, ranked, top, at)
-    invariant if count == 0 { top_of(tier, ranked, top, at).is_empty() }
     invariant every block in blocks { opens(block, tier, ranked) }
 
     if finding.trend.shape.tier != tier { continue }

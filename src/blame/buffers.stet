@@ -135,8 +135,6 @@ fn are_large_in_turn(paths: [Int], history: History, min_growth: MinGrowth) -> B
   claim result == take_turns(paths, history, min_growth)
 
   for at in 0..history.totals.size {
-    invariant every earlier in 0..at { at_most_one_is_large(paths, earlier, history, min_growth) }
-
     holders = paths.count(path => history.accounts[path][at] >= min_growth)
     proof large_are_counted(paths, at, history, min_growth)
     if holders > 1 { return false }
@@ -184,7 +182,6 @@ fn lines_large_in_turn(history: History, min_growth: MinGrowth) -> Set<FrameId> 
     by_line.has(FrameId.at(history.tree.frames, at))
       or not is_large_in_turn(line, history, min_growth)
   } by {
-    large_are_exact(line, history, min_growth)
     ends_in(FrameId.at(history.tree.frames, at), history)
   }
 

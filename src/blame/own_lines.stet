@@ -144,12 +144,7 @@ fn choose(
   }
 
   var chosen = List<Int>()
-  for done, next in paths {
-    invariant every path: Int {
-      chosen.count_of(path)
-        == if is_chosen(path, books, summed, min_growth) { paths[..done].count_of(path) } else { 0 }
-    }
-
+  for next in paths {
     sizes = history.accounts[next]
     if not books.blamed.has(next) and summed.takes(sizes, books.filled.has(next), min_growth) {
       chosen.push(next)

@@ -73,7 +73,6 @@ proof fn paths_are_the_buffer(paths: [Int], line: FrameId, history: History, min
 
   ends_in(line, history)
   large_are_exact(frame, history, min_growth)
-  prove every path in 0..history.ends.size { paths.has(path) == large.has(path) }
   prove every path in paths { large.has(path) }
   prove every path in large { paths.has(path) }
 }

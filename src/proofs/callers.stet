@@ -251,7 +251,6 @@ proof fn visit_begins(
   claim waiting.has(node) or has_reached(Int(node), waiting, books, history, filled, min_growth)
 
   stops_move_up(history, Int(node))
-  prove are_all_beneath(paths_at(waiting, node), Int(node), books, history, filled)
   if not waiting.has(node) {
     nothing_is_left(Int(node), filled, books, history, min_growth)
   }

@@ -50,7 +50,6 @@ proof fn the_rest_is_unlisted(findings: [Finding], history: History, at: Int) {
       + ledger.sum_at(history.accounts, unlisted(findings, history), at)
     == history.totals[at]
 
-  chosen_once(history.ends.size, path => ledger.times_blamed(findings, path) == 0)
   paths_of_findings(findings, history.accounts, at)
   each_path_once(history.accounts, listed(findings), unlisted(findings, history), at)
 }
